@@ -1,0 +1,47 @@
+// Decides from the suppliers' declarations whether a part counts as regional on a given day.
+import time { Date }
+
+pub type Origin = regional | foreign
+
+// A supplier's word on where one part comes from. Both of its dates are included.
+pub data Declaration { supplier: Text, origin: Origin, from: Date, until: Date }
+
+// Why a part counts as it does. A part `is_missing` its declaration if a new one would make it
+// regional.
+pub table Standing | is_missing: Bool | label: Str {
+  regional         | false            | "regional"
+  declared_foreign | false            | "declared foreign"
+  out_of_date      | true             | "no declaration for this date"
+  other_supplier   | true             | "declared by another supplier"
+  undeclared       | true             | "no declaration"
+}
+
+// Takes all the declarations of one part, in any order, and the supplier that it's bought from.
+pub fn standing(declarations: [Declaration], supplier: Str, day: Date) -> Standing {
+  claim (result == :declared_foreign) == is_declared(declarations, :foreign, supplier, day)
+  claim (result == :regional)
+    == (is_declared(declarations, :regional, supplier, day)
+      and not is_declared(declarations, :foreign, supplier, day))
+
+  if declarations.any(each => each.origin == :foreign and each.is_valid(supplier, day)) {
+    :declared_foreign
+  } else if declarations.any(each => each.is_valid(supplier, day)) {
+    :regional
+  } else if declarations.any(each => each.supplier == supplier) {
+    :out_of_date
+  } else if declarations.is_empty() {
+    :undeclared
+  } else {
+    :other_supplier
+  }
+}
+
+fn Declaration.is_valid(self, supplier: Str, day: Date) -> Bool {
+  @from <= day <= @until and @supplier == supplier
+}
+
+spec fn is_declared(declarations: [Declaration], origin: Origin, supplier: Str, day: Date) -> Bool {
+  any each in declarations {
+    each.origin == origin and each.supplier == supplier and each.from <= day and day <= each.until
+  }
+}
