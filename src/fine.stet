@@ -1,0 +1,74 @@
+// Quantities and costs that are finer than a cent. Each is kept as a lower and an upper bound, so
+// that it can be rounded against the lot once we know whether it's foreign.
+import ./money { Bounds, max_lot_cents }
+
+pub const trillion = 1_000_000_000_000
+
+// The bounds are in trillionths. They're equal unless a step has needed more than 12 places.
+pub data Fine { low: i128, high: i128 } where 0 <= low <= high
+
+pub type SixPlaces = Decimal(6)
+pub type EightPlaces = Decimal(8)
+
+// A quantity or a price.
+pub type Factor = SixPlaces where it > 0
+
+// What one unit of a currency is worth in the home currency.
+pub type Rate = EightPlaces where it > 0
+
+pub data TooLarge {}
+
+pub fn Fine.one() -> Fine { Fine { low: trillion, high: trillion } }
+
+pub fn Fine.of_hundredths(hundredths: Int) -> Fine {
+  require hundredths >= 0
+  claim result.low == result.high and result.low * 100 == hundredths * trillion
+
+  trillionths = i128(hundredths) * (trillion / 100)
+  Fine { low: trillionths, high: trillionths }
+}
+
+pub fn Fine.plus(self, other: Fine) -> Fine {
+  claim if succeeds {
+    result.low == @low + other.low and result.high == @high + other.high
+  }
+
+  high = @high.checked_add(other.high) else fail TooLarge {}
+  Fine { low: @low + other.low, high }
+}
+
+pub fn Fine.times(self, factor: Factor) -> Fine {
+  claim if succeeds { is_floor(result.low, @low * factor.units, 1_000_000) }
+  claim if succeeds { is_ceiling(result.high, @high * factor.units, 1_000_000) }
+
+  low = @low.mul_div(factor.units, 1_000_000, :floor) else fail TooLarge {}
+  high = @high.mul_div(factor.units, 1_000_000, :ceiling) else fail TooLarge {}
+  Fine { low, high }
+}
+
+// Trillionths times a rate's hundred-millionths make this many to a cent.
+const per_cent = 1_000_000_000_000_000_000
+
+// The cost of `count` of these in the home currency.
+pub inline fn Fine.in_cents(self, count: Int, rate: Rate) -> Bounds {
+  require count >= 1
+  claim if succeeds { is_floor(result.low, @low * (count * rate.units), per_cent) }
+  claim if succeeds {
+    is_ceiling(result.high, @high * (count * rate.units), per_cent)
+  }
+
+  claim fails == (@high * (count * rate.units) > max_lot_cents * per_cent)
+
+  scale = i128(count) * rate.units
+  most = @high.checked_mul(scale) else fail TooLarge {}
+  if most > i128(max_lot_cents) * per_cent { fail TooLarge {} }
+  Bounds { low: Int(@low * scale / per_cent), high: Int((most + (per_cent - 1)) / per_cent) }
+}
+
+spec fn is_floor(rounded: Int, numerator: Int, denominator: Int) -> Bool {
+  rounded * denominator <= numerator < (rounded + 1) * denominator
+}
+
+spec fn is_ceiling(rounded: Int, numerator: Int, denominator: Int) -> Bool {
+  (rounded - 1) * denominator < numerator <= rounded * denominator
+}
