@@ -1,5 +1,6 @@
 // Decides from the suppliers' declarations whether a part counts as regional on a given day.
-import time { Date }
+import time { Date, DayNumber }
+import ./timeline { Change, Timeline }
 
 pub type Origin = regional | foreign
 
@@ -27,7 +28,14 @@ pub fn standing(declarations: [Declaration], supplier: Str, day: Date) -> Standi
     :declared_foreign
   } else if declarations.any(each => each.is_valid(supplier, day)) {
     :regional
-  } else if declarations.any(each => each.supplier == supplier) {
+  } else {
+    uncovered(declarations, supplier)
+  }
+}
+
+// The standing on a day that no valid declaration covers.
+fn uncovered(declarations: [Declaration], supplier: Str) -> Standing {
+  if declarations.any(each => each.supplier == supplier) {
     :out_of_date
   } else if declarations.is_empty() {
     :undeclared
@@ -45,3 +53,24 @@ spec fn is_declared(declarations: [Declaration], origin: Origin, supplier: Str, 
     each.origin == origin and each.supplier == supplier and each.from <= day and day <= each.until
   }
 }
+
+// A part's standing on every day. It's worked out once, since each lot asks about each of its
+// parts.
+pub type History { changes: Timeline<Standing>, at_first: Standing }
+
+pub fn History.new(declarations: [Declaration], supplier: Str) -> History {
+  // The standing can only change as a declaration starts or runs out.
+  var days = Set<Date>()
+  for each in declarations {
+    days.add(each.from)
+    if each.until.plus_days(1) is some(expired) { days.add(expired) }
+  }
+
+  changes = days.map(day => {
+    Change { day: day.day_number(), value: standing(declarations, supplier, day) }
+  })
+
+  History { changes: Timeline.new(changes), at_first: uncovered(declarations, supplier) }
+}
+
+pub fn History.on(self, day: DayNumber) -> Standing { @changes.on(day) else @at_first }

@@ -21,3 +21,22 @@ test "if two valid declarations disagree, the part is foreign, whichever comes f
   expect standing(held.reversed(), "Acme", march(15)) == :declared_foreign
   expect standing(held, "Acme", march(21)) == :regional
 }
+
+type Day = Int where 1 <= it <= 8
+
+test "a history agrees with the declarations on every day" (drawn: List<(Origin, Day, Day, Bool)>) {
+  held = drawn.map(((origin, from, until, is_own)) => {
+    declared(origin, from + 1, until + 1, if is_own { "Acme" } else { "Zenith" })
+  })
+
+  history = History.new(held, "Acme")
+  for day in 1..=10 {
+    expect history.on(march(day).day_number()) == standing(held, "Acme", march(day))
+  }
+}
+
+test "a declaration can run to the last date that there is" {
+  last = Date.of(9999, 12, 31) else panic("that's a date")
+  history = History.new([Declaration { ..declared(:regional, 1, 1), until: last }], "Acme")
+  expect history.on(last.day_number()) == :regional
+}

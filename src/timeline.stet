@@ -1,0 +1,21 @@
+// A value that changes on certain days, such as an exchange rate.
+
+pub data Change<T> { day: Int, value: T }
+
+// The changes are in order of their days.
+pub type Timeline<T> { changes: List<Change<T>> }
+
+pub fn Timeline.new<T>(take changes: List<Change<T>>) -> Timeline<T> {
+  Timeline { changes: changes.sorted_by(change => change.day) }
+}
+
+// Returns none before the first change. `day` is a date's `day_number`.
+pub fn Timeline.on<T: Plain>(self, day: Int) -> T? {
+  past = @changes.partition_point(change => change.day <= day)
+  if past == 0 { none } else { @changes[past - 1].value }
+}
+
+test "a value holds from its day until the next change" {
+  rates = Timeline.new([Change { day: 20, value: 2 }, Change { day: 10, value: 1 }])
+  expect [9, 10, 19, 20, 99].map(day => rates.on(day)) == [none, 1, 1, 2, 2]
+}
