@@ -1,0 +1,29 @@
+data Stock { part: Name, count: u8 }
+
+Stock is csv.Csv
+
+fn read_stock(text: Str) -> Text {
+  var rows = List<Text>()
+  Sheet { name: "stock.csv", text }.each_row<Stock>((row, place) => {
+    rows.push("{place.line}: {row.count} {row.part}")
+  }) catch mistake {
+    return mistake.describe()
+  }
+
+  rows.join("; ")
+}
+
+test "a sheet is read as a spreadsheet writes it" {
+  expect read_stock("\u{feff}count, note, part\r\n1,, nut \r\n,,\r\n\r\n2,x,\"bolt, M6\"\r\n")
+    == "2: 1 nut; 5: 2 bolt, M6"
+  expect read_stock("part,count\n") == ""
+}
+
+test "a mistake names its file and line" {
+  expect read_stock("") == "stock.csv, line 1: the header has no column named part"
+  expect read_stock("nut,1\n") == "stock.csv, line 1: the header has no column named part"
+  expect read_stock("part,count\nnut,1\n ,2\n") == "stock.csv, line 3: part: can't be blank"
+  expect read_stock("part,count\nnut,many\n") == "stock.csv, line 2: count: must be a whole number"
+  expect read_stock("part,count\nnut,1,000\n")
+    == "stock.csv, line 2: a row has a different number of cells than the header"
+}
