@@ -11,10 +11,10 @@ pub type SixPlaces = Decimal(6)
 pub type EightPlaces = Decimal(8)
 
 // A quantity or a price.
-pub type Factor = SixPlaces where it > 0
+pub type Factor = SixPlaces where it > 0, "must be above 0"
 
 // What one unit of a currency is worth in the home currency.
-pub type Rate = EightPlaces where it > 0
+pub type Rate = EightPlaces where it > 0, "must be above 0"
 
 pub data TooLarge {}
 

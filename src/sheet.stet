@@ -32,7 +32,8 @@ pub fn Sheet.each_row<Row: csv.Csv + Owned>(self, handle: fn(Row, Place) fails M
     if reader.row.all(cell => cell.is_blank()) { continue }
     place = Place { file: @name, line: reader.line }
     row = reader.decode<Row>(csv.RecordOptions { trim_cells: true }) catch e {
-      fail place.mistake("{e.column}: {e.message}")
+      hint = if e.hint.is_empty() { "" } else { " ({e.hint})" }
+      fail place.mistake("{e.column}: {e.message}{hint}")
     }
 
     handle(row, place)

@@ -1,0 +1,99 @@
+// What the factory buys: its currencies, its parts, and what their suppliers have declared.
+import csv
+import time { Date }
+import ./declarations { Declaration, History, Origin }
+import ./fine { EightPlaces, Factor, Rate, SixPlaces }
+import ./sheet { Name, Place, Sheet }
+import ./timeline { Change, Timeline }
+
+pub data Currency { name: Text, rates: Timeline<Rate> }
+
+pub data Part { name: Text, supplier: Text, price: Factor, currency: Size, history: History }
+
+// Currencies and parts are known by their positions in these lists.
+pub type Catalog {
+  pub readonly currencies: List<Currency>,
+  pub readonly parts: List<Part> = [],
+  currency_numbers: Map<Text, Size>,
+  part_numbers: Map<Text, Size> = Map(),
+}
+
+// The currency that lots are judged in.
+pub const home_currency = 0
+
+pub fn Catalog.load(home: Str, rates: Sheet, parts: Sheet, declared: Sheet) -> Catalog {
+  currencies = read_currencies(rates, home)
+  var catalog = Catalog { currencies, currency_numbers: Map() }
+  for number, currency in catalog.currencies { catalog.currency_numbers[currency.name] = number }
+  catalog.read_parts(parts)
+  catalog.read_declarations(declared)
+  catalog
+}
+
+pub fn Catalog.find_part(self, name: Str) -> Size? { @part_numbers.get(name) }
+
+pub fn Catalog.currency_named(self, name: Str, place: Place) -> Size {
+  @currency_numbers.get(name) else fail place.mistake("the currency {name} has no exchange rate")
+}
+
+data RateRow { currency: Name, from: Date, rate: Rate }
+
+RateRow is csv.Csv
+
+fn read_currencies(rates: Sheet, home: Str) -> List<Currency> {
+  var quotes = Map<Text, Map<Int, Rate>>()
+  quotes[home] = Map.of_pairs([(Int.min_value(), Rate(1))])
+  rates.each_row<RateRow>((row, place) => {
+    if row.currency == home and row.rate != 1 {
+      fail place.mistake("{home} is the home currency, so its rate has to be 1")
+    }
+
+    edit by_day = quotes.get_or_insert(row.currency, Map())
+    day = row.from.day_number()
+    if by_day.has(day) {
+      fail place.mistake("{row.currency} already has a rate from {row.from}")
+    }
+
+    by_day[day] = row.rate
+  })
+
+  quotes.map((name, by_day) => {
+    Currency { name, rates: Timeline.new(by_day.map((day, value) => Change { day, value })) }
+  })
+}
+
+data PartRow { part: Name, supplier: Name, price: Factor, currency: Name }
+
+PartRow is csv.Csv
+
+fn Catalog.read_parts(edit self, parts: Sheet) {
+  parts.each_row<PartRow>((row, place) => {
+    if @part_numbers.has(row.part) { fail place.mistake("the part {row.part} is listed twice") }
+    currency = @currency_named(row.currency, place)
+    history = History.new([], row.supplier)
+    @part_numbers[row.part] = @parts.size
+    @parts.push(Part {
+      name: row.part,
+      supplier: row.supplier,
+      price: row.price,
+      currency,
+      history,
+    })
+  })
+}
+
+data DeclarationRow { part: Name, supplier: Name, origin: Origin, from: Date, until: Date }
+
+DeclarationRow is csv.Csv
+
+fn Catalog.read_declarations(edit self, declared: Sheet) {
+  var by_part = List.filled(@parts.size, List<Declaration>())
+  declared.each_row<DeclarationRow>((row, place) => {
+    DeclarationRow { part, supplier, origin, from, until } = row
+    number = @find_part(part) else fail place.mistake("{part} isn't a bought part")
+    if until < from { fail place.mistake("the declaration ends before it starts") }
+    by_part[number].push(Declaration { supplier, origin, from, until })
+  })
+
+  for number, edit part in @parts { part.history = History.new(by_part[number], part.supplier) }
+}

@@ -1,0 +1,62 @@
+fn load(rates: Str = "", parts: Str = "nut,Acme,0.05,USD", declared: Str = "") -> Catalog {
+  Catalog.load(
+    "USD",
+    Sheet { name: "rates", text: "currency,from,rate\n{rates}" },
+    Sheet { name: "parts", text: "part,supplier,price,currency\n{parts}" },
+    Sheet { name: "declared", text: "part,supplier,origin,from,until\n{declared}" },
+  )
+}
+
+fn mistake_in(rates: Str = "", parts: Str = "nut,Acme,0.05,USD", declared: Str = "") -> Text {
+  _ = load(rates, parts, declared) catch mistake { return mistake.describe() }
+  "none"
+}
+
+fn day(text: Str) -> time.DayNumber { (Date.parse(text) else panic("that's a date")).day_number() }
+
+test "rates may come in any order, and the home currency needs none" {
+  catalog = load("MXN,2026-02-01,0.06\nMXN,2026-01-01,0.05")
+  expect catalog.currencies[home_currency].rates.on(day("1900-01-01")) == 1
+  expect catalog.currencies[1].rates.on(day("2025-12-31")) is none
+  expect catalog.currencies[1].rates.on(day("2026-01-31")) == 0.05
+  expect catalog.currencies[1].rates.on(day("2026-02-01")) == 0.06
+}
+
+test "a declaration goes to its own part" {
+  catalog = load(
+    parts: "nut,Acme,0.05,USD\nbolt,Acme,0.1,USD",
+    declared: "bolt,Acme,regional,2026-01-01,2026-12-31",
+  )
+  expect catalog.parts.map(part => part.history.on(day("2026-06-01"))) == [:undeclared, :regional]
+}
+
+test "mistakes in the rates" {
+  expect mistake_in("USD,2026-01-01,1") == "none"
+  expect mistake_in("USD,2026-01-01,17")
+    == "rates, line 2: USD is the home currency, so its rate has to be 1"
+  expect mistake_in("MXN,2026-01-01,0.05\nMXN,2026-01-01,0.06")
+    == "rates, line 3: MXN already has a rate from 2026-01-01"
+  expect mistake_in("MXN,2026-01-01,0") == "rates, line 2: rate: must be above 0"
+}
+
+test "mistakes in the parts" {
+  expect mistake_in(parts: "nut,Acme,1,USD\nnut,Zenith,2,USD")
+    == "parts, line 3: the part nut is listed twice"
+  expect mistake_in(parts: "nut,Acme,1,EUR")
+    == "parts, line 2: the currency EUR has no exchange rate"
+  expect mistake_in(parts: "nut,Acme,{each("0", "-1")},USD")
+    == "parts, line 2: price: must be above 0"
+  expect mistake_in(parts: "nut,Acme,0.0000001,USD")
+    == "parts, line 2: price: must be a number with at most 6 decimal places"
+}
+
+test "mistakes in the declarations" {
+  expect mistake_in(declared: "nutt,Acme,regional,2026-01-01,2026-12-31")
+    == "declared, line 2: nutt isn't a bought part"
+  expect mistake_in(declared: "nut,Acme,regional,2026-01-02,2026-01-01")
+    == "declared, line 2: the declaration ends before it starts"
+  expect mistake_in(declared: "nut,Acme,yes,2026-01-01,2026-12-31")
+    == "declared, line 2: origin: must be one of the allowed values (regional, foreign)"
+  expect mistake_in(declared: "nut,Acme,regional,2026-01-01,")
+    == "declared, line 2: until: must be a date, such as 2026-01-02"
+}
