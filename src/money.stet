@@ -15,3 +15,6 @@ pub type BasisPoints = Int where 0 <= it <= hundred_percent
 // The whole cents on either side of an exact amount. Each use takes the side that's worse for the
 // lot, so that rounding can't help it.
 pub data Bounds { low: Cents, high: Cents } where low <= high
+
+// An amount or a percentage as people write it.
+pub type Hundredths = Decimal(2)
