@@ -1,0 +1,29 @@
+import ./samples
+
+fn mistake_in(rows: Str) -> Text {
+  _ = samples.example_with_lots(rows) catch mistake { return mistake.describe() }
+  "none"
+}
+
+test "a lot is linked to its product and currencies" {
+  example = samples.example()
+  lot = example.lots[3]
+  expect (lot.name, lot.line, lot.units) == ("P-201", 5, 800)
+  expect example.products[lot.product].name == "pump"
+  expect lot.sale == Amount { value: 52_800, currency: catalog.home_currency }
+  expect example.catalog.currencies[lot.own_cost.currency].name == "MXN"
+}
+
+test "mistakes in the lots" {
+  good = "A,fan,2026-03-02,1,36,USD,0,MXN"
+  expect mistake_in(good) == "none"
+  expect mistake_in("{good}\n{good}") == "lots.csv, line 3: the lot A is listed twice"
+  expect mistake_in(good.replace("fan", "motor")) == "lots.csv, line 2: motor has no rule"
+  expect mistake_in(good.replace(",1,", ",0,")) == "lots.csv, line 2: units: must be at least 1"
+  expect mistake_in(good.replace("36", "0")) == "lots.csv, line 2: sale_value: must be above 0"
+  expect mistake_in(good.replace(",0,", ",-1,")) == "lots.csv, line 2: own_cost: can't be negative"
+  expect mistake_in(good.replace("USD", "usd"))
+    == "lots.csv, line 2: the currency usd has no exchange rate"
+  expect mistake_in(good.replace("03-02", "02-30"))
+    == "lots.csv, line 2: date: must be a date, such as 2026-01-02"
+}

@@ -1,0 +1,21 @@
+// The example folder, for tests to load as it is or with changes.
+import ./factory { Factory }
+
+pub const example_files = embed "../example/"
+
+pub const lots_header = "lot,product,date,units,sale_value,sale_currency,own_cost,own_currency"
+
+pub fn example_text(file: Str) -> Text {
+  (_, bytes) = example_files.first_where(((name, _)) => name == file) else panic("no such file")
+  bytes.utf8() else panic("the example is UTF-8")
+}
+
+pub fn example() -> Factory { Factory.load("USD", example_text) }
+
+pub fn example_with_lots(rows: Str) -> Factory {
+  Factory.load("USD", file => if file == "lots.csv" {
+    "{lots_header}\n{rows}"
+  } else {
+    example_text(file)
+  })
+}
