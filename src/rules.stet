@@ -30,6 +30,10 @@ pub data Totals {
   own: Cents,  // The factory's labor and overhead.
 }
 
+pub fn Totals.zero() -> Totals {
+  Totals { sale: Bounds { low: 0, high: 0 }, foreign: 0, regional: 0, own: 0 }
+}
+
 // One method's test of a lot: `content` has to be at least `threshold` of `base`.
 pub data Test { method: Method, threshold: BasisPoints, content: Content, base: Base }
 
