@@ -1,11 +1,43 @@
 import cli
+import io
+import system
+import ./assessment
+import ./factory { Factory }
+import ./report
+import ./sheet { Mistake, Name }
 
-// Checks whether each factory lot has enough regional value for a trade preference.
-data Options {}
+// Checks whether each factory lot has enough regional value for a trade preference. FOLDER holds
+// rules.csv, parts.csv, parts_lists.csv, declarations.csv, rates.csv and lots.csv.
+data Options {
+  folder: cli.File,
+  currency: Name = "USD",  // the home currency, which rates.csv quotes the others in
+}
 
-Options is cli.Cli
+Options is cli.Cli { folder as "FOLDER", currency as "--currency CODE" }
+
+fn run(options: Options) -> Text {
+  folder = options.folder.path()
+  plant = Factory.load(options.currency, file => io.read_text("{folder}/{file}"))
+  report.text(plant, assessment.assess_all(plant))
+}
+
+// Prints the message on standard error, with any control characters escaped, and returns the code.
+fn complain(exit_code: u8, message: Str) -> u8 {
+  io.report(exit_code, "regional-content: {system.unquoted_line(message)}")
+}
 
 fn main() -> u8 {
-  _ = cli.read<Options>("regional-content") catch e { return cli.report(e) }
+  options = cli.read<Options>("regional-content") catch e { return cli.report(e) }
+  output = run(options) catch e {
+    return match e {
+      Mistake(mistake) => complain(1, mistake.describe())
+      io.Error(unreadable) => complain(2, "{unreadable}")
+    }
+  }
+
+  io.with_stdout(print => print(output)) catch e {
+    return complain(3, "the output is incomplete: {e}")
+  }
+
   0
 }

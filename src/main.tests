@@ -1,0 +1,54 @@
+// These tests run the real main on a simulated machine.
+import server/scenarios { CommandResult, read_file, run_command, write_file }
+import ./samples
+
+const example_report: [u8] = embed "../test/example.out"
+
+// Starts with the example's files in the folder `in`.
+fn with_example(scene: fn()) {
+  files = samples.example_files.map(((name, bytes)) => ("in/{name}", bytes))
+  scenarios.run(
+    main,
+    autostart: false,
+    files: files.map(((path, bytes)) => (path[..], bytes)),
+    scene,
+  )
+}
+
+test "the example's report" with scenarios {
+  with_example(() => {
+    expect run_command("in") == CommandResult { stdout: example_report.utf8_lossy() }
+  })
+}
+
+test "a factory with no lots" with scenarios {
+  with_example(() => {
+    write_file("in/lots.csv", samples.lots_header)
+    expect run_command("in").stdout
+      == "Lots that qualify: 0 of 0\nDuty saved: 0.00 USD\nDuty lost: 0.00 USD\n"
+  })
+}
+
+test "a mistake in the last lot leaves no report" with scenarios {
+  with_example(() => {
+    lots = samples.example_text("lots.csv")
+    write_file("in/lots.csv", "{lots}Z,fan,2025-01-01,1,36,USD,0,USD\n")
+    stderr = "regional-content: lots.csv, line 8: MXN has no rate on or before 2025-01-01\n"
+    expect run_command("in") == CommandResult { exit_code: 1, stderr }
+  })
+}
+
+test "rates for another home currency are refused" with scenarios {
+  with_example(() => {
+    stderr =
+      "regional-content: rates.csv, line 2: MXN is the home currency, so its rate has to be 1\n"
+    expect run_command("in --currency MXN") == CommandResult { exit_code: 1, stderr }
+  })
+}
+
+test "a missing file is named" with scenarios {
+  with_example(() => {
+    stderr = "regional-content: \"out/rates.csv\": no such file or folder\n"
+    expect run_command("out") == CommandResult { exit_code: 2, stderr }
+  })
+}
