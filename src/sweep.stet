@@ -2,7 +2,7 @@
 //
 // The lanes are floats, since vectors can't divide 64-bit integers and are slow to multiply them.
 // But every amount and every slack is a whole number below 2^53, which a float holds exactly.
-import ./ladder { Ladder, Step, plain_verdicts }
+import ./ladder { Flip, Ladder, Step, plain_first_flip, plain_verdicts }
 import ./money { hundred_percent }
 import ./rules { Method, Totals, Verdict }
 
@@ -150,4 +150,61 @@ pub simd fn verdicts(ladder: Ladder, reach: Step) -> List<Verdict> {
   }
 
   found
+}
+
+// Neighboring lanes are the two ends of a stretch of steps.
+const stretches = lanes - 1
+
+// But for rounding, a method's slack would be a straight line over the steps. Rounding only lowers
+// it, and by less than two cents. So if it's this far from zero at both ends of a stretch, and on
+// the same side, it stays on that side in between.
+const rounding_allowance = 20_000.0
+
+// Has a bit for each stretch over which one method is sure to pass.
+inline fn Slacks.sure_passes(self) -> u32 {
+  safe = [rounding_allowance; lanes]
+  at_both_ends(at_least(@build_down, safe))
+    | at_both_ends(at_least(@build_up, safe))
+    | at_both_ends(at_least(@net_cost, safe))
+}
+
+// Has a bit for each stretch over which every method is sure to fail.
+inline fn Slacks.sure_failures(self) -> u32 {
+  at_both_ends(at_least([-rounding_allowance; lanes], @best()))
+}
+
+fn at_both_ends(lane_bits: u32) -> u32 { lane_bits & (lane_bits >> 1) }
+
+// Finds the first step at which the lot changes sides. It spreads the lanes wide to pass over the
+// stretches where that can't happen, and narrows them to single steps wherever it might.
+pub simd fn first_flip(ladder: Ladder, reach: Step) -> Flip? {
+  tested claim same as plain_first_flip
+
+  if not fits_in_lanes(ladder) { return plain_first_flip(ladder, reach) }
+  terms = Terms.of(ladder)
+  qualifies = ladder.qualifies_at(0)
+
+  // No step up to `at` is a flip.
+  var at = 0, stride = 1
+  while stride * stretches < reach { stride *= stretches }
+  while at < reach {
+    slacks = terms.slacks(at, stride, reach)
+    if stride == 1 {
+      choices = slacks.choices()
+      lane = (if qualifies { ~choices.qualifies } else { choices.qualifies }).trailing_zeros()
+      if lane < lanes {
+        return Flip { step: at + lane, verdict: choices.verdict(lane) }
+      }
+
+      at += stretches
+      stride = stretches
+    } else {
+      settled = if qualifies { slacks.sure_passes() } else { slacks.sure_failures() }
+      passed = (~settled).trailing_zeros()
+      at += passed * stride
+      stride = if passed == stretches { stride * stretches } else { stride / stretches }
+    }
+  }
+
+  none
 }

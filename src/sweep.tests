@@ -69,3 +69,38 @@ test "the largest lot in lanes is judged to the cent" {
   ladder = Ladder { rule, fixed: half, moving: short, direction: each(Direction.all) }
   expect verdicts(ladder, 9999) == plain_verdicts(ladder, 9999)
 }
+
+test "the first flip is the plain version's" (reach: Step) {
+  for _ in 0..20 {
+    ladder = any_ladder(reach)
+    expect first_flip(ladder, reach) == plain_first_flip(ladder, reach)
+  }
+}
+
+test "a flip is found on either side of a stretch's end, and only within reach" {
+  fixed = Totals { ..Totals.zero(), sale: Bounds { low: 10_000_000, high: 10_000_000 } }
+  moving = Totals { ..Totals.zero(), foreign: 5_000_000 }
+  early = List.filled_by(460, number => number + 1)
+  for step in early + [3374, 3375, 3376, 3600, 3601, 6750, 6751, 9998, 9999] {
+    // Each step costs the lot 5.00, and it has that much to spare for each step but the last.
+    spare = 500 * (step - 1)
+    ladder = Ladder {
+      rule: Rule { build_down: 0 },
+      fixed: Totals { ..fixed, foreign: 5_000_000 - spare },
+      moving,
+      direction: :up,
+    }
+
+    expect first_flip(ladder, 9999) == Flip { step, verdict: none }
+    expect first_flip(ladder, step) == Flip { step, verdict: none }
+    expect first_flip(ladder, step - 1) is none
+  }
+}
+
+test "a flip that only rounding causes isn't passed over" {
+  // Everything is in one currency, so the exact share is always 60%. The ends of every wide stretch
+  // come to whole cents and pass.
+  moving = Totals { ..Totals.zero(), sale: Bounds { low: 10_000, high: 10_000 }, foreign: 4000 }
+  ladder = Ladder { rule: Rule { build_down: 6000 }, fixed: Totals.zero(), moving, direction: :up }
+  expect first_flip(ladder, 5000) == Flip { step: 1, verdict: none }
+}
