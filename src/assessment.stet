@@ -2,22 +2,26 @@
 import parallel
 import ./costing
 import ./factory { Factory, Lot }
+import ./ladder { Step }
 import ./money { hundred_percent }
 import ./rules { Test }
+import ./shifts { TippingPoint }
 
 pub data Assessment {
   best: Test,  // By the chosen method, or the one that comes closest if the lot fails.
   duty: Int,   // The cents that the preference is worth on this lot.
+  tipping_point: TippingPoint?,
 }
 
 // The assessments are in the order of the lots.
-pub fn assess_all(plant: Factory) -> List<Assessment> {
-  parallel.map(plant.lots, lot => assess(plant, lot))
+pub fn assess_all(plant: Factory, reach: Step) -> List<Assessment> {
+  parallel.map(plant.lots, lot => assess(plant, lot, reach))
 }
 
-pub fn assess(plant: Factory, lot: Lot) -> Assessment {
+pub fn assess(plant: Factory, lot: Lot, reach: Step) -> Assessment {
   product = plant.products[lot.product]
   costs = costing.cost(plant, lot)
   duty = Int(i128(costs.totals.sale.low) * product.duty_rate / hundred_percent)
-  Assessment { best: product.rule.best_test(costs.totals), duty }
+  tipping_point = shifts.tipping_point(product.rule, costs, reach)
+  Assessment { best: product.rule.best_test(costs.totals), duty, tipping_point }
 }

@@ -3,6 +3,7 @@ import io
 import system
 import ./assessment
 import ./factory { Factory }
+import ./money { Hundredths }
 import ./report
 import ./sheet { Mistake, Name }
 
@@ -11,14 +12,20 @@ import ./sheet { Mistake, Name }
 data Options {
   folder: cli.File,
   currency: Name = "USD",  // the home currency, which rates.csv quotes the others in
+  reach: Reach = 50,       // the largest shift to try
 }
 
-Options is cli.Cli { folder as "FOLDER", currency as "--currency CODE" }
+type Reach = Hundredths where 0 <= it < 100, "must be a percentage from 0 to 99.99"
+
+Options is cli.Cli {
+  folder as "FOLDER", currency as "--currency CODE", reach as "--reach PERCENT"
+}
 
 fn run(options: Options) -> Text {
   folder = options.folder.path()
   plant = Factory.load(options.currency, file => io.read_text("{folder}/{file}"))
-  report.text(plant, assessment.assess_all(plant))
+  reach = options.reach.units
+  report.text(plant, assessment.assess_all(plant, reach), reach)
 }
 
 // Prints the message on standard error, with any control characters escaped, and returns the code.

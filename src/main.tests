@@ -52,3 +52,12 @@ test "a missing file is named" with scenarios {
     expect run_command("out") == CommandResult { exit_code: 2, stderr }
   })
 }
+
+test "--reach limits the shifts" with scenarios {
+  with_example(() => {
+    printed = run_command("in --reach 2.5").stdout
+    expect printed.contains("sale price down 1.81%")
+    expect printed.count("no shift up to 2.50%") == 5
+    expect run_command("in --reach 100").exit_code == 2
+  })
+}

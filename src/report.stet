@@ -3,11 +3,14 @@ import unicode
 import ./assessment { Assessment }
 import ./catalog { home_currency }
 import ./factory { Factory }
+import ./ladder { Step }
 import ./wording { amount, percent }
 
-pub fn text(plant: Factory, assessments: [Assessment]) -> Text {
+pub fn text(plant: Factory, assessments: [Assessment], reach: Step) -> Text {
   numbers = List.filled_by(assessments.size, number => number)
-  qualifying = numbers.filter(number => assessments[number].best.passes())
+  qualifying = numbers
+    .filter(number => assessments[number].best.passes())
+    .sorted_by(number => assessments[number].tipping_point?.flip.step else reach + 1)
   failing = numbers
     .filter(number => not assessments[number].best.passes())
     .sorted_by(number => -assessments[number].duty)
@@ -18,13 +21,17 @@ pub fn text(plant: Factory, assessments: [Assessment]) -> Text {
   out.add("Duty lost: {amount(total_duty(assessments, failing))} {currency}\n")
 
   if not qualifying.is_empty() {
-    out.add("\nQualifying lots\n")
-    out.add(lots_table(plant, assessments, qualifying, ["method", "duty saved"]))
+    out.add("\nQualifying lots, with the easiest to fail first\n")
+    out.add(lots_table(plant, assessments, qualifying, reach, [
+      "method", "duty saved", "fails with",
+    ]))
   }
 
   if not failing.is_empty() {
     out.add("\nFailing lots, with the most duty first\n")
-    out.add(lots_table(plant, assessments, failing, ["closest method", "duty lost"]))
+    out.add(lots_table(plant, assessments, failing, reach, [
+      "closest method", "duty lost", "qualifies with",
+    ]))
   }
 
   out
@@ -40,10 +47,13 @@ fn lots_table(
   plant: Factory,
   assessments: [Assessment],
   numbers: [Int],
-  headings: [Str; 2],
+  reach: Step,
+  headings: [Str; 3],
 ) -> Text {
-  [method, duty] = headings
-  var rows: List<List<Text>> = [["lot", "product", method, "content", "needed", "margin", duty]]
+  [method, duty, shift] = headings
+  var rows: List<List<Text>> = [
+    ["lot", "product", method, "content", "needed", "margin", duty, shift],
+  ]
   for number in numbers {
     lot = plant.lots[number]
     assessed = assessments[number]
@@ -55,6 +65,7 @@ fn lots_table(
       percent(assessed.best.threshold),
       amount(assessed.best.margin()),
       amount(assessed.duty),
+      wording.tipping_point(plant.catalog, assessed.tipping_point, reach),
     ])
   }
 

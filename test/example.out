@@ -2,14 +2,14 @@ Lots that qualify: 4 of 6
 Duty saved: 13,866.00 USD
 Duty lost: 6,090.00 USD
 
-Qualifying lots
-lot    product  method      content  needed     margin  duty saved
-F-101  fan      net cost     62.54%  50.00%   7,352.00    3,384.00
-F-103  fan      build-down   60.72%  60.00%     332.00    2,162.00
-P-201  pump     net cost     57.72%  50.00%   3,763.60    1,320.00
-H-301  harness  net cost     80.60%  70.00%  12,776.10    7,000.00
+Qualifying lots, with the easiest to fail first
+lot    product  method      content  needed     margin  duty saved  fails with
+F-103  fan      build-down   60.72%  60.00%     332.00    2,162.00  sale price down 1.81%
+P-201  pump     net cost     57.72%  50.00%   3,763.60    1,320.00  foreign prices up 36.54%
+H-301  harness  net cost     80.60%  70.00%  12,776.10    7,000.00  MXN down 43.88%
+F-101  fan      net cost     62.54%  50.00%   7,352.00    3,384.00  no shift up to 50.00%
 
 Failing lots, with the most duty first
-lot    product  closest method  content  needed      margin  duty lost
-F-102  fan      net cost         37.65%  50.00%   -8,945.00   4,230.00
-P-202  pump     net cost         19.39%  50.00%  -21,258.00   1,860.00
+lot    product  closest method  content  needed      margin  duty lost  qualifies with
+F-102  fan      net cost         37.65%  50.00%   -8,945.00   4,230.00  foreign prices down 20.31%, by build-down
+P-202  pump     net cost         19.39%  50.00%  -21,258.00   1,860.00  foreign prices down 46.85%, by build-down

@@ -1,0 +1,62 @@
+// Finds the smallest shift of an exchange rate or a price that changes a lot's verdict.
+import ./catalog { home_currency }
+import ./costing { Costing }
+import ./ladder { Direction, Flip, Ladder, Step }
+import ./money { Bounds }
+import ./rules { Rule, Totals }
+import ./sweep
+
+// What shifts. When a currency goes up, all that's paid or received in it is worth more.
+pub type Driver = currency(Size) | foreign_prices | regional_prices | sale_price | own_costs
+
+pub data Shift { driver: Driver, ladder: Ladder }
+
+// Every shift that moves any of the lot's amounts, in the order that settles ties.
+pub fn all(rule: Rule, costs: Costing) -> List<Shift> {
+  totals = costs.totals
+  nothing = Totals.zero()
+  var drivers = List<(Driver, Totals)>()
+  for exposure in costs.exposures.sorted_by(exposure => exposure.currency) {
+    if exposure.currency == home_currency { continue }
+    drivers.push((:currency(exposure.currency), exposure.totals))
+  }
+
+  drivers.push((:foreign_prices, Totals { ..nothing, foreign: totals.foreign }))
+  drivers.push((:regional_prices, Totals { ..nothing, regional: totals.regional }))
+  drivers.push((:sale_price, Totals { ..nothing, sale: totals.sale }))
+  drivers.push((:own_costs, Totals { ..nothing, own: totals.own }))
+
+  var found = List<Shift>()
+  for (driver, moving) in drivers {
+    if moving == nothing { continue }
+    fixed = without(totals, moving)
+    for direction in Direction.all {
+      found.push(Shift { driver, ladder: Ladder { rule, fixed, moving, direction } })
+    }
+  }
+
+  found
+}
+
+fn without(whole: Totals, part: Totals) -> Totals {
+  Totals {
+    sale: Bounds { low: whole.sale.low - part.sale.low, high: whole.sale.high - part.sale.high },
+    foreign: whole.foreign - part.foreign,
+    regional: whole.regional - part.regional,
+    own: whole.own - part.own,
+  }
+}
+
+pub data TippingPoint { driver: Driver, direction: Direction, flip: Flip }
+
+// Returns none if no shift within reach makes a qualifying lot fail, or a failing one qualify.
+pub fn tipping_point(rule: Rule, costs: Costing, reach: Step) -> TippingPoint? {
+  var nearest: TippingPoint? = none, limit = reach
+  for shift in all(rule, costs) {
+    flip = sweep.first_flip(shift.ladder, limit) else continue
+    nearest = TippingPoint { driver: shift.driver, direction: shift.ladder.direction, flip }
+    limit = flip.step - 1
+  }
+
+  nearest
+}
