@@ -5,3 +5,4 @@ F-103,fan,2026-09-14,1000,46000.00,USD,75000.00,MXN
 P-201,pump,2026-04-20,800,52800.00,USD,96000.00,MXN
 P-202,pump,2026-10-05,1200,74400.00,USD,96000.00,MXN
 H-301,harness,2026-05-11,10000,140000.00,USD,400000.00,MXN
+P-203,pump,2026-11-16,600,49200.00,USD,48000.00,MXN

@@ -1,9 +1,10 @@
-// Judges each lot.
+// Judges each lot, and plans the rescue of those that fail.
 import parallel
 import ./costing
 import ./factory { Factory, Lot }
 import ./ladder { Step }
 import ./money { hundred_percent }
+import ./rescue { Case, Request }
 import ./rules { Test }
 import ./shifts { TippingPoint }
 
@@ -11,17 +12,39 @@ pub data Assessment {
   best: Test,  // By the chosen method, or the one that comes closest if the lot fails.
   duty: Int,   // The cents that the preference is worth on this lot.
   tipping_point: TippingPoint?,
+  can_be_rescued: Bool,
 }
 
 // The assessments are in the order of the lots.
-pub fn assess_all(plant: Factory, reach: Step) -> List<Assessment> {
-  parallel.map(plant.lots, lot => assess(plant, lot, reach))
+pub data Findings { reach: Step, assessments: List<Assessment>, requests: List<Request> }
+
+pub fn examine(plant: Factory, reach: Step, max_requests: Size) -> Findings {
+  var assessments = List<Assessment>(), cases = List<Case?>()
+  for (assessed, case) in take parallel.map(plant.lots, lot => assess(plant, lot, reach)) {
+    assessments.push(assessed)
+    cases.push(case)
+  }
+
+  Findings { reach, assessments, requests: rescue.plan(cases, max_requests) }
 }
 
-pub fn assess(plant: Factory, lot: Lot, reach: Step) -> Assessment {
+fn assess(plant: Factory, lot: Lot, reach: Step) -> (Assessment, Case?) {
   product = plant.products[lot.product]
   costs = costing.cost(plant, lot)
   duty = Int(i128(costs.totals.sale.low) * product.duty_rate / hundred_percent)
-  tipping_point = shifts.tipping_point(product.rule, costs, reach)
-  Assessment { best: product.rule.best_test(costs.totals), duty, tipping_point }
+  case = rescue.case_for(product.rule, costs, duty)
+  assessed = Assessment {
+    best: product.rule.best_test(costs.totals),
+    duty,
+    tipping_point: shifts.tipping_point(product.rule, costs, reach),
+    can_be_rescued: case is not none,
+  }
+
+  (assessed, case)
+}
+
+pub fn Findings.duty_of(self, lots: [Size]) -> i128 {
+  var total: i128 = 0
+  for lot in lots { total += @assessments[lot].duty }
+  total
 }

@@ -13,19 +13,22 @@ data Options {
   folder: cli.File,
   currency: Name = "USD",  // the home currency, which rates.csv quotes the others in
   reach: Reach = 50,       // the largest shift to try
+  requests: Size = 10,     // the most requests for declarations to list
 }
 
 type Reach = Hundredths where 0 <= it < 100, "must be a percentage from 0 to 99.99"
 
 Options is cli.Cli {
-  folder as "FOLDER", currency as "--currency CODE", reach as "--reach PERCENT"
+  folder as "FOLDER",
+  currency as "--currency CODE",
+  reach as "--reach PERCENT",
+  requests as "--requests N"
 }
 
 fn run(options: Options) -> Text {
   folder = options.folder.path()
   plant = Factory.load(options.currency, file => io.read_text("{folder}/{file}"))
-  reach = options.reach.units
-  report.text(plant, assessment.assess_all(plant, reach), reach)
+  report.text(plant, assessment.examine(plant, options.reach.units, options.requests))
 }
 
 // Prints the message on standard error, with any control characters escaped, and returns the code.

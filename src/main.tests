@@ -24,8 +24,13 @@ test "the example's report" with scenarios {
 test "a factory with no lots" with scenarios {
   with_example(() => {
     write_file("in/lots.csv", samples.lots_header)
-    expect run_command("in").stdout
-      == "Lots that qualify: 0 of 0\nDuty saved: 0.00 USD\nDuty lost: 0.00 USD\n"
+    expect run_command("in").stdout == """
+      Lots that qualify                 0  of 0
+      Duty saved                     0.00  USD
+      Duty lost                      0.00  USD
+      Lost for want of declarations  0.00  USD
+
+      """
   })
 }
 
@@ -33,7 +38,7 @@ test "a mistake in the last lot leaves no report" with scenarios {
   with_example(() => {
     lots = samples.example_text("lots.csv")
     write_file("in/lots.csv", "{lots}Z,fan,2025-01-01,1,36,USD,0,USD\n")
-    stderr = "regional-content: lots.csv, line 8: MXN has no rate on or before 2025-01-01\n"
+    stderr = "regional-content: lots.csv, line 9: MXN has no rate on or before 2025-01-01\n"
     expect run_command("in") == CommandResult { exit_code: 1, stderr }
   })
 }
@@ -57,7 +62,15 @@ test "--reach limits the shifts" with scenarios {
   with_example(() => {
     printed = run_command("in --reach 2.5").stdout
     expect printed.contains("sale price down 1.81%")
-    expect printed.count("no shift up to 2.50%") == 5
+    expect printed.count("no shift up to 2.50%") == 6
     expect run_command("in --reach 100").exit_code == 2
+  })
+}
+
+test "--requests limits the plan" with scenarios {
+  with_example(() => {
+    printed = run_command("in --requests 1").stdout
+    expect printed.contains("controller") and not printed.contains("housing")
+    expect not run_command("in --requests 0").stdout.contains("Declarations to ask for")
   })
 }

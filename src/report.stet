@@ -1,62 +1,58 @@
 // The report on all the lots, for people to read.
+import time { Date }
 import unicode
-import ./assessment { Assessment }
+import ./assessment { Findings }
 import ./catalog { home_currency }
 import ./factory { Factory }
-import ./ladder { Step }
 import ./wording { amount, percent }
 
-pub fn text(plant: Factory, assessments: [Assessment], reach: Step) -> Text {
-  numbers = List.filled_by(assessments.size, number => number)
-  qualifying = numbers
-    .filter(number => assessments[number].best.passes())
-    .sorted_by(number => assessments[number].tipping_point?.flip.step else reach + 1)
-  failing = numbers
-    .filter(number => not assessments[number].best.passes())
-    .sorted_by(number => -assessments[number].duty)
+pub fn text(plant: Factory, findings: Findings) -> Text {
+  assessments = findings.assessments
+  lots = List.filled_by(assessments.size, lot => Size(lot))
+  qualifying = lots
+    .filter(lot => assessments[lot].best.passes())
+    .sorted_by(lot => assessments[lot].tipping_point?.flip.step else findings.reach + 1)
+  failing =
+    lots.filter(lot => not assessments[lot].best.passes()).sorted_by(lot => -assessments[lot].duty)
+  rescuable = failing.filter(lot => assessments[lot].can_be_rescued)
 
   currency = plant.catalog.currencies[home_currency].name
-  var out = "Lots that qualify: {qualifying.size.with_commas()} of {numbers.size.with_commas()}\n"
-  out.add("Duty saved: {amount(total_duty(assessments, qualifying))} {currency}\n")
-  out.add("Duty lost: {amount(total_duty(assessments, failing))} {currency}\n")
+  var out = unicode.format_table(
+    [
+      ["Lots that qualify", qualifying.size.with_commas(), "of {lots.size.with_commas()}"],
+      ["Duty saved", amount(findings.duty_of(qualifying)), currency],
+      ["Duty lost", amount(findings.duty_of(failing)), currency],
+      ["Lost for want of declarations", amount(findings.duty_of(rescuable)), currency],
+    ],
+    [:left, :right],
+  )
+
+  if not findings.requests.is_empty() {
+    out.add("\nDeclarations to ask for, in order\n")
+    out.add(requests_table(plant, findings))
+  }
 
   if not qualifying.is_empty() {
     out.add("\nQualifying lots, with the easiest to fail first\n")
-    out.add(lots_table(plant, assessments, qualifying, reach, [
-      "method", "duty saved", "fails with",
-    ]))
+    out.add(lots_table(plant, findings, qualifying, ["method", "duty saved", "fails with"]))
   }
 
   if not failing.is_empty() {
     out.add("\nFailing lots, with the most duty first\n")
-    out.add(lots_table(plant, assessments, failing, reach, [
-      "closest method", "duty lost", "qualifies with",
-    ]))
+    out.add(lots_table(plant, findings, failing, ["closest method", "duty lost", "qualifies with"]))
   }
 
   out
 }
 
-fn total_duty(assessments: [Assessment], numbers: [Int]) -> i128 {
-  var total: i128 = 0
-  for number in numbers { total += assessments[number].duty }
-  total
-}
-
-fn lots_table(
-  plant: Factory,
-  assessments: [Assessment],
-  numbers: [Int],
-  reach: Step,
-  headings: [Str; 3],
-) -> Text {
+fn lots_table(plant: Factory, findings: Findings, lots: [Size], headings: [Str; 3]) -> Text {
   [method, duty, shift] = headings
   var rows: List<List<Text>> = [
     ["lot", "product", method, "content", "needed", "margin", duty, shift],
   ]
-  for number in numbers {
+  for number in lots {
     lot = plant.lots[number]
-    assessed = assessments[number]
+    assessed = findings.assessments[number]
     rows.push([
       lot.name,
       plant.products[lot.product].name,
@@ -65,9 +61,50 @@ fn lots_table(
       percent(assessed.best.threshold),
       amount(assessed.best.margin()),
       amount(assessed.duty),
-      wording.tipping_point(plant.catalog, assessed.tipping_point, reach),
+      wording.tipping_point(plant.catalog, assessed.tipping_point, findings.reach),
     ])
   }
 
   unicode.format_table(rows, [:left, :left, :left, :right, :right, :right, :right])
+}
+
+// Each part of a request has a row, and the last one says what the request rescues.
+fn requests_table(plant: Factory, findings: Findings) -> Text {
+  periods = periods_to_cover(plant, findings)
+  var rows: List<List<Text>> = [
+    ["request", "part", "supplier", "from", "until", "lots", "duty rescued", "in all"],
+  ]
+  var total: i128 = 0
+  for position, request in findings.requests {
+    for number in request.parts {
+      part = plant.catalog.parts[number]
+      period = periods.get(number) else panic("a request rescues a lot that lacks all of its parts")
+      rows.push(["{position + 1}", part.name, part.supplier, "{period.from}", "{period.until}"])
+    }
+
+    duty = findings.duty_of(request.rescued.map(rescued => rescued.lot))
+    total += duty
+    rows[rows.size - 1].append([request.rescued.size.with_commas(), amount(duty), amount(total)])
+  }
+
+  unicode.format_table(rows, [:left, :left, :left, :left, :left, :right, :right, :right])
+}
+
+data Period { from: Date, until: Date }
+
+// A part's declaration has to cover every lot that relies on it, even in a later request.
+fn periods_to_cover(plant: Factory, findings: Findings) -> Map<Size, Period> {
+  var periods = Map<Size, Period>()
+  for request in findings.requests {
+    for rescued in request.rescued {
+      date = plant.lots[rescued.lot].date
+      for part in rescued.relies_on {
+        edit period = periods.get_or_insert(part, Period { from: date, until: date })
+        if date < period.from { period.from = date }
+        if date > period.until { period.until = date }
+      }
+    }
+  }
+
+  periods
 }
