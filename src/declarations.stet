@@ -11,7 +11,7 @@ pub data Declaration { supplier: Text, origin: Origin, from: Date, until: Date }
 // regional.
 pub table Standing | is_missing: Bool | label: Str {
   regional         | false            | "regional"
-  declared_foreign | false            | "declared foreign"
+  declared_foreign | false            | "declared so"
   out_of_date      | true             | "no declaration for this date"
   other_supplier   | true             | "declared by another supplier"
   undeclared       | true             | "no declaration"

@@ -6,11 +6,13 @@ import ./factory { Factory }
 import ./money { Hundredths }
 import ./report
 import ./sheet { Mistake, Name }
+import ./worksheet
 
 // Checks whether each factory lot has enough regional value for a trade preference. FOLDER holds
 // rules.csv, parts.csv, parts_lists.csv, declarations.csv, rates.csv and lots.csv.
 data Options {
   folder: cli.File,
+  lot: Name?,              // show the worksheet of just this lot
   currency: Name = "USD",  // the home currency, which rates.csv quotes the others in
   reach: Reach = 50,       // the largest shift to try
   requests: Size = 10,     // the most requests for declarations to list
@@ -20,15 +22,24 @@ type Reach = Hundredths where 0 <= it < 100, "must be a percentage from 0 to 99.
 
 Options is cli.Cli {
   folder as "FOLDER",
+  lot as "--lot NAME",
   currency as "--currency CODE",
   reach as "--reach PERCENT",
   requests as "--requests N"
 }
 
+data NoSuchLot { name: Text }
+
 fn run(options: Options) -> Text {
   folder = options.folder.path()
   plant = Factory.load(options.currency, file => io.read_text("{folder}/{file}"))
-  report.text(plant, assessment.examine(plant, options.reach.units, options.requests))
+  reach = options.reach.units
+  if options.lot is some(name) {
+    lot = plant.lots.first_where(lot => lot.name == name) else fail NoSuchLot { name }
+    return worksheet.text(plant, lot, reach)
+  }
+
+  report.text(plant, assessment.examine(plant, reach, options.requests))
 }
 
 // Prints the message on standard error, with any control characters escaped, and returns the code.
@@ -41,6 +52,7 @@ fn main() -> u8 {
   output = run(options) catch e {
     return match e {
       Mistake(mistake) => complain(1, mistake.describe())
+      NoSuchLot(missing) => complain(2, "there's no lot named {missing.name}")
       io.Error(unreadable) => complain(2, "{unreadable}")
     }
   }

@@ -3,6 +3,7 @@ import server/scenarios { CommandResult, read_file, run_command, write_file }
 import ./samples
 
 const example_report: [u8] = embed "../test/example.out"
+const example_worksheet: [u8] = embed "../test/worksheet.out"
 
 // Starts with the example's files in the folder `in`.
 fn with_example(scene: fn()) {
@@ -72,5 +73,21 @@ test "--requests limits the plan" with scenarios {
     printed = run_command("in --requests 1").stdout
     expect printed.contains("controller") and not printed.contains("housing")
     expect not run_command("in --requests 0").stdout.contains("Declarations to ask for")
+  })
+}
+
+test "a lot's worksheet" with scenarios {
+  with_example(() => {
+    expect run_command("in --lot F-103") == CommandResult { stdout: example_worksheet.utf8_lossy() }
+    expect run_command("in --lot F-9")
+      == CommandResult { exit_code: 2, stderr: "regional-content: there's no lot named F-9\n" }
+  })
+}
+
+test "a worksheet shows both roundings of a sale value, so that each test can be followed"
+    with scenarios {
+  with_example(() => {
+    write_file("in/lots.csv", "{samples.lots_header}\nA,pump,2026-03-02,1,1200.01,MXN,0,USD")
+    expect run_command("in --lot A").stdout.contains("66.00\nSale value for build-up  66.01\n")
   })
 }

@@ -2,7 +2,7 @@
 import ./catalog { Catalog }
 import ./ladder { Step }
 import ./money { Hundredths }
-import ./rules { Test }
+import ./rules { Test, Verdict }
 import ./shifts { Driver, TippingPoint }
 
 // It takes an i128, since the duty of many lots may not fit in an Int.
@@ -16,6 +16,10 @@ pub fn percent(basis_points: Int) -> Text { "{Hundredths.units(basis_points)}%" 
 
 pub fn share(test: Test) -> Text {
   if test.share() is some(basis_points) { percent(basis_points) } else { "-" }
+}
+
+pub fn verdict(found: Verdict) -> Text {
+  if found is some(method) { "qualifies by {method.label}" } else { "fails" }
 }
 
 pub fn driver_name(bought: Catalog, driver: Driver) -> Str {

@@ -1,0 +1,104 @@
+// How one lot's verdict comes about: its parts, its tests, and its verdicts under every shift.
+import unicode
+import ./catalog { home_currency }
+import ./costing { Costing }
+import ./factory { Factory, Lot }
+import ./ladder { Step }
+import ./rules { Method, Rule, Totals, Verdict }
+import ./shifts
+import ./sweep
+import ./wording { amount, percent }
+
+pub fn text(plant: Factory, lot: Lot, reach: Step) -> Text {
+  product = plant.products[lot.product]
+  costs = costing.cost(plant, lot)
+  heading = unicode.format_table(
+    [
+      ["Lot", lot.name],
+      ["Made", "{lot.units.with_commas()} of {product.name}, on {lot.date}"],
+      ["Verdict", wording.verdict(product.rule.verdict(costs.totals))],
+      ["Amounts in", plant.catalog.currencies[home_currency].name],
+    ],
+    [],
+  )
+
+  [
+    heading,
+    parts_table(plant, costs),
+    totals_table(costs.totals),
+    tests_table(product.rule, costs.totals),
+    shifts_table(plant, product.rule, costs, reach),
+  ].join("\n")
+}
+
+fn parts_table(plant: Factory, costs: Costing) -> Text {
+  var rows: List<List<Text>> = [["part", "supplier", "cost", "counts as"]]
+  for line in costs.lines.sorted_by(line => line.part) {
+    part = plant.catalog.parts[line.part]
+    rows.push(
+      if line.standing == :regional {
+        [part.name, part.supplier, amount(line.cost.low), "regional"]
+      } else {
+        [part.name, part.supplier, amount(line.cost.high), "foreign: {line.standing.label}"]
+      }
+    )
+  }
+
+  unicode.format_table(rows, [:left, :left, :right])
+}
+
+fn totals_table(totals: Totals) -> Text {
+  var rows: List<List<Text>> = [
+    ["Foreign parts", amount(totals.foreign)],
+    ["Regional parts", amount(totals.regional)],
+    ["Own costs", amount(totals.own)],
+    ["Sale value", amount(totals.sale.low)],
+  ]
+
+  if totals.sale.high != totals.sale.low {
+    rows.push(["Sale value for build-up", amount(totals.sale.high)])
+  }
+
+  unicode.format_table(rows, [:left, :right])
+}
+
+fn tests_table(rule: Rule, totals: Totals) -> Text {
+  var rows: List<List<Text>> = [["method", "content", "needed", "margin"]]
+  for method in Method.all {
+    test = rule.test(method, totals) else continue
+    rows.push([method.label, wording.share(test), percent(test.threshold), amount(test.margin())])
+  }
+
+  unicode.format_table(rows, [:left, :right, :right, :right])
+}
+
+fn shifts_table(plant: Factory, rule: Rule, costs: Costing, reach: Step) -> Text {
+  var rows: List<List<Text>> = [["shift", "changes up to {percent(reach)}"]]
+  for shift in shifts.all(rule, costs) {
+    name = "{wording.driver_name(plant.catalog, shift.driver)} {shift.ladder.direction.name}"
+    rows.push([name, changes(sweep.verdicts(shift.ladder, reach))])
+  }
+
+  unicode.format_table(rows, [])
+}
+
+// Rounding can toss a small lot to and fro hundreds of times.
+const max_changes_shown = 3
+
+fn changes(verdicts: [Verdict]) -> Text {
+  var found = List<Text>()
+  for step in 1..verdicts.size {
+    if verdicts[step] == verdicts[step - 1] { continue }
+    found.push("{wording.verdict(verdicts[step])} at {percent(step)}")
+  }
+
+  if found.is_empty() { return "none" }
+  shown = found.first_items(max_changes_shown).join(", ")
+  if found.size <= max_changes_shown { return shown }
+  "{shown}, and {(found.size - max_changes_shown).with_commas()} more"
+}
+
+expect changes([none, none]) == "none"
+
+expect changes([:build_up, :net_cost, :net_cost, none, :net_cost, none])
+  == "qualifies by net cost at 0.01%, fails at 0.03%, qualifies by net cost at 0.04%, and 1 more"
