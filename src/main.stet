@@ -2,6 +2,7 @@ import cli
 import io
 import system
 import ./assessment
+import ./export
 import ./factory { Factory }
 import ./money { Hundredths }
 import ./report
@@ -13,10 +14,11 @@ import ./worksheet
 data Options {
   folder: cli.File,
   lot: Name?,              // show the worksheet of just this lot
+  csv: Bool,               // print a row of CSV for each lot, in place of the report
   currency: Name = "USD",  // the home currency, which rates.csv quotes the others in
   reach: Reach = 50,       // the largest shift to try
   requests: Size = 10,     // the most requests for declarations to list
-}
+} where not (csv and lot is not none), "--csv and --lot can't be used together"
 
 type Reach = Hundredths where 0 <= it < 100, "must be a percentage from 0 to 99.99"
 
@@ -37,6 +39,10 @@ fn run(options: Options) -> Text {
   if options.lot is some(name) {
     lot = plant.lots.first_where(lot => lot.name == name) else fail NoSuchLot { name }
     return worksheet.text(plant, lot, reach)
+  }
+
+  if options.csv {
+    return export.text(plant, assessment.examine(plant, reach, 0))
   }
 
   report.text(plant, assessment.examine(plant, reach, options.requests))

@@ -91,3 +91,23 @@ test "a worksheet shows both roundings of a sale value, so that each test can be
     expect run_command("in --lot A").stdout.contains("66.00\nSale value for build-up  66.01\n")
   })
 }
+
+test "--csv has a row for each lot, and defuses formulas" with scenarios {
+  with_example(() => {
+    write_file(
+      "in/lots.csv",
+      """
+        {samples.lots_header}
+        F-102,fan,2026-08-10,2500,90000.00,USD,187500.00,MXN
+        =1+1,fan,2026-03-02,2000,72000.00,USD,150000.00,MXN
+        """,
+    )
+    expect run_command("in --csv").stdout == """
+      lot,product,verdict,method,content,needed,margin,duty,tipped_by,shift
+      F-102,fan,fails,net_cost,37.65,50.00,-8945.00,4230.00,foreign prices,-20.31
+      "'=1+1",fan,qualifies,net_cost,62.54,50.00,7352.00,3384.00,,
+
+      """
+    expect run_command("in --csv --lot F-102").exit_code == 2
+  })
+}

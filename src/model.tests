@@ -1,0 +1,302 @@
+// A slow, plain version of the whole check, and random factories to try it on. It's written from
+// README.md, and calls nothing of the program's.
+import sim
+
+// Days are in January 2026. Prices and rates are in ten-thousandths, and quantities in halves.
+pub data Declared { part: Int, is_own: Bool, is_regional: Bool, from: Int, until: Int }
+pub data Part { price: Int, currency: Int }
+pub data Entry { assembly: Int, is_part: Bool, component: Int, halves: Int }
+pub data Terms { thresholds: List<Int?>, duty_rate: Int }
+pub data Sum { cents: Int, currency: Int }
+pub data Batch { product: Int, day: Int, units: Int, sale: Sum, own: Sum }
+
+// Every assembly is a product too. Each currency has one rate until day 4, and another from day 5.
+pub data World {
+  rates: List<(Int, Int)>,
+  parts: List<Part>,
+  declarations: List<Declared>,
+  entries: List<Entry>,
+  terms: List<Terms>,
+  lots: List<Batch>,
+}
+
+const currencies: List<Text> = ["USD", "MXN", "CNY"]
+const methods: List<Text> = ["build_down", "build_up", "net_cost"]
+const part_count = 5
+const assembly_count = 3
+
+fn between(low: Int, high: Int) -> Int { low + Sim.below(high - low + 1) }
+
+// `size` is a typical price. If it's small, rounding decides many verdicts.
+pub fn any_world(lot_count: Int) -> World {
+  size = sim.one_of([200, 10_000, 3_000_000])
+  World {
+    rates: [(10_000, 10_000), (between(5000, 9000), 7500), (12_345, between(9000, 15_000))],
+    parts: List.filled_by(part_count, _ => Part {
+      price: between(1, size),
+      currency: Sim.below(3),
+    }),
+    declarations: List.filled_by(between(2, 9), _ => any_declaration()),
+    entries: List.filled_by(assembly_count, any_entries).flat_map(each => each),
+    terms: List.filled_by(assembly_count, _ => any_terms()),
+    lots: List.filled_by(lot_count, _ => any_lot(size)),
+  }
+}
+
+fn any_declaration() -> Declared {
+  from = between(1, 4)
+  Declared {
+    part: Sim.below(part_count),
+    is_own: Sim.below(6) < 5,
+    is_regional: Sim.below(6) < 5,
+    from,
+    until: between(from, 9),
+  }
+}
+
+fn any_entries(assembly: Int) -> List<Entry> {
+  List.filled_by(between(1, 4), _ => {
+    is_part = assembly == 0 or Sim.below(3) < 2
+    component = Sim.below(if is_part { part_count } else { assembly })
+    Entry { assembly, is_part, component, halves: between(1, 4) }
+  })
+}
+
+fn any_terms() -> Terms {
+  required = Sim.below(3)
+  thresholds = List.filled_by(3, method => {
+    if method == required or Sim.below(2) == 0 { some(between(2000, 8000)) } else { none }
+  })
+
+  Terms { thresholds, duty_rate: between(0, 2000) }
+}
+
+fn any_lot(size: Int) -> Batch {
+  units = between(1, 9)
+  Batch {
+    product: Sim.below(assembly_count),
+    day: between(1, 9),
+    units,
+    sale: Sum { cents: between(1, units * size / 25), currency: Sim.below(3) },
+    own: Sum { cents: between(0, units * size / 200), currency: Sim.below(3) },
+  }
+}
+
+type TwoPlaces = Decimal(2)
+type FourPlaces = Decimal(4)
+
+fn hundredths(number: Int) -> Text { TwoPlaces.units(number).text() }
+fn ten_thousandths(number: Int) -> Text { FourPlaces.units(number).text() }
+fn date(day: Int) -> Text { "2026-01-0{day}" }
+
+pub fn World.file(self, name: Str) -> Text {
+  var rows = List<Text>()
+  match name {
+    "rates.csv" => {
+      rows.push("currency,from,rate")
+      for currency, (early, late) in @rates {
+        rows.push("{currencies[currency]},{date(5)},{ten_thousandths(late)}")
+        rows.push("{currencies[currency]},{date(1)},{ten_thousandths(early)}")
+      }
+    }
+    "parts.csv" => {
+      rows.push("part,supplier,price,currency")
+      for number, part in @parts {
+        rows.push("p{number},own,{ten_thousandths(part.price)},{currencies[part.currency]}")
+      }
+    }
+    "declarations.csv" => {
+      rows.push("part,supplier,origin,from,until")
+      for each in @declarations {
+        supplier = if each.is_own { "own" } else { "other" }
+        origin = if each.is_regional { "regional" } else { "foreign" }
+        rows.push("p{each.part},{supplier},{origin},{date(each.from)},{date(each.until)}")
+      }
+    }
+    "parts_lists.csv" => {
+      rows.push("assembly,component,quantity")
+      for each in reverse @entries {
+        kind = if each.is_part { "p" } else { "a" }
+        rows.push("a{each.assembly},{kind}{each.component},{hundredths(each.halves * 50)}")
+      }
+    }
+    "rules.csv" => {
+      rows.push("product,build_down,build_up,net_cost,duty_saved")
+      for product, terms in @terms {
+        thresholds = terms.thresholds.map(each => each.map(hundredths) else "").join(",")
+        rows.push("a{product},{thresholds},{hundredths(terms.duty_rate)}")
+      }
+    }
+    else => {
+      rows.push("lot,product,date,units,sale_value,sale_currency,own_cost,own_currency")
+      for number, lot in @lots {
+        sums = [lot.sale, lot.own].map(sum => "{hundredths(sum.cents)},{currencies[sum.currency]}")
+        rows.push("L{number},a{lot.product},{date(lot.day)},{lot.units},{sums.join(",")}")
+      }
+    }
+  }
+
+  rows.join("\n")
+}
+
+// How many of a part are in an assembly, in eighths, since there are at most three levels of
+// halves.
+fn World.eighths(self, assembly: Int, part: Int) -> Int {
+  var total = 0
+  for each in @entries {
+    if each.assembly != assembly { continue }
+    inside = if not each.is_part {
+      @eighths(each.component, part)
+    } else if each.component == part {
+      8
+    } else {
+      0
+    }
+
+    total += inside * each.halves / 2
+  }
+
+  total
+}
+
+type Kind = sale | foreign | regional | own
+
+// An amount with no rounding, of which there are `per_cent` to a cent of the home currency.
+data Item { kind: Kind, currency: Int, exact: Int }
+
+const per_cent = 8 * 100 * 10_000
+
+fn World.item(self, kind: Kind, eight_hundredths_of_cents: Int, currency: Int, day: Int) -> Item {
+  (early, late) = @rates[currency]
+  Item { kind, currency, exact: eight_hundredths_of_cents * if day < 5 { early } else { late } }
+}
+
+fn World.items(self, lot: Batch) -> List<Item> {
+  var items: List<Item> = [
+    @item(:sale, lot.sale.cents * 800, lot.sale.currency, lot.day),
+    @item(:own, lot.own.cents * 800, lot.own.currency, lot.day),
+  ]
+
+  for number, part in @parts {
+    valid = @declarations.filter(
+      each => each.part == number and each.is_own and each.from <= lot.day <= each.until
+    )
+    is_regional = not valid.is_empty() and valid.all(each => each.is_regional)
+    cost = lot.units * @eighths(lot.product, number) * part.price
+    items.push(@item(if is_regional { :regional } else { :foreign }, cost, part.currency, lot.day))
+  }
+
+  items
+}
+
+// What can shift, by the names that the program prints and in the order that settles ties.
+const drivers: List<Text> = [
+  "MXN", "CNY", "foreign prices", "regional prices", "sale price", "own costs",
+]
+
+fn Item.is_moved_by(self, driver: Int) -> Bool {
+  if driver < 2 {
+    @currency == driver + 1
+  } else {
+    @kind == [Kind.foreign, :regional, :sale, :own][driver - 2]
+  }
+}
+
+// Each item is rounded to cents, and those that move are added up, shifted and rounded again.
+fn total(items: [Item], kind: Kind, rounding: Round, driver: Int, shift: Int) -> Int {
+  var fixed = 0, moving = 0
+  for item in items {
+    if item.kind != kind { continue }
+    cents = item.exact.mul_div(1, per_cent, rounding) else panic("it fits")
+    if item.is_moved_by(driver) { moving += cents } else { fixed += cents }
+  }
+
+  fixed + (moving.mul_div(10_000 + shift, 10_000, rounding) else panic("it fits"))
+}
+
+data Ratio { method: Int, needed: Int, above: Int, below: Int }
+
+fn Ratio.room(self) -> Int { @above * 10_000 - @needed * @below }
+
+fn best_ratio(
+  terms: Terms,
+  sale_down: Int,
+  sale_up: Int,
+  foreign: Int,
+  regional: Int,
+  own: Int,
+) -> Ratio {
+  cost = foreign + regional + own
+  var best: Ratio? = none
+  for method, (above, below) in [
+    (sale_down - foreign, sale_down),
+    (regional, sale_up),
+    (cost - foreign, cost),
+  ] {
+    ratio = Ratio { method, needed: terms.thresholds[method] else continue, above, below }
+    if not (best is some(earlier) and earlier.room() >= ratio.room()) { best = ratio }
+  }
+
+  best else panic("some method is permitted")
+}
+
+fn shifted_ratio(terms: Terms, items: [Item], driver: Int, shift: Int) -> Ratio {
+  best_ratio(
+    terms,
+    total(items, :sale, :floor, driver, shift),
+    total(items, :sale, :ceiling, driver, shift),
+    total(items, :foreign, :ceiling, driver, shift),
+    total(items, :regional, :floor, driver, shift),
+    total(items, :own, :floor, driver, shift),
+  )
+}
+
+pub fn World.qualifies(self, lot: Batch) -> Bool {
+  shifted_ratio(@terms[lot.product], @items(lot), 0, 0).room() >= 0
+}
+
+pub fn World.qualifies_unrounded(self, lot: Batch) -> Bool {
+  items = @items(lot)
+  sums = Kind.all.map(kind => items.sum(item => if item.kind == kind { item.exact } else { 0 }))
+  best_ratio(@terms[lot.product], sums[0], sums[0], sums[1], sums[2], sums[3]).room() >= 0
+}
+
+pub fn World.duty(self, lot: Batch) -> Int {
+  total(@items(lot), :sale, :floor, 0, 0) * @terms[lot.product].duty_rate / 10_000
+}
+
+fn World.tipping_point(self, lot: Batch, reach: Int) -> Text {
+  items = @items(lot)
+  qualifies = @qualifies(lot)
+  for step in 1..=reach {
+    for driver, name in drivers {
+      for shift in [step, -step] {
+        passes = shifted_ratio(@terms[lot.product], items, driver, shift).room() >= 0
+        if passes != qualifies { return "{name},{hundredths(shift)}" }
+      }
+    }
+  }
+
+  ","
+}
+
+// What `--csv` should print.
+pub fn World.results(self, reach: Int) -> Text {
+  var out = "lot,product,verdict,method,content,needed,margin,duty,tipped_by,shift\n"
+  for number, lot in @lots {
+    best = shifted_ratio(@terms[lot.product], @items(lot), 0, 0)
+    verdict = if @qualifies(lot) { "qualifies" } else { "fails" }
+    content = if best.below == 0 {
+      ""
+    } else {
+      hundredths((best.above * 10_000).floor_div(best.below))
+    }
+
+    margin = best.above - (best.needed * best.below).ceil_div(10_000)
+    out.add("L{number},a{lot.product},{verdict},{methods[best.method]},{content},")
+    out.add("{hundredths(best.needed)},{hundredths(margin)},{hundredths(@duty(lot))},")
+    out.add("{@tipping_point(lot, reach)}\n")
+  }
+
+  out
+}
