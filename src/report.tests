@@ -1,0 +1,56 @@
+import ./model { Declared, World }
+
+fn duty_saved(world: World) -> Int {
+  world.lots.sum(lot => if world.qualifies(lot) { world.duty(lot) } else { 0 })
+}
+
+fn regional(part: Int, from: Int = 1, until: Int = 9) -> Declared {
+  Declared { part, is_own: true, is_regional: true, from, until }
+}
+
+fn gain_from(world: World, obtained: [Declared]) -> Int {
+  duty_saved(World { ..world, declarations: world.declarations + obtained }) - duty_saved(world)
+}
+
+fn report_on(world: World, max_requests: Size) -> Text {
+  plant = Factory.load("USD", name => world.file(name))
+  text(plant, assessment.examine(plant, 0, max_requests))
+}
+
+// The rows of the table of requests, as words. They're the only lines that start with a digit.
+fn request_rows(printed: Str) -> List<List<Str>> {
+  printed.lines()
+    .filter(line => line.get(0) is some(first) and first.is_digit())
+    .map(line => line.words().list())
+}
+
+fn digits(word: Str) -> Int {
+  word.trim_prefix("p").trim_prefix("2026-01-").replace(",", "").replace(".", "").to_int()
+    else panic("{word} has no number")
+}
+
+test "the declarations, for just the dates printed, save exactly the duty promised" (_run: u8) {
+  world = model.any_world(20)
+  var obtained = List<Declared>()
+  for row in request_rows(report_on(world, each(1, 2, 99))) {
+    obtained.push(regional(digits(row[1]), digits(row[3]), digits(row[4])))
+    if row is [_, _, _, _, _, _, _, in_all] { expect gain_from(world, obtained) == digits(in_all) }
+  }
+}
+
+test "the whole plan saves as much as declaring every part would" (_run: u8) {
+  world = model.any_world(20)
+  most = gain_from(world, List.filled_by(world.parts.size, part => regional(part)))
+  printed = report_on(world, 99)
+  expect digits(printed.lines()[3].words().list()[5]) == most
+  expect (request_rows(printed).last().map(row => digits(row[7])) else 0) == most
+}
+
+test "no single declaration saves more than each of the first request's" (_run: u8) {
+  world = model.any_world(20)
+  rows = request_rows(report_on(world, 1))
+  promised = rows.last().map(row => digits(row[6])) else 0
+  for part in 0..world.parts.size {
+    expect gain_from(world, [regional(part)]) * max(rows.size, 1) <= promised
+  }
+}
