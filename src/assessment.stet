@@ -19,11 +19,16 @@ pub data Assessment {
 pub data Findings { reach: Step, assessments: List<Assessment>, requests: List<Request> }
 
 pub fn examine(plant: Factory, reach: Step, max_requests: Size) -> Findings {
-  var assessments = List<Assessment>(), cases = List<Case?>()
-  for (assessed, case) in take parallel.map(plant.lots, lot => assess(plant, lot, reach)) {
-    assessments.push(assessed)
-    cases.push(case)
-  }
+  // Lots of the same product are assessed together, while its parts are in the processor's cache.
+  var order = List.filled_by(plant.lots.size, lot => lot)
+  order.sort_by_int(lot => plant.lots[lot].product)
+  var results = parallel.map(order, lot => assess(plant, plant.lots[lot], reach))
+
+  var positions = List.filled(order.size, 0)
+  for position, lot in order { positions[lot] = position }
+  assessments = positions.map(position => results[position].0)
+  var cases = List<Case?>()
+  for position in positions { cases.push(results[position].1.take()) }
 
   Findings { reach, assessments, requests: rescue.plan(cases, max_requests) }
 }

@@ -62,7 +62,12 @@ pub inline fn Fine.in_cents(self, count: Int, rate: Rate) -> Bounds {
   scale = i128(count) * rate.units
   most = @high.checked_mul(scale) else fail TooLarge {}
   if most > i128(max_lot_cents) * per_cent { fail TooLarge {} }
-  Bounds { low: Int(@low * scale / per_cent), high: Int((most + (per_cent - 1)) / per_cent) }
+
+  // The bounds nearly always fall in the same cent, and then one slow division is enough.
+  whole = most / per_cent
+  least = @low * scale
+  low = if least >= whole * per_cent { whole } else { least / per_cent }
+  Bounds { low: Int(low), high: Int(whole) + Int(most > whole * per_cent) }
 }
 
 spec fn is_floor(rounded: Int, numerator: Int, denominator: Int) -> Bool {
