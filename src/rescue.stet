@@ -109,27 +109,35 @@ pub data Rescued { lot: Size, relies_on: List<Size> }
 
 // `cases` has an item for each lot.
 pub fn plan(take cases: List<Case?>, max_requests: Size) -> List<Request> {
-  var tally = Tally {}
-  for each in cases {
-    if each is some(case) { tally.add(case) }
+  var tally = Tally {}, lots_lacking = Map<Size, List<Size>>()
+  for lot, each in cases {
+    case = each else continue
+    tally.add(case)
+    for gap in case.gaps { lots_lacking.get_or_insert(gap.part, []).push(lot) }
   }
 
   var requests = List<Request>()
   while requests.size < max_requests {
     parts = tally.best() else break
     wanted = Set.of(parts)
-    var rescued = List<Rescued>()
-    for lot, edit each in cases {
-      edit case = each else continue
-      if not case.gaps.any(gap => wanted.has(gap.part)) { continue }
+    var affected = List<Size>()
+    for part in parts {
+      affected.extend(lots_lacking.get(part) else panic("a remedy is made of gaps"))
+    }
 
+    affected.sort()
+    affected.dedup()
+
+    var rescued = List<Rescued>()
+    for lot in affected {
+      edit case = cases[lot] else continue  // An earlier request rescued it.
       tally.remove(case)
       case.declare(wanted)
       if case.rule.verdict(case.totals) is none {
         tally.add(case)
       } else {
         rescued.push(Rescued { lot, relies_on: case.requested })
-        each = none
+        cases[lot] = none
       }
     }
 
