@@ -76,6 +76,8 @@ pub fn Rule.test(self, method: Method, totals: Totals) -> Test? {
 
 // The permitted method that leaves the most slack, or the first of those that tie.
 pub fn Rule.best_test(self, totals: Totals) -> Test {
+  claim result.passes()
+    == is_met(self, totals.sale.low, totals.sale.high, totals.foreign, totals.regional, totals.own)
   claim @test(result.method, totals) == result
   claim every method: Method {
     if @test(method, totals) is some(other) { other.slack() <= result.slack() }
