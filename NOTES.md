@@ -20,3 +20,23 @@
 6. If I get the declarations that I'm told to ask for, I save the duty that I was promised, and no
    lot's duty is promised twice.
 7. A mistake in my files is pointed out, and never turned into a verdict.
+
+## Other rules
+- The first mistake that's found stops the run, with its file and line, and nothing is reported. A
+  name that isn't known is a mistake, even in a declaration, and so is a part, rule, lot or day's rate
+  that's listed twice.
+- Names and currency codes are compared exactly, apart from the spaces around them. Extra columns and
+  blank rows are ignored. A component that's listed twice in one assembly is added up.
+- A price has to be above 0, so that a foreign part that was supplied free can't vanish from the sum.
+- A rate never goes stale: it holds until the next one. A lot from before the first is a mistake.
+- A lot's sale value and each of its three costs can be at most a trillion in the home currency. A lot
+  with an amount above 500 million may be shifted by the plain version, which is slower.
+- Quantities and costs are rolled up to 12 places, and beyond that are rounded against the lot.
+- Duty is rounded down to a cent, and content down to 0.01%. Content is left out if what it's a share
+  of rounds to nothing.
+- Methods that tie go in the order build-down, build-up, net cost. Shifts that tie go in the order of
+  rates.csv, then foreign prices, regional prices, sale price and own costs, with up before down.
+- A lot within a cent or two of its line can be tipped by the rounding of a shift alone.
+- Nobody is asked to declare a part for a lot if its supplier has declared it foreign on that lot's
+  date. A lot with no duty to save prompts no request.
+- A worksheet lists the first three changes under each shift, and counts the rest.

@@ -1,4 +1,97 @@
 # Regional content for export lots
 
-A command that checks whether each factory lot has enough regional value for a trade preference, and
-how little would make it fail.
+A command that checks whether each factory lot has enough regional value for a trade preference, how
+little would make it fail, and which missing supplier declarations would rescue the most duty.
+
+    stet build -o tmp/regional-content
+    tmp/regional-content example
+
+```text
+Lots that qualify                      4  of 7
+Duty saved                     13,866.00  USD
+Duty lost                       7,320.00  USD
+Lost for want of declarations   7,320.00  USD
+
+Declarations to ask for, in order
+request  part        supplier            from        until       lots  duty rescued    in all
+1        controller  Laredo Circuits     2026-08-10  2026-11-16     1      4,230.00  4,230.00
+2        housing     Fundicion Saltillo  2026-10-05  2026-11-16     2      3,090.00  7,320.00
+
+Qualifying lots, with the easiest to fail first
+lot    product  method      content  needed     margin  duty saved  fails with
+F-103  fan      build-down   60.72%  60.00%     332.00    2,162.00  sale price down 1.81%
+P-201  pump     net cost     57.72%  50.00%   3,763.60    1,320.00  foreign prices up 36.54%
+H-301  harness  net cost     80.60%  70.00%  12,776.10    7,000.00  MXN down 43.88%
+F-101  fan      net cost     62.54%  50.00%   7,352.00    3,384.00  no shift up to 50.00%
+
+Failing lots, with the most duty first
+lot    product  closest method  content  needed      margin  duty lost  qualifies with
+F-102  fan      net cost         37.65%  50.00%   -8,945.00   4,230.00  foreign prices down 20.31%, by build-down
+P-202  pump     net cost         19.39%  50.00%  -21,258.00   1,860.00  foreign prices down 46.85%, by build-down
+P-203  pump     build-down       43.10%  60.00%   -8,313.60   1,230.00  foreign prices down 29.70%, by build-down
+```
+
+    tmp/regional-content example --lot F-103   # one lot's worksheet: its parts, tests and shifts
+    tmp/regional-content example --csv         # a row for each lot, for a spreadsheet
+
+`--currency` names the home currency (USD by default), `--reach` the largest shift to try (50%), and
+`--requests` the most requests to list (10). It exits with 0 once it has reported, whatever the
+verdicts, 1 for a mistake in a file, 2 for a wrong option or a file that it can't read, and 3 if it
+can't write the report.
+
+## The folder
+Copy example/, and fill in its six CSV files. Dates are written as 2026-03-02.
+
+| File | Columns | |
+|-|-|-|
+| rules.csv | product, build_down, build_up, net_cost, duty_saved | Each method's threshold in percent, or a blank if it isn't permitted. Then the duty that the preference saves, in percent of the sale value |
+| parts.csv | part, supplier, price, currency | The parts that you buy. A price has up to 6 places |
+| parts_lists.csv | assembly, component, quantity | What one unit of a product or subassembly contains, to any depth. A quantity has up to 6 places |
+| declarations.csv | part, supplier, origin, from, until | The origin is `regional` or `foreign`, and both dates are included |
+| rates.csv | currency, from, rate | What one unit is worth in the home currency from that day on, with up to 8 places |
+| lots.csv | lot, product, date, units, sale_value, sale_currency, own_cost, own_currency | The date of production, and the whole lot's sale value and own cost (labor and overhead) |
+
+## How a lot is judged
+A part is regional only if its own supplier has declared it so for the lot's date, and hasn't also
+declared it foreign. Every other part is foreign.
+
+| Method | Regional content |
+|-|-|
+| build-down | (sale value − foreign parts) / sale value |
+| build-up | regional parts / sale value |
+| net cost | (regional parts + own cost) / (all parts + own cost) |
+
+- **Rounding.** Each part's cost in the lot is converted at that day's rate, and rounded to whole cents
+  against the lot: up if it's foreign, and down if it's regional. Own cost is rounded down. The sale
+  value is rounded down, except for build-up. Reaching a threshold exactly is enough.
+- **The margin** is how much cost could turn from regional to foreign before the method fails. If it's
+  negative, that much has to turn regional. The method with the most room is chosen.
+- **Shifts.** Each currency, foreign prices, regional prices, the sale price and own costs are moved up
+  and down, one at a time, in steps of 0.01%. The amounts that move are added up, shifted and rounded
+  against the lot again. The report gives the smallest shift at which every permitted method fails,
+  or, for a failing lot, at which one passes.
+- **Requests.** Each names one declaration, or several that are needed together, and the production
+  dates to cover. It counts only the lots that the earlier requests leave failing. They're chosen
+  greedily, by duty per declaration, so a better combination may exist.
+
+A million lots of 100 parts each take about 5 seconds and 0.8 GB on four cores. The shifts, which run
+in SIMD lanes (src/sweep.stet), are about a tenth of that work.
+
+## What's proved, and what's tested
+Proved:
+- Given a part's declarations, it's regional exactly as described above, and any other part is added
+  to the foreign total at its cost rounded up.
+- Given a lot's totals in cents, it qualifies exactly when a permitted formula reaches its threshold,
+  and no permitted method has more room than the chosen one. The percentage, as it's rounded for the
+  report, reaches the threshold only if the method passes.
+- Each multiplication, conversion and shift keeps the exact amount within its rounded bounds. If totals
+  that are rounded against a lot qualify, so do the exact amounts.
+- For one rate or price in one direction, the plain search finds the smallest shift that changes the
+  verdict.
+
+Only tested:
+- That the SIMD loops give the plain version's verdicts, chosen methods and smallest shifts.
+- Reading the files, rolling up the parts lists, looking up each day's declarations and rates, and
+  putting all the steps together. Every lot's result is compared with an independent plain version
+  (src/model.tests) on random factories, and with amounts that aren't rounded at all.
+- That getting the requested declarations, for just the dates printed, saves exactly the duty promised.
