@@ -1,7 +1,8 @@
 // Tests 16 steps of a ladder at once, by all three methods, and gives the plain version's answers.
 //
 // The lanes are floats, since vectors can't divide 64-bit integers and are slow to multiply them.
-// But every amount and every slack is a whole number below 2^53, which a float holds exactly.
+// In most lots every amount and every slack is a whole number below 2^53, which a float holds
+// exactly.
 import ./ladder { Flip, Ladder, Step, plain_first_flip, plain_verdicts }
 import ./money { hundred_percent }
 import ./rules { Method, Totals, Verdict }
@@ -10,7 +11,8 @@ const lanes = 16
 
 type Row = [F64; lanes]
 
-// Up to this, an amount times a scale is below 2^50. A larger lot takes the plain path.
+// Up to this, an amount times a scale is below 2^50. In a larger lot a shifted amount may be a cent
+// out, so the lanes only rule steps out, and the plain version gives the verdicts.
 const max_lane_cents = 50_000_000_000
 
 fn fits_in_lanes(ladder: Ladder) -> Bool {
@@ -160,17 +162,21 @@ const stretches = lanes - 1
 // the same side, it stays on that side in between.
 const rounding_allowance = 20_000.0
 
+// A lot that doesn't fit in the lanes may be out by two more cents at each end, and by a fraction
+// of one in the slack itself.
+const large_allowance = 60_000.0
+
 // Has a bit for each stretch over which one method is sure to pass.
-inline fn Slacks.sure_passes(self) -> u32 {
-  safe = [rounding_allowance; lanes]
+inline fn Slacks.sure_passes(self, allowance: F64) -> u32 {
+  safe = [allowance; lanes]
   at_both_ends(at_least(@build_down, safe))
     | at_both_ends(at_least(@build_up, safe))
     | at_both_ends(at_least(@net_cost, safe))
 }
 
 // Has a bit for each stretch over which every method is sure to fail.
-inline fn Slacks.sure_failures(self) -> u32 {
-  at_both_ends(at_least([-rounding_allowance; lanes], @best()))
+inline fn Slacks.sure_failures(self, allowance: F64) -> u32 {
+  at_both_ends(at_least([-allowance; lanes], @best()))
 }
 
 fn at_both_ends(lane_bits: u32) -> u32 { lane_bits & (lane_bits >> 1) }
@@ -180,7 +186,8 @@ fn at_both_ends(lane_bits: u32) -> u32 { lane_bits & (lane_bits >> 1) }
 pub simd fn first_flip(ladder: Ladder, reach: Step) -> Flip? {
   tested claim same as plain_first_flip
 
-  if not fits_in_lanes(ladder) { return plain_first_flip(ladder, reach) }
+  is_exact = fits_in_lanes(ladder)
+  allowance = if is_exact { rounding_allowance } else { large_allowance }
   terms = Terms.of(ladder)
   qualifies = ladder.qualifies_at(0)
 
@@ -190,16 +197,28 @@ pub simd fn first_flip(ladder: Ladder, reach: Step) -> Flip? {
   while at < reach {
     slacks = terms.slacks(at, stride, reach)
     if stride == 1 {
-      choices = slacks.choices()
-      lane = (if qualifies { ~choices.qualifies } else { choices.qualifies }).trailing_zeros()
-      if lane < lanes {
-        return Flip { step: at + lane, verdict: choices.verdict(lane) }
+      if is_exact {
+        choices = slacks.choices()
+        lane = (if qualifies { ~choices.qualifies } else { choices.qualifies }).trailing_zeros()
+        if lane < lanes {
+          return Flip { step: at + lane, verdict: choices.verdict(lane) }
+        }
+      } else {
+        for step in at + 1..=min(at + stretches, reach) {
+          verdict = ladder.verdict_at(step)
+          if (verdict is not none) != qualifies { return Flip { step, verdict } }
+        }
       }
 
       at += stretches
       stride = stretches
     } else {
-      settled = if qualifies { slacks.sure_passes() } else { slacks.sure_failures() }
+      settled = if qualifies {
+        slacks.sure_passes(allowance)
+      } else {
+        slacks.sure_failures(allowance)
+      }
+
       passed = (~settled).trailing_zeros()
       at += passed * stride
       stride = if passed == stretches { stride * stretches } else { stride / stretches }
