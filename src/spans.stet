@@ -1,0 +1,66 @@
+// Short runs of bytes inside a larger text, handled a word at a time.
+import hint
+import ./vectors { Ints, lanes }
+
+// One run for each lane.
+pub data Spans { starts: Ints, ends: Ints }
+
+pub fn Spans.whole(text: [u8]) -> Spans { Spans { starts: [0; lanes], ends: [text.size; lanes] } }
+
+// The last 8 bytes of a run, or all of a shorter one, in the high end of a word.
+pub inline fn last_word(text: [u8], start: Int, end: Int) -> u64 {
+  word_before(text, end) & high_bytes[min(end - start, 8)]
+}
+
+const high_bytes: [u64; 9] = [
+  0,
+  0xff << 56,
+  0xffff << 48,
+  0xff_ffff << 40,
+  0xffff_ffff << 32,
+  0xff_ffff_ffff << 24,
+  0xffff_ffff_ffff << 16,
+  0xff_ffff_ffff_ffff << 8,
+  0xffff_ffff_ffff_ffff,
+]
+
+// What comes before the text counts as zeros.
+inline fn word_before(text: [u8], end: Int) -> u64 {
+  text.le64(end - 8) else first_bytes(text[..end])
+}
+
+fn first_bytes(text: [u8]) -> u64 {
+  hint.no_inline()
+  var word: u64 = 0
+  for byte in text { word = (word >> 8) | (u64(byte) << 56) }
+  word
+}
+
+pub inline fn hash(text: [u8], start: Int, end: Int) -> u64 {
+  var state = mixed(last_word(text, start, end)), at = start
+  while at < end - 8 {
+    state = mixed(state ^ text.load_le64(at))
+    at += 8
+  }
+
+  state
+}
+
+pub inline fn mixed(word: u64) -> u64 {
+  odd: u64 = 0x9e37_79b9_7f4a_7c15
+  (word *% odd) ^ word.mul_high(odd)
+}
+
+// Copies a run to `to[at..]`, and may spoil the 16 bytes after it there.
+pub inline fn copy_run(edit to: [u8], at: Int, text: [u8], start: Int, end: Int) {
+  if end - start <= 16 and start <= text.size - 16 {
+    to[at..at + 16].copy_from(text[start..start + 16])
+  } else {
+    to[at..at + (end - start)].copy_from(text[start..end])
+  }
+}
+
+test "a run's hash doesn't depend on what's around it" (before: [u8], run: [u8], after: [u8]) {
+  text = concat([before, run, after])
+  expect hash(text, before.size, before.size + run.size) == hash(run, 0, run.size)
+}
