@@ -1,7 +1,8 @@
 // Judges each lot, and plans the rescue of those that fail.
 import parallel
 import ./costing
-import ./factory { Factory, Lot }
+import ./factory { Factory }
+import ./lots { Lot }
 import ./ladder { Step }
 import ./money { hundred_percent }
 import ./rescue { Case, Request }
@@ -19,10 +20,12 @@ pub data Assessment {
 pub data Findings { reach: Step, assessments: List<Assessment>, requests: List<Request> }
 
 pub fn examine(plant: Factory, reach: Step, max_requests: Size) -> Findings {
+  all = plant.lots.list()
+
   // Lots of the same product are assessed together, while its parts are in the processor's cache.
-  var order = List.filled_by(plant.lots.size, lot => lot)
-  order.sort_by_int(lot => plant.lots[lot].product)
-  var results = parallel.map(order, lot => assess(plant, plant.lots[lot], reach))
+  var order = List.filled_by(all.size, lot => lot)
+  order.sort_by_int(lot => all[lot].product)
+  var results = parallel.map(order, lot => assess(plant, all[lot], reach))
 
   var positions = List.filled(order.size, 0)
   for position, lot in order { positions[lot] = position }

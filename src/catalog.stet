@@ -32,8 +32,10 @@ pub fn Catalog.load(home: Str, rates: Sheet, parts: Sheet, declared: Sheet) -> C
 
 pub fn Catalog.find_part(self, name: Str) -> Size? { @part_numbers.get(name) }
 
+pub fn Catalog.find_currency(self, name: Str) -> Size? { @currency_numbers.get(name) }
+
 pub fn Catalog.currency_named(self, name: Str, place: Place) -> Size {
-  @currency_numbers.get(name) else fail place.mistake("the currency {name} has no exchange rate")
+  @find_currency(name) else fail place.mistake("the currency {name} has no exchange rate")
 }
 
 data RateRow { currency: Name, from: Date, rate: Rate }

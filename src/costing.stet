@@ -1,6 +1,7 @@
 // Works out what a lot sells for and costs, in whole cents of the home currency.
 import ./declarations { Standing }
-import ./factory { Amount, Factory, Lot }
+import ./factory { Factory }
+import ./lots { Amount, Lot }
 import ./fine { Fine, Rate, TooLarge }
 import ./money { Bounds, Cents, max_lot_cents }
 import ./rules { Totals }

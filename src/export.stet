@@ -8,12 +8,13 @@ import ./wording
 pub fn text(plant: Factory, findings: Findings) -> Text {
   var out = "lot,product,verdict,method,content,needed,margin,duty,tipped_by,shift\n"
   var writer = csv.Writer.for_people(',', line_ending: :lf)
-  for number, lot in plant.lots {
+  names = plant.lots.name_list()
+  for number, lot in plant.lots.list() {
     assessed = findings.assessments[number]
     best = assessed.best
     verdict = if best.passes() { "qualifies" } else { "fails" }
     content = best.share().map(share => two_places(share).text()) else ""
-    out.add(escaped(edit writer, lot.name))
+    out.add(escaped(edit writer, names[number]))
     out.add(",{escaped(edit writer, plant.products[lot.product].name)}")
     out.add(",{verdict},{best.method.name},{content},{two_places(best.threshold)}")
     out.add(",{two_places(best.margin())},{two_places(assessed.duty)}")

@@ -1,3 +1,4 @@
+import ./lots { Amount }
 import ./samples
 
 fn mistake_in(rows: Str) -> Text {
@@ -7,8 +8,8 @@ fn mistake_in(rows: Str) -> Text {
 
 test "a lot is linked to its product and currencies" {
   example = samples.example()
-  lot = example.lots[3]
-  expect (lot.name, lot.line, lot.units) == ("P-201", 5, 800)
+  lot = example.lots.named("P-201") else panic("the example has it")
+  expect (lot.line, lot.units) == (5, 800)
   expect example.products[lot.product].name == "pump"
   expect lot.sale == Amount { value: 52_800, currency: catalog.home_currency }
   expect example.catalog.currencies[lot.own_cost.currency].name == "MXN"

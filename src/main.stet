@@ -37,8 +37,8 @@ fn run(options: Options) -> Text {
   plant = Factory.load(options.currency, file => io.read_text("{folder}/{file}"))
   reach = options.reach.units
   if options.lot is some(name) {
-    lot = plant.lots.first_where(lot => lot.name == name) else fail NoSuchLot { name }
-    return worksheet.text(plant, lot, reach)
+    lot = plant.lots.named(name) else fail NoSuchLot { name }
+    return worksheet.text(plant, name, lot, reach)
   }
 
   if options.csv {

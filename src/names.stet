@@ -56,6 +56,17 @@ pub fn Names.at(self, number: Size) -> Str {
   @bytes[runs.starts[0]..runs.ends[0]].utf8() else panic("names come from text")
 }
 
+pub fn Names.find(self, name: [u8]) -> Size? {
+  for first in 0..@size() by lanes {
+    runs = @runs(vectors.counting(first, @size()))
+    for k in 0..lanes {
+      if @bytes[runs.starts[k]..runs.ends[k]] == name { return first + k }
+    }
+  }
+
+  none
+}
+
 // The names with these numbers, in this order.
 pub simd fn Names.select(self, numbers: [Int]) -> Names {
   var selected = Names {}

@@ -50,11 +50,12 @@ fn lots_table(plant: Factory, findings: Findings, lots: [Size], headings: [Str; 
   var rows: List<List<Text>> = [
     ["lot", "product", method, "content", "needed", "margin", duty, shift],
   ]
+  (all, names) = (plant.lots.list(), plant.lots.name_list())
   for number in lots {
-    lot = plant.lots[number]
+    lot = all[number]
     assessed = findings.assessments[number]
     rows.push([
-      lot.name,
+      names[number],
       plant.products[lot.product].name,
       assessed.best.method.label,
       wording.share(assessed.best),
@@ -94,10 +95,11 @@ data Period { from: Date, until: Date }
 
 // A part's declaration has to cover every lot that relies on it, even in a later request.
 fn periods_to_cover(plant: Factory, findings: Findings) -> Map<Size, Period> {
+  all = plant.lots.list()
   var periods = Map<Size, Period>()
   for request in findings.requests {
     for rescued in request.rescued {
-      date = plant.lots[rescued.lot].date
+      date = all[rescued.lot].date
       for part in rescued.relies_on {
         edit period = periods.get_or_insert(part, Period { from: date, until: date })
         if date < period.from { period.from = date }

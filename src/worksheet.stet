@@ -2,19 +2,20 @@
 import unicode
 import ./catalog { home_currency }
 import ./costing { Costing }
-import ./factory { Factory, Lot }
+import ./factory { Factory }
+import ./lots { Lot }
 import ./ladder { Step }
 import ./rules { Method, Rule, Totals, Verdict }
 import ./shifts
 import ./sweep
 import ./wording { amount, percent }
 
-pub fn text(plant: Factory, lot: Lot, reach: Step) -> Text {
+pub fn text(plant: Factory, name: Str, lot: Lot, reach: Step) -> Text {
   product = plant.products[lot.product]
   costs = costing.cost(plant, lot)
   heading = unicode.format_table(
     [
-      ["Lot", lot.name],
+      ["Lot", name],
       ["Made", "{lot.units.with_commas()} of {product.name}, on {lot.date}"],
       ["Verdict", wording.verdict(product.rule.verdict(costs.totals))],
       ["Amounts in", plant.catalog.currencies[home_currency].name],
