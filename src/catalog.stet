@@ -3,7 +3,7 @@ import csv
 import time { Date }
 import ./declarations { Declaration, History, Origin }
 import ./fine { EightPlaces, Factor, Rate, SixPlaces }
-import ./sheet { Name, Place, Sheet }
+import ./sheet { Cells, Name, Place, Sheet }
 import ./timeline { Change, Timeline }
 
 pub data Currency { name: Text, rates: Timeline<Rate> }
@@ -42,10 +42,15 @@ data RateRow { currency: Name, from: Date, rate: Rate }
 
 RateRow is csv.Csv
 
+fn RateRow.of(cells: Cells) -> RateRow? {
+  rate = try cells.positive<EightPlaces>(2)
+  RateRow { currency: try cells.name(0), from: try cells.date(1), rate }
+}
+
 fn read_currencies(rates: Sheet, home: Str) -> List<Currency> {
   var quotes = Map<Text, Map<Int, Rate>>()
   quotes[home] = Map.of_pairs([(Int.min_value(), Rate(1))])
-  rates.each_row<RateRow>((row, place) => {
+  rates.each_simple_row(RateRow.of, (row, place) => {
     if row.currency == home and row.rate != 1 {
       fail place.mistake("{home} is the home currency, so its rate has to be 1")
     }
@@ -68,8 +73,17 @@ data PartRow { part: Name, supplier: Name, price: Factor, currency: Name }
 
 PartRow is csv.Csv
 
+fn PartRow.of(cells: Cells) -> PartRow? {
+  PartRow {
+    part: try cells.name(0),
+    supplier: try cells.name(1),
+    price: try cells.positive<SixPlaces>(2),
+    currency: try cells.name(3),
+  }
+}
+
 fn Catalog.read_parts(edit self, parts: Sheet) {
-  parts.each_row<PartRow>((row, place) => {
+  parts.each_simple_row(PartRow.of, (row, place) => {
     if @part_numbers.has(row.part) { fail place.mistake("the part {row.part} is listed twice") }
     currency = @currency_named(row.currency, place)
     history = History.new([], row.supplier)
@@ -88,9 +102,19 @@ data DeclarationRow { part: Name, supplier: Name, origin: Origin, from: Date, un
 
 DeclarationRow is csv.Csv
 
+fn DeclarationRow.of(cells: Cells) -> DeclarationRow? {
+  DeclarationRow {
+    part: try cells.name(0),
+    supplier: try cells.name(1),
+    origin: try Origin.from_name(try cells.name(2)),
+    from: try cells.date(3),
+    until: try cells.date(4),
+  }
+}
+
 fn Catalog.read_declarations(edit self, declared: Sheet) {
   var by_part = List.filled(@parts.size, List<Declaration>())
-  declared.each_row<DeclarationRow>((row, place) => {
+  declared.each_simple_row(DeclarationRow.of, (row, place) => {
     DeclarationRow { part, supplier, origin, from, until } = row
     number = @find_part(part) else fail place.mistake("{part} isn't a bought part")
     if until < from { fail place.mistake("the declaration ends before it starts") }

@@ -1,11 +1,11 @@
 // What the factory makes: each product's rule, and what its parts cost once they're rolled up.
 import csv
 import ./catalog { Catalog }
-import ./fine { Factor, Fine, TooLarge }
+import ./fine { Factor, Fine, SixPlaces, TooLarge }
 import ./money { BasisPoints, Hundredths }
 import ./parts_lists { Entry, PartsLists }
 import ./rules { Rule }
-import ./sheet { Name, Place, Sheet }
+import ./sheet { Cells, Name, Place, Sheet }
 
 // The cost of all of one bought part that goes into one unit of a product, in the part's currency.
 pub data Material { part: Size, cost: Fine }
@@ -22,6 +22,11 @@ data EntryRow { assembly: Name, component: Name, quantity: Factor }
 
 EntryRow is csv.Csv
 
+fn EntryRow.of(cells: Cells) -> EntryRow? {
+  quantity = try cells.positive<SixPlaces>(2)
+  EntryRow { assembly: try cells.name(0), component: try cells.name(1), quantity }
+}
+
 // Each assembly's number, and the line where its list starts.
 data Assembly { number: Size, line: Int }
 
@@ -30,7 +35,7 @@ data Assemblies { by_name: Map<Text, Assembly>, lists: PartsLists }
 fn read_assemblies(lists: Sheet, catalog: Catalog) -> Assemblies {
   // A row may name a subassembly whose own list comes later, so all the names are read first.
   var by_name = Map<Text, Assembly>()
-  lists.each_row<EntryRow>((row, place) => {
+  lists.each_simple_row(EntryRow.of, (row, place) => {
     if catalog.find_part(row.assembly) is not none {
       fail place.mistake("{row.assembly} is a bought part, so it can't have a parts list")
     }
@@ -39,7 +44,7 @@ fn read_assemblies(lists: Sheet, catalog: Catalog) -> Assemblies {
   })
 
   var entries = List.filled(by_name.size, List<Entry>())
-  lists.each_row<EntryRow>((row, place) => {
+  lists.each_simple_row(EntryRow.of, (row, place) => {
     component: parts_lists.Component = if catalog.find_part(row.component) is some(part) {
       :part(part)
     } else if by_name.get(row.component) is some(inner) {

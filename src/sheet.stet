@@ -1,5 +1,7 @@
 // Reads the rows of one CSV file, and says where a mistake is.
 import csv
+import time { Date }
+import ./grid { Grid }
 
 pub data Sheet { name: Text, text: Text }
 
@@ -17,20 +19,16 @@ pub fn Mistake.describe(self) -> Text { "{@file}, line {@line}: {@message}" }
 pub type Name = Text where not it.is_empty(), "can't be blank"
 
 // Calls `handle` with each row below the header, apart from the blank ones that spreadsheets leave.
-pub fn Sheet.each_row<Row: csv.Csv + Owned>(self, handle: fn(Row, Place) fails Mistake) {
-  var reader = csv.named_reader(@text, ',') catch e { fail @malformed(e) }
-  reader.rename_columns(name => name.trim()) catch e { fail @malformed(e) }
-
-  // Without this, a file that had lost its header would lose its first row too, unnoticed.
-  for column in csv.column_names<Row>() {
-    if not reader.names.has(column) {
-      fail Place { file: @name, line: 1 }.mistake("the header has no column named {column}")
-    }
-  }
-
-  while reader.next() catch e { fail @malformed(e) } {
+// `skipped` is how many lines have been cut out of the text, just below the header.
+pub fn Sheet.each_row<Row: csv.Csv + Owned>(
+  self,
+  skipped: Int = 0,
+  handle: fn(Row, Place) fails Mistake,
+) {
+  var reader = @reader<Row>()
+  while reader.next() catch e { fail @malformed(e, skipped) } {
     if reader.row.all(cell => cell.is_blank()) { continue }
-    place = Place { file: @name, line: reader.line }
+    place = Place { file: @name, line: reader.line + skipped }
     row = reader.decode<Row>(csv.RecordOptions { trim_cells: true }) catch e {
       hint = if e.hint.is_empty() { "" } else { " ({e.hint})" }
       fail place.mistake("{e.column}: {e.message}{hint}")
@@ -40,6 +38,83 @@ pub fn Sheet.each_row<Row: csv.Csv + Owned>(self, handle: fn(Row, Place) fails M
   }
 }
 
-fn Sheet.malformed(self, error: csv.ParseError) -> Mistake {
-  Place { file: @name, line: error.line }.mistake("{error.kind.message()}")
+fn Sheet.reader<Row: csv.Csv>(self) -> csv.Reader {
+  var reader = csv.named_reader(@text, ',') catch e { fail @malformed(e, 0) }
+  reader.rename_columns(name => name.trim()) catch e { fail @malformed(e, 0) }
+
+  // Without this, a file that had lost its header would lose its first row too, unnoticed.
+  for column in csv.column_names<Row>() {
+    if not reader.names.has(column) {
+      fail Place { file: @name, line: 1 }.mistake("the header has no column named {column}")
+    }
+  }
+
+  reader
 }
+
+fn Sheet.malformed(self, error: csv.ParseError, skipped: Int) -> Mistake {
+  Place { file: @name, line: error.line + skipped }.mistake("{error.kind.message()}")
+}
+
+// `positions` has the column of each of a row's fields.
+pub data Header { line: Text, columns: Size, positions: List<Int> }
+
+// Returns none unless the text's first line is a whole header, with no mistake.
+pub fn Header.of<Row: csv.Csv>(text: [u8]) -> Header? {
+  first = Sheet { name: "", text: try text[..(try text.find('\n')) + 1].utf8() }
+  reader = first.reader<Row>() catch _ { return none }
+  positions = csv.column_names<Row>().filter_map(name => reader.names.find(name))
+  Header { line: first.text, columns: reader.names.size, positions }
+}
+
+// Does what `each_row` does, several times as fast. `read` builds a row from cells that are written
+// in the usual way. Once it returns none, the library reads the rest.
+pub fn Sheet.each_simple_row<Row: csv.Csv + Owned>(
+  self,
+  read: fn(Cells) -> Row?,
+  handle: fn(Row, Place) fails Mistake,
+) {
+  header = Header.of<Row>(@text) else return @each_row<Row>(0, handle)
+  var grid = Grid.new(header.columns), rest = @text.bytes[header.line.size..], done = 0
+  lines = rest[..(rest.find_last('\n') else -1) + 1].utf8() else panic("it's cut after line feeds")
+  if grid.split(lines) {
+    while done < grid.rows {
+      row = read(Cells { lines, grid, row: done, positions: header.positions }) else break
+      handle(row, Place { file: @name, line: done + 2 })
+      done += 1
+    }
+
+    rest = rest[if done < grid.rows { grid.cell(done, 0).0 } else { lines.size }..]
+  }
+
+  if rest.is_empty() { return }
+  Sheet { name: @name, text: "{header.line}{rest.utf8_lossy()}" }.each_row<Row>(done, handle)
+}
+
+// The cells of one row, by the numbers of its fields. Each method returns none if the library has
+// to decide what the cell means.
+pub type Cells { lines: Str, grid: read Grid, row: Int, positions: [Int] }
+
+pub inline fn Cells.name(self, field: Int) -> Str? {
+  (start, end) = @grid.cell(@row, @positions[field])
+  if is_trimmed(@lines, start, end) { @lines.slice(start, end) } else { none }
+}
+
+// Returns true if the cell isn't blank, and has no spaces around it.
+pub inline fn is_trimmed(text: [u8], start: Int, end: Int) -> Bool {
+  start < end and text[start] > ' ' and text[end - 1] > ' '
+}
+
+pub fn Cells.date(self, field: Int) -> Date? { Date.parse(try @name(field)) }
+
+// A number above 0.
+pub fn Cells.positive<Number: Decimal>(self, field: Int) -> Number? {
+  (whole, after_point) = (try @name(field)).cut('.')
+  fraction = after_point else "0"
+  if whole.size + Number.places > 18 or fraction.size > Number.places { return none }
+  units = (try whole.parse_digits(10)) * powers_of_ten[Number.places]
+    + (try fraction.parse_digits(10)) * powers_of_ten[Number.places - fraction.size]
+  if units > 0 { Number.units(units) } else { none }
+}
+
+const powers_of_ten: List<Int> = List.filled_by(19, power => 10.pow(power))

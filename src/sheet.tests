@@ -1,3 +1,6 @@
+import sim
+import ./spellings
+
 data Stock { part: Name, count: u8 }
 
 Stock is csv.Csv
@@ -26,4 +29,36 @@ test "a mistake names its file and line" {
   expect read_stock("part,count\nnut,many\n") == "stock.csv, line 2: count: must be a whole number"
   expect read_stock("part,count\nnut,1,000\n")
     == "stock.csv, line 2: a row has a different number of cells than the header"
+}
+
+type TwoPlaces = Decimal(2)
+
+data Delivery { part: Name, price: TwoPlaces, date: Date }
+
+Delivery is csv.Csv
+
+fn Delivery.of(cells: Cells) -> Delivery? {
+  price = try cells.positive<TwoPlaces>(1)
+  Delivery { part: try cells.name(0), price, date: try cells.date(2) }
+}
+
+fn read_deliveries(text: Str, is_simple: Bool) -> Text {
+  deliveries = Sheet { name: "deliveries.csv", text }
+  var rows = ""
+  {
+    if is_simple {
+      deliveries.each_simple_row(Delivery.of, (row, place) => rows.add("{place.line}: {row}; "))
+    } else {
+      deliveries.each_row<Delivery>((row, place) => rows.add("{place.line}: {row}; "))
+    }
+  } catch mistake {
+    rows.add(mistake.describe())
+  }
+
+  rows
+}
+
+test "the quick reader finds the same rows and mistakes as the library" (_run: u32) {
+  text = spellings.any_sheet([("part", :name), ("price", :amount), ("date", :date)], Sim.below(6))
+  expect read_deliveries(text, true) == read_deliveries(text, false)
 }
