@@ -1,13 +1,23 @@
 // All that the customs staff have entered, checked and linked together.
+import cores
+import io
 import ./catalog { Catalog }
-import ./lots { Lots }
+import ./lots { Draft, LotRow, Lots }
+import ./lots_file
+import ./names
 import ./products { Product }
-import ./sheet { Sheet }
+import ./sheet { Header, Sheet }
 
 pub data Factory { catalog: Catalog, products: List<Product>, lots: Lots }
 
 // `read` returns the text of the file with that name.
 pub fn Factory.load<E>(home_currency: Str, read: fn(Str) -> Text fails E) -> Factory {
+  var plant = Factory.without_lots(home_currency, read)
+  plant.lots = lots.read_plainly(open(lots.file_name, read), plant.catalog, plant.products)
+  plant
+}
+
+fn Factory.without_lots<E>(home_currency: Str, read: fn(Str) -> Text fails E) -> Factory {
   bought = Catalog.load(
     home_currency,
     open("rates.csv", read),
@@ -16,8 +26,94 @@ pub fn Factory.load<E>(home_currency: Str, read: fn(Str) -> Text fails E) -> Fac
   )
 
   made = products.load(open("rules.csv", read), open("parts_lists.csv", read), bought)
-  produced = lots.read_plainly(open(lots.file_name, read), bought, made)
-  Factory { catalog: bought, products: made, lots: produced }
+  Factory { catalog: bought, products: made, lots: Lots { names: [], blocks: [] } }
 }
 
 fn open<E>(name: Str, read: fn(Str) -> Text fails E) -> Sheet { Sheet { name, text: read(name) } }
+
+// A larger block fills more lanes with lots of one product, but takes more memory to work on.
+const block_bytes = 2 << 20
+
+type Job = other_files | block(from: Size, to: Size)
+type Loaded = other_files(Factory) | block(Draft?)
+
+// Does what `load` does, on all cores. One reads the other files while the rest read the lots.
+pub fn Factory.read(home_currency: Str, folder: Path) -> Factory {
+  source = Source.open("{folder}/{lots.file_name}")
+  var jobs: List<Job> = [:other_files]
+  if source is some(opened) { jobs.append(opened.jobs()) }
+
+  var loaded = cores.map(jobs, job => match job {
+    :other_files => {
+      Loaded.other_files(
+        Factory.without_lots(home_currency, file => io.read_text("{folder}/{file}"))
+      )
+    }
+    :block(from, to) =>
+      Loaded.block(if source is some(opened) { opened.read_block(from, to) } else { none })
+  })
+
+  :other_files(unfinished) = loaded.remove(0) else panic("that's the first job")
+  var plant = unfinished
+  is_whole = source is some(opened) and opened.is_unchanged()
+  quick = if is_whole { checked_lots(loaded, plant) } else { none }
+  plant.lots = quick else {
+    whole = open(lots.file_name, file => io.read_text("{folder}/{file}"))
+    lots.read_plainly(whole, plant.catalog, plant.products)
+  }
+
+  plant
+}
+
+fn checked_lots(take loaded: List<Loaded>, plant: Factory) -> Lots? {
+  var drafts = List<Draft>()
+  for each in take loaded {
+    :block(some(draft)) = take each else return none
+    drafts.push(draft)
+  }
+
+  linked = try lots.link(drafts, plant.catalog, plant.products)
+  if names.has_repeats(linked.names) { none } else { linked }
+}
+
+// lots.csv, if it's a regular file that starts with its header. Nothing here reports a failure,
+// since the file is then read again in the plain way, after any mistake in the other files.
+type Source { file: io.File, stat: io.Stat, header: Header }
+
+fn Source.open(path: Path) -> Source? {
+  {
+    if (try io.stat(path)).kind != :file { return none }
+    file = io.open(path)
+    stat = file.stat()
+    start = try file.read_exact(0, min(stat.size, 4096))
+    some(Source { file, stat, header: try Header.of<LotRow>(start) })
+  } catch _ {
+    none
+  }
+}
+
+// The blocks are equal, and a large file's can be shared evenly among four cores.
+fn Source.jobs(self) -> List<Job> {
+  first = @header.line.size
+  size = @stat.size - first
+  count = if size < block_bytes / 8 { 1 } else { size.ceil_div(block_bytes).round_up(4) }
+  each = size.ceil_div(count)
+  List.filled_by(count, block => Job.block(first + block * each, first + (block + 1) * each))
+}
+
+fn Source.read_block(self, from: Size, to: Size) -> Draft? {
+  piece_size = min(lots_file.piece_bytes, @stat.size)
+  lots_file.read_block(
+    @header,
+    from,
+    to,
+    piece_size,
+    (at, edit buffer) => @file.read_at(at, edit buffer),
+  ) catch _ {
+    none
+  }
+}
+
+fn Source.is_unchanged(self) -> Bool {
+  (@file.stat() == @stat) catch _ { false }
+}

@@ -33,8 +33,7 @@ Options is cli.Cli {
 data NoSuchLot { name: Text }
 
 fn run(options: Options) -> Text {
-  folder = options.folder.path()
-  plant = Factory.load(options.currency, file => io.read_text("{folder}/{file}"))
+  plant = Factory.read(options.currency, options.folder.path())
   reach = options.reach.units
   if options.lot is some(name) {
     lot = plant.lots.named(name) else fail NoSuchLot { name }

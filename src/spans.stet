@@ -29,6 +29,11 @@ inline fn word_before(text: [u8], end: Int) -> u64 {
   text.le64(end - 8) else first_bytes(text[..end])
 }
 
+pub inline fn two_words_before(text: [u8], end: Int) -> (u64, u64) {
+  if 16 <= end <= text.size { return (text.load_le64(end - 16), text.load_le64(end - 8)) }
+  (first_bytes(text[..max(end - 8, 0)]), first_bytes(text[..end]))
+}
+
 fn first_bytes(text: [u8]) -> u64 {
   hint.no_inline()
   var word: u64 = 0
