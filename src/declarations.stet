@@ -74,3 +74,20 @@ pub fn History.new(declarations: [Declaration], supplier: Str) -> History {
 }
 
 pub fn History.on(self, day: DayNumber) -> Standing { @changes.on(day) else @at_first }
+
+// Both days are included.
+pub data Days { first: i32, last: i32 }
+
+pub inline fn Days.has(self, day: Int) -> Bool { (@first <= day) & (day <= @last) }
+
+// Divides the days into the longest stretches that each have one standing.
+pub fn History.each_stretch(self, days: Days, handle: fn(Days, Standing)) {
+  var first = days.first, current = @on(days.first)
+  for change in @changes.between(days.first, days.last) {
+    if change.value == current { continue }
+    handle(Days { first, last: i32(change.day - 1) }, current)
+    (first, current) = (i32(change.day), change.value)
+  }
+
+  handle(Days { first, last: days.last }, current)
+}

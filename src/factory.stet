@@ -11,9 +11,14 @@ import ./sheet { Header, Sheet }
 pub data Factory { catalog: Catalog, products: List<Product>, lots: Lots }
 
 // `read` returns the text of the file with that name.
-pub fn Factory.load<E>(home_currency: Str, read: fn(Str) -> Text fails E) -> Factory {
+pub fn Factory.load<E>(
+  home_currency: Str,
+  read: fn(Str) -> Text fails E,
+  block_size: Size = lots.usual_block_size,
+) -> Factory {
   var plant = Factory.without_lots(home_currency, read)
-  plant.lots = lots.read_plainly(open(lots.file_name, read), plant.catalog, plant.products)
+  plant.lots =
+    lots.read_plainly(open(lots.file_name, read), plant.catalog, plant.products, block_size)
   plant
 }
 

@@ -170,23 +170,21 @@ fn numbers_of(made: [Product]) -> Vocabulary {
   numbers
 }
 
-const padding = ascii_set(" \t")
-
 fn meanings<T>(words: Vocabulary, meaning: fn(Str) -> T?) -> List<T>? {
   var found = List<T>()
-  for number in 0..words.size() {
-    found.push(try meaning(try words.word(number).trim_chars(padding).utf8()))
-  }
+  for number in 0..words.size() { found.push(try meaning(try words.word(number).utf8())) }
 
   found
 }
+
+pub const usual_block_size = 32_768
 
 // Reads a row at a time, and fails with the first mistake.
 pub fn read_plainly(
   lots_sheet: Sheet,
   bought: Catalog,
   made: [Product],
-  block_size: Size = 32_768,
+  block_size: Size = usual_block_size,
 ) -> Lots {
   product_numbers = numbers_of(made)
   var drafts: List<Draft> = [Draft {}], first_line = 2, seen = Set<Text>()

@@ -95,22 +95,24 @@ simd fn add_simple_rows(edit draft: Draft, grid: Grid, positions: [Int], text: [
 
     if least < 0 { return first }
     for k in 0..lanes {
-      if not sheet.is_trimmed(text, names.starts[k], names.ends[k]) { return first }
+      if not spans.is_trimmed(text, names.starts[k], names.ends[k]) { return first }
+    }
+
+    batch = Batch {
+      products: draft.products.numbers(text, grid.column(first, product)) else return first,
+      dates: draft.dates.numbers(text, grid.column(first, date)) else return first,
+      units: counts,
+      sales,
+      sale_currencies: draft.currencies.numbers(text, grid.column(first, sale_currency))
+        else return first,
+      own_costs,
+      own_currencies: draft.currencies.numbers(text, grid.column(first, own_currency))
+        else return first,
+      skipped_lines: [draft.line_count - draft.rows.size; lanes],
     }
 
     count = min(lanes, grid.rows - first)
     draft.names.push(text, names, count)
-    batch = Batch {
-      products: draft.products.numbers(text, grid.column(first, product)),
-      dates: draft.dates.numbers(text, grid.column(first, date)),
-      units: counts,
-      sales,
-      sale_currencies: draft.currencies.numbers(text, grid.column(first, sale_currency)),
-      own_costs,
-      own_currencies: draft.currencies.numbers(text, grid.column(first, own_currency)),
-      skipped_lines: [draft.line_count - draft.rows.size; lanes],
-    }
-
     draft.add_batch(batch, count)
     draft.line_count += count
   }

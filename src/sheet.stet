@@ -2,6 +2,7 @@
 import csv
 import time { Date }
 import ./grid { Grid }
+import ./spans
 
 pub data Sheet { name: Text, text: Text }
 
@@ -97,12 +98,7 @@ pub type Cells { lines: Str, grid: read Grid, row: Int, positions: [Int] }
 
 pub inline fn Cells.name(self, field: Int) -> Str? {
   (start, end) = @grid.cell(@row, @positions[field])
-  if is_trimmed(@lines, start, end) { @lines.slice(start, end) } else { none }
-}
-
-// Returns true if the cell isn't blank, and has no spaces around it.
-pub inline fn is_trimmed(text: [u8], start: Int, end: Int) -> Bool {
-  start < end and text[start] > ' ' and text[end - 1] > ' '
+  if spans.is_trimmed(@lines, start, end) { @lines.slice(start, end) } else { none }
 }
 
 pub fn Cells.date(self, field: Int) -> Date? { Date.parse(try @name(field)) }

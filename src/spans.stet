@@ -7,6 +7,11 @@ pub data Spans { starts: Ints, ends: Ints }
 
 pub fn Spans.whole(text: [u8]) -> Spans { Spans { starts: [0; lanes], ends: [text.size; lanes] } }
 
+// Returns true if the run isn't blank, and has no spaces around it.
+pub inline fn is_trimmed(text: [u8], start: Int, end: Int) -> Bool {
+  start < end and text[start] > ' ' and text[end - 1] > ' '
+}
+
 // The last 8 bytes of a run, or all of a shorter one, in the high end of a word.
 pub inline fn last_word(text: [u8], start: Int, end: Int) -> u64 {
   word_before(text, end) & high_bytes[min(end - start, 8)]

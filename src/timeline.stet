@@ -15,6 +15,12 @@ pub fn Timeline.on<T: Plain>(self, day: Int) -> T? {
   if past == 0 { none } else { @changes[past - 1].value }
 }
 
+// The changes after the first day, up to and including the last.
+pub fn Timeline.between<T>(self, first: Int, last: Int) -> [Change<T>] {
+  later = @changes[@changes.partition_point(change => change.day <= first)..]
+  later[..later.partition_point(change => change.day <= last)]
+}
+
 test "a value holds from its day until the next change" {
   rates = Timeline.new([Change { day: 20, value: 2 }, Change { day: 10, value: 1 }])
   expect [9, 10, 19, 20, 99].map(day => rates.on(day)) == [none, 1, 1, 2, 2]

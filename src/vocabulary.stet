@@ -59,11 +59,15 @@ inline fn Vocabulary.find_run(self, text: [u8], start: Int, end: Int) -> Size? {
 // Adds the word if it's new.
 pub fn Vocabulary.number(edit self, word: [u8]) -> Size { @find(word) else @add(word) }
 
-pub simd fn Vocabulary.numbers(edit self, text: [u8], words: Spans) -> Ints {
+// Returns none if a new word is blank or has spaces around it.
+pub simd fn Vocabulary.numbers(edit self, text: [u8], words: Spans) -> Ints? {
   var numbers = [0; lanes]
   for k in 0..lanes {
     (start, end) = (words.starts[k], words.ends[k])
-    numbers[k] = @find_run(text, start, end) else @add(text[start..end])
+    numbers[k] = @find_run(text, start, end) else {
+      if not spans.is_trimmed(text, start, end) { return none }
+      @add(text[start..end])
+    }
   }
 
   numbers

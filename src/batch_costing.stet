@@ -1,0 +1,249 @@
+// Costs a batch of one product's lots, with a lot in each lane, and gives `costing.cost`'s answers.
+//
+// The parts are rounded and added up twice in floats, from costs just above and just below the
+// exact ones. If the two sums agree, they're right. If not, that lane's sum is worked out exactly.
+import hint
+import masks
+import ./catalog { Catalog, home_currency }
+import ./costing { Costing }
+import ./fine { EightPlaces, TooLarge }
+import ./lots { Batch, Block }
+import ./money { Bounds, max_lot_cents }
+import ./products { Product, Purchases }
+import ./recipe { Recipe, Run, Term }
+import ./rules { Totals }
+import ./vectors { Floats, Ints, lanes, whole_numbers }
+
+// A Totals in each lane, in whole cents.
+pub data Amounts {
+  sale_low: Floats = [0.0; lanes],
+  sale_high: Floats = [0.0; lanes],
+  foreign: Floats = [0.0; lanes],
+  regional: Floats = [0.0; lanes],
+  own: Floats = [0.0; lanes],
+}
+
+pub fn Amounts.lane(self, k: Int) -> Totals {
+  Totals {
+    sale: Bounds {
+      low: vectors.nearest_int(@sale_low[k]),
+      high: vectors.nearest_int(@sale_high[k]),
+    },
+    foreign: vectors.nearest_int(@foreign[k]),
+    regional: vectors.nearest_int(@regional[k]),
+    own: vectors.nearest_int(@own[k]),
+  }
+}
+
+pub data Exposure { amounts: Amounts, currency: Size }
+
+// The exposures are in order of their currencies, and leave out the home one.
+pub data Costs {
+  totals: Amounts = Amounts {},
+  exposures: List<Exposure> = [],
+  days: Ints = [0; lanes],
+  scales: List<Floats> = [],  // For each basket, the lot's units times the rate.
+}
+
+// Has a bit for each lane that may lack a rate or be too large, and so has to be costed plainly.
+pub inline fn Costs.doubtful(self) -> u16 {
+  limit = F64(max_lot_cents)
+  masks.bitmask_x16(k => {
+    not ((@totals.sale_high[k] < limit)
+      & (@totals.foreign[k] < limit)
+      & (@totals.regional[k] < limit)
+      & (@totals.own[k] < limit))
+  })
+}
+
+// One currency's rate on each of some dates, in hundred-millionths. A missing one is 0, and its
+// float is infinite.
+data Quotes { exact: List<Int>, floats: List<F64>, digit_bits: Int }
+
+// The rates on a block's dates.
+pub type Market {
+  days: List<Int>,
+  quotes: List<Quotes>,       // By currency.
+  block_numbers: List<Int?>,  // What the block calls each currency.
+  block_rates: List<Int>,     // By the block's currency, and then by date.
+}
+
+pub fn Market.new(bought: Catalog, block: Block) -> Market {
+  days = block.dates.map(date => Int(date.day_number()))
+  quotes = bought.currencies.map(currency => {
+    exact = days.map(day => currency.rates.on(day)?.units else 0)
+    Quotes {
+      exact,
+      floats: exact.map(rate => float_rate(rate)),
+      digit_bits: exact.map(rate => Int(recipe.digit_bits(rate))).max() else 0,
+    }
+  })
+
+  Market {
+    days,
+    block_numbers: List.filled_by(quotes.size, currency => block.currencies.find(currency)),
+    block_rates: block.currencies.flat_map(currency => quotes[currency].exact),
+    quotes,
+  }
+}
+
+inline fn float_rate(rate: Int) -> F64 {
+  if rate == 0 { F64.infinity() } else { F64(rate) }
+}
+
+pub simd fn cost(
+  market: Market,
+  product: Product,
+  made_of: Recipe,
+  batch: Batch,
+  edit costs: Costs,
+) {
+  var days = [0; lanes], all_units = 0
+  for k in 0..lanes { days[k] = market.days[batch.dates[k]] }
+  for k in 0..lanes { all_units |= batch.units[k] }
+  units = vectors.to_floats(batch.units)
+
+  (sale_low, sale_high) = market.convert(batch.sales, batch.sale_currencies, batch.dates)
+  (own, _) = market.convert(batch.own_costs, batch.own_currencies, batch.dates)
+  var all_foreign = [0.0; lanes], all_regional = [0.0; lanes]
+  costs.exposures.clear()
+  costs.scales.clear()
+
+  for currency, quotes in market.quotes {
+    number = costs.scales.size
+    is_bought = number < made_of.baskets.size and made_of.baskets[number].currency == currency
+    if not is_bought and market.block_numbers[currency] is none { continue }
+
+    var amounts = Amounts {}
+    if is_bought {
+      var scale = [0.0; lanes]
+      for k in 0..lanes { scale[k] = units[k] * quotes.floats[batch.dates[k]] }
+      costs.scales.push(scale)
+
+      spare_bits = exact_bits - u64(all_units).bit_width() - quotes.digit_bits
+      basket = made_of.baskets[number]
+      regional = add_up(made_of.terms, basket.regional, scale, days, round_down, spare_bits)
+      foreign = add_up(made_of.terms, basket.foreign, scale, days, round_up, spare_bits)
+      (amounts.regional, amounts.foreign) = (regional.cents, foreign.cents)
+
+      var unsure = u64(regional.unsure | foreign.unsure)
+      while unsure != 0 {
+        k = masks.first_set_bit(unsure)
+        lot = Scaling { day: days[k], units: batch.units[k], rate: quotes.exact[batch.dates[k]] }
+        amounts.regional[k] =
+          lot.add_up(product.purchases[number], made_of.terms, basket.regional).0
+        amounts.foreign[k] = lot.add_up(product.purchases[number], made_of.terms, basket.foreign).1
+        unsure = masks.clear_first_set_bit(unsure)
+      }
+
+      for k in 0..lanes {
+        all_foreign[k] += amounts.foreign[k]
+        all_regional[k] += amounts.regional[k]
+      }
+    }
+
+    if currency == home_currency { continue }
+    named = market.block_numbers[currency] else -1
+    for k in 0..lanes {
+      amounts.sale_low[k] = if batch.sale_currencies[k] == named { sale_low[k] } else { 0.0 }
+      amounts.sale_high[k] = if batch.sale_currencies[k] == named { sale_high[k] } else { 0.0 }
+      amounts.own[k] = if batch.own_currencies[k] == named { own[k] } else { 0.0 }
+    }
+
+    if is_bought or masks.bitmask_x16(k => amounts.sale_high[k] + amounts.own[k] > 0.0) != 0 {
+      costs.exposures.push(Exposure { amounts, currency })
+    }
+  }
+
+  costs.days = days
+  costs.totals = Amounts { sale_low, sale_high, foreign: all_foreign, regional: all_regional, own }
+}
+
+// In cents of the home currency, rounded down and up.
+inline fn Market.convert(
+  self,
+  hundredths: Ints,
+  currencies: Ints,
+  dates: Ints,
+) -> (Floats, Floats) {
+  var rates = [0; lanes], lows = [0.0; lanes], highs = [0.0; lanes]
+  for k in 0..lanes {
+    rates[k] = @block_rates[currencies[k] * @days.size + dates[k]]
+  }
+
+  for k in 0..lanes {
+    estimate = F64(hundredths[k]) * float_rate(rates[k]) * 1e-8
+    (low, high) = vectors.mul_div(hundredths[k], rates[k], 100_000_000, estimate)
+    lows[k] = if estimate < vectors.max_quotient { F64(low) } else { estimate }
+    highs[k] = if estimate < vectors.max_quotient { F64(high) } else { estimate }
+  }
+
+  (lows, highs)
+}
+
+// If the digits of a part's cost, the units and the rate together have at most this many bits,
+// their product is either whole cents or further from that than a nudge. It then needs no second
+// opinion.
+const exact_bits = 48
+
+// Added before rounding to the nearest cent. Each is just above a half, so that a cost that's next
+// to nothing isn't a tie.
+const round_down = -0.49999999999999994
+const round_up = 0.5000000000000001
+
+data Sum { cents: Floats, unsure: u16 }
+
+inline fn add_up(
+  terms: [Term],
+  run: Run,
+  scale: Floats,
+  days: Ints,
+  rounding: F64,
+  spare_bits: Int,
+) -> Sum {
+  var sum = [whole_numbers; lanes], check = [whole_numbers; lanes]
+  for term in terms[run.start..run.dated] {
+    other = term.costs[Int(term.digit_bits > spare_bits)]
+    for k in 0..lanes {
+      sum[k] += term.costs[0].mul_add(scale[k], rounding)
+      check[k] += other.mul_add(scale[k], rounding)
+    }
+  }
+
+  for term in terms[run.dated..run.end] {
+    other = term.costs[Int(term.digit_bits > spare_bits)]
+    for k in 0..lanes {
+      applies = term.days.has(days[k])
+      sum[k] += if applies { term.costs[0].mul_add(scale[k], rounding) } else { 0.0 }
+      check[k] += if applies { other.mul_add(scale[k], rounding) } else { 0.0 }
+    }
+  }
+
+  unsure = masks.bitmask_x16(k => sum[k] != check[k])
+  for k in 0..lanes { sum[k] -= whole_numbers }
+  Sum { cents: sum, unsure }
+}
+
+data Scaling { day: Int, units: Int, rate: Int }
+
+// The exact sums with each part rounded down, and up. They're infinite if the lot is a mistake.
+fn Scaling.add_up(self, purchases: Purchases, terms: [Term], run: Run) -> (F64, F64) {
+  hint.no_inline()
+  mistaken = (F64.infinity(), F64.infinity())
+  if @rate == 0 { return mistaken }
+  var low = 0.0, high = 0.0
+  for term in terms[run.start..run.end] {
+    if not term.days.has(@day) { continue }
+    cents = purchases.materials[term.material].cost.in_cents(
+      @units,
+      EightPlaces.units(@rate),
+    ) catch TooLarge(_) {
+      return mistaken
+    }
+
+    low += F64(cents.low)
+    high += F64(cents.high)
+  }
+
+  (low, high)
+}

@@ -1,0 +1,111 @@
+// A product's parts, laid out so that lanes can cost them with no lookups.
+import parallel
+import ./declarations { Days }
+import ./factory { Factory }
+import ./products { Product }
+
+// One material, over a stretch of days in which it stays regional or stays foreign.
+pub data Term {
+  // The cents for one unit at a rate of 0.00000001. The first is nudged so that a whole number of
+  // cents rounds to itself, and the second is nudged the other way. The exact cost is between them.
+  costs: [F64; 2],
+  days: Days,
+  material: u32,
+  digit_bits: u8,
+}
+
+// More than the error of all the float operations in a part's cost, which is below 9 in 2^53.
+const nudge = 16.0 / 9_007_199_254_740_992.0
+
+// Ranges of a recipe's terms. Those from `dated` on cover only some of the days.
+pub data Run { start: Size, dated: Size, end: Size }
+
+pub data Basket { currency: Size, regional: Run, foreign: Run }
+
+// A stretch of days in which a part lacks a declaration. `gap` is its position in `gap_parts`.
+pub data Lapse { cost: F64, days: Days, basket: u32, gap: u32 }
+
+// There's a basket for each of the product's purchases.
+pub data Recipe {
+  baskets: List<Basket> = [],
+  terms: List<Term> = [],
+  lapses: List<Lapse> = [],
+  gap_parts: List<Size> = [],
+}
+
+// Each product's recipe, for the days from the first lot to the last.
+pub fn all(plant: Factory) -> List<Recipe> {
+  dates = plant.lots.blocks.flat_map(block => block.dates.map(date => i32(date.day_number())))
+  days = Days { first: dates.min() else 0, last: dates.max() else 0 }
+  parallel.map(plant.products, product => Recipe.of(plant, product, days))
+}
+
+fn Recipe.of(plant: Factory, product: Product, all_days: Days) -> Recipe {
+  var recipe = Recipe {}, regional = List<Term>(), foreign = List<Term>()
+  for basket, purchases in product.purchases {
+    for material in purchases.materials { plant.catalog.parts.prefetch(material.part) }
+    for number, material in purchases.materials {
+      plant.catalog.parts[material.part].history.each_stretch(all_days, (days, standing) => {
+        if standing == :regional {
+          regional.push(Term.of(material.cost.low, nudge, days, number))
+        } else {
+          foreign.push(Term.of(material.cost.high, -nudge, days, number))
+        }
+
+        if standing.is_missing {
+          if recipe.gap_parts.last() != material.part { recipe.gap_parts.push(material.part) }
+          gap = u32(recipe.gap_parts.size - 1)
+          recipe.lapses.push(Lapse {
+            cost: cents(material.cost.high),
+            days,
+            basket: u32(basket),
+            gap,
+          })
+        }
+      })
+    }
+
+    runs = (recipe.add_run(edit regional, all_days), recipe.add_run(edit foreign, all_days))
+    recipe.baskets.push(Basket { currency: purchases.currency, regional: runs.0, foreign: runs.1 })
+  }
+
+  recipe.terms.shrink_to_fit()
+  recipe
+}
+
+// Leaves `terms` empty.
+fn Recipe.add_run(edit self, edit terms: List<Term>, all_days: Days) -> Run {
+  start = @terms.size
+  for term in terms {
+    if term.days == all_days { @terms.push(term) }
+  }
+
+  dated = @terms.size
+  for term in terms {
+    if term.days != all_days { @terms.push(term) }
+  }
+
+  terms.clear()
+  Run { start, dated, end: @terms.size }
+}
+
+fn Term.of(trillionths: i128, lean: F64, days: Days, material: Int) -> Term {
+  cost = cents(trillionths)
+  Term {
+    costs: [cost * (1.0 + lean), cost * (1.0 - lean)],
+    days,
+    material: u32(material),
+    digit_bits: if Int.of(trillionths) is some(narrow) { digit_bits(narrow) } else { 128 },
+  }
+}
+
+fn cents(trillionths: i128) -> F64 { F64(trillionths) / 1e18 }
+
+// How many bits a number needs, without the zeros at its end.
+pub fn digit_bits(number: Int) -> u8 {
+  var digits = number
+  while digits != 0 and digits % 10 == 0 { digits /= 10 }
+  u8(u64(digits).bit_width())
+}
+
+expect [0, 1, 1000, 25_500, 256].map(digit_bits) == [0, 1, 1, 8, 9]
