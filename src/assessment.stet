@@ -36,7 +36,7 @@ pub fn examine(plant: Factory, reach: Step, max_requests: Size) -> Findings {
   Findings { reach, assessments, requests: rescue.plan(cases, max_requests) }
 }
 
-fn assess(plant: Factory, lot: Lot, reach: Step) -> (Assessment, Case?) {
+pub fn assess(plant: Factory, lot: Lot, reach: Step) -> (Assessment, Case?) {
   product = plant.products[lot.product]
   costs = costing.cost(plant, lot)
   duty = Int(i128(costs.totals.sale.low) * product.duty_rate / hundred_percent)

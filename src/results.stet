@@ -1,0 +1,158 @@
+// Assesses every lot, a block to a core and a batch of one product at a time.
+import parallel
+import ./assessment { Assessment }
+import ./batch_costing { Costs, Market }
+import ./batch_rules
+import ./batch_shifts { Search, Tips }
+import ./factory { Factory }
+import ./grouping { Grouping }
+import ./ladder { Step }
+import ./lots { Block }
+import ./packed { Packed }
+import ./recipe { Recipe }
+import ./sheet { Mistake }
+import ./vectors { Count, Ints, lanes }
+
+// An Assessment in each lane.
+pub data Assessments {
+  products: Ints,
+  methods: Ints,  // Positions in `Method.all`.
+  margins: Ints,  // A lot qualifies unless its margin is negative.
+  shares: Ints,
+  lack_shares: Ints,  // 1 if the lot has no share.
+  duties: Ints,
+  tips: Tips,
+}
+
+fn Assessments.set(edit self, lane: Int, assessed: Assessment) {
+  share = assessed.best.share()
+  (@methods[lane], @margins[lane]) = (Int(assessed.best.method), assessed.best.margin())
+  (@shares[lane], @lack_shares[lane]) = (share else 0, Int(share is none))
+  @duties[lane] = assessed.duty
+  @tips.set(lane, assessed.tipping_point)
+}
+
+// The assessments of one block's lots.
+pub type Results { rows: Packed<7> = Packed.new() }
+
+pub fn Results.size(self) -> Size { @rows.size }
+
+pub fn Results.select(self, numbers: [Int]) -> Results { Results { rows: @rows.select(numbers) } }
+
+inline fn Results.push(edit self, batch: Assessments, count: Count) {
+  var flags = [0; lanes], margins = [0; lanes], shares = [0; lanes]
+  for k in 0..lanes {
+    flags[k] = batch.methods[k] | (batch.tips.verdicts[k] <<% 2) | (batch.lack_shares[k] <<% 4)
+    (margins[k], shares[k]) = (folded(batch.margins[k]), folded(batch.shares[k]))
+  }
+
+  @rows.push(
+    [batch.products, flags, margins, shares, batch.duties, batch.tips.steps, batch.tips.shifts],
+    count,
+  )
+}
+
+pub inline fn Results.batch(self, numbers: Ints) -> Assessments {
+  [products, flags, margins, shares, duties, steps, shifts] = @rows.rows(numbers)
+  tips = Tips { steps, shifts, verdicts: flags }
+  var batch = Assessments {
+    products,
+    methods: flags,
+    margins,
+    shares,
+    lack_shares: flags,
+    duties,
+    tips,
+  }
+
+  for k in 0..lanes {
+    (batch.methods[k], batch.tips.verdicts[k]) = (flags[k] & 3, (flags[k] >> 2) & 3)
+    batch.lack_shares[k] = flags[k] >> 4
+    (batch.margins[k], batch.shares[k]) = (unfolded(margins[k]), unfolded(shares[k]))
+  }
+
+  batch
+}
+
+// Moves the sign to the lowest bit, so that a small negative number takes few bits.
+inline fn folded(number: Int) -> Int { (number <<% 1) ^ (number >> 63) }
+inline fn unfolded(bits: Int) -> Int { Int(u64.wrap(bits) >> 1) ^ -(bits & 1) }
+
+type Outcome = assessed(Results) | mistaken(product: Int, Mistake)
+
+// Takes the blocks out of the factory, and frees each as it's finished. Of several mistakes, it
+// fails with the first product's first.
+pub fn assess_all(edit plant: Factory, recipes: [Recipe], reach: Step) -> List<Results> {
+  var blocks = plant.lots.blocks.take()
+  bounds = List.filled_by(blocks.size + 1, block => block)
+  outcomes = parallel.map_parts(edit blocks, bounds, (_, edit part) => {
+    assess_block(plant, recipes, edit part[0], reach)
+  })
+
+  first =
+    outcomes.min_by(each => if each is :mistaken(product, _) { product } else { Int.max_value() })
+  if first is some(:mistaken(_, mistake)) { fail mistake }
+
+  var all = List<Results>()
+  for outcome in take outcomes {
+    if take outcome is :assessed(results) { all.push(results) }
+  }
+
+  all
+}
+
+simd fn assess_block(plant: Factory, recipes: [Recipe], edit block: Block, reach: Step) -> Outcome {
+  market = Market.new(plant.catalog, block)
+  by_product = Grouping.of(products_of(block), plant.products.size)
+  var results = Results {}, costs = Costs {}, search = Search.new()
+  for number, product in plant.products {
+    for members in by_product.members(number).chunks(lanes) {
+      batch = block.batch(vectors.leading(members))
+      batch_costing.cost(market, product, recipes[number], batch, edit costs)
+      tests = batch_rules.best_tests(product, costs.totals)
+      in_use = u16((1 << members.size) - 1)
+      doubtful = costs.doubtful() | tests.doubtful
+      var assessed = Assessments {
+        products: [number; lanes],
+        methods: tests.methods,
+        margins: tests.margins,
+        shares: tests.shares,
+        lack_shares: [0; lanes],
+        duties: tests.duties,
+        tips: search.tipping_points(product.rule, costs, tests.margins, in_use & ~doubtful, reach),
+      }
+
+      if doubtful != 0 {
+        for k in 0..lanes {
+          if ((doubtful >> k) & 1) == 0 { continue }
+          lot = block.lot(members[min(k, members.size - 1)])
+          plain = assessment.assess(plant, lot, reach) catch mistake {
+            return :mistaken(number, mistake)
+          }
+
+          assessed.set(k, plain.0)
+        }
+      }
+
+      results.push(assessed, members.size)
+    }
+  }
+
+  block.rows = Packed.new()
+  var positions = List.filled(by_product.order.size, 0)
+  for position, lot in by_product.order { positions[lot] = position }
+  :assessed(results.select(positions))
+}
+
+simd fn products_of(block: Block) -> List<u32> {
+  size = block.rows.size
+  var products = List.filled(size.round_up(lanes), u32(0))
+  for first in 0..size by lanes {
+    named = block.batch(vectors.counting(first, size)).products
+    edit batch = products[first..first + lanes]
+    for k in 0..lanes { batch[k] = u32(block.products[named[k]]) }
+  }
+
+  products.truncate(size)
+  products
+}

@@ -1,0 +1,30 @@
+import ./factories
+import ./samples
+
+test "every lot's assessment is the plain version's" (reach: u8) {
+  var plant = factories.any_factory(30)
+  plain = plant.lots.list().map(lot => assessment.assess(plant, lot, reach).0)
+  var number = 0
+  for results in assess_all(edit plant, recipe.all(plant), reach) {
+    for row in 0..results.size() {
+      found = results.batch([row; lanes])
+      var expected = copy found
+      expected.set(0, plain[number])
+      expect found == expected
+      number += 1
+    }
+  }
+
+  expect number == plain.size
+}
+
+test "of several mistakes, the first product's first is reported" {
+  rest = "2025-01-01,1,36,USD,0,USD"
+  rows = "{samples.lots_header}\nA,pump,{rest}\nB,fan,{rest}\nC,fan,{rest}"
+  var plant = Factory.load(
+    "USD",
+    file => if file == "lots.csv" { rows } else { samples.example_text(file) },
+    each(1, 9),
+  )
+  expect assess_all(edit plant, recipe.all(plant), 0) fails Mistake { line: 3, .. }
+}
