@@ -1,9 +1,35 @@
-import ./ladder { Step }
+import ./assessment
+import ./factories
+import ./plain_export
 import ./model
+
+fn text(take plant: Factory, reach: Step) -> Text {
+  exported = Export.new(plant, reach, 20)
+  List.filled_by(exported.piece_count(), piece => exported.piece(piece)).flatten().into_text_lossy()
+}
 
 test "every lot's whole result is the plain version's" (reach: Step) {
   set_time_limit(120s)
   world = model.any_world(3)
   plant = Factory.load("USD", name => world.file(name))
-  expect text(plant, assessment.examine(plant, reach, 0)) == world.results(reach)
+  expect text(plant, reach) == world.results(reach)
+}
+
+test "the rows are written as the plain version writes them" (reach: u8) {
+  plant = factories.any_factory(30)
+  expect text(plant, reach) == plain_export.text(plant, assessment.examine(plant, reach, 0))
+}
+
+test "a name is simple exactly when the library leaves it as it is" {
+  marks = ["", "-", "_", ".", "/", " ", "#", "a", "1", "D"]
+  for first in ["A", "z", "0", "I", "="] {
+    for second in marks {
+      for third in marks {
+        name = "{first}{second}{third}1"
+        var names = Names.new()
+        for each in ["I", name] { names.push(each, spans.Spans.whole(each), 1) }
+        expect is_simple(name) == (escaped(name) == name) and are_simple(names) == is_simple(name)
+      }
+    }
+  }
 }

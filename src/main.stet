@@ -1,8 +1,9 @@
 import cli
+import cores
 import io
 import system
 import ./assessment
-import ./export
+import ./export { Export }
 import ./factory { Factory }
 import ./money { Hundredths }
 import ./report
@@ -32,19 +33,36 @@ Options is cli.Cli {
 
 data NoSuchLot { name: Text }
 
-fn run(options: Options) -> Text {
+data LostOutput { cause: io.Error }
+
+fn run(options: Options) {
   plant = Factory.read(options.currency, options.folder.path())
   reach = options.reach.units
   if options.lot is some(name) {
     lot = plant.lots.named(name) else fail NoSuchLot { name }
-    return worksheet.text(plant, name, lot, reach)
+    print(worksheet.text(plant, name, lot, reach))
+  } else if options.csv {
+    exported = Export.new(plant, reach)
+    print_pieces(exported.piece_count(), piece => exported.piece(piece))
+  } else {
+    print(report.text(plant, assessment.examine(plant, reach, options.requests)))
   }
+}
 
-  if options.csv {
-    return export.text(plant, assessment.examine(plant, reach, 0))
-  }
+fn print(output: [u8]) {
+  io.with_stdout(add => add(output)) catch cause { fail LostOutput { cause } }
+}
 
-  report.text(plant, assessment.examine(plant, reach, options.requests))
+// Writes the pieces on all cores, and prints each in its turn.
+fn print_pieces(count: Size, piece: concurrent fn(Int) -> List<u8>) {
+  numbers = List.filled_by(count, number => number)
+  cores.fold(
+    numbers,
+    :in_order,
+    (),
+    number => piece(number),
+    (edit _, take output) => print(output),
+  )
 }
 
 // Prints the message on standard error, with any control characters escaped, and returns the code.
@@ -54,16 +72,13 @@ fn complain(exit_code: u8, message: Str) -> u8 {
 
 fn main() -> u8 {
   options = cli.read<Options>("regional-content") catch e { return cli.report(e) }
-  output = run(options) catch e {
+  run(options) catch e {
     return match e {
       Mistake(mistake) => complain(1, mistake.describe())
       NoSuchLot(missing) => complain(2, "there's no lot named {missing.name}")
       io.Error(unreadable) => complain(2, "{unreadable}")
+      LostOutput(lost) => complain(3, "the output is incomplete: {lost.cause}")
     }
-  }
-
-  io.with_stdout(print => print(output)) catch e {
-    return complain(3, "the output is incomplete: {e}")
   }
 
   0

@@ -78,6 +78,37 @@ pub simd fn Names.select(self, numbers: [Int]) -> Names {
   selected
 }
 
+// All the names, with nothing between them.
+pub fn Names.joined(self) -> [u8] { @bytes[..@used] }
+
+pub simd fn Names.all(self, test: fn([u8]) -> Bool) -> Bool {
+  for first in 0..@size() by lanes {
+    runs = @runs(vectors.counting(first, @size()))
+    for k in 0..lanes {
+      if not test(@bytes[runs.starts[k]..runs.ends[k]]) { return false }
+    }
+  }
+
+  true
+}
+
+pub fn Names.map(self, change: fn(Str) -> Text) -> Names {
+  var changed = Names {}, text = "", runs = Spans.whole("")
+  for first in 0..@size() by lanes {
+    count = min(lanes, @size() - first)
+    text.clear()
+    for k in 0..count {
+      runs.starts[k] = text.size
+      text.add(change(@at(first + k)))
+      runs.ends[k] = text.size
+    }
+
+    changed.push(text, runs, count)
+  }
+
+  changed
+}
+
 pub fn Names.shrink_to_fit(edit self) {
   @bytes.shrink_to_fit()
   @differences.shrink_to_fit()

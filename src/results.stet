@@ -89,15 +89,15 @@ pub fn assess_all(edit plant: Factory, recipes: [Recipe], reach: Step) -> List<R
     assess_block(plant, recipes, edit part[0], reach)
   })
 
-  first =
-    outcomes.min_by(each => if each is :mistaken(product, _) { product } else { Int.max_value() })
-  if first is some(:mistaken(_, mistake)) { fail mistake }
-
-  var all = List<Results>()
+  var all = List<Results>(), mistakes = List<(Int, Mistake)>()
   for outcome in take outcomes {
-    if take outcome is :assessed(results) { all.push(results) }
+    match take outcome {
+      :assessed(results) => all.push(results)
+      :mistaken(product, mistake) => mistakes.push((product, mistake))
+    }
   }
 
+  if mistakes.min_by(each => each.0) is some(first) { fail first.1 }
   all
 }
 
