@@ -8,6 +8,7 @@ import ./catalog { Catalog, home_currency }
 import ./costing { Costing }
 import ./fine { EightPlaces, TooLarge }
 import ./lots { Batch, Block }
+import ./market { Market }
 import ./money { Bounds, max_lot_cents }
 import ./products { Product, Purchases }
 import ./recipe { Recipe, Run, Term }
@@ -38,12 +39,7 @@ pub fn Amounts.lane(self, k: Int) -> Totals {
 pub data Exposure { amounts: Amounts, currency: Size }
 
 // The exposures are in order of their currencies, and leave out the home one.
-pub data Costs {
-  totals: Amounts = Amounts {},
-  exposures: List<Exposure> = [],
-  days: Ints = [0; lanes],
-  scales: List<Floats> = [],  // For each basket, the lot's units times the rate.
-}
+pub data Costs { totals: Amounts = Amounts {}, exposures: List<Exposure> = [] }
 
 // Has a bit for each lane that may lack a rate or be too large, and so has to be costed plainly.
 pub inline fn Costs.doubtful(self) -> u16 {
@@ -56,41 +52,6 @@ pub inline fn Costs.doubtful(self) -> u16 {
   })
 }
 
-// One currency's rate on each of some dates, in hundred-millionths. A missing one is 0, and its
-// float is infinite.
-data Quotes { exact: List<Int>, floats: List<F64>, digit_bits: Int }
-
-// The rates on a block's dates.
-pub type Market {
-  days: List<Int>,
-  quotes: List<Quotes>,       // By currency.
-  block_numbers: List<Int?>,  // What the block calls each currency.
-  block_rates: List<Int>,     // By the block's currency, and then by date.
-}
-
-pub fn Market.new(bought: Catalog, block: Block) -> Market {
-  days = block.dates.map(date => Int(date.day_number()))
-  quotes = bought.currencies.map(currency => {
-    exact = days.map(day => currency.rates.on(day)?.units else 0)
-    Quotes {
-      exact,
-      floats: exact.map(rate => float_rate(rate)),
-      digit_bits: exact.map(rate => Int(recipe.digit_bits(rate))).max() else 0,
-    }
-  })
-
-  Market {
-    days,
-    block_numbers: List.filled_by(quotes.size, currency => block.currencies.find(currency)),
-    block_rates: block.currencies.flat_map(currency => quotes[currency].exact),
-    quotes,
-  }
-}
-
-inline fn float_rate(rate: Int) -> F64 {
-  if rate == 0 { F64.infinity() } else { F64(rate) }
-}
-
 pub simd fn cost(
   market: Market,
   product: Product,
@@ -98,29 +59,24 @@ pub simd fn cost(
   batch: Batch,
   edit costs: Costs,
 ) {
-  var days = [0; lanes], all_units = 0
-  for k in 0..lanes { days[k] = market.days[batch.dates[k]] }
+  days = market.day_numbers(batch.dates)
+  var all_units = 0
   for k in 0..lanes { all_units |= batch.units[k] }
   units = vectors.to_floats(batch.units)
 
   (sale_low, sale_high) = market.convert(batch.sales, batch.sale_currencies, batch.dates)
   (own, _) = market.convert(batch.own_costs, batch.own_currencies, batch.dates)
-  var all_foreign = [0.0; lanes], all_regional = [0.0; lanes]
+  var all_foreign = [0.0; lanes], all_regional = [0.0; lanes], number = 0
   costs.exposures.clear()
-  costs.scales.clear()
 
-  for currency, quotes in market.quotes {
-    number = costs.scales.size
+  for currency, is_in_lots in market.is_in_lots {
     is_bought = number < made_of.baskets.size and made_of.baskets[number].currency == currency
-    if not is_bought and market.block_numbers[currency] is none { continue }
+    if not is_bought and not is_in_lots { continue }
 
     var amounts = Amounts {}
     if is_bought {
-      var scale = [0.0; lanes]
-      for k in 0..lanes { scale[k] = units[k] * quotes.floats[batch.dates[k]] }
-      costs.scales.push(scale)
-
-      spare_bits = exact_bits - u64(all_units).bit_width() - quotes.digit_bits
+      scale = market.scale(currency, batch.dates, units)
+      spare_bits = exact_bits - u64(all_units).bit_width() - market.digit_bits[currency]
       basket = made_of.baskets[number]
       regional = add_up(made_of.terms, basket.regional, scale, days, round_down, spare_bits)
       foreign = add_up(made_of.terms, basket.foreign, scale, days, round_up, spare_bits)
@@ -129,7 +85,12 @@ pub simd fn cost(
       var unsure = u64(regional.unsure | foreign.unsure)
       while unsure != 0 {
         k = masks.first_set_bit(unsure)
-        lot = Scaling { day: days[k], units: batch.units[k], rate: quotes.exact[batch.dates[k]] }
+        lot = Scaling {
+          day: days[k],
+          units: batch.units[k],
+          rate: market.rate(currency, batch.dates[k]),
+        }
+
         amounts.regional[k] =
           lot.add_up(product.purchases[number], made_of.terms, basket.regional).0
         amounts.foreign[k] = lot.add_up(product.purchases[number], made_of.terms, basket.foreign).1
@@ -140,14 +101,15 @@ pub simd fn cost(
         all_foreign[k] += amounts.foreign[k]
         all_regional[k] += amounts.regional[k]
       }
+
+      number += 1
     }
 
     if currency == home_currency { continue }
-    named = market.block_numbers[currency] else -1
     for k in 0..lanes {
-      amounts.sale_low[k] = if batch.sale_currencies[k] == named { sale_low[k] } else { 0.0 }
-      amounts.sale_high[k] = if batch.sale_currencies[k] == named { sale_high[k] } else { 0.0 }
-      amounts.own[k] = if batch.own_currencies[k] == named { own[k] } else { 0.0 }
+      amounts.sale_low[k] = if batch.sale_currencies[k] == currency { sale_low[k] } else { 0.0 }
+      amounts.sale_high[k] = if batch.sale_currencies[k] == currency { sale_high[k] } else { 0.0 }
+      amounts.own[k] = if batch.own_currencies[k] == currency { own[k] } else { 0.0 }
     }
 
     if is_bought or masks.bitmask_x16(k => amounts.sale_high[k] + amounts.own[k] > 0.0) != 0 {
@@ -155,30 +117,7 @@ pub simd fn cost(
     }
   }
 
-  costs.days = days
   costs.totals = Amounts { sale_low, sale_high, foreign: all_foreign, regional: all_regional, own }
-}
-
-// In cents of the home currency, rounded down and up.
-inline fn Market.convert(
-  self,
-  hundredths: Ints,
-  currencies: Ints,
-  dates: Ints,
-) -> (Floats, Floats) {
-  var rates = [0; lanes], lows = [0.0; lanes], highs = [0.0; lanes]
-  for k in 0..lanes {
-    rates[k] = @block_rates[currencies[k] * @days.size + dates[k]]
-  }
-
-  for k in 0..lanes {
-    estimate = F64(hundredths[k]) * float_rate(rates[k]) * 1e-8
-    (low, high) = vectors.mul_div(hundredths[k], rates[k], 100_000_000, estimate)
-    lows[k] = if estimate < vectors.max_quotient { F64(low) } else { estimate }
-    highs[k] = if estimate < vectors.max_quotient { F64(high) } else { estimate }
-  }
-
-  (lows, highs)
 }
 
 // If the digits of a part's cost, the units and the rate together have at most this many bits,

@@ -5,12 +5,12 @@ import ./samples
 // Returns how many lots were left to the plain version.
 fn compare_with_plain(plant: Factory) -> Int {
   var costs = Costs {}, doubtful = 0
+  market = Market.new(plant)
   recipes = recipe.all(plant)
   for block in plant.lots.blocks {
-    market = Market.new(plant.catalog, block)
     for product, numbers in List
         .filled_by(block.rows.size, n => n)
-        .group_by(n => block.lot(n).product) {
+        .group_by(n => plant.lots.lot(block, n).product) {
       for batch in numbers.chunks(lanes) {
         cost(
           market,
@@ -23,7 +23,7 @@ fn compare_with_plain(plant: Factory) -> Int {
           if ((costs.doubtful() >> k) & 1) == 1 {
             doubtful += 1
           } else {
-            expect_same(costs, k, costing.cost(plant, block.lot(number)))
+            expect_same(costs, k, costing.cost(plant, plant.lots.lot(block, number)))
           }
         }
       }

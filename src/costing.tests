@@ -3,7 +3,7 @@ import ./sheet
 
 fn cost_of(row: Str) -> Costing {
   plant = samples.example_with_lots(row)
-  cost(plant, plant.lots.blocks[0].lot(0))
+  cost(plant, plant.lots.list()[0])
 }
 
 test "each part is converted, and rounded against the lot" {

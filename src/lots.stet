@@ -8,7 +8,7 @@ import ./packed { Packed }
 import ./products { Product }
 import ./sheet { Name, Place, Sheet }
 import ./spans { Spans }
-import ./vectors { Count, Ints, lanes }
+import ./vectors { Count, Ints, lanes, looked_up }
 import ./vocabulary { Vocabulary }
 
 pub const file_name = "lots.csv"
@@ -22,8 +22,7 @@ pub data Lot { line: Int, product: Size, date: Date, units: Units, sale: Amount,
 
 pub fn Lot.place(self) -> Place { Place { file: file_name, line: @line } }
 
-// A lot in each lane. Products, dates and currencies have the numbers that their block gave them,
-// and amounts are in hundredths.
+// A lot in each lane. Dates are positions in `Lots.dates`, and amounts are in hundredths.
 pub data Batch {
   products: Ints,
   dates: Ints,
@@ -35,41 +34,51 @@ pub data Batch {
   skipped_lines: Ints,  // How many of the block's earlier lines don't start a lot.
 }
 
+// The rows number their products, dates and currencies in the block's own way. The lists give the
+// factory's number for each.
 pub data Block {
   rows: Packed<8>,
   first_line: Int,
-  products: List<Size>,
-  dates: List<Date>,
-  currencies: List<Size>,
+  products: List<Int>,
+  dates: List<Int>,
+  currencies: List<Int>,
 }
 
 pub inline fn Block.batch(self, numbers: Ints) -> Batch {
   [products, dates, units, sales, sale_currencies, own_costs, own_currencies, skipped_lines] =
     @rows.rows(numbers)
-  Batch { products, dates, units, sales, sale_currencies, own_costs, own_currencies, skipped_lines }
-}
-
-pub fn Block.lot(self, number: Size) -> Lot {
-  batch = @batch([number; lanes])
-  Lot {
-    line: @first_line + number + batch.skipped_lines[0],
-    product: @products[batch.products[0]],
-    date: @dates[batch.dates[0]],
-    units: batch.units[0],
-    sale: @amount(batch.sales[0], batch.sale_currencies[0]),
-    own_cost: @amount(batch.own_costs[0], batch.own_currencies[0]),
+  Batch {
+    products: looked_up(products, @products),
+    dates: looked_up(dates, @dates),
+    units,
+    sales,
+    sale_currencies: looked_up(sale_currencies, @currencies),
+    own_costs,
+    own_currencies: looked_up(own_currencies, @currencies),
+    skipped_lines,
   }
 }
 
-fn Block.amount(self, hundredths: Int, currency: Int) -> Amount {
-  Amount { value: Hundredths.units(hundredths), currency: @currencies[currency] }
+// In the order of the file. `names` has an item for each block.
+pub data Lots { names: List<Names>, blocks: List<Block>, dates: List<Date> = [] }
+
+pub fn Lots.lot(self, block: Block, number: Size) -> Lot {
+  batch = block.batch([number; lanes])
+  Lot {
+    line: block.first_line + number + batch.skipped_lines[0],
+    product: batch.products[0],
+    date: @dates[batch.dates[0]],
+    units: batch.units[0],
+    sale: Amount { value: Hundredths.units(batch.sales[0]), currency: batch.sale_currencies[0] },
+    own_cost: Amount {
+      value: Hundredths.units(batch.own_costs[0]),
+      currency: batch.own_currencies[0],
+    },
+  }
 }
 
-// In the order of the file. `names` has an item for each block.
-pub data Lots { names: List<Names>, blocks: List<Block> }
-
 pub fn Lots.list(self) -> List<Lot> {
-  @blocks.flat_map(block => List.filled_by(block.rows.size, number => block.lot(number)))
+  @blocks.flat_map(block => List.filled_by(block.rows.size, number => @lot(block, number)))
 }
 
 pub fn Lots.name_list(self) -> List<Text> {
@@ -78,7 +87,7 @@ pub fn Lots.name_list(self) -> List<Text> {
 
 pub fn Lots.named(self, name: Str) -> Lot? {
   for number, block in @blocks {
-    if @names[number].find(name) is some(lot) { return block.lot(lot) }
+    if @names[number].find(name) is some(lot) { return @lot(block, lot) }
   }
 
   none
@@ -146,21 +155,22 @@ pub fn Draft.add_row(edit self, row: LotRow, line: Int) {
 // product, a date or a currency.
 pub fn link(take drafts: List<Draft>, bought: Catalog, made: [Product]) -> Lots? {
   product_numbers = numbers_of(made)
-  var lots = Lots { names: [], blocks: [] }, first_line = 2
+  var lots = Lots { names: [], blocks: [] }, first_line = 2, all_dates = Vocabulary.new()
   for draft in take drafts {
     Draft { names, rows, line_count, products, dates, currencies } = take draft
     lots.names.push(names)
     lots.blocks.push(Block {
       rows,
       first_line,
-      products: try meanings(products, name => product_numbers.find(name)),
-      dates: try meanings(dates, text => Date.parse(text)),
-      currencies: try meanings(currencies, name => bought.find_currency(name)),
+      products: try meanings(products, name => some(Int(try product_numbers.find(name)))),
+      dates: try meanings(dates, text => some(Int(all_dates.number(text)))),
+      currencies: try meanings(currencies, name => some(Int(try bought.find_currency(name)))),
     })
 
     first_line += line_count
   }
 
+  lots.dates = try meanings(all_dates, text => Date.parse(text))
   lots
 }
 

@@ -35,7 +35,7 @@ pub data Recipe {
 
 // Each product's recipe, for the days from the first lot to the last.
 pub fn all(plant: Factory) -> List<Recipe> {
-  dates = plant.lots.blocks.flat_map(block => block.dates.map(date => i32(date.day_number())))
+  dates = plant.lots.dates.map(date => i32(date.day_number()))
   days = Days { first: dates.min() else 0, last: dates.max() else 0 }
   parallel.map(plant.products, product => Recipe.of(plant, product, days))
 }

@@ -1,13 +1,14 @@
 // Assesses every lot, a block to a core and a batch of one product at a time.
 import parallel
 import ./assessment { Assessment }
-import ./batch_costing { Costs, Market }
+import ./batch_costing { Costs }
 import ./batch_rules
 import ./batch_shifts { Search, Tips }
 import ./factory { Factory }
 import ./grouping { Grouping }
 import ./ladder { Step }
 import ./lots { Block }
+import ./market { Market }
 import ./packed { Packed }
 import ./recipe { Recipe }
 import ./sheet { Mistake }
@@ -83,10 +84,11 @@ type Outcome = assessed(Results) | mistaken(product: Int, Mistake)
 // Takes the blocks out of the factory, and frees each as it's finished. Of several mistakes, it
 // fails with the first product's first.
 pub fn assess_all(edit plant: Factory, recipes: [Recipe], reach: Step) -> List<Results> {
+  market = Market.new(plant)
   var blocks = plant.lots.blocks.take()
   bounds = List.filled_by(blocks.size + 1, block => block)
   outcomes = parallel.map_parts(edit blocks, bounds, (_, edit part) => {
-    assess_block(plant, recipes, edit part[0], reach)
+    assess_block(plant, market, recipes, edit part[0], reach)
   })
 
   var all = List<Results>(), mistakes = List<(Int, Mistake)>()
@@ -101,8 +103,13 @@ pub fn assess_all(edit plant: Factory, recipes: [Recipe], reach: Step) -> List<R
   all
 }
 
-simd fn assess_block(plant: Factory, recipes: [Recipe], edit block: Block, reach: Step) -> Outcome {
-  market = Market.new(plant.catalog, block)
+simd fn assess_block(
+  plant: Factory,
+  market: Market,
+  recipes: [Recipe],
+  edit block: Block,
+  reach: Step,
+) -> Outcome {
   by_product = Grouping.of(products_of(block), plant.products.size)
   var results = Results {}, costs = Costs {}, search = Search.new()
   for number, product in plant.products {
@@ -125,7 +132,7 @@ simd fn assess_block(plant: Factory, recipes: [Recipe], edit block: Block, reach
       if doubtful != 0 {
         for k in 0..lanes {
           if ((doubtful >> k) & 1) == 0 { continue }
-          lot = block.lot(members[min(k, members.size - 1)])
+          lot = plant.lots.lot(block, members[min(k, members.size - 1)])
           plain = assessment.assess(plant, lot, reach) catch mistake {
             return :mistaken(number, mistake)
           }
@@ -148,7 +155,7 @@ simd fn products_of(block: Block) -> List<u32> {
   size = block.rows.size
   var products = List.filled(size.round_up(lanes), u32(0))
   for first in 0..size by lanes {
-    named = block.batch(vectors.counting(first, size)).products
+    named = block.rows.rows(vectors.counting(first, size))[0]
     edit batch = products[first..first + lanes]
     for k in 0..lanes { batch[k] = u32(block.products[named[k]]) }
   }

@@ -27,6 +27,12 @@ pub inline fn leading(items: [Int]) -> Ints {
   numbers
 }
 
+pub inline fn looked_up(numbers: Ints, list: [Int]) -> Ints {
+  var found = [0; lanes]
+  for k in 0..lanes { found[k] = list[numbers[k]] }
+  found
+}
+
 pub inline fn to_floats(numbers: Ints) -> Floats {
   var floats = [0.0; lanes]
   for k in 0..lanes { floats[k] = F64(numbers[k]) }
