@@ -11,7 +11,7 @@ import ./costing { Costing, Exposure }
 import ./ladder { Direction, Flip, Step }
 import ./rules { Method, Rule }
 import ./shifts { Driver, TippingPoint }
-import ./vectors { Floats, Ints, lanes, nearest_int }
+import ./vectors { Floats, Ints, lanes, larger, nearest_int, smaller }
 
 // A TippingPoint in each lane, or all zeros for none.
 pub data Tips {
@@ -200,14 +200,6 @@ pub simd fn Search.tipping_points(
   }
 
   tips
-}
-
-inline fn larger(a: F64, b: F64) -> F64 {
-  if a > b { a } else { b }
-}
-
-inline fn smaller(a: F64, b: F64) -> F64 {
-  if a < b { a } else { b }
 }
 
 // If a lot hasn't tipped after this many steps, each of its shifts is searched.

@@ -80,6 +80,12 @@ pub data Days { first: i32, last: i32 }
 
 pub inline fn Days.has(self, day: Int) -> Bool { (@first <= day) & (day <= @last) }
 
+// From the earlier first day to the later last one.
+pub fn Days.joined(self, other: Days?) -> Days {
+  more = other else return self
+  Days { first: min(@first, more.first), last: max(@last, more.last) }
+}
+
 // Divides the days into the longest stretches that each have one standing.
 pub fn History.each_stretch(self, days: Days, handle: fn(Days, Standing)) {
   var first = days.first, current = @on(days.first)

@@ -30,7 +30,7 @@ pub type Export {
 }
 
 pub fn Export.new(take plant: Factory, reach: Step, piece_lots: Size = 2048) -> Export {
-  assessed = results.assess_all(edit plant, recipe.all(plant), reach)
+  assessed = results.assess_all(edit plant, reach).results
   var names = plant.lots.names.take(), pieces = List<Piece>()
   names.parallel_each((_, edit block) => {
     if not are_simple(block) {

@@ -20,7 +20,8 @@ const nudge = 16.0 / 9_007_199_254_740_992.0
 // Ranges of a recipe's terms. Those from `dated` on cover only some of the days.
 pub data Run { start: Size, dated: Size, end: Size }
 
-pub data Basket { currency: Size, regional: Run, foreign: Run }
+// `spread` is how far its materials' lower bounds are below their upper ones, in all.
+pub data Basket { currency: Size, regional: Run, foreign: Run, spread: F64 }
 
 // A stretch of days in which a part lacks a declaration. `gap` is its position in `gap_parts`.
 pub data Lapse { cost: F64, days: Days, basket: u32, gap: u32 }
@@ -65,8 +66,12 @@ fn Recipe.of(plant: Factory, product: Product, all_days: Days) -> Recipe {
       })
     }
 
-    runs = (recipe.add_run(edit regional, all_days), recipe.add_run(edit foreign, all_days))
-    recipe.baskets.push(Basket { currency: purchases.currency, regional: runs.0, foreign: runs.1 })
+    recipe.baskets.push(Basket {
+      currency: purchases.currency,
+      regional: recipe.add_run(edit regional, all_days),
+      foreign: recipe.add_run(edit foreign, all_days),
+      spread: purchases.materials.sum(each => cents(each.cost.high - each.cost.low)),
+    })
   }
 
   recipe.terms.shrink_to_fit()

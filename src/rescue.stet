@@ -10,7 +10,13 @@ import ./rules { Rule, Totals }
 pub data Gap { part: Size, cost: Bounds }
 
 // A failing lot that its missing declarations could rescue. Its gaps come dearest first.
-pub type Case { rule: Rule, totals: Totals, duty: Int, gaps: List<Gap>, requested: List<Size> = [] }
+pub type Case {
+  rule: Rule,
+  totals: Totals,
+  duty: Int,
+  gaps: List<Gap>,
+  pub readonly requested: List<Size> = [],
+}
 
 // Returns none if the lot qualifies already, can't be rescued, or has no duty to rescue.
 pub fn case_for(rule: Rule, costs: Costing, duty: Int) -> Case? {
@@ -43,7 +49,7 @@ pub type Parts = List<Size>
 
 // Returns each declaration that would rescue the lot alone. If there's none, it returns one set: as
 // many of the dearest as it takes.
-fn Case.remedies(self) -> List<Parts> {
+pub fn Case.remedies(self) -> List<Parts> {
   shortfall = -@rule.best_test(@totals).margin()
   var singles = List<Parts>()
   for gap in @gaps {
@@ -63,7 +69,9 @@ fn Case.remedies(self) -> List<Parts> {
   panic("a case qualifies with all of its gaps declared")
 }
 
-fn Case.declare(edit self, parts: Set<Size>) {
+pub fn Case.is_rescued(self) -> Bool { @rule.verdict(@totals) is not none }
+
+pub fn Case.declare(edit self, parts: Set<Size>) {
   for gap in @gaps {
     if not parts.has(gap.part) { continue }
     @totals = declared(@totals, gap)

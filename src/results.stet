@@ -79,28 +79,45 @@ pub inline fn Results.batch(self, numbers: Ints) -> Assessments {
 inline fn folded(number: Int) -> Int { (number <<% 1) ^ (number >> 63) }
 inline fn unfolded(bits: Int) -> Int { Int(u64.wrap(bits) >> 1) ^ -(bits & 1) }
 
-type Outcome = assessed(Results) | mistaken(product: Int, Mistake)
+// A block's failing lots that declarations might win some duty for, in order of their products.
+pub data Losses {
+  block: Block,
+  stakes: Packed<2>,   // Each lot's shortfall and duty.
+  starts: List<Size>,  // Where each product's lots start, and then where they all end.
+}
+
+// The results and the losses have an item for each block.
+pub data Findings {
+  market: Market,
+  recipes: List<Recipe>,
+  results: List<Results> = [],
+  losses: List<Losses> = [],
+}
+
+type Outcome = assessed(Results, Losses?) | mistaken(product: Int, Mistake)
 
 // Takes the blocks out of the factory, and frees each as it's finished. Of several mistakes, it
 // fails with the first product's first.
-pub fn assess_all(edit plant: Factory, recipes: [Recipe], reach: Step) -> List<Results> {
-  market = Market.new(plant)
-  var blocks = plant.lots.blocks.take()
+pub fn assess_all(edit plant: Factory, reach: Step, keep_losses: Bool = false) -> Findings {
+  var found = Findings { market: Market.new(plant), recipes: recipe.all(plant) }
+  var blocks = plant.lots.blocks.take(), mistakes = List<(Int, Mistake)>()
   bounds = List.filled_by(blocks.size + 1, block => block)
   outcomes = parallel.map_parts(edit blocks, bounds, (_, edit part) => {
-    assess_block(plant, market, recipes, edit part[0], reach)
+    assess_block(plant, found.market, found.recipes, edit part[0], reach, keep_losses)
   })
 
-  var all = List<Results>(), mistakes = List<(Int, Mistake)>()
   for outcome in take outcomes {
     match take outcome {
-      :assessed(results) => all.push(results)
+      :assessed(results, losses) => {
+        found.results.push(results)
+        if take losses is some(kept) { found.losses.push(kept) }
+      }
       :mistaken(product, mistake) => mistakes.push((product, mistake))
     }
   }
 
   if mistakes.min_by(each => each.0) is some(first) { fail first.1 }
-  all
+  found
 }
 
 simd fn assess_block(
@@ -109,9 +126,10 @@ simd fn assess_block(
   recipes: [Recipe],
   edit block: Block,
   reach: Step,
+  keep_losses: Bool,
 ) -> Outcome {
   by_product = Grouping.of(products_of(block), plant.products.size)
-  var results = Results {}, costs = Costs {}, search = Search.new()
+  var results = Results {}, costs = Costs {}, search = Search.new(), failures = Failures {}
   for number, product in plant.products {
     for members in by_product.members(number).chunks(lanes) {
       batch = block.batch(vectors.leading(members))
@@ -142,13 +160,60 @@ simd fn assess_block(
       }
 
       results.push(assessed, members.size)
+      if keep_losses and not recipes[number].lapses.is_empty() { failures.add(members, assessed) }
     }
+
+    failures.starts.push(failures.size)
   }
 
+  losses = if keep_losses { some(failures.losses(block)) } else { none }
   block.rows = Packed.new()
   var positions = List.filled(by_product.order.size, 0)
   for position, lot in by_product.order { positions[lot] = position }
-  :assessed(results.select(positions))
+  :assessed(results.select(positions), losses)
+}
+
+// A block's Losses, as they're found.
+type Failures {
+  size: Size = 0,
+  lots: List<Int> = [],
+  shortfalls: List<Int> = [],
+  duties: List<Int> = [],
+  starts: List<Size> = [0],
+}
+
+fn Failures.add(edit self, lots: [Int], assessed: Assessments) {
+  if @lots.size < @size + lanes {
+    @lots.grow_by(1024, 0)
+    @shortfalls.grow_by(1024, 0)
+    @duties.grow_by(1024, 0)
+  }
+
+  // A lot that doesn't count is overwritten by the next, which saves a branch that can't be
+  // guessed.
+  var size = Int(@size)
+  for k, lot in lots {
+    (@lots[size], @shortfalls[size], @duties[size]) =
+      (lot, -assessed.margins[k], assessed.duties[k])
+    size += Int((assessed.margins[k] < 0) & (assessed.duties[k] > 0))
+  }
+
+  @size = size
+}
+
+fn Failures.losses(self, block: Block) -> Losses {
+  var stakes = Packed<2>.new()
+  for first in 0..@size by lanes {
+    batch = [vectors.leading(@shortfalls[first..@size]), vectors.leading(@duties[first..@size])]
+    stakes.push(batch, min(lanes, @size - first))
+  }
+
+  stakes.shrink_to_fit()
+  Losses {
+    block: Block { ..block, rows: block.rows.select(@lots[..@size]) },
+    stakes,
+    starts: @starts,
+  }
 }
 
 simd fn products_of(block: Block) -> List<u32> {

@@ -5,7 +5,7 @@ test "every lot's assessment is the plain version's" (reach: u8) {
   var plant = factories.any_factory(30)
   plain = plant.lots.list().map(lot => assessment.assess(plant, lot, reach).0)
   var number = 0
-  for results in assess_all(edit plant, recipe.all(plant), reach) {
+  for results in assess_all(edit plant, reach).results {
     for row in 0..results.size() {
       found = results.batch([row; lanes])
       var expected = copy found
@@ -26,5 +26,5 @@ test "of several mistakes, the first product's first is reported" {
     file => if file == "lots.csv" { rows } else { samples.example_text(file) },
     each(1, 9),
   )
-  expect assess_all(edit plant, recipe.all(plant), 0) fails Mistake { line: 3, .. }
+  expect assess_all(edit plant, 0) fails Mistake { line: 3, .. }
 }

@@ -33,6 +33,14 @@ pub inline fn looked_up(numbers: Ints, list: [Int]) -> Ints {
   found
 }
 
+pub inline fn larger(a: F64, b: F64) -> F64 {
+  if a > b { a } else { b }
+}
+
+pub inline fn smaller(a: F64, b: F64) -> F64 {
+  if a < b { a } else { b }
+}
+
 pub inline fn to_floats(numbers: Ints) -> Floats {
   var floats = [0.0; lanes]
   for k in 0..lanes { floats[k] = F64(numbers[k]) }

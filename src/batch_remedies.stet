@@ -1,0 +1,211 @@
+// Finds the remedies of a batch of one product's failing lots, as `Case.remedies` does.
+//
+// Declaring a part wins a lot its cost, to within a cent, by whichever method. So the lanes compare
+// unrounded costs with the shortfall, and leave a lot to the plain version if that's too close.
+import ./market { Market }
+import ./recipe { Recipe }
+import ./vectors { Floats, Ints, lanes, larger, smaller }
+
+pub type Prospect =
+  | unsure
+  | hopeless  // All of its missing declarations together aren't enough.
+  | rescued   // The ones that have been requested are enough.
+  | any_one   // Each of its gaps would rescue it alone.
+  | together  // It needs all of its gaps.
+
+// A set of a recipe's gaps has a bit for each, in as many words as that takes.
+pub fn words_for(made_of: Recipe) -> Size { made_of.gap_parts.size.ceil_div(64) }
+
+pub type Remedies {
+  // What `find` found. A rescued lot's gaps are the requested ones that it lacked.
+  prospects: Ints = [0; lanes],
+  pub readonly gaps: List<[u64; lanes]>,
+
+  is_requested: List<Bool>,
+  network: List<(u32, u32)>,
+  scales: List<Floats>,
+  costs: List<Floats>,   // By gap. It's 0 if the lot doesn't lack that declaration.
+  sorted: List<Floats>,  // The costs that aren't requested, dearest first, and then a 0.
+}
+
+pub fn Remedies.new(made_of: Recipe, is_requested: fn(Size) -> Bool) -> Remedies {
+  open = made_of.gap_parts.count(part => not is_requested(part))
+  Remedies {
+    gaps: List.filled(words_for(made_of), [0; lanes]),
+    is_requested: made_of.gap_parts.map(part => is_requested(part)),
+    network: sorting_network(open),
+    scales: List.filled(made_of.baskets.size, [0.0; lanes]),
+    costs: List.filled(made_of.gap_parts.size, [0.0; lanes]),
+    sorted: List.filled(open + 1, [0.0; lanes]),
+  }
+}
+
+pub fn Remedies.prospect(self, lane: Int) -> Prospect { Prospect.all[@prospects[lane]] }
+
+// The pairs of positions that Batcher's merge exchange compares.
+fn sorting_network(size: Int) -> List<(u32, u32)> {
+  var pairs = List<(u32, u32)>()
+  if size < 2 { return pairs }
+  half = 1 << (u64(size - 1).bit_width() - 1)
+  var stride = half
+  while stride > 0 {
+    var span = half, side = 0, distance = stride
+    loop {
+      for at in 0..size - distance {
+        if (at & stride) == side { pairs.push((u32(at), u32(at + distance))) }
+      }
+
+      if span == stride { break }
+      (distance, span, side) = (span - stride, span / 2, stride)
+    }
+
+    stride /= 2
+  }
+
+  pairs
+}
+
+pub simd fn Remedies.find(
+  edit self,
+  market: Market,
+  made_of: Recipe,
+  dates: Ints,
+  units: Floats,
+  shortfalls: Floats,
+) {
+  var error = @cost_gaps(market, made_of, dates, units)
+
+  // What's still lacking after the requests, and how many cents of rounding that may be out by.
+  var needed = copy shortfalls, rounding = [0.0; lanes], total = [0.0; lanes], open = 0
+  for gap, costs in @costs {
+    for k in 0..lanes { total[k] += costs[k] }
+    if @is_requested[gap] {
+      for k in 0..lanes {
+        needed[k] -= costs[k]
+        rounding[k] += if costs[k] > 0.0 { 1.0 } else { 0.0 }
+      }
+    } else {
+      edit row = @sorted[open]
+      for k in 0..lanes { row[k] = costs[k] }
+      open += 1
+    }
+  }
+
+  precision = F64(@costs.size + 16) / F64(1 << 52)
+  for k in 0..lanes { error[k] += (total[k] + shortfalls[k]) * precision }
+  @sort()
+
+  // Takes the dearest until they're enough. `clearance` is how far any choice was from going the
+  // other way.
+  var sum = [0.0; lanes], least = copy needed, clearance = [0.0; lanes]
+  for k in 0..lanes { clearance[k] = needed[k].abs() }
+  for position in 0..open {
+    (costs, next) = (@sorted[position], @sorted[position + 1])
+    dearest = @sorted[0]
+    for k in 0..lanes {
+      is_taken = (dearest[k] < needed[k]) & (sum[k] < needed[k])
+      sum[k] += costs[k]
+      is_last = is_taken & (sum[k] >= needed[k])
+      alone = (costs[k] - needed[k]).abs() - 1.0
+      together = (sum[k] - needed[k]).abs() - F64(position + 1)
+      clearance[k] = smaller(clearance[k], if is_taken { together } else { alone })
+      clearance[k] = if is_last {
+        smaller(clearance[k], costs[k] - next[k] - 1.0)
+      } else {
+        clearance[k]
+      }
+
+      least[k] = if is_last { costs[k] } else { least[k] }
+    }
+  }
+
+  dearest = @sorted[0]
+  for k in 0..lanes {
+    @prospects[k] = if clearance[k] <= rounding[k] + 2.0 * error[k] {
+      Int(Prospect.unsure)
+    } else if needed[k] < 0.0 {
+      Int(Prospect.rescued)
+    } else if sum[k] < needed[k] {
+      Int(Prospect.hopeless)
+    } else if dearest[k] < needed[k] {
+      Int(Prospect.together)
+    } else {
+      Int(Prospect.any_one)
+    }
+  }
+
+  @mark_gaps(needed, least)
+}
+
+// Returns how far the costs' lower bounds may be below them, in all.
+inline fn Remedies.cost_gaps(
+  edit self,
+  market: Market,
+  made_of: Recipe,
+  dates: Ints,
+  units: Floats,
+) -> Floats {
+  var spread = [0.0; lanes]
+  for number, basket in made_of.baskets {
+    scale = market.scale(basket.currency, dates, units)
+    @scales[number] = scale
+    for k in 0..lanes { spread[k] += basket.spread * scale[k] }
+  }
+
+  days = market.day_numbers(dates)
+  for edit costs in @costs { costs = [0.0; lanes] }
+  for lapse in made_of.lapses {
+    scale = @scales[lapse.basket]
+    edit costs = @costs[lapse.gap]
+    for k in 0..lanes {
+      costs[k] += if lapse.days.has(days[k]) { lapse.cost * scale[k] } else { 0.0 }
+    }
+  }
+
+  spread
+}
+
+inline fn Remedies.sort(edit self) {
+  edit rows = @sorted[..]
+  for (earlier, later) in @network {
+    var high = [0.0; lanes], low = [0.0; lanes]
+    (a, b) = (rows[earlier], rows[later])
+    for k in 0..lanes {
+      (high[k], low[k]) = (larger(a[k], b[k]), smaller(a[k], b[k]))
+    }
+
+    rows[earlier] = high
+    rows[later] = low
+  }
+}
+
+inline fn Remedies.mark_gaps(edit self, needed: Floats, least: Floats) {
+  for word, edit gaps in @gaps {
+    var lacked = [u64(0); lanes], chosen = [u64(0); lanes]
+    for position, costs in @costs.chunk_up_to(word, 64) {
+      bit = u64(1) << position
+      if @is_requested[64 * word + position] {
+        for k in 0..lanes {
+          lacked[k] |= if costs[k] > 0.0 { bit } else { 0 }
+        }
+      } else {
+        for k in 0..lanes {
+          chosen[k] |= if costs[k] >= least[k] { bit } else { 0 }
+        }
+      }
+    }
+
+    for k in 0..lanes {
+      gaps[k] = if needed[k] < 0.0 { lacked[k] } else { chosen[k] }
+    }
+  }
+}
+
+test "the network sorts" (items: List<u8>) {
+  var sorted = copy items
+  for (earlier, later) in sorting_network(items.size) {
+    if sorted[earlier] > sorted[later] { sorted.swap(earlier, later) }
+  }
+
+  expect sorted == items.sorted()
+}

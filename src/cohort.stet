@@ -1,0 +1,211 @@
+// Some of one product's failing lots, and the duty that each remedy would rescue among them.
+import ./batch_remedies { Prospect, Remedies }
+import ./costing
+import ./declarations { Days }
+import ./factory { Factory }
+import ./market { Market }
+import ./recipe { Recipe }
+import ./rescue { Parts }
+import ./results { Losses }
+import ./vectors { lanes }
+import ./vocabulary { Vocabulary }
+
+pub data Evidence { plant: read Factory, market: read Market, recipes: [Recipe], losses: [Losses] }
+
+// Some rows of one block's losses.
+pub data Rows { block: Size, first: Size, end: Size }
+
+pub type Cohort {
+  pub readonly product: Size,
+  rows: List<Rows>,
+  is_open: List<Bool>,  // A lot is closed once it's rescued, or known to be hopeless.
+  pub readonly tally: Tally = Tally {},
+}
+
+pub fn Cohort.new(product: Size, take rows: List<Rows>) -> Cohort {
+  Cohort { product, is_open: List.filled(rows.sum(each => each.end - each.first), true), rows }
+}
+
+// The lists that aren't of sets have an item for each of the recipe's gaps.
+pub data Tally {
+  open_duty: i128 = 0,
+  singles: List<i128> = [],
+
+  sets: List<u8> = [],  // The words of each set, end to end.
+  set_duties: List<i128> = [],
+  // At least the duty per declaration of any set that starts with this gap.
+  bounds: List<i128> = [],
+
+  // The lots that the latest request rescued, and the days for which they rely on each gap.
+  rescued_lots: Size = 0,
+  rescued_duty: i128 = 0,
+  relied_on: List<Days?> = [],
+}
+
+data Member { date: Int, units: Int, shortfall: Int, duty: Int, position: Int }
+
+// Counts the open lots afresh, given the parts that have been requested so far.
+pub fn Cohort.count(edit self, evidence: Evidence, requested: Set<Size>) {
+  made_of = evidence.recipes[@product]
+  gap_count = made_of.gap_parts.size
+  var remedies = Remedies.new(made_of, part => requested.has(part))
+  var tally = Tally {
+    singles: List.filled(gap_count, 0),
+    bounds: List.filled(gap_count, 0),
+    relied_on: List.filled(gap_count, none),
+  }
+
+  var sets = Vocabulary.new(), gaps = List.filled(8 * remedies.gaps.size, u8(0))
+
+  for batch in @open_members(evidence.losses).chunks(lanes) {
+    var dates = [0; lanes], units = [0.0; lanes], shortfalls = [0.0; lanes]
+    for k in 0..lanes {
+      member = batch[min(k, batch.size - 1)]
+      (dates[k], units[k], shortfalls[k]) = (member.date, F64(member.units), F64(member.shortfall))
+    }
+
+    remedies.find(evidence.market, made_of, dates, units, shortfalls)
+    for k, member in batch {
+      for word, each in remedies.gaps { gaps.store_le64(8 * word, each[k]) }
+      var prospect = remedies.prospect(k)
+      if prospect == :unsure { prospect = @settle(evidence, member, requested, edit gaps) }
+
+      match prospect {
+        :unsure => panic("the plain version is always sure")
+        :hopeless => @is_open[member.position] = false
+        :rescued => {
+          @is_open[member.position] = false
+          tally.add_rescued(
+            member.duty,
+            i32(evidence.plant.lots.dates[member.date].day_number()),
+            gaps,
+          )
+        }
+        :any_one => {
+          tally.open_duty += member.duty
+          each_gap(gaps, gap => { tally.singles[gap] += member.duty })
+        }
+        :together => {
+          tally.open_duty += member.duty
+          set = sets.number(gaps)
+          if set == tally.set_duties.size {
+            tally.sets.extend(gaps)
+            tally.set_duties.push(0)
+          }
+
+          tally.set_duties[set] += member.duty
+        }
+      }
+    }
+  }
+
+  for number, duty in tally.set_duties {
+    set = tally.sets.chunk(number, gaps.size)
+    var size = 0
+    for at in 0..set.size by 8 { size += set.load_le64(at).count_ones() }
+    edit bound = tally.bounds[first_gap(set)]
+    bound = max(bound, duty / size + 1)
+  }
+
+  @tally = tally
+}
+
+fn Tally.add_rescued(edit self, duty: Int, day: i32, gaps: [u8]) {
+  @rescued_lots += 1
+  @rescued_duty += duty
+  each_gap(gaps, gap => {
+    @relied_on[gap] = Days { first: day, last: day }.joined(@relied_on[gap])
+  })
+}
+
+simd fn Cohort.open_members(self, losses: [Losses]) -> List<Member> {
+  var members = List<Member>(), position = 0
+  members.reserve(@is_open.size)
+  for rows in @rows {
+    lost = losses[rows.block]
+    for first in rows.first..rows.end by lanes {
+      numbers = vectors.counting(first, rows.end)
+      batch = lost.block.batch(numbers)
+      [shortfalls, duties] = lost.stakes.rows(numbers)
+      for k in 0..min(lanes, rows.end - first) {
+        if @is_open[position] {
+          members.push(Member {
+            date: batch.dates[k],
+            units: batch.units[k],
+            shortfall: shortfalls[k],
+            duty: duties[k],
+            position,
+          })
+        }
+
+        position += 1
+      }
+    }
+  }
+
+  members
+}
+
+// Works out one lot's prospect and gaps with the plain version.
+fn Cohort.settle(
+  self,
+  evidence: Evidence,
+  member: Member,
+  requested: Set<Size>,
+  edit gaps: [u8],
+) -> Prospect {
+  var skipped = member.position, run = 0
+  while skipped >= @rows[run].end - @rows[run].first {
+    skipped -= @rows[run].end - @rows[run].first
+    run += 1
+  }
+
+  plant = evidence.plant
+  lot = plant.lots.lot(evidence.losses[@rows[run].block].block, @rows[run].first + skipped)
+  costs = costing.cost(plant, lot) catch _ { panic("the lot has been costed before") }
+  var case =
+    rescue.case_for(plant.products[@product].rule, costs, member.duty) else return :hopeless
+  case.declare(requested)
+
+  var prospect = Prospect.rescued, parts = case.requested
+  if not case.is_rescued() {
+    remedies = case.remedies()
+    prospect = if remedies[0].size == 1 { :any_one } else { :together }
+    parts = remedies.flatten()
+  }
+
+  gaps.fill(0)
+  chosen = Set.of(parts)
+  for gap, part in evidence.recipes[@product].gap_parts {
+    if chosen.has(part) { gaps[gap / 8] |= u8(1) << (gap % 8) }
+  }
+
+  prospect
+}
+
+// Calls `handle` with each set of parts that starts with this gap, and its duty.
+pub fn Cohort.each_set_from(self, made_of: Recipe, gap: Int, handle: fn(take Parts, i128)) {
+  for number, duty in @tally.set_duties {
+    set = @tally.sets.chunk(number, 8 * batch_remedies.words_for(made_of))
+    if first_gap(set) != gap { continue }
+    var parts = List<Size>()
+    each_gap(set, each => parts.push(made_of.gap_parts[each]))
+    handle(parts.sorted(), duty)
+  }
+}
+
+inline fn each_gap(set: [u8], handle: fn(Int)) {
+  for at in 0..set.size by 8 {
+    var bits = set.load_le64(at)
+    while bits != 0 {
+      handle(8 * at + bits.trailing_zeros())
+      bits &= bits - 1
+    }
+  }
+}
+
+fn first_gap(set: [u8]) -> Int {
+  var at = 0
+  while set.load_le64(at) == 0 { at += 8 }
+  8 * at + set.load_le64(at).trailing_zeros()
+}

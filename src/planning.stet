@@ -1,0 +1,170 @@
+// Chooses which missing declarations to ask for, so as to rescue the most duty.
+//
+// A lot may need several, so finding the best few is as hard as set cover. The plan is greedy: each
+// request is the one that rescues the most duty per declaration, once the earlier ones are met.
+import parallel
+import ./cohort { Cohort, Rows, Evidence }
+import ./declarations { Days }
+import ./rescue { Parts }
+
+// Declarations to ask for together, with the lots that they rescue and no earlier request does.
+pub data Request { parts: Parts, lots: Size = 0, duty: i128 = 0 }
+
+pub data Plan {
+  rescuable_duty: i128,  // What all the missing declarations would rescue.
+  requests: List<Request> = [],
+
+  // A part's declaration has to cover every lot that relies on it, even in a later request.
+  periods: Map<Size, Days> = Map(),
+}
+
+// A product with more failing lots than this is shared among several cores.
+const usual_cohort_size = 4096
+
+pub fn plan(evidence: Evidence, max_requests: Size, cohort_size: Size = usual_cohort_size) -> Plan {
+  var cohorts = cohorts_of(evidence, cohort_size), requested = Set<Size>()
+  cohorts.parallel_each((_, edit each) => each.count(evidence, requested))
+
+  var made = Plan { rescuable_duty: cohorts.sum(each => each.tally.open_duty) }
+  var standings = Standings.new(evidence, cohorts)
+  for number, each in cohorts { standings.add(number, each, 1) }
+
+  while made.requests.size < max_requests {
+    var request = Request { parts: standings.best(evidence, cohorts) else break }
+    requested.extend(request.parts)
+    affected = standings.cohorts_lacking(request.parts)
+    recounted = parallel.map(affected, number => {
+      var each = cohorts[number]
+      each.count(evidence, requested)
+      each
+    })
+
+    for position, each in take recounted {
+      number = affected[position]
+      standings.add(number, cohorts[number], -1)
+      standings.add(number, each, 1)
+      request.lots += each.tally.rescued_lots
+      request.duty += each.tally.rescued_duty
+      for gap, part in evidence.recipes[each.product].gap_parts {
+        days = each.tally.relied_on[gap] else continue
+        made.periods[part] = days.joined(made.periods.get(part))
+      }
+
+      cohorts[number] = each
+    }
+
+    made.requests.push(request)
+  }
+
+  made
+}
+
+fn cohorts_of(evidence: Evidence, cohort_size: Size) -> List<Cohort> {
+  var cohorts = List<Cohort>()
+  for product in 0..evidence.recipes.size {
+    var rows = List<Rows>(), size = 0
+    for block, lost in evidence.losses {
+      (first, end) = (lost.starts[product], lost.starts[product + 1])
+      if first == end { continue }
+      rows.push(Rows { block, first, end })
+      size += end - first
+      if size >= cohort_size {
+        cohorts.push(Cohort.new(product, rows.take()))
+        size = 0
+      }
+    }
+
+    if size > 0 { cohorts.push(Cohort.new(product, rows)) }
+  }
+
+  cohorts
+}
+
+data Place { cohort: u32, gap: u32 }
+
+// One part's totals over all the cohorts. Every recipe has its gaps in the same order, so a set
+// starts with the same part in each, and rescues at most that part's `bound` per declaration.
+data Standing { part: Size, single: i128 = 0, bound: i128 = 0, places: List<Place> = [] }
+
+// There's a standing for each part that any lot lacks.
+type Standings {
+  list: List<Standing> = [],
+  by_part: List<u32?>,
+  by_gap: List<List<u32>> = [],  // For each cohort.
+}
+
+fn Standings.new(evidence: Evidence, cohorts: [Cohort]) -> Standings {
+  var standings = Standings { by_part: List.filled(evidence.plant.catalog.parts.size, none) }
+  for number, each in cohorts {
+    var positions = List<u32>()
+    for gap, part in evidence.recipes[each.product].gap_parts {
+      position = standings.by_part[part] else u32(standings.list.size)
+      if position == standings.list.size { standings.list.push(Standing { part }) }
+      standings.by_part[part] = position
+      standings.list[position].places.push(Place { cohort: u32(number), gap: u32(gap) })
+      positions.push(position)
+    }
+
+    standings.by_gap.push(positions)
+  }
+
+  standings
+}
+
+fn Standings.add(edit self, number: Int, counted: Cohort, sign: Int) {
+  for gap, position in @by_gap[number] {
+    @list[position].single += sign * counted.tally.singles[gap]
+    @list[position].bound += sign * counted.tally.bounds[gap]
+  }
+}
+
+fn Standings.cohorts_lacking(self, parts: Parts) -> List<Int> {
+  var numbers = parts.flat_map(part => {
+    @list[@by_part[part] else panic("a remedy is made of gaps")].places.map(
+      place => Int(place.cohort)
+    )
+  })
+
+  numbers.sort()
+  numbers.dedup()
+  numbers
+}
+
+data Offer { parts: Parts, duty: i128 }
+
+// A tie goes to the remedy with fewer parts, and then to the parts that are listed first.
+fn Offer.consider(edit self, parts: Parts, duty: i128) {
+  lead = duty * @parts.size - @duty * parts.size
+  if @duty == 0 or lead > 0 or (lead == 0 and (parts.size, parts) < (@parts.size, @parts)) {
+    self = Offer { parts, duty }
+  }
+}
+
+fn Standings.best(self, evidence: Evidence, cohorts: [Cohort]) -> Parts? {
+  var best = Offer { parts: [], duty: 0 }
+  for standing in @list {
+    if standing.single >= max(best.duty, 1) { best.consider([standing.part], standing.single) }
+  }
+
+  var contenders = List<Int>()
+  for position, standing in @list {
+    if standing.bound > best.duty { contenders.push(position) }
+  }
+
+  contenders.sort_by(position => -@list[position].bound)
+  for position in contenders {
+    standing = @list[position]
+    if standing.bound * best.parts.size < best.duty { break }
+    var duties = Map<Parts, i128>()
+    for place in standing.places {
+      each = cohorts[place.cohort]
+      each.each_set_from(evidence.recipes[each.product], place.gap, (take parts, duty) => {
+        duties.get_or_insert(parts, 0) += duty
+      })
+    }
+
+    for parts, duty in duties { best.consider(parts, duty) }
+  }
+
+  if best.duty == 0 { none } else { best.parts }
+}

@@ -1,0 +1,36 @@
+import sim
+import ./assessment
+import ./factories
+import ./factory { Factory }
+import ./results
+
+fn plain_plan(plant: Factory, max_requests: Size) -> Plan {
+  lots = plant.lots.list()
+  found = assessment.examine(plant, 0, max_requests)
+  var made = Plan {
+    rescuable_duty: found.assessments.sum(
+      each => i128(if each.can_be_rescued { each.duty } else { 0 })
+    ),
+  }
+
+  for request in found.requests {
+    duty = found.duty_of(request.rescued.map(each => each.lot))
+    made.requests.push(Request { parts: request.parts, lots: request.rescued.size, duty })
+    for rescued in request.rescued {
+      day = i32(lots[rescued.lot].date.day_number())
+      for part in rescued.relies_on {
+        made.periods[part] = Days { first: day, last: day }.joined(made.periods.get(part))
+      }
+    }
+  }
+
+  made
+}
+
+test "the plan is the plain version's" (_run: u32) {
+  var plant = factories.any_factory(30, sim.one_of([12, 12, 4, 30, 150]))
+  expected = plain_plan(plant, 6)
+  found = results.assess_all(edit plant, 0, keep_losses: true)
+  evidence = Evidence { plant, market: found.market, recipes: found.recipes, losses: found.losses }
+  expect plan(evidence, 6, sim.one_of([1, 99])) == expected
+}
