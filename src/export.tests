@@ -1,4 +1,4 @@
-import ./assessment
+import ./plain_findings
 import ./factories
 import ./plain_export
 import ./model
@@ -17,7 +17,7 @@ test "every lot's whole result is the plain version's" (reach: Step) {
 
 test "the rows are written as the plain version writes them" (reach: u8) {
   plant = factories.any_factory(30)
-  expect text(plant, reach) == plain_export.text(plant, assessment.examine(plant, reach, 0))
+  expect text(plant, reach) == plain_export.text(plant, plain_findings.examine(plant, reach, 0))
 }
 
 test "a name is simple exactly when the library leaves it as it is" {

@@ -17,4 +17,32 @@ pub fn Grouping.of(keys: [u32], groups: Size) -> Grouping {
 
 pub fn Grouping.members(self, group: Int) -> [Int] { @order[@starts[group]..@starts[group + 1]] }
 
+// The positions in order of their keys, which aren't negative. Equal keys stay in order. It groups
+// them by a few bits at a time, so keys that are close together are quick to sort.
+pub simd fn sorted_positions(keys: [Int]) -> List<Int> {
+  var least = Int.max_value(), most = 0
+  for key in keys { (least, most) = (min(least, key), max(most, key)) }
+  bits = u64(max(most - least, 0)).bit_width()
+  step = max(bits, 1).ceil_div(max(bits, 1).ceil_div(10))
+
+  var order = List.filled_by(keys.size, position => position)
+  var digits = List.filled(keys.size, u32(0))
+  last_digit = (1 << step) - 1
+  for shift in 0..bits by step {
+    for at, edit digit in digits {
+      digit = u32(((keys[order[at]] - least) >> shift) & last_digit)
+    }
+
+    var next = Grouping.of(digits, last_digit + 1).order
+    for edit position in next { position = order[position] }
+    order = next
+  }
+
+  order
+}
+
+test "positions are sorted by their keys, and ties stay in order" (keys: List<Size>) {
+  expect sorted_positions(keys.map(key => Int(key))) == keys.sorted_indexes((a, b) => a < b)
+}
+
 expect Grouping.of([2, 0, 2, 0], 3) == Grouping { starts: [0, 2, 2, 4], order: [1, 3, 0, 2] }

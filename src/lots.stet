@@ -77,14 +77,6 @@ pub fn Lots.lot(self, block: Block, number: Size) -> Lot {
   }
 }
 
-pub fn Lots.list(self) -> List<Lot> {
-  @blocks.flat_map(block => List.filled_by(block.rows.size, number => @lot(block, number)))
-}
-
-pub fn Lots.name_list(self) -> List<Text> {
-  @names.flat_map(names => List.filled_by(names.size(), number => "{names.at(number)}"))
-}
-
 pub fn Lots.named(self, name: Str) -> Lot? {
   for number, block in @blocks {
     if @names[number].find(name) is some(lot) { return @lot(block, lot) }

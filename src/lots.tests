@@ -6,6 +6,6 @@ test "lots keep their order and their lines, however they fall into blocks" {
   text = "\n{samples.lots_header}\nA,{rest}\n\n\"B\nB\",{rest}\nC,{rest}\n,,,,,,,\nD,{rest}"
   lots =
     read_plainly(Sheet { name: file_name, text }, example.catalog, example.products, each(1, 2, 9))
-  expect lots.name_list() == ["A", "B\nB", "C", "D"]
-  expect lots.list().map(lot => lot.line) == [3, 5, 7, 9]
+  expect samples.all_names(lots) == ["A", "B\nB", "C", "D"]
+  expect samples.all_lots(lots).map(lot => lot.line) == [3, 5, 7, 9]
 }

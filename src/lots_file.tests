@@ -43,7 +43,8 @@ test "what's read in blocks has no mistake, and is what the plain reader finds" 
   quick = read_in_blocks(text, plant, sim.one_of([7, 150, 9999]), sim.one_of([1, 100, 9999]))
   if quick is some(found) {
     plain = read_plainly(text, plant)
-    expect (found.name_list(), found.list()) == (plain.name_list(), plain.list())
+    expect (samples.all_names(found), samples.all_lots(found))
+      == (samples.all_names(plain), samples.all_lots(plain))
   }
 }
 
@@ -51,7 +52,7 @@ test "a sound file is read in blocks, wherever they're cut" {
   plant = samples.example()
   text = "{samples.example_text("lots.csv")}\n\"Z\", fan,2026-03-02,1,36,USD,0,MXN"
   found = read_in_blocks(text, plant, each(1, 52, 53, 54, 999), each(1, 54, 999))
-  expect found.map(each => each.list()) == read_plainly(text, plant).list()
+  expect found.map(each => samples.all_lots(each)) == samples.all_lots(read_plainly(text, plant))
 }
 
 fn number(cell: Str, is_amount: Bool) -> Int { read_numbers(cell, Spans.whole(cell), is_amount)[0] }

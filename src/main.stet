@@ -6,7 +6,7 @@ import ./assessment
 import ./export { Export }
 import ./factory { Factory }
 import ./money { Hundredths }
-import ./report
+import ./report { Report }
 import ./sheet { Mistake, Name }
 import ./worksheet
 
@@ -45,7 +45,8 @@ fn run(options: Options) {
     exported = Export.new(plant, reach)
     print_pieces(exported.piece_count(), piece => exported.piece(piece))
   } else {
-    print(report.text(plant, assessment.examine(plant, reach, options.requests)))
+    made = Report.new(plant, reach, options.requests)
+    print_pieces(made.piece_count(), piece => made.piece(piece))
   }
 }
 

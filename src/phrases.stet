@@ -8,14 +8,17 @@ data Run { start: Size, size: Size }
 pub type Phrases { bytes: List<u8>, runs: List<Run>, pub readonly longest: Size }
 
 pub fn Phrases.new(texts: [Text]) -> Phrases {
-  var bytes = List<u8>(), runs = List<Run>()
-  for text in texts {
-    runs.push(Run { start: bytes.size, size: text.size })
-    bytes.extend(text)
-  }
+  var made = Phrases { bytes: List.filled(spoiled, 0), runs: [], longest: 0 }
+  for text in texts { made.push(text) }
+  made
+}
 
-  bytes.grow_by(spoiled, 0)
-  Phrases { bytes, runs, longest: texts.map(text => text.size).max() else 0 }
+pub fn Phrases.push(edit self, text: Str) {
+  start = @bytes.size - spoiled
+  @bytes.grow_by(text.size, 0)
+  @bytes[start..start + text.size].copy_from(text)
+  @runs.push(Run { start, size: text.size })
+  @longest = max(@longest, text.size)
 }
 
 pub inline fn Phrases.write(self, number: Int, edit out: [u8], edit at: Int) {

@@ -1,6 +1,7 @@
 // The plain version of export.stet.
 import csv
-import ./assessment { Findings }
+import ./samples
+import ./plain_findings { Findings }
 import ./factory { Factory }
 import ./money { Hundredths }
 import ./wording
@@ -8,8 +9,8 @@ import ./wording
 pub fn text(plant: Factory, findings: Findings) -> Text {
   var out = "lot,product,verdict,method,content,needed,margin,duty,tipped_by,shift\n"
   var writer = csv.Writer.for_people(',', line_ending: :lf)
-  names = plant.lots.name_list()
-  for number, lot in plant.lots.list() {
+  names = samples.all_names(plant.lots)
+  for number, lot in samples.all_lots(plant.lots) {
     assessed = findings.assessments[number]
     best = assessed.best
     verdict = if best.passes() { "qualifies" } else { "fails" }

@@ -1,18 +1,15 @@
 import sim
-import ./assessment
+import ./plain_findings
+import ./samples
 import ./factories
 import ./factory { Factory }
 import ./results
 
 fn plain_plan(plant: Factory, max_requests: Size) -> Plan {
-  lots = plant.lots.list()
-  found = assessment.examine(plant, 0, max_requests)
-  var made = Plan {
-    rescuable_duty: found.assessments.sum(
-      each => i128(if each.can_be_rescued { each.duty } else { 0 })
-    ),
-  }
-
+  lots = samples.all_lots(plant.lots)
+  found = plain_findings.examine(plant, 0, max_requests)
+  rescuable = List.filled_by(lots.size, lot => Size(lot)).filter(lot => found.can_be_rescued[lot])
+  var made = Plan { rescuable_duty: found.duty_of(rescuable) }
   for request in found.requests {
     duty = found.duty_of(request.rescued.map(each => each.lot))
     made.requests.push(Request { parts: request.parts, lots: request.rescued.size, duty })

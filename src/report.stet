@@ -1,112 +1,249 @@
 // The report on all the lots, for people to read.
 import time { Date }
 import unicode
-import ./assessment { Findings }
 import ./catalog { home_currency }
+import ./cohort { Evidence }
 import ./factory { Factory }
-import ./wording { amount, percent }
+import ./grouping
+import ./ladder { Step }
+import ./lot_table { Cell, Extent, Lines, Table }
+import ./names { Names }
+import ./planning { Plan }
+import ./ranking { Cuts }
+import ./results { Assessments, Results }
+import ./vectors { Ints, lanes }
+import ./wording { amount }
 
-pub fn text(plant: Factory, findings: Findings) -> Text {
-  assessments = findings.assessments
-  lots = List.filled_by(assessments.size, lot => Size(lot))
-  qualifying = lots
-    .filter(lot => assessments[lot].best.passes())
-    .sorted_by(lot => assessments[lot].tipping_point?.flip.step else findings.reach + 1)
-  failing =
-    lots.filter(lot => not assessments[lot].best.passes()).sorted_by(lot => -assessments[lot].duty)
-  rescuable = failing.filter(lot => assessments[lot].can_be_rescued)
+// One block's lots, grouped by their pieces. Its two extents are for the qualifying lots and the
+// failing ones.
+data Section {
+  names: Names,
+  results: Results,
+  first_lot: Size,
+  starts: List<Int> = [],
+  is_ascii: Bool = true,
+  extents: List<Extent> = [],
+}
 
+pub type Report {
+  sections: List<Section>,
+  tables: List<Table>,
+  titles: List<Text>,  // All that comes before each table's first lot.
+  first_failing_piece: Int,
+  pieces: Size,
+}
+
+pub fn Report.new(
+  take plant: Factory,
+  reach: Step,
+  max_requests: Size,
+  piece_lots: Size = 2048,
+) -> Report {
+  var found = results.assess_all(edit plant, reach, keep_losses: true)
+  plan = planning.plan(
+    Evidence {
+      plant,
+      market: found.market,
+      recipes: found.recipes.take(),
+      losses: found.losses.take(),
+    },
+    max_requests,
+  )
+
+  // Each block should have enough lots in a piece to fill the lanes.
+  cuts = Cuts.new(found.results, piece_lots * found.results.size.ceil_div(32))
+  var sections = List<Section>(), lot_count = 0
+  for block, assessed in take found.results {
+    names = replace(edit plant.lots.names[block], Names.new())
+    size = assessed.size()
+    sections.push(Section { names, results: assessed, first_lot: lot_count })
+    lot_count += size
+  }
+
+  sections.parallel_each((_, edit section) => section.deal(cuts, plant.products.size))
+  var qualifying = Extent.new(plant.products.size), failing = Extent.new(plant.products.size)
+  for section in sections {
+    qualifying.add(section.extents[0])
+    failing.add(section.extents[1])
+  }
+
+  tables: List<Table> = [
+    Table.new(plant, qualifying, ["method", "duty saved", "fails with"], reach),
+    Table.new(plant, failing, ["closest method", "duty lost", "qualifies with"], reach),
+  ]
+  sections.parallel_each((_, edit section) => section.pad_names(tables))
+
+  var titles: List<Text> = [summary(plant, qualifying, failing, plan), ""]
+  if qualifying.lots > 0 {
+    titles[0].add("\nQualifying lots, with the easiest to fail first\n{tables[0].heading}")
+  }
+
+  if failing.lots > 0 {
+    titles[1].add("\nFailing lots, with the most duty first\n{tables[1].heading}")
+  }
+
+  Report {
+    sections,
+    tables,
+    titles,
+    first_failing_piece: cuts.first_failing_piece(),
+    pieces: cuts.piece_count(),
+  }
+}
+
+// An Extent's numbers in each lane.
+data Gauge {
+  name_widths: Ints = [0; lanes],
+  least_shares: Ints = [0; lanes],
+  most_shares: Ints = [0; lanes],
+  margins: Ints = [0; lanes],
+  duties: Ints = [0; lanes],
+  lots: Int = 0,
+  duty: i128 = 0,
+}
+
+inline fn Gauge.add(edit self, is_failing: Bool, numbers: Ints, batch: Assessments, widths: Ints) {
+  var lots = 0, duty = 0
+  for k in 0..lanes {
+    counts = -Int(((batch.margins[k] < 0) == is_failing) & (numbers[k] == numbers[0] +% k))
+    @name_widths[k] = max(@name_widths[k], widths[k] & counts)
+    @least_shares[k] = min(@least_shares[k], batch.shares[k] & counts)
+    @most_shares[k] = max(@most_shares[k], batch.shares[k] & counts)
+    @margins[k] = if is_failing {
+      min(@margins[k], batch.margins[k])
+    } else {
+      max(@margins[k], batch.margins[k])
+    }
+
+    @duties[k] = max(@duties[k], batch.duties[k] & counts)
+    lots = lots -% counts
+    duty = duty +% (batch.duties[k] & counts)  // A duty is below 2^54, so a batch's can't wrap.
+  }
+
+  @lots += lots
+  @duty += duty
+}
+
+fn Gauge.extent(self, take methods: List<u8>) -> Extent {
+  Extent {
+    lots: @lots,
+    duty: @duty,
+    name_width: @name_widths.max() else 0,
+    methods,
+    least_share: @least_shares.min() else 0,
+    most_share: @most_shares.max() else 0,
+    margin: @margins.max_by(margin => margin.abs()) else 0,
+    most_duty: @duties.max() else 0,
+  }
+}
+
+simd fn Section.deal(edit self, cuts: Cuts, products: Size) {
+  @is_ascii = lot_table.is_printable_ascii(@names.joined())
+  var qualifying = Gauge {}, failing = Gauge {}, methods = List.filled(products, u8(0))
+  dealt = cuts.deal(@results, @first_lot, (numbers, batch) => {
+    runs = @names.runs(numbers)
+    var widths = [0; lanes], bits = [u8(0); lanes]
+    for k in 0..lanes {
+      widths[k] = runs.ends[k] -% runs.starts[k]
+      bits[k] = u8((if batch.margins[k] < 0 { 16 } else { 1 }) << (batch.methods[k] & 3))
+    }
+
+    if not @is_ascii {
+      for k in 0..lanes { widths[k] = Cell.of(@names.at(numbers[k])).width }
+    }
+
+    qualifying.add(false, numbers, batch, widths)
+    failing.add(true, numbers, batch, widths)
+    for k in 0..lanes { methods[batch.products[k]] |= bits[k] }
+  })
+
+  @extents = [
+    qualifying.extent(methods.map(bits => bits & 15)),
+    failing.extent(methods.map(bits => bits >> 4)),
+  ]
+  @results = @results.select(dealt.order)
+  @names = @names.select(dealt.order)
+  @starts = dealt.starts
+}
+
+// The tables can only pad names whose bytes each take a column.
+fn Section.pad_names(edit self, tables: [Table]) {
+  if @is_ascii { return }
+  var number = 0, margins = [0; lanes]
+  @names = @names.map(name => {
+    if number % lanes == 0 {
+      margins = @results.batch(vectors.counting(number, @results.size())).margins
+    }
+
+    width = tables[Int(margins[number % lanes] < 0)].name_width
+    number += 1
+    Cell.of(name).padded(width)
+  })
+}
+
+pub fn Report.piece_count(self) -> Size { @pieces }
+
+pub simd fn Report.piece(self, piece: Int) -> List<u8> {
+  side = Int(piece >= @first_failing_piece)
+  size = @sections.sum(section => section.starts[piece + 1] - section.starts[piece])
+  var lines = Lines {}, ranks = List<Int>()
+  lines.text.reserve((size + 64) * (@tables[side].heading.size + 32))
+  for section in @sections {
+    end = section.starts[piece + 1]
+    for first in section.starts[piece]..end by lanes {
+      (numbers, count) = (vectors.counting(first, end), min(lanes, end - first))
+      batch = section.results.batch(numbers)
+      runs = section.names.runs(numbers)
+      @tables[side].write(batch, count, section.names.bytes, runs, not section.is_ascii, edit lines)
+      ranks.extend(ranking.ranks(batch)[..count])
+    }
+  }
+
+  var text = List<u8>()
+  if piece == 0 or piece == @first_failing_piece { text.extend(@titles[side]) }
+  text.reserve(lines.starts[size])
+  for line in grouping.sorted_positions(ranks) {
+    text.extend(lines.text[lines.starts[line]..lines.starts[line + 1]])
+  }
+
+  text
+}
+
+fn summary(plant: Factory, qualifying: Extent, failing: Extent, plan: Plan) -> Text {
   currency = plant.catalog.currencies[home_currency].name
-  var out = unicode.format_table(
+  all = qualifying.lots + failing.lots
+  totals = unicode.format_table(
     [
-      ["Lots that qualify", qualifying.size.with_commas(), "of {lots.size.with_commas()}"],
-      ["Duty saved", amount(findings.duty_of(qualifying)), currency],
-      ["Duty lost", amount(findings.duty_of(failing)), currency],
-      ["Lost for want of declarations", amount(findings.duty_of(rescuable)), currency],
+      ["Lots that qualify", qualifying.lots.with_commas(), "of {all.with_commas()}"],
+      ["Duty saved", amount(qualifying.duty), currency],
+      ["Duty lost", amount(failing.duty), currency],
+      ["Lost for want of declarations", amount(plan.rescuable_duty), currency],
     ],
     [:left, :right],
   )
 
-  if not findings.requests.is_empty() {
-    out.add("\nDeclarations to ask for, in order\n")
-    out.add(requests_table(plant, findings))
-  }
-
-  if not qualifying.is_empty() {
-    out.add("\nQualifying lots, with the easiest to fail first\n")
-    out.add(lots_table(plant, findings, qualifying, ["method", "duty saved", "fails with"]))
-  }
-
-  if not failing.is_empty() {
-    out.add("\nFailing lots, with the most duty first\n")
-    out.add(lots_table(plant, findings, failing, ["closest method", "duty lost", "qualifies with"]))
-  }
-
-  out
-}
-
-fn lots_table(plant: Factory, findings: Findings, lots: [Size], headings: [Str; 3]) -> Text {
-  [method, duty, shift] = headings
-  var rows: List<List<Text>> = [
-    ["lot", "product", method, "content", "needed", "margin", duty, shift],
-  ]
-  (all, names) = (plant.lots.list(), plant.lots.name_list())
-  for number in lots {
-    lot = all[number]
-    assessed = findings.assessments[number]
-    rows.push([
-      names[number],
-      plant.products[lot.product].name,
-      assessed.best.method.label,
-      wording.share(assessed.best),
-      percent(assessed.best.threshold),
-      amount(assessed.best.margin()),
-      amount(assessed.duty),
-      wording.tipping_point(plant.catalog, assessed.tipping_point, findings.reach),
-    ])
-  }
-
-  unicode.format_table(rows, [:left, :left, :left, :right, :right, :right, :right])
+  if plan.requests.is_empty() { return totals }
+  "{totals}\nDeclarations to ask for, in order\n{requests_table(plant, plan)}"
 }
 
 // Each part of a request has a row, and the last one says what the request rescues.
-fn requests_table(plant: Factory, findings: Findings) -> Text {
-  periods = periods_to_cover(plant, findings)
+fn requests_table(plant: Factory, plan: Plan) -> Text {
   var rows: List<List<Text>> = [
     ["request", "part", "supplier", "from", "until", "lots", "duty rescued", "in all"],
   ]
   var total: i128 = 0
-  for position, request in findings.requests {
+  for position, request in plan.requests {
     for number in request.parts {
       part = plant.catalog.parts[number]
-      period = periods.get(number) else panic("a request rescues a lot that lacks all of its parts")
-      rows.push(["{position + 1}", part.name, part.supplier, "{period.from}", "{period.until}"])
+      days =
+        plan.periods.get(number) else panic("a request rescues a lot that lacks all of its parts")
+      (from, until) = (Date.from_day_number(days.first), Date.from_day_number(days.last))
+      rows.push(["{position + 1}", part.name, part.supplier, "{from}", "{until}"])
     }
 
-    duty = findings.duty_of(request.rescued.map(rescued => rescued.lot))
-    total += duty
-    rows[rows.size - 1].append([request.rescued.size.with_commas(), amount(duty), amount(total)])
+    total += request.duty
+    rows[rows.size - 1].append([request.lots.with_commas(), amount(request.duty), amount(total)])
   }
 
   unicode.format_table(rows, [:left, :left, :left, :left, :left, :right, :right, :right])
-}
-
-data Period { from: Date, until: Date }
-
-// A part's declaration has to cover every lot that relies on it, even in a later request.
-fn periods_to_cover(plant: Factory, findings: Findings) -> Map<Size, Period> {
-  all = plant.lots.list()
-  var periods = Map<Size, Period>()
-  for request in findings.requests {
-    for rescued in request.rescued {
-      date = all[rescued.lot].date
-      for part in rescued.relies_on {
-        edit period = periods.get_or_insert(part, Period { from: date, until: date })
-        if date < period.from { period.from = date }
-        if date > period.until { period.until = date }
-      }
-    }
-  }
-
-  periods
 }

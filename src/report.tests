@@ -1,3 +1,6 @@
+import ./plain_findings
+import ./factories
+import ./plain_report
 import ./model { Declared, World }
 
 fn duty_saved(world: World) -> Int {
@@ -12,9 +15,18 @@ fn gain_from(world: World, obtained: [Declared]) -> Int {
   duty_saved(World { ..world, declarations: world.declarations + obtained }) - duty_saved(world)
 }
 
+fn text(take plant: Factory, reach: Step, max_requests: Size) -> Text {
+  made = Report.new(plant, reach, max_requests, 8)
+  List.filled_by(made.piece_count(), piece => made.piece(piece)).flatten().into_text_lossy()
+}
+
 fn report_on(world: World, max_requests: Size) -> Text {
-  plant = Factory.load("USD", name => world.file(name))
-  text(plant, assessment.examine(plant, 0, max_requests))
+  text(Factory.load("USD", name => world.file(name)), 0, max_requests)
+}
+
+test "the report is the plain version's" (reach: u8) {
+  plant = factories.any_factory(30)
+  expect text(plant, reach, 3) == plain_report.text(plant, plain_findings.examine(plant, reach, 3))
 }
 
 // The rows of the table of requests, as words. They're the only lines that start with a digit.

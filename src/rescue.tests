@@ -1,5 +1,6 @@
 import ./costing { Line }
 import ./declarations { Standing }
+import ./plain_plan { plan }
 
 fn line(part: Size, cents: Int, standing: Standing = :undeclared) -> Line {
   Line { part, standing, cost: Bounds { low: cents, high: cents } }

@@ -155,7 +155,7 @@ simd fn assess_block(
             return :mistaken(number, mistake)
           }
 
-          assessed.set(k, plain.0)
+          assessed.set(k, plain)
         }
       }
 

@@ -1,9 +1,10 @@
 import ./factories
+import ./model
 import ./samples
 
 test "every lot's assessment is the plain version's" (reach: u8) {
   var plant = factories.any_factory(30)
-  plain = plant.lots.list().map(lot => assessment.assess(plant, lot, reach).0)
+  plain = samples.all_lots(plant.lots).map(lot => assessment.assess(plant, lot, reach))
   var number = 0
   for results in assess_all(edit plant, reach).results {
     for row in 0..results.size() {
@@ -27,4 +28,13 @@ test "of several mistakes, the first product's first is reported" {
     each(1, 9),
   )
   expect assess_all(edit plant, 0) fails Mistake { line: 3, .. }
+}
+
+test "a lot that qualifies would do so with no rounding at all" (_run: u8) {
+  world = model.any_world(30)
+  var plant = Factory.load("USD", name => world.file(name))
+  found = assess_all(edit plant, 0).results[0]
+  for number, lot in world.lots {
+    if found.batch([number; lanes]).margins[0] >= 0 { expect world.qualifies_unrounded(lot) }
+  }
 }

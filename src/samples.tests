@@ -1,5 +1,6 @@
 // The example folder, for tests to load as it is or with changes.
 import ./factory { Factory }
+import ./lots { Lot, Lots }
 
 pub const example_files = embed "../example/"
 
@@ -18,4 +19,12 @@ pub fn example_with_lots(rows: Str) -> Factory {
   } else {
     example_text(file)
   })
+}
+
+pub fn all_lots(lots: Lots) -> List<Lot> {
+  lots.blocks.flat_map(block => List.filled_by(block.rows.size, number => lots.lot(block, number)))
+}
+
+pub fn all_names(lots: Lots) -> List<Text> {
+  lots.names.flat_map(names => List.filled_by(names.size(), number => "{names.at(number)}"))
 }

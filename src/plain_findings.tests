@@ -1,0 +1,35 @@
+// Judges each lot and plans the requests, with just the plain versions.
+import ./assessment { Assessment }
+import ./costing
+import ./factory { Factory }
+import ./ladder { Step }
+import ./plain_plan { Request }
+import ./rescue
+import ./samples
+
+// The first two lists are in the order of the lots.
+pub data Findings {
+  reach: Step,
+  assessments: List<Assessment>,
+  can_be_rescued: List<Bool>,
+  requests: List<Request>,
+}
+
+pub fn examine(plant: Factory, reach: Step, max_requests: Size) -> Findings {
+  lots = samples.all_lots(plant.lots)
+  assessments = lots.map(lot => assessment.assess(plant, lot, reach))
+  var cases = List<rescue.Case?>()
+  for number, lot in lots {
+    rule = plant.products[lot.product].rule
+    cases.push(rescue.case_for(rule, costing.cost(plant, lot), assessments[number].duty))
+  }
+
+  can_be_rescued = cases.map(case => case is not none)
+  Findings { reach, assessments, can_be_rescued, requests: plain_plan.plan(cases, max_requests) }
+}
+
+pub fn Findings.duty_of(self, lots: [Size]) -> i128 {
+  var total: i128 = 0
+  for lot in lots { total += @assessments[lot].duty }
+  total
+}
