@@ -11,7 +11,7 @@ import ./lots { Batch, Block }
 import ./market { Market }
 import ./money { Bounds, max_lot_cents }
 import ./products { Product, Purchases }
-import ./recipe { Recipe, Run, Term }
+import ./recipe { Recipe, Run }
 import ./rules { Totals }
 import ./vectors { Floats, Ints, lanes, whole_numbers }
 
@@ -56,9 +56,11 @@ pub simd fn cost(
   market: Market,
   product: Product,
   made_of: Recipe,
-  batch: Batch,
+  block: Block,
+  lots: [u32],
   edit costs: Costs,
 ) {
+  batch = block.batch(vectors.leading(lots))
   days = market.day_numbers(batch.dates)
   var all_units = 0
   for k in 0..lanes { all_units |= batch.units[k] }
@@ -66,21 +68,19 @@ pub simd fn cost(
 
   (sale_low, sale_high) = market.convert(batch.sales, batch.sale_currencies, batch.dates)
   (own, _) = market.convert(batch.own_costs, batch.own_currencies, batch.dates)
-  var all_foreign = [0.0; lanes], all_regional = [0.0; lanes], number = 0
-  costs.exposures.clear()
+  var all_foreign = [0.0; lanes], all_regional = [0.0; lanes], number = 0, exposed = 0
 
   for currency, is_in_lots in market.is_in_lots {
     is_bought = number < made_of.baskets.size and made_of.baskets[number].currency == currency
     if not is_bought and not is_in_lots { continue }
 
-    var amounts = Amounts {}
+    var regional = Sum {}, foreign = Sum {}
     if is_bought {
       scale = market.scale(currency, batch.dates, units)
       spare_bits = exact_bits - u64(all_units).bit_width() - market.digit_bits[currency]
       basket = made_of.baskets[number]
-      regional = add_up(made_of.terms, basket.regional, scale, days, round_down, spare_bits)
-      foreign = add_up(made_of.terms, basket.foreign, scale, days, round_up, spare_bits)
-      (amounts.regional, amounts.foreign) = (regional.cents, foreign.cents)
+      regional = add_up(made_of, basket.regional, scale, days, round_down, spare_bits)
+      foreign = add_up(made_of, basket.foreign, scale, days, round_up, spare_bits)
 
       var unsure = u64(regional.unsure | foreign.unsure)
       while unsure != 0 {
@@ -91,34 +91,52 @@ pub simd fn cost(
           rate: market.rate(currency, batch.dates[k]),
         }
 
-        amounts.regional[k] =
-          lot.add_up(product.purchases[number], made_of.terms, basket.regional).0
-        amounts.foreign[k] = lot.add_up(product.purchases[number], made_of.terms, basket.foreign).1
+        regional.cents[k] = lot.add_up(product.purchases[number], made_of, basket.regional).0
+        foreign.cents[k] = lot.add_up(product.purchases[number], made_of, basket.foreign).1
         unsure = masks.clear_first_set_bit(unsure)
       }
 
       for k in 0..lanes {
-        all_foreign[k] += amounts.foreign[k]
-        all_regional[k] += amounts.regional[k]
+        all_foreign[k] += foreign.cents[k]
+        all_regional[k] += regional.cents[k]
       }
 
       number += 1
     }
 
     if currency == home_currency { continue }
+    is_named = masks.bitmask_x16(
+      k => (batch.sale_currencies[k] == currency) | (batch.own_currencies[k] == currency)
+    )
+    if not is_bought and is_named == 0 { continue }
+
+    if exposed == costs.exposures.size {
+      costs.exposures.push(Exposure { amounts: Amounts {}, currency })
+    }
+
+    costs.exposures[exposed].currency = currency
+    edit amounts = costs.exposures[exposed].amounts
+    amounts.regional = regional.cents
+    amounts.foreign = foreign.cents
     for k in 0..lanes {
       amounts.sale_low[k] = if batch.sale_currencies[k] == currency { sale_low[k] } else { 0.0 }
       amounts.sale_high[k] = if batch.sale_currencies[k] == currency { sale_high[k] } else { 0.0 }
       amounts.own[k] = if batch.own_currencies[k] == currency { own[k] } else { 0.0 }
     }
 
-    if is_bought or masks.bitmask_x16(k => amounts.sale_high[k] + amounts.own[k] > 0.0) != 0 {
-      costs.exposures.push(Exposure { amounts, currency })
-    }
+    exposed += 1
   }
 
-  costs.totals = Amounts { sale_low, sale_high, foreign: all_foreign, regional: all_regional, own }
+  costs.exposures.truncate(exposed)
+  costs.totals.sale_low = sale_low
+  costs.totals.sale_high = sale_high
+  costs.totals.foreign = all_foreign
+  costs.totals.regional = all_regional
+  costs.totals.own = own
 }
+
+// More than the error of all the float operations in a part's cost, which is below 10 in 2^53.
+const nudge = 16.0 / F64(1 << 53)
 
 // If the digits of a part's cost, the units and the rate together have at most this many bits,
 // their product is either whole cents or further from that than a nudge. It then needs no second
@@ -130,31 +148,38 @@ const exact_bits = 48
 const round_down = -0.49999999999999994
 const round_up = 0.5000000000000001
 
-data Sum { cents: Floats, unsure: u16 }
+data Sum { cents: Floats = [0.0; lanes], unsure: u16 = 0 }
 
 inline fn add_up(
-  terms: [Term],
+  made_of: Recipe,
   run: Run,
   scale: Floats,
   days: Ints,
   rounding: F64,
   spare_bits: Int,
 ) -> Sum {
+  // The first scale is nudged so that whole cents round to themselves, and the second the other
+  // way.
+  lean = if rounding < 0.0 { nudge } else { -nudge }
+  scales = [times(scale, 1.0 + lean), times(scale, 1.0 - lean)]
+
   var sum = [whole_numbers; lanes], check = [whole_numbers; lanes]
-  for term in terms[run.start..run.dated] {
-    other = term.costs[Int(term.digit_bits > spare_bits)]
+  (costs, digit_bits) = (made_of.costs[..run.end], made_of.digit_bits[..run.end])
+  for term in run.start..run.dated {
+    other = Int(digit_bits[term] > spare_bits)
     for k in 0..lanes {
-      sum[k] += term.costs[0].mul_add(scale[k], rounding)
-      check[k] += other.mul_add(scale[k], rounding)
+      sum[k] += costs[term].mul_add(scales[0][k], rounding)
+      check[k] += costs[term].mul_add(scales[other][k], rounding)
     }
   }
 
-  for term in terms[run.dated..run.end] {
-    other = term.costs[Int(term.digit_bits > spare_bits)]
+  for term in run.dated..run.end {
+    other = Int(digit_bits[term] > spare_bits)
+    covered = made_of.days[Int(run.first_days) + Int(term) - Int(run.dated)]
     for k in 0..lanes {
-      applies = term.days.has(days[k])
-      sum[k] += if applies { term.costs[0].mul_add(scale[k], rounding) } else { 0.0 }
-      check[k] += if applies { other.mul_add(scale[k], rounding) } else { 0.0 }
+      applies = covered.has(days[k])
+      sum[k] += if applies { costs[term].mul_add(scales[0][k], rounding) } else { 0.0 }
+      check[k] += if applies { costs[term].mul_add(scales[other][k], rounding) } else { 0.0 }
     }
   }
 
@@ -163,17 +188,26 @@ inline fn add_up(
   Sum { cents: sum, unsure }
 }
 
+inline fn times(numbers: Floats, factor: F64) -> Floats {
+  var products = [0.0; lanes]
+  for k in 0..lanes { products[k] = numbers[k] * factor }
+  products
+}
+
 data Scaling { day: Int, units: Int, rate: Int }
 
 // The exact sums with each part rounded down, and up. They're infinite if the lot is a mistake.
-fn Scaling.add_up(self, purchases: Purchases, terms: [Term], run: Run) -> (F64, F64) {
+fn Scaling.add_up(self, purchases: Purchases, made_of: Recipe, run: Run) -> (F64, F64) {
   hint.no_inline()
   mistaken = (F64.infinity(), F64.infinity())
   if @rate == 0 { return mistaken }
   var low = 0.0, high = 0.0
-  for term in terms[run.start..run.end] {
-    if not term.days.has(@day) { continue }
-    cents = purchases.materials[term.material].cost.in_cents(
+  for term in run.start..run.end {
+    if term >= run.dated and not made_of.days[run.first_days + term - run.dated].has(@day) {
+      continue
+    }
+
+    cents = purchases.materials[made_of.materials[term]].cost.in_cents(
       @units,
       EightPlaces.units(@rate),
     ) catch TooLarge(_) {

@@ -9,16 +9,10 @@ fn compare_with_plain(plant: Factory) -> Int {
   recipes = recipe.all(plant)
   for block in plant.lots.blocks {
     for product, numbers in List
-        .filled_by(block.rows.size, n => n)
+        .filled_by(block.rows.size, n => u32(n))
         .group_by(n => plant.lots.lot(block, n).product) {
       for batch in numbers.chunks(lanes) {
-        cost(
-          market,
-          plant.products[product],
-          recipes[product],
-          block.batch(vectors.leading(batch)),
-          edit costs,
-        )
+        cost(market, plant.products[product], recipes[product], block, batch, edit costs)
         for k, number in batch {
           if ((costs.doubtful() >> k) & 1) == 1 {
             doubtful += 1

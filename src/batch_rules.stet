@@ -17,7 +17,7 @@ pub data Tests {
 }
 
 // Nothing wraps in a lot that's within the limit. The other lanes' answers mean nothing.
-pub simd fn best_tests(product: Product, totals: Amounts) -> Tests {
+pub simd fn apply(product: Product, totals: Amounts, edit tests: Tests) {
   var sale_low = [0; lanes], sale_high = [0; lanes], regional = [0; lanes]
   var kept = [0; lanes], local = [0; lanes], net_cost = [0; lanes]
   for k in 0..lanes {
@@ -35,18 +35,26 @@ pub simd fn best_tests(product: Product, totals: Amounts) -> Tests {
   best.consider(:build_up, product.rule.build_up, regional, sale_high)
   best.consider(:net_cost, product.rule.net_cost, local, net_cost)
 
-  var tests = Tests { methods: best.methods }, shares = [0.0; lanes], duties = [0.0; lanes]
-  duty_rate = Int(product.duty_rate)
+  var margins = [0; lanes], shares = [0; lanes], duties = [0; lanes], sizes = [0.0; lanes]
   for k in 0..lanes {
-    shares[k] = F64(best.contents[k]) * 10_000.0 / F64(best.bases[k])
-    duties[k] = totals.sale_low[k] * (F64(duty_rate) * 0.0001)
-    tests.margins[k] = mul_div(best.slacks[k], 1, hundred_percent, F64(best.slacks[k]) * 0.0001).0
-    tests.shares[k] = mul_div(best.contents[k], hundred_percent, best.bases[k], shares[k]).0
-    tests.duties[k] = mul_div(sale_low[k], duty_rate, hundred_percent, duties[k]).0
+    margins[k] = mul_div(best.slacks[k], 1, hundred_percent, F64(best.slacks[k]) * 0.0001).0
   }
 
-  tests.doubtful = masks.bitmask_x16(k => not (shares[k].abs() + duties[k] < max_quotient))
-  tests
+  duty_rate = Int(product.duty_rate)
+  duty_share = F64(duty_rate) * 0.0001
+  for k in 0..lanes {
+    share = F64(best.contents[k]) * 10_000.0 / F64(best.bases[k])
+    duty = totals.sale_low[k] * duty_share
+    shares[k] = mul_div(best.contents[k], hundred_percent, best.bases[k], share).0
+    duties[k] = mul_div(sale_low[k], duty_rate, hundred_percent, duty).0
+    sizes[k] = share.abs() + duty
+  }
+
+  tests.doubtful = masks.bitmask_x16(k => not (sizes[k] < max_quotient))
+  tests.methods = best.methods
+  tests.margins = margins
+  tests.shares = shares
+  tests.duties = duties
 }
 
 data Best {

@@ -53,7 +53,11 @@ inline fn rooms_of(weights: [Weights; 3], amounts: Amounts) -> Rooms {
 
 // What one driver does to the lots. `slopes` is the room that a rise of 100% would add. A speed is
 // 1 over the smallest shift that might tip the lot, or isn't above 0 if none can.
-data Pull { slopes: Rooms, speeds: [Floats; 2], driver: Int }
+data Pull {
+  slopes: Rooms = [[0.0; lanes]; 3],
+  speeds: [Floats; 2] = [[0.0; lanes]; 2],
+  driver: Int = 0,
+}
 
 // Room to work in, which is kept from one batch to the next.
 pub type Search { pulls: List<Pull> = [] }
@@ -65,8 +69,9 @@ data Footing { is_above: [Ints; 3], inverse_distances: Rooms, least_speed: Float
 
 // A failing lot may tip when its first method rises to the line. A passing one may tip when its
 // last method falls to it, unless another has risen past it by then.
-inline fn Footing.pull(self, slopes: Rooms, driver: Int) -> Pull {
-  var speeds = [[0.0; lanes]; 2]
+inline fn Footing.measure(self, slopes: Rooms, driver: Int, edit pull: Pull) {
+  pull.driver = driver
+  for method in 0..3 { pull.slopes[method] = slopes[method] }
   for direction in 0..2 {
     var rise = copy @least_speed, fall = [F64.infinity(); lanes]
     for method in 0..3 {
@@ -81,22 +86,21 @@ inline fn Footing.pull(self, slopes: Rooms, driver: Int) -> Pull {
 
     for k in 0..lanes {
       to_fail = if rise[k] > fall[k] { 0.0 } else { fall[k] }
-      speeds[direction][k] = if @margins[k] < 0 { rise[k] } else { to_fail }
+      pull.speeds[direction][k] = if @margins[k] < 0 { rise[k] } else { to_fail }
     }
   }
-
-  Pull { slopes, speeds, driver }
 }
 
 // `margins` are the lots' own. Only the lanes that have a bit in `wanted` get an answer.
-pub simd fn Search.tipping_points(
+pub simd fn Search.find(
   edit self,
   rule: Rule,
   costs: Costs,
   margins: Ints,
   wanted: u16,
   reach: Step,
-) -> Tips {
+  edit tips: Tips,
+) {
   weights = [Weights.of(rule.build_down), Weights.of(rule.build_up), Weights.of(rule.net_cost)]
   totals = costs.totals
 
@@ -131,22 +135,21 @@ pub simd fn Search.tipping_points(
   }
 
   // In the order that settles ties.
-  @pulls.clear()
-  for exposure in costs.exposures {
+  currencies = costs.exposures.size
+  while @pulls.size < currencies + shifts.price_drivers.size { @pulls.push(Pull {}) }
+  @pulls.truncate(currencies + shifts.price_drivers.size)
+  for number, exposure in costs.exposures {
     driver = Driver.currency(exposure.currency)
-    @pulls.push(footing.pull(rooms_of(weights, exposure.amounts), driver.number()))
+    footing.measure(rooms_of(weights, exposure.amounts), driver.number(), edit @pulls[number])
   }
 
-  for driver in 0..shifts.price_drivers.size {
-    moving = match shifts.price_drivers[driver] {
-      :foreign_prices => Amounts { foreign: totals.foreign }
-      :regional_prices => Amounts { regional: totals.regional }
-      :sale_price => Amounts { sale_low: totals.sale_low, sale_high: totals.sale_high }
-      else => Amounts { own: totals.own }
-    }
-
-    @pulls.push(footing.pull(rooms_of(weights, moving), driver))
-  }
+  // A price's number is its position in `price_drivers`.
+  edit prices = @pulls[currencies..]
+  sale = Amounts { sale_low: totals.sale_low, sale_high: totals.sale_high }
+  footing.measure(rooms_of(weights, Amounts { foreign: totals.foreign }), 0, edit prices[0])
+  footing.measure(rooms_of(weights, Amounts { regional: totals.regional }), 1, edit prices[1])
+  footing.measure(rooms_of(weights, sale), 2, edit prices[2])
+  footing.measure(rooms_of(weights, Amounts { own: totals.own }), 3, edit prices[3])
 
   var fastest = [0.0; lanes], steps = [0.0; lanes], enough = [0.0; lanes]
   for pull in @pulls {
@@ -174,7 +177,7 @@ pub simd fn Search.tipping_points(
     }
   }
 
-  var tips = Tips {}, clearance = [0.0; lanes]
+  var verdicts = [0.0; lanes], clearance = [0.0; lanes]
   for k in 0..lanes {
     shift = steps[k] * if (chosen[k] & 1) == 0 { 0.0001 } else { -0.0001 }
     down = rooms[0][k] + slopes[0][k] * shift
@@ -182,24 +185,27 @@ pub simd fn Search.tipping_points(
     net = rooms[2][k] + slopes[2][k] * shift
     best = larger(larger(down, up), net)
     second = larger(smaller(down, up), smaller(larger(down, up), net))
-    verdict = if down == best { 1 } else if up == best { 2 } else { 3 }
-
-    (is_within_reach, is_failing) = (steps[k] <= F64(reach), margins[k] < 0)
-    tips.steps[k] = if is_within_reach { nearest_int(steps[k]) } else { 0 }
-    tips.shifts[k] = if is_within_reach { chosen[k] } else { 0 }
-    tips.verdicts[k] = if is_within_reach & is_failing { verdict } else { 0 }
-    tipped_by = if is_failing { best - larger(second, 0.0) - 2.0 } else { -best }
-    clearance[k] = if is_within_reach { tipped_by - 2.0 * error[k] } else { 1.0 }
+    verdicts[k] = if down == best { 1.0 } else if up == best { 2.0 } else { 3.0 }
+    tipped_by = if margins[k] < 0 { best - larger(second, 0.0) - 2.0 } else { -best }
+    clearance[k] = tipped_by - 2.0 * error[k]
   }
 
-  var unsure = u64(wanted & masks.bitmask_x16(k => not (clearance[k] > 0.0)))
+  // These lanes are all ones if the step is within reach.
+  var reached = [0; lanes]
+  last_step = F64(reach)
+  for k in 0..lanes { reached[k] = -Int(steps[k] <= last_step) }
+  for k in 0..lanes { tips.steps[k] = nearest_int(steps[k]) & reached[k] }
+  for k in 0..lanes { tips.shifts[k] = chosen[k] & reached[k] }
+  for k in 0..lanes {
+    tips.verdicts[k] = nearest_int(verdicts[k]) & reached[k] & (margins[k] >> 63)
+  }
+
+  var unsure = u64(wanted & masks.bitmask_x16(k => (reached[k] != 0) & (not (clearance[k] > 0.0))))
   while unsure != 0 {
     k = masks.first_set_bit(unsure)
     tips.set(k, @settle(rule, costs, k, tips.steps[k], reach))
     unsure = masks.clear_first_set_bit(unsure)
   }
-
-  tips
 }
 
 // If a lot hasn't tipped after this many steps, each of its shifts is searched.

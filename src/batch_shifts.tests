@@ -58,7 +58,8 @@ fn any_rule() -> Rule {
 
 test "each lane's test and duty are the plain version's" (duty_rate: products.DutyRate) {
   (rule, costs) = (any_rule(), any_costs())
-  tests = batch_rules.best_tests(Product { name: "", rule, duty_rate, purchases: [] }, costs.totals)
+  var tests = batch_rules.Tests {}
+  batch_rules.apply(Product { name: "", rule, duty_rate, purchases: [] }, costs.totals, edit tests)
   for k in 0..lanes {
     totals = costs.totals.lane(k)
     best = rule.best_test(totals)
@@ -84,5 +85,7 @@ test "each lane's tipping point is the one that a search of every shift finds" (
     expected.set(k, shifts.tipping_point(rule, Costing { lines: [], exposures, totals }, reach))
   }
 
-  expect search.tipping_points(rule, costs, margins, 0xffff, reach) == expected
+  var found = Tips {}
+  search.find(rule, costs, margins, 0xffff, reach, edit found)
+  expect found == expected
 }

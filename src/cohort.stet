@@ -121,7 +121,12 @@ fn Tally.add_rescued(edit self, duty: Int, day: i32, gaps: [u8]) {
 simd fn Cohort.open_members(self, losses: [Losses]) -> List<Member> {
   var members = List<Member>(), position = 0
   members.reserve(@is_open.size)
-  for rows in @rows {
+  for number, rows in @rows {
+    if @rows.get(number + 2) is some(later) {
+      losses[later.block].block.rows.prefetch_range(later.first, later.end)
+      losses[later.block].stakes.prefetch_range(later.first, later.end)
+    }
+
     lost = losses[rows.block]
     for first in rows.first..rows.end by lanes {
       numbers = vectors.counting(first, rows.end)

@@ -42,11 +42,15 @@ pub fn read_block<E>(
       return none
     }
 
+    if is_first {
+      expected = (to - at) * draft.rows.size / end * 51 / 50
+      draft.names.expect_size(expected)
+      draft.rows.expect_size(expected)
+    }
+
     (at, is_first) = (at + end, false)
   }
 
-  draft.names.shrink_to_fit()
-  draft.rows.shrink_to_fit()
   draft
 }
 

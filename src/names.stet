@@ -22,7 +22,7 @@ pub simd fn Names.push(edit self, text: [u8], runs: Spans, count: Count) {
   if @size() == 0 { @first_size = runs.ends[0] - runs.starts[0] }
   var room = @used + 16
   for k in 0..count { room += runs.ends[k] - runs.starts[k] }
-  if @bytes.size < room { @bytes.grow_to(room + min(room, 4096), 0) }
+  if @bytes.size < room { @bytes.grow_to(room + growth, 0) }
 
   var starts = [0; lanes], sizes = [0; lanes], at = Int(@used), usual = @size() * @first_size
   first_size = Int(@first_size)
@@ -68,14 +68,28 @@ pub fn Names.find(self, name: [u8]) -> Size? {
 }
 
 // The names with these numbers, in this order.
-pub simd fn Names.select(self, numbers: [Int]) -> Names {
+pub simd fn Names.select(self, numbers: [u32]) -> Names {
+  if @differences.is_all_zeros() {
+    return Names {
+      bytes: spans.select(@bytes, @first_size, numbers),
+      used: numbers.size * @first_size,
+      first_size: @first_size,
+      differences: Packed.zeros(numbers.size),
+    }
+  }
+
   var selected = Names {}
   selected.bytes.grow_to(@used + 16, 0)
+  selected.differences.expect_size(numbers.size)
   for batch in numbers.chunks(lanes) {
     selected.push(@bytes, @runs(vectors.leading(batch)), batch.size)
   }
 
   selected
+}
+
+pub fn Names.prefetch_range(self, first: Size, end: Size) {
+  for at in first * @first_size..end * @first_size + 64 by 64 { @bytes.prefetch(at) }
 }
 
 // All the names, with nothing between them.
@@ -109,10 +123,13 @@ pub fn Names.map(self, change: fn(Str) -> Text) -> Names {
   changed
 }
 
-pub fn Names.shrink_to_fit(edit self) {
-  @bytes.shrink_to_fit()
-  @differences.shrink_to_fit()
+// Makes room for this many names in all, if the rest are like those so far.
+pub fn Names.expect_size(edit self, size: Size) {
+  @bytes.reserve_exact(@used * size / max(@size(), 1) + growth - @bytes.size)
+  @differences.expect_size(size)
 }
+
+const growth = 1024
 
 // Returns true if any name is in the lists twice. Their hashes are dealt into piles that each fit
 // in the processor's cache, and only the names whose hashes repeat are compared.

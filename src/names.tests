@@ -9,7 +9,7 @@ fn Names.list(self) -> List<Text> { List.filled_by(@size(), number => "{@at(numb
 test "names come back as they went in, in any order" (texts: List<Text>) {
   names = names_of(texts)
   expect names.list() == texts
-  expect names.select(List.filled_by(texts.size, n => n).reversed()).list() == texts.reversed()
+  expect names.select(List.filled_by(texts.size, n => u32(n)).reversed()).list() == texts.reversed()
 }
 
 test "a repeat is found, in one list or across two" (lists: List<List<Text>>) {

@@ -9,8 +9,8 @@ fn packed(rows: [[Int; 3]], at_once: Count) -> Packed<3> {
   var stored = Packed<3>.new()
   for part in rows.chunks(at_once) {
     var batch = [[0; lanes]; 3]
-    for column in 0..3 {
-      batch[column] = vectors.leading(part.map(row => row[column]))
+    for k, row in part {
+      for column in 0..3 { batch[column][k] = row[column] }
     }
 
     stored.push(batch, part.size)
@@ -22,7 +22,7 @@ fn packed(rows: [[Int; 3]], at_once: Count) -> Packed<3> {
 test "rows come back as they went in, in any order" (rows: List<[Int; 3]>, at_once: Count) {
   stored = packed(rows, at_once)
   expect unpacked(stored) == rows
-  expect unpacked(stored.select(List.filled_by(rows.size, row => row).reversed()))
+  expect unpacked(stored.select(List.filled_by(rows.size, row => u32(row)).reversed()))
     == rows.reversed()
 }
 

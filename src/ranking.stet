@@ -47,7 +47,7 @@ pub fn Cuts.new(blocks: [Results], piece_lots: Size) -> Cuts {
   stride = piece_lots.ceil_div(samples_per_piece)
   var samples = List<Int>(), first_lot = 0
   for block in blocks {
-    for numbers in List.filled_by(block.size() / stride, n => n * stride).chunks(lanes) {
+    for numbers in List.filled_by(block.size() / stride, n => u32(n * stride)).chunks(lanes) {
       sampled = ranks(block.batch(vectors.leading(numbers)))
       for k, number in numbers {
         samples.push(sampled[k] * slices + ((first_lot + number) >> slice_bits))

@@ -4,21 +4,12 @@ import ./declarations { Days }
 import ./factory { Factory }
 import ./products { Product }
 
-// One material, over a stretch of days in which it stays regional or stays foreign.
-pub data Term {
-  // The cents for one unit at a rate of 0.00000001. The first is nudged so that a whole number of
-  // cents rounds to itself, and the second is nudged the other way. The exact cost is between them.
-  costs: [F64; 2],
-  days: Days,
-  material: u32,
-  digit_bits: u8,
-}
+// A term is one material, over a stretch of days in which it stays regional or stays foreign.
+data Term { cost: F64, digit_bits: u8, days: Days, material: u32 }
 
-// More than the error of all the float operations in a part's cost, which is below 9 in 2^53.
-const nudge = 16.0 / 9_007_199_254_740_992.0
-
-// Ranges of a recipe's terms. Those from `dated` on cover only some of the days.
-pub data Run { start: Size, dated: Size, end: Size }
+// Ranges of a recipe's terms. Those from `dated` on cover only some of the days, which are listed
+// from `first_days` on.
+pub data Run { start: u32, dated: u32, end: u32, first_days: u32 }
 
 // `spread` is how far its materials' lower bounds are below their upper ones, in all.
 pub data Basket { currency: Size, regional: Run, foreign: Run, spread: F64 }
@@ -29,7 +20,13 @@ pub data Lapse { cost: F64, days: Days, basket: u32, gap: u32 }
 // There's a basket for each of the product's purchases.
 pub data Recipe {
   baskets: List<Basket> = [],
-  terms: List<Term> = [],
+
+  // By term. A cost is the cents for one unit at a rate of 0.00000001.
+  costs: List<F64> = [],
+  digit_bits: List<u8> = [],
+  materials: List<u32> = [],
+
+  days: List<Days> = [],
   lapses: List<Lapse> = [],
   gap_parts: List<Size> = [],
 }
@@ -48,9 +45,9 @@ fn Recipe.of(plant: Factory, product: Product, all_days: Days) -> Recipe {
     for number, material in purchases.materials {
       plant.catalog.parts[material.part].history.each_stretch(all_days, (days, standing) => {
         if standing == :regional {
-          regional.push(Term.of(material.cost.low, nudge, days, number))
+          regional.push(Term.of(material.cost.low, days, number))
         } else {
-          foreign.push(Term.of(material.cost.high, -nudge, days, number))
+          foreign.push(Term.of(material.cost.high, days, number))
         }
 
         if standing.is_missing {
@@ -74,30 +71,47 @@ fn Recipe.of(plant: Factory, product: Product, all_days: Days) -> Recipe {
     })
   }
 
-  recipe.terms.shrink_to_fit()
+  recipe.costs.shrink_to_fit()
+  recipe.lapses.shrink_to_fit()
   recipe
 }
 
 // Leaves `terms` empty.
 fn Recipe.add_run(edit self, edit terms: List<Term>, all_days: Days) -> Run {
-  start = @terms.size
+  (start, first_days) = (u32(@costs.size), u32(@days.size))
   for term in terms {
-    if term.days == all_days { @terms.push(term) }
+    if term.days == all_days { @add(term) }
   }
 
-  dated = @terms.size
+  dated = u32(@costs.size)
   for term in terms {
-    if term.days != all_days { @terms.push(term) }
+    if term.days == all_days { continue }
+    @add(term)
+    @days.push(term.days)
   }
 
   terms.clear()
-  Run { start, dated, end: @terms.size }
+  Run { start, dated, end: u32(@costs.size), first_days }
 }
 
-fn Term.of(trillionths: i128, lean: F64, days: Days, material: Int) -> Term {
-  cost = cents(trillionths)
+fn Recipe.add(edit self, term: Term) {
+  @costs.push(term.cost)
+  @digit_bits.push(term.digit_bits)
+  @materials.push(term.material)
+}
+
+// Starts to fetch what costing will read.
+pub fn Recipe.prefetch(self) {
+  for basket in 0..@baskets.size { @baskets.prefetch(basket) }
+  for term in 0..min(@costs.size, 128) by 8 { @costs.prefetch(term) }
+  for term in 0..min(@days.size, 32) by 8 { @days.prefetch(term) }
+  @digit_bits.prefetch(0)
+  @digit_bits.prefetch(64)
+}
+
+fn Term.of(trillionths: i128, days: Days, material: Int) -> Term {
   Term {
-    costs: [cost * (1.0 + lean), cost * (1.0 - lean)],
+    cost: cents(trillionths),
     days,
     material: u32(material),
     digit_bits: if Int.of(trillionths) is some(narrow) { digit_bits(narrow) } else { 128 },

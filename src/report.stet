@@ -20,7 +20,7 @@ data Section {
   names: Names,
   results: Results,
   first_lot: Size,
-  starts: List<Int> = [],
+  starts: List<u32> = [],
   is_ascii: Bool = true,
   extents: List<Extent> = [],
 }
@@ -185,12 +185,17 @@ pub fn Report.piece_count(self) -> Size { @pieces }
 
 pub simd fn Report.piece(self, piece: Int) -> List<u8> {
   side = Int(piece >= @first_failing_piece)
-  size = @sections.sum(section => section.starts[piece + 1] - section.starts[piece])
+  size = @sections.sum(section => Int(section.starts[piece + 1] - section.starts[piece]))
   var lines = Lines {}, ranks = List<Int>()
   lines.text.reserve((size + 64) * (@tables[side].heading.size + 32))
-  for section in @sections {
-    end = section.starts[piece + 1]
-    for first in section.starts[piece]..end by lanes {
+  for number, section in @sections {
+    if @sections.get(number + 1) is some(next) {
+      next.results.prefetch_range(next.starts[piece], next.starts[piece + 1])
+      next.names.prefetch_range(next.starts[piece], next.starts[piece + 1])
+    }
+
+    end = Int(section.starts[piece + 1])
+    for first in Int(section.starts[piece])..end by lanes {
       (numbers, count) = (vectors.counting(first, end), min(lanes, end - first))
       batch = section.results.batch(numbers)
       runs = section.names.runs(numbers)

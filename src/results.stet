@@ -1,8 +1,9 @@
 // Assesses every lot, a block to a core and a batch of one product at a time.
+import masks
 import parallel
-import ./assessment { Assessment }
+import ./assessment
 import ./batch_costing { Costs }
-import ./batch_rules
+import ./batch_rules { Tests }
 import ./batch_shifts { Search, Tips }
 import ./factory { Factory }
 import ./grouping { Grouping }
@@ -25,59 +26,74 @@ pub data Assessments {
   tips: Tips,
 }
 
-fn Assessments.set(edit self, lane: Int, assessed: Assessment) {
-  share = assessed.best.share()
-  (@methods[lane], @margins[lane]) = (Int(assessed.best.method), assessed.best.margin())
-  (@shares[lane], @lack_shares[lane]) = (share else 0, Int(share is none))
-  @duties[lane] = assessed.duty
-  @tips.set(lane, assessed.tipping_point)
-}
-
 // The assessments of one block's lots.
 pub type Results { rows: Packed<7> = Packed.new() }
 
 pub fn Results.size(self) -> Size { @rows.size }
 
-pub fn Results.select(self, numbers: [Int]) -> Results { Results { rows: @rows.select(numbers) } }
+pub fn Results.select(self, numbers: [u32]) -> Results { Results { rows: @rows.select(numbers) } }
 
-inline fn Results.push(edit self, batch: Assessments, count: Count) {
-  var flags = [0; lanes], margins = [0; lanes], shares = [0; lanes]
+pub fn Results.prefetch_range(self, first: Size, end: Size) { @rows.prefetch_range(first, end) }
+
+fn Results.expect_lots(edit self, count: Size, products: Size) {
+  var widest = [[0; lanes]; 7]
+  widest[0][0] = products
+  @rows.widen(widest)
+  @rows.expect_size(count)
+}
+
+inline fn Results.push(
+  edit self,
+  product: Int,
+  tests: Tests,
+  lack_shares: Ints,
+  tips: Tips,
+  count: Count,
+) {
+  var flags = [0; lanes]
   for k in 0..lanes {
-    flags[k] = batch.methods[k] | (batch.tips.verdicts[k] <<% 2) | (batch.lack_shares[k] <<% 4)
-    (margins[k], shares[k]) = (folded(batch.margins[k]), folded(batch.shares[k]))
+    flags[k] = tests.methods[k] | (tips.verdicts[k] <<% 2) | (lack_shares[k] <<% 4)
   }
 
+  (margins, shares) = (folded(tests.margins), folded(tests.shares))
   @rows.push(
-    [batch.products, flags, margins, shares, batch.duties, batch.tips.steps, batch.tips.shifts],
+    [[product; lanes], flags, margins, shares, tests.duties, tips.steps, tips.shifts],
     count,
   )
 }
 
 pub inline fn Results.batch(self, numbers: Ints) -> Assessments {
   [products, flags, margins, shares, duties, steps, shifts] = @rows.rows(numbers)
-  tips = Tips { steps, shifts, verdicts: flags }
-  var batch = Assessments {
-    products,
-    methods: flags,
-    margins,
-    shares,
-    lack_shares: flags,
-    duties,
-    tips,
-  }
-
+  var methods = [0; lanes], verdicts = [0; lanes], lack_shares = [0; lanes]
   for k in 0..lanes {
-    (batch.methods[k], batch.tips.verdicts[k]) = (flags[k] & 3, (flags[k] >> 2) & 3)
-    batch.lack_shares[k] = flags[k] >> 4
-    (batch.margins[k], batch.shares[k]) = (unfolded(margins[k]), unfolded(shares[k]))
+    methods[k] = flags[k] & 3
+    verdicts[k] = (flags[k] >> 2) & 3
+    lack_shares[k] = flags[k] >> 4
   }
 
-  batch
+  Assessments {
+    products,
+    methods,
+    margins: unfolded(margins),
+    shares: unfolded(shares),
+    lack_shares,
+    duties,
+    tips: Tips { steps, shifts, verdicts },
+  }
 }
 
 // Moves the sign to the lowest bit, so that a small negative number takes few bits.
-inline fn folded(number: Int) -> Int { (number <<% 1) ^ (number >> 63) }
-inline fn unfolded(bits: Int) -> Int { Int(u64.wrap(bits) >> 1) ^ -(bits & 1) }
+inline fn folded(numbers: Ints) -> Ints {
+  var bits = [0; lanes]
+  for k in 0..lanes { bits[k] = (numbers[k] <<% 1) ^ (numbers[k] >> 63) }
+  bits
+}
+
+inline fn unfolded(bits: Ints) -> Ints {
+  var numbers = [0; lanes]
+  for k in 0..lanes { numbers[k] = Int(u64.wrap(bits[k]) >> 1) ^ -(bits[k] & 1) }
+  numbers
+}
 
 // A block's failing lots that declarations might win some duty for, in order of their products.
 pub data Losses {
@@ -120,7 +136,7 @@ pub fn assess_all(edit plant: Factory, reach: Step, keep_losses: Bool = false) -
   found
 }
 
-simd fn assess_block(
+fn assess_block(
   plant: Factory,
   market: Market,
   recipes: [Recipe],
@@ -128,103 +144,102 @@ simd fn assess_block(
   reach: Step,
   keep_losses: Bool,
 ) -> Outcome {
-  by_product = Grouping.of(products_of(block), plant.products.size)
-  var results = Results {}, costs = Costs {}, search = Search.new(), failures = Failures {}
-  for number, product in plant.products {
-    for members in by_product.members(number).chunks(lanes) {
-      batch = block.batch(vectors.leading(members))
-      batch_costing.cost(market, product, recipes[number], batch, edit costs)
-      tests = batch_rules.best_tests(product, costs.totals)
-      in_use = u16((1 << members.size) - 1)
-      doubtful = costs.doubtful() | tests.doubtful
-      var assessed = Assessments {
-        products: [number; lanes],
-        methods: tests.methods,
-        margins: tests.margins,
-        shares: tests.shares,
-        lack_shares: [0; lanes],
-        duties: tests.duties,
-        tips: search.tipping_points(product.rule, costs, tests.margins, in_use & ~doubtful, reach),
+  var products = block.rows.first_column()
+  for edit product in products { product = u32(block.products[product]) }
+  by_product = Grouping.of(products.take(), plant.products.size)
+
+  var work = Work { reach }
+  work.results.expect_lots(block.rows.size, plant.products.size)
+  for product, made_of in recipes {
+    if recipes.get(product + 1) is some(next) { next.prefetch() }
+    can_lose = keep_losses and not made_of.lapses.is_empty()
+    for members in by_product.members(product).chunks(lanes) {
+      block.rows.prefetch(by_product.order[work.results.size() + members.size..].first_items(lanes))
+      work.assess(plant, market, product, made_of, block, members, can_lose) catch mistake {
+        return :mistaken(product, mistake)
       }
-
-      if doubtful != 0 {
-        for k in 0..lanes {
-          if ((doubtful >> k) & 1) == 0 { continue }
-          lot = plant.lots.lot(block, members[min(k, members.size - 1)])
-          plain = assessment.assess(plant, lot, reach) catch mistake {
-            return :mistaken(number, mistake)
-          }
-
-          assessed.set(k, plain)
-        }
-      }
-
-      results.push(assessed, members.size)
-      if keep_losses and not recipes[number].lapses.is_empty() { failures.add(members, assessed) }
     }
 
-    failures.starts.push(failures.size)
+    work.failures.starts.push(work.failures.lots.size)
   }
 
-  losses = if keep_losses { some(failures.losses(block)) } else { none }
+  losses = if keep_losses { some(work.failures.losses(block)) } else { none }
   block.rows = Packed.new()
-  var positions = List.filled(by_product.order.size, 0)
-  for position, lot in by_product.order { positions[lot] = position }
-  :assessed(results.select(positions), losses)
+  var positions = List.filled(by_product.order.size, u32(0))
+  for position, lot in by_product.order { positions[lot] = u32(position) }
+  :assessed(work.results.select(positions), losses)
+}
+
+type Work {
+  reach: Step,
+  results: Results = Results {},
+  failures: Failures = Failures {},
+
+  // These are only kept so that each batch can use their memory.
+  costs: Costs = Costs {},
+  tests: Tests = Tests {},
+  tips: Tips = Tips {},
+  search: Search = Search.new(),
+}
+
+simd fn Work.assess(
+  edit self,
+  plant: Factory,
+  market: Market,
+  number: Int,
+  made_of: Recipe,
+  block: Block,
+  members: [u32],
+  can_lose: Bool,
+) {
+  product = plant.products[number]
+  batch_costing.cost(market, product, made_of, block, members, edit @costs)
+  batch_rules.apply(product, @costs.totals, edit @tests)
+  doubtful = @costs.doubtful() | @tests.doubtful
+  wanted = u16((1 << members.size) - 1) & ~doubtful
+  @search.find(product.rule, @costs, @tests.margins, wanted, @reach, edit @tips)
+
+  var lack_shares = [0; lanes], left = u64(doubtful)
+  while left != 0 {
+    k = masks.first_set_bit(left)
+    plain =
+      assessment.assess(plant, plant.lots.lot(block, members[min(k, members.size - 1)]), @reach)
+    share = plain.best.share()
+    (@tests.methods[k], @tests.margins[k]) = (Int(plain.best.method), plain.best.margin())
+    (@tests.shares[k], lack_shares[k]) = (share else 0, Int(share is none))
+    @tests.duties[k] = plain.duty
+    @tips.set(k, plain.tipping_point)
+    left = masks.clear_first_set_bit(left)
+  }
+
+  @results.push(number, @tests, lack_shares, @tips, members.size)
+  if can_lose { @failures.add(members, @tests) }
 }
 
 // A block's Losses, as they're found.
-type Failures {
-  size: Size = 0,
-  lots: List<Int> = [],
-  shortfalls: List<Int> = [],
-  duties: List<Int> = [],
-  starts: List<Size> = [0],
-}
+type Failures { lots: List<u32> = [], starts: List<Size> = [0], stakes: Packed<2> = Packed.new() }
 
-fn Failures.add(edit self, lots: [Int], assessed: Assessments) {
-  if @lots.size < @size + lanes {
-    @lots.grow_by(1024, 0)
-    @shortfalls.grow_by(1024, 0)
-    @duties.grow_by(1024, 0)
+simd fn Failures.add(edit self, lots: [u32], tests: Tests) {
+  var failing = u64(masks.bitmask_x16(k => (tests.margins[k] < 0) & (tests.duties[k] > 0)))
+  failing &= (1 << lots.size) - 1
+  if failing == 0 { return }
+
+  var shortfalls = [0; lanes], duties = [0; lanes]
+  count = failing.count_ones()
+  for found in 0..count {
+    k = masks.first_set_bit(failing)
+    @lots.push(lots[k])
+    (shortfalls[found], duties[found]) = (-tests.margins[k], tests.duties[k])
+    failing = masks.clear_first_set_bit(failing)
   }
 
-  // A lot that doesn't count is overwritten by the next, which saves a branch that can't be
-  // guessed.
-  var size = Int(@size)
-  for k, lot in lots {
-    (@lots[size], @shortfalls[size], @duties[size]) =
-      (lot, -assessed.margins[k], assessed.duties[k])
-    size += Int((assessed.margins[k] < 0) & (assessed.duties[k] > 0))
-  }
-
-  @size = size
+  @stakes.push([shortfalls, duties], count)
 }
 
 fn Failures.losses(self, block: Block) -> Losses {
-  var stakes = Packed<2>.new()
-  for first in 0..@size by lanes {
-    batch = [vectors.leading(@shortfalls[first..@size]), vectors.leading(@duties[first..@size])]
-    stakes.push(batch, min(lanes, @size - first))
-  }
-
-  stakes.shrink_to_fit()
   Losses {
-    block: Block { ..block, rows: block.rows.select(@lots[..@size]) },
-    stakes,
+    block: Block { ..block, rows: block.rows.select(@lots) },
+    stakes: @stakes,
     starts: @starts,
   }
-}
-
-simd fn products_of(block: Block) -> List<u32> {
-  size = block.rows.size
-  var products = List.filled(size.round_up(lanes), u32(0))
-  for first in 0..size by lanes {
-    named = block.rows.rows(vectors.counting(first, size))[0]
-    edit batch = products[first..first + lanes]
-    for k in 0..lanes { batch[k] = u32(block.products[named[k]]) }
-  }
-
-  products.truncate(size)
-  products
 }

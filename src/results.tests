@@ -1,6 +1,15 @@
+import ./assessment { Assessment }
 import ./factories
 import ./model
 import ./samples
+
+fn Assessments.set(edit self, lane: Int, assessed: Assessment) {
+  share = assessed.best.share()
+  (@methods[lane], @margins[lane]) = (Int(assessed.best.method), assessed.best.margin())
+  (@shares[lane], @lack_shares[lane]) = (share else 0, Int(share is none))
+  @duties[lane] = assessed.duty
+  @tips.set(lane, assessed.tipping_point)
+}
 
 test "every lot's assessment is the plain version's" (reach: u8) {
   var plant = factories.any_factory(30)

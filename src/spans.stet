@@ -70,6 +70,27 @@ pub inline fn copy_run(edit to: [u8], at: Int, text: [u8], start: Int, end: Int)
   }
 }
 
+// The runs with these numbers, in a text of runs that all have one size. 32 spare bytes follow
+// them.
+pub simd fn select(text: [u8], size: Size, numbers: [u32]) -> List<u8> {
+  var selected = List.filled(numbers.size * size + 32, u8(0)), at = 0
+  for position, number in numbers {
+    if numbers.get(position + 24) is some(later) { text.prefetch(Int(later) *% size) }
+    start = Int(number) * size
+    if size <= 16 and start <= text.size - 16 {
+      selected[at..at + 16].copy_from(text[start..start + 16])
+    } else if size <= 32 and start <= text.size - 32 {
+      selected[at..at + 32].copy_from(text[start..start + 32])
+    } else {
+      selected[at..at + size].copy_from(text[start..start + size])
+    }
+
+    at += size
+  }
+
+  selected
+}
+
 test "a run's hash doesn't depend on what's around it" (before: [u8], run: [u8], after: [u8]) {
   text = concat([before, run, after])
   expect hash(text, before.size, before.size + run.size) == hash(run, 0, run.size)

@@ -16,7 +16,7 @@ pub inline fn counting(first: Size, end: Size) -> Ints {
 }
 
 // The first items, of which there has to be at least one.
-pub inline fn leading(items: [Int]) -> Ints {
+pub inline fn leading(items: [u32]) -> Ints {
   var numbers = [0; lanes]
   if items.size >= lanes {
     for k in 0..lanes { numbers[k] = items[k] }
