@@ -3,19 +3,23 @@ import csv
 import time { Date }
 import ./declarations { Declaration, History, Origin }
 import ./fine { EightPlaces, Factor, Rate, SixPlaces }
+import ./grouping { Grouping }
 import ./sheet { Cells, Name, Place, Sheet }
 import ./timeline { Change, Timeline }
+import ./vocabulary { Vocabulary }
 
 pub data Currency { name: Text, rates: Timeline<Rate> }
 
-pub data Part { name: Text, supplier: Text, price: Factor, currency: Size, history: History }
+pub data Part { supplier: u32, price: Factor, currency: u32 }
 
 // Currencies and parts are known by their positions in these lists.
 pub type Catalog {
   pub readonly currencies: List<Currency>,
   pub readonly parts: List<Part> = [],
-  currency_numbers: Map<Text, Size>,
-  part_numbers: Map<Text, Size> = Map(),
+  pub readonly histories: List<History> = [],  // By part.
+  currency_names: Vocabulary = Vocabulary.new(),
+  part_names: Vocabulary = Vocabulary.new(),
+  suppliers: Vocabulary = Vocabulary.new(),
 }
 
 // The currency that lots are judged in.
@@ -23,16 +27,20 @@ pub const home_currency = 0
 
 pub fn Catalog.load(home: Str, rates: Sheet, parts: Sheet, declared: Sheet) -> Catalog {
   currencies = read_currencies(rates, home)
-  var catalog = Catalog { currencies, currency_numbers: Map() }
-  for number, currency in catalog.currencies { catalog.currency_numbers[currency.name] = number }
+  var catalog = Catalog { currencies }
+  for currency in catalog.currencies { _ = catalog.currency_names.number(currency.name) }
   catalog.read_parts(parts)
   catalog.read_declarations(declared)
   catalog
 }
 
-pub fn Catalog.find_part(self, name: Str) -> Size? { @part_numbers.get(name) }
+pub fn Catalog.find_part(self, name: Str) -> Size? { @part_names.find(name) }
 
-pub fn Catalog.find_currency(self, name: Str) -> Size? { @currency_numbers.get(name) }
+pub fn Catalog.part_name(self, part: Size) -> Str { @part_names.text(part) }
+
+pub fn Catalog.supplier_of(self, part: Size) -> Str { @suppliers.text(@parts[part].supplier) }
+
+pub fn Catalog.find_currency(self, name: Str) -> Size? { @currency_names.find(name) }
 
 pub fn Catalog.currency_named(self, name: Str, place: Place) -> Size {
   @find_currency(name) else fail place.mistake("the currency {name} has no exchange rate")
@@ -84,16 +92,14 @@ fn PartRow.of(cells: Cells) -> PartRow? {
 
 fn Catalog.read_parts(edit self, parts: Sheet) {
   parts.each_simple_row(PartRow.of, (row, place) => {
-    if @part_numbers.has(row.part) { fail place.mistake("the part {row.part} is listed twice") }
-    currency = @currency_named(row.currency, place)
-    history = History.new([], row.supplier)
-    @part_numbers[row.part] = @parts.size
+    if @part_names.number(row.part) < @parts.size {
+      fail place.mistake("the part {row.part} is listed twice")
+    }
+
     @parts.push(Part {
-      name: row.part,
-      supplier: row.supplier,
+      supplier: u32(@suppliers.number(row.supplier)),
       price: row.price,
-      currency,
-      history,
+      currency: u32(@currency_named(row.currency, place)),
     })
   })
 }
@@ -113,13 +119,21 @@ fn DeclarationRow.of(cells: Cells) -> DeclarationRow? {
 }
 
 fn Catalog.read_declarations(edit self, declared: Sheet) {
-  var by_part = List.filled(@parts.size, List<Declaration>())
+  var all = List<Declaration>(), numbers = List<u32>()
   declared.each_simple_row(DeclarationRow.of, (row, place) => {
     DeclarationRow { part, supplier, origin, from, until } = row
     number = @find_part(part) else fail place.mistake("{part} isn't a bought part")
     if until < from { fail place.mistake("the declaration ends before it starts") }
-    by_part[number].push(Declaration { supplier, origin, from, until })
+    numbers.push(u32(number))
+    all.push(Declaration { supplier, origin, from, until })
   })
 
-  for number, edit part in @parts { part.history = History.new(by_part[number], part.supplier) }
+  by_part = Grouping.of(numbers, @parts.size)
+  @histories.reserve_exact(@parts.size)
+  var own = List<Declaration>()
+  for number, part in @parts {
+    own.clear()
+    for position in by_part.members(number) { own.push(all[position]) }
+    @histories.push(History.new(own, @suppliers.text(part.supplier)))
+  }
 }

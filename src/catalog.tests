@@ -27,7 +27,7 @@ test "a declaration goes to its own part" {
     parts: "nut,Acme,0.05,USD\nbolt,Acme,0.1,USD",
     declared: "bolt,Acme,regional,2026-01-01,2026-12-31",
   )
-  expect catalog.parts.map(part => part.history.on(day("2026-06-01"))) == [:undeclared, :regional]
+  expect catalog.histories.map(history => history.on(day("2026-06-01"))) == [:undeclared, :regional]
 }
 
 test "mistakes in the rates" {

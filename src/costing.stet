@@ -31,7 +31,7 @@ fn cost_unless_too_large(plant: Factory, lot: Lot) -> Costing {
     for material in purchases.materials {
       costing.lines.push(Line {
         part: material.part,
-        standing: plant.catalog.parts[material.part].history.on(day),
+        standing: plant.catalog.histories[material.part].on(day),
         cost: material.cost.in_cents(lot.units, rate),
       })
     }

@@ -60,15 +60,13 @@ pub type History { changes: Timeline<Standing>, at_first: Standing }
 
 pub fn History.new(declarations: [Declaration], supplier: Str) -> History {
   // The standing can only change as a declaration starts or runs out.
-  var days = Set<Date>()
+  var changes = List<Change<Standing>>()
+  changes.reserve_exact(2 * declarations.size)
   for each in declarations {
-    days.add(each.from)
-    if each.until.plus_days(1) is some(expired) { days.add(expired) }
+    for day in [each.from, each.until.plus_days(1) else each.from] {
+      changes.push(Change { day: day.day_number(), value: standing(declarations, supplier, day) })
+    }
   }
-
-  changes = days.map(day => {
-    Change { day: day.day_number(), value: standing(declarations, supplier, day) }
-  })
 
   History { changes: Timeline.new(changes), at_first: uncovered(declarations, supplier) }
 }
@@ -84,6 +82,16 @@ pub inline fn Days.has(self, day: Int) -> Bool { (@first <= day) & (day <= @last
 pub fn Days.joined(self, other: Days?) -> Days {
   more = other else return self
   Days { first: min(@first, more.first), last: max(@last, more.last) }
+}
+
+// Returns none if the standing isn't the same on all the days.
+pub fn History.throughout(self, days: Days) -> Standing? {
+  first = @on(days.first)
+  if @changes.between(days.first, days.last).all(change => change.value == first) {
+    first
+  } else {
+    none
+  }
 }
 
 // Divides the days into the longest stretches that each have one standing.

@@ -107,7 +107,7 @@ fn Source.jobs(self) -> List<Job> {
 }
 
 fn Source.read_block(self, from: Size, to: Size) -> Draft? {
-  piece_size = min(lots_file.piece_bytes, @stat.size)
+  piece_size = min(sheet.piece_bytes, @stat.size)
   lots_file.read_block(
     @header,
     from,

@@ -23,7 +23,8 @@ pub simd fn sorted_positions(keys: [Int]) -> List<u32> {
   var least = Int.max_value(), most = 0
   for key in keys { (least, most) = (min(least, key), max(most, key)) }
   bits = u64(max(most - least, 0)).bit_width()
-  step = max(bits, 1).ceil_div(max(bits, 1).ceil_div(10))
+  passes = max(bits, 1).ceil_div(u64(keys.size).bit_width().clamp(4, 10))
+  step = max(bits, 1).ceil_div(passes)
 
   var order = List.filled_by(keys.size, position => u32(position))
   var digits = List.filled(keys.size, u32(0))

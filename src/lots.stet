@@ -174,7 +174,7 @@ fn numbers_of(made: [Product]) -> Vocabulary {
 
 fn meanings<T>(words: Vocabulary, meaning: fn(Str) -> T?) -> List<T>? {
   var found = List<T>()
-  for number in 0..words.size() { found.push(try meaning(try words.word(number).utf8())) }
+  for number in 0..words.size() { found.push(try meaning(words.text(number))) }
 
   found
 }

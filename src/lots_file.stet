@@ -3,11 +3,8 @@
 import ./grid { Grid }
 import ./lots { Batch, Draft, LotRow }
 import ./sheet { Header, Sheet }
-import ./spans { Spans }
+import ./spans { Spans, Tails, last_bytes }
 import ./vectors { Ints, lanes }
-
-// The text is read in pieces of this size, which stay in the processor's cache.
-pub const piece_bytes = 64 << 10
 
 // Reads the lines that start at `from` or later, and before `to`. `read_at` fills a buffer from an
 // offset in the file, and returns less than its size only at the end.
@@ -132,14 +129,11 @@ const point: u64 = 0x1e
 // Reads whole numbers, or amounts with up to two places as hundredths. A lane gets -1 if its cell
 // is anything else, or has more than 16 bytes.
 inline fn read_numbers(text: [u8], cells: Spans, is_amount: Bool) -> Ints {
-  var fronts = [u64(0); lanes], backs = [u64(0); lanes], numbers = [0; lanes]
+  Tails { fronts, backs, sizes } = cells.tails(text)
+  var numbers = [0; lanes]
   for k in 0..lanes {
-    (fronts[k], backs[k]) = spans.two_words_before(text, cells.ends[k])
-  }
-
-  for k in 0..lanes {
-    size = Int(u32.wrap(cells.ends[k] -% cells.starts[k]))
-    front = last_bytes(fronts[k] ^ zeros, size - 8)
+    size = sizes[k]
+    front = last_bytes(fronts[k] ^ zeros, size -% 8)
     back = last_bytes(backs[k] ^ zeros, size)
 
     has_two_places = is_amount & (((back >> 40) & 0xff) == point) & (size > 3)
@@ -177,10 +171,6 @@ inline fn read_numbers(text: [u8], cells: Spans, is_amount: Bool) -> Ints {
   }
 
   numbers
-}
-
-inline fn last_bytes(word: u64, count: Int) -> u64 {
-  if count <= 0 { 0 } else { word & (u64.max_value() <<% (64 - 8 * min(count, 8))) }
 }
 
 // The bytes before it move up, which leaves a leading zero.

@@ -1,6 +1,7 @@
 // Rolls nested parts lists up into the bought parts that one unit of a product needs.
 import graph { Graph }
 import ./fine { Factor, Fine }
+import ./grouping
 
 // Parts and assemblies are each numbered from 0. A product is an assembly.
 pub type Component = part(Size) | assembly(Size)
@@ -34,19 +35,30 @@ fn subassemblies(list: [Entry]) -> List<Int> {
 // all that contain it, so sharing one many times over costs nothing more.
 pub fn PartsLists.roll_up(self, product: Size) -> List<Need> {
   inside = graph.reachable([Int(product)], assembly => subassemblies(@entries[assembly]))
-  var assemblies = Map.of_pairs([(Int(product), Fine.one())]), parts = Map<Int, Fine>()
+  var assemblies = Map.of_pairs([(Int(product), Fine.one())]), needs = List<Need>()
   for assembly in inside.keys().sorted_by(assembly => @ranks[assembly]) {
     needed = assemblies.get(assembly) else panic("what contains an assembly is opened before it")
     for entry in @entries[assembly] {
       quantity = needed.times(entry.quantity)
       match entry.component {
-        :part(part) => add_quantity(edit parts, part, quantity)
+        :part(part) => needs.push(Need { part, quantity })
         :assembly(inner) => add_quantity(edit assemblies, inner, quantity)
       }
     }
   }
 
-  parts.map((part, quantity) => Need { part, quantity }).sorted_by(need => need.part)
+  var merged = List<Need>()
+  merged.reserve(needs.size)
+  for position in grouping.sorted_positions(needs.map(need => Int(need.part))) {
+    need = needs[position]
+    if edit merged.last() is some(last) and last.part == need.part {
+      last.quantity = last.quantity.plus(need.quantity)
+    } else {
+      merged.push(need)
+    }
+  }
+
+  merged
 }
 
 fn add_quantity(edit quantities: Map<Int, Fine>, key: Int, quantity: Fine) {

@@ -79,9 +79,9 @@ fn requests_table(plant: Factory, findings: Findings) -> Text {
   var total: i128 = 0
   for position, request in findings.requests {
     for number in request.parts {
-      part = plant.catalog.parts[number]
+      (name, supplier) = (plant.catalog.part_name(number), plant.catalog.supplier_of(number))
       period = periods.get(number) else panic("a request rescues a lot that lacks all of its parts")
-      rows.push(["{position + 1}", part.name, part.supplier, "{period.from}", "{period.until}"])
+      rows.push(["{position + 1}", name, supplier, "{period.from}", "{period.until}"])
     }
 
     duty = findings.duty_of(request.rescued.map(rescued => rescued.lot))

@@ -2,10 +2,12 @@
 import csv
 import ./catalog { Catalog }
 import ./fine { Factor, Fine, SixPlaces, TooLarge }
+import ./grouping { Grouping }
 import ./money { BasisPoints, Hundredths }
 import ./parts_lists { Entry, PartsLists }
 import ./rules { Rule }
 import ./sheet { Cells, Name, Place, Sheet }
+import ./vocabulary { Vocabulary }
 
 // The cost of all of one bought part that goes into one unit of a product, in the part's currency.
 pub data Material { part: Size, cost: Fine }
@@ -27,42 +29,49 @@ fn EntryRow.of(cells: Cells) -> EntryRow? {
   EntryRow { assembly: try cells.name(0), component: try cells.name(1), quantity }
 }
 
-// Each assembly's number, and the line where its list starts.
-data Assembly { number: Size, line: Int }
+data Assemblies { names: Vocabulary, lists: PartsLists }
 
-data Assemblies { by_name: Map<Text, Assembly>, lists: PartsLists }
+// An entry whose component isn't a bought part. It may name an assembly whose own list comes later.
+data Unlinked { assembly: Size, position: Size, component: Text, line: Int }
 
 fn read_assemblies(lists: Sheet, catalog: Catalog) -> Assemblies {
-  // A row may name a subassembly whose own list comes later, so all the names are read first.
-  var by_name = Map<Text, Assembly>()
+  var names = Vocabulary.new(), first_lines = List<Int>()
+  var entries = List<List<Entry>>(), unlinked = List<Unlinked>()
   lists.each_simple_row(EntryRow.of, (row, place) => {
-    if catalog.find_part(row.assembly) is not none {
-      fail place.mistake("{row.assembly} is a bought part, so it can't have a parts list")
+    assembly = names.number(row.assembly)
+    if assembly == entries.size {
+      if catalog.find_part(row.assembly) is not none {
+        fail place.mistake("{row.assembly} is a bought part, so it can't have a parts list")
+      }
+
+      entries.push([])
+      first_lines.push(place.line)
     }
 
-    _ = by_name.get_or_insert(row.assembly, Assembly { number: by_name.size, line: place.line })
-  })
-
-  var entries = List.filled(by_name.size, List<Entry>())
-  lists.each_simple_row(EntryRow.of, (row, place) => {
-    component: parts_lists.Component = if catalog.find_part(row.component) is some(part) {
-      :part(part)
-    } else if by_name.get(row.component) is some(inner) {
-      :assembly(inner.number)
-    } else {
-      fail place.mistake("{row.component} is neither a bought part nor an assembly")
+    position = entries[assembly].size
+    part = catalog.find_part(row.component) else {
+      unlinked.push(Unlinked { assembly, position, component: row.component, line: place.line })
+      0
     }
 
-    assembly = by_name.get(row.assembly) else panic("the first pass named every assembly")
-    entries[assembly.number].push(Entry { component, quantity: row.quantity })
+    entries[assembly].push(Entry { component: :part(part), quantity: row.quantity })
   })
 
-  linked = PartsLists.new(entries) catch cycle {
-    looped = by_name.entry_list()[cycle.assemblies[0]]
-    fail Place { file: lists.name, line: looped.value.line }.mistake("{looped.key} contains itself")
+  for each in unlinked {
+    place = Place { file: lists.name, line: each.line }
+    inner = names.find(each.component)
+      else fail place.mistake("{each.component} is neither a bought part nor an assembly")
+    entries[each.assembly][each.position].component = :assembly(inner)
   }
 
-  Assemblies { by_name, lists: linked }
+  linked = PartsLists.new(entries) catch cycle {
+    looped = cycle.assemblies[0]
+    fail Place { file: lists.name, line: first_lines[looped] }.mistake(
+      "{names.text(looped)} contains itself"
+    )
+  }
+
+  Assemblies { names, lists: linked }
 }
 
 type Threshold = Hundredths where 0 <= it <= 100, "must be a percentage from 0 to 100"
@@ -98,8 +107,8 @@ pub fn load(rules_sheet: Sheet, lists: Sheet, catalog: Catalog) -> List<Product>
     seen.add(name)
 
     rule = row.rule() else fail place.mistake("the rule permits no method")
-    assembly = assemblies.by_name.get(name) else fail place.mistake("{name} has no parts list")
-    purchases = purchases_for(assembly.number, assemblies.lists, catalog) catch TooLarge(_) {
+    assembly = assemblies.names.find(name) else fail place.mistake("{name} has no parts list")
+    purchases = purchases_for(assembly, assemblies.lists, catalog) catch TooLarge(_) {
       fail place.mistake("the parts of {name} come to more than can be counted")
     }
 
@@ -110,14 +119,19 @@ pub fn load(rules_sheet: Sheet, lists: Sheet, catalog: Catalog) -> List<Product>
 }
 
 fn purchases_for(product: Size, lists: PartsLists, catalog: Catalog) -> List<Purchases> {
-  var by_currency = Map<Size, List<Material>>()
-  for need in lists.roll_up(product) {
-    part = catalog.parts[need.part]
-    material = Material { part: need.part, cost: need.quantity.times(part.price) }
-    by_currency.get_or_insert(part.currency, []).push(material)
+  needs = lists.roll_up(product)
+  currencies = needs.map(need => catalog.parts[need.part].currency)
+  by_currency = Grouping.of(currencies, catalog.currencies.size)
+
+  var purchases = List<Purchases>()
+  for currency in 0..catalog.currencies.size {
+    materials = by_currency.members(currency).map(position => {
+      need = needs[position]
+      Material { part: need.part, cost: need.quantity.times(catalog.parts[need.part].price) }
+    })
+
+    if not materials.is_empty() { purchases.push(Purchases { currency, materials }) }
   }
 
-  by_currency
-    .map((currency, materials) => Purchases { currency, materials })
-    .sorted_by(purchases => purchases.currency)
+  purchases
 }

@@ -1,6 +1,6 @@
 // A product's parts, laid out so that lanes can cost them with no lookups.
 import parallel
-import ./declarations { Days }
+import ./declarations { Days, Standing }
 import ./factory { Factory }
 import ./products { Product }
 
@@ -35,15 +35,29 @@ pub data Recipe {
 pub fn all(plant: Factory) -> List<Recipe> {
   dates = plant.lots.dates.map(date => i32(date.day_number()))
   days = Days { first: dates.min() else 0, last: dates.max() else 0 }
-  parallel.map(plant.products, product => Recipe.of(plant, product, days))
+  steady = plant.catalog.histories.map(history => history.throughout(days))
+  parallel.map(plant.products, product => Recipe.of(plant, product, days, steady))
 }
 
-fn Recipe.of(plant: Factory, product: Product, all_days: Days) -> Recipe {
+// `steady` has each part's standing, if that never changes. It's far smaller than the histories.
+fn Recipe.of(plant: Factory, product: Product, all_days: Days, steady: [Standing?]) -> Recipe {
   var recipe = Recipe {}, regional = List<Term>(), foreign = List<Term>()
+  var stretches = List<(Days, Standing)>()
+  for purchases in product.purchases {
+    for number in 0..purchases.materials.size { purchases.materials.prefetch(number) }
+  }
+
   for basket, purchases in product.purchases {
-    for material in purchases.materials { plant.catalog.parts.prefetch(material.part) }
     for number, material in purchases.materials {
-      plant.catalog.parts[material.part].history.each_stretch(all_days, (days, standing) => {
+      stretches.clear()
+      if steady[material.part] is some(standing) {
+        stretches.push((all_days, standing))
+      } else {
+        history = plant.catalog.histories[material.part]
+        history.each_stretch(all_days, (days, standing) => stretches.push((days, standing)))
+      }
+
+      for (days, standing) in stretches {
         if standing == :regional {
           regional.push(Term.of(material.cost.low, days, number))
         } else {
@@ -60,7 +74,7 @@ fn Recipe.of(plant: Factory, product: Product, all_days: Days) -> Recipe {
             gap,
           })
         }
-      })
+      }
     }
 
     recipe.baskets.push(Basket {

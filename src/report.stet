@@ -239,11 +239,11 @@ fn requests_table(plant: Factory, plan: Plan) -> Text {
   var total: i128 = 0
   for position, request in plan.requests {
     for number in request.parts {
-      part = plant.catalog.parts[number]
+      (name, supplier) = (plant.catalog.part_name(number), plant.catalog.supplier_of(number))
       days =
         plan.periods.get(number) else panic("a request rescues a lot that lacks all of its parts")
       (from, until) = (Date.from_day_number(days.first), Date.from_day_number(days.last))
-      rows.push(["{position + 1}", part.name, part.supplier, "{from}", "{until}"])
+      rows.push(["{position + 1}", name, supplier, "{from}", "{until}"])
     }
 
     total += request.duty

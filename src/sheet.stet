@@ -68,6 +68,9 @@ pub fn Header.of<Row: csv.Csv>(text: [u8]) -> Header? {
   Header { line: first.text, columns: reader.names.size, positions }
 }
 
+// The text is read in pieces of this size, which stay in the processor's cache.
+pub const piece_bytes = 64 << 10
+
 // Does what `each_row` does, several times as fast. `read` builds a row from cells that are written
 // in the usual way. Once it returns none, the library reads the rest.
 pub fn Sheet.each_simple_row<Row: csv.Csv + Owned>(
@@ -77,15 +80,25 @@ pub fn Sheet.each_simple_row<Row: csv.Csv + Owned>(
 ) {
   header = Header.of<Row>(@text) else return @each_row<Row>(0, handle)
   var grid = Grid.new(header.columns), rest = @text.bytes[header.line.size..], done = 0
-  lines = rest[..(rest.find_last('\n') else -1) + 1].utf8() else panic("it's cut after line feeds")
-  if grid.split(lines) {
-    while done < grid.rows {
-      row = read(Cells { lines, grid, row: done, positions: header.positions }) else break
-      handle(row, Place { file: @name, line: done + 2 })
+  loop {
+    end = (rest.first_items(piece_bytes).find_last('\n') else break) + 1
+    lines = rest[..end].utf8() else panic("it's cut after line feeds")
+    if not grid.split(lines) { break }
+
+    var row = 0
+    while row < grid.rows
+        and read(Cells { lines, grid, row, positions: header.positions }) is some(found) {
+      handle(found, Place { file: @name, line: done + 2 })
+      row += 1
       done += 1
     }
 
-    rest = rest[if done < grid.rows { grid.cell(done, 0).0 } else { lines.size }..]
+    if row < grid.rows {
+      rest = rest[grid.cell(row, 0).0..]
+      break
+    }
+
+    rest = rest[end..]
   }
 
   if rest.is_empty() { return }

@@ -1,5 +1,6 @@
 // Short runs of bytes inside a larger text, handled a word at a time.
 import hint
+import masks
 import ./vectors { Ints, lanes }
 
 // One run for each lane.
@@ -30,20 +31,38 @@ const high_bytes: [u64; 9] = [
 ]
 
 // What comes before the text counts as zeros.
-inline fn word_before(text: [u8], end: Int) -> u64 {
-  text.le64(end - 8) else first_bytes(text[..end])
+pub inline fn word_before(text: [u8], end: Int) -> u64 {
+  text.le64(end - 8) else last_word_of(text[..end])
 }
 
-pub inline fn two_words_before(text: [u8], end: Int) -> (u64, u64) {
-  if 16 <= end <= text.size { return (text.load_le64(end - 16), text.load_le64(end - 8)) }
-  (first_bytes(text[..max(end - 8, 0)]), first_bytes(text[..end]))
+// The 16 bytes up to each run's end, which may start before the run does.
+pub data Tails { fronts: [u64; lanes], backs: [u64; lanes], sizes: Ints }
+
+pub inline fn Spans.tails(self, text: [u8]) -> Tails {
+  var fronts = [u64(0); lanes], backs = [u64(0); lanes], sizes = [0; lanes]
+  for k in 0..lanes { sizes[k] = Int(u32.wrap(@ends[k] -% @starts[k])) }
+  if masks.bitmask_x16(k => @ends[k] < 16) != 0 {
+    for k in 0..lanes { fronts[k] = last_word_of(text[..max(@ends[k] - 8, 0)]) }
+    for k in 0..lanes { backs[k] = last_word_of(text[..@ends[k]]) }
+  } else {
+    for k in 0..lanes { backs[k] = text.load_le64(@ends[k] -% 8) }
+    if masks.bitmask_x16(k => sizes[k] > 8) != 0 {
+      for k in 0..lanes { fronts[k] = text.load_le64(@ends[k] -% 16) }
+    }
+  }
+
+  Tails { fronts, backs, sizes }
 }
 
-fn first_bytes(text: [u8]) -> u64 {
+// Clears the rest of the word.
+pub inline fn last_bytes(word: u64, count: Int) -> u64 {
+  if count <= 0 { 0 } else { word & (u64.max_value() <<% (64 - 8 * min(count, 8))) }
+}
+
+fn last_word_of(text: [u8]) -> u64 {
   hint.no_inline()
-  var word: u64 = 0
-  for byte in text { word = (word >> 8) | (u64(byte) << 56) }
-  word
+  last = text.last_items(8)
+  last.load_le64_padded() <<% ((64 - 8 * last.size) & 63)
 }
 
 pub inline fn hash(text: [u8], start: Int, end: Int) -> u64 {

@@ -1,30 +1,33 @@
 // Numbers the different words in a column, from 0, in the order in which they first appear.
 import hint
-import ./spans { Spans }
+import masks
+import ./spans { Spans, Tails, last_bytes }
 import ./vectors { Ints, lanes }
 
-// A word of up to 16 bytes is told from any other by its outline alone.
-data Outline { size: Int, first: u64, last: u64 }
+// A word's size and its last 15 bytes, which tell a word that's no longer from any other.
+data Outline { front: u64, back: u64 }
 
-inline fn Outline.of(text: [u8], start: Int, end: Int) -> Outline {
-  size = end - start
-  first = text.le64(start) else 0
-  Outline { size, first: first * u64(Int(size > 8)), last: spans.last_word(text, start, end) }
+const outlined_bytes = 15
+
+inline fn front_of(word: u64, size: Int) -> u64 {
+  (last_bytes(word, size -% 8) & ~0xff) | u64.wrap(min(size, 255))
 }
 
-inline fn Outline.hash(self, text: [u8], start: Int) -> Int {
-  mixed = if @size > 16 {
-    spans.hash(text, start, start + @size)
-  } else {
-    spans.mixed(@first.rotate_left(21) ^ @last)
-  }
+inline fn Outline.of(word: [u8]) -> Outline {
+  back = spans.word_before(word, word.size)
+  front = if word.size > 8 { spans.word_before(word, word.size - 8) } else { 0 }
+  Outline { front: front_of(front, word.size), back }
+}
 
-  Int(mixed >> 24)
+inline fn short_hash(front: u64, back: u64) -> u64 {
+  mixed = ((front ^ (front >> 32)) *% 0xd6e8_feb8_6659_fd93) ^ back
+  (mixed ^ (mixed >> 32)) *% 0x9e37_79b9_7f4a_7c15
 }
 
 pub type Vocabulary {
-  outlines: List<Outline> = [],
-  ends: List<Size> = [],
+  // After one that matches no word.
+  outlines: List<Outline> = [Outline { front: 0, back: 1 }],
+  starts: List<Size> = [0],
   bytes: List<u8> = [],
 
   // A word's number plus 1, or 0. Most are empty, so that a search nearly always ends at the first.
@@ -33,65 +36,113 @@ pub type Vocabulary {
 
 pub fn Vocabulary.new() -> Vocabulary { Vocabulary {} }
 
-pub fn Vocabulary.size(self) -> Size { @outlines.size }
+pub fn Vocabulary.size(self) -> Size { @outlines.size - 1 }
 
-pub fn Vocabulary.word(self, number: Int) -> [u8] {
-  @bytes[@ends[number] - @outlines[number].size..@ends[number]]
+pub fn Vocabulary.word(self, number: Int) -> [u8] { @bytes[@starts[number]..@starts[number + 1]] }
+
+pub fn Vocabulary.text(self, number: Int) -> Str {
+  @word(number).utf8() else panic("words come from text")
 }
 
-pub fn Vocabulary.find(self, word: [u8]) -> Size? { @find_run(word, 0, word.size) }
+pub fn Vocabulary.find(self, word: [u8]) -> Size? { Size.of(Int(@slots[@slot_for(word)]) - 1) }
 
-inline fn Vocabulary.find_run(self, text: [u8], start: Int, end: Int) -> Size? {
-  outline = Outline.of(text, start, end)
-  var slot = outline.hash(text, start)
+// The word's slot, or the empty one where it would go.
+fn Vocabulary.slot_for(self, word: [u8]) -> Int {
+  (outline, is_short) = (Outline.of(word), word.size <= outlined_bytes)
+  hash = if is_short {
+    short_hash(outline.front, outline.back)
+  } else {
+    spans.hash(word, 0, word.size)
+  }
+
+  var slot = @first_slot(hash)
   loop {
-    slot &= @slots.size - 1
-    number = Int(@slots[slot]) - 1
-    known = try @outlines.get(number)
-    if known == outline and (outline.size <= 16 or @word(number) == text[start..end]) {
-      return number
-    }
-
-    slot += 1
+    entry = Int(@slots[slot])
+    if entry == 0 { return slot }
+    if @outlines[entry] == outline and (is_short or @word(entry - 1) == word) { return slot }
+    slot = (slot + 1) & (@slots.size - 1)
   }
 }
 
-// Adds the word if it's new.
-pub fn Vocabulary.number(edit self, word: [u8]) -> Size { @find(word) else @add(word) }
+inline fn Vocabulary.first_slot(self, hash: u64) -> Int {
+  Int.wrap(hash >> ((64 - u64(@slots.size).trailing_zeros()) & 63))
+}
 
-// Returns none if a new word is blank or has spaces around it.
-pub simd fn Vocabulary.numbers(edit self, text: [u8], words: Spans) -> Ints? {
-  var numbers = [0; lanes]
+// Adds the word if it's new.
+pub fn Vocabulary.number(edit self, word: [u8]) -> Size {
+  hint.no_inline()
+  slot = @slot_for(word)
+  if @slots[slot] != 0 { return @slots[slot] - 1 }
+
+  @outlines.push(Outline.of(word))
+  @bytes.extend(word)
+  @starts.push(@bytes.size)
+  @slots[slot] = u32(@size())
+
+  // A large table is kept fuller, since missing the cache costs more than a longer search.
+  if @size() * (if @size() < 2048 { 8 } else { 2 }) > @slots.size {
+    @slots = List.filled(@slots.size * 4, 0)
+    for number in 0..@size() { @slots[@slot_for(@word(number))] = u32(number + 1) }
+  }
+
+  @size() - 1
+}
+
+// Each word's number, or -1 if it isn't found at the first try.
+pub inline fn Vocabulary.guesses(self, text: [u8], words: Spans) -> Ints {
+  Tails { fronts, backs, sizes } = words.tails(text)
+  var front = [u64(0); lanes], back = [u64(0); lanes], numbers = [-1; lanes]
   for k in 0..lanes {
-    (start, end) = (words.starts[k], words.ends[k])
-    numbers[k] = @find_run(text, start, end) else {
-      if not spans.is_trimmed(text, start, end) { return none }
-      @add(text[start..end])
+    front[k] = front_of(fronts[k], sizes[k])
+    back[k] = last_bytes(backs[k], sizes[k])
+  }
+
+  if @size() <= 8 {
+    for number, known in @outlines[1..] {
+      for k in 0..lanes {
+        numbers[k] = if (front[k] == known.front) & (back[k] == known.back) {
+          number
+        } else {
+          numbers[k]
+        }
+      }
     }
+  } else {
+    var slots = [0; lanes], known_front = [u64(0); lanes], known_back = [u64(0); lanes]
+    for k in 0..lanes { slots[k] = @first_slot(short_hash(front[k], back[k])) }
+    for k in 0..lanes {
+      entry = @slots[slots[k]]
+      (numbers[k], known_front[k], known_back[k]) =
+        (entry, @outlines[entry].front, @outlines[entry].back)
+    }
+
+    for k in 0..lanes {
+      numbers[k] = if (front[k] == known_front[k]) & (back[k] == known_back[k]) {
+        numbers[k] -% 1
+      } else {
+        -1
+      }
+    }
+  }
+
+  for k in 0..lanes {
+    numbers[k] = if sizes[k] <= outlined_bytes { numbers[k] } else { -1 }
   }
 
   numbers
 }
 
-fn Vocabulary.add(edit self, word: [u8]) -> Size {
-  hint.no_inline()
-  number = @size()
-  @outlines.push(Outline.of(word, 0, word.size))
-  @bytes.extend(word)
-  @ends.push(@bytes.size)
-  if @size() * 6 > @slots.size {
-    @slots = List.filled(@slots.size * 2, 0)
-    for earlier in 0..number { @place(earlier) }
+// Adds the words that are new. Returns none if one of those is blank or has spaces around it.
+pub simd fn Vocabulary.numbers(edit self, text: [u8], words: Spans) -> Ints? {
+  var numbers = @guesses(text, words)
+  var missed = u64(masks.bitmask_x16(k => numbers[k] < 0))
+  while missed != 0 {
+    k = masks.first_set_bit(missed)
+    word = text[words.starts[k]..words.ends[k]]
+    if not spans.is_trimmed(word, 0, word.size) and @find(word) is none { return none }
+    numbers[k] = @number(word)
+    missed = masks.clear_first_set_bit(missed)
   }
 
-  @place(number)
-  number
-}
-
-fn Vocabulary.place(edit self, number: Size) {
-  outline = @outlines[number]
-  last = @slots.size - 1
-  var slot = outline.hash(@bytes, @ends[number] - outline.size) & last
-  while @slots[slot] != 0 { slot = (slot + 1) & last }
-  @slots[slot] = u32(number + 1)
+  numbers
 }

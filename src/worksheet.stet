@@ -35,12 +35,12 @@ pub fn text(plant: Factory, name: Str, lot: Lot, reach: Step) -> Text {
 fn parts_table(plant: Factory, costs: Costing) -> Text {
   var rows: List<List<Text>> = [["part", "supplier", "cost", "counts as"]]
   for line in costs.lines.sorted_by(line => line.part) {
-    part = plant.catalog.parts[line.part]
+    (name, supplier) = (plant.catalog.part_name(line.part), plant.catalog.supplier_of(line.part))
     rows.push(
       if line.standing == :regional {
-        [part.name, part.supplier, amount(line.cost.low), "regional"]
+        [name, supplier, amount(line.cost.low), "regional"]
       } else {
-        [part.name, part.supplier, amount(line.cost.high), "foreign: {line.standing.label}"]
+        [name, supplier, amount(line.cost.high), "foreign: {line.standing.label}"]
       }
     )
   }
