@@ -39,12 +39,17 @@ fn open<E>(name: Str, read: fn(Str) -> Text fails E) -> Sheet { Sheet { name, te
 // A larger block fills more lanes with lots of one product, but takes more memory to work on.
 const block_bytes = 2 << 20
 
+// With fewer lots than this, starting the other cores takes longer than they save.
+const min_shared_bytes = 64 << 10
+
 type Job = other_files | block(from: Size, to: Size)
 type Loaded = other_files(Factory) | block(Draft?)
 
 // Does what `load` does, on all cores. One reads the other files while the rest read the lots.
 pub fn Factory.read(home_currency: Str, folder: Path) -> Factory {
   source = Source.open("{folder}/{lots.file_name}")
+  if source is some(opened) and opened.stat.size < min_shared_bytes { cores.at_most(1) }
+
   var jobs: List<Job> = [:other_files]
   if source is some(opened) { jobs.append(opened.jobs()) }
 
@@ -101,7 +106,7 @@ fn Source.open(path: Path) -> Source? {
 fn Source.jobs(self) -> List<Job> {
   first = @header.line.size
   size = @stat.size - first
-  count = if size < block_bytes / 8 { 1 } else { size.ceil_div(block_bytes).round_up(4) }
+  count = if size < min_shared_bytes { 1 } else { size.ceil_div(block_bytes).round_up(4) }
   each = size.ceil_div(count)
   List.filled_by(count, block => Job.block(first + block * each, first + (block + 1) * each))
 }

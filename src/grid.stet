@@ -79,23 +79,14 @@ pub inline fn Grid.cell(self, row: Int, column: Int) -> (Int, Int) {
   (@starts[cell], Int(@starts[cell + 1]) - @bytes_after(column))
 }
 
-// As in a lots.csv with no extra columns. Vectors can load at a stride that's known ahead.
-const usual_columns = 8
-
 // One column of the batch of rows that starts with `first`.
 pub inline fn Grid.column(self, first: Int, column: Int) -> Spans {
   var cells = Spans { starts: [0; lanes], ends: [0; lanes] }, cell = first * @columns + column
   last = (@rows - 1) * @columns + column
   after = @bytes_after(column)
-  if @columns == usual_columns and first + lanes <= @rows {
-    starts = @starts[cell..cell + (lanes - 1) * usual_columns + 2]
-    for k in 0..lanes { cells.starts[k] = starts[k * usual_columns] }
-    for k in 0..lanes { cells.ends[k] = Int(starts[k * usual_columns + 1]) - after }
-  } else {
-    for k in 0..lanes {
-      (cells.starts[k], cells.ends[k]) = (@starts[cell], Int(@starts[cell + 1]) - after)
-      cell = min(cell + @columns, last)
-    }
+  for k in 0..lanes {
+    (cells.starts[k], cells.ends[k]) = (@starts[cell], Int(@starts[cell + 1]) - after)
+    cell = min(cell + @columns, last)
   }
 
   cells

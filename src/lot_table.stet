@@ -231,7 +231,8 @@ inline fn Column.of_amounts(cents: Ints, width: Int) -> Column {
         | (mark << 40)
         | (all & (0xffff << 48))
       count = max(digits.count(rest[k]), if word == 0 { 3 } else { 0 })
-      size = if higher[k] > 0 { 8 } else { count + Int(count > 2) + Int(count > 5) +% carried[k] }
+      marks = if count > 5 { 2 } else if count > 2 { 1 } else { 0 }
+      size = if higher[k] > 0 { 8 } else { count + marks +% carried[k] }
       column.words[word][k] = trimmed(text, size, cents[k] < 0)
       carried[k] = size -% 8
     }

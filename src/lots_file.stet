@@ -48,6 +48,8 @@ pub fn read_block<E>(
     (at, is_first) = (at + end, false)
   }
 
+  draft.products.close()
+  draft.dates.close()
   draft
 }
 

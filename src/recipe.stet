@@ -31,12 +31,24 @@ pub data Recipe {
   gap_parts: List<Size> = [],
 }
 
-// Each product's recipe, for the days from the first lot to the last.
+// Each product's recipe, for the days from the first lot to the last. It's empty if the product has
+// no lots.
 pub fn all(plant: Factory) -> List<Recipe> {
   dates = plant.lots.dates.map(date => i32(date.day_number()))
   days = Days { first: dates.min() else 0, last: dates.max() else 0 }
   steady = plant.catalog.histories.map(history => history.throughout(days))
-  parallel.map(plant.products, product => Recipe.of(plant, product, days, steady))
+  var has_lots = List.filled(plant.products.size, false)
+  for block in plant.lots.blocks {
+    for product in block.products { has_lots[product] = true }
+  }
+
+  parallel.filled_by(has_lots.size, product => {
+    if has_lots[product] {
+      Recipe.of(plant, plant.products[product], days, steady)
+    } else {
+      Recipe {}
+    }
+  })
 }
 
 // `steady` has each part's standing, if that never changes. It's far smaller than the histories.

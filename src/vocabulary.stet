@@ -36,13 +36,16 @@ pub type Vocabulary {
 
 pub fn Vocabulary.new() -> Vocabulary { Vocabulary {} }
 
-pub fn Vocabulary.size(self) -> Size { @outlines.size - 1 }
+pub fn Vocabulary.size(self) -> Size { @starts.size - 1 }
 
 pub fn Vocabulary.word(self, number: Int) -> [u8] { @bytes[@starts[number]..@starts[number + 1]] }
 
 pub fn Vocabulary.text(self, number: Int) -> Str {
   @word(number).utf8() else panic("words come from text")
 }
+
+// Frees the table. The words can still be listed, but none can be found or added.
+pub fn Vocabulary.close(edit self) { (@slots, @outlines) = ([], []) }
 
 pub fn Vocabulary.find(self, word: [u8]) -> Size? { Size.of(Int(@slots[@slot_for(word)]) - 1) }
 
