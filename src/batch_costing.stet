@@ -83,6 +83,15 @@ pub simd fn cost(
       foreign = add_up(made_of, basket.foreign, scale, days, round_up, spare_bits)
 
       var unsure = u64(regional.unsure | foreign.unsure)
+
+      // A regional part counts at its lower bound, but its upper one has to be within the limit
+      // too.
+      if basket.spread > 0.0 {
+        unsure |= masks.bitmask_x16(
+          k => regional.cents[k] + basket.spread * scale[k] > F64(max_lot_cents - 2)
+        )
+      }
+
       while unsure != 0 {
         k = masks.first_set_bit(unsure)
         lot = Scaling {

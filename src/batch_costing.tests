@@ -70,3 +70,16 @@ test "a cost that's a hair from a whole cent is rounded exactly" {
 
   expect compare_with_plain(plant) == 0
 }
+
+test "a regional part that's only too large by its upper bound is left to the plain version" {
+  plant = Factory.load("USD", file => match file {
+    "rates.csv" => "currency,from,rate"
+    "parts.csv" => "part,supplier,price,currency\nnut,Acme,1000000000000,USD"
+    "declarations.csv" => "part,supplier,origin,from,until\nnut,Acme,regional,2026-01-01,2026-12-31"
+    "parts_lists.csv" => "assembly,component,quantity\nfan,a,0.000001\na,b,0.000001\nb,nut,0.5"
+    "rules.csv" => "product,build_down,build_up,net_cost,duty_saved\nfan,50,,,5"
+    else => "{samples.lots_header}\nA,fan,2026-03-02,1000000000001,1,USD,0,USD"
+  })
+
+  expect compare_with_plain(plant) == 1
+}
