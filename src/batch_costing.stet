@@ -2,7 +2,6 @@
 //
 // The parts are rounded and added up twice in floats, from costs just above and just below the
 // exact ones. If the two sums agree, they're right. If not, that lane's sum is worked out exactly.
-import hint
 import masks
 import ./catalog { Catalog, home_currency }
 import ./costing { Costing }
@@ -207,7 +206,6 @@ data Scaling { day: Int, units: Int, rate: Int }
 
 // The exact sums with each part rounded down, and up. They're infinite if the lot is a mistake.
 fn Scaling.add_up(self, purchases: Purchases, made_of: Recipe, run: Run) -> (F64, F64) {
-  hint.no_inline()
   mistaken = (F64.infinity(), F64.infinity())
   if @rate == 0 { return mistaken }
   var low = 0.0, high = 0.0

@@ -4,7 +4,6 @@
 // But for rounding, a method's room would be a straight line over a shift's steps, and rounding
 // lowers it by less than two cents. So the lines give the first step at which any shift could tip a
 // lot. The lot is tested there, and nearly always it has tipped by more than rounding could undo.
-import hint
 import masks
 import ./batch_costing { Amounts, Costs }
 import ./costing { Costing, Exposure }
@@ -220,7 +219,6 @@ fn Search.settle(
   first: Int,
   reach: Step,
 ) -> TippingPoint? {
-  hint.no_inline()
   totals = costs.totals.lane(lane)
   qualifies = rule.verdict(totals) is not none
   for step in first..first + max_steps_walked {

@@ -1,6 +1,5 @@
 // A table of whole numbers, in which each column takes only the bits that its largest number needs.
 // Rows go in and come out a batch at a time. A negative number takes 64 bits.
-import hint
 import ./spans
 import ./vectors { Count, Ints, lanes }
 
@@ -48,7 +47,6 @@ inline fn low_bits(count: Width) -> u64 {
 
 // Makes the columns wide enough for these numbers.
 pub simd fn Packed.widen<columns>(edit self, batch: [Ints; columns]) {
-  hint.no_inline()
   var widths = @widths
   for column, numbers in batch {
     var used: u64 = 0

@@ -1,5 +1,4 @@
 // Short runs of bytes inside a larger text, handled a word at a time.
-import hint
 import masks
 import ./vectors { Ints, lanes }
 
@@ -60,7 +59,6 @@ pub inline fn last_bytes(word: u64, count: Int) -> u64 {
 }
 
 fn last_word_of(text: [u8]) -> u64 {
-  hint.no_inline()
   last = text.last_items(8)
   last.load_le64_padded() <<% ((64 - 8 * last.size) & 63)
 }

@@ -1,5 +1,4 @@
 // Numbers the different words in a column, from 0, in the order in which they first appear.
-import hint
 import masks
 import ./spans { Spans, Tails, last_bytes }
 import ./vectors { Ints, lanes }
@@ -73,7 +72,6 @@ inline fn Vocabulary.first_slot(self, hash: u64) -> Int {
 
 // Adds the word if it's new.
 pub fn Vocabulary.number(edit self, word: [u8]) -> Size {
-  hint.no_inline()
   slot = @slot_for(word)
   if @slots[slot] != 0 { return @slots[slot] - 1 }
 
