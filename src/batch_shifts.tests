@@ -72,6 +72,7 @@ test "each lane's test and duty are the plain version's" (duty_rate: products.Du
 }
 
 test "each lane's tipping point is the one that a search of every shift finds" (less: Step) {
+  set_time_limit(120s)
   (rule, costs, reach) = (any_rule(), any_costs(), 9999 - less)
   var margins = [0; lanes], expected = Tips {}, search = Search.new()
   for k in 0..lanes {

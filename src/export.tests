@@ -20,6 +20,11 @@ test "the rows are written as the plain version writes them" (reach: u8) {
   expect text(plant, reach) == plain_export.text(plant, plain_findings.examine(plant, reach, 0))
 }
 
+test "numbers of every size are written as the plain version writes them" {
+  plant = factories.stepped_factory(14)
+  expect text(plant, 0) == plain_export.text(plant, plain_findings.examine(plant, 0, 0))
+}
+
 test "a name is simple exactly when the library leaves it as it is" {
   marks = ["", "-", "_", ".", "/", " ", "#", "a", "1", "D"]
   for first in ["A", "z", "0", "I", "="] {

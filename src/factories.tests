@@ -87,7 +87,8 @@ pub fn any_factory(lot_count: Int, part_count: Int = 12) -> Factory {
     units = any_number(sim.one_of([1, 20, 200]), is_round)
     usual = units * part_count * price / 10_000 + 1
     sums = [usual, usual / 5 + 1].map(most => {
-      "{TwoPlaces.units(any_number(sim.one_of([1, most, most, most, most]), is_round))},{sim.one_of(currencies)}"
+      hundredths = any_number(sim.one_of([1, most, most, most, most]), is_round)
+      "{TwoPlaces.units(hundredths)},{sim.one_of(currencies)}"
     })
 
     name = if has_odd_names { any_name(lot) } else { "L-{lot}" }
@@ -107,4 +108,27 @@ pub fn any_factory(lot_count: Int, part_count: Int = 12) -> Factory {
   Factory.load("USD", name => "{files.get(name) else panic("there are six files")}", sim.one_of([
     7, 25, 999,
   ]))
+}
+
+// Its margins, duties and shares are on each side of every power of ten up to this one, in cents.
+// One lot has no share.
+pub fn stepped_factory(powers: Int) -> Factory {
+  var lots = "lot,product,date,units,sale_value,sale_currency,own_cost,own_currency\n"
+  lots.add("none,fan,{date(1)},1,0.01,MXN,0,USD\n")
+  for power in 0..=powers {
+    for less in 0..min(power + 1, 3) {
+      cents = 10.pow(power) - less
+      lots.add("sells {power} {less},fan,{date(1)},1,{TwoPlaces.units(cents)},USD,0,USD\n")
+      lots.add("costs {power} {less},fan,{date(1)},{cents},0.01,USD,0,USD\n")
+    }
+  }
+
+  Factory.load("USD", file => match file {
+    "rates.csv" => "currency,from,rate\nMXN,{date(1)},0.05"
+    "parts.csv" => "part,supplier,price,currency\nnut,Acme,0.01,USD"
+    "declarations.csv" => "part,supplier,origin,from,until"
+    "parts_lists.csv" => "assembly,component,quantity\nfan,nut,1"
+    "rules.csv" => "product,build_down,build_up,net_cost,duty_saved\nfan,0,,,10000"
+    else => lots
+  })
 }

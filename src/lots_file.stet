@@ -1,5 +1,6 @@
 // Reads one block of lots.csv, a batch of rows at a time. It only finds out that there's a mistake,
 // and leaves it to `lots.read_plainly` to say which comes first.
+import ./digits { zeros }
 import ./grid { Grid }
 import ./lots { Batch, Draft, LotRow }
 import ./sheet { Header, Sheet }
@@ -122,8 +123,6 @@ simd fn add_simple_rows(edit draft: Draft, grid: Grid, positions: [Int], text: [
 
   grid.rows
 }
-
-const zeros: u64 = 0x3030_3030_3030_3030
 
 // What a point becomes when each digit is turned into its value.
 const point: u64 = 0x1e

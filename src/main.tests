@@ -44,6 +44,20 @@ test "a mistake in the last lot leaves no report" with scenarios {
   })
 }
 
+test "a mistake that the quick reader meets is pointed out" with scenarios {
+  (row, message) = each(
+    ("F-101,fan,2026-03-02,1,36,USD,0,USD", "the lot F-101 is listed twice"),
+    ("Z,motor,2026-03-02,1,36,USD,0,USD", "motor has no rule"),
+    ("Z,fan,2026-03-02,1,0,USD,0,USD", "sale_value: must be above 0"),
+    ("Z,fan,2026-03-02,1,36,USD,0,YEN", "the currency YEN has no exchange rate"),
+  )
+  with_example(() => {
+    write_file("in/lots.csv", "{samples.example_text("lots.csv")}{row}\n")
+    stderr = "regional-content: lots.csv, line 9: {message}\n"
+    expect run_command("in --csv") == CommandResult { exit_code: 1, stderr }
+  })
+}
+
 test "rates for another home currency are refused" with scenarios {
   with_example(() => {
     stderr =

@@ -29,6 +29,11 @@ test "the report is the plain version's" (reach: u8) {
   expect text(plant, reach, 3) == plain_report.text(plant, plain_findings.examine(plant, reach, 3))
 }
 
+test "numbers of every size are lined up as the plain version lines them up" {
+  plant = factories.stepped_factory(each(0..15))
+  expect text(plant, 0, 3) == plain_report.text(plant, plain_findings.examine(plant, 0, 3))
+}
+
 // The rows of the table of requests, as words. They're the only lines that start with a digit.
 fn request_rows(printed: Str) -> List<List<Str>> {
   printed.lines()

@@ -18,6 +18,12 @@ for home in USD VND; do
   test "$(head -n 1 report | tr -d , | awk '{ print $4 }')" = "$qualifying"
   grep -q '^10 ' report
 
+  # These sums are of what the program printed before it was tuned, a lot at a time.
+  case "$home $lots" in
+    "USD 200000") test "$(cat report results | cksum)" = "1687312327 38299529" ;;
+    "VND 200000") test "$(cat report results | cksum)" = "3778195447 42514106" ;;
+  esac
+
   # The tests run the SIMD code a lane at a time, so check its real instructions here. The search's
   # tipping point has to be among the changes that the worksheet finds by trying every step.
   awk -F, 'NR > 1 && $9 != "" && ++shown <= 10' results |
@@ -27,3 +33,19 @@ for home in USD VND; do
       grep -Eq "^$driver $direction .*( at ${shift#-}%| more)\$" worksheet
     done
 done
+
+# Output that's lost is reported, whichever core was writing it.
+if [ -w /dev/full ]; then
+  code=0
+  "$PROGRAM" large --currency VND > /dev/full 2> err || code=$?
+  test "$code" = 3
+fi
+
+# The first lot is repeated in the last block.
+repeated=$(sed -n 2p large/lots.csv)
+echo "$repeated" >> large/lots.csv
+code=0
+"$PROGRAM" large --currency VND > report 2> err || code=$?
+test "$code" = 1
+test ! -s report
+grep -q "line $((lots + 2)): the lot L0000000 is listed twice" err
