@@ -29,8 +29,7 @@
   blank rows are ignored. A component that's listed twice in one assembly is added up.
 - A price has to be above 0, so that a foreign part that was supplied free can't vanish from the sum.
 - A rate never goes stale: it holds until the next one. A lot from before the first is a mistake.
-- A lot's sale value and each of its three costs can be at most a trillion in the home currency. A lot
-  with an amount above 500 million may be shifted by the plain version, which is slower.
+- A lot's sale value and each of its three costs can be at most a trillion in the home currency.
 - Quantities and costs are rolled up to 12 places, and beyond that are rounded against the lot.
 - Duty is rounded down to a cent, and content down to 0.01%. Content is left out if what it's a share
   of rounds to nothing.

@@ -74,11 +74,29 @@ declared it foreign. Every other part is foreign.
   dates to cover. It counts only the lots that the earlier requests leave failing. They're chosen
   greedily, by duty per declaration, so a better combination may exist.
 
-A million lots of 100 parts each take about 5 seconds and 0.8 GB on four cores. The shifts, which run
-in SIMD lanes (src/sweep.stet), are about a tenth of that work.
+## Speed
+On four cores with AVX-512, a million lots of 100 parts each (test/factory.awk) take about:
+
+| Home currency | Report | `--csv` |
+|-|-|-|
+| dollars | 0.21 s, 50 MB | 0.14 s, 39 MB |
+| dong | 0.22 s, 58 MB | 0.16 s, 42 MB |
+
+That's with the output thrown away, and saving the report's 100 MB adds about 0.05 s. With only AVX2
+it takes about one and a half times as long. Quoted cells, lot names that aren't ASCII and lots worth
+only a few hundred dollars take up to five times the work. If lots.csv has a mistake, or line breaks
+inside its cells, it's read again on one core, at about 2 s for a million lots.
+
+Each core reads a block of lots.csv and packs it (src/lots_file.stet). A block's lots are then judged
+16 of one product at a time, one in each SIMD lane (src/results.stet, src/batch_*.stet). The lanes work
+in floats and know how far out those can be. Where that leaves a lot in doubt, the plain version
+decides it, in whole numbers.
 
 ## What's proved, and what's tested
-Proved:
+The proofs are about the plain version, which judges one lot at a time. It gives the totals and tests
+in a worksheet. The report and `--csv` come from the fast version, which is only tested against it.
+
+Proved of the plain version:
 - Given a part's declarations, it's regional exactly as described above, and any other part is added
   to the foreign total at its cost rounded up.
 - Given a lot's totals in cents, it qualifies exactly when a permitted formula reaches its threshold,
@@ -90,7 +108,9 @@ Proved:
   verdict.
 
 Only tested:
-- That the SIMD loops give the plain version's verdicts, chosen methods and smallest shifts.
+- That the SIMD loops give the plain version's totals, verdicts, chosen methods and smallest shifts.
+- That the quick readers find the same rows and mistakes as the csv library, and that the requests,
+  the report and the CSV are the same as their plain versions' (src/plain_*.tests).
 - Reading the files, rolling up the parts lists, looking up each day's declarations and rates, and
   putting all the steps together. Every lot's result is compared with an independent plain version
   (src/model.tests) on random factories, and with amounts that aren't rounded at all.
