@@ -1,4 +1,6 @@
 // Decides from the suppliers' declarations whether a part counts as regional on a given day.
+part proofs/declarations
+
 import time { Date, DayNumber }
 import ./timeline { Change, Timeline }
 
@@ -59,16 +61,47 @@ spec fn is_declared(declarations: [Declaration], origin: Origin, supplier: Str, 
 pub type History { changes: Timeline<Standing>, at_first: Standing }
 
 pub fn History.new(declarations: [Declaration], supplier: Str) -> History {
+  claim every day: Date {
+    result.on(day.day_number()) == standing(declarations, supplier, day)
+  }
+
   // The standing can only change as a declaration starts or runs out.
   var changes = List<Change<Standing>>()
   changes.reserve_exact(2 * declarations.size)
-  for each in declarations {
-    for day in [each.from, each.until.plus_days(1) else each.from] {
-      changes.push(Change { day: day.day_number(), value: standing(declarations, supplier, day) })
-    }
+  for done, each in declarations {
+    invariant are_right(changes, declarations, supplier)
+    invariant every earlier in declarations[..done] { marks_ends(changes, earlier) }
+
+    spec before = changes
+    after_end = each.until.plus_days(1) else each.from
+    changes.push(change_on(each.from, declarations, supplier))
+    changes.push(change_on(after_end, declarations, supplier))
+    proof time.date_round_trip_from_day(each.until.day_number() + 1)
+    prove every change in before { changes.has(change) }
+    prove changes[before.size].day == each.from.day_number()
+    prove changes[before.size + 1].day == after_end.day_number()
+    prove marks_ends(changes, each)
   }
 
-  History { changes: Timeline.new(changes), at_first: uncovered(declarations, supplier) }
+  spec listed = changes
+  history = History { changes: Timeline.new(changes), at_first: uncovered(declarations, supplier) }
+  prove every change in listed { history.changes.changes.has(change) }
+  prove are_right(history.changes.changes, declarations, supplier)
+  prove every each in declarations { marks_ends(history.changes.changes, each) }
+  prove every day: Date {
+    history.on(day.day_number()) == standing(declarations, supplier, day)
+  } by {
+    history_is_right(history, declarations, supplier, day)
+  }
+
+  history
+}
+
+fn change_on(day: Date, declarations: [Declaration], supplier: Str) -> Change<Standing> {
+  claim result.day == day.day_number() and is_right(result, declarations, supplier)
+
+  proof time.epoch_day_round_trip(day)
+  Change { day: day.day_number(), value: standing(declarations, supplier, day) }
 }
 
 pub fn History.on(self, day: DayNumber) -> Standing { @changes.on(day) else @at_first }
@@ -86,6 +119,12 @@ pub fn Days.joined(self, other: Days?) -> Days {
 
 // Returns none if the standing isn't the same on all the days.
 pub fn History.throughout(self, days: Days) -> Standing? {
+  claim if result is some(steady) {
+    every day: DayNumber {
+      if days.has(day) { @on(day) == steady }
+    }
+  }
+
   first = @on(days.first)
   if @changes.between(days.first, days.last).all(change => change.value == first) {
     first
@@ -94,14 +133,60 @@ pub fn History.throughout(self, days: Days) -> Standing? {
   }
 }
 
-// Divides the days into the longest stretches that each have one standing.
-pub fn History.each_stretch(self, days: Days, handle: fn(Days, Standing)) {
+pub data Stretch { days: Days, standing: Standing }
+
+// Each of the days is in exactly one of the stretches, which has that day's standing.
+pub spec fn History.is_divided(self, days: Days, stretches: [Stretch]) -> Bool {
+  every day: DayNumber {
+    if days.has(day) {
+      stretches.count(each => each.days.has(day)) == 1 and every each in stretches {
+        if each.days.has(day) { each.standing == @on(day) }
+      }
+    }
+  }
+}
+
+// Fills `found` with the longest stretches of the days that each have one standing.
+pub fn History.divide(self, days: Days, edit found: List<Stretch>) {
+  claim @is_divided(days, found)
+
+  found.clear()
   var first = days.first, current = @on(days.first)
-  for change in @changes.between(days.first, days.last) {
+  changes = @changes.between(days.first, days.last)
+  for done, change in changes {
+    invariant days.first <= first
+    invariant every later in done..changes.size { first <= changes[later].day }
+    invariant every day: DayNumber {
+      if days.has(day) { found.count(each => each.days.has(day)) == Int(day < first) }
+    }
+
+    invariant every day: DayNumber {
+      every each in found {
+        if days.has(day) and each.days.has(day) { each.standing == @on(day) }
+      }
+    }
+
+    invariant current == if done == 0 { @on(days.first) } else { changes[done - 1].value }
+    invariant every day: DayNumber {
+      if first <= day and days.has(day) and (done == changes.size or day < changes[done].day) {
+        @on(day) == current
+      }
+    }
+
+    prove every day: DayNumber {
+      if change.day <= day
+          and days.has(day)
+          and (done + 1 == changes.size or day < changes[done + 1].day) {
+        @on(day) == change.value
+      }
+    } by {
+      timeline.holds_until_next(@changes, days.first, days.last, done, day)
+    }
+
     if change.value == current { continue }
-    handle(Days { first, last: i32(change.day - 1) }, current)
+    found.push(Stretch { days: Days { first, last: i32(change.day - 1) }, standing: current })
     (first, current) = (i32(change.day), change.value)
   }
 
-  handle(Days { first, last: days.last }, current)
+  found.push(Stretch { days: Days { first, last: days.last }, standing: current })
 }

@@ -1,6 +1,6 @@
 // A product's parts, laid out so that lanes can cost them with no lookups.
 import parallel
-import ./declarations { Days, Standing }
+import ./declarations { Days, Standing, Stretch }
 import ./factory { Factory }
 import ./products { Product }
 
@@ -54,22 +54,22 @@ pub fn all(plant: Factory) -> List<Recipe> {
 // `steady` has each part's standing, if that never changes. It's far smaller than the histories.
 fn Recipe.of(plant: Factory, product: Product, all_days: Days, steady: [Standing?]) -> Recipe {
   var recipe = Recipe {}, regional = List<Term>(), foreign = List<Term>()
-  var stretches = List<(Days, Standing)>()
+  var stretches = List<Stretch>()
   for purchases in product.purchases {
     for number in 0..purchases.materials.size { purchases.materials.prefetch(number) }
   }
 
   for basket, purchases in product.purchases {
     for number, material in purchases.materials {
-      stretches.clear()
       if steady[material.part] is some(standing) {
-        stretches.push((all_days, standing))
+        stretches.clear()
+        stretches.push(Stretch { days: all_days, standing })
       } else {
-        history = plant.catalog.histories[material.part]
-        history.each_stretch(all_days, (days, standing) => stretches.push((days, standing)))
+        plant.catalog.histories[material.part].divide(all_days, edit stretches)
       }
 
-      for (days, standing) in stretches {
+      for stretch in stretches {
+        Stretch { days, standing } = stretch
         if standing == :regional {
           regional.push(Term.of(material.cost.low, days, number))
         } else {

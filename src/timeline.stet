@@ -2,15 +2,28 @@
 
 pub data Change<T> { day: Int, value: T }
 
-// The changes are in order of their days.
-pub type Timeline<T> { changes: List<Change<T>> }
+pub type Timeline<T> { pub readonly changes: List<Change<T>> }
+  claim every later in 0..@changes.size {
+    every earlier in 0..later { @changes[earlier].day <= @changes[later].day }
+  }
 
 pub fn Timeline.new<T>(take changes: List<Change<T>>) -> Timeline<T> {
+  claim is_permutation(result.changes, changes)
+
   Timeline { changes: changes.sorted_by(change => change.day) }
 }
 
 // Returns none before the first change. `day` is a date's `day_number`.
 pub fn Timeline.on<T: Plain>(self, day: Int) -> T? {
+  claim (result is none) == every change in @changes { change.day > day }
+  claim if result is some(value) {
+    any latest in @changes {
+      identical(latest.value, value)
+        and latest.day <= day
+        and every change in @changes { change.day <= latest.day or change.day > day }
+    }
+  }
+
   past = @changes.partition_point(change => change.day <= day)
   if past == 0 { none } else { @changes[past - 1].value }
 }
@@ -19,6 +32,21 @@ pub fn Timeline.on<T: Plain>(self, day: Int) -> T? {
 pub fn Timeline.between<T>(self, first: Int, last: Int) -> [Change<T>] {
   later = @changes[@changes.partition_point(change => change.day <= first)..]
   later[..later.partition_point(change => change.day <= last)]
+}
+
+pub proof fn holds_until_next<T: Plain>(
+  line: Timeline<T>,
+  first: Int,
+  last: Int,
+  at: Int,
+  day: Int,
+) {
+  spec changes = line.between(first, last)
+
+  require 0 <= at < changes.size, changes[at].day <= day <= last
+  require at + 1 == changes.size or day < changes[at + 1].day
+
+  claim identical(line.on(day), some(changes[at].value))
 }
 
 test "a value holds from its day until the next change" {

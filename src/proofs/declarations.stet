@@ -1,0 +1,74 @@
+// Why a History has the standing that the declarations give, on every day.
+part of declarations
+
+const last_day_number = 2_932_896
+
+spec fn is_right(change: Change<Standing>, declarations: [Declaration], supplier: Str) -> Bool {
+  DayNumber.of(change.day) is some(day)
+    and change.value == standing(declarations, supplier, Date.from_day_number(day))
+}
+
+spec fn are_right(changes: [Change<Standing>], declarations: [Declaration], supplier: Str) -> Bool {
+  every change in changes { is_right(change, declarations, supplier) }
+}
+
+spec fn has_day(changes: [Change<Standing>], day: Int) -> Bool {
+  any change in changes { change.day == day }
+}
+
+// There's a change as the declaration starts, and another once it has run out.
+spec fn marks_ends(changes: [Change<Standing>], each: Declaration) -> Bool {
+  has_day(changes, each.from.day_number())
+    and (each.until.day_number() == last_day_number
+      or has_day(changes, each.until.day_number() + 1))
+}
+
+proof fn validity_by_numbers(each: Declaration, supplier: Str, day: Date) {
+  claim each.is_valid(supplier, day)
+    == (each.supplier == supplier
+      and each.from.day_number() <= day.day_number() <= each.until.day_number())
+
+  time.epoch_day_is_monotonic(day, each.from)
+  time.epoch_day_is_monotonic(each.until, day)
+}
+
+proof fn same_standing(declarations: [Declaration], supplier: Str, a: Date, b: Date) {
+  require every each in declarations { each.is_valid(supplier, a) == each.is_valid(supplier, b) }
+  claim standing(declarations, supplier, a) == standing(declarations, supplier, b)
+}
+
+proof fn history_is_right(history: History, declarations: [Declaration], supplier: Str, day: Date) {
+  require history.at_first == uncovered(declarations, supplier)
+  require are_right(history.changes.changes, declarations, supplier)
+  require every each in declarations { marks_ends(history.changes.changes, each) }
+  claim history.on(day.day_number()) == standing(declarations, supplier, day)
+
+  changes = history.changes.changes
+  number = day.day_number()
+  if history.changes.on(number) is some(value) {
+    prove every latest in changes {
+      if latest.day <= number
+          and every change in changes { change.day <= latest.day or change.day > number } {
+        latest.value == standing(declarations, supplier, day)
+      }
+    } by {
+      prove is_right(latest, declarations, supplier)
+      since = Date.from_day_number(latest.day)
+      time.date_round_trip_from_day(latest.day)
+      prove every each in declarations {
+        each.is_valid(supplier, since) == each.is_valid(supplier, day)
+      } by {
+        validity_by_numbers(each, supplier, since)
+        validity_by_numbers(each, supplier, day)
+        prove marks_ends(changes, each)
+      }
+
+      same_standing(declarations, supplier, since, day)
+    }
+  } else {
+    prove every each in declarations { not each.is_valid(supplier, day) } by {
+      validity_by_numbers(each, supplier, day)
+      prove marks_ends(changes, each)
+    }
+  }
+}
