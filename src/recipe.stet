@@ -1,8 +1,11 @@
 // A product's parts, laid out so that lanes can cost them with no lookups.
+part proofs/recipe
+
 import parallel
-import ./declarations { Days, Standing, Stretch }
+import time { Date, DayNumber }
+import ./declarations { Days, History, Standing, Stretch }
 import ./factory { Factory }
-import ./products { Product }
+import ./products { Material, Product, Purchases }
 
 // A term is one material, over a stretch of days in which it stays regional or stays foreign.
 data Term { cost: F64, digit_bits: u8, days: Days, material: u32 }
@@ -34,25 +37,65 @@ pub data Recipe {
 // Each product's recipe, for the days from the first lot to the last. It's empty if the product has
 // no lots.
 pub fn all(plant: Factory) -> List<Recipe> {
-  dates = plant.lots.dates.map(date => i32(date.day_number()))
-  days = Days { first: dates.min() else 0, last: dates.max() else 0 }
-  steady = plant.catalog.histories.map(history => history.throughout(days))
+  claim result.size == plant.products.size
+  claim every block in plant.lots.blocks {
+    every product in block.products {
+      0 <= product < result.size
+        and result[product].is_for(
+          plant.products[product].purchases,
+          plant.catalog.histories,
+          days_of(plant.lots.dates),
+        )
+    }
+  }
+
+  days = days_of(plant.lots.dates)
+  histories = plant.catalog.histories
+  steady = histories.map(history => history.throughout(days))
+  prove are_steady(steady, histories, days)
   var has_lots = List.filled(plant.products.size, false)
-  for block in plant.lots.blocks {
-    for product in block.products { has_lots[product] = true }
+  for done, block in plant.lots.blocks {
+    invariant every earlier in plant.lots.blocks[..done] {
+      every product in earlier.products { has_lots.get(product) == true }
+    }
+
+    for position, product in block.products {
+      invariant every earlier in plant.lots.blocks[..done] {
+        every product_ in earlier.products { has_lots.get(product_) == true }
+      }
+
+      invariant every product_ in block.products[..position] { has_lots.get(product_) == true }
+
+      has_lots[product] = true
+    }
   }
 
   parallel.filled_by(has_lots.size, product => {
     if has_lots[product] {
-      Recipe.of(plant, plant.products[product], days, steady)
+      Recipe.of(plant.products[product], histories, days, steady)
     } else {
       Recipe {}
     }
   })
 }
 
+fn days_of(dates: [Date]) -> Days {
+  claim every date in dates { result.has(date.day_number()) }
+
+  numbers = dates.map(date => i32(date.day_number()))
+  Days { first: numbers.min() else 0, last: numbers.max() else 0 }
+}
+
 // `steady` has each part's standing, if that never changes. It's far smaller than the histories.
-fn Recipe.of(plant: Factory, product: Product, all_days: Days, steady: [Standing?]) -> Recipe {
+fn Recipe.of(
+  product: Product,
+  histories: [History],
+  all_days: Days,
+  steady: [Standing?],
+) -> Recipe {
+  proved require are_steady(steady, histories, all_days)
+  claim result.is_for(product.purchases, histories, all_days)
+
   var recipe = Recipe {}, regional = List<Term>(), foreign = List<Term>()
   var stretches = List<Stretch>()
   for purchases in product.purchases {
@@ -60,41 +103,56 @@ fn Recipe.of(plant: Factory, product: Product, all_days: Days, steady: [Standing
   }
 
   for basket, purchases in product.purchases {
+    invariant regional.size == 0 and foreign.size == 0
+    invariant recipe.costs.size == recipe.digit_bits.size == recipe.materials.size
+    invariant recipe.is_for(product.purchases[..basket], histories, all_days)
+
+    spec earlier = recipe
     for number, material in purchases.materials {
+      invariant are_terms_of(regional, foreign, purchases.materials[..number], histories, all_days)
+      invariant recipe.extends(earlier) and identical(recipe.baskets, earlier.baskets)
+
       if steady[material.part] is some(standing) {
         stretches.clear()
         stretches.push(Stretch { days: all_days, standing })
       } else {
-        plant.catalog.histories[material.part].divide(all_days, edit stretches)
+        histories[material.part].divide(all_days, edit stretches)
       }
 
-      for stretch in stretches {
-        Stretch { days, standing } = stretch
-        if standing == :regional {
-          regional.push(Term.of(material.cost.low, days, number))
-        } else {
-          foreign.push(Term.of(material.cost.high, days, number))
-        }
-
-        if standing.is_missing {
-          if recipe.gap_parts.last() != material.part { recipe.gap_parts.push(material.part) }
-          gap = u32(recipe.gap_parts.size - 1)
-          recipe.lapses.push(Lapse {
-            cost: cents(material.cost.high),
-            days,
-            basket: u32(basket),
-            gap,
-          })
-        }
-      }
+      prove histories[material.part].is_divided(all_days, stretches)
+      spec (regional_before, foreign_before) = (regional, foreign)
+      add_terms(material, number, stretches, edit regional, edit foreign)
+      proof one_more_material(
+        regional_before, foreign_before, regional, foreign, purchases.materials, number, stretches,
+        histories, all_days,
+      )
+      add_lapses(material, basket, stretches, edit recipe.lapses, edit recipe.gap_parts)
     }
 
-    recipe.baskets.push(Basket {
-      currency: purchases.currency,
-      regional: recipe.add_run(edit regional, all_days),
-      foreign: recipe.add_run(edit foreign, all_days),
-      spread: purchases.materials.sum(each => cents(each.cost.high - each.cost.low)),
-    })
+    prove identical(purchases.materials[..purchases.materials.size], purchases.materials[..])
+    spec before = recipe
+    recipe.add_basket(purchases, edit regional, edit foreign, all_days, proof_only(histories))
+    prove every number in 0..basket {
+      recipe.holds(recipe.baskets[number], product.purchases[number], histories, all_days)
+    } by {
+      prove earlier.holds(earlier.baskets[number], product.purchases[number], histories, all_days)
+      basket_is_kept(
+        earlier,
+        before,
+        earlier.baskets[number],
+        product.purchases[number],
+        histories,
+        all_days,
+      )
+      basket_is_kept(
+        before,
+        recipe,
+        earlier.baskets[number],
+        product.purchases[number],
+        histories,
+        all_days,
+      )
+    }
   }
 
   recipe.costs.shrink_to_fit()
@@ -102,15 +160,108 @@ fn Recipe.of(plant: Factory, product: Product, all_days: Days, steady: [Standing
   recipe
 }
 
+inline fn add_terms(
+  material: Material,
+  number: Int,
+  stretches: [Stretch],
+  edit regional: List<Term>,
+  edit foreign: List<Term>,
+) {
+  claim gains_terms(old regional, regional, material, number, stretches, true)
+  claim gains_terms(old foreign, foreign, material, number, stretches, false)
+
+  for done, stretch in stretches {
+    invariant gains_terms(old regional, regional, material, number, stretches[..done], true)
+    invariant gains_terms(old foreign, foreign, material, number, stretches[..done], false)
+
+    if stretch.standing == :regional {
+      regional.push(Term.of(material.cost.low, stretch.days, number))
+    } else {
+      foreign.push(Term.of(material.cost.high, stretch.days, number))
+    }
+  }
+}
+
+inline fn add_lapses(
+  material: Material,
+  basket: Int,
+  stretches: [Stretch],
+  edit lapses: List<Lapse>,
+  edit gap_parts: List<Size>,
+) {
+  for stretch in stretches {
+    if not stretch.standing.is_missing { continue }
+    if gap_parts.last() != material.part { gap_parts.push(material.part) }
+    lapses.push(Lapse {
+      cost: cents(material.cost.high),
+      days: stretch.days,
+      basket: u32(basket),
+      gap: u32(gap_parts.size - 1),
+    })
+  }
+}
+
+// Leaves both lists of terms empty.
+fn Recipe.add_basket(
+  edit self,
+  bought: Purchases,
+  edit regional: List<Term>,
+  edit foreign: List<Term>,
+  all_days: Days,
+  histories: ProofOnly<[History]>,
+) {
+  proved require @costs.size == @digit_bits.size == @materials.size
+  proved require are_terms_of(regional, foreign, bought.materials, histories, all_days)
+  claim regional.size == 0 and foreign.size == 0 and @extends(old self)
+  claim @baskets.size == (old @baskets).size + 1
+    and identical(@baskets[..@baskets.size - 1], (old @baskets)[..])
+  claim @holds(@baskets[@baskets.size - 1], bought, histories, all_days)
+
+  regional_run = @add_run(edit regional, all_days)
+  spec between = self
+  foreign_run = @add_run(edit foreign, all_days)
+  @baskets.push(Basket {
+    currency: bought.currency,
+    regional: regional_run,
+    foreign: foreign_run,
+    spread: bought.materials.sum(each => cents(each.cost.high - each.cost.low)),
+  })
+
+  proof run_is_kept(between, self, regional_run, all_days)
+  proof order_is_ignored(
+    old regional,
+    old foreign,
+    @terms(regional_run, all_days),
+    @terms(foreign_run, all_days),
+    bought.materials,
+    histories,
+    all_days,
+  )
+}
+
 // Leaves `terms` empty.
 fn Recipe.add_run(edit self, edit terms: List<Term>, all_days: Days) -> Run {
+  proved require @costs.size == @digit_bits.size == @materials.size
+  claim terms.size == 0 and @extends(old self) and identical(@baskets, old @baskets)
+  claim @has_run(result) and identical(@terms(result, all_days), steady_first(old terms, all_days))
+
   (start, first_days) = (u32(@costs.size), u32(@days.size))
-  for term in terms {
+  for done, term in terms {
+    invariant @extends(old self) and @days.size == first_days
+    invariant @ends_with(start, terms[..done].filter(each => each.days == all_days))
+
     if term.days == all_days { @add(term) }
   }
 
   dated = u32(@costs.size)
-  for term in terms {
+  spec steady = terms.filter(each => each.days == all_days)
+  for done, term in terms {
+    spec others = terms[..done].filter(each => each.days != all_days)
+
+    invariant @extends(old self) and @days.size == first_days + others.size
+    invariant @ends_with(start, steady + others)
+    invariant every at in 0..others.size { @days[first_days + at] == others[at].days }
+
     if term.days == all_days { continue }
     @add(term)
     @days.push(term.days)
@@ -140,8 +291,12 @@ fn Term.of(trillionths: i128, days: Days, material: Int) -> Term {
     cost: cents(trillionths),
     days,
     material: u32(material),
-    digit_bits: if Int.of(trillionths) is some(narrow) { digit_bits(narrow) } else { 128 },
+    digit_bits: wide_digit_bits(trillionths),
   }
+}
+
+fn wide_digit_bits(number: i128) -> u8 {
+  if Int.of(number) is some(narrow) { digit_bits(narrow) } else { 128 }
 }
 
 fn cents(trillionths: i128) -> F64 { F64(trillionths) / 1e18 }
@@ -154,3 +309,93 @@ pub fn digit_bits(number: Int) -> u8 {
 }
 
 expect [0, 1, 1000, 25_500, 256].map(digit_bits) == [0, 1, 1, 8, 9]
+
+// The terms that a run stands for.
+spec fn Recipe.terms(self, run: Run, all_days: Days) -> [Term] {
+  require @has_run(run)
+
+  range_list(run.start, run.end).map(term => Term {
+    cost: @costs[term],
+    digit_bits: @digit_bits[term],
+    days: if term < run.dated { all_days } else { @days[run.first_days + term - run.dated] },
+    material: @materials[term],
+  })
+}
+
+spec fn Recipe.has_run(self, run: Run) -> Bool {
+  run.start <= run.dated <= run.end <= @costs.size
+    and @costs.size == @digit_bits.size == @materials.size
+    and run.first_days + run.end - run.dated <= @days.size
+}
+
+spec fn times_counted(terms: [Term], material: Int, day: Int) -> Int {
+  terms.count(term => term.material == material and term.days.first <= day <= term.days.last)
+}
+
+// On each day, a material is counted once: as regional if that's its standing, or else as foreign.
+spec fn is_counted(
+  regional: [Term],
+  foreign: [Term],
+  material: Int,
+  history: History,
+  all_days: Days,
+) -> Bool {
+  every day: DayNumber {
+    if all_days.has(day) {
+      times_counted(regional, material, day) == Int(history.on(day) == :regional)
+        and times_counted(foreign, material, day) == Int(history.on(day) != :regional)
+    }
+  }
+}
+
+// A regional term has its material's lower bound, and a foreign one its upper bound.
+spec fn are_priced(terms: [Term], materials: [Material], is_regional: Bool) -> Bool {
+  every term in terms {
+    materials.get(term.material) is some(material)
+      and term.is_worth(if is_regional { material.cost.low } else { material.cost.high })
+  }
+}
+
+spec fn Term.is_worth(self, trillionths: i128) -> Bool {
+  identical(@cost, cents(trillionths)) and @digit_bits == wide_digit_bits(trillionths)
+}
+
+spec fn are_terms_of(
+  regional: [Term],
+  foreign: [Term],
+  materials: [Material],
+  histories: [History],
+  all_days: Days,
+) -> Bool {
+  are_priced(regional, materials, true)
+    and are_priced(foreign, materials, false)
+    and every number, material in materials {
+      histories.get(material.part) is some(history)
+        and is_counted(regional, foreign, number, history, all_days)
+    }
+}
+
+spec fn Recipe.holds(
+  self,
+  basket: Basket,
+  bought: Purchases,
+  histories: [History],
+  all_days: Days,
+) -> Bool {
+  basket.currency == bought.currency
+    and @has_run(basket.regional)
+    and @has_run(basket.foreign)
+    and are_terms_of(
+      @terms(basket.regional, all_days),
+      @terms(basket.foreign, all_days),
+      bought.materials,
+      histories,
+      all_days,
+    )
+}
+
+spec fn Recipe.is_for(self, purchases: [Purchases], histories: [History], all_days: Days) -> Bool {
+  @baskets.size == purchases.size and every number in 0..purchases.size {
+    @holds(@baskets[number], purchases[number], histories, all_days)
+  }
+}

@@ -1,0 +1,159 @@
+// Why a recipe counts each material once on each day, as its history says.
+part of recipe
+
+spec fn are_steady(steady: [Standing?], histories: [History], all_days: Days) -> Bool {
+  steady.size == histories.size and every part in 0..steady.size {
+    if steady[part] is some(standing) {
+      every day: DayNumber {
+        if all_days.has(day) { histories[part].on(day) == standing }
+      }
+    }
+  }
+}
+
+// The later terms are the earlier ones, and one for each of a material's stretches of that kind.
+spec fn gains_terms(
+  earlier: [Term],
+  later: [Term],
+  material: Material,
+  number: Int,
+  stretches: [Stretch],
+  is_regional: Bool,
+) -> Bool {
+  earlier.size <= later.size
+    and (every at in 0..earlier.size { identical(later[at], earlier[at]) })
+    and (every at in earlier.size..later.size {
+      later[at].material == number
+        and later[at].is_worth(if is_regional { material.cost.low } else { material.cost.high })
+    })
+    and every other: Int {
+      every day: DayNumber {
+        times_counted(later, other, day)
+          == times_counted(earlier, other, day)
+            + if other == number { stretches_on(stretches, day, is_regional) } else { 0 }
+      }
+    }
+}
+
+spec fn stretches_on(stretches: [Stretch], day: Int, is_regional: Bool) -> Int {
+  stretches.count(
+    each => each.days.first <= day <= each.days.last and (each.standing == :regional) == is_regional
+  )
+}
+
+proof fn one_stretch_a_day(history: History, all_days: Days, stretches: [Stretch], day: DayNumber) {
+  require history.is_divided(all_days, stretches), all_days.has(day)
+  claim stretches_on(stretches, day, true) == Int(history.on(day) == :regional)
+  claim stretches_on(stretches, day, false) == Int(history.on(day) != :regional)
+}
+
+proof fn one_more_material(
+  regional_before: [Term],
+  foreign_before: [Term],
+  regional: [Term],
+  foreign: [Term],
+  materials: [Material],
+  number: Size,
+  stretches: [Stretch],
+  histories: [History],
+  all_days: Days,
+) {
+  require number < materials.size, materials[number].part < histories.size
+  require histories[materials[number].part].is_divided(all_days, stretches)
+  require are_terms_of(regional_before, foreign_before, materials[..number], histories, all_days)
+  require gains_terms(regional_before, regional, materials[number], number, stretches, true)
+  require gains_terms(foreign_before, foreign, materials[number], number, stretches, false)
+  claim are_terms_of(regional, foreign, materials[..number + 1], histories, all_days)
+
+  history = histories[materials[number].part]
+  prove are_priced(regional, materials[..number + 1], true)
+  prove are_priced(foreign, materials[..number + 1], false)
+  prove every day: DayNumber {
+    if all_days.has(day) {
+      times_counted(regional, number, day) == Int(history.on(day) == :regional)
+        and times_counted(foreign, number, day) == Int(history.on(day) != :regional)
+    }
+  } by {
+    one_stretch_a_day(history, all_days, stretches, day)
+    prove times_counted(regional_before, number, day) == 0
+    prove times_counted(foreign_before, number, day) == 0
+  }
+}
+
+// Terms have only been added at the end.
+spec fn Recipe.extends(self, earlier: Recipe) -> Bool {
+  @costs.size == @digit_bits.size == @materials.size
+    and earlier.costs.size == earlier.digit_bits.size == earlier.materials.size
+    and earlier.costs.size <= @costs.size
+    and earlier.days.size <= @days.size
+    and (every at in 0..earlier.costs.size {
+      identical(@costs[at], earlier.costs[at])
+        and @digit_bits[at] == earlier.digit_bits[at]
+        and @materials[at] == earlier.materials[at]
+    })
+    and every at in 0..earlier.days.size { @days[at] == earlier.days[at] }
+}
+
+spec fn Recipe.ends_with(self, start: Int, terms: [Term]) -> Bool {
+  start >= 0
+    and start + terms.size == @costs.size == @digit_bits.size == @materials.size
+    and every at in 0..terms.size {
+      identical(@costs[start + at], terms[at].cost)
+        and @digit_bits[start + at] == terms[at].digit_bits
+        and @materials[start + at] == terms[at].material
+    }
+}
+
+spec fn steady_first(terms: [Term], all_days: Days) -> [Term] {
+  terms.filter(each => each.days == all_days) + terms.filter(each => each.days != all_days)
+}
+
+proof fn run_is_kept(earlier: Recipe, later: Recipe, run: Run, all_days: Days) {
+  require later.extends(earlier), earlier.has_run(run)
+  claim later.has_run(run) and identical(later.terms(run, all_days), earlier.terms(run, all_days))
+}
+
+proof fn basket_is_kept(
+  earlier: Recipe,
+  later: Recipe,
+  basket: Basket,
+  bought: Purchases,
+  histories: [History],
+  all_days: Days,
+) {
+  require later.extends(earlier), earlier.holds(basket, bought, histories, all_days)
+  claim later.holds(basket, bought, histories, all_days)
+
+  run_is_kept(earlier, later, basket.regional, all_days)
+  run_is_kept(earlier, later, basket.foreign, all_days)
+}
+
+proof fn counts_are_kept(terms: [Term], all_days: Days, material: Int, day: Int) {
+  claim times_counted(steady_first(terms, all_days), material, day)
+    == times_counted(terms, material, day)
+}
+
+proof fn order_is_ignored(
+  regional: [Term],
+  foreign: [Term],
+  laid_regional: [Term],
+  laid_foreign: [Term],
+  materials: [Material],
+  histories: [History],
+  all_days: Days,
+) {
+  require are_terms_of(regional, foreign, materials, histories, all_days)
+  require identical(laid_regional, steady_first(regional, all_days))
+  require identical(laid_foreign, steady_first(foreign, all_days))
+  claim are_terms_of(laid_regional, laid_foreign, materials, histories, all_days)
+
+  prove every number in 0..materials.size {
+    every day: DayNumber {
+      times_counted(laid_regional, number, day) == times_counted(regional, number, day)
+        and times_counted(laid_foreign, number, day) == times_counted(foreign, number, day)
+    }
+  } by {
+    counts_are_kept(regional, all_days, number, day)
+    counts_are_kept(foreign, all_days, number, day)
+  }
+}
