@@ -128,12 +128,86 @@ fn Catalog.read_declarations(edit self, declared: Sheet) {
     all.push(Declaration { supplier, origin, from, until })
   })
 
-  by_part = Grouping.of(numbers, @parts.size)
-  @histories.reserve_exact(@parts.size)
-  var own = List<Declaration>()
-  for number, part in @parts {
+  @histories = histories_of(all, numbers, @parts.map(part => @suppliers.text(part.supplier)))
+}
+
+// `numbers` has the part that each declaration is about, and `suppliers` has each part's supplier.
+fn histories_of(all: [Declaration], numbers: [u32], suppliers: [Str]) -> List<History> {
+  require numbers.size == all.size
+  claim result.size == suppliers.size
+  claim every part, history in result {
+    is_history_of(history, part, suppliers[part], all, numbers)
+  }
+
+  by_part = Grouping.of(numbers, suppliers.size)
+  var histories = List<History>(), own = List<Declaration>()
+  histories.reserve_exact(suppliers.size)
+  for part, supplier in suppliers {
+    invariant histories.size == part
+    invariant every earlier, history in histories {
+      is_history_of(history, earlier, suppliers[earlier], all, numbers)
+    }
+
     own.clear()
-    for position in by_part.members(number) { own.push(all[position]) }
-    @histories.push(History.new(own, @suppliers.text(part.supplier)))
+    prove by_part.has_group(numbers, part)
+    spec positions = grouping.positions_of(numbers, part)
+    for done, position in by_part.members(part) {
+      invariant own.size == done and every at in 0..done { own[at] == all[positions[at]] }
+
+      own.push(all[position])
+    }
+
+    history = History.new(own, supplier)
+    prove every row in 0..all.size {
+      if numbers[row] == part { positions.has(row) and own.has(all[row]) }
+    }
+
+    prove every day: Date {
+      (history.on(day.day_number()) == :regional)
+        == (says(all, numbers, part, supplier, :regional, day)
+          and not says(all, numbers, part, supplier, :foreign, day))
+    } by {
+      prove declarations.is_declared(own, :regional, supplier, day)
+        == says(all, numbers, part, supplier, :regional, day)
+      prove declarations.is_declared(own, :foreign, supplier, day)
+        == says(all, numbers, part, supplier, :foreign, day)
+    }
+
+    histories.push(history)
+  }
+
+  histories
+}
+
+// The part is regional on just the days that its supplier has declared it so, and not also foreign.
+spec fn is_history_of(
+  history: History,
+  part: Int,
+  supplier: Str,
+  all: [Declaration],
+  numbers: [u32],
+) -> Bool {
+  every day: Date {
+    (history.on(day.day_number()) == :regional)
+      == (says(all, numbers, part, supplier, :regional, day)
+        and not says(all, numbers, part, supplier, :foreign, day))
+  }
+}
+
+spec fn says(
+  all: [Declaration],
+  numbers: [u32],
+  part: Int,
+  supplier: Str,
+  origin: Origin,
+  day: Date,
+) -> Bool {
+  any row, each in all {
+    numbers.get(row) is some(number)
+      and number == part
+      and each.supplier == supplier
+      and each.origin == origin
+      and each.from <= day
+      and day <= each.until
   }
 }

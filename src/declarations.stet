@@ -50,7 +50,12 @@ fn Declaration.is_valid(self, supplier: Str, day: Date) -> Bool {
   @from <= day <= @until and @supplier == supplier
 }
 
-spec fn is_declared(declarations: [Declaration], origin: Origin, supplier: Str, day: Date) -> Bool {
+pub spec fn is_declared(
+  declarations: [Declaration],
+  origin: Origin,
+  supplier: Str,
+  day: Date,
+) -> Bool {
   any each in declarations {
     each.origin == origin and each.supplier == supplier and each.from <= day and day <= each.until
   }

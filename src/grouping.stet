@@ -1,15 +1,90 @@
 // Sorts positions by small keys, by counting them.
 
+part proofs/grouping
+
 pub data Grouping { starts: List<u32>, order: List<u32> }
+
+// The positions that have this key, in order.
+pub spec fn positions_of(keys: [u32], key: Int) -> [Int] {
+  claim result.size == keys.count(each => each == key)
+  claim every position in result { 0 <= position < keys.size and keys[position] == key }
+  claim every position, each in keys {
+    if each == key { result.has(position) }
+  }
+
+  last = keys.last() else return []
+  earlier = positions_of(keys[..keys.size - 1], key)
+  if last == key { earlier + [keys.size - 1] } else { earlier }
+}
+
+pub spec fn Grouping.has_group(self, keys: [u32], group: Int) -> Bool {
+  0 <= group < @starts.size - 1
+    and @starts[group] == keys_below(keys, group)
+    and @starts[group + 1] == @starts[group] + positions_of(keys, group).size <= @order.size
+    and every at, position in positions_of(keys, group) { @order[@starts[group] + at] == position }
+}
+
+pub spec fn keys_below(keys: [u32], group: Int) -> Int { keys.count(key => key < group) }
 
 // Each key is below `groups`. Positions with the same key stay in order.
 pub fn Grouping.of(keys: [u32], groups: Size) -> Grouping {
+  claim result.order.size == keys.size
+  claim every group in 0..groups { result.has_group(keys, group) }
+
   var starts = List.filled(groups + 1, u32(0)), order = List.filled(keys.size, u32(0))
-  for key in keys { starts[key] += 1 }
-  for group in 1..starts.size { starts[group] += starts[group - 1] }
+  for done, key in keys {
+    invariant every group in 0..groups + 1 {
+      starts[group] == positions_of(keys[..done], group).size
+    }
+
+    starts[key] += 1
+  }
+
+  proof next_group(keys, 0)
+  for group in 1..starts.size {
+    invariant every other in 0..groups + 1 {
+      starts[other]
+        == if other < group { keys_below(keys, other + 1) } else { positions_of(keys, other).size }
+    }
+
+    proof next_group(keys, group)
+    starts[group] += starts[group - 1]
+  }
+
+  prove every group in 0..groups + 1 {
+    starts[group] == keys_below(keys, group) + positions_of(keys, group).size
+  } by {
+    next_group(keys, group)
+  }
+
   for position, key in reverse keys {
+    invariant every group in 0..groups + 1 {
+      is_filled_from(keys, position, group, starts[group], order)
+    }
+
+    spec (starts_before, order_before) = (starts, order)
     starts[key] -= 1
     order[starts[key]] = u32(position)
+    prove every group in 0..groups + 1 {
+      is_filled_from(keys, position, group, starts[group], order)
+    } by {
+      one_more_position(
+        keys,
+        position,
+        group,
+        starts_before[group],
+        order_before,
+        starts[key],
+        order,
+      )
+    }
+  }
+
+  prove every group in 0..groups + 1 {
+    starts[group] == keys_below(keys, group)
+      and keys_below(keys, group + 1) == starts[group] + positions_of(keys, group).size
+  } by {
+    next_group(keys, group)
   }
 
   Grouping { starts, order }
