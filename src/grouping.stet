@@ -29,6 +29,7 @@ pub spec fn keys_below(keys: [u32], group: Int) -> Int { keys.count(key => key <
 // Each key is below `groups`. Positions with the same key stay in order.
 pub fn Grouping.of(keys: [u32], groups: Size) -> Grouping {
   claim result.order.size == keys.size
+  claim is_arrangement(result.order)
   claim every group in 0..groups { result.has_group(keys, group) }
 
   var starts = List.filled(groups + 1, u32(0)), order = List.filled(keys.size, u32(0))
@@ -87,7 +88,14 @@ pub fn Grouping.of(keys: [u32], groups: Size) -> Grouping {
     next_group(keys, group)
   }
 
+  prove every key in keys { key <= groups }
+  proof all_are_placed(keys, groups, order)
   Grouping { starts, order }
+}
+
+// Each position is there once.
+pub spec fn is_arrangement(order: [u32]) -> Bool {
+  is_permutation(order.map(position => Int(position)), range_list(0, order.size))
 }
 
 pub fn Grouping.members(self, group: Int) -> [u32] { @order[@starts[group]..@starts[group + 1]] }
@@ -95,6 +103,8 @@ pub fn Grouping.members(self, group: Int) -> [u32] { @order[@starts[group]..@sta
 // The positions in order of their keys, which aren't negative. Equal keys stay in order. It groups
 // them by a few bits at a time, so keys that are close together are quick to sort.
 pub simd fn sorted_positions(keys: [Int]) -> List<u32> {
+  claim result.size == keys.size and is_arrangement(result)
+
   var least = Int.max_value(), most = 0
   for key in keys { (least, most) = (min(least, key), max(most, key)) }
   bits = u64(max(most - least, 0)).bit_width()
@@ -104,13 +114,24 @@ pub simd fn sorted_positions(keys: [Int]) -> List<u32> {
   var order = List.filled_by(keys.size, position => u32(position))
   var digits = List.filled(keys.size, u32(0))
   last_digit = (1 << step) - 1
+  prove order.map(position => Int(position)) == range_list(0, order.size)
   for shift in 0..bits by step {
+    invariant order.size == keys.size and is_arrangement(order)
+
     for at, edit digit in digits {
       digit = u32(((keys[order[at]] - least) >> shift) & last_digit)
     }
 
     var next = Grouping.of(digits, last_digit + 1).order
-    for edit position in next { position = order[position] }
+    spec moves = next
+    for at, edit position in next {
+      invariant every done in 0..at { order.get(moves[done]) == next[done] }
+      invariant every left in at..next.size { next[left] == moves[left] }
+
+      position = order[position]
+    }
+
+    proof rearranged(order, moves, next)
     order = next
   }
 
