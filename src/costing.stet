@@ -1,10 +1,14 @@
 // Works out what a lot sells for and costs, in whole cents of the home currency.
+part proofs/costing
+
+import ./catalog { Catalog }
 import ./declarations { Standing }
 import ./factory { Factory }
 import ./lots { Amount, Lot }
 import ./fine { Fine, Rate, TooLarge }
 import ./money { Bounds, Cents, max_lot_cents }
-import ./rules { Totals }
+import ./products { Material, Purchases }
+import ./rules { Sums, Totals }
 
 // All of one bought part that's in the lot.
 pub data Line { part: Size, standing: Standing, cost: Bounds }
@@ -15,43 +19,175 @@ pub data Exposure { currency: Size, totals: Totals }
 pub data Costing { lines: List<Line>, exposures: List<Exposure>, totals: Totals }
 
 pub fn cost(plant: Factory, lot: Lot) -> Costing {
+  claim if succeeds {
+    result.is_of(plant.catalog, plant.products[lot.product].purchases, lot)
+  }
+
   cost_unless_too_large(plant, lot) catch TooLarge(_) {
     fail lot.place().mistake("the lot has an amount of over a trillion")
   }
 }
 
-fn cost_unless_too_large(plant: Factory, lot: Lot) -> Costing {
-  product = plant.products[lot.product]
-  day = lot.date.day_number()
-  var costing = Costing { lines: [], exposures: [], totals: Totals.zero() }
-  costing.lines.reserve(product.purchases.sum(purchases => purchases.materials.size))
-  for purchases in product.purchases {
-    rate = rate_for(plant, lot, purchases.currency)
-    first = costing.lines.size
-    for material in purchases.materials {
-      costing.lines.push(Line {
-        part: material.part,
-        standing: plant.catalog.histories[material.part].on(day),
-        cost: material.cost.in_cents(lot.units, rate),
-      })
-    }
-
-    costing.add(purchases.currency, add_up(costing.lines[first..]))
+// What a lot should come to, as README.md describes it. With a currency, it's just the share that's
+// paid or received in that one.
+pub spec fn sums_for(catalog: Catalog, purchases: [Purchases], lot: Lot, only: Int?) -> Sums {
+  sale = if is_among(lot.sale.currency, only) { converted(catalog, lot, lot.sale) } else { 0 }
+  own = if is_among(lot.own_cost.currency, only) {
+    converted(catalog, lot, lot.own_cost)
+  } else {
+    0
   }
 
+  Sums {
+    sale_low: sale / 100_000_000,
+    sale_high: (sale + 99_999_999) / 100_000_000,
+    foreign: parts_cents(catalog, purchases, lot, only, false),
+    regional: parts_cents(catalog, purchases, lot, only, true),
+    own: own / 100_000_000,
+  }
+}
+
+pub spec fn is_among(currency: Int, only: Int?) -> Bool { only is none or only == currency }
+
+// In hundred-millionths of a cent.
+pub spec fn converted(catalog: Catalog, lot: Lot, amount: Amount) -> Int {
+  amount.value.units * rate_on(catalog, amount.currency, lot)
+}
+
+// In hundred-millionths, or 0 if there's none.
+pub spec fn rate_on(catalog: Catalog, currency: Int, lot: Lot) -> Int {
+  quoted = catalog.currencies.get(currency) else return 0
+  quoted.rates.on(lot.date.day_number())?.units else 0
+}
+
+pub spec fn is_regional(catalog: Catalog, part: Int, lot: Lot) -> Bool {
+  catalog.histories.get(part) is some(history) and history.on(lot.date.day_number()) == :regional
+}
+
+pub spec fn parts_cents(
+  catalog: Catalog,
+  purchases: [Purchases],
+  lot: Lot,
+  only: Int?,
+  regional: Bool,
+) -> Int {
+  purchases.sum(bought => if is_among(bought.currency, only) {
+    basket_cents(catalog, bought, lot, regional)
+  } else {
+    0
+  })
+}
+
+pub spec fn basket_cents(catalog: Catalog, bought: Purchases, lot: Lot, regional: Bool) -> Int {
+  scale = lot.units * rate_on(catalog, bought.currency, lot)
+  bought.materials.sum(material => if is_regional(catalog, material.part, lot) == regional {
+    part_cents(material, scale, regional)
+  } else {
+    0
+  })
+}
+
+pub spec fn part_cents(material: Material, scale: Int, regional: Bool) -> Int {
+  if regional {
+    material.cost.low * scale / 1_000_000_000_000_000_000
+  } else {
+    (material.cost.high * scale + 999_999_999_999_999_999) / 1_000_000_000_000_000_000
+  }
+}
+
+// The totals in one currency.
+pub spec fn Costing.share(self, currency: Int) -> Sums {
+  (@exposures.first_where(each => each.currency == currency)?.totals else Totals.zero()).sums()
+}
+
+pub spec fn Costing.lists_currencies_once(self) -> Bool {
+  every later in 0..@exposures.size {
+    every earlier in 0..later { @exposures[earlier].currency != @exposures[later].currency }
+  }
+}
+
+pub spec fn Costing.is_of(self, catalog: Catalog, purchases: [Purchases], lot: Lot) -> Bool {
+  @totals.sums() == sums_for(catalog, purchases, lot, none)
+    and @lists_currencies_once()
+    and every currency: Size {
+      @share(currency) == sums_for(catalog, purchases, lot, currency)
+    }
+}
+
+fn cost_unless_too_large(plant: Factory, lot: Lot) -> Costing {
+  claim if succeeds {
+    result.is_of(plant.catalog, plant.products[lot.product].purchases, lot)
+  }
+
+  product = plant.products[lot.product]
+  var costing = Costing { lines: [], exposures: [], totals: Totals.zero() }
+  costing.lines.reserve(product.purchases.sum(purchases => purchases.materials.size))
+  for done, purchases in product.purchases {
+    invariant costing.lists_currencies_once()
+    invariant costing.totals.sums()
+      == parts_for(plant.catalog, product.purchases[..done], lot, none)
+    invariant every currency: Size {
+      costing.share(currency) == parts_for(plant.catalog, product.purchases[..done], lot, currency)
+    }
+
+    first = costing.lines.size
+    add_lines(plant, lot, purchases, edit costing.lines)
+    totals = add_up(costing.lines[first..])
+    proof lines_add_up(plant.catalog, purchases, lot, costing.lines[first..])
+    costing.add(purchases.currency, totals)
+  }
+
+  prove product.purchases[..product.purchases.size] == product.purchases[..]
   costing.add(lot.sale.currency, Totals { ..Totals.zero(), sale: convert(plant, lot, lot.sale) })
   own = convert(plant, lot, lot.own_cost).low
   costing.add(lot.own_cost.currency, Totals { ..Totals.zero(), own })
   costing
 }
 
+fn add_lines(plant: Factory, lot: Lot, purchases: Purchases, edit lines: List<Line>) {
+  claim if succeeds {
+    lines.size == (old lines).size + purchases.materials.size
+      and every at, material in purchases.materials {
+        is_line_for(lines[(old lines).size + at], plant.catalog, purchases.currency, material, lot)
+      }
+  }
+
+  day = lot.date.day_number()
+  rate = rate_for(plant, lot, purchases.currency)
+  for done, material in purchases.materials {
+    invariant lines.size == (old lines).size + done
+    invariant every at in 0..done {
+      is_line_for(
+        lines[(old lines).size + at],
+        plant.catalog,
+        purchases.currency,
+        purchases.materials[at],
+        lot,
+      )
+    }
+
+    lines.push(Line {
+      part: material.part,
+      standing: plant.catalog.histories[material.part].on(day),
+      cost: material.cost.in_cents(lot.units, rate),
+    })
+  }
+}
+
 fn rate_for(plant: Factory, lot: Lot, currency: Size) -> Rate {
+  claim if succeeds { result.units == rate_on(plant.catalog, currency, lot) }
+
   quoted = plant.catalog.currencies[currency]
   quoted.rates.on(lot.date.day_number())
     else fail lot.place().mistake("{quoted.name} has no rate on or before {lot.date}")
 }
 
 fn convert(plant: Factory, lot: Lot, amount: Amount) -> Bounds {
+  claim if succeeds {
+    result.low == converted(plant.catalog, lot, amount) / 100_000_000
+      and result.high == (converted(plant.catalog, lot, amount) + 99_999_999) / 100_000_000
+  }
+
   Fine.of_hundredths(amount.value.units).in_cents(1, rate_for(plant, lot, amount.currency))
 }
 
@@ -63,6 +199,8 @@ fn add_up(lines: [Line]) -> Totals {
   claim if succeeds {
     result.regional == lines.sum(line => if line.standing == :regional { line.cost.low } else { 0 })
   }
+
+  claim if succeeds { result.sale.high == 0 and result.own == 0 }
 
   var foreign: Cents = 0, regional: Cents = 0
   for line in lines {
@@ -77,6 +215,20 @@ fn add_up(lines: [Line]) -> Totals {
 }
 
 fn Costing.add(edit self, currency: Size, totals: Totals) {
+  proved require @lists_currencies_once()
+  claim if succeeds {
+    @lists_currencies_once()
+      and @totals.sums() == plus((old @totals).sums(), totals.sums())
+      and every other: Size {
+        @share(other)
+          == if other == currency {
+            plus((old self).share(other), totals.sums())
+          } else {
+            (old self).share(other)
+          }
+      }
+  }
+
   @totals = sum_of(@totals, totals)
   if edit @exposures.first_where(exposure => exposure.currency == currency) is some(exposure) {
     exposure.totals = sum_of(exposure.totals, totals)

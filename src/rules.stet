@@ -34,6 +34,19 @@ pub fn Totals.zero() -> Totals {
   Totals { sale: Bounds { low: 0, high: 0 }, foreign: 0, regional: 0, own: 0 }
 }
 
+// Totals for claims to work out, with no limits.
+pub spec data Sums { sale_low: Int, sale_high: Int, foreign: Int, regional: Int, own: Int }
+
+pub spec fn Totals.sums(self) -> Sums {
+  Sums {
+    sale_low: @sale.low,
+    sale_high: @sale.high,
+    foreign: @foreign,
+    regional: @regional,
+    own: @own,
+  }
+}
+
 // One method's test of a lot: `content` has to be at least `threshold` of `base`.
 pub data Test { method: Method, threshold: BasisPoints, content: Content, base: Base }
 
