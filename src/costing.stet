@@ -72,15 +72,21 @@ pub spec fn parts_cents(
   regional: Bool,
 ) -> Int {
   purchases.sum(bought => if is_among(bought.currency, only) {
-    basket_cents(catalog, bought, lot, regional)
+    basket_cents(catalog, bought.currency, bought.materials, lot, regional)
   } else {
     0
   })
 }
 
-pub spec fn basket_cents(catalog: Catalog, bought: Purchases, lot: Lot, regional: Bool) -> Int {
-  scale = lot.units * rate_on(catalog, bought.currency, lot)
-  bought.materials.sum(material => if is_regional(catalog, material.part, lot) == regional {
+pub spec fn basket_cents(
+  catalog: Catalog,
+  currency: Int,
+  materials: [Material],
+  lot: Lot,
+  regional: Bool,
+) -> Int {
+  scale = lot.units * rate_on(catalog, currency, lot)
+  materials.sum(material => if is_regional(catalog, material.part, lot) == regional {
     part_cents(material, scale, regional)
   } else {
     0

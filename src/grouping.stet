@@ -30,6 +30,7 @@ pub spec fn keys_below(keys: [u32], group: Int) -> Int { keys.count(key => key <
 pub fn Grouping.of(keys: [u32], groups: Size) -> Grouping {
   claim result.order.size == keys.size
   claim is_arrangement(result.order)
+  claim every key in keys { key < groups }
   claim every group in 0..groups { result.has_group(keys, group) }
 
   var starts = List.filled(groups + 1, u32(0)), order = List.filled(keys.size, u32(0))
@@ -41,6 +42,8 @@ pub fn Grouping.of(keys: [u32], groups: Size) -> Grouping {
     starts[key] += 1
   }
 
+  if starts[groups] > 0 { panic("each key is below `groups`") }
+  prove positions_of(keys, groups).size == 0
   proof next_group(keys, 0)
   for group in 1..starts.size {
     invariant every other in 0..groups + 1 {

@@ -1,10 +1,12 @@
 // What the factory makes: each product's rule, and what its parts cost once they're rolled up.
+part proofs/products
+
 import csv
 import ./catalog { Catalog }
 import ./fine { Factor, Fine, SixPlaces, TooLarge }
 import ./grouping { Grouping }
 import ./money { BasisPoints, Hundredths }
-import ./parts_lists { Entry, PartsLists }
+import ./parts_lists { Entry, Need, PartsLists, Values }
 import ./rules { Rule }
 import ./sheet { Cells, Name, Place, Sheet }
 import ./vocabulary { Vocabulary }
@@ -118,20 +120,148 @@ pub fn load(rules_sheet: Sheet, lists: Sheet, catalog: Catalog) -> List<Product>
   products
 }
 
+// Each part is worth its price, in millionths, times its weight.
+pub spec fn is_priced(values: Values, weights: Values, catalog: Catalog) -> Bool {
+  every number, part in catalog.parts {
+    values.part(number) == part.price.units * weights.part(number)
+  }
+}
+
+pub spec fn least_cost(materials: [Material], weights: Values) -> Int {
+  materials.sum(each => each.cost.low * weights.part(each.part))
+}
+
+pub spec fn most_cost(materials: [Material], weights: Values) -> Int {
+  materials.sum(each => each.cost.high * weights.part(each.part))
+}
+
+pub spec fn Purchases.is_in_one_currency(self, catalog: Catalog) -> Bool {
+  every each in @materials {
+    catalog.parts.get(each.part) is some(part) and part.currency == @currency
+  }
+}
+
+// However the parts are weighted, the product's exact cost is between its materials' bounds.
+pub spec fn are_rolled_up(
+  purchases: [Purchases],
+  product: Size,
+  lists: PartsLists,
+  catalog: Catalog,
+) -> Bool {
+  (every bought in purchases { bought.is_in_one_currency(catalog) }) and every values: Values {
+    every weights: Values {
+      if lists.agrees_with(values) and is_priced(values, weights, catalog) {
+        purchases.sum(bought => least_cost(bought.materials, weights))
+          <= values.assembly(product) * 1_000_000
+          <= purchases.sum(bought => most_cost(bought.materials, weights))
+      }
+    }
+  }
+}
+
+// Each of the catalog's currencies has at most one item, and they're in its order.
+pub spec fn are_in_order(purchases: [Purchases], currencies: Int) -> Bool {
+  every later, bought in purchases {
+    bought.currency < currencies
+      and every earlier in 0..later { purchases[earlier].currency < bought.currency }
+  }
+}
+
 fn purchases_for(product: Size, lists: PartsLists, catalog: Catalog) -> List<Purchases> {
+  claim if succeeds { are_rolled_up(result, product, lists, catalog) }
+  claim if succeeds { are_in_order(result, catalog.currencies.size) }
+
   needs = lists.roll_up(product)
   currencies = needs.map(need => catalog.parts[need.part].currency)
   by_currency = Grouping.of(currencies, catalog.currencies.size)
+  prove every at, need in needs {
+    catalog.parts.get(need.part) is some(part) and part.currency == currencies[at]
+  }
 
   var purchases = List<Purchases>()
   for currency in 0..catalog.currencies.size {
-    materials = by_currency.members(currency).map(position => {
-      need = needs[position]
-      Material { part: need.part, cost: need.quantity.times(catalog.parts[need.part].price) }
-    })
+    invariant are_in_order(purchases, currency)
+    invariant every bought in purchases { bought.is_in_one_currency(catalog) }
+    invariant every values: Values {
+      every weights: Values {
+        if is_priced(values, weights, catalog) {
+          cover(purchases, below(needs, currencies, currency), values, weights)
+        }
+      }
+    }
 
+    prove by_currency.has_group(currencies, currency)
+    members = by_currency.members(currency)
+    spec positions = grouping.positions_of(currencies, currency)
+    prove members.size == positions.size
+      and every at, position in members { position == positions[at] }
+    materials = materials_for(needs, members, catalog)
+    spec before = purchases
     if not materials.is_empty() { purchases.push(Purchases { currency, materials }) }
+    prove every values: Values {
+      every weights: Values {
+        if is_priced(values, weights, catalog) {
+          cover(purchases, below(needs, currencies, currency + 1), values, weights)
+        }
+      }
+    } by {
+      next_currency(needs, currencies, currency, values)
+      prove parts_lists.picked(needs, members)
+        == positions.map(at => parts_lists.need_at(needs, at))
+      prove cover(before, below(needs, currencies, currency), values, weights)
+    }
   }
 
+  proof all_are_below(needs, currencies, catalog.currencies.size)
   purchases
+}
+
+inline fn materials_for(needs: [Need], positions: [u32], catalog: Catalog) -> List<Material> {
+  claim if succeeds {
+    result.size == positions.size
+      and every at, position in positions { needs.get(position)?.part == result[at].part }
+  }
+
+  claim if succeeds {
+    every values: Values {
+      every weights: Values {
+        if is_priced(values, weights, catalog) {
+          least_cost(result, weights) * 1_000_000
+              <= values.least(parts_lists.picked(needs, positions))
+            and most_cost(result, weights) * 1_000_000
+              >= values.most(parts_lists.picked(needs, positions))
+        }
+      }
+    }
+  }
+
+  var materials = List<Material>()
+  materials.reserve_exact(positions.size)
+  for done, position in positions {
+    invariant materials.size == done
+    invariant every at in 0..done {
+      positions[at] < needs.size and is_cost_of(materials[at], needs[positions[at]], catalog)
+    }
+
+    need = needs[position]
+    materials.push(Material {
+      part: need.part,
+      cost: need.quantity.times(catalog.parts[need.part].price),
+    })
+  }
+
+  prove every values: Values {
+    every weights: Values {
+      if is_priced(values, weights, catalog) {
+        least_cost(materials, weights) * 1_000_000
+            <= values.least(parts_lists.picked(needs, positions))
+          and most_cost(materials, weights) * 1_000_000
+            >= values.most(parts_lists.picked(needs, positions))
+      }
+    }
+  } by {
+    costs_add_up(materials, parts_lists.picked(needs, positions), catalog, values, weights)
+  }
+
+  materials
 }

@@ -118,7 +118,7 @@ pub fn Rule.verdict(self, totals: Totals) -> Verdict {
 }
 
 // The three formulas, as an agreement states them.
-spec fn is_met(
+pub spec fn is_met(
   rule: Rule,
   sale_down: Int,
   sale_up: Int,

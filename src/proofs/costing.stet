@@ -37,7 +37,7 @@ proof fn lines_add_up(catalog: Catalog, bought: Purchases, lot: Lot, lines: [Lin
   }
 
   claim lines.sum(line => if line.standing == :regional { 0 } else { line.cost.high })
-    == basket_cents(catalog, bought, lot, false)
+    == basket_cents(catalog, bought.currency, bought.materials, lot, false)
   claim lines.sum(line => if line.standing == :regional { line.cost.low } else { 0 })
-    == basket_cents(catalog, bought, lot, true)
+    == basket_cents(catalog, bought.currency, bought.materials, lot, true)
 }

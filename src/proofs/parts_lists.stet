@@ -32,7 +32,7 @@ proof fn one_more_entry(values: Values, list: [Entry], done: Int, needed: Fine, 
       + list[done].quantity.units * values.component(list[done].component)
 }
 
-spec fn need_at(needs: [Need], position: Int) -> Need {
+pub spec fn need_at(needs: [Need], position: Int) -> Need {
   needs.get(position) else Need { part: 0, quantity: Fine { low: 0, high: 0 } }
 }
 
@@ -40,7 +40,7 @@ pub spec fn picked(needs: [Need], order: [u32]) -> [Need] {
   order.map(position => need_at(needs, position))
 }
 
-pub proof fn all_are_picked(needs: [Need], order: [u32]) {
+proof fn all_are_picked(needs: [Need], order: [u32]) {
   require order.size == needs.size, grouping.is_arrangement(order)
   claim is_permutation(picked(needs, order), needs)
 
