@@ -224,11 +224,11 @@ fn Costing.add(edit self, currency: Size, totals: Totals) {
   proved require @lists_currencies_once()
   claim if succeeds {
     @lists_currencies_once()
-      and @totals.sums() == plus((old @totals).sums(), totals.sums())
+      and @totals.sums() == (old @totals).sums().plus(totals.sums())
       and every other: Size {
         @share(other)
           == if other == currency {
-            plus((old self).share(other), totals.sums())
+            (old self).share(other).plus(totals.sums())
           } else {
             (old self).share(other)
           }

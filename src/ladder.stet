@@ -1,6 +1,6 @@
 // Tests a lot as some of its amounts shift, a basis point at a time. This is the plain version.
 import ./money { Bounds, Cents, hundred_percent, max_lot_cents }
-import ./rules { Rule, Totals, Verdict }
+import ./rules { Rule, Sums, Totals, Verdict }
 
 // The size of a shift, in basis points. A fall of 100% would leave nothing to test.
 pub type Step = Int where 0 <= it < hundred_percent
@@ -25,6 +25,7 @@ pub fn Ladder.totals_at(self, step: Step) -> Totals {
   claim (result.foreign - @fixed.foreign) * 10_000 >= @moving.foreign * exact
   claim (result.regional - @fixed.regional) * 10_000 <= @moving.regional * exact
   claim (result.own - @fixed.own) * 10_000 <= @moving.own * exact
+  claim result.sums() == shifted(@whole(), @moving.sums(), @direction.sign * step)
 
   scale = hundred_percent + @direction.sign * step
   Totals {
@@ -41,7 +42,41 @@ pub fn Ladder.totals_at(self, step: Step) -> Totals {
 fn scaled_down(amount: Cents, scale: Int) -> Int { (amount * scale).floor_div(hundred_percent) }
 fn scaled_up(amount: Cents, scale: Int) -> Int { (amount * scale).ceil_div(hundred_percent) }
 
-pub fn Ladder.verdict_at(self, step: Step) -> Verdict { @rule.verdict(@totals_at(step)) }
+// A lot's totals, once the `moving` part of them has risen by this many basis points.
+pub spec fn shifted(whole: Sums, moving: Sums, rise: Int) -> Sums {
+  scale = 10_000 + rise
+  Sums {
+    sale_low: whole.sale_low - moving.sale_low + moving.sale_low * scale / 10_000,
+    sale_high: whole.sale_high - moving.sale_high + (moving.sale_high * scale + 9999) / 10_000,
+    foreign: whole.foreign - moving.foreign + (moving.foreign * scale + 9999) / 10_000,
+    regional: whole.regional - moving.regional + moving.regional * scale / 10_000,
+    own: whole.own - moving.own + moving.own * scale / 10_000,
+  }
+}
+
+pub spec fn Ladder.whole(self) -> Sums { @fixed.sums().plus(@moving.sums()) }
+
+pub spec fn Ladder.sums_at(self, step: Int) -> Sums {
+  shifted(@whole(), @moving.sums(), @direction.sign * step)
+}
+
+pub spec fn Ladder.flips_at(self, step: Int) -> Bool {
+  @rule.is_met_by(@sums_at(step)) != @rule.is_met_by(@whole())
+}
+
+pub spec fn Ladder.has_first_flip(self, found: Flip?, reach: Int) -> Bool {
+  flip = found else return every step in 0..reach + 1 { not @flips_at(step) }
+  1 <= flip.step <= reach
+    and @flips_at(flip.step)
+    and @rule.is_verdict(flip.verdict, @sums_at(flip.step))
+    and every step in 0..flip.step { not @flips_at(step) }
+}
+
+pub fn Ladder.verdict_at(self, step: Step) -> Verdict {
+  claim @rule.is_verdict(result, @sums_at(step))
+
+  @rule.verdict(@totals_at(step))
+}
 
 pub fn Ladder.qualifies_at(self, step: Step) -> Bool { @verdict_at(step) is not none }
 
@@ -68,8 +103,15 @@ pub fn plain_first_flip(ladder: Ladder, reach: Step) -> Flip? {
     }
   }
 
+  claim ladder.has_first_flip(result, reach)
+
+  prove ladder.sums_at(0) == ladder.whole()
   qualifies = ladder.qualifies_at(0)
   for step in 1..reach + 1 {
+    invariant every earlier in 0..step {
+      not ladder.flips_at(earlier) and ladder.qualifies_at(earlier) == qualifies
+    }
+
     if ladder.qualifies_at(step) != qualifies {
       return Flip { step, verdict: ladder.verdict_at(step) }
     }

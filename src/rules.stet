@@ -37,6 +37,16 @@ pub fn Totals.zero() -> Totals {
 // Totals for claims to work out, with no limits.
 pub spec data Sums { sale_low: Int, sale_high: Int, foreign: Int, regional: Int, own: Int }
 
+pub spec fn Sums.plus(self, other: Sums) -> Sums {
+  Sums {
+    sale_low: @sale_low + other.sale_low,
+    sale_high: @sale_high + other.sale_high,
+    foreign: @foreign + other.foreign,
+    regional: @regional + other.regional,
+    own: @own + other.own,
+  }
+}
+
 pub spec fn Totals.sums(self) -> Sums {
   Sums {
     sale_low: @sale.low,
@@ -96,6 +106,9 @@ pub fn Rule.best_test(self, totals: Totals) -> Test {
     if @test(method, totals) is some(other) { other.slack() <= result.slack() }
   }
 
+  claim @is_best(result.method, totals.sums())
+    and result.slack() == @slack(result.method, totals.sums())
+
   first_two = better(@test(:build_down, totals), @test(:build_up, totals))
   better(first_two, @test(:net_cost, totals)) else panic("a rule permits at least one method")
 }
@@ -112,6 +125,8 @@ pub type Verdict = Method?
 pub fn Rule.verdict(self, totals: Totals) -> Verdict {
   claim (result is not none)
     == is_met(self, totals.sale.low, totals.sale.high, totals.foreign, totals.regional, totals.own)
+
+  claim @is_verdict(result, totals.sums())
 
   best = @best_test(totals)
   if best.passes() { best.method } else { none }
@@ -130,6 +145,44 @@ pub spec fn is_met(
   (rule.build_down is some(down) and (sale_down - foreign) * 10_000 >= down * sale_down)
     or (rule.build_up is some(up) and regional * 10_000 >= up * sale_up)
     or (rule.net_cost is some(net) and (net_cost - foreign) * 10_000 >= net * net_cost)
+}
+
+// How far a method's content is above its threshold, in ten-thousandths of a cent.
+pub spec fn Rule.slack(self, method: Method, sums: Sums) -> Int {
+  needed = @threshold(method) else 0
+  match method {
+    :build_down => (10_000 - needed) * sums.sale_low - 10_000 * sums.foreign
+    :build_up => 10_000 * sums.regional - needed * sums.sale_high
+    :net_cost => (10_000 - needed) * (sums.regional + sums.own) - needed * sums.foreign
+  }
+}
+
+pub spec fn Rule.permits(self, method: Method) -> Bool { @threshold(method) is not none }
+
+pub spec fn Rule.is_met_by(self, sums: Sums) -> Bool {
+  (@permits(:build_down) and @slack(:build_down, sums) >= 0)
+    or (@permits(:build_up) and @slack(:build_up, sums) >= 0)
+    or (@permits(:net_cost) and @slack(:net_cost, sums) >= 0)
+}
+
+// No permitted method has more slack, and none that comes before it has as much.
+pub spec fn Rule.is_best(self, method: Method, sums: Sums) -> Bool {
+  @permits(method)
+    and not @beats(:build_down, method, sums)
+    and not @beats(:build_up, method, sums)
+    and not @beats(:net_cost, method, sums)
+}
+
+pub spec fn Rule.beats(self, other: Method, method: Method, sums: Sums) -> Bool {
+  @permits(other) and @slack(other, sums) + Int(Int(other) < Int(method)) > @slack(method, sums)
+}
+
+pub spec fn Rule.is_verdict(self, verdict: Verdict, sums: Sums) -> Bool {
+  if verdict is some(method) {
+    @is_met_by(sums) and @is_best(method, sums)
+  } else {
+    not @is_met_by(sums)
+  }
 }
 
 // A lot's amounts before any rounding, in parts of a cent that are as fine as need be.

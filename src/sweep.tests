@@ -32,7 +32,8 @@ fn any_threshold(method: Method, totals: Totals) -> Int? {
 }
 
 fn any_ladder(reach: Step) -> Ladder {
-  size = sim.one_of([3, 40, 1000, 10_000_000, max_lane_cents, money.max_lot_cents / 2])
+  size =
+    sim.one_of([3, 40, 1000, 10_000_000, max_lane_cents, 50_000_000_000, money.max_lot_cents / 2])
   unruled = Ladder {
     rule: Rule { net_cost: 0 },
     fixed: any_totals(size),

@@ -1,16 +1,6 @@
 // The steps by which a costing is built up.
 part of costing
 
-spec fn plus(a: Sums, b: Sums) -> Sums {
-  Sums {
-    sale_low: a.sale_low + b.sale_low,
-    sale_high: a.sale_high + b.sale_high,
-    foreign: a.foreign + b.foreign,
-    regional: a.regional + b.regional,
-    own: a.own + b.own,
-  }
-}
-
 spec fn parts_for(catalog: Catalog, purchases: [Purchases], lot: Lot, only: Int?) -> Sums {
   foreign = parts_cents(catalog, purchases, lot, only, false)
   regional = parts_cents(catalog, purchases, lot, only, true)
