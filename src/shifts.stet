@@ -1,9 +1,11 @@
 // Finds the smallest shift of an exchange rate or a price that changes a lot's verdict.
+part proofs/shifts
+
 import ./catalog { home_currency }
-import ./costing { Costing }
-import ./ladder { Direction, Flip, Ladder, Step }
+import ./costing { Costing, Exposure }
+import ./ladder { Direction, Flip, Ladder, Step, shifted }
 import ./money { Bounds }
-import ./rules { Rule, Totals }
+import ./rules { Rule, Sums, Totals }
 import ./sweep
 
 // What shifts. When a currency goes up, all that's paid or received in it is worth more.
@@ -38,28 +40,65 @@ pub data Shift { driver: Driver, ladder: Ladder }
 
 // Every shift that moves any of the lot's amounts, in the order that settles ties.
 pub fn all(rule: Rule, costs: Costing) -> List<Shift> {
-  totals = costs.totals
-  nothing = Totals.zero()
-  var drivers = List<(Driver, Totals)>()
-  for exposure in costs.exposures.sorted_by(exposure => exposure.currency) {
-    if exposure.currency == home_currency { continue }
-    drivers.push((:currency(exposure.currency), exposure.totals))
-  }
+  claim if costs.lists_currencies_once() { are_all_shifts(result, rule, costs) }
 
-  for driver in price_drivers { drivers.push((driver, driver.moved_prices(totals))) }
-
+  drivers = drivers_of(costs)
   var found = List<Shift>()
-  for (driver, moving) in drivers {
-    if moving == nothing { continue }
-    for direction in Direction.all {
-      found.push(Shift { driver, ladder: ladder_of(rule, totals, moving, direction) })
+  for done, (driver, moving) in drivers {
+    invariant if costs.lists_currencies_once() {
+      are_shifts_of(found, rule, costs, drivers[..done])
+    }
+
+    spec before = found
+    if moving != Totals.zero() {
+      found.push(Shift { driver, ladder: ladder_of(rule, costs.totals, moving, :up) })
+      found.push(Shift { driver, ladder: ladder_of(rule, costs.totals, moving, :down) })
+    }
+
+    proof if costs.lists_currencies_once() {
+      one_more_driver(before, found, rule, costs, drivers, done)
     }
   }
 
   found
 }
 
+// Each driver, with the part of the totals that it moves.
+fn drivers_of(costs: Costing) -> List<(Driver, Totals)> {
+  claim if costs.lists_currencies_once() { are_drivers_of(result, costs) }
+
+  var drivers = List<(Driver, Totals)>()
+  exposures = costs.exposures.sorted_by(exposure => exposure.currency)
+  proof if costs.lists_currencies_once() { sorted_shares(costs, exposures) }
+  for done, exposure in exposures {
+    invariant if costs.lists_currencies_once() {
+      are_moved(drivers, costs)
+        and (every each in drivers {
+          each.0 is :currency(currency)
+            and every later in done..exposures.size { currency < exposures[later].currency }
+        })
+        and every earlier in exposures[..done] {
+          earlier.currency == home_currency or has_driver(drivers, :currency(earlier.currency))
+        }
+    }
+
+    if exposure.currency == home_currency { continue }
+    spec before = drivers
+    drivers.push((:currency(exposure.currency), exposure.totals))
+    prove every each in before { drivers.has(each) }
+    prove drivers[before.size].0 == :currency(exposure.currency)
+  }
+
+  spec currencies = drivers
+  for driver in price_drivers { drivers.push((driver, driver.moved_prices(costs.totals))) }
+  proof if costs.lists_currencies_once() { with_prices(currencies, drivers, costs) }
+  drivers
+}
+
 pub fn ladder_of(rule: Rule, totals: Totals, moving: Totals, direction: Direction) -> Ladder {
+  claim result.rule == rule and result.direction == direction
+  claim result.whole() == totals.sums() and result.moving == moving
+
   Ladder { rule, fixed: without(totals, moving), moving, direction }
 }
 
@@ -74,13 +113,97 @@ fn without(whole: Totals, part: Totals) -> Totals {
 
 pub data TippingPoint { driver: Driver, direction: Direction, flip: Flip }
 
+// The part of a lot's totals that a driver moves.
+pub spec fn moved_by(costs: Costing, driver: Driver) -> Sums {
+  (whole, nothing) = (costs.totals.sums(), Totals.zero().sums())
+  match driver {
+    :currency(currency) => if currency == home_currency { nothing } else { costs.share(currency) }
+    :foreign_prices => Sums { ..nothing, foreign: whole.foreign }
+    :regional_prices => Sums { ..nothing, regional: whole.regional }
+    :sale_price => Sums { ..nothing, sale_low: whole.sale_low, sale_high: whole.sale_high }
+    :own_costs => Sums { ..nothing, own: whole.own }
+  }
+}
+
+pub spec fn sums_after(costs: Costing, driver: Driver, direction: Direction, step: Int) -> Sums {
+  shifted(costs.totals.sums(), moved_by(costs, driver), direction.sign * step)
+}
+
+pub spec fn is_tipped(
+  rule: Rule,
+  costs: Costing,
+  driver: Driver,
+  direction: Direction,
+  step: Int,
+) -> Bool {
+  rule.is_met_by(sums_after(costs, driver, direction, step)) != rule.is_met_by(costs.totals.sums())
+}
+
+// Of two shifts that tie, the one with the lower place is reported.
+pub spec fn place(driver: Driver, direction: Direction) -> Int {
+  after_currencies = 1 << 57
+  rank = match driver {
+    :currency(currency) => currency
+    :foreign_prices => after_currencies
+    :regional_prices => after_currencies + 1
+    :sale_price => after_currencies + 2
+    :own_costs => after_currencies + 3
+  }
+
+  2 * rank + Int(direction)
+}
+
+// The shift is no larger than another, and wins if they tie.
+pub spec fn TippingPoint.comes_by(self, driver: Driver, direction: Direction, step: Int) -> Bool {
+  @flip.step < step
+    or (@flip.step == step and place(@driver, @direction) <= place(driver, direction))
+}
+
+pub spec fn TippingPoint.is_real(self, rule: Rule, costs: Costing, reach: Int) -> Bool {
+  1 <= @flip.step <= reach
+    and is_tipped(rule, costs, @driver, @direction, @flip.step)
+    and rule.is_verdict(@flip.verdict, sums_after(costs, @driver, @direction, @flip.step))
+}
+
+// The shift changes the verdict, and no smaller one does, by any driver in either direction.
+pub spec fn is_tipping_point(found: TippingPoint?, rule: Rule, costs: Costing, reach: Int) -> Bool {
+  (if found is some(point) { point.is_real(rule, costs, reach) }) and every driver: Driver {
+    every direction: Direction {
+      every step in 0..reach + 1 {
+        if is_tipped(rule, costs, driver, direction, step) {
+          found is some(point) and point.comes_by(driver, direction, step)
+        }
+      }
+    }
+  }
+}
+
 // Returns none if no shift within reach makes a qualifying lot fail, or a failing one qualify.
 pub fn tipping_point(rule: Rule, costs: Costing, reach: Step) -> TippingPoint? {
+  claim if costs.lists_currencies_once() { is_tipping_point(result, rule, costs, reach) }
+
   var nearest: TippingPoint? = none, limit = reach
-  for shift in all(rule, costs) {
-    flip = sweep.first_flip(shift.ladder, limit) else continue
-    nearest = TippingPoint { driver: shift.driver, direction: shift.ladder.direction, flip }
-    limit = flip.step - 1
+  every_shift = all(rule, costs)
+  for done, shift in every_shift {
+    invariant limit == (nearest?.flip.step else reach + 1) - 1
+    invariant if costs.lists_currencies_once() {
+      is_nearest_of(nearest, every_shift, done, rule, costs, reach)
+    }
+
+    spec before = nearest
+    found = sweep.first_flip(shift.ladder, limit)
+    if found is some(flip) {
+      nearest = TippingPoint { driver: shift.driver, direction: shift.ladder.direction, flip }
+      limit = flip.step - 1
+    }
+
+    proof if costs.lists_currencies_once() {
+      one_more_shift(before, found, nearest, every_shift, done, rule, costs, reach)
+    }
+  }
+
+  proof if costs.lists_currencies_once() {
+    nothing_else_tips(nearest, every_shift, rule, costs, reach)
   }
 
   nearest
