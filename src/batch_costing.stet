@@ -11,8 +11,8 @@ import ./market { Market }
 import ./money { Bounds, max_lot_cents }
 import ./products { Product, Purchases }
 import ./recipe { Recipe, Run }
-import ./rules { Totals }
-import ./vectors { Floats, Ints, lanes, whole_numbers }
+import ./rules { Sums, Totals }
+import ./vectors { Floats, Ints, Lane, floats_round_to_nearest, lanes, nearest_int, whole_numbers }
 
 // A Totals in each lane, in whole cents.
 pub data Amounts {
@@ -23,15 +23,63 @@ pub data Amounts {
   own: Floats = [0.0; lanes],
 }
 
-pub fn Amounts.lane(self, k: Int) -> Totals {
+pub spec fn Amounts.sums(self, k: Lane) -> Sums {
+  Sums {
+    sale_low: whole_cents(@sale_low[k]),
+    sale_high: whole_cents(@sale_high[k]),
+    foreign: whole_cents(@foreign[k]),
+    regional: whole_cents(@regional[k]),
+    own: whole_cents(@own[k]),
+  }
+}
+
+pub spec fn whole_cents(amount: F64) -> Int {
+  if 0.0 <= amount <= 1e15 { Int(amount) } else { 0 }
+}
+
+pub spec fn is_cents(amount: F64, cents: Int) -> Bool {
+  0 <= cents <= max_lot_cents and amount == F64(cents)
+}
+
+// The lane has exactly these amounts, which are within the limit.
+pub spec fn Amounts.has(self, k: Lane, sums: Sums) -> Bool {
+  is_cents(@sale_low[k], sums.sale_low)
+    and is_cents(@sale_high[k], sums.sale_high)
+    and is_cents(@foreign[k], sums.foreign)
+    and is_cents(@regional[k], sums.regional)
+    and is_cents(@own[k], sums.own)
+    and sums.sale_low <= sums.sale_high
+}
+
+pub spec fn Amounts.is_whole(self, k: Lane) -> Bool { @has(k, @sums(k)) }
+
+pub proof fn amounts_are_read(amounts: Amounts, k: Lane) {
+  spec sums = amounts.sums(k)
+
+  require floats_round_to_nearest(), amounts.is_whole(k)
+
+  claim nearest_int(amounts.sale_low[k]) == sums.sale_low
+    and nearest_int(amounts.sale_high[k]) == sums.sale_high
+  claim nearest_int(amounts.foreign[k]) == sums.foreign
+    and nearest_int(amounts.regional[k]) == sums.regional
+  claim nearest_int(amounts.own[k]) == sums.own
+
+  vectors.whole_is_kept(amounts.sale_low[k], sums.sale_low)
+  vectors.whole_is_kept(amounts.sale_high[k], sums.sale_high)
+  vectors.whole_is_kept(amounts.foreign[k], sums.foreign)
+  vectors.whole_is_kept(amounts.regional[k], sums.regional)
+  vectors.whole_is_kept(amounts.own[k], sums.own)
+}
+
+pub fn Amounts.lane(self, k: Lane) -> Totals {
+  claim if floats_round_to_nearest() and @is_whole(k) { result.sums() == @sums(k) }
+
+  proof if floats_round_to_nearest() and @is_whole(k) { amounts_are_read(self, k) }
   Totals {
-    sale: Bounds {
-      low: vectors.nearest_int(@sale_low[k]),
-      high: vectors.nearest_int(@sale_high[k]),
-    },
-    foreign: vectors.nearest_int(@foreign[k]),
-    regional: vectors.nearest_int(@regional[k]),
-    own: vectors.nearest_int(@own[k]),
+    sale: Bounds { low: nearest_int(@sale_low[k]), high: nearest_int(@sale_high[k]) },
+    foreign: nearest_int(@foreign[k]),
+    regional: nearest_int(@regional[k]),
+    own: nearest_int(@own[k]),
   }
 }
 

@@ -70,7 +70,7 @@ pub inline fn Fine.in_cents(self, count: Int, rate: Rate) -> Bounds {
   Bounds { low: Int(low), high: Int(whole) + Int(most > whole * per_cent) }
 }
 
-spec fn is_floor(rounded: Int, numerator: Int, denominator: Int) -> Bool {
+pub spec fn is_floor(rounded: Int, numerator: Int, denominator: Int) -> Bool {
   rounded * denominator <= numerator < (rounded + 1) * denominator
 }
 

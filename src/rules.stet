@@ -47,6 +47,23 @@ pub spec fn Sums.plus(self, other: Sums) -> Sums {
   }
 }
 
+// A method's regional content is `content` over `base`.
+pub spec fn Sums.content(self, method: Method) -> Int {
+  match method {
+    :build_down => @sale_low - @foreign
+    :build_up => @regional
+    :net_cost => @regional + @own
+  }
+}
+
+pub spec fn Sums.base(self, method: Method) -> Int {
+  match method {
+    :build_down => @sale_low
+    :build_up => @sale_high
+    :net_cost => @regional + @own + @foreign
+  }
+}
+
 pub spec fn Totals.sums(self) -> Sums {
   Sums {
     sale_low: @sale.low,

@@ -162,14 +162,6 @@ proof fn large_slack_is_near(content: Int, base: Int, needed: Int, product: Int,
   claim is_within(F64(content) * 10_000.0 - F64(needed) * F64(base) - 0.0, slack, false)
 }
 
-spec fn content_and_base(method: Method, sums: Sums) -> (Int, Int) {
-  match method {
-    :build_down => (sums.sale_low - sums.foreign, sums.sale_low)
-    :build_up => (sums.regional, sums.sale_high)
-    :net_cost => (sums.regional + sums.own, sums.regional + sums.own + sums.foreign)
-  }
-}
-
 proof fn slack_is_near(
   bar: Bar,
   rule: Rule,
@@ -180,7 +172,7 @@ proof fn slack_is_near(
   float_content: F64,
   float_base: F64,
 ) {
-  spec (content, base) = (content_and_base(method, found).0, content_and_base(method, found).1)
+  spec (content, base) = (found.content(method), found.base(method))
 
   require bar.is_of(rule, method), are_all_close(found, exact, is_small)
   require float_content == F64(content), float_base == F64(base)
