@@ -2,17 +2,22 @@
 //
 // The parts are rounded and added up twice in floats, from costs just above and just below the
 // exact ones. If the two sums agree, they're right. If not, that lane's sum is worked out exactly.
+part proofs/batch_costing
+
 import masks
 import ./catalog { Catalog, home_currency }
-import ./costing { Costing }
+import ./costing { Costing, part_cents }
 import ./fine { EightPlaces, TooLarge }
+import ./floats
 import ./lots { Batch, Block }
 import ./market { Market }
 import ./money { Bounds, max_lot_cents }
-import ./products { Product, Purchases }
+import ./products { Material, Product, Purchases }
 import ./recipe { Recipe, Run }
 import ./rules { Sums, Totals }
-import ./vectors { Floats, Ints, Lane, floats_round_to_nearest, lanes, nearest_int, whole_numbers }
+import ./vectors {
+  Floats, Ints, Lane, floats_round_to_nearest, has_lane, lanes, nearest_int, whole_numbers,
+}
 
 // A Totals in each lane, in whole cents.
 pub data Amounts {
@@ -214,6 +219,13 @@ inline fn add_up(
   rounding: F64,
   spare_bits: Int,
 ) -> Sum {
+  claim every case: RunCase {
+    if case.fits(made_of, run, scale, days, rounding, spare_bits) {
+      has_lane(result.unsure, case.lane)
+        or result.cents[case.lane] == F64(case.cents_before(made_of, run, run.end))
+    }
+  }
+
   // The first scale is nudged so that whole cents round to themselves, and the second the other
   // way.
   lean = if rounding < 0.0 { nudge } else { -nudge }
@@ -222,14 +234,50 @@ inline fn add_up(
   var sum = [whole_numbers; lanes], check = [whole_numbers; lanes]
   (costs, digit_bits) = (made_of.costs[..run.end], made_of.digit_bits[..run.end])
   for term in run.start..run.dated {
+    invariant every case: RunCase {
+      if case.fits(made_of, run, scale, days, rounding, spare_bits) {
+        case.is_between(made_of, run, term, sum[case.lane], check[case.lane])
+      }
+    }
+
+    spec (sum_before, check_before) = (sum, check)
     other = Int(digit_bits[term] > spare_bits)
     for k in 0..lanes {
       sum[k] += costs[term].mul_add(scales[0][k], rounding)
       check[k] += costs[term].mul_add(scales[other][k], rounding)
     }
+
+    prove every case: RunCase {
+      if case.fits(made_of, run, scale, days, rounding, spare_bits) {
+        case.is_between(made_of, run, term + 1, sum[case.lane], check[case.lane])
+      }
+    } by {
+      k = case.lane
+      one_more_term(
+        case,
+        made_of,
+        run,
+        scale,
+        days,
+        rounding,
+        spare_bits,
+        term,
+        sum_before[k],
+        check_before[k],
+        sum[k],
+        check[k],
+      )
+    }
   }
 
   for term in run.dated..run.end {
+    invariant every case: RunCase {
+      if case.fits(made_of, run, scale, days, rounding, spare_bits) {
+        case.is_between(made_of, run, term, sum[case.lane], check[case.lane])
+      }
+    }
+
+    spec (sum_before, check_before) = (sum, check)
     other = Int(digit_bits[term] > spare_bits)
     covered = made_of.days[Int(run.first_days) + Int(term) - Int(run.dated)]
     for k in 0..lanes {
@@ -237,14 +285,47 @@ inline fn add_up(
       sum[k] += if applies { costs[term].mul_add(scales[0][k], rounding) } else { 0.0 }
       check[k] += if applies { costs[term].mul_add(scales[other][k], rounding) } else { 0.0 }
     }
+
+    prove every case: RunCase {
+      if case.fits(made_of, run, scale, days, rounding, spare_bits) {
+        case.is_between(made_of, run, term + 1, sum[case.lane], check[case.lane])
+      }
+    } by {
+      k = case.lane
+      one_more_term(
+        case,
+        made_of,
+        run,
+        scale,
+        days,
+        rounding,
+        spare_bits,
+        term,
+        sum_before[k],
+        check_before[k],
+        sum[k],
+        check[k],
+      )
+    }
   }
 
   unsure = masks.bitmask_x16(k => sum[k] != check[k])
+  prove every case: RunCase {
+    if case.fits(made_of, run, scale, days, rounding, spare_bits)
+        and sum[case.lane] == check[case.lane] {
+      sum[case.lane] - whole_numbers == F64(case.cents_before(made_of, run, run.end))
+    }
+  } by {
+    sums_that_agree(case, made_of, run, sum[case.lane], check[case.lane])
+  }
+
   for k in 0..lanes { sum[k] -= whole_numbers }
   Sum { cents: sum, unsure }
 }
 
 inline fn times(numbers: Floats, factor: F64) -> Floats {
+  claim every k: Lane { identical(result[k], numbers[k] * factor) }
+
   var products = [0.0; lanes]
   for k in 0..lanes { products[k] = numbers[k] * factor }
   products

@@ -12,7 +12,7 @@ import ./sheet { Cells, Name, Place, Sheet }
 import ./vocabulary { Vocabulary }
 
 // The cost of all of one bought part that goes into one unit of a product, in the part's currency.
-pub data Material { part: Size, cost: Fine }
+pub data Material { part: Size, cost: Fine } where cost.high > 0
 
 // The materials that are paid for in one currency.
 pub data Purchases { currency: Size, materials: List<Material> }

@@ -8,7 +8,7 @@ import ./factory { Factory }
 import ./products { Material, Product, Purchases }
 
 // A term is one material, over a stretch of days in which it stays regional or stays foreign.
-data Term { cost: F64, digit_bits: u8, days: Days, material: u32 }
+pub data Term { cost: F64, digit_bits: u8, days: Days, material: u32 }
 
 // Ranges of a recipe's terms. Those from `dated` on cover only some of the days, which are listed
 // from `first_days` on.
@@ -295,23 +295,57 @@ fn Term.of(trillionths: i128, days: Days, material: Int) -> Term {
   }
 }
 
-fn wide_digit_bits(number: i128) -> u8 {
-  if Int.of(number) is some(narrow) { digit_bits(narrow) } else { 128 }
+pub fn wide_digit_bits(number: i128) -> u8 {
+  claim never panics
+  claim result == 128 or has_digits(number, result)
+
+  if Int.of(number) is some(narrow) and narrow >= 0 { digit_bits(narrow) } else { 128 }
 }
 
-fn cents(trillionths: i128) -> F64 { F64(trillionths) / 1e18 }
+// It converts the two halves, since the prover doesn't know how a whole i128 is rounded.
+pub fn cents(trillionths: i128) -> F64 {
+  high = Int.of(trillionths >> 62) else return F64(trillionths) / 1e18
+  cents_of_halves(high, Int(trillionths & ((1 << 62) - 1)))
+}
+
+pub fn cents_of_halves(high: Int, low: Int) -> F64 { (F64(high) * F64(1 << 62) + F64(low)) / 1e18 }
 
 // How many bits a number needs, without the zeros at its end.
 pub fn digit_bits(number: Int) -> u8 {
+  require number >= 0
+  claim never panics
+  claim terminates
+  claim has_digits(number, result)
+
   var digits = number
-  while digits != 0 and digits % 10 == 0 { digits /= 10 }
-  u8(u64(digits).bit_width())
+  spec var zeros = 0
+  while digits != 0 and digits % 10 == 0 {
+    invariant zeros >= 0 and digits * 10.power(zeros) == number and digits >= 0
+    decreases digits
+
+    digits /= 10
+    spec zeros += 1
+  }
+
+  bits = u8(u64(digits).bit_width())
+  prove Digits { value: digits, zeros }.make(number, bits)
+  bits
+}
+
+pub spec data Digits { value: Int, zeros: Int }
+
+pub spec fn Digits.make(self, number: Int, bits: Int) -> Bool {
+  bits >= 0 and @zeros >= 0 and 0 <= @value < 1 << bits and @value * 10.power(@zeros) == number
+}
+
+pub spec fn has_digits(number: Int, bits: Int) -> Bool {
+  any digits: Digits { digits.make(number, bits) }
 }
 
 expect [0, 1, 1000, 25_500, 256].map(digit_bits) == [0, 1, 1, 8, 9]
 
 // The terms that a run stands for.
-spec fn Recipe.terms(self, run: Run, all_days: Days) -> [Term] {
+pub spec fn Recipe.terms(self, run: Run, all_days: Days) -> [Term] {
   require @has_run(run)
 
   range_list(run.start, run.end).map(term => Term {
@@ -322,18 +356,18 @@ spec fn Recipe.terms(self, run: Run, all_days: Days) -> [Term] {
   })
 }
 
-spec fn Recipe.has_run(self, run: Run) -> Bool {
+pub spec fn Recipe.has_run(self, run: Run) -> Bool {
   run.start <= run.dated <= run.end <= @costs.size
     and @costs.size == @digit_bits.size == @materials.size
     and run.first_days + run.end - run.dated <= @days.size
 }
 
-spec fn times_counted(terms: [Term], material: Int, day: Int) -> Int {
+pub spec fn times_counted(terms: [Term], material: Int, day: Int) -> Int {
   terms.count(term => term.material == material and term.days.first <= day <= term.days.last)
 }
 
 // On each day, a material is counted once: as regional if that's its standing, or else as foreign.
-spec fn is_counted(
+pub spec fn is_counted(
   regional: [Term],
   foreign: [Term],
   material: Int,
@@ -349,18 +383,18 @@ spec fn is_counted(
 }
 
 // A regional term has its material's lower bound, and a foreign one its upper bound.
-spec fn are_priced(terms: [Term], materials: [Material], is_regional: Bool) -> Bool {
+pub spec fn are_priced(terms: [Term], materials: [Material], is_regional: Bool) -> Bool {
   every term in terms {
     materials.get(term.material) is some(material)
       and term.is_worth(if is_regional { material.cost.low } else { material.cost.high })
   }
 }
 
-spec fn Term.is_worth(self, trillionths: i128) -> Bool {
+pub spec fn Term.is_worth(self, trillionths: i128) -> Bool {
   identical(@cost, cents(trillionths)) and @digit_bits == wide_digit_bits(trillionths)
 }
 
-spec fn are_terms_of(
+pub spec fn are_terms_of(
   regional: [Term],
   foreign: [Term],
   materials: [Material],
@@ -375,7 +409,7 @@ spec fn are_terms_of(
     }
 }
 
-spec fn Recipe.holds(
+pub spec fn Recipe.holds(
   self,
   basket: Basket,
   bought: Purchases,
@@ -394,7 +428,12 @@ spec fn Recipe.holds(
     )
 }
 
-spec fn Recipe.is_for(self, purchases: [Purchases], histories: [History], all_days: Days) -> Bool {
+pub spec fn Recipe.is_for(
+  self,
+  purchases: [Purchases],
+  histories: [History],
+  all_days: Days,
+) -> Bool {
   @baskets.size == purchases.size and every number in 0..purchases.size {
     @holds(@baskets[number], purchases[number], histories, all_days)
   }

@@ -65,7 +65,16 @@ pub inline fn nearest_int(number: F64) -> Int {
 // it.
 pub spec fn floats_round_to_nearest() -> Bool {
   opaque
-  every number: F64 { is_read_right(number) }
+  (every number: F64 { is_read_right(number) }) and every sum: F64 {
+    every number: F64 { is_added_right(sum, number) }
+  }
+}
+
+pub fn is_added_right(sum: F64, number: F64) -> Bool {
+  if not (5.6e15 <= sum <= 7.9e15 and -1e15 <= number <= 1e15) { return true }
+  if not (4.5e15 <= sum + number <= 9e15) { return false }
+  added = Int(sum + number) - Int(sum)
+  sum + number == F64(Int(sum + number)) and F64(added - 1) + 0.5 <= number <= F64(added + 1) - 0.5
 }
 
 pub fn is_read_right(number: F64) -> Bool {
@@ -83,6 +92,13 @@ pub proof fn nearest_is_near(number: F64) {
 
   unfold floats_round_to_nearest()
   prove is_read_right(number)
+}
+
+pub proof fn sum_is_near(sum: F64, number: F64) {
+  require floats_round_to_nearest()
+  claim is_added_right(sum, number)
+
+  unfold floats_round_to_nearest()
 }
 
 pub proof fn whole_is_kept(number: F64, whole: Int) {

@@ -25,6 +25,19 @@ test "the nearest whole number is read right, for any float" (number: F64, whole
   expect is_read_right(number) and is_read_right(F64(whole) + number % 1.0)
 }
 
+test "a sum near `whole_numbers` grows by the nearest whole number, beside every tie" {
+  for total in [0, 1, -1, 2, 999_999_999_999_999, -1_000_000_000_000_000] {
+    for number in edges().flat_map(around) {
+      expect is_added_right(whole_numbers + F64(total), number)
+    }
+  }
+}
+
+test "such a sum does that for any float" (total: Large, number: F64, whole: Large) {
+  sum = whole_numbers + F64(total)
+  expect is_added_right(sum, number) and is_added_right(sum, F64(whole) + number % 1.0)
+}
+
 type Divisor = Int where 1 <= it <= 1 << 50
 
 test "a quotient is rounded exactly" (a: Int, b: Int, divisor: Divisor) {
