@@ -2,15 +2,16 @@
 //
 // The parts are rounded and added up twice in floats, from costs just above and just below the
 // exact ones. If the two sums agree, they're right. If not, that lane's sum is worked out exactly.
-part proofs/batch_costing
+part proofs/batch_costing, proofs/baskets
 
 import masks
 import ./catalog { Catalog, home_currency }
 import ./costing { Costing, part_cents }
+import ./declarations { Days }
 import ./fine { EightPlaces, TooLarge }
 import ./floats
-import ./lots { Batch, Block }
-import ./market { Market }
+import ./lots { Batch, Block, Lot }
+import ./market { Market, float_rate, is_converted }
 import ./money { Bounds, max_lot_cents }
 import ./products { Material, Product, Purchases }
 import ./recipe { Recipe, Run }
@@ -104,6 +105,50 @@ pub inline fn Costs.doubtful(self) -> u16 {
   })
 }
 
+// One of a batch's lots, with what the market and the recipe were made from.
+pub spec data LotCase { lane: Lane, lot: Lot, catalog: Catalog, all_days: Days }
+
+// The lot is in that lane, and the plain version finds no mistake in it.
+pub spec fn LotCase.fits(
+  self,
+  market: Market,
+  purchases: [Purchases],
+  made_of: Recipe,
+  batch: Batch,
+) -> Bool {
+  floats_round_to_nearest()
+    and batch.has(@lane, @lot)
+    and market.quotes(@catalog, batch.dates[@lane], @lot.date.day_number())
+    and market.is_in_lots.get(@lot.sale.currency) == true
+    and market.is_in_lots.get(@lot.own_cost.currency) == true
+    and made_of.is_for(purchases, @catalog.histories, @all_days)
+    and @all_days.has(@lot.date.day_number())
+    and products.are_in_order(purchases, @catalog.currencies.size)
+    and costing.is_sound(@catalog, purchases, @lot)
+}
+
+pub spec fn LotCase.sums(self, purchases: [Purchases], only: Int?) -> Sums {
+  costing.sums_for(@catalog, purchases, @lot, only)
+}
+
+// The exposures are the lot's, for each currency before `end`.
+pub spec fn LotCase.has_exposures(
+  self,
+  purchases: [Purchases],
+  exposures: [Exposure],
+  end: Int,
+) -> Bool {
+  (every later, each in exposures {
+    home_currency < each.currency < end
+      and each.amounts.has(@lane, @sums(purchases, each.currency))
+      and every earlier in 0..later { exposures[earlier].currency < each.currency }
+  })
+    and every currency in 1..end {
+      @sums(purchases, currency) == Totals.zero().sums()
+        or any each in exposures { each.currency == currency }
+    }
+}
+
 pub simd fn cost(
   market: Market,
   product: Product,
@@ -112,80 +157,134 @@ pub simd fn cost(
   lots: [u32],
   edit costs: Costs,
 ) {
-  batch = block.batch(vectors.leading(lots))
-  days = market.day_numbers(batch.dates)
-  var all_units = 0
-  for k in 0..lanes { all_units |= batch.units[k] }
-  units = vectors.to_floats(batch.units)
+  claim every case: LotCase {
+    if block.batch(vectors.leading(lots)) returns batch
+        and case.fits(market, product.purchases, made_of, batch) {
+      costs.totals.has(case.lane, case.sums(product.purchases, none))
+        and case.has_exposures(product.purchases, costs.exposures, case.catalog.currencies.size)
+    }
+  }
 
+  cost_batch(market, product.purchases, made_of, block.batch(vectors.leading(lots)), edit costs)
+}
+
+inline fn cost_batch(
+  market: Market,
+  purchases: [Purchases],
+  made_of: Recipe,
+  batch: Batch,
+  edit costs: Costs,
+) {
+  claim every case: LotCase {
+    if case.fits(market, purchases, made_of, batch) {
+      costs.totals.has(case.lane, case.sums(purchases, none))
+        and case.has_exposures(purchases, costs.exposures, case.catalog.currencies.size)
+    }
+  }
+
+  sizes = Sizes.of(market, batch)
   (sale_low, sale_high) = market.convert(batch.sales, batch.sale_currencies, batch.dates)
-  (own, _) = market.convert(batch.own_costs, batch.own_currencies, batch.dates)
+  (own, _own_high) = market.convert(batch.own_costs, batch.own_currencies, batch.dates)
   var all_foreign = [0.0; lanes], all_regional = [0.0; lanes], number = 0, exposed = 0
+  prove every case: LotCase {
+    if case.fits(market, purchases, made_of, batch) { case.has_converted(sale_low, sale_high, own) }
+  } by {
+    amounts_are_converted(
+      case, market, purchases, made_of, batch, sale_low, sale_high, own, _own_high,
+    )
+  }
 
   for currency, is_in_lots in market.is_in_lots {
+    invariant 0 <= exposed <= costs.exposures.size and number >= 0
+    invariant every case: LotCase {
+      if case.fits(market, purchases, made_of, batch) {
+        is_next(purchases, number, currency)
+          and case.has_parts(purchases[..number], all_regional, all_foreign)
+      }
+    }
+
+    invariant every case: LotCase {
+      if case.fits(market, purchases, made_of, batch) {
+        case.has_exposures(purchases, costs.exposures[..exposed], currency)
+      }
+    }
+
     is_bought = number < made_of.baskets.size and made_of.baskets[number].currency == currency
-    if not is_bought and not is_in_lots { continue }
+    spec (basket, earlier) = (number, costs.exposures[..exposed])
+    prove every case: LotCase {
+      if case.fits(market, purchases, made_of, batch) {
+        is_bought == (number < purchases.size and purchases[number].currency == currency)
+          and if not is_bought {
+            case.has_share(purchases, currency, [0.0; lanes], [0.0; lanes])
+          }
+      }
+    } by {
+      share_is_one_basket(case, purchases, number, currency)
+    }
 
-    var regional = Sum {}, foreign = Sum {}
+    var regional = [0.0; lanes], foreign = [0.0; lanes]
     if is_bought {
-      scale = market.scale(currency, batch.dates, units)
-      spare_bits = exact_bits - u64(all_units).bit_width() - market.digit_bits[currency]
-      basket = made_of.baskets[number]
-      regional = add_up(made_of, basket.regional, scale, days, round_down, spare_bits)
-      foreign = add_up(made_of, basket.foreign, scale, days, round_up, spare_bits)
-
-      var unsure = u64(regional.unsure | foreign.unsure)
-
-      // A regional part counts at its lower bound, but its upper one has to be within the limit
-      // too.
-      if basket.spread > 0.0 {
-        unsure |= masks.bitmask_x16(
-          k => regional.cents[k] + basket.spread * scale[k] > F64(max_lot_cents - 2)
-        )
-      }
-
-      while unsure != 0 {
-        k = masks.first_set_bit(unsure)
-        lot = Scaling {
-          day: days[k],
-          units: batch.units[k],
-          rate: market.rate(currency, batch.dates[k]),
-        }
-
-        regional.cents[k] = lot.add_up(product.purchases[number], made_of, basket.regional).0
-        foreign.cents[k] = lot.add_up(product.purchases[number], made_of, basket.foreign).1
-        unsure = masks.clear_first_set_bit(unsure)
-      }
-
+      (regional, foreign) = cost_basket(market, purchases, made_of, number, batch, sizes)
+      spec (regional_before, foreign_before) = (all_regional, all_foreign)
       for k in 0..lanes {
-        all_foreign[k] += foreign.cents[k]
-        all_regional[k] += regional.cents[k]
+        all_foreign[k] += foreign[k]
+        all_regional[k] += regional[k]
+      }
+
+      prove every case: LotCase {
+        if case.fits(market, purchases, made_of, batch) {
+          case.has_parts(purchases[..number + 1], all_regional, all_foreign)
+            and case.has_share(purchases, currency, regional, foreign)
+        }
+      } by {
+        share_is_one_basket(case, purchases, number, currency)
+        one_more_basket(
+          case, purchases, number, regional_before, foreign_before, regional, foreign, all_regional,
+          all_foreign,
+        )
       }
 
       number += 1
     }
 
-    if currency == home_currency { continue }
-    is_named = masks.bitmask_x16(
-      k => (batch.sale_currencies[k] == currency) | (batch.own_currencies[k] == currency)
-    )
-    if not is_bought and is_named == 0 { continue }
+    is_exposed =
+      currency != home_currency and (is_bought or (is_in_lots and is_named(batch, currency)))
+    if is_exposed {
+      if exposed == costs.exposures.size {
+        costs.exposures.push(Exposure { amounts: Amounts {}, currency })
+      }
 
-    if exposed == costs.exposures.size {
-      costs.exposures.push(Exposure { amounts: Amounts {}, currency })
+      costs.exposures[exposed].set(currency, batch, sale_low, sale_high, own, regional, foreign)
+      prove every case: LotCase {
+        if case.fits(market, purchases, made_of, batch) {
+          case.has_exposures(purchases, costs.exposures[..exposed + 1], currency + 1)
+        }
+      } by {
+        exposure_is_right(
+          case,
+          purchases,
+          costs.exposures[exposed],
+          batch,
+          sale_low,
+          sale_high,
+          own,
+          regional,
+          foreign,
+        )
+        one_more_exposure(case, purchases, earlier, costs.exposures[..exposed + 1], currency)
+      }
+
+      exposed += 1
+    } else {
+      prove every case: LotCase {
+        if case.fits(market, purchases, made_of, batch) {
+          case.has_exposures(purchases, earlier, currency + 1)
+        }
+      } by {
+        share_is_one_basket(case, purchases, basket, currency)
+        prove currency == home_currency or case.sums(purchases, currency) == Totals.zero().sums()
+      }
     }
-
-    costs.exposures[exposed].currency = currency
-    edit amounts = costs.exposures[exposed].amounts
-    amounts.regional = regional.cents
-    amounts.foreign = foreign.cents
-    for k in 0..lanes {
-      amounts.sale_low[k] = if batch.sale_currencies[k] == currency { sale_low[k] } else { 0.0 }
-      amounts.sale_high[k] = if batch.sale_currencies[k] == currency { sale_high[k] } else { 0.0 }
-      amounts.own[k] = if batch.own_currencies[k] == currency { own[k] } else { 0.0 }
-    }
-
-    exposed += 1
   }
 
   costs.exposures.truncate(exposed)
@@ -194,6 +293,144 @@ pub simd fn cost(
   costs.totals.foreign = all_foreign
   costs.totals.regional = all_regional
   costs.totals.own = own
+  prove every case: LotCase {
+    if case.fits(market, purchases, made_of, batch) {
+      costs.totals.has(case.lane, case.sums(purchases, none))
+    }
+  } by {
+    prove purchases[..number] == purchases and case.has_parts(purchases, all_regional, all_foreign)
+  }
+}
+
+// Whether any lot's sale value or own cost is in the currency.
+inline fn is_named(batch: Batch, currency: Int) -> Bool {
+  claim every k: Lane {
+    result or (batch.sale_currencies[k] != currency and batch.own_currencies[k] != currency)
+  }
+
+  masks.bitmask_x16(
+    k => (batch.sale_currencies[k] == currency) | (batch.own_currencies[k] == currency)
+  ) != 0
+}
+
+inline fn Exposure.set(
+  edit self,
+  currency: Size,
+  batch: Batch,
+  sale_low: Floats,
+  sale_high: Floats,
+  own: Floats,
+  regional: Floats,
+  foreign: Floats,
+) {
+  claim @currency == currency and @is_made_of(batch, sale_low, sale_high, own, regional, foreign)
+
+  @currency = currency
+  @amounts.regional = regional
+  @amounts.foreign = foreign
+  for k in 0..lanes {
+    @amounts.sale_low[k] = if batch.sale_currencies[k] == currency { sale_low[k] } else { 0.0 }
+    @amounts.sale_high[k] = if batch.sale_currencies[k] == currency { sale_high[k] } else { 0.0 }
+    @amounts.own[k] = if batch.own_currencies[k] == currency { own[k] } else { 0.0 }
+  }
+}
+
+// What every basket needs to know of the lots. No lot's units have more bits than `unit_bits`.
+data Sizes { days: Ints, units: Floats, unit_bits: Int }
+
+inline fn Sizes.of(market: Market, batch: Batch) -> Sizes {
+  claim result.are_of(market, batch)
+
+  var all_units = 0
+  for k in 0..lanes {
+    invariant all_units < 0 or every done in 0..k { 0 <= batch.units[done] <= all_units }
+
+    all_units |= batch.units[k]
+  }
+
+  Sizes {
+    days: market.day_numbers(batch.dates),
+    units: vectors.to_floats(batch.units),
+    unit_bits: u64(all_units).bit_width(),
+  }
+}
+
+// The regional and foreign cents of the parts that are bought in one currency.
+inline fn cost_basket(
+  market: Market,
+  purchases: [Purchases],
+  made_of: Recipe,
+  number: Size,
+  batch: Batch,
+  sizes: Sizes,
+) -> (Floats, Floats) {
+  proved require sizes.are_of(market, batch)
+  claim every case: LotCase {
+    if case.fits(market, purchases, made_of, batch) {
+      number < purchases.size
+        and case.has_basket(purchases[number], result.0[case.lane], result.1[case.lane])
+    }
+  }
+
+  basket = made_of.baskets[number]
+  scale = market.scale(basket.currency, batch.dates, sizes.units)
+  spare_bits = exact_bits - sizes.unit_bits - market.digit_bits[basket.currency]
+  var regional = add_up(made_of, basket.regional, scale, sizes.days, round_down, spare_bits)
+  var foreign = add_up(made_of, basket.foreign, scale, sizes.days, round_up, spare_bits)
+  prove every case: LotCase {
+    if case.fits(market, purchases, made_of, batch) {
+      case.has_runs(purchases[number], made_of, basket)
+        and case.run(purchases[number], true)
+          .fits(made_of, basket.regional, scale, sizes.days, round_down, spare_bits)
+        and case.run(purchases[number], false)
+          .fits(made_of, basket.foreign, scale, sizes.days, round_up, spare_bits)
+    }
+  } by {
+    runs_fit(case, market, purchases, made_of, number, batch, sizes, scale, spare_bits)
+  }
+
+  var unsure = u64(regional.unsure | foreign.unsure)
+
+  // A regional part counts at its lower bound, but its upper one has to be within the limit too.
+  if basket.spread > 0.0 {
+    unsure |= masks.bitmask_x16(
+      k => regional.cents[k] + basket.spread * scale[k] > F64(max_lot_cents - 2)
+    )
+  }
+
+  prove every k: Lane {
+    has_bit(unsure, k) or not (has_lane(regional.unsure, k) or has_lane(foreign.unsure, k))
+  }
+
+  while unsure != 0 {
+    invariant every case: LotCase {
+      if case.fits(market, purchases, made_of, batch) and not has_bit(unsure, case.lane) {
+        case.has_basket(purchases[number], regional.cents[case.lane], foreign.cents[case.lane])
+      }
+    }
+
+    k = masks.first_set_bit(unsure)
+    lot = Scaling {
+      day: sizes.days[k],
+      units: batch.units[k],
+      rate: market.rate(basket.currency, batch.dates[k]),
+    }
+
+    regional.cents[k] = lot.add_up(purchases[number], made_of, basket.regional).0
+    foreign.cents[k] = lot.add_up(purchases[number], made_of, basket.foreign).1
+    prove every case: LotCase {
+      if case.fits(market, purchases, made_of, batch) and case.lane == k {
+        case.has_basket(purchases[number], regional.cents[k], foreign.cents[k])
+      }
+    } by {
+      prove case.run(purchases[number], true).lot == lot
+        and case.run(purchases[number], false).lot == lot
+    }
+
+    unsure = masks.clear_first_set_bit(unsure)
+  }
+
+  (regional.cents, foreign.cents)
 }
 
 // More than the error of all the float operations in a part's cost, which is below 10 in 2^53.
@@ -335,10 +572,26 @@ data Scaling { day: Int, units: Int, rate: Int }
 
 // The exact sums with each part rounded down, and up. They're infinite if the lot is a mistake.
 fn Scaling.add_up(self, purchases: Purchases, made_of: Recipe, run: Run) -> (F64, F64) {
+  claim every case: RunCase {
+    if case.lot == self and case.materials == purchases.materials and case.is_sound(made_of, run) {
+      (if case.regional { result.0 } else { result.1 })
+        == F64(case.cents_before(made_of, run, run.end))
+    }
+  }
+
   mistaken = (F64.infinity(), F64.infinity())
   if @rate == 0 { return mistaken }
-  var low = 0.0, high = 0.0
+  var low = 0, high = 0
   for term in run.start..run.end {
+    invariant low <= high
+    invariant every case: RunCase {
+      if case.lot == self
+          and case.materials == purchases.materials
+          and case.is_sound(made_of, run) {
+        (if case.regional { low } else { high }) == case.cents_before(made_of, run, term)
+      }
+    }
+
     if term >= run.dated and not made_of.days[run.first_days + term - run.dated].has(@day) {
       continue
     }
@@ -350,9 +603,20 @@ fn Scaling.add_up(self, purchases: Purchases, made_of: Recipe, run: Run) -> (F64
       return mistaken
     }
 
-    low += F64(cents.low)
-    high += F64(cents.high)
+    low += cents.low
+    high += cents.high
+    prove every case: RunCase {
+      if case.lot == self
+          and case.materials == purchases.materials
+          and case.is_sound(made_of, run) {
+        low <= max_lot_cents
+      }
+    } by {
+      cents_only_grow(case, made_of, run, term + 1, run.end)
+    }
+
+    if low > max_lot_cents { return mistaken }
   }
 
-  (low, high)
+  (F64(low), F64(high))
 }

@@ -101,6 +101,27 @@ pub spec fn part_cents(material: Material, scale: Int, regional: Bool) -> Int {
   }
 }
 
+// The lot has every rate that it needs, and none of its amounts is too large.
+pub spec fn is_sound(catalog: Catalog, purchases: [Purchases], lot: Lot) -> Bool {
+  can_convert(catalog, lot, lot.sale)
+    and can_convert(catalog, lot, lot.own_cost)
+    and parts_cents(catalog, purchases, lot, none, false) <= max_lot_cents
+    and parts_cents(catalog, purchases, lot, none, true) <= max_lot_cents
+    and every bought in purchases { can_buy(catalog, lot, bought) }
+}
+
+pub spec fn can_convert(catalog: Catalog, lot: Lot, amount: Amount) -> Bool {
+  rate_on(catalog, amount.currency, lot) > 0
+    and converted(catalog, lot, amount) <= max_lot_cents * 100_000_000
+}
+
+pub spec fn can_buy(catalog: Catalog, lot: Lot, bought: Purchases) -> Bool {
+  rate = rate_on(catalog, bought.currency, lot)
+  rate > 0 and every material in bought.materials {
+    material.cost.high * (lot.units * rate) <= max_lot_cents * 1_000_000_000_000_000_000
+  }
+}
+
 // The totals in one currency.
 pub spec fn Costing.share(self, currency: Int) -> Sums {
   (@exposures.first_where(each => each.currency == currency)?.totals else Totals.zero()).sums()
@@ -130,6 +151,7 @@ fn cost_unless_too_large(plant: Factory, lot: Lot) -> Costing {
   costing.lines.reserve(product.purchases.sum(purchases => purchases.materials.size))
   for done, purchases in product.purchases {
     invariant costing.lists_currencies_once()
+    invariant every bought in product.purchases[..done] { can_buy(plant.catalog, lot, bought) }
     invariant costing.totals.sums()
       == parts_for(plant.catalog, product.purchases[..done], lot, none)
     invariant every currency: Size {
@@ -158,10 +180,16 @@ fn add_lines(plant: Factory, lot: Lot, purchases: Purchases, edit lines: List<Li
       }
   }
 
+  claim if succeeds { can_buy(plant.catalog, lot, purchases) }
+
   day = lot.date.day_number()
   rate = rate_for(plant, lot, purchases.currency)
   for done, material in purchases.materials {
     invariant lines.size == (old lines).size + done
+    invariant every earlier in purchases.materials[..done] {
+      earlier.cost.high * (lot.units * rate.units) <= max_lot_cents * 1_000_000_000_000_000_000
+    }
+
     invariant every at in 0..done {
       is_line_for(
         lines[(old lines).size + at],
@@ -189,6 +217,7 @@ fn rate_for(plant: Factory, lot: Lot, currency: Size) -> Rate {
 }
 
 fn convert(plant: Factory, lot: Lot, amount: Amount) -> Bounds {
+  claim if succeeds { can_convert(plant.catalog, lot, amount) }
   claim if succeeds {
     result.low == converted(plant.catalog, lot, amount) / 100_000_000
       and result.high == (converted(plant.catalog, lot, amount) + 99_999_999) / 100_000_000
@@ -222,6 +251,10 @@ fn add_up(lines: [Line]) -> Totals {
 
 fn Costing.add(edit self, currency: Size, totals: Totals) {
   proved require @lists_currencies_once()
+  claim if succeeds {
+    @totals.foreign <= max_lot_cents and @totals.regional <= max_lot_cents
+  }
+
   claim if succeeds {
     @lists_currencies_once()
       and @totals.sums() == (old @totals).sums().plus(totals.sums())

@@ -8,7 +8,7 @@ import ./packed { Packed }
 import ./products { Product }
 import ./sheet { Name, Place, Sheet }
 import ./spans { Spans }
-import ./vectors { Count, Ints, lanes, looked_up }
+import ./vectors { Count, Ints, Lane, lanes, looked_up }
 import ./vocabulary { Vocabulary }
 
 pub const file_name = "lots.csv"
@@ -34,6 +34,15 @@ pub data Batch {
   skipped_lines: Ints,  // How many of the block's earlier lines don't start a lot.
 }
 
+// The lane has the lot's units and amounts.
+pub spec fn Batch.has(self, k: Lane, lot: Lot) -> Bool {
+  @units[k] == lot.units
+    and @sales[k] == lot.sale.value.units
+    and @sale_currencies[k] == lot.sale.currency
+    and @own_costs[k] == lot.own_cost.value.units
+    and @own_currencies[k] == lot.own_cost.currency
+}
+
 // The rows number their products, dates and currencies in the block's own way. The lists give the
 // factory's number for each.
 pub data Block {
@@ -57,6 +66,14 @@ pub inline fn Block.batch(self, numbers: Ints) -> Batch {
     own_currencies: looked_up(own_currencies, @currencies),
     skipped_lines,
   }
+}
+
+// Notes that a block has these products or currencies.
+pub fn mark(numbers: [Int], edit is_used: [Bool]) {
+  claim every number in numbers { is_used.get(number) == true }
+  claim every number, was_used in old is_used { is_used[number] or not was_used }
+
+  for number in numbers { is_used[number] = true }
 }
 
 // In the order of the file. `names` has an item for each block.

@@ -5,6 +5,7 @@ import parallel
 import time { Date, DayNumber }
 import ./declarations { Days, History, Standing, Stretch }
 import ./factory { Factory }
+import ./lots
 import ./products { Material, Product, Purchases }
 
 // A term is one material, over a stretch of days in which it stays regional or stays foreign.
@@ -59,15 +60,7 @@ pub fn all(plant: Factory) -> List<Recipe> {
       every product in earlier.products { has_lots.get(product) == true }
     }
 
-    for position, product in block.products {
-      invariant every earlier in plant.lots.blocks[..done] {
-        every product_ in earlier.products { has_lots.get(product_) == true }
-      }
-
-      invariant every product_ in block.products[..position] { has_lots.get(product_) == true }
-
-      has_lots[product] = true
-    }
+    lots.mark(block.products, edit has_lots)
   }
 
   parallel.filled_by(has_lots.size, product => {

@@ -157,3 +157,12 @@ proof fn order_is_ignored(
     counts_are_kept(foreign, all_days, number, day)
   }
 }
+
+pub proof fn more_bits(number: Int, bits: Int, more: Int) {
+  require has_digits(number, bits), bits <= more
+  claim has_digits(number, more)
+
+  prove every digits: Digits {
+    if digits.make(number, bits) { digits.make(number, more) }
+  }
+}
