@@ -59,6 +59,11 @@ pub spec fn Amounts.has(self, k: Lane, sums: Sums) -> Bool {
 
 pub spec fn Amounts.is_whole(self, k: Lane) -> Bool { @has(k, @sums(k)) }
 
+pub proof fn amounts_are_kept(amounts: Amounts, k: Lane, sums: Sums) {
+  require amounts.has(k, sums)
+  claim amounts.sums(k) == sums and amounts.is_whole(k)
+}
+
 pub proof fn amounts_are_read(amounts: Amounts, k: Lane) {
   spec sums = amounts.sums(k)
 
@@ -93,6 +98,61 @@ pub data Exposure { amounts: Amounts, currency: Size }
 
 // The exposures are in order of their currencies, and leave out the home one.
 pub data Costs { totals: Amounts = Amounts {}, exposures: List<Exposure> = [] }
+
+// The lane has the costing's totals, and its share in each currency but the home one.
+pub spec fn Costs.has(self, k: Lane, plain: Costing) -> Bool {
+  @totals.has(k, plain.totals.sums())
+    and (every later, each in @exposures {
+      each.currency != home_currency
+        and each.amounts.has(k, plain.share(each.currency))
+        and plain.share(each.currency).is_within(plain.totals.sums())
+        and every earlier in 0..later { @exposures[earlier].currency < each.currency }
+    })
+    and every currency: Size {
+      currency == home_currency
+        or plain.share(currency) == Totals.zero().sums()
+        or any each in @exposures { each.currency == currency }
+    }
+}
+
+// One lane's costing, without its lines or its share in the home currency.
+pub fn Costs.lane(self, k: Lane) -> Costing {
+  claim every plain: Costing {
+    if floats_round_to_nearest() and @has(k, plain) {
+      result.lists_currencies_once() and result.totals == plain.totals and every currency: Size {
+        currency == home_currency or result.share(currency) == plain.share(currency)
+      }
+    }
+  }
+
+  var exposures = List<costing.Exposure>()
+  for done, each in @exposures {
+    invariant exposures.size == done
+    invariant every at, made in exposures {
+      made.currency == @exposures[at].currency
+        and if floats_round_to_nearest() and @exposures[at].amounts.is_whole(k) {
+          made.totals.sums() == @exposures[at].amounts.sums(k)
+        }
+    }
+
+    exposures.push(costing.Exposure { currency: each.currency, totals: each.amounts.lane(k) })
+  }
+
+  prove every plain: Costing {
+    if floats_round_to_nearest() and @has(k, plain) {
+      @totals.is_whole(k)
+        and @totals.sums(k) == plain.totals.sums()
+        and every made in exposures { made.totals.sums() == plain.share(made.currency) }
+    }
+  } by {
+    amounts_are_kept(@totals, k, plain.totals.sums())
+    prove every at, made in exposures { made.totals.sums() == plain.share(made.currency) } by {
+      amounts_are_kept(@exposures[at].amounts, k, plain.share(made.currency))
+    }
+  }
+
+  Costing { lines: [], exposures, totals: @totals.lane(k) }
+}
 
 // Has a bit for each lane that may lack a rate or be too large, and so has to be costed plainly.
 pub inline fn Costs.doubtful(self) -> u16 {

@@ -1,5 +1,6 @@
 import sim
 import ./batch_rules
+import ./costing { Exposure }
 import ./money { Bounds }
 import ./products { Product }
 import ./rules { Totals }

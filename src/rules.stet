@@ -47,6 +47,13 @@ pub spec fn Sums.plus(self, other: Sums) -> Sums {
   }
 }
 
+pub spec fn Sums.is_within(self, whole: Sums) -> Bool {
+  0 <= @sale_low <= @sale_high <= whole.sale_high
+    and 0 <= @foreign <= whole.foreign
+    and 0 <= @regional <= whole.regional
+    and 0 <= @own <= whole.own
+}
+
 // A method's regional content is `content` over `base`.
 pub spec fn Sums.content(self, method: Method) -> Int {
   match method {
