@@ -176,6 +176,16 @@ pub spec fn LotCase.fits(
   made_of: Recipe,
   batch: Batch,
 ) -> Bool {
+  @is_in(market, purchases, made_of, batch) and costing.is_sound(@catalog, purchases, @lot)
+}
+
+pub spec fn LotCase.is_in(
+  self,
+  market: Market,
+  purchases: [Purchases],
+  made_of: Recipe,
+  batch: Batch,
+) -> Bool {
   floats_round_to_nearest()
     and batch.has(@lane, @lot)
     and market.quotes(@catalog, batch.dates[@lane], @lot.date.day_number())
@@ -184,7 +194,6 @@ pub spec fn LotCase.fits(
     and made_of.is_for(purchases, @catalog.histories, @all_days)
     and @all_days.has(@lot.date.day_number())
     and products.are_in_order(purchases, @catalog.currencies.size)
-    and costing.is_sound(@catalog, purchases, @lot)
 }
 
 pub spec fn LotCase.sums(self, purchases: [Purchases], only: Int?) -> Sums {

@@ -21,6 +21,7 @@ pub data Costing { lines: List<Line>, exposures: List<Exposure>, totals: Totals 
 pub fn cost(plant: Factory, lot: Lot) -> Costing {
   claim if succeeds {
     result.is_of(plant.catalog, plant.products[lot.product].purchases, lot)
+      and is_sound(plant.catalog, plant.products[lot.product].purchases, lot)
   }
 
   cost_unless_too_large(plant, lot) catch TooLarge(_) {
@@ -144,6 +145,7 @@ pub spec fn Costing.is_of(self, catalog: Catalog, purchases: [Purchases], lot: L
 fn cost_unless_too_large(plant: Factory, lot: Lot) -> Costing {
   claim if succeeds {
     result.is_of(plant.catalog, plant.products[lot.product].purchases, lot)
+      and is_sound(plant.catalog, plant.products[lot.product].purchases, lot)
   }
 
   product = plant.products[lot.product]

@@ -1,19 +1,24 @@
 // Assesses every lot, a block to a core and a batch of one product at a time.
+part proofs/results
+
 import masks
 import parallel
-import ./assessment
-import ./batch_costing { Costs }
+import ./assessment { Assessment }
+import ./batch_costing { Costs, LotCase }
 import ./batch_rules { Tests }
-import ./batch_shifts { Search, Tips }
+import ./batch_shifts { Search, TipCase, Tips }
+import ./costing { Costing }
 import ./factory { Factory }
 import ./grouping { Grouping }
 import ./ladder { Step }
 import ./lots { Block }
 import ./market { Market }
 import ./packed { Packed }
+import ./products { Product, Purchases }
 import ./recipe { Recipe }
+import ./rules
 import ./sheet { Mistake }
-import ./vectors { Count, Ints, lanes }
+import ./vectors { Count, Ints, Lane, has_lane, lanes }
 
 // An Assessment in each lane.
 pub data Assessments {
@@ -192,28 +197,184 @@ simd fn Work.assess(
   members: [u32],
   can_lose: Bool,
 ) {
+  lack_shares = @judge(plant, market, number, made_of, block, members)
+  @results.push(number, @tests, lack_shares, @tips, members.size)
+  if can_lose { @failures.add(members, @tests) }
+}
+
+// One of a batch's lots, and what the plain version makes of it.
+spec data Expected { case: LotCase, costs: Costing, plain: Assessment }
+
+// The lot is in that lane, and the market and the recipe are the factory's.
+spec fn Expected.is_in(
+  self,
+  market: Market,
+  product: Product,
+  made_of: Recipe,
+  block: Block,
+  members: [u32],
+) -> Bool {
+  if block.batch(vectors.leading(members)) returns batch
+      and @case.is_in(market, product.purchases, made_of, batch) {
+    return @case.lane < members.size
+  }
+
+  false
+}
+
+spec fn Expected.is_plain(self, plant: Factory, block: Block, members: [u32], reach: Step) -> Bool {
+  if members.get(@case.lane) is some(member)
+      and plant.lots.lot(block, member) returns lot
+      and costing.cost(plant, lot) returns costs
+      and assessment.assess(plant, lot, reach) returns plain {
+    return identical(@case.catalog, plant.catalog)
+      and identical(@case.lot, lot)
+      and identical(@costs, costs)
+      and @plain == plain
+  }
+
+  false
+}
+
+spec fn Expected.is_met(self, tests: Tests, lack_shares: Ints, tips: Tips) -> Bool {
+  (k, best) = (@case.lane, @plain.best)
+  tests.methods[k] == Int(best.method)
+    and tests.margins[k] == best.margin()
+    and tests.shares[k] == (best.share() else 0)
+    and lack_shares[k] == Int(best.share() is none)
+    and tests.duties[k] == @plain.duty
+    and tips.has(k, @plain.tipping_point)
+}
+
+// Fills `tests` and `tips`, and returns a 1 for each lot that has no share.
+inline fn Work.judge(
+  edit self,
+  plant: Factory,
+  market: Market,
+  number: Int,
+  made_of: Recipe,
+  block: Block,
+  members: [u32],
+) -> Ints {
+  // Each lot gets the plain version's method, margin, share, duty and tipping point.
+  claim if succeeds {
+    every expected: Expected {
+      if expected.is_in(market, plant.products[number], made_of, block, members)
+          and expected.case.lot.product == number
+          and expected.is_plain(plant, block, members, old @reach) {
+        expected.is_met(@tests, result, @tips)
+      }
+    }
+  }
+
   product = plant.products[number]
+  doubtful = @judge_in_lanes(market, product, made_of, block, members)
+  var lack_shares = [0; lanes], left = u64(doubtful)
+  prove every expected: Expected {
+    if expected.case.lot.product == number and expected.is_plain(plant, block, members, @reach) {
+      expected.is_described(product, @reach)
+    }
+  } by {
+    plain_is_described(expected, plant, block, members, @reach)
+  }
+
+  while left != 0 {
+    invariant every expected: Expected {
+      if expected.is_in(market, product, made_of, block, members)
+          and expected.case.lot.product == number
+          and expected.is_plain(plant, block, members, @reach)
+          and not has_bit(left, expected.case.lane) {
+        expected.is_met(@tests, lack_shares, @tips)
+      }
+    }
+
+    k = masks.first_set_bit(left)
+    plain =
+      assessment.assess(plant, plant.lots.lot(block, members[min(k, members.size - 1)]), @reach)
+    prove every expected: Expected {
+      if expected.case.lane == k and expected.is_plain(plant, block, members, @reach) {
+        expected.plain == plain
+      }
+    }
+
+    set_lane(k, plain, edit @tests, edit lack_shares, edit @tips)
+    left = masks.clear_first_set_bit(left)
+  }
+
+  lack_shares
+}
+
+// Returns a bit for each lane that's left to the plain version.
+inline fn Work.judge_in_lanes(
+  edit self,
+  market: Market,
+  product: Product,
+  made_of: Recipe,
+  block: Block,
+  members: [u32],
+) -> u16 {
+  claim @reach == old @reach
+  claim every expected: Expected {
+    if expected.is_in(market, product, made_of, block, members)
+        and expected.is_described(product, @reach)
+        and not has_lane(result, expected.case.lane) {
+      expected.is_met(@tests, [0; lanes], @tips)
+    }
+  }
+
   batch_costing.cost(market, product, made_of, block, members, edit @costs)
   batch_rules.apply(product, @costs.totals, edit @tests)
   doubtful = @costs.doubtful() | @tests.doubtful
   wanted = u16((1 << members.size) - 1) & ~doubtful
   @search.find(product.rule, @costs, @tests.margins, wanted, @reach, edit @tips)
-
-  var lack_shares = [0; lanes], left = u64(doubtful)
-  while left != 0 {
-    k = masks.first_set_bit(left)
-    plain =
-      assessment.assess(plant, plant.lots.lot(block, members[min(k, members.size - 1)]), @reach)
-    share = plain.best.share()
-    (@tests.methods[k], @tests.margins[k]) = (Int(plain.best.method), plain.best.margin())
-    (@tests.shares[k], lack_shares[k]) = (share else 0, Int(share is none))
-    @tests.duties[k] = plain.duty
-    @tips.set(k, plain.tipping_point)
-    left = masks.clear_first_set_bit(left)
+  prove every k: Lane {
+    k >= members.size
+      or has_lane(doubtful, k)
+      or (has_lane(wanted, k) and not has_lane(@tests.doubtful, k))
   }
 
-  @results.push(number, @tests, lack_shares, @tips, members.size)
-  if can_lose { @failures.add(members, @tests) }
+  prove every expected: Expected {
+    if expected.is_in(market, product, made_of, block, members)
+        and expected.is_described(product, @reach)
+        and not has_lane(doubtful, expected.case.lane) {
+      expected.is_met(@tests, [0; lanes], @tips)
+    }
+  } by {
+    Expected { case, costs, plain } = expected
+    prove case.fits(market, product.purchases, made_of, block.batch(vectors.leading(members)))
+    costs_agree(case, product.purchases, @costs, costs)
+    batch_costing.amounts_are_kept(@costs.totals, case.lane, costs.totals.sums())
+    tests_agree(case.lane, product, costs, @reach, plain, @tests)
+    prove TipCase { lane: case.lane, plain: costs, point: plain.tipping_point }.fits(
+      product.rule, @costs, @tests.margins, @reach,
+    )
+  }
+
+  doubtful
+}
+
+fn set_lane(
+  k: Lane,
+  plain: Assessment,
+  edit tests: Tests,
+  edit lack_shares: Ints,
+  edit tips: Tips,
+) {
+  claim every expected: Expected {
+    if (if expected.case.lane == k {
+      expected.plain == plain
+    } else {
+      expected.is_met(old tests, old lack_shares, old tips)
+    }) {
+      expected.is_met(tests, lack_shares, tips)
+    }
+  }
+
+  share = plain.best.share()
+  (tests.methods[k], tests.margins[k]) = (Int(plain.best.method), plain.best.margin())
+  (tests.shares[k], lack_shares[k]) = (share else 0, Int(share is none))
+  tests.duties[k] = plain.duty
+  tips.set(k, plain.tipping_point)
 }
 
 // A block's Losses, as they're found.

@@ -139,6 +139,20 @@ proof fn baskets_only_add(case: LotCase, purchases: [Purchases], number: Int, re
   }
 }
 
+pub proof fn share_is_within(case: LotCase, purchases: [Purchases], currency: Size) {
+  claim case.sums(purchases, currency).is_within(case.sums(purchases, none))
+
+  prove every bought in purchases {
+    case.basket_cents(bought, true) >= 0 and case.basket_cents(bought, false) >= 0
+  } by {
+    no_basket_is_negative(case, bought, true)
+    no_basket_is_negative(case, bought, false)
+  }
+
+  prove costing.converted(case.catalog, case.lot, case.lot.sale) >= 0
+  prove costing.converted(case.catalog, case.lot, case.lot.own_cost) >= 0
+}
+
 proof fn no_basket_is_negative(case: LotCase, bought: Purchases, regional: Bool) {
   claim case.basket_cents(bought, regional) >= 0
 

@@ -1,0 +1,70 @@
+// Why answers that meet the same description as the plain version's are the same as its.
+part of results
+
+spec fn Expected.is_described(self, product: Product, reach: Step) -> Bool {
+  @costs.is_of(@case.catalog, product.purchases, @case.lot)
+    and costing.is_sound(@case.catalog, product.purchases, @case.lot)
+    and @plain.is_of(product, @costs, reach)
+}
+
+proof fn plain_is_described(
+  expected: Expected,
+  plant: Factory,
+  block: Block,
+  members: [u32],
+  reach: Step,
+) {
+  require expected.is_plain(plant, block, members, reach),
+    expected.case.lot.product < plant.products.size
+  claim expected.is_described(plant.products[expected.case.lot.product], reach)
+
+  lot = expected.case.lot
+  prove costing.cost(plant, lot) returns costs and identical(costs, expected.costs)
+  prove costing.is_sound(plant.catalog, plant.products[lot.product].purchases, lot)
+}
+
+proof fn costs_agree(case: LotCase, purchases: [Purchases], costs: Costs, plain: Costing) {
+  require plain.is_of(case.catalog, purchases, case.lot),
+    costing.is_sound(case.catalog, purchases, case.lot)
+  require costs.totals.has(case.lane, case.sums(purchases, none))
+  require case.has_exposures(purchases, costs.exposures, case.catalog.currencies.size)
+  claim costs.has(case.lane, plain)
+
+  prove every each in costs.exposures {
+    plain.share(each.currency).is_within(plain.totals.sums())
+  } by {
+    batch_costing.share_is_within(case, purchases, each.currency)
+  }
+
+  prove every bought in purchases { bought.currency < case.catalog.currencies.size }
+  prove every currency: Size {
+    if currency >= case.catalog.currencies.size {
+      case.sums(purchases, currency) == rules.Totals.zero().sums()
+    }
+  }
+}
+
+proof fn tests_agree(
+  k: Lane,
+  product: Product,
+  costs: Costing,
+  reach: Step,
+  plain: Assessment,
+  tests: Tests,
+) {
+  spec sums = costs.totals.sums()
+
+  require plain.is_of(product, costs, reach)
+  require tests.has_verdict(k, product.rule, sums),
+    tests.has_share_and_duty(k, product.duty_rate, sums)
+
+  claim tests.methods[k] == Int(plain.best.method)
+  claim tests.margins[k] == plain.best.margin()
+    and (tests.margins[k] >= 0) == product.rule.is_met_by(sums)
+  claim plain.best.share() == tests.shares[k] and tests.duties[k] == plain.duty
+
+  prove tests.methods[k] == Int(plain.best.method)
+  prove plain.best.content == sums.content(plain.best.method)
+    and plain.best.base == sums.base(plain.best.method)
+  prove plain.best.slack() == product.rule.slack(plain.best.method, sums)
+}
