@@ -1,8 +1,8 @@
 // Finds the missing declarations that would rescue one lot. This is the plain version, which also
 // takes the lots that the lanes can't.
-import ./costing { Costing }
+import ./costing { Costing, Line }
 import ./money { Bounds }
-import ./rules { Rule, Totals }
+import ./rules { Rule, Sums, Totals }
 
 // A part that counts as foreign only for want of a declaration.
 pub data Gap { part: Size, cost: Bounds }
@@ -16,12 +16,41 @@ pub type Case {
   pub readonly requested: List<Size> = [],
 }
 
+// The totals once these gaps' parts are regional.
+spec fn with_declared(totals: Totals, gaps: [Gap]) -> Sums {
+  Sums {
+    ..totals.sums(),
+    foreign: totals.foreign - gaps.sum(gap => gap.cost.high),
+    regional: totals.regional + gaps.sum(gap => gap.cost.low),
+  }
+}
+
+spec fn gaps_in(lines: [Line]) -> [Gap] {
+  lines
+    .filter(line => line.standing.is_missing)
+    .map(line => Gap { part: line.part, cost: line.cost })
+}
+
 // Returns none if the lot qualifies already, can't be rescued, or has no duty to rescue.
 pub fn case_for(rule: Rule, costs: Costing, duty: Int) -> Case? {
+  claim (result is not none)
+    == (duty != 0
+      and not rule.is_met_by(costs.totals.sums())
+      and rule.is_met_by(with_declared(costs.totals, gaps_in(costs.lines))))
+  claim if result is some(case) {
+    case.rule == rule
+      and case.totals == costs.totals
+      and case.duty == duty
+      and is_permutation(case.gaps, gaps_in(costs.lines))
+  }
+
   if duty == 0 or rule.verdict(costs.totals) is not none { return none }
 
   var gaps = List<Gap>(), at_best = costs.totals
-  for line in costs.lines {
+  for done, line in costs.lines {
+    invariant gaps == gaps_in(costs.lines[..done])
+      and at_best.sums() == with_declared(costs.totals, gaps)
+
     if not line.standing.is_missing { continue }
     gap = Gap { part: line.part, cost: line.cost }
     gaps.push(gap)
@@ -48,29 +77,88 @@ pub type Parts = List<Size>
 // Returns each declaration that would rescue the lot alone. If there's none, it returns one set: as
 // many of the dearest as it takes.
 pub fn Case.remedies(self) -> List<Parts> {
+  claim result.size > 0 and every parts in result { @is_rescued_by(parts) }
+
   shortfall = -@rule.best_test(@totals).margin()
   var singles = List<Parts>()
-  for gap in @gaps {
+  for position, gap in @gaps {
+    invariant every parts in singles { @is_rescued_by(parts) }
+
     if gap.cost.high < shortfall { break }
-    if @rule.verdict(declared(@totals, gap)) is not none { singles.push([gap.part]) }
+    if @rule.verdict(declared(@totals, gap)) is not none {
+      proof more_never_hurt(self, position, position + 1, [gap.part])
+      singles.push([gap.part])
+    }
   }
 
   if not singles.is_empty() { return singles }
 
   var totals = @totals, parts = List<Size>()
-  for gap in @gaps {
+  for done, gap in @gaps {
+    invariant totals.sums() == with_declared(@totals, @gaps[..done])
+    invariant parts == @gaps[..done].map(each => each.part)
+
     totals = declared(totals, gap)
     parts.push(gap.part)
-    if @rule.verdict(totals) is not none { return [parts.sorted()] }
+    if @rule.verdict(totals) is not none {
+      spec listed = parts
+      together = parts.sorted()
+      prove every at in 0..done + 1 { listed[at] == @gaps[at].part and together.has(listed[at]) }
+      proof more_never_hurt(self, 0, done + 1, together)
+      return [together]
+    }
   }
 
   panic("a case qualifies with all of its gaps declared")
 }
 
+spec fn Case.is_rescued_by(self, parts: [Size]) -> Bool {
+  @rule.is_met_by(with_declared(@totals, @gaps.filter(gap => parts.has(gap.part))))
+}
+
+// If a run of the gaps would rescue the lot, so would any parts that include theirs.
+proof fn more_never_hurt(case: Case, first: Int, end: Int, parts: [Size]) {
+  require 0 <= first <= end <= case.gaps.size,
+    every at in first..end { parts.has(case.gaps[at].part) }
+  require case.rule.is_met_by(with_declared(case.totals, case.gaps[first..end]))
+  claim case.is_rescued_by(parts)
+
+  (run, asked) = (case.gaps[first..end], case.gaps.filter(gap => parts.has(gap.part)))
+  run_is_among(case.gaps, first, end, parts)
+  content_only_helps(case.rule, with_declared(case.totals, run), with_declared(case.totals, asked))
+}
+
+proof fn run_is_among(gaps: [Gap], first: Int, end: Int, parts: [Size]) {
+  spec asked = gaps.filter(gap => parts.has(gap.part))
+
+  require 0 <= first <= end <= gaps.size, every at in first..end { parts.has(gaps[at].part) }
+
+  claim gaps[first..end].sum(gap => gap.cost.low) <= asked.sum(gap => gap.cost.low)
+  claim gaps[first..end].sum(gap => gap.cost.high) <= asked.sum(gap => gap.cost.high)
+
+  last = gaps.size - 1
+  if last >= 0 {
+    run_is_among(gaps[..last], min(first, last), min(end, last), parts)
+  }
+}
+
+proof fn content_only_helps(rule: Rule, before: Sums, after: Sums) {
+  require after == Sums { ..before, foreign: after.foreign, regional: after.regional }
+  require after.foreign <= before.foreign, after.regional >= before.regional, rule.is_met_by(before)
+  claim rule.is_met_by(after)
+}
+
 pub fn Case.is_rescued(self) -> Bool { @rule.verdict(@totals) is not none }
 
 pub fn Case.declare(edit self, parts: Set<Size>) {
-  for gap in @gaps {
+  // Each part counts once, since it's then no longer a gap.
+  claim @totals.sums() == with_declared(old @totals, (old @gaps).filter(gap => parts.has(gap.part)))
+  claim @gaps == (old @gaps).filter(gap => not parts.has(gap.part))
+
+  for done, gap in @gaps {
+    invariant @totals.sums()
+      == with_declared(old @totals, @gaps[..done].filter(each => parts.has(each.part)))
+
     if not parts.has(gap.part) { continue }
     @totals = declared(@totals, gap)
     @requested.push(gap.part)
