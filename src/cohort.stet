@@ -46,6 +46,12 @@ data Member { date: Int, units: Int, shortfall: Int, duty: Int, position: Int }
 
 // Counts the open lots afresh, given the parts that have been requested so far.
 pub fn Cohort.count(edit self, evidence: Evidence, requested: Set<Size>) {
+  // No duty is promised twice: it's that of lots that were open, and that are now closed for good.
+  claim none_reopens(old @is_open, @is_open)
+  claim if (old self).open_members(evidence.losses) returns members {
+    @tally.is_covered_by(members, @is_open)
+  }
+
   made_of = evidence.recipes[@product]
   gap_count = made_of.gap_parts.size
   var remedies = Remedies.new(made_of, part => requested.has(part))
@@ -57,7 +63,12 @@ pub fn Cohort.count(edit self, evidence: Evidence, requested: Set<Size>) {
 
   var sets = Vocabulary.new(), gaps = List.filled(8 * remedies.gaps.size, u8(0))
 
-  for batch in @open_members(evidence.losses).chunks(lanes) {
+  members = @open_members(evidence.losses)
+  for first in 0..members.size by lanes {
+    invariant none_reopens(old @is_open, @is_open)
+    invariant tally.is_covered_by(members.first_items(first), @is_open)
+
+    batch = members[first..min(first + lanes, members.size)]
     var dates = [0; lanes], units = [0.0; lanes], shortfalls = [0.0; lanes]
     for k in 0..lanes {
       member = batch[min(k, batch.size - 1)]
@@ -66,6 +77,10 @@ pub fn Cohort.count(edit self, evidence: Evidence, requested: Set<Size>) {
 
     remedies.find(evidence.market, made_of, dates, units, shortfalls)
     for k, member in batch {
+      invariant none_reopens(old @is_open, @is_open)
+      invariant tally.is_covered_by(members[..first + k], @is_open)
+
+      spec was_open = copy @is_open
       for word, each in remedies.gaps { gaps.store_le64(8 * word, each[k]) }
       var prospect = remedies.prospect(k)
       if prospect == :unsure { prospect = @settle(evidence, member, requested, edit gaps) }
@@ -96,6 +111,8 @@ pub fn Cohort.count(edit self, evidence: Evidence, requested: Set<Size>) {
           tally.set_duties[set] += member.duty
         }
       }
+
+      proof closing_only_adds(members[..first + k], was_open, @is_open)
     }
   }
 
@@ -110,7 +127,36 @@ pub fn Cohort.count(edit self, evidence: Evidence, requested: Set<Size>) {
   @tally = tally
 }
 
+spec fn none_reopens(before: [Bool], after: [Bool]) -> Bool {
+  after.size == before.size
+    and every position in 0..before.size { before[position] or not after[position] }
+}
+
+spec fn Member.is_closed(self, is_open: [Bool]) -> Bool {
+  0 <= @position < is_open.size and not is_open[@position]
+}
+
+spec fn Tally.is_covered_by(self, members: [Member], is_open: [Bool]) -> Bool {
+  @rescued_lots <= members.count(member => member.is_closed(is_open))
+    and @rescued_duty
+      <= members.sum(member => if member.is_closed(is_open) { max(member.duty, 0) } else { 0 })
+}
+
+proof fn closing_only_adds(members: [Member], before: [Bool], after: [Bool]) {
+  require none_reopens(before, after)
+  claim members.count(member => member.is_closed(before))
+    <= members.count(member => member.is_closed(after))
+  claim members.sum(member => if member.is_closed(before) { max(member.duty, 0) } else { 0 })
+    <= members.sum(member => if member.is_closed(after) { max(member.duty, 0) } else { 0 })
+
+  if members.size > 0 {
+    closing_only_adds(members[..members.size - 1], before, after)
+  }
+}
+
 fn Tally.add_rescued(edit self, duty: Int, day: i32, gaps: [u8]) {
+  claim @rescued_lots == old @rescued_lots + 1 and @rescued_duty == old @rescued_duty + duty
+
   @rescued_lots += 1
   @rescued_duty += duty
   each_gap(gaps, gap => {
@@ -118,10 +164,22 @@ fn Tally.add_rescued(edit self, duty: Int, day: i32, gaps: [u8]) {
   })
 }
 
+spec fn are_open_once(members: [Member], is_open: [Bool], end: Int) -> Bool {
+  every at, member in members {
+    0 <= member.position < min(end, is_open.size)
+      and is_open[member.position]
+      and (at == 0 or members[at - 1].position < member.position)
+  }
+}
+
 simd fn Cohort.open_members(self, losses: [Losses]) -> List<Member> {
+  claim are_open_once(result, @is_open, @is_open.size)
+
   var members = List<Member>(), position = 0
   members.reserve(@is_open.size)
   for number, rows in @rows {
+    invariant position >= 0 and are_open_once(members, @is_open, position)
+
     if @rows.get(number + 2) is some(later) {
       losses[later.block].block.rows.prefetch_range(later.first, later.end)
       losses[later.block].stakes.prefetch_range(later.first, later.end)
@@ -129,10 +187,14 @@ simd fn Cohort.open_members(self, losses: [Losses]) -> List<Member> {
 
     lost = losses[rows.block]
     for first in rows.first..rows.end by lanes {
+      invariant position >= 0 and are_open_once(members, @is_open, position)
+
       numbers = vectors.counting(first, rows.end)
       batch = lost.block.batch(numbers)
       [shortfalls, duties] = lost.stakes.rows(numbers)
       for k in 0..min(lanes, rows.end - first) {
+        invariant position >= 0 and are_open_once(members, @is_open, position)
+
         if @is_open[position] {
           members.push(Member {
             date: batch.dates[k],
