@@ -2,6 +2,7 @@
 // amounts of every size, round numbers that land exactly on a cent or a threshold, and long lists.
 import sim
 import ./factory { Factory }
+import ./samples
 
 const currencies: List<Text> = ["USD", "MXN", "CNY", "=€"]
 
@@ -130,5 +131,84 @@ pub fn stepped_factory(powers: Int) -> Factory {
     "parts_lists.csv" => "assembly,component,quantity\nfan,nut,1"
     "rules.csv" => "product,build_down,build_up,net_cost,duty_saved\nfan,0,,,10000"
     else => lots
+  })
+}
+
+// It has one lot, which may be so large that the 12th place of a part's cost is worth whole cents.
+// Some of its parts cost nearly the same.
+pub fn bulk_factory() -> Factory {
+  var parts = "part,supplier,price,currency\n"
+  var lists = "assembly,component,quantity\nfan,kit,0.777777\n"
+  (price, spread) = (any_number(1_000_000, false), sim.one_of([2, 100_000]))
+  for part in 0..1 + Sim.below(8) {
+    parts.add(
+      "p{part},own,{SixPlaces.units(price + Sim.below(spread))},{sim.one_of(["USD", "MXN"])}\n"
+    )
+    lists.add("kit,p{part},0.033333\n")
+  }
+
+  units = any_number(10.pow(sim.one_of([5, 6, 9, 12])), false)
+  Factory.load("USD", file => match file {
+    "rates.csv" => "currency,from,rate\nMXN,{date(1)},0.99999997"
+    "parts.csv" => "{parts}"
+    "declarations.csv" => "part,supplier,origin,from,until"
+    "parts_lists.csv" => "{lists}"
+    "rules.csv" => "product,build_down,build_up,net_cost,duty_saved\nfan,50,,,5"
+    else => "{samples.lots_header}\nA,fan,{date(1)},{units},1,USD,0,USD"
+  })
+}
+
+// An amount of about so many hundredths, and its currency. A large one is in MXN.
+fn paid(hundredths: Int) -> Text {
+  currency = if hundredths > 100 { "MXN" } else { sim.one_of(["USD", "USD", "MXN", "MXN", "CNY"]) }
+  "{TwoPlaces.units(hundredths + Sim.below(5) - 2)},{currency}"
+}
+
+// It has one lot. One of its amounts is within cents of a trillion, or one of its rates may be
+// missing, so that about half of these have a mistake.
+pub fn borderline_factory() -> Factory {
+  rate = sim.one_of([100_000_000, 50_000_000, any_number(1_000_000_000, false) + 10_000_000])
+  var amounts = [100, 100, 100, 100]  // The sale, own cost, and two parts, in hundredths.
+  limit = Int(i128(100_000_000_000_000) * 100_000_000 / rate)
+  match Sim.below(6) {
+    0 => amounts[0] = limit
+    1 => amounts[1] = limit
+    2 => amounts[2] = limit - 100
+    3 => amounts[2] = limit
+    4 => (amounts[2], amounts[3]) = (limit / 2, limit / 2)
+    else => {}
+  }
+
+  [sale, own, nut, bolt] = amounts
+  lots = "{samples.lots_header}\nA,fan,{date(2)},1,{paid(sale)},{paid(own)}"
+  parts = "part,supplier,price,currency\nnut,own,{paid(nut)}\nbolt,own,{paid(bolt)}"
+  var declared = "part,supplier,origin,from,until\n"
+  for part in ["nut", "bolt"] {
+    if Sim.below(2) == 0 { declared.add("{part},own,regional,{date(1)},{date(9)}\n") }
+  }
+
+  rates =
+    "currency,from,rate\nMXN,{date(1)},{EightPlaces.units(rate)}\nCNY,{date(sim.one_of([2, 3]))},1"
+  Factory.load("USD", file => match file {
+    "rates.csv" => "{rates}"
+    "parts.csv" => "{parts}"
+    "declarations.csv" => "{declared}"
+    "parts_lists.csv" => "assembly,component,quantity\nfan,nut,1\nfan,bolt,1"
+    "rules.csv" => "product,build_down,build_up,net_cost,duty_saved\nfan,50,,,5"
+    else => "{lots}"
+  })
+}
+
+// Its one part costs a whole cent and 10^-18 of a cent for each unit, which floats can't tell.
+pub fn hair_factory() -> Factory {
+  rate = sim.one_of([101, 9901, 1_000_001])  // These divide 10^18 + 1.
+  price = SixPlaces.units((10.pow(18) + 1) / rate)
+  Factory.load("USD", file => match file {
+    "rates.csv" => "currency,from,rate\nMXN,{date(1)},{EightPlaces.units(rate)}"
+    "parts.csv" => "part,supplier,price,currency\nnut,Acme,{price},MXN"
+    "declarations.csv" => "part,supplier,origin,from,until"
+    "parts_lists.csv" => "assembly,component,quantity\nfan,nut,0.000001"
+    "rules.csv" => "product,build_down,build_up,net_cost,duty_saved\nfan,50,,,5"
+    else => "{samples.lots_header}\nA,fan,{date(1)},{any_number(1000, false)},1,USD,0,USD"
   })
 }

@@ -28,6 +28,23 @@ test "every lot's assessment is the plain version's" (reach: u8) {
   expect number == plain.size
 }
 
+test "a lot is a mistake exactly when the plain version finds one in it" (_run: u32) {
+  var plant = factories.borderline_factory()
+  plain = assessment.assess(plant, samples.all_lots(plant.lots)[0], 5) catch mistake {
+    _ = assess_all(edit plant, 5) catch found {
+      expect found == mistake
+      return
+    }
+
+    panic("the lanes judged a lot with a mistake: {mistake}")
+  }
+
+  found = assess_all(edit plant, 5).results[0].batch([0; lanes])
+  var expected = copy found
+  expected.set(0, plain)
+  expect found == expected
+}
+
 test "of several mistakes, the first product's first is reported" {
   rest = "2025-01-01,1,36,USD,0,USD"
   rows = "{samples.lots_header}\nA,pump,{rest}\nB,fan,{rest}\nC,fan,{rest}"

@@ -1,0 +1,86 @@
+import sim
+import ./costing { Costing }
+import ./factories
+import ./factory { Factory }
+import ./money { Bounds }
+import ./rescue
+import ./rules { Rule, Totals }
+
+// A foreign part wins back its upper bound by build-down, and its lower bound by build-up.
+fn short_by(costs: Costing, shortfall: Int, is_build_up: Bool) -> (Rule, Costing) {
+  totals = costs.totals
+  sale = if is_build_up { totals.regional + shortfall } else { totals.foreign - shortfall }
+  rule = if is_build_up { Rule { build_up: 10_000 } } else { Rule { build_down: 0 } }
+  (rule, Costing { ..costs, totals: Totals { ..totals, sale: Bounds { low: sale, high: sale } } })
+}
+
+fn plain_remedy(rule: Rule, costs: Costing, requested: Set<Size>) -> (Prospect, List<Size>) {
+  var case = rescue.case_for(rule, costs, 1) else return (:hopeless, [])
+  case.declare(requested)
+  if case.is_rescued() { return (:rescued, case.requested.sorted()) }
+  remedies = case.remedies()
+  (if remedies[0].size == 1 { :any_one } else { :together }, remedies.flatten().sorted())
+}
+
+// Within a few cents of what the requests would win, with one other gap or some of the dearest.
+fn close_shortfall(costs: Costing, requested: Set<Size>, is_build_up: Bool) -> Int {
+  var won = 0, others = List<Int>()
+  for line in costs.lines.filter(each => each.standing.is_missing) {
+    cents = sim.one_of([if is_build_up { line.cost.low } else { line.cost.high }, line.cost.high])
+    if requested.has(line.part) { won += cents } else { others.push(cents) }
+  }
+
+  others.sort_by(cents => -cents)
+  end = Sim.below(others.size + 1)
+  won += others[sim.one_of([0, max(end - 1, 0)])..end].sum()
+  max(min(won + Sim.below(9) - 4, costs.totals.foreign), 1)
+}
+
+fn compare_with_plain(plant: Factory) {
+  market = Market.new(plant)
+  recipes = recipe.all(plant)
+  block = plant.lots.blocks[0]
+  lot = plant.lots.lot(block, 0)
+  (made_of, costs) = (recipes[lot.product], costing.cost(plant, lot))
+  if costs.totals.foreign == 0 { return }
+
+  dates = block.batch([0; lanes]).dates
+  requested = Set.of(made_of.gap_parts.filter(_ => Sim.below(3) == 0))
+  var remedies = Remedies.new(made_of, part => requested.has(part))
+  for is_build_up in [false, true] {
+    var shortfalls = [0.0; lanes]
+    for k in 0..lanes {
+      shortfalls[k] = F64(close_shortfall(costs, requested, is_build_up))
+    }
+
+    remedies.find(market, made_of, dates, [F64(lot.units); lanes], shortfalls)
+
+    for k in 0..lanes {
+      if remedies.prospect(k) == :unsure { continue }
+      (rule, short) = short_by(costs, Int(shortfalls[k]), is_build_up)
+      (prospect, parts) = plain_remedy(rule, short, requested)
+      expect remedies.prospect(k) == prospect
+
+      var found = List<Size>()
+      for gap, part in made_of.gap_parts {
+        if ((remedies.gaps[gap / 64][k] >> (gap % 64)) & 1) == 1 { found.push(part) }
+      }
+
+      if prospect != :hopeless { expect found.sorted() == parts }
+    }
+  }
+}
+
+test "a shortfall that's within cents of a remedy gets the plain version's answer, or none" (
+  _run: u32,
+) {
+  compare_with_plain(factories.any_factory(1, sim.one_of([3, 12, 12, 80])))
+}
+
+test "so does one of billions of units, whose parts' costs were rounded" (_run: u32) {
+  compare_with_plain(factories.bulk_factory())
+}
+
+test "so does one whose part costs a hair more than whole cents" (_run: u32) {
+  compare_with_plain(factories.hair_factory())
+}
