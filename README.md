@@ -93,25 +93,57 @@ in floats and know how far out those can be. Where that leaves a lot in doubt, t
 decides it, in whole numbers.
 
 ## What's proved, and what's tested
-The proofs are about the plain version, which judges one lot at a time. It gives the totals and tests
-in a worksheet. The report and `--csv` come from the fast version, which is only tested against it.
+The proofs start once the files have been read, and end before the results are stored and printed.
+They say that an answer is right, but not that the program can't crash before giving one.
 
-Proved of the plain version:
-- Given a part's declarations, it's regional exactly as described above, and any other part is added
-  to the foreign total at its cost rounded up.
-- Given a lot's totals in cents, it qualifies exactly when a permitted formula reaches its threshold,
-  and no permitted method has more room than the chosen one. The percentage, as it's rounded for the
-  report, reaches the threshold only if the method passes.
-- Each multiplication, conversion and shift keeps the exact amount within its rounded bounds. If totals
-  that are rounded against a lot qualify, so do the exact amounts.
-- For one rate or price in one direction, the plain search finds the smallest shift that changes the
-  verdict.
+Proved of the plain version, which judges one lot at a time and gives the worksheet:
+- On every day, a part is regional exactly as described above, by its own rows of declarations.csv.
+- A lot's totals, and each currency's share of them, are its parts, sale value and own cost, converted
+  at the latest rate on or before its day and rounded as described above. Any part that isn't regional
+  is in the foreign total. A lot that lacks a rate, or is over the limit, gets no totals. That no
+  other lot is refused is only tested.
+- A lot qualifies exactly when a permitted formula reaches its threshold, and no permitted method has
+  more room than the chosen one. The percentage, as it's rounded for the report, reaches the
+  threshold only if the method passes.
+- A lot that qualifies would also qualify with no rounding at all, from the prices and quantities in
+  its parts lists (src/rounding.stet). Under a shift, less is proved: the shifted amounts are rounded
+  against the lot too.
+- The shift that's given changes the verdict, and no smaller shift of any one rate or kind of price
+  does, up or down. If none is given, there's none within reach. The SIMD loops of src/sweep.stet give
+  the same verdict and method at every step as trying the steps one by one.
+- Given a failing lot's list of parts, each remedy that's found for it is enough to rescue it, and a
+  part that's declared counts once.
+
+Proved of the fast version, which gives the report and `--csv`:
+- Each lot in a batch gets the plain version's verdict, method, margin, percentage, duty and smallest
+  shift, whether the lanes decide it or leave it in doubt (`Work.judge` in src/results.stet). That
+  covers how far out the floats can be, and the sums that wrap.
+- The tables that the lanes use for that have each day's rates, and count each part once on each day,
+  as foreign unless it's regional on that day.
+- When a group of failing lots is recounted after a request, the duty that it promises is at most that
+  of the lots that were still open and that it now closes. A closed lot is never opened or counted
+  again.
+
+The first of those stops in three places, and beyond them it's only tested:
+- It supposes that adding 1.5 × 2^52 to a float rounds it to the nearest whole number, which can then be
+  read from its bits. The prover can't see that (`floats_round_to_nearest` in src/vectors.stet).
+- It's about lots in which the plain version finds no mistake. That the lanes leave every other lot to
+  the plain version is tested with missing rates and with amounts within cents of the limit.
+- It supposes that the batch holds the right lots, and comes with their own product and tables.
+
+Checked on every run, which stops if one fails: that rolling up a parts list leaves no assembly
+unopened, that every key being grouped is in range, and that each part's cost, rounded up, is above 0.
+The proofs rely on these.
 
 Only tested:
-- That the SIMD loops give the plain version's totals, verdicts, chosen methods and smallest shifts.
-- That the quick readers find the same rows and mistakes as the csv library, and that the requests,
-  the report and the CSV are the same as their plain versions' (src/plain_*.tests).
-- Reading the files, rolling up the parts lists, looking up each day's declarations and rates, and
-  putting all the steps together. Every lot's result is compared with an independent plain version
+- Reading the files and pointing out their mistakes, and that the quick readers find the same rows and
+  mistakes as the csv library.
+- Packing the lots and their results, sorting them into batches, and handing each proved step the
+  answers of the one before. Every lot's result is compared with an independent plain version
   (src/model.tests) on random factories, and with amounts that aren't rounded at all.
 - That getting the requested declarations, for just the dates printed, saves exactly the duty promised.
+  The lanes that choose remedies (src/batch_remedies.stet) are compared with the plain version on lots
+  within a few cents of each choice. Putting each lot in one group, ranking the requests and adding
+  up their duty (src/planning.stet) are compared with it on random factories.
+- That the report and the CSV are the same as their plain versions' (src/plain_*.tests), and the
+  example's worksheet.
