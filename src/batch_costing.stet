@@ -76,10 +76,6 @@ pub proof fn amounts_are_read(amounts: Amounts, k: Lane) {
   claim nearest_int(amounts.own[k]) == sums.own
 
   vectors.whole_is_kept(amounts.sale_low[k], sums.sale_low)
-  vectors.whole_is_kept(amounts.sale_high[k], sums.sale_high)
-  vectors.whole_is_kept(amounts.foreign[k], sums.foreign)
-  vectors.whole_is_kept(amounts.regional[k], sums.regional)
-  vectors.whole_is_kept(amounts.own[k], sums.own)
 }
 
 pub fn Amounts.lane(self, k: Lane) -> Totals {
@@ -143,11 +139,6 @@ pub fn Costs.lane(self, k: Lane) -> Costing {
       @totals.is_whole(k)
         and @totals.sums(k) == plain.totals.sums()
         and every made in exposures { made.totals.sums() == plain.share(made.currency) }
-    }
-  } by {
-    amounts_are_kept(@totals, k, plain.totals.sums())
-    prove every at, made in exposures { made.totals.sums() == plain.share(made.currency) } by {
-      amounts_are_kept(@exposures[at].amounts, k, plain.share(made.currency))
     }
   }
 
@@ -279,7 +270,6 @@ inline fn cost_batch(
     }
 
     is_bought = number < made_of.baskets.size and made_of.baskets[number].currency == currency
-    spec (basket, earlier) = (number, costs.exposures[..exposed])
     prove every case: LotCase {
       if case.fits(market, purchases, made_of, batch) {
         is_bought == (number < purchases.size and purchases[number].currency == currency)
@@ -306,7 +296,6 @@ inline fn cost_batch(
             and case.has_share(purchases, currency, regional, foreign)
         }
       } by {
-        share_is_one_basket(case, purchases, number, currency)
         one_more_basket(
           case, purchases, number, regional_before, foreign_before, regional, foreign, all_regional,
           all_foreign,
@@ -324,35 +313,7 @@ inline fn cost_batch(
       }
 
       costs.exposures[exposed].set(currency, batch, sale_low, sale_high, own, regional, foreign)
-      prove every case: LotCase {
-        if case.fits(market, purchases, made_of, batch) {
-          case.has_exposures(purchases, costs.exposures[..exposed + 1], currency + 1)
-        }
-      } by {
-        exposure_is_right(
-          case,
-          purchases,
-          costs.exposures[exposed],
-          batch,
-          sale_low,
-          sale_high,
-          own,
-          regional,
-          foreign,
-        )
-        one_more_exposure(case, purchases, earlier, costs.exposures[..exposed + 1], currency)
-      }
-
       exposed += 1
-    } else {
-      prove every case: LotCase {
-        if case.fits(market, purchases, made_of, batch) {
-          case.has_exposures(purchases, earlier, currency + 1)
-        }
-      } by {
-        share_is_one_basket(case, purchases, basket, currency)
-        prove currency == home_currency or case.sums(purchases, currency) == Totals.zero().sums()
-      }
     }
   }
 

@@ -165,8 +165,6 @@ inline fn Best.consider(edit self, method: Method, threshold: Int?, contents: In
       @lane(done).follows((old self).lane(done), method, threshold, contents[done], bases[done])
     }
 
-    invariant every left in k..lanes { @lane(left) == (old self).lane(left) }
-
     slack = contents[k] *% hundred_percent -% needed *% bases[k]
     is_better = slack > @slacks[k]
     @methods[k] = if is_better { Int(method) } else { @methods[k] }

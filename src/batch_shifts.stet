@@ -76,8 +76,6 @@ inline fn rooms_of(weights: [Weights; 3], amounts: Amounts) -> Rooms {
   [down, up, net] = weights
   var rooms = [[0.0; lanes]; 3]
   for k in 0..lanes {
-    invariant every done in 0..k { are_rooms_of(rooms, weights, amounts, done) }
-
     rooms[0][k] = down.help * amounts.sale_low[k] - amounts.foreign[k]
     rooms[1][k] = amounts.regional[k] - up.hurt * amounts.sale_high[k]
     rooms[2][k] = net.help * (amounts.regional[k] + amounts.own[k]) - net.hurt * amounts.foreign[k]
@@ -170,7 +168,6 @@ pub simd fn Search.find(
   }
 
   while unsure != 0 {
-    invariant unsure < 1 << lanes
     invariant every case: TipCase {
       if case.fits(rule, costs, margins, reach) and has_lane(wanted, case.lane) {
         case.is_on_track(tips, has_bit(unsure, case.lane))
@@ -278,11 +275,6 @@ inline fn Footing.of(weights: [Weights; 3], totals: Amounts, margins: Ints) -> F
             or (margins[done] < 0 and least_speed[done] == top_speed))
       }
 
-      invariant every left in k..lanes {
-        identical(room[left], rooms[method][left])
-          and identical(least_speed[left], least_before[left])
-      }
-
       room[k] -= weights[method].handicap
       is_failing = margins[k] < 0
       distance = distance_for(room[k], error[k], is_failing)
@@ -316,11 +308,6 @@ inline fn Footing.speeds(self, slopes: Rooms, direction: Direction) -> Floats {
     }
 
     for k in 0..lanes {
-      invariant every lane: Lane {
-        identical(rise[lane], @rise(slopes, direction, lane, method + Int(lane < k)))
-          and identical(fall[lane], @fall(slopes, direction, lane, method + Int(lane < k)))
-      }
-
       speed = signed(slopes[method][k], direction) * @inverse_distances[method][k]
       is_above = @is_above[method][k] != 0
       rise[k] = if (not is_above) & (speed > rise[k]) { speed } else { rise[k] }
@@ -353,7 +340,6 @@ inline fn Footing.measure(
   slopes = rooms_of(weights, moving)
   pull.driver = driver
   for method in 0..3 { pull.slopes[method] = slopes[method] }
-  prove identical(pull.slopes, slopes)
   pull.speeds[0] = @speeds(slopes, :up)
   pull.speeds[1] = @speeds(slopes, :down)
 }
@@ -366,15 +352,6 @@ inline fn Search.measure(edit self, weights: [Weights; 3], footing: Footing, cos
   while @pulls.size < currencies + shifts.price_drivers.size { @pulls.push(Pull {}) }
   @pulls.truncate(currencies + shifts.price_drivers.size)
   for number, exposure in costs.exposures {
-    invariant every done in 0..number {
-      @pulls[done].is_of(
-        footing,
-        weights,
-        costs.exposures[done].amounts,
-        4 + costs.exposures[done].currency,
-      )
-    }
-
     driver = Driver.currency(exposure.currency)
     footing.measure(weights, exposure.amounts, driver.number(), edit @pulls[number])
   }
@@ -417,10 +394,6 @@ inline fn Candidates.first_of(pulls: [Pull]) -> Candidates {
 
   var chosen = [0; lanes], slopes = [[0.0; lanes]; 3]
   for position, pull in reverse pulls {
-    invariant every k: Lane {
-      is_chosen(pulls, position, k, enough[k], chosen[k], slopes[0][k], slopes[1][k], slopes[2][k])
-    }
-
     (up, down) = (2 * pull.driver, 2 * pull.driver + 1)
     for k in 0..lanes {
       invariant every lane: Lane {
@@ -456,13 +429,7 @@ inline fn Candidates.test(self, footing: Footing) -> (Floats, Floats) {
   }
 
   var verdicts = [0.0; lanes], clearance = [0.0; lanes]
-  for k in 0..lanes {
-    invariant every done in 0..k {
-      identical((verdicts[done], clearance[done]), @test_lane(footing, done))
-    }
-
-    (verdicts[k], clearance[k]) = @test_lane(footing, k)
-  }
+  for k in 0..lanes { (verdicts[k], clearance[k]) = @test_lane(footing, k) }
 
   (verdicts, clearance)
 }
@@ -568,7 +535,6 @@ inline fn Search.tip_at(
           not is_tipped(rule, case.plain, driver_at(costs, number), direction, step)
         }
       } by {
-        prove case.has_pull(pull, rule, driver_at(costs, number))
         product_is_slow(pull.speeds[shift % 2][case.lane], step)
       }
 

@@ -143,11 +143,6 @@ fn histories_of(all: [Declaration], numbers: [u32], suppliers: [Str]) -> List<Hi
   var histories = List<History>(), own = List<Declaration>()
   histories.reserve_exact(suppliers.size)
   for part, supplier in suppliers {
-    invariant histories.size == part
-    invariant every earlier, history in histories {
-      is_history_of(history, earlier, suppliers[earlier], all, numbers)
-    }
-
     own.clear()
     prove by_part.has_group(numbers, part)
     spec positions = grouping.positions_of(numbers, part)
@@ -167,8 +162,6 @@ fn histories_of(all: [Declaration], numbers: [u32], suppliers: [Str]) -> List<Hi
         == (says(all, numbers, part, supplier, :regional, day)
           and not says(all, numbers, part, supplier, :foreign, day))
     } by {
-      prove declarations.is_declared(own, :regional, supplier, day)
-        == says(all, numbers, part, supplier, :regional, day)
       prove declarations.is_declared(own, :foreign, supplier, day)
         == says(all, numbers, part, supplier, :foreign, day)
     }

@@ -65,8 +65,9 @@ pub fn Cohort.count(edit self, evidence: Evidence, requested: Set<Size>) {
 
   members = @open_members(evidence.losses)
   for first in 0..members.size by lanes {
-    invariant none_reopens(old @is_open, @is_open)
+    // Only the members that have been counted so far have promised anything.
     invariant tally.is_covered_by(members.first_items(first), @is_open)
+    invariant none_reopens(old @is_open, @is_open)
 
     batch = members[first..min(first + lanes, members.size)]
     var dates = [0; lanes], units = [0.0; lanes], shortfalls = [0.0; lanes]
@@ -77,7 +78,6 @@ pub fn Cohort.count(edit self, evidence: Evidence, requested: Set<Size>) {
 
     remedies.find(evidence.market, made_of, dates, units, shortfalls)
     for k, member in batch {
-      invariant none_reopens(old @is_open, @is_open)
       invariant tally.is_covered_by(members[..first + k], @is_open)
 
       spec was_open = copy @is_open
@@ -187,14 +187,10 @@ simd fn Cohort.open_members(self, losses: [Losses]) -> List<Member> {
 
     lost = losses[rows.block]
     for first in rows.first..rows.end by lanes {
-      invariant position >= 0 and are_open_once(members, @is_open, position)
-
       numbers = vectors.counting(first, rows.end)
       batch = lost.block.batch(numbers)
       [shortfalls, duties] = lost.stakes.rows(numbers)
       for k in 0..min(lanes, rows.end - first) {
-        invariant position >= 0 and are_open_once(members, @is_open, position)
-
         if @is_open[position] {
           members.push(Member {
             date: batch.dates[k],

@@ -77,22 +77,12 @@ pub fn History.new(declarations: [Declaration], supplier: Str) -> History {
     invariant are_right(changes, declarations, supplier)
     invariant every earlier in declarations[..done] { marks_ends(changes, earlier) }
 
-    spec before = changes
     after_end = each.until.plus_days(1) else each.from
     changes.push(change_on(each.from, declarations, supplier))
     changes.push(change_on(after_end, declarations, supplier))
-    proof time.date_round_trip_from_day(each.until.day_number() + 1)
-    prove every change in before { changes.has(change) }
-    prove changes[before.size].day == each.from.day_number()
-    prove changes[before.size + 1].day == after_end.day_number()
-    prove marks_ends(changes, each)
   }
 
-  spec listed = changes
   history = History { changes: Timeline.new(changes), at_first: uncovered(declarations, supplier) }
-  prove every change in listed { history.changes.changes.has(change) }
-  prove are_right(history.changes.changes, declarations, supplier)
-  prove every each in declarations { marks_ends(history.changes.changes, each) }
   prove every day: Date {
     history.on(day.day_number()) == standing(declarations, supplier, day)
   } by {
@@ -105,7 +95,6 @@ pub fn History.new(declarations: [Declaration], supplier: Str) -> History {
 fn change_on(day: Date, declarations: [Declaration], supplier: Str) -> Change<Standing> {
   claim result.day == day.day_number() and is_right(result, declarations, supplier)
 
-  proof time.epoch_day_round_trip(day)
   Change { day: day.day_number(), value: standing(declarations, supplier, day) }
 }
 
@@ -159,7 +148,6 @@ pub fn History.divide(self, days: Days, edit found: List<Stretch>) {
   var first = days.first, current = @on(days.first)
   changes = @changes.between(days.first, days.last)
   for done, change in changes {
-    invariant days.first <= first
     invariant every later in done..changes.size { first <= changes[later].day }
     invariant every day: DayNumber {
       if days.has(day) { found.count(each => each.days.has(day)) == Int(day < first) }
@@ -176,16 +164,6 @@ pub fn History.divide(self, days: Days, edit found: List<Stretch>) {
       if first <= day and days.has(day) and (done == changes.size or day < changes[done].day) {
         @on(day) == current
       }
-    }
-
-    prove every day: DayNumber {
-      if change.day <= day
-          and days.has(day)
-          and (done + 1 == changes.size or day < changes[done + 1].day) {
-        @on(day) == change.value
-      }
-    } by {
-      timeline.holds_until_next(@changes, days.first, days.last, done, day)
     }
 
     if change.value == current { continue }

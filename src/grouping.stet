@@ -51,21 +51,10 @@ pub fn Grouping.of(keys: [u32], groups: Size) -> Grouping {
         == if other < group { keys_below(keys, other + 1) } else { positions_of(keys, other).size }
     }
 
-    proof next_group(keys, group)
     starts[group] += starts[group - 1]
   }
 
-  prove every group in 0..groups + 1 {
-    starts[group] == keys_below(keys, group) + positions_of(keys, group).size
-  } by {
-    next_group(keys, group)
-  }
-
   for position, key in reverse keys {
-    invariant every group in 0..groups + 1 {
-      is_filled_from(keys, position, group, starts[group], order)
-    }
-
     spec (starts_before, order_before) = (starts, order)
     starts[key] -= 1
     order[starts[key]] = u32(position)
@@ -87,11 +76,8 @@ pub fn Grouping.of(keys: [u32], groups: Size) -> Grouping {
   prove every group in 0..groups + 1 {
     starts[group] == keys_below(keys, group)
       and keys_below(keys, group + 1) == starts[group] + positions_of(keys, group).size
-  } by {
-    next_group(keys, group)
   }
 
-  prove every key in keys { key <= groups }
   proof all_are_placed(keys, groups, order)
   Grouping { starts, order }
 }
@@ -127,12 +113,7 @@ pub simd fn sorted_positions(keys: [Int]) -> List<u32> {
 
     var next = Grouping.of(digits, last_digit + 1).order
     spec moves = next
-    for at, edit position in next {
-      invariant every done in 0..at { order.get(moves[done]) == next[done] }
-      invariant every left in at..next.size { next[left] == moves[left] }
-
-      position = order[position]
-    }
+    for edit position in next { position = order[position] }
 
     proof rearranged(order, moves, next)
     order = next

@@ -108,10 +108,6 @@ pub fn plain_first_flip(ladder: Ladder, reach: Step) -> Flip? {
   prove ladder.sums_at(0) == ladder.whole()
   qualifies = ladder.qualifies_at(0)
   for step in 1..reach + 1 {
-    invariant every earlier in 0..step {
-      not ladder.flips_at(earlier) and ladder.qualifies_at(earlier) == qualifies
-    }
-
     if ladder.qualifies_at(step) != qualifies {
       return Flip { step, verdict: ladder.verdict_at(step) }
     }

@@ -34,11 +34,7 @@ pub proof fn slack_follows_line(rule: Rule, method: Method, whole: Sums, moving:
 
   prove 0 <= lost.sale_low < 10_000 and 0 <= lost.regional < 10_000 and 0 <= lost.own < 10_000
   prove -10_000 < lost.sale_high <= 0 and -10_000 < lost.foreign <= 0
-  prove 0 <= rule.slack(method, lost) < 200_000_000 by { cases method }
-  prove rule.slack(method, lost)
-      == line(rule, method, whole, moving, rise) - 10_000 * rule.slack(method, after) by {
-    cases method
-  }
+  prove 0 <= rule.slack(method, lost) < 200_000_000
 }
 
 pub proof fn line_is_straight(
@@ -55,11 +51,4 @@ pub proof fn line_is_straight(
   require a <= rise <= b or b <= rise <= a
 
   claim min(at_a, at_b) <= line(rule, method, whole, moving, rise) <= max(at_a, at_b)
-
-  in_proportion(a, rise, b, rule.slack(method, moving))
-}
-
-proof fn in_proportion(a: Int, between: Int, b: Int, slope: Int) {
-  require a <= between <= b or b <= between <= a
-  claim min(a * slope, b * slope) <= between * slope <= max(a * slope, b * slope)
 }

@@ -65,13 +65,7 @@ pub fn Market.new(plant: Factory) -> Market {
   }
 
   var is_in_lots = List.filled(digit_bits.size, false)
-  for done, block in plant.lots.blocks {
-    invariant every earlier in plant.lots.blocks[..done] {
-      every currency in earlier.currencies { is_in_lots.get(currency) == true }
-    }
-
-    lots.mark(block.currencies, edit is_in_lots)
-  }
+  for block in plant.lots.blocks { lots.mark(block.currencies, edit is_in_lots) }
 
   Market { days, rates, digit_bits, is_in_lots }
 }
@@ -80,14 +74,8 @@ fn most_digit_bits(rates: [Int]) -> Int {
   claim every rate in rates { has_digits(rate, result) }
 
   var most = 0
-  for done, rate in rates {
-    invariant every earlier in rates[..done] { has_digits(earlier, most) }
-
+  for rate in rates {
     bits = recipe.digit_bits(rate)
-    proof recipe.more_bits(rate, bits, max(most, bits))
-    prove every earlier in rates[..done] { has_digits(earlier, max(most, bits)) } by {
-      recipe.more_bits(earlier, most, max(most, bits))
-    }
 
     most = max(most, bits)
   }
@@ -133,13 +121,7 @@ pub inline fn Market.convert(
   var rates = [0; lanes], lows = [0.0; lanes], highs = [0.0; lanes]
   for k in 0..lanes { rates[k] = @rate(currencies[k], dates[k]) }
 
-  for k in 0..lanes {
-    invariant every done in 0..k {
-      is_converted(hundredths[done], rates[done], lows[done], highs[done])
-    }
-
-    (lows[k], highs[k]) = converted(hundredths[k], rates[k])
-  }
+  for k in 0..lanes { (lows[k], highs[k]) = converted(hundredths[k], rates[k]) }
 
   (lows, highs)
 }

@@ -137,16 +137,6 @@ inline fn open(list: [Entry], needed: Fine, edit unopened: Map<Int, Fine>, edit 
     }
 
     quantity = needed.times(entry.quantity)
-    prove every values: Values {
-      quantity.low * values.component(entry.component) * 1_000_000
-            + needed.low * worth(values, list[..done])
-          <= needed.low * worth(values, list[..done + 1])
-        and quantity.high * values.component(entry.component) * 1_000_000
-            + needed.high * worth(values, list[..done])
-          >= needed.high * worth(values, list[..done + 1])
-    } by {
-      one_more_entry(values, list, done, needed, quantity)
-    }
 
     add_quantity(entry.component, quantity, edit unopened, edit needs)
   }

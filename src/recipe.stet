@@ -53,7 +53,6 @@ pub fn all(plant: Factory) -> List<Recipe> {
   days = days_of(plant.lots.dates)
   histories = plant.catalog.histories
   steady = histories.map(history => history.throughout(days))
-  prove are_steady(steady, histories, days)
   var has_lots = List.filled(plant.products.size, false)
   for done, block in plant.lots.blocks {
     invariant every earlier in plant.lots.blocks[..done] {
@@ -96,15 +95,10 @@ fn Recipe.of(
   }
 
   for basket, purchases in product.purchases {
-    invariant regional.size == 0 and foreign.size == 0
-    invariant recipe.costs.size == recipe.digit_bits.size == recipe.materials.size
     invariant recipe.is_for(product.purchases[..basket], histories, all_days)
 
     spec earlier = recipe
     for number, material in purchases.materials {
-      invariant are_terms_of(regional, foreign, purchases.materials[..number], histories, all_days)
-      invariant recipe.extends(earlier) and identical(recipe.baskets, earlier.baskets)
-
       if steady[material.part] is some(standing) {
         stretches.clear()
         stretches.push(Stretch { days: all_days, standing })
@@ -112,7 +106,6 @@ fn Recipe.of(
         histories[material.part].divide(all_days, edit stretches)
       }
 
-      prove histories[material.part].is_divided(all_days, stretches)
       spec (regional_before, foreign_before) = (regional, foreign)
       add_terms(material, number, stretches, edit regional, edit foreign)
       proof one_more_material(
@@ -122,24 +115,14 @@ fn Recipe.of(
       add_lapses(material, basket, stretches, edit recipe.lapses, edit recipe.gap_parts)
     }
 
-    prove identical(purchases.materials[..purchases.materials.size], purchases.materials[..])
     spec before = recipe
     recipe.add_basket(purchases, edit regional, edit foreign, all_days, proof_only(histories))
     prove every number in 0..basket {
       recipe.holds(recipe.baskets[number], product.purchases[number], histories, all_days)
     } by {
-      prove earlier.holds(earlier.baskets[number], product.purchases[number], histories, all_days)
       basket_is_kept(
         earlier,
         before,
-        earlier.baskets[number],
-        product.purchases[number],
-        histories,
-        all_days,
-      )
-      basket_is_kept(
-        before,
-        recipe,
         earlier.baskets[number],
         product.purchases[number],
         histories,
@@ -164,7 +147,6 @@ inline fn add_terms(
   claim gains_terms(old foreign, foreign, material, number, stretches, false)
 
   for done, stretch in stretches {
-    invariant gains_terms(old regional, regional, material, number, stretches[..done], true)
     invariant gains_terms(old foreign, foreign, material, number, stretches[..done], false)
 
     if stretch.standing == :regional {
@@ -211,7 +193,6 @@ fn Recipe.add_basket(
   claim @holds(@baskets[@baskets.size - 1], bought, histories, all_days)
 
   regional_run = @add_run(edit regional, all_days)
-  spec between = self
   foreign_run = @add_run(edit foreign, all_days)
   @baskets.push(Basket {
     currency: bought.currency,
@@ -220,7 +201,6 @@ fn Recipe.add_basket(
     spread: bought.materials.sum(each => cents(each.cost.high - each.cost.low)),
   })
 
-  proof run_is_kept(between, self, regional_run, all_days)
   proof order_is_ignored(
     old regional,
     old foreign,
@@ -240,7 +220,6 @@ fn Recipe.add_run(edit self, edit terms: List<Term>, all_days: Days) -> Run {
 
   (start, first_days) = (u32(@costs.size), u32(@days.size))
   for done, term in terms {
-    invariant @extends(old self) and @days.size == first_days
     invariant @ends_with(start, terms[..done].filter(each => each.days == all_days))
 
     if term.days == all_days { @add(term) }
@@ -313,7 +292,6 @@ pub fn digit_bits(number: Int) -> u8 {
   var digits = number
   spec var zeros = 0
   while digits != 0 and digits % 10 == 0 {
-    invariant zeros >= 0 and digits * 10.power(zeros) == number and digits >= 0
     decreases digits
 
     digits /= 10

@@ -82,8 +82,6 @@ pub fn Case.remedies(self) -> List<Parts> {
   shortfall = -@rule.best_test(@totals).margin()
   var singles = List<Parts>()
   for position, gap in @gaps {
-    invariant every parts in singles { @is_rescued_by(parts) }
-
     if gap.cost.high < shortfall { break }
     if @rule.verdict(declared(@totals, gap)) is not none {
       proof more_never_hurt(self, position, position + 1, [gap.part])
@@ -101,9 +99,7 @@ pub fn Case.remedies(self) -> List<Parts> {
     totals = declared(totals, gap)
     parts.push(gap.part)
     if @rule.verdict(totals) is not none {
-      spec listed = parts
       together = parts.sorted()
-      prove every at in 0..done + 1 { listed[at] == @gaps[at].part and together.has(listed[at]) }
       proof more_never_hurt(self, 0, done + 1, together)
       return [together]
     }
@@ -155,10 +151,7 @@ pub fn Case.declare(edit self, parts: Set<Size>) {
   claim @totals.sums() == with_declared(old @totals, (old @gaps).filter(gap => parts.has(gap.part)))
   claim @gaps == (old @gaps).filter(gap => not parts.has(gap.part))
 
-  for done, gap in @gaps {
-    invariant @totals.sums()
-      == with_declared(old @totals, @gaps[..done].filter(each => parts.has(each.part)))
-
+  for gap in @gaps {
     if not parts.has(gap.part) { continue }
     @totals = declared(@totals, gap)
     @requested.push(gap.part)

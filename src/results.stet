@@ -16,7 +16,6 @@ import ./market { Market }
 import ./packed { Packed }
 import ./products { Product, Purchases }
 import ./recipe { Recipe }
-import ./rules
 import ./sheet { Mistake }
 import ./vectors { Count, Ints, Lane, has_lane, lanes }
 
@@ -270,13 +269,6 @@ inline fn Work.judge(
   product = plant.products[number]
   doubtful = @judge_in_lanes(market, product, made_of, block, members)
   var lack_shares = [0; lanes], left = u64(doubtful)
-  prove every expected: Expected {
-    if expected.case.lot.product == number and expected.is_plain(plant, block, members, @reach) {
-      expected.is_described(product, @reach)
-    }
-  } by {
-    plain_is_described(expected, plant, block, members, @reach)
-  }
 
   while left != 0 {
     invariant every expected: Expected {
@@ -291,11 +283,6 @@ inline fn Work.judge(
     k = masks.first_set_bit(left)
     plain =
       assessment.assess(plant, plant.lots.lot(block, members[min(k, members.size - 1)]), @reach)
-    prove every expected: Expected {
-      if expected.case.lane == k and expected.is_plain(plant, block, members, @reach) {
-        expected.plain == plain
-      }
-    }
 
     set_lane(k, plain, edit @tests, edit lack_shares, edit @tips)
     left = masks.clear_first_set_bit(left)
@@ -327,11 +314,6 @@ inline fn Work.judge_in_lanes(
   doubtful = @costs.doubtful() | @tests.doubtful
   wanted = u16((1 << members.size) - 1) & ~doubtful
   @search.find(product.rule, @costs, @tests.margins, wanted, @reach, edit @tips)
-  prove every k: Lane {
-    k >= members.size
-      or has_lane(doubtful, k)
-      or (has_lane(wanted, k) and not has_lane(@tests.doubtful, k))
-  }
 
   prove every expected: Expected {
     if expected.is_in(market, product, made_of, block, members)
@@ -341,9 +323,7 @@ inline fn Work.judge_in_lanes(
     }
   } by {
     Expected { case, costs, plain } = expected
-    prove case.fits(market, product.purchases, made_of, block.batch(vectors.leading(members)))
     costs_agree(case, product.purchases, @costs, costs)
-    batch_costing.amounts_are_kept(@costs.totals, case.lane, costs.totals.sums())
     tests_agree(case.lane, product, costs, @reach, plain, @tests)
     prove TipCase { lane: case.lane, plain: costs, point: plain.tipping_point }.fits(
       product.rule, @costs, @tests.margins, @reach,

@@ -62,11 +62,10 @@ pub proof fn a_lot_that_qualifies_would_with_no_rounding(
   prove products.is_priced(foreign, weights(catalog, lot, false, fineness), catalog)
   prove products.is_priced(regional, weights(catalog, lot, true, fineness), catalog)
   purchases_are_bounded(catalog, purchases, lot, fineness)
+
+  // Every step rounded the foreign parts up, and the regional ones down.
   prove foreign.assembly(product) <= totals.foreign * fineness * 1_000_000_000_000
   prove regional.assembly(product) >= totals.regional * fineness * 1_000_000_000_000
-  scaled(totals.sale.low * 100_000_000, converted(catalog, lot, lot.sale), fineness)
-  scaled(converted(catalog, lot, lot.sale), totals.sale.high * 100_000_000, fineness)
-  scaled(totals.own * 100_000_000, converted(catalog, lot, lot.own_cost), fineness)
   rules.rounding_never_lifts_a_lot(rule, totals, ExactAmounts {
     parts_per_cent: fineness * 1_000_000_000_000,
     sale,
@@ -74,11 +73,6 @@ pub proof fn a_lot_that_qualifies_would_with_no_rounding(
     regional: regional.assembly(product),
     own,
   })
-}
-
-proof fn scaled(less: Int, more: Int, factor: Int) {
-  require less <= more, factor > 0
-  claim less * factor <= more * factor
 }
 
 spec fn weights(catalog: Catalog, lot: Lot, regional: Bool, fineness: Int) -> Values {
@@ -102,9 +96,6 @@ proof fn part_is_bounded(material: Material, scale: Int, fineness: Int) {
     <= material.cost.low * (scale * fineness)
   claim part_cents(material, scale, false) * fineness * per_cent
     >= material.cost.high * (scale * fineness)
-
-  scaled(part_cents(material, scale, true) * per_cent, material.cost.low * scale, fineness)
-  scaled(material.cost.high * scale, part_cents(material, scale, false) * per_cent, fineness)
 }
 
 proof fn materials_are_bounded(
@@ -149,11 +140,5 @@ proof fn purchases_are_bounded(catalog: Catalog, purchases: [Purchases], lot: Lo
     earlier = purchases[..purchases.size - 1]
     purchases_are_bounded(catalog, earlier, lot, fineness)
     materials_are_bounded(catalog, last.currency, last.materials, lot, fineness)
-    prove parts_cents(catalog, purchases, lot, none, true)
-      == parts_cents(catalog, earlier, lot, none, true)
-        + basket_cents(catalog, last.currency, last.materials, lot, true)
-    prove parts_cents(catalog, purchases, lot, none, false)
-      == parts_cents(catalog, earlier, lot, none, false)
-        + basket_cents(catalog, last.currency, last.materials, lot, false)
   }
 }

@@ -49,14 +49,9 @@ pub fn all(rule: Rule, costs: Costing) -> List<Shift> {
       are_shifts_of(found, rule, costs, drivers[..done])
     }
 
-    spec before = found
     if moving != Totals.zero() {
       found.push(Shift { driver, ladder: ladder_of(rule, costs.totals, moving, :up) })
       found.push(Shift { driver, ladder: ladder_of(rule, costs.totals, moving, :down) })
-    }
-
-    proof if costs.lists_currencies_once() {
-      one_more_driver(before, found, rule, costs, drivers, done)
     }
   }
 
@@ -69,7 +64,6 @@ fn drivers_of(costs: Costing) -> List<(Driver, Totals)> {
 
   var drivers = List<(Driver, Totals)>()
   exposures = costs.exposures.sorted_by(exposure => exposure.currency)
-  proof if costs.lists_currencies_once() { sorted_shares(costs, exposures) }
   for done, exposure in exposures {
     invariant if costs.lists_currencies_once() {
       are_moved(drivers, costs)
@@ -83,10 +77,7 @@ fn drivers_of(costs: Costing) -> List<(Driver, Totals)> {
     }
 
     if exposure.currency == home_currency { continue }
-    spec before = drivers
     drivers.push((:currency(exposure.currency), exposure.totals))
-    prove every each in before { drivers.has(each) }
-    prove drivers[before.size].0 == :currency(exposure.currency)
   }
 
   spec currencies = drivers
@@ -185,6 +176,8 @@ pub fn tipping_point(rule: Rule, costs: Costing, reach: Step) -> TippingPoint? {
   var nearest: TippingPoint? = none, limit = reach
   every_shift = all(rule, costs)
   for done, shift in every_shift {
+    // A later shift only has to be searched below the nearest so far, since a tie goes to the
+    // first.
     invariant limit == (nearest?.flip.step else reach + 1) - 1
     invariant if costs.lists_currencies_once() {
       is_nearest_of(nearest, every_shift, done, rule, costs, reach)

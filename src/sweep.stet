@@ -113,18 +113,7 @@ inline fn Terms.slacks(
 
   var build_down = [0.0; lanes], build_up = [0.0; lanes], net_cost = [0.0; lanes]
   for k in 0..lanes {
-    invariant every done in 0..k {
-      are_near(
-        build_down[done],
-        build_up[done],
-        net_cost[done],
-        ladder,
-        min(first + done * stride, reach),
-      )
-    }
-
     step = min(i32(first) +% i32(k) *% i32(stride), i32(reach))
-    prove step == min(first + k * stride, reach)
     scale = hundred_percent +% @sign *% step
     proof slacks_are_near(self, ladder, step, scale)
     (build_down[k], build_up[k], net_cost[k]) = @slacks_at(F64(scale))
@@ -296,7 +285,6 @@ inline fn Terms.stretches_passed(
   allowance = allowance_for(ladder)
   settled = if qualifies { slacks.sure_passes(allowance) } else { slacks.sure_failures(allowance) }
   passed = (~settled).trailing_zeros()
-  prove passed <= stretches and every k in 0..stretches { k >= passed or has_lane(settled, k) }
   proof stretches_have_no_flip(slacks, ladder, at, stride, reach, passed)
   passed
 }
@@ -309,8 +297,6 @@ inline fn Terms.flip_after(self, ladder: Ladder, qualifies: Bool, at: Step, reac
 
   if not fits_in_lanes(ladder) {
     for step in at + 1..min(at + stretches, reach) + 1 {
-      invariant every earlier in 0..step { not ladder.flips_at(earlier) }
-
       verdict = ladder.verdict_at(step)
       if (verdict is not none) != qualifies { return Flip { step, verdict } }
     }
@@ -320,14 +306,11 @@ inline fn Terms.flip_after(self, ladder: Ladder, qualifies: Bool, at: Step, reac
 
   choices = @choices(at, reach, proof_only(ladder))
   lane = (if qualifies { ~choices.qualifies } else { choices.qualifies }).trailing_zeros()
-  prove every k in 0..lanes { k >= lane or has_lane(choices.qualifies, k) == qualifies }
-  prove lane >= lanes or has_lane(choices.qualifies, lane) != qualifies
   prove every step in at..min(at + min(lane, lanes), reach + 1) { not ladder.flips_at(step) } by {
     prove ladder.rule.is_verdict(choices.verdict(step - at), ladder.sums_at(step))
   }
 
   if lane >= lanes { return none }
-  prove ladder.flips_at(min(at + lane, reach))
   Flip { step: at + lane, verdict: choices.verdict(lane) }
 }
 

@@ -34,21 +34,6 @@ pub fn Timeline.between<T>(self, first: Int, last: Int) -> [Change<T>] {
   later[..later.partition_point(change => change.day <= last)]
 }
 
-pub proof fn holds_until_next<T: Plain>(
-  line: Timeline<T>,
-  first: Int,
-  last: Int,
-  at: Int,
-  day: Int,
-) {
-  spec changes = line.between(first, last)
-
-  require 0 <= at < changes.size, changes[at].day <= day <= last
-  require at + 1 == changes.size or day < changes[at + 1].day
-
-  claim identical(line.on(day), some(changes[at].value))
-}
-
 test "a value holds from its day until the next change" {
   rates = Timeline.new([Change { day: 20, value: 2 }, Change { day: 10, value: 1 }])
   expect [9, 10, 19, 20, 99].map(day => rates.on(day)) == [none, 1, 1, 2, 2]

@@ -89,16 +89,11 @@ pub proof fn nearest_is_near(number: F64) {
   require floats_round_to_nearest(), -1e15 <= number <= 1e15
 
   claim -(1 << 50) <= nearest <= 1 << 50 and F64(nearest) - 0.5 <= number <= F64(nearest) + 0.5
-
-  unfold floats_round_to_nearest()
-  prove is_read_right(number)
 }
 
 pub proof fn sum_is_near(sum: F64, number: F64) {
   require floats_round_to_nearest()
   claim is_added_right(sum, number)
-
-  unfold floats_round_to_nearest()
 }
 
 pub proof fn whole_is_kept(number: F64, whole: Int) {
@@ -120,6 +115,8 @@ pub inline fn mul_div(a: Int, b: Int, divisor: Int, estimate: F64) -> (Int, Int)
 
   nearest = nearest_int(estimate)
   remainder = a *% b -% nearest *% divisor
+
+  // The products may wrap, but their difference is less than the divisor.
   prove if is_within_one(nearest, a * b, divisor) { remainder == a * b - nearest * divisor }
   (nearest -% Int(remainder < 0), nearest +% Int(remainder > 0))
 }

@@ -37,11 +37,7 @@ proof fn terms_add_up(case: RunCase, made_of: Recipe, run: Run, all_days: Days, 
   claim case.cents_before(made_of, run, run.start + done)
     == case.cents_of(made_of.terms(run, all_days)[..done], case.materials.size)
 
-  if done > 0 {
-    terms = made_of.terms(run, all_days)
-    terms_add_up(case, made_of, run, all_days, done - 1)
-    prove identical(terms[..done][..done - 1], terms[..done - 1])
-  }
+  if done > 0 { terms_add_up(case, made_of, run, all_days, done - 1) }
 }
 
 proof fn next_material(case: RunCase, terms: [recipe.Term], number: Int) {
@@ -50,14 +46,7 @@ proof fn next_material(case: RunCase, terms: [recipe.Term], number: Int) {
     == recipe.times_counted(terms, number, case.lot.day)
       * part_cents(case.materials[number], case.lot.units * case.lot.rate, case.regional)
 
-  if terms.size > 0 {
-    next_material(case, terms[..terms.size - 1], number)
-    last = terms[terms.size - 1]
-    counts = last.material == number and last.days.first <= case.lot.day <= last.days.last
-    prove recipe.times_counted(terms, number, case.lot.day)
-      == recipe.times_counted(terms[..terms.size - 1], number, case.lot.day) + Int(counts)
-    cases counts
-  }
+  if terms.size > 0 { next_material(case, terms[..terms.size - 1], number) }
 }
 
 proof fn materials_add_up(
@@ -84,13 +73,8 @@ proof fn materials_add_up(
   if count > 0 {
     materials_add_up(case, bought, regional, terms, count - 1)
     next_material(case.run(bought, regional), terms, count - 1)
-    cases costing.is_regional(case.catalog, bought.materials[count - 1].part, case.lot) == regional
-  } else {
-    no_materials(case.run(bought, regional), terms)
   }
 }
-
-proof fn no_materials(case: RunCase, terms: [recipe.Term]) { claim case.cents_of(terms, 0) == 0 }
 
 proof fn run_adds_up(
   case: LotCase,
@@ -114,8 +98,6 @@ proof fn run_adds_up(
   prove recipe.are_priced(terms, bought.materials, regional)
   terms_add_up(case.run(bought, regional), made_of, run, case.all_days, run.end - run.start)
   materials_add_up(case, bought, regional, terms, bought.materials.size)
-  prove identical(terms[..run.end - run.start], terms)
-  prove bought.materials[..bought.materials.size] == bought.materials[..]
   prove every term in run.start..run.end { case.run(bought, regional).has_term(made_of, term) } by {
     prove terms[term - run.start].material == made_of.materials[term]
   }
@@ -134,9 +116,7 @@ proof fn baskets_only_add(case: LotCase, purchases: [Purchases], number: Int, re
     == after
     <= case.parts_cents(purchases, none, regional)
 
-  prove every bought in purchases { case.basket_cents(bought, regional) >= 0 } by {
-    no_basket_is_negative(case, bought, regional)
-  }
+  prove every bought in purchases { case.basket_cents(bought, regional) >= 0 }
 }
 
 pub proof fn share_is_within(case: LotCase, purchases: [Purchases], currency: Size) {
@@ -155,10 +135,6 @@ pub proof fn share_is_within(case: LotCase, purchases: [Purchases], currency: Si
 
 proof fn no_basket_is_negative(case: LotCase, bought: Purchases, regional: Bool) {
   claim case.basket_cents(bought, regional) >= 0
-
-  scale = case.lot.units * costing.rate_on(case.catalog, bought.currency, case.lot)
-  prove scale >= 0
-  prove every material in bought.materials { part_cents(material, scale, regional) >= 0 }
 }
 
 spec fn Sizes.are_of(self, market: Market, batch: Batch) -> Bool {
@@ -278,11 +254,6 @@ proof fn amounts_are_converted(
   )
 
   claim case.has_converted(sale_low, sale_high, own)
-
-  prove market.quote(batch.sale_currencies[k], batch.dates[k])
-    == costing.rate_on(case.catalog, case.lot.sale.currency, case.lot)
-  prove market.quote(batch.own_currencies[k], batch.dates[k])
-    == costing.rate_on(case.catalog, case.lot.own_cost.currency, case.lot)
 }
 
 // The purchases before `number` are the ones in earlier currencies.
@@ -374,36 +345,4 @@ spec fn Exposure.is_made_of(
           if batch.own_currencies[k] == @currency { own[k] } else { 0.0 },
         )
     }
-}
-
-proof fn exposure_is_right(
-  case: LotCase,
-  purchases: [Purchases],
-  exposure: Exposure,
-  batch: Batch,
-  sale_low: Floats,
-  sale_high: Floats,
-  own: Floats,
-  regional: Floats,
-  foreign: Floats,
-) {
-  require batch.has(case.lane, case.lot),
-    exposure.is_made_of(batch, sale_low, sale_high, own, regional, foreign)
-  require case.has_converted(sale_low, sale_high, own),
-    case.has_share(purchases, exposure.currency, regional, foreign)
-  claim exposure.amounts.has(case.lane, case.sums(purchases, exposure.currency))
-}
-
-proof fn one_more_exposure(
-  case: LotCase,
-  purchases: [Purchases],
-  earlier: [Exposure],
-  later: [Exposure],
-  currency: Size,
-) {
-  require case.has_exposures(purchases, earlier, currency), currency != home_currency
-  require later.size == earlier.size + 1, every at, each in earlier { identical(later[at], each) }
-  require later[earlier.size].currency == currency,
-    later[earlier.size].amounts.has(case.lane, case.sums(purchases, currency))
-  claim case.has_exposures(purchases, later, currency + 1)
 }

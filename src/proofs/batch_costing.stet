@@ -177,9 +177,7 @@ proof fn digits_multiply(a: Int, a_bits: Int, b: Int, b_bits: Int, bits: Int) {
     }
   } by {
     power_of_sum(10, x.zeros, y.zeros)
-    shift_of_sum(a_bits, b_bits)
     prove x.value * y.value < (1 << a_bits) * (1 << b_bits)
-    prove 1 << (a_bits + b_bits) <= 1 << bits
     prove recipe.Digits { value: x.value * y.value, zeros: x.zeros + y.zeros }.make(a * b, bits)
   }
 }
@@ -198,12 +196,9 @@ proof fn few_digits_leave_a_gap(exact: Int, cents: Int, gap: Int) {
     unit = 10.power(digits.zeros)
     if digits.zeros >= 18 {
       power_of_sum(10, digits.zeros - 18, 18)
-      prove exact == digits.value * 10.power(digits.zeros - 18) * per_cent
     } else {
       power_of_sum(10, 18 - digits.zeros, digits.zeros)
-      prove per_cent == 10.power(18 - digits.zeros) * unit
       multiples_are_apart(cents * 10.power(18 - digits.zeros), digits.value, unit, gap)
-      prove exact < unit * (1 << exact_bits)
     }
   }
 }
@@ -237,40 +232,12 @@ proof fn part_is_around(material: Material, lot: Scaling, regional: Bool, has_fe
     if regional { are_around(above, above, cents) } else { are_around(below, below, cents) }
   }
 
-  prove lot.units * lot.rate >= 1
-  prove trillionths <= max_lot_cents * per_cent
   (high, low) = (Int(trillionths >> 62), Int(trillionths & ((1 << 62) - 1)))
-  cents_are_rounded(material, lot, regional, high, low)
   if regional {
     regional_is_around(high, low, lot.units, lot.rate, cents, has_few_digits)
   } else {
     foreign_is_around(high, low, lot.units, lot.rate, cents, has_few_digits)
   }
-}
-
-proof fn cents_are_rounded(material: Material, lot: Scaling, regional: Bool, high: Int, low: Int) {
-  spec trillionths = if regional { material.cost.low } else { material.cost.high }
-  spec (exact, cents) = (
-    exact_cost(high, low, lot.units, lot.rate),
-    part_cents(material, lot.units * lot.rate, regional),
-  )
-
-  require lot.units >= 1,
-    lot.rate >= 1,
-    material.cost.high * (lot.units * lot.rate) <= max_lot_cents * per_cent
-  require high == trillionths >> 62, low == trillionths & ((1 << 62) - 1)
-
-  claim is_cost(high, low, lot.units, lot.rate, cents)
-    and exact == trillionths * (lot.units * lot.rate)
-  claim if regional {
-    cents * per_cent <= exact < (cents + 1) * per_cent
-  } else {
-    cents >= 1 and (cents - 1) * per_cent < exact <= cents * per_cent
-  }
-
-  prove high * (1 << 62) + low == trillionths
-  prove lot.units * lot.rate >= 1
-  prove trillionths <= exact <= max_lot_cents * per_cent
 }
 
 proof fn regional_is_around(
@@ -330,7 +297,6 @@ proof fn adds_whole_cents(sum: F64, exact: Int, terms: Int, added: F64, cents: I
 
   vectors.sum_is_near(sum, added)
   prove 5.6e15 <= sum <= 7.9e15 and -1e15 <= added <= 1e15
-  prove 4.5e15 <= sum + added <= 9e15
   rounds_to_its_side(added, Int(sum + added) - Int(sum), cents)
 }
 
@@ -422,9 +388,6 @@ proof fn sums_that_agree(case: RunCase, made_of: Recipe, run: Run, sum: F64, che
     sum == check
   claim sum - whole_numbers == F64(case.cents_before(made_of, run, run.end))
 
-  prove Int(sum) == Int(check)
-
-  cents_only_grow(case, made_of, run, run.start, run.end)
   total_is_exact(sum, case.cents_before(made_of, run, run.end))
 }
 

@@ -66,13 +66,6 @@ spec fn are_within_limit(sums: Sums) -> Bool {
     and 0 <= sums.own <= money.max_lot_cents
 }
 
-proof fn slack_fits(rule: Rule, method: Method, sums: Sums) {
-  require are_within_limit(sums)
-  claim rule.slack(method, sums)
-    == sums.content(method) * 10_000 - (rule.threshold(method) else 0) * sums.base(method)
-  claim -30_000 * money.max_lot_cents <= rule.slack(method, sums) <= 20_000 * money.max_lot_cents
-}
-
 proof fn best_is_kept(
   at_first: Leader,
   after_one: Leader,
@@ -104,10 +97,6 @@ proof fn best_is_kept(
     sums.base(:net_cost),
   )
   claim best.is_best(rule, sums)
-
-  slack_fits(rule, :build_down, sums)
-  slack_fits(rule, :build_up, sums)
-  slack_fits(rule, :net_cost, sums)
 }
 
 proof fn margin_is_near(slack: Int) {

@@ -239,12 +239,6 @@ proof fn point_has_a_pull(case: TipCase, rule: Rule, costs: Costs, point: Tippin
   prove moved_by(case.plain, point.driver) != Totals.zero().sums()
 }
 
-proof fn shifts_are_in_order(case: TipCase, costs: Costs, earlier: Int, later: Int) {
-  require costs.has(case.lane, case.plain), 0 <= earlier < later < 2 * costs.exposures.size + 8
-  claim shifts.place(driver_at(costs, earlier / 2), direction_at(earlier))
-    < shifts.place(driver_at(costs, later / 2), direction_at(later))
-}
-
 proof fn none_tips_at(case: TipCase, rule: Rule, costs: Costs, step: Int, reach: Int) {
   require costs.has(case.lane, case.plain), is_tipping_point(case.point, rule, case.plain, reach)
   require case.holds_before(step), case.holds_at(rule, costs, step, 2 * costs.exposures.size + 8)
@@ -272,13 +266,7 @@ proof fn first_to_tip(
 
   prove case.point is some(point) and point.comes_by(found.driver, found.direction, found.flip.step)
 
-  if case.point is some(point) {
-    point_has_a_pull(case, rule, costs, point)
-    prove point.flip.step == found.flip.step and shift_of(point, costs) >= shift
-    if shift_of(point, costs) > shift {
-      shifts_are_in_order(case, costs, shift, shift_of(point, costs))
-    }
-  }
+  if case.point is some(point) { point_has_a_pull(case, rule, costs, point) }
 }
 
 proof fn same_tipping_point(
@@ -298,7 +286,6 @@ proof fn same_tipping_point(
   claim found == case.point
 
   prove every driver: Driver { moved_by(own, driver) == moved_by(case.plain, driver) }
-  prove is_tipping_point(found, rule, case.plain, reach)
 
   shifts.there_is_one_tipping_point(found, case.point, rule, case.plain, reach)
 }
@@ -397,8 +384,6 @@ proof fn earlier_steps_are_slow(fastest: F64, step: Step) {
   require idle_speed <= fastest <= 1e31, step >= 1, F64(step) < step_for(fastest)
   claim fastest <= speed_limit(step)
 
-  prove F64(step) < (10_000.0 / fastest).ceil()
-
   below_ceiling(10_000.0 / fastest, step)
 }
 
@@ -407,7 +392,6 @@ proof fn below_ceiling(number: F64, step: Step) {
   claim F64(step) <= number
 
   prove number.ceil() == F64(Int(number.ceil()))
-  prove step + 1 <= Int(number.ceil())
 }
 
 proof fn enough_is_slow(fastest: F64, step: Step) {
@@ -456,15 +440,8 @@ proof fn nothing_tips_sooner(case: TipCase, rule: Rule, costs: Costs, reach: Ste
 
   speeds_are_right(case, rule, costs, pulls)
   fastest_is_right(pulls, pulls.size, case.lane)
-  step_is_whole(fastest)
   if case.point is some(point) {
     point_has_a_pull(case, rule, costs, point)
-    prove case.has_speed(
-      speed_at(pulls, shift_of(point, costs), case.lane),
-      rule,
-      point.driver,
-      point.direction,
-    )
     if F64(point.flip.step) < step_for(fastest) { earlier_steps_are_slow(fastest, point.flip.step) }
   }
 }
@@ -482,17 +459,6 @@ proof fn nothing_ties_sooner(case: TipCase, rule: Rule, costs: Costs, pulls: [Pu
   first_is_right(pulls, 0, case.lane, enough_for(fastest))
   step_is_whole(fastest)
   enough_is_slow(fastest, step)
-  prove every shift in 0..first {
-    not is_tipped(rule, case.plain, driver_at(costs, shift / 2), direction_at(shift), step)
-  } by {
-    prove case.has_speed(
-      speed_at(pulls, shift, case.lane),
-      rule,
-      driver_at(costs, shift / 2),
-      direction_at(shift),
-    )
-    prove speed_at(pulls, shift, case.lane) <= speed_limit(step)
-  }
 }
 
 proof fn candidate_tips(
@@ -520,7 +486,6 @@ proof fn candidate_tips(
     shifts.sums_after(case.plain, driver, direction, step),
   )
 
-  prove identical(first.steps[k], F64(step))
   forecast_is_right(
     footing.rooms[0][k],
     first.slopes[0][k],
@@ -600,7 +565,6 @@ proof fn first_try_is_right(
   step_is_whole(fastest)
   if first.steps[k] <= F64(reach) {
     step = Int(first.steps[k])
-    prove 1 <= step <= reach and case.holds_before(step)
     vectors.whole_is_kept(first.steps[k], step)
     if clearance[k] > 0.0 {
       nothing_ties_sooner(case, rule, costs, pulls, step)
@@ -619,7 +583,5 @@ proof fn first_try_is_right(
       )
       code_is_read(verdicts[k], footing.margins[k] < 0)
     }
-  } else {
-    prove case.point is none
   }
 }

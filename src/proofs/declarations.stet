@@ -27,14 +27,6 @@ proof fn validity_by_numbers(each: Declaration, supplier: Str, day: Date) {
   claim each.is_valid(supplier, day)
     == (each.supplier == supplier
       and each.from.day_number() <= day.day_number() <= each.until.day_number())
-
-  time.epoch_day_is_monotonic(day, each.from)
-  time.epoch_day_is_monotonic(each.until, day)
-}
-
-proof fn same_standing(declarations: [Declaration], supplier: Str, a: Date, b: Date) {
-  require every each in declarations { each.is_valid(supplier, a) == each.is_valid(supplier, b) }
-  claim standing(declarations, supplier, a) == standing(declarations, supplier, b)
 }
 
 proof fn history_is_right(history: History, declarations: [Declaration], supplier: Str, day: Date) {
@@ -52,23 +44,12 @@ proof fn history_is_right(history: History, declarations: [Declaration], supplie
         latest.value == standing(declarations, supplier, day)
       }
     } by {
-      prove is_right(latest, declarations, supplier)
       since = Date.from_day_number(latest.day)
-      time.date_round_trip_from_day(latest.day)
       prove every each in declarations {
         each.is_valid(supplier, since) == each.is_valid(supplier, day)
       } by {
         validity_by_numbers(each, supplier, since)
-        validity_by_numbers(each, supplier, day)
-        prove marks_ends(changes, each)
       }
-
-      same_standing(declarations, supplier, since, day)
-    }
-  } else {
-    prove every each in declarations { not each.is_valid(supplier, day) } by {
-      validity_by_numbers(each, supplier, day)
-      prove marks_ends(changes, each)
     }
   }
 }

@@ -49,10 +49,7 @@ proof fn one_more_position(
 
   key = keys[position]
   earlier_positions(keys, position + 1, key)
-  groups_are_apart(keys, group, key)
   groups_are_apart(keys, key, group)
-  prove keys[..position + 1][..position] == keys[..position]
-  prove positions_of(keys[..position + 1], key) == positions_of(keys[..position], key) + [position]
 }
 
 spec fn grouped(keys: [u32], groups: Int) -> [Int] {
@@ -80,10 +77,7 @@ proof fn counted_once(size: Int, position: Int) {
   require size >= 0
   claim range_list(0, size).count_of(position) == Int(0 <= position < size)
 
-  if size > 0 {
-    counted_once(size - 1, position)
-    prove range_list(0, size) == range_list(0, size - 1) + [size - 1]
-  }
+  if size > 0 { counted_once(size - 1, position) }
 }
 
 proof fn groups_follow(keys: [u32], groups: Int, order: [u32]) {
@@ -95,11 +89,7 @@ proof fn groups_follow(keys: [u32], groups: Int, order: [u32]) {
   claim grouped(keys, groups).size == keys_below(keys, groups) <= order.size
   claim every at, position in grouped(keys, groups) { order[at] == position }
 
-  if groups > 0 {
-    groups_follow(keys, groups - 1, order)
-    next_group(keys, groups - 1)
-    prove is_filled_from(keys, 0, groups - 1, keys_below(keys, groups - 1), order)
-  }
+  if groups > 0 { groups_follow(keys, groups - 1, order) }
 }
 
 proof fn all_are_placed(keys: [u32], last_group: Int, order: [u32]) {
@@ -130,9 +120,4 @@ proof fn rearranged(order: [u32], moves: [u32], next: [u32]) {
   permutation_map(moved, positions, at => Int(order.get(at) else 0))
   prove moved.map(at => Int(order.get(at) else 0)) == next.map(position => Int(position))
   prove positions.map(at => Int(order.get(at) else 0)) == order.map(position => Int(position))
-  permutation_transitive(
-    next.map(position => Int(position)),
-    order.map(position => Int(position)),
-    positions,
-  )
 }

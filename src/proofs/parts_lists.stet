@@ -16,22 +16,6 @@ spec fn worth(values: Values, list: [Entry]) -> Int {
   list.sum(entry => entry.quantity.units * values.component(entry.component))
 }
 
-proof fn one_more_entry(values: Values, list: [Entry], done: Int, needed: Fine, quantity: Fine) {
-  require 0 <= done < list.size
-  require quantity.low * 1_000_000 <= needed.low * list[done].quantity.units
-  require quantity.high * 1_000_000 >= needed.high * list[done].quantity.units
-  claim quantity.low * values.component(list[done].component) * 1_000_000
-      + needed.low * worth(values, list[..done])
-    <= needed.low * worth(values, list[..done + 1])
-  claim quantity.high * values.component(list[done].component) * 1_000_000
-      + needed.high * worth(values, list[..done])
-    >= needed.high * worth(values, list[..done + 1])
-
-  prove worth(values, list[..done + 1])
-    == worth(values, list[..done])
-      + list[done].quantity.units * values.component(list[done].component)
-}
-
 pub spec fn need_at(needs: [Need], position: Int) -> Need {
   needs.get(position) else Need { part: 0, quantity: Fine { low: 0, high: 0 } }
 }

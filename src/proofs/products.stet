@@ -20,8 +20,6 @@ proof fn one_cost(
     <= need.quantity.low * values.part(need.part)
   claim material.cost.high * weights.part(material.part) * 1_000_000
     >= need.quantity.high * values.part(need.part)
-
-  prove values.part(need.part) == catalog.parts[need.part].price.units * weights.part(need.part)
 }
 
 proof fn costs_add_up(

@@ -66,8 +66,6 @@ proof fn one_more_material(
   claim are_terms_of(regional, foreign, materials[..number + 1], histories, all_days)
 
   history = histories[materials[number].part]
-  prove are_priced(regional, materials[..number + 1], true)
-  prove are_priced(foreign, materials[..number + 1], false)
   prove every day: DayNumber {
     if all_days.has(day) {
       times_counted(regional, number, day) == Int(history.on(day) == :regional)
@@ -75,8 +73,6 @@ proof fn one_more_material(
     }
   } by {
     one_stretch_a_day(history, all_days, stretches, day)
-    prove times_counted(regional_before, number, day) == 0
-    prove times_counted(foreign_before, number, day) == 0
   }
 }
 
@@ -108,11 +104,6 @@ spec fn steady_first(terms: [Term], all_days: Days) -> [Term] {
   terms.filter(each => each.days == all_days) + terms.filter(each => each.days != all_days)
 }
 
-proof fn run_is_kept(earlier: Recipe, later: Recipe, run: Run, all_days: Days) {
-  require later.extends(earlier), earlier.has_run(run)
-  claim later.has_run(run) and identical(later.terms(run, all_days), earlier.terms(run, all_days))
-}
-
 proof fn basket_is_kept(
   earlier: Recipe,
   later: Recipe,
@@ -123,9 +114,6 @@ proof fn basket_is_kept(
 ) {
   require later.extends(earlier), earlier.holds(basket, bought, histories, all_days)
   claim later.holds(basket, bought, histories, all_days)
-
-  run_is_kept(earlier, later, basket.regional, all_days)
-  run_is_kept(earlier, later, basket.foreign, all_days)
 }
 
 proof fn counts_are_kept(terms: [Term], all_days: Days, material: Int, day: Int) {
@@ -153,16 +141,6 @@ proof fn order_is_ignored(
         and times_counted(laid_foreign, number, day) == times_counted(foreign, number, day)
     }
   } by {
-    counts_are_kept(regional, all_days, number, day)
     counts_are_kept(foreign, all_days, number, day)
-  }
-}
-
-pub proof fn more_bits(number: Int, bits: Int, more: Int) {
-  require has_digits(number, bits), bits <= more
-  claim has_digits(number, more)
-
-  prove every digits: Digits {
-    if digits.make(number, bits) { digits.make(number, more) }
   }
 }

@@ -7,22 +7,6 @@ spec fn Expected.is_described(self, product: Product, reach: Step) -> Bool {
     and @plain.is_of(product, @costs, reach)
 }
 
-proof fn plain_is_described(
-  expected: Expected,
-  plant: Factory,
-  block: Block,
-  members: [u32],
-  reach: Step,
-) {
-  require expected.is_plain(plant, block, members, reach),
-    expected.case.lot.product < plant.products.size
-  claim expected.is_described(plant.products[expected.case.lot.product], reach)
-
-  lot = expected.case.lot
-  prove costing.cost(plant, lot) returns costs and identical(costs, expected.costs)
-  prove costing.is_sound(plant.catalog, plant.products[lot.product].purchases, lot)
-}
-
 proof fn costs_agree(case: LotCase, purchases: [Purchases], costs: Costs, plain: Costing) {
   require plain.is_of(case.catalog, purchases, case.lot),
     costing.is_sound(case.catalog, purchases, case.lot)
@@ -37,11 +21,6 @@ proof fn costs_agree(case: LotCase, purchases: [Purchases], costs: Costs, plain:
   }
 
   prove every bought in purchases { bought.currency < case.catalog.currencies.size }
-  prove every currency: Size {
-    if currency >= case.catalog.currencies.size {
-      case.sums(purchases, currency) == rules.Totals.zero().sums()
-    }
-  }
 }
 
 proof fn tests_agree(
@@ -63,8 +42,6 @@ proof fn tests_agree(
     and (tests.margins[k] >= 0) == product.rule.is_met_by(sums)
   claim plain.best.share() == tests.shares[k] and tests.duties[k] == plain.duty
 
-  prove tests.methods[k] == Int(plain.best.method)
   prove plain.best.content == sums.content(plain.best.method)
     and plain.best.base == sums.base(plain.best.method)
-  prove plain.best.slack() == product.rule.slack(plain.best.method, sums)
 }

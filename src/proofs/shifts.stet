@@ -19,17 +19,6 @@ spec fn are_drivers_of(drivers: [(Driver, Totals)], costs: Costing) -> Bool {
   }
 }
 
-proof fn sorted_shares(costs: Costing, sorted: [Exposure]) {
-  require costs.lists_currencies_once(),
-    sorted == costs.exposures.sorted_by(exposure => exposure.currency)
-  claim every later, each in sorted {
-    every earlier in 0..later { sorted[earlier].currency < each.currency }
-  }
-
-  claim every each in sorted { each.totals.sums() == costs.share(each.currency) }
-  claim every each in costs.exposures { sorted.has(each) }
-}
-
 proof fn with_prices(currencies: [(Driver, Totals)], drivers: [(Driver, Totals)], costs: Costing) {
   require are_moved(currencies, costs), every each in currencies { each.0 is :currency(_) }
   require every each in costs.exposures {
@@ -43,12 +32,6 @@ proof fn with_prices(currencies: [(Driver, Totals)], drivers: [(Driver, Totals)]
   }
 
   claim are_drivers_of(drivers, costs)
-
-  prove drivers[currencies.size].0 == :foreign_prices
-    and drivers[currencies.size + 1].0 == :regional_prices
-  prove drivers[currencies.size + 2].0 == :sale_price
-    and drivers[currencies.size + 3].0 == :own_costs
-  prove every each in currencies { drivers.has(each) }
 }
 
 spec fn Shift.place(self) -> Int { place(@driver, @ladder.direction) }
@@ -88,38 +71,6 @@ spec fn are_shifts_of(
 
 spec fn are_all_shifts(found: [Shift], rule: Rule, costs: Costing) -> Bool {
   are_ladders(found, rule, costs) and every driver: Driver { covers(found, costs, driver) }
-}
-
-proof fn one_more_driver(
-  before: [Shift],
-  after: [Shift],
-  rule: Rule,
-  costs: Costing,
-  drivers: [(Driver, Totals)],
-  done: Int,
-) {
-  spec (driver, moving) = (drivers[done].0, drivers[done].1)
-
-  require 0 <= done < drivers.size,
-    are_moved(drivers, costs),
-    are_shifts_of(before, rule, costs, drivers[..done])
-  require if moving == Totals.zero() {
-    after == before
-  } else {
-    after
-      == before + [
-        Shift { driver, ladder: ladder_of(rule, costs.totals, moving, :up) },
-        Shift { driver, ladder: ladder_of(rule, costs.totals, moving, :down) },
-      ]
-  }
-
-  claim are_shifts_of(after, rule, costs, drivers[..done + 1])
-
-  prove every shift in before { after.has(shift) and shift.place() < place(driver, :up) }
-  if moving != Totals.zero() {
-    prove after[before.size].driver == driver and after[before.size + 1].driver == driver
-    prove covers(after, costs, driver)
-  }
 }
 
 // It's the tipping point of the first `done` shifts.
@@ -191,8 +142,6 @@ proof fn nothing_else_tips(
       }
     }
   } by {
-    prove covers(every_shift, costs, driver)
-    prove moved_by(costs, driver) != Totals.zero().sums()
     if every_shift.first_where(each => each.driver == driver and each.ladder.direction == direction)
         is some(shift) {
       prove shift.ladder.flips_at(step)

@@ -118,7 +118,6 @@ proof fn build_up_is_near(
   require 0 <= needed <= 10_000, slack == 10_000 * bought - needed * sold
   claim is_near(regional - F64(needed) * 0.0001 * sale, slack, size)
 
-  whole_is_near(regional, bought, 10_000 * bought, size)
   weighted_is_near(sale, sold, needed, needed * sold, size)
   difference_is_near(
     regional,
@@ -145,7 +144,6 @@ proof fn net_cost_is_near(
   claim is_near(F64(rest) * 0.0001 * local - F64(needed) * 0.0001 * foreign, slack, size)
 
   weighted_is_near(local, made, rest, rest * made, size)
-  weighted_is_near(foreign, bought, needed, needed * bought, size)
   difference_is_near(
     F64(rest) * 0.0001 * local,
     rest * made,
@@ -301,8 +299,6 @@ proof fn footing_is_right(footing: Footing, rule: Rule, totals: Amounts, k: Lane
   error_is_right(totals, k, whole)
   slopes_are_near(rooms, rule, totals, k, whole, size_of(whole))
   handicap_is_right(rooms[0][k], rule, :build_down, whole)
-  handicap_is_right(rooms[1][k], rule, :build_up, whole)
-  handicap_is_right(rooms[2][k], rule, :net_cost, whole)
 }
 
 spec fn speed_of(slope: F64, inverse: F64, direction: Direction) -> F64 {
@@ -375,47 +371,15 @@ proof fn nearly_covers(room: F64, error: F64, added: F64, size: Int) {
     >= distance * if distance < 0.0 { 1.0 + 18.0 / F64(1 << 53) } else { 1.0 - 8.0 / F64(1 << 53) }
 
   claim added >= 2.0 + error - room - tolerance(size, 40.0)
-
-  cases 2.0 + error - room < -least_distance, 2.0 + error - room > least_distance
 }
 
 spec fn moved(slope: F64, steps: F64, direction: Direction) -> F64 {
   signed(slope, direction) * (steps * 0.0001)
 }
 
-proof fn covers_less(slope: F64, direction: Direction, distance: F64, step: Step) {
-  require step >= 1,
-    -5e14 <= slope <= 5e14,
-    least_distance <= distance <= 6e14,
-    speed_of(slope, 1.0 / distance, direction) <= speed_limit(step)
-  claim moved(slope, F64(step), direction) <= distance * (1.0 + 18.0 / F64(1 << 53)) by {
-    cases direction
-  }
-}
-
-proof fn falls_less(slope: F64, direction: Direction, distance: F64, step: Step) {
-  require step >= 1,
-    -5e14 <= slope <= 5e14,
-    -6e14 <= distance <= -least_distance,
-    speed_of(slope, 1.0 / distance, direction) <= speed_limit(step)
-  claim moved(slope, F64(step), direction) >= distance * (1.0 + 18.0 / F64(1 << 53)) by {
-    cases direction
-  }
-}
-
-proof fn covers_more(slope: F64, direction: Direction, distance: F64, step: Step) {
-  require step >= 1,
-    -5e14 <= slope <= 5e14,
-    least_distance <= distance <= 6e14,
-    speed_of(slope, 1.0 / distance, direction) > speed_limit(step)
-  claim moved(slope, F64(step), direction) >= distance * (1.0 - 8.0 / F64(1 << 53)) by {
-    cases direction
-  }
-}
-
 proof fn move_is_in_scale(slope: F64, direction: Direction, steps: F64, size: Int) {
   require is_in_scale(slope, size, 1.1), 0.0 <= steps <= 10_000.0
-  claim is_in_scale(moved(slope, steps, direction), size, 1.2) by { cases direction }
+  claim is_in_scale(moved(slope, steps, direction), size, 1.2)
 }
 
 proof fn failing_method_stays(
@@ -442,7 +406,6 @@ proof fn failing_method_stays(
   claim after < 0
 
   move_is_in_scale(slope, direction, F64(step), size)
-  covers_less(slope, direction, distance, step)
   stays_below(room, moved(slope, F64(step), direction), error, after, size)
 }
 
@@ -473,11 +436,6 @@ proof fn passing_method_stays(
   claim after >= 0
 
   move_is_in_scale(slope, direction, F64(step), size)
-  if distance < 0.0 {
-    falls_less(slope, direction, distance, step)
-  } else {
-    covers_more(slope, direction, distance, step)
-  }
 
   nearly_covers(room, error, moved(slope, F64(step), direction), size)
   stays_above(room, moved(slope, F64(step), direction), error, after, size)
@@ -564,7 +522,6 @@ proof fn speed_is_safe(
   method_keeps_its_side(footing, k, rule, :build_down, whole, moving, slopes[0][k], direction, step)
   method_keeps_its_side(footing, k, rule, :build_up, whole, moving, slopes[1][k], direction, step)
   method_keeps_its_side(footing, k, rule, :net_cost, whole, moving, slopes[2][k], direction, step)
-  prove 1.0 <= speed_limit(step) <= 20_000.0
   one_method_decides(footing, k, slopes, direction, speed_limit(step))
 }
 
@@ -688,10 +645,6 @@ proof fn sum_is_near(room: F64, slack: Int, added: F64, change: Int, after: Int,
   claim room + added - F64(after) * 0.0001 <= 2.0 + tolerance(size, 300.0)
 
   (total, slack_cents, change_cents) = (slack + change, in_cents(slack), in_cents(change))
-  cents_are_in_scale(slack, size)
-  cents_are_in_scale(change, size)
-  cents_are_in_scale(total, size)
-  cents_are_in_scale(after, size)
   cents_add_up(slack, change, total, size)
   errors_add_up(room, added, slack_cents, change_cents, in_cents(total), size)
   rounding_is_small(total, after, size)
@@ -702,11 +655,6 @@ spec fn in_cents(slack: Int) -> F64 { F64(slack) * 0.0001 }
 
 spec fn are_close(a: F64, b: F64, size: Int, roundings: F64) -> Bool {
   -tolerance(size, roundings) <= a - b <= tolerance(size, roundings)
-}
-
-proof fn cents_are_in_scale(slack: Int, size: Int) {
-  require 0 <= size <= 4 * max_lot_cents, -20_000 * size - 20_000 <= slack <= 20_000 * size
-  claim is_in_scale(in_cents(slack), size, 2.1)
 }
 
 proof fn cents_add_up(a: Int, b: Int, total: Int, size: Int) {
@@ -772,7 +720,6 @@ proof fn line_is_near(
     -((9999 - step * signed_gain) / 10_000)
   }
 
-  change_is_floor(signed_gain, step, change)
   if signed_gain >= 0 {
     rise_is_near(signed_gain, step, change, size)
   } else {
@@ -786,12 +733,6 @@ proof fn line_is_near(
   move_is_change(moved(slope, steps, direction), exact_move(signed_gain, step), change, size)
   prove direction.sign * step * gain == step * signed_gain
   sum_is_near(room, slack, moved(slope, steps, direction), change, after, size)
-}
-
-proof fn change_is_floor(gain: Int, step: Step, change: Int) {
-  require change == if gain >= 0 { step * gain / 10_000 } else { -((9999 - step * gain) / 10_000) }
-  claim change * 10_000 <= step * gain < change * 10_000 + 10_000
-  claim min(gain, 0) <= change <= max(gain, 0)
 }
 
 proof fn forecast_is_right(
@@ -880,8 +821,6 @@ proof fn winner_is_best(
   require 0.0 <= second <= 2e15, other <= second, best - second - 2.0 - 2.0 * error > 0.0
   claim passes(rule, method, after) and not rule.beats(other_method, method, after)
 
-  prove rule.permits(method)
-
   side_is_real(best, rule.slack(method, after), second, error, size)
   if rule.permits(other_method) {
     lead_is_real(
@@ -910,10 +849,6 @@ proof fn loser_fails(
     found <= best <= 2e15,
     -best - 2.0 * error > 0.0
   claim not passes(rule, method, after)
-
-  if rule.permits(method) {
-    side_is_real(found, rule.slack(method, after), best, error, size)
-  }
 }
 
 proof fn judgment_is_right(

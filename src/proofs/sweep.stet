@@ -43,8 +43,6 @@ proof fn amounts_are_near(amount: Amount, fixed: Int, moving: Int, scale: Int, i
   claim is_amount(amount.rounded_down(F64(scale)), fixed + moving * scale / 10_000, is_small)
   claim is_amount(amount.rounded_up(F64(scale)), fixed + (moving * scale + 9999) / 10_000, is_small)
 
-  prove 0 <= moving * scale <= moving * 20_000
-
   amount_is_near(amount, fixed, moving, scale, 0, 0.5, moving * scale / 10_000, is_small)
   amount_is_near(
     amount,
@@ -133,12 +131,6 @@ spec fn are_all_close(found: Sums, exact: Sums, is_small: Bool) -> Bool {
     and are_close(found.foreign, exact.foreign, is_small)
     and are_close(found.regional, exact.regional, is_small)
     and are_close(found.own, exact.own, is_small)
-}
-
-proof fn whole_cents(found: F64, exact: Int, is_small: Bool) {
-  require is_amount(found, exact, is_small)
-  claim -2.0 <= found <= 1e15
-  claim found == F64(Int(found)) and are_close(Int(found), exact, is_small)
 }
 
 proof fn small_slack_is_near(content: Int, base: Int, needed: Int, product: Int, slack: Int) {
@@ -255,11 +247,6 @@ proof fn all_are_near(
     is_small,
   )
 
-  whole_cents(sale_low, exact.sale_low, is_small)
-  whole_cents(sale_high, exact.sale_high, is_small)
-  whole_cents(foreign, exact.foreign, is_small)
-  whole_cents(regional, exact.regional, is_small)
-  whole_cents(own, exact.own, is_small)
   found = Sums {
     sale_low: Int(sale_low),
     sale_high: Int(sale_high),
@@ -341,7 +328,6 @@ proof fn compare_alike(a: F64, b: F64, rule: Rule, first: Method, second: Method
 
   if rule.permits(first) and rule.permits(second) {
     order_is_kept(a, rule.slack(first, sums), b, rule.slack(second, sums))
-    order_is_kept(b, rule.slack(second, sums), a, rule.slack(first, sums))
   }
 }
 
