@@ -58,6 +58,40 @@ test "a mistake that the quick reader meets is pointed out" with scenarios {
   })
 }
 
+test "a misspelled supplier can't hide a declaration that a part is foreign" with scenarios {
+  with_example(() => {
+    row = "blade,Plasticos Juares,foreign,2026-01-01,2026-12-31"
+    write_file("in/declarations.csv", "{samples.example_text("declarations.csv")}{row}\n")
+    stderr =
+      "regional-content: declarations.csv, line 10: no part is bought from Plasticos Juares\n"
+    expect run_command("in") == CommandResult { exit_code: 1, stderr }
+  })
+}
+
+test "a misspelled assembly can't drop a part unnoticed" with scenarios {
+  with_example(() => {
+    lists = samples.example_text("parts_lists.csv")
+    write_file("in/parts_lists.csv", lists.replace("motor,stator", "motr,stator"))
+    ran = run_command("in {each("", "--csv", "--lot F-102")}")
+    expect ran.exit_code == 0
+    expect ran.stderr
+      == "regional-content: warning: parts_lists.csv, line 2: motr has no rule and isn't a "
+        + "component, so its parts aren't counted\n"
+  })
+}
+
+test "a misspelled currency can't drop a rate unnoticed" with scenarios {
+  with_example(() => {
+    rates = samples.example_text("rates.csv")
+    write_file("in/rates.csv", rates.replace("CNY,2026-07-01", "CYN,2026-07-01"))
+    ran = run_command("in")
+    expect ran.exit_code == 0
+    expect ran.stderr
+      == "regional-content: warning: rates.csv, line 5: no part or lot is in CYN, so its rates "
+        + "aren't used\n"
+  })
+}
+
 test "rates for another home currency are refused" with scenarios {
   with_example(() => {
     stderr =
