@@ -159,3 +159,29 @@ test "--csv has a row for each lot, and defuses formulas" with scenarios {
     expect run_command("in --csv --lot F-102").exit_code == 2
   })
 }
+
+fn margins(results: Str) -> List<Int> {
+  results.lines()[1..].map(row => {
+    row.split(',').get(6)?.replace(".", "").to_int() else panic("each row has a margin")
+  })
+}
+
+test "whichever cell is misspelled, it's pointed out or no lot gains by it" with scenarios {
+  file = each(samples.example_files.map(((name, _)) => "{name}"))
+  with_example(() => {
+    // This overrules a declaration that the part is regional.
+    foreign = "blade,Plasticos Juarez,foreign,2026-09-01,2026-09-30"
+    write_file("in/declarations.csv", "{samples.example_text("declarations.csv")}{foreign}\n")
+    sound = run_command("in --csv --reach 0")
+    expect sound.stderr == ""
+
+    text = read_file("in/{file}") else panic("the example has it")
+    for end, byte in text.bytes {
+      if byte != ',' and byte != '\n' { continue }
+      write_file("in/{file}", "{text[..end]}x{text[end..]}")
+      ran = run_command("in --csv --reach 0")
+      if ran.stderr.contains(".csv, line ") { continue }
+      for lot, margin in margins(ran.stdout) { expect margin <= margins(sound.stdout)[lot] }
+    }
+  })
+}
