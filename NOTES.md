@@ -23,8 +23,8 @@
 
 ## Other rules
 - The first mistake that's found stops the run, with its file and line, and nothing is reported. A
-  name that isn't known is a mistake, even in a declaration, and so is a part, rule, lot or day's rate
-  that's listed twice.
+  name that isn't known is a mistake, even a declaration's part or supplier, and so is a part, rule,
+  lot or day's rate that's listed twice.
 - Names and currency codes are compared exactly, apart from the spaces around them. Extra columns and
   blank rows are ignored. A component that's listed twice in one assembly is added up.
 - A price has to be above 0, so that a foreign part that was supplied free can't vanish from the sum.

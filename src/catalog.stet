@@ -123,6 +123,7 @@ fn Catalog.read_declarations(edit self, declared: Sheet) {
   declared.each_simple_row(DeclarationRow.of, (row, place) => {
     DeclarationRow { part, supplier, origin, from, until } = row
     number = @find_part(part) else fail place.mistake("{part} isn't a bought part")
+    if @suppliers.find(supplier) is none { fail place.mistake("no part is bought from {supplier}") }
     if until < from { fail place.mistake("the declaration ends before it starts") }
     numbers.push(u32(number))
     all.push(Declaration { supplier, origin, from, until })

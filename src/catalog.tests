@@ -30,6 +30,14 @@ test "a declaration goes to its own part" {
   expect catalog.histories.map(history => history.on(day("2026-06-01"))) == [:undeclared, :regional]
 }
 
+test "a declaration by another part's supplier doesn't count" {
+  catalog = load(
+    parts: "nut,Acme,0.05,USD\nbolt,Zenith,0.1,USD",
+    declared: "nut,Zenith,regional,2026-01-01,2026-12-31",
+  )
+  expect catalog.histories[0].on(day("2026-06-01")) == :other_supplier
+}
+
 test "mistakes in the rates" {
   expect mistake_in("USD,2026-01-01,1") == "none"
   expect mistake_in("USD,2026-01-01,17")
@@ -53,6 +61,8 @@ test "mistakes in the parts" {
 test "mistakes in the declarations" {
   expect mistake_in(declared: "nutt,Acme,regional,2026-01-01,2026-12-31")
     == "declared, line 2: nutt isn't a bought part"
+  expect mistake_in(declared: "nut,ACME,regional,2026-01-01,2026-12-31")
+    == "declared, line 2: no part is bought from ACME"
   expect mistake_in(declared: "nut,Acme,regional,2026-01-02,2026-01-01")
     == "declared, line 2: the declaration ends before it starts"
   expect mistake_in(declared: "nut,Acme,yes,2026-01-01,2026-12-31")

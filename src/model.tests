@@ -104,6 +104,8 @@ pub fn World.file(self, name: Str) -> Text {
       for number, part in @parts {
         rows.push("p{number},own,{ten_thousandths(part.price)},{currencies[part.currency]}")
       }
+
+      rows.push("spare,other,1,USD")
     }
     "declarations.csv" => {
       rows.push("part,supplier,origin,from,until")
