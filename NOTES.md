@@ -1,6 +1,8 @@
 # Notes
 
 ## Open questions about the spec
+- **Should a parts list or a currency that nothing uses stop the run?** It may be a misspelling that
+  changes verdicts, against rule 7, but sound files often have spare ones. So it only gets a warning.
 - **Which methods are there?** The spec names none. There are the usual three: build-down, build-up
   and net cost. A rule about a change of tariff heading isn't checked.
 - **Does a subassembly that qualifies count as wholly regional?** Some agreements allow that. Here it

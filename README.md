@@ -51,6 +51,10 @@ Copy example/, and fill in its six CSV files. Dates are written as 2026-03-02.
 | rates.csv | currency, from, rate | What one unit is worth in the home currency from that day on, with up to 8 places |
 | lots.csv | lot, product, date, units, sale_value, sale_currency, own_cost, own_currency | The date of production, and the whole lot's sale value and own cost (labor and overhead) |
 
+A parts list or a currency that nothing uses gets a warning on standard error, and the report is still
+printed. Check its spelling: if `motor` is typed as `motr` in one row, that part is left out of the
+motor, and a failing lot may seem to qualify.
+
 ## How a lot is judged
 A part is regional only if its own supplier has declared it so for the lot's date, and hasn't also
 declared it foreign. Every other part is foreign.

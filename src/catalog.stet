@@ -8,7 +8,8 @@ import ./sheet { Cells, Name, Place, Sheet }
 import ./timeline { Change, Timeline }
 import ./vocabulary { Vocabulary }
 
-pub data Currency { name: Text, rates: Timeline<Rate> }
+// `line` is where rates.csv first names it. The home currency has none.
+pub data Currency { name: Text, rates: Timeline<Rate>, line: Int? }
 
 pub data Part { supplier: u32, price: Factor, currency: u32 }
 
@@ -56,13 +57,14 @@ fn RateRow.of(cells: Cells) -> RateRow? {
 }
 
 fn read_currencies(rates: Sheet, home: Str) -> List<Currency> {
-  var quotes = Map<Text, Map<Int, Rate>>()
+  var quotes = Map<Text, Map<Int, Rate>>(), first_lines = Map<Text, Int>()
   quotes[home] = Map.of_pairs([(Int.min_value(), Rate(1))])
   rates.each_simple_row(RateRow.of, (row, place) => {
     if row.currency == home and row.rate != 1 {
       fail place.mistake("{home} is the home currency, so its rate has to be 1")
     }
 
+    if not quotes.has(row.currency) { first_lines[row.currency] = place.line }
     edit by_day = quotes.get_or_insert(row.currency, Map())
     day = row.from.day_number()
     if by_day.has(day) {
@@ -73,7 +75,8 @@ fn read_currencies(rates: Sheet, home: Str) -> List<Currency> {
   })
 
   quotes.map((name, by_day) => {
-    Currency { name, rates: Timeline.new(by_day.map((day, value) => Change { day, value })) }
+    changes = by_day.map((day, value) => Change { day, value })
+    Currency { name, rates: Timeline.new(changes), line: first_lines.get(name) }
   })
 }
 

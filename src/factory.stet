@@ -6,9 +6,31 @@ import ./lots { Draft, LotRow, Lots }
 import ./lots_file
 import ./names
 import ./products { Product }
-import ./sheet { Header, Sheet }
+import ./sheet { Header, Mistake, Place, Sheet }
 
-pub data Factory { catalog: Catalog, products: List<Product>, lots: Lots }
+pub data Factory {
+  catalog: Catalog,
+  products: List<Product>,
+  lots: Lots,
+  unused_lists: List<Mistake>,
+}
+
+const rates_file = "rates.csv"
+
+// Points out each currency and parts list that nothing uses. It may just be spare, but if its name
+// is misspelled, then some lots have lost a rate or a part.
+pub fn Factory.warnings(self) -> List<Mistake> {
+  var is_used = List.filled(@catalog.currencies.size, false), found = List<Mistake>()
+  for part in @catalog.parts { is_used[part.currency] = true }
+  for block in @lots.blocks { lots.mark(block.currencies, edit is_used) }
+  for number, currency in @catalog.currencies {
+    if is_used[number] { continue }
+    place = Place { file: rates_file, line: currency.line else continue }
+    found.push(place.mistake("no part or lot is in {currency.name}, so its rates aren't used"))
+  }
+
+  found + @unused_lists
+}
 
 // `read` returns the text of the file with that name.
 pub fn Factory.load<E>(
@@ -25,13 +47,15 @@ pub fn Factory.load<E>(
 fn Factory.without_lots<E>(home_currency: Str, read: fn(Str) -> Text fails E) -> Factory {
   bought = Catalog.load(
     home_currency,
-    open("rates.csv", read),
+    open(rates_file, read),
     open("parts.csv", read),
     open("declarations.csv", read),
   )
 
-  made = products.load(open("rules.csv", read), open("parts_lists.csv", read), bought)
-  Factory { catalog: bought, products: made, lots: Lots { names: [], blocks: [] } }
+  var unused_lists = List<Mistake>()
+  made =
+    products.load(open("rules.csv", read), open("parts_lists.csv", read), bought, edit unused_lists)
+  Factory { catalog: bought, products: made, lots: Lots { names: [], blocks: [] }, unused_lists }
 }
 
 fn open<E>(name: Str, read: fn(Str) -> Text fails E) -> Sheet { Sheet { name, text: read(name) } }

@@ -28,3 +28,15 @@ test "mistakes in the lots" {
   expect mistake_in(good.replace("03-02", "02-30"))
     == "lots.csv, line 2: date: must be a date, such as 2026-01-02"
 }
+
+test "a currency that only a lot is in, or a list that's only a component, gets no warning" {
+  files = Map.of_pairs([
+    ("rates.csv", "JPY,2026-01-01,0.0067\nGBP,2026-01-01,1.3\nGBP,2026-07-01,1.4\n"),
+    ("lots.csv", each("A,fan,2026-03-02,1,36,JPY,0,USD", "A,fan,2026-03-02,1,36,USD,1,JPY")),
+    ("parts_lists.csv", "kit,screw,4\nspares,kit,1\nspares,motor,1\n"),
+  ])
+
+  plant = Factory.load("USD", file => "{samples.example_text(file)}{files.get(file) else ""}")
+  expect plant.warnings().map(warning => (warning.file[..], warning.line))
+    == [("rates.csv", 8), ("parts_lists.csv", 18)]
+}

@@ -37,6 +37,10 @@ data LostOutput { cause: io.Error }
 
 fn run(options: Options) {
   plant = Factory.read(options.currency, options.folder.path())
+  for warning in plant.warnings() {
+    Log.line("regional-content: warning: {system.unquoted_line(warning.describe())}")
+  }
+
   reach = options.reach.units
   if options.lot is some(name) {
     lot = plant.lots.named(name) else fail NoSuchLot { name }

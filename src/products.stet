@@ -8,7 +8,7 @@ import ./grouping { Grouping }
 import ./money { BasisPoints, Hundredths }
 import ./parts_lists { Entry, Need, PartsLists, Values }
 import ./rules { Rule }
-import ./sheet { Cells, Name, Place, Sheet }
+import ./sheet { Cells, Mistake, Name, Place, Sheet }
 import ./vocabulary { Vocabulary }
 
 // The cost of all of one bought part that goes into one unit of a product, in the part's currency.
@@ -31,7 +31,13 @@ fn EntryRow.of(cells: Cells) -> EntryRow? {
   EntryRow { assembly: try cells.name(0), component: try cells.name(1), quantity }
 }
 
-data Assemblies { names: Vocabulary, lists: PartsLists }
+// The last two have an item for each assembly.
+data Assemblies {
+  names: Vocabulary,
+  lists: PartsLists,
+  first_lines: List<Int>,
+  is_component: List<Bool>,
+}
 
 // An entry whose component isn't a bought part. It may name an assembly whose own list comes later.
 data Unlinked { assembly: Size, position: Size, component: Text, line: Int }
@@ -59,11 +65,13 @@ fn read_assemblies(lists: Sheet, catalog: Catalog) -> Assemblies {
     entries[assembly].push(Entry { component: :part(part), quantity: row.quantity })
   })
 
+  var is_component = List.filled(entries.size, false)
   for each in unlinked {
     place = Place { file: lists.name, line: each.line }
     inner = names.find(each.component)
       else fail place.mistake("{each.component} is neither a bought part nor an assembly")
     entries[each.assembly][each.position].component = :assembly(inner)
+    is_component[inner] = true
   }
 
   linked = PartsLists.new(entries) catch cycle {
@@ -73,7 +81,7 @@ fn read_assemblies(lists: Sheet, catalog: Catalog) -> Assemblies {
     )
   }
 
-  Assemblies { names, lists: linked }
+  Assemblies { names, lists: linked, first_lines, is_component }
 }
 
 type Threshold = Hundredths where 0 <= it <= 100, "must be a percentage from 0 to 100"
@@ -100,7 +108,13 @@ fn RuleRow.rule(self) -> Rule? {
 
 fn basis_points(threshold: Threshold?) -> BasisPoints? { BasisPoints((try threshold).units) }
 
-pub fn load(rules_sheet: Sheet, lists: Sheet, catalog: Catalog) -> List<Product> {
+// Adds a warning for each parts list that nothing uses.
+pub fn load(
+  rules_sheet: Sheet,
+  lists: Sheet,
+  catalog: Catalog,
+  edit warnings: List<Mistake>,
+) -> List<Product> {
   assemblies = read_assemblies(lists, catalog)
   var products = List<Product>(), seen = Set<Text>()
   rules_sheet.each_row<RuleRow>((row, place) => {
@@ -116,6 +130,15 @@ pub fn load(rules_sheet: Sheet, lists: Sheet, catalog: Catalog) -> List<Product>
 
     products.push(Product { name, rule, duty_rate: row.duty_saved.units, purchases })
   })
+
+  for assembly, line in assemblies.first_lines {
+    name = assemblies.names.text(assembly)
+    if assemblies.is_component[assembly] or seen.has(name) { continue }
+    place = Place { file: lists.name, line }
+    warnings.push(
+      place.mistake("{name} has no rule and isn't a component, so its parts aren't counted")
+    )
+  }
 
   products
 }

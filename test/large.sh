@@ -5,11 +5,16 @@ set -e
 here=$(dirname "$0")
 lots=${LOTS:-200000}
 
+# The factory has many spare subassemblies, so this leaves out the warnings about them.
+run() {
+  "$PROGRAM" "$@" 2> err || { grep -v ': warning: ' err >&2; return 1; }
+}
+
 mkdir -p large
 for home in USD VND; do
   awk -v folder=large -v lots="$lots" -v home=$home -f "$here/factory.awk"
-  "$PROGRAM" large --currency $home --reach 99.99 > report
-  "$PROGRAM" large --currency $home --reach 99.99 --csv > results
+  run large --currency $home --reach 99.99 > report
+  run large --currency $home --reach 99.99 --csv > results
 
   # Each lot is listed once in each form, and the two agree on how many qualify.
   test "$(grep -c '^L[0-9]' report)" = "$lots"
@@ -29,7 +34,7 @@ for home in USD VND; do
   awk -F, 'NR > 1 && $9 != "" && ++shown <= 10' results |
     while IFS=, read -r lot _ _ _ _ _ _ _ driver shift; do
       case $shift in -*) direction=down ;; *) direction=up ;; esac
-      "$PROGRAM" large --currency $home --lot "$lot" --reach "${shift#-}" > worksheet
+      run large --currency $home --lot "$lot" --reach "${shift#-}" > worksheet
       grep -Eq "^$driver $direction .*( at ${shift#-}%| more)\$" worksheet
     done
 done
