@@ -124,6 +124,20 @@ test "--requests limits the plan" with scenarios {
   })
 }
 
+test "a request leaves out the days that its supplier has declared foreign" with scenarios {
+  with_example(() => {
+    row = "controller,Laredo Circuits,foreign,2026-09-01,2026-10-31"
+    write_file("in/declarations.csv", "{samples.example_text("declarations.csv")}{row}\n")
+    expect run_command("in").stdout.lines()[6..11].join("\n") == """
+      request  part        supplier            from        until       lots  duty rescued    in all
+      1        controller  Laredo Circuits     2026-08-10  2026-08-31
+      1        controller  Laredo Circuits     2026-11-01  2026-11-16     1      4,230.00  4,230.00
+      2        housing     Fundicion Saltillo  2026-10-05  2026-11-16     1      1,230.00  5,460.00
+      3        bearing     Lager Werke         2026-10-05  2026-10-05     1      1,860.00  7,320.00
+      """
+  })
+}
+
 test "a lot's worksheet" with scenarios {
   with_example(() => {
     expect run_command("in --lot F-103") == CommandResult { stdout: example_worksheet.utf8_lossy() }
