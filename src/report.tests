@@ -1,3 +1,4 @@
+import sim
 import ./plain_findings
 import ./factories
 import ./plain_report
@@ -52,6 +53,30 @@ test "the declarations, for just the dates printed, save exactly the duty promis
   for row in request_rows(report_on(world, each(1, 2, 99))) {
     obtained.push(regional(digits(row[1]), digits(row[3]), digits(row[4])))
     if row is [_, _, _, _, _, _, _, in_all] { expect gain_from(world, obtained) == digits(in_all) }
+  }
+}
+
+test "a request starts and ends on days that lack a declaration, and has none that's foreign" (
+  _run: u8,
+) {
+  var world = model.any_world(20)
+  for _ in 0..4 {
+    declared = regional(Sim.below(world.parts.size))
+    day = 2 + Sim.below(7)
+    world.declarations.push(Declared {
+      ..declared,
+      is_regional: Sim.below(3) == 0,
+      from: day,
+      until: day,
+    })
+  }
+
+  for row in request_rows(report_on(world, 99)) {
+    (part, from, until) = (digits(row[1]), digits(row[3]), digits(row[4]))
+    for each in world.declarations {
+      if each.part != part or not each.is_own or each.until < from or until < each.from { continue }
+      expect each.is_regional and from < each.from and each.until < until
+    }
   }
 }
 
