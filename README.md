@@ -75,7 +75,8 @@ declared it foreign. Every other part is foreign.
   against the lot again. The report gives the smallest shift at which every permitted method fails,
   or, for a failing lot, at which one passes.
 - **Requests.** Each names one declaration, or several that are needed together, and the production
-  dates to cover. It counts only the lots that the earlier requests leave failing. They're chosen
+  dates to cover. Where a supplier has declared some days in between foreign, there's a row for the
+  dates on each side of them. A request counts only the lots that the earlier requests leave failing. They're chosen
   greedily, by duty per declaration, so a better combination may exist.
 
 ## Speed

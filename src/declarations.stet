@@ -140,14 +140,25 @@ pub spec fn History.is_divided(self, days: Days, stretches: [Stretch]) -> Bool {
   }
 }
 
+// They run in order from `start` up to the day before `end`.
+spec fn are_end_to_end(stretches: [Stretch], start: Int, end: Int) -> Bool {
+  end == (if stretches.size == 0 { start } else { stretches[stretches.size - 1].days.last + 1 })
+    and every at, each in stretches {
+      start <= each.days.first <= each.days.last + 1 <= end
+        and each.days.first == if at == 0 { start } else { stretches[at - 1].days.last + 1 }
+    }
+}
+
 // Fills `found` with the longest stretches of the days that each have one standing.
 pub fn History.divide(self, days: Days, edit found: List<Stretch>) {
   claim @is_divided(days, found)
+  claim if days.first <= days.last { are_end_to_end(found, days.first, days.last + 1) }
 
   found.clear()
   var first = days.first, current = @on(days.first)
   changes = @changes.between(days.first, days.last)
   for done, change in changes {
+    invariant are_end_to_end(found, days.first, first)
     invariant every later in done..changes.size { first <= changes[later].day }
     invariant every day: DayNumber {
       if days.has(day) { found.count(each => each.days.has(day)) == Int(day < first) }
@@ -172,4 +183,57 @@ pub fn History.divide(self, days: Days, edit found: List<Stretch>) {
   }
 
   found.push(Stretch { days: Days { first, last: days.last }, standing: current })
+}
+
+// The periods that a supplier should be asked to declare, for its part to be regional on as many of
+// the days as it can be. There's just one, unless some days between are declared foreign.
+pub fn History.periods_to_ask_for(self, days: Days) -> List<Days> {
+  require days.first <= days.last
+
+  // Nobody is asked to contradict a declaration that the part is foreign.
+  claim every day: DayNumber {
+    if covers(result, day) { days.has(day) and @on(day) != :declared_foreign }
+  }
+
+  claim every day: DayNumber {
+    if days.has(day) and @on(day) is not (:regional | :declared_foreign) { covers(result, day) }
+  }
+
+  var stretches = List<Stretch>(), periods = List<Days>(), can_extend = false
+  @divide(days, edit stretches)
+  for done, stretch in stretches {
+    spec next = if done == 0 { days.first } else { stretches[done - 1].days.last + 1 }
+
+    invariant days.first <= next <= days.last + 1
+    invariant every period in periods { days.first <= period.first and period.last < next }
+    invariant every day: DayNumber {
+      if covers(periods, day) { @on(day) != :declared_foreign }
+    }
+
+    invariant every day: DayNumber {
+      if days.first <= day < next and @on(day).is_missing { covers(periods, day) }
+    }
+
+    invariant if can_extend {
+      periods.size > 0 and periods[periods.size - 1].first <= next and every day: DayNumber {
+        if periods[periods.size - 1].first <= day < next { @on(day) != :declared_foreign }
+      }
+    }
+
+    if stretch.standing == :declared_foreign { can_extend = false }
+    if not stretch.standing.is_missing { continue }
+    if can_extend {
+      periods[periods.size - 1].last = stretch.days.last
+    } else {
+      periods.push(stretch.days)
+    }
+
+    can_extend = true
+  }
+
+  periods
+}
+
+spec fn covers(periods: [Days], day: Int) -> Bool {
+  any period in periods { period.first <= day <= period.last }
 }

@@ -4,6 +4,7 @@ import unicode
 import ./samples
 import ./plain_findings { Findings }
 import ./catalog { home_currency }
+import ./declarations { History }
 import ./factory { Factory }
 import ./wording { amount, percent }
 
@@ -70,7 +71,7 @@ fn lots_table(plant: Factory, findings: Findings, lots: [Size], headings: [Str; 
   unicode.format_table(rows, [:left, :left, :left, :right, :right, :right, :right])
 }
 
-// Each part of a request has a row, and the last one says what the request rescues.
+// Each part of a request has a row for each period, and the last row says what the request rescues.
 fn requests_table(plant: Factory, findings: Findings) -> Text {
   periods = periods_to_cover(plant, findings)
   var rows: List<List<Text>> = [
@@ -81,7 +82,9 @@ fn requests_table(plant: Factory, findings: Findings) -> Text {
     for number in request.parts {
       (name, supplier) = (plant.catalog.part_name(number), plant.catalog.supplier_of(number))
       period = periods.get(number) else panic("a request rescues a lot that lacks all of its parts")
-      rows.push(["{position + 1}", name, supplier, "{period.from}", "{period.until}"])
+      for piece in without_foreign_days(period, plant.catalog.histories[number]) {
+        rows.push(["{position + 1}", name, supplier, "{piece.from}", "{piece.until}"])
+      }
     }
 
     duty = findings.duty_of(request.rescued.map(rescued => rescued.lot))
@@ -93,6 +96,20 @@ fn requests_table(plant: Factory, findings: Findings) -> Text {
 }
 
 data Period { from: Date, until: Date }
+
+fn without_foreign_days(period: Period, history: History) -> List<Period> {
+  var days = List<time.DayNumber>()
+  for day in period.from.day_number()..=period.until.day_number() { days.push(day) }
+
+  var pieces = List<Period>()
+  for run in days.split_where(day => history.on(day) == :declared_foreign) {
+    lacking = run.filter(day => history.on(day).is_missing).map(day => Date.from_day_number(day))
+    if lacking.is_empty() { continue }
+    pieces.push(Period { from: lacking[0], until: lacking[lacking.size - 1] })
+  }
+
+  pieces
+}
 
 // A part's declaration has to cover every lot that relies on it, even in a later request.
 fn periods_to_cover(plant: Factory, findings: Findings) -> Map<Size, Period> {

@@ -231,7 +231,7 @@ fn summary(plant: Factory, qualifying: Extent, failing: Extent, plan: Plan) -> T
   "{totals}\nDeclarations to ask for, in order\n{requests_table(plant, plan)}"
 }
 
-// Each part of a request has a row, and the last one says what the request rescues.
+// Each part of a request has a row for each period, and the last row says what the request rescues.
 fn requests_table(plant: Factory, plan: Plan) -> Text {
   var rows: List<List<Text>> = [
     ["request", "part", "supplier", "from", "until", "lots", "duty rescued", "in all"],
@@ -242,8 +242,10 @@ fn requests_table(plant: Factory, plan: Plan) -> Text {
       (name, supplier) = (plant.catalog.part_name(number), plant.catalog.supplier_of(number))
       days =
         plan.periods.get(number) else panic("a request rescues a lot that lacks all of its parts")
-      (from, until) = (Date.from_day_number(days.first), Date.from_day_number(days.last))
-      rows.push(["{position + 1}", name, supplier, "{from}", "{until}"])
+      for period in plant.catalog.histories[number].periods_to_ask_for(days) {
+        (from, until) = (Date.from_day_number(period.first), Date.from_day_number(period.last))
+        rows.push(["{position + 1}", name, supplier, "{from}", "{until}"])
+      }
     }
 
     total += request.duty

@@ -92,7 +92,8 @@ test "no single declaration saves more than each of the first request's" (_run: 
   world = model.any_world(20)
   rows = request_rows(report_on(world, 1))
   promised = rows.last().map(row => digits(row[6])) else 0
+  asked = Set.of(rows.map(row => digits(row[1])))
   for part in 0..world.parts.size {
-    expect gain_from(world, [regional(part)]) * max(rows.size, 1) <= promised
+    expect gain_from(world, [regional(part)]) * max(asked.size, 1) <= promised
   }
 }
