@@ -1,21 +1,35 @@
 #!/bin/sh
 # Runs the built program on sound factories of the kinds that its shortcuts could miss. Each should
-# take well under a second of processor time, and is stopped after ten.
+# take about a second of processor time or less, and is stopped after ten.
 set -e
 here=$(dirname "$0")
 lots=100000
 
+# Takes a folder, and what to call it if it fails.
 run() {
-  (ulimit -t 10; exec "$PROGRAM" "$@" > results 2> err) || { echo "failed: $*" >&2; return 1; }
+  (ulimit -t 10; exec "$PROGRAM" "$1" --reach 99.99 > report 2> err) ||
+    { echo "failed: $2" >&2; return 1; }
 }
 
-mkdir -p usual whole
+mkdir -p usual odd
 awk -v folder=usual -v lots=$lots -v home=USD -f "$here/factory.awk"
+cp usual/* odd
 
-# The rules ask for 100%, and every part is regional, so no shift can make a lot fail.
-cp usual/* whole
-awk -F, -v OFS=, 'NR > 1 { $2 = 100; $3 = ""; $4 = 100 } 1' usual/rules.csv > whole/rules.csv
-awk -F, -v OFS=, '{ print $1, $2, (NR == 1 ? "origin,from,until" : "regional,2026-01-01,2026-12-31") }' \
-  usual/parts.csv > whole/declarations.csv
-run whole --csv
-test "$(grep -c ',qualifies,.*,,$' results)" = $lots
+# A threshold of 0% or 100% can leave a lot exactly on its line, however far anything shifts.
+for origin in regional foreign; do
+  awk -F, -v OFS=, -v declared=$origin,2026-01-01,2026-12-31 \
+    '{ print $1, $2, (NR == 1 ? "origin,from,until" : declared) }' \
+    usual/parts.csv > odd/declarations.csv
+  for thresholds in 0,, ,0, ,,0 100,, ,100, ,,100 100,100,100; do
+    awk -F, -v OFS=, -v thresholds=$thresholds 'NR == 1; NR > 1 { print $1, thresholds, $5 }' \
+      usual/rules.csv > odd/rules.csv
+    run odd "every part $origin, with thresholds of $thresholds"
+    test "$(grep -c '^L[0-9]' report)" = $lots
+
+    case "$origin $thresholds" in
+      "regional 100,"* | "regional ,,100" | "foreign ,0,")
+        test "$(grep -c 'no shift up to 99.99%$' report)" = $lots
+        if grep -q '^Failing lots' report; then exit 1; fi ;;
+    esac
+  done
+done
