@@ -475,7 +475,19 @@ fn Search.settle(
     }
   }
 
+  // Such a lot may be on its line at every step, and then a search would have to try them all.
   totals = costs.totals.lane(lane)
+  if ladder.cannot_fail(rule, totals) {
+    prove every case: TipCase {
+      if case.can_settle(lane, @pulls, rule, costs, reach) { case.point is none }
+    } by {
+      prove totals == case.plain.totals
+      nothing_tips(case, rule, costs, reach)
+    }
+
+    return none
+  }
+
   for step in first..first + max_steps_walked {
     invariant every case: TipCase {
       if case.can_settle(lane, @pulls, rule, costs, reach) and case.holds_before(first) {

@@ -269,6 +269,18 @@ proof fn first_to_tip(
   if case.point is some(point) { point_has_a_pull(case, rule, costs, point) }
 }
 
+proof fn nothing_tips(case: TipCase, rule: Rule, costs: Costs, reach: Step) {
+  require costs.has(case.lane, case.plain), is_tipping_point(case.point, rule, case.plain, reach)
+  require ladder.cannot_fail(rule, case.plain.totals)
+  claim case.point is none
+
+  point = case.point else return
+  (whole, moving) = (case.plain.totals.sums(), moved_by(case.plain, point.driver))
+  prove moving.is_within(whole)
+  prove rule.is_met_by(whole)
+  prove rule.is_met_by(shifted(whole, moving, point.direction.sign * point.flip.step))
+}
+
 proof fn same_tipping_point(
   case: TipCase,
   own: Costing,
