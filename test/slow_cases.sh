@@ -33,3 +33,20 @@ for origin in regional foreign; do
     esac
   done
 done
+
+# Appends 100,000 rows to one of the example's files. DAY is a different date in each, in no order.
+long() {
+  rm -rf long
+  cp -R "$here/../example" long
+  awk -v row="$2" 'BEGIN {
+    for (n = 0; n < 100000; n++) {
+      k = n * 7919 % 100000
+      line = row
+      gsub(/DAY/, sprintf("%d-%02d-%02d", 1700 + k / 336, 1 + k / 28 % 12, 1 + k % 28), line)
+      print line
+    }
+  }' >> "long/$1"
+  run long "many rows like $2"
+}
+
+long declarations.csv "seal,Ohio Fasteners,regional,DAY,DAY"
