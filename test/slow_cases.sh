@@ -34,19 +34,27 @@ for origin in regional foreign; do
   done
 done
 
-# Appends 100,000 rows to one of the example's files. DAY is a different date in each, in no order.
+# Appends 100,000 rows about one thing to a file of the example. DAY is a different date in each,
+# in no order.
 long() {
   rm -rf long
   cp -R "$here/../example" long
   awk -v row="$2" 'BEGIN {
+    cells = split(row, cell, ",")
     for (n = 0; n < 100000; n++) {
       k = n * 7919 % 100000
-      line = row
-      gsub(/DAY/, sprintf("%d-%02d-%02d", 1700 + k / 336, 1 + k / 28 % 12, 1 + k % 28), line)
-      print line
+      day = sprintf("%d-%02d-%02d", 1700 + k / 336, 1 + k / 28 % 12, 1 + k % 28)
+      for (c = 1; c <= cells; c++)
+        printf "%s%s", (cell[c] == "DAY" ? day : cell[c]), (c < cells ? "," : "\n")
     }
   }' >> "long/$1"
   run long "many rows like $2"
 }
 
 long declarations.csv "seal,Ohio Fasteners,regional,DAY,DAY"
+long declarations.csv "seal,Ohio Fasteners,foreign,DAY,DAY"
+long declarations.csv "seal,Ohio Fasteners,regional,DAY,2026-06-30"
+long declarations.csv "seal,Lager Werke,regional,DAY,DAY"
+long rates.csv "EUR,DAY,1.07"
+long parts_lists.csv "motor,screw,0.000001"
+long parts_lists.csv "fan,motor,0.000001"
