@@ -2,6 +2,7 @@
 part proofs/declarations
 
 import time { Date, DayNumber }
+import ./cover { Cover, Range }
 import ./timeline { Change, Timeline }
 
 pub type Origin = regional | foreign
@@ -20,6 +21,7 @@ pub table Standing | is_missing: Bool | label: Str {
 }
 
 // Takes all the declarations of one part, in any order, and the supplier that it's bought from.
+// This is the plain version of a History.
 pub fn standing(declarations: [Declaration], supplier: Str, day: Date) -> Standing {
   claim (result == :declared_foreign) == is_declared(declarations, :foreign, supplier, day)
   claim (result == :regional)
@@ -70,6 +72,8 @@ pub fn History.new(declarations: [Declaration], supplier: Str) -> History {
     result.on(day.day_number()) == standing(declarations, supplier, day)
   }
 
+  index = Index.of(declarations, supplier)
+
   // The standing can only change as a declaration starts or runs out.
   var changes = List<Change<Standing>>()
   changes.reserve_exact(2 * declarations.size)
@@ -78,11 +82,15 @@ pub fn History.new(declarations: [Declaration], supplier: Str) -> History {
     invariant every earlier in declarations[..done] { marks_ends(changes, earlier) }
 
     after_end = each.until.plus_days(1) else each.from
-    changes.push(change_on(each.from, declarations, supplier))
-    changes.push(change_on(after_end, declarations, supplier))
+    (starting, ending) = (index.change_on(each.from), index.change_on(after_end))
+    prove starting.value == standing(declarations, supplier, each.from)
+    prove ending.value == standing(declarations, supplier, after_end)
+    prove is_right(starting, declarations, supplier) and is_right(ending, declarations, supplier)
+    changes.push(starting)
+    changes.push(ending)
   }
 
-  history = History { changes: Timeline.new(changes), at_first: uncovered(declarations, supplier) }
+  history = History { changes: Timeline.new(changes), at_first: index.otherwise }
   prove every day: Date {
     history.on(day.day_number()) == standing(declarations, supplier, day)
   } by {
@@ -92,10 +100,49 @@ pub fn History.new(declarations: [Declaration], supplier: Str) -> History {
   history
 }
 
-fn change_on(day: Date, declarations: [Declaration], supplier: Str) -> Change<Standing> {
-  claim result.day == day.day_number() and is_right(result, declarations, supplier)
+// One part's declarations, of which there may be one for every delivery.
+data Index { foreign: Cover, regional: Cover, otherwise: Standing }
 
-  Change { day: day.day_number(), value: standing(declarations, supplier, day) }
+fn Index.of(declarations: [Declaration], supplier: Str) -> Index {
+  claim result.is_of(declarations, supplier)
+
+  Index {
+    foreign: days_declared(declarations, :foreign, supplier),
+    regional: days_declared(declarations, :regional, supplier),
+    otherwise: uncovered(declarations, supplier),
+  }
+}
+
+fn days_declared(declarations: [Declaration], origin: Origin, supplier: Str) -> Cover {
+  claim every day: Date {
+    result.covers(day.day_number()) == is_declared(declarations, origin, supplier, day)
+  }
+
+  var ranges = List<Range>()
+  for done, each in declarations {
+    invariant every day: Date {
+      cover.is_in_any(ranges, day.day_number())
+        == is_declared(declarations[..done], origin, supplier, day)
+    }
+
+    if each.origin != origin or each.supplier != supplier { continue }
+    ranges.push(Range { first: each.from.day_number(), last: each.until.day_number() })
+  }
+
+  Cover.of(ranges)
+}
+
+fn Index.change_on(self, day: Date) -> Change<Standing> {
+  number = day.day_number()
+  value = if @foreign.has(number) {
+    Standing.declared_foreign
+  } else if @regional.has(number) {
+    :regional
+  } else {
+    @otherwise
+  }
+
+  Change { day: number, value }
 }
 
 pub fn History.on(self, day: DayNumber) -> Standing { @changes.on(day) else @at_first }

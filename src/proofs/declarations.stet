@@ -3,6 +3,13 @@ part of declarations
 
 const last_day_number = 2_932_896
 
+spec fn Index.is_of(self, declarations: [Declaration], supplier: Str) -> Bool {
+  @otherwise == uncovered(declarations, supplier) and every day: Date {
+    @foreign.covers(day.day_number()) == is_declared(declarations, :foreign, supplier, day)
+      and @regional.covers(day.day_number()) == is_declared(declarations, :regional, supplier, day)
+  }
+}
+
 spec fn is_right(change: Change<Standing>, declarations: [Declaration], supplier: Str) -> Bool {
   DayNumber.of(change.day) is some(day)
     and change.value == standing(declarations, supplier, Date.from_day_number(day))
