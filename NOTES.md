@@ -10,7 +10,11 @@
 - **What makes a declaration valid?** It comes from the supplier that the part is bought from, and its
   dates cover the day of production. If two valid ones disagree, the part is foreign.
 - **What is "how little would make it fail"?** Two things: the margin in cents, and the smallest shift
-  of one exchange rate or one kind of price. Shifts of several things at once aren't searched.
+  of one exchange rate or one kind of price. Shifts of several things at once aren't searched, and
+  that includes the home currency moving against all the others.
+- **Should a shift round each part afresh?** It shifts the lot's rounded totals. So entering the shifted
+  prices can give totals that differ by a cent or two for each part, and in a small lot, another verdict.
+- **Should an old rate expire?** It doesn't, so a forgotten update to rates.csv gets no warning.
 - **Can a part have several prices or suppliers?** No. Give each its own part number.
 
 ## Rules that must always hold
@@ -27,8 +31,12 @@
 - The first mistake that's found stops the run, with its file and line, and nothing is reported. A
   name that isn't known is a mistake, even a declaration's part or supplier, and so is a part, rule,
   lot or day's rate that's listed twice.
-- Names and currency codes are compared exactly, apart from the spaces around them. Extra columns and
-  blank rows are ignored. A component that's listed twice in one assembly is added up.
+- `--lot` checks all the files, but looks for a missing rate or too large an amount only in that lot.
+- Names and currency codes are compared exactly, apart from the ordinary spaces around them. A
+  non-breaking space is part of a name. A component that's listed twice in one assembly is added up.
+- Extra columns are ignored, unless two have the same name, which is a mistake. So is a row with more or
+  fewer cells than the header, even if it's just spaces. Empty lines are skipped, and so are rows of
+  blank cells below the header.
 - A price has to be above 0, so that a foreign part that was supplied free can't vanish from the sum.
 - A rate never goes stale: it holds until the next one. A lot from before the first is a mistake.
 - A lot's sale value and each of its three costs can be at most a trillion in the home currency.

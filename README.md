@@ -40,7 +40,8 @@ verdicts, 1 for a mistake in a file, 2 for a wrong option or a file that it can'
 can't write the report.
 
 ## The folder
-Copy example/, and fill in its six CSV files. Dates are written as 2026-03-02.
+Copy example/, and fill in its six CSV files. Dates are written as 2026-03-02. Save them as UTF-8, and
+in the folder itself, since a link that leads out of it is refused.
 
 | File | Columns | |
 |-|-|-|
@@ -70,14 +71,14 @@ declared it foreign. Every other part is foreign.
   value is rounded down, except for build-up. Reaching a threshold exactly is enough.
 - **The margin** is how much cost could turn from regional to foreign before the method fails. If it's
   negative, that much has to turn regional. The method with the most room is chosen.
-- **Shifts.** Each currency, foreign prices, regional prices, the sale price and own costs are moved up
-  and down, one at a time, in steps of 0.01%. The amounts that move are added up, shifted and rounded
-  against the lot again. The report gives the smallest shift at which every permitted method fails,
-  or, for a failing lot, at which one passes.
+- **Shifts.** Each rate in rates.csv, foreign prices, regional prices, the sale price and own costs are
+  moved up and down, one at a time, in steps of 0.01%. The amounts that move are added up, shifted and
+  rounded against the lot again. The report gives the smallest shift at which every permitted method
+  fails, or, for a failing lot, at which one passes.
 - **Requests.** Each names one declaration, or several that are needed together, and the production
   dates to cover. Where a supplier has declared some days in between foreign, there's a row for the
-  dates on each side of them. A request counts only the lots that the earlier requests leave failing. They're chosen
-  greedily, by duty per declaration, so a better combination may exist.
+  dates on each side of them. A request counts only the lots that the earlier requests leave failing.
+  They're chosen greedily, by duty per part, so a better combination may exist.
 
 ## Speed
 On four cores with AVX-512, a million lots of 100 parts each (test/factory.awk) take about:
@@ -91,6 +92,10 @@ That's with the output thrown away, and saving the report's 100 MB adds about 0.
 it takes about one and a half times as long. Quoted cells, lot names that aren't ASCII and lots worth
 only a few hundred dollars take up to five times the work. If lots.csv has a mistake, or line breaks
 inside its cells, it's read again on one core, at about 2 s for a million lots.
+
+Choosing the requests is slow if each failing lot lacks thousands of declarations. With 50,000 lots of
+5,000 parts and no declarations at all, the report takes 100 s, or 10 s with `--requests 0`. `--csv`
+isn't slowed.
 
 Each core reads a block of lots.csv and packs it (src/lots_file.stet). A block's lots are then judged
 16 of one product at a time, one in each SIMD lane (src/results.stet, src/batch_*.stet). The lanes work
@@ -107,6 +112,8 @@ Proved of the plain version, which judges one lot at a time and gives the worksh
   at the latest rate on or before its day and rounded as described above. Any part that isn't regional
   is in the foreign total. A lot that lacks a rate, or is over the limit, gets no totals. That no
   other lot is refused is only tested.
+- Rolling up nested parts lists never errs in the lot's favor. That it errs by no more than the 12th
+  place at each step, and counts each part on one line, is only tested.
 - A lot qualifies exactly when a permitted formula reaches its threshold, and no permitted method has
   more room than the chosen one. The percentage, as it's rounded for the report, reaches the
   threshold only if the method passes.
@@ -117,7 +124,7 @@ Proved of the plain version, which judges one lot at a time and gives the worksh
   does, up or down. If none is given, there's none within reach. The SIMD loops of src/sweep.stet give
   the same verdict and method at every step as trying the steps one by one.
 - Given a failing lot's list of parts, each remedy that's found for it is enough to rescue it, and a
-  part that's declared counts once.
+  part that's declared counts once. That it asks for no more parts than it needs is only tested.
 
 Proved of the fast version, which gives the report and `--csv`:
 - Each lot in a batch gets the plain version's verdict, method, margin, percentage, duty and smallest
@@ -128,6 +135,8 @@ Proved of the fast version, which gives the report and `--csv`:
 - When a group of failing lots is recounted after a request, the duty that it promises is at most that
   of the lots that were still open and that it now closes. A closed lot is never opened or counted
   again.
+- Between the first and last days that a part is needed, the dates asked for have every day that lacks
+  a declaration, and none that its supplier has declared foreign.
 
 The first of those stops in three places, and beyond them it's only tested:
 - It supposes that adding 1.5 × 2^52 to a float rounds it to the nearest whole number, which can then be
@@ -142,7 +151,8 @@ The proofs rely on these.
 
 Only tested:
 - Reading the files and pointing out their mistakes, and that the quick readers find the same rows and
-  mistakes as the csv library.
+  mistakes as the csv library. Each cell of the example is misspelled in turn, and no lot may gain by
+  that unless it's pointed out.
 - Packing the lots and their results, sorting them into batches, and handing each proved step the
   answers of the one before. Every lot's result is compared with an independent plain version
   (src/model.tests) on random factories, and with amounts that aren't rounded at all.
@@ -152,3 +162,4 @@ Only tested:
   up their duty (src/planning.stet) are compared with it on random factories.
 - That the report and the CSV are the same as their plain versions' (src/plain_*.tests), and the
   example's worksheet.
+- That thresholds of 0% and 100%, and very many rows about one thing, aren't slow (test/slow_cases.sh).
