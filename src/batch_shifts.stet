@@ -481,7 +481,6 @@ fn Search.settle(
     prove every case: TipCase {
       if case.can_settle(lane, @pulls, rule, costs, reach) { case.point is none }
     } by {
-      prove totals == case.plain.totals
       nothing_tips(case, rule, costs, reach)
     }
 

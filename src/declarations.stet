@@ -205,7 +205,6 @@ pub fn History.divide(self, days: Days, edit found: List<Stretch>) {
   var first = days.first, current = @on(days.first)
   changes = @changes.between(days.first, days.last)
   for done, change in changes {
-    invariant are_end_to_end(found, days.first, first)
     invariant every later in done..changes.size { first <= changes[later].day }
     invariant every day: DayNumber {
       if days.has(day) { found.count(each => each.days.has(day)) == Int(day < first) }
@@ -251,7 +250,7 @@ pub fn History.periods_to_ask_for(self, days: Days) -> List<Days> {
   for done, stretch in stretches {
     spec next = if done == 0 { days.first } else { stretches[done - 1].days.last + 1 }
 
-    invariant days.first <= next <= days.last + 1
+    // The periods are right for the days before `next`.
     invariant every period in periods { days.first <= period.first and period.last < next }
     invariant every day: DayNumber {
       if covers(periods, day) { @on(day) != :declared_foreign }

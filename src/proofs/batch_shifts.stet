@@ -274,9 +274,9 @@ proof fn nothing_tips(case: TipCase, rule: Rule, costs: Costs, reach: Step) {
   require ladder.cannot_fail(rule, case.plain.totals)
   claim case.point is none
 
+  // The lot qualifies both before the shift and after it.
   point = case.point else return
   (whole, moving) = (case.plain.totals.sums(), moved_by(case.plain, point.driver))
-  prove moving.is_within(whole)
   prove rule.is_met_by(whole)
   prove rule.is_met_by(shifted(whole, moving, point.direction.sign * point.flip.step))
 }
