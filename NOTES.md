@@ -34,9 +34,9 @@
 - `--lot` checks all the files, but looks for a missing rate or too large an amount only in that lot.
 - Names and currency codes are compared exactly, apart from the ordinary spaces around them. A
   non-breaking space is part of a name. A component that's listed twice in one assembly is added up.
-- Extra columns are ignored, unless two have the same name, which is a mistake. So is a row with more or
-  fewer cells than the header, even if it's just spaces. Empty lines are skipped, and so are rows of
-  blank cells below the header.
+- Extra columns, empty lines and rows of blank cells below the header are ignored. But it's a mistake if
+  two columns have the same name, or a row (even one of just spaces) has a different number of cells
+  than the header.
 - A price has to be above 0, so that a foreign part that was supplied free can't vanish from the sum.
 - A rate never goes stale: it holds until the next one. A lot from before the first is a mistake.
 - A lot's sale value and each of its three costs can be at most a trillion in the home currency.
