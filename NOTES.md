@@ -3,19 +3,6 @@
 ## Open questions about the spec
 - **Should a parts list or a currency that nothing uses stop the run?** It may be a misspelling that
   changes verdicts, against rule 7, but sound files often have spare ones. So it only gets a warning.
-- **Which methods are there?** The spec names none. There are the usual three: build-down, build-up
-  and net cost. A rule about a change of tariff heading isn't checked.
-- **Does a subassembly that qualifies count as wholly regional?** Some agreements allow that. Here it
-  doesn't: a foreign part stays foreign however deep it sits, which can only understate the content.
-- **What makes a declaration valid?** It comes from the supplier that the part is bought from, and its
-  dates cover the day of production. If two valid ones disagree, the part is foreign.
-- **What is "how little would make it fail"?** Two things: the margin in cents, and the smallest shift
-  of one exchange rate or one kind of price. Shifts of several things at once aren't searched, and
-  that includes the home currency moving against all the others.
-- **Should a shift round each part afresh?** It shifts the lot's rounded totals. So entering the shifted
-  prices can give totals that differ by a cent or two for each part, and in a small lot, another verdict.
-- **Should an old rate expire?** It doesn't, so a forgotten update to rates.csv gets no warning.
-- **Can a part have several prices or suppliers?** No. Give each its own part number.
 
 ## Rules that must always hold
 1. A part without a valid declaration always counts as foreign.
@@ -28,6 +15,15 @@
 7. A mistake in my files is pointed out, and never turned into a verdict.
 
 ## Other rules
+- The methods are build-down, build-up and net cost, and there's no rule about tariff headings. A
+  foreign part stays foreign in any subassembly, however deep, even in one that would qualify.
+- A declaration is valid if it comes from the supplier that the part is bought from, and its dates
+  cover the day of production. If two valid ones disagree, the part is foreign.
+- A part has one price and one supplier.
+- "How little would make it fail" is the margin in cents, and the smallest shift of one exchange rate
+  or one kind of price. One shifts at a time, and never the home currency.
+- A shift moves the lot's rounded totals. Entering the shifted prices can give totals that differ by a
+  cent or two for each part, and so may give a small lot another verdict.
 - The first mistake that's found stops the run, with its file and line, and nothing is reported. A
   name that isn't known is a mistake, even a declaration's part or supplier, and so is a part, rule,
   lot or day's rate that's listed twice.
@@ -38,7 +34,7 @@
   two columns have the same name, or a row (even one of just spaces) has a different number of cells
   than the header.
 - A price has to be above 0, so that a foreign part that was supplied free can't vanish from the sum.
-- A rate never goes stale: it holds until the next one. A lot from before the first is a mistake.
+- A rate holds until the next one, however old it is. A lot from before the first is a mistake.
 - A lot's sale value and each of its three costs can be at most a trillion in the home currency.
 - Quantities and costs are rolled up to 12 places, and beyond that are rounded against the lot.
 - Duty is rounded down to a cent, and content down to 0.01%. Content is left out if what it's a share

@@ -80,6 +80,18 @@ declared it foreign. Every other part is foreign.
   dates on each side of them. A request counts only the lots that the earlier requests leave failing.
   They're chosen greedily, by duty per part, so a better combination may exist.
 
+## Limits
+- There are just the three methods. A rule about a change of tariff heading isn't checked.
+- A foreign part stays foreign in any subassembly, even where an agreement would count a qualifying
+  subassembly as wholly regional. That can only understate the content.
+- A declaration is valid only if it's from the supplier that the part is bought from, and its dates
+  cover the day of production. If two valid ones disagree, the part is foreign.
+- A part has one price and one supplier. If it has several, give each its own part number.
+- One rate or kind of price shifts at a time, and never the home currency against all the others.
+- A shift moves the lot's rounded totals. If you enter the shifted prices, each part is rounded afresh,
+  and a small lot may get another verdict.
+- A rate holds until the next one, however old it is, so a forgotten update to rates.csv isn't noticed.
+
 ## Speed
 On four cores with AVX-512, a million lots of 100 parts each (test/factory.awk) take about:
 
