@@ -68,27 +68,27 @@ test "a misspelled supplier can't hide a declaration that a part is foreign" wit
   })
 }
 
-test "a misspelled assembly can't drop a part unnoticed" with scenarios {
+const spare_hint = " (if it's a spare, use --allow-unused)"
+
+test "a misspelled assembly stops the run" with scenarios {
   with_example(() => {
     lists = samples.example_text("parts_lists.csv")
     write_file("in/parts_lists.csv", lists.replace("motor,stator", "motr,stator"))
-    ran = run_command("in {each("", "--csv", "--lot F-102")}")
-    expect ran.exit_code == 0
-    expect ran.stderr
-      == "regional-content: warning: parts_lists.csv, line 2: motr has no rule and isn't a "
-        + "component, so its parts aren't counted\n"
+    stderr = "regional-content: parts_lists.csv, line 2: motr has no rule and isn't a component, "
+      + "so its parts aren't counted{spare_hint}\n"
+    expect run_command("in {each("", "--csv", "--lot F-102")}")
+      == CommandResult { exit_code: 1, stderr }
   })
 }
 
-test "a misspelled currency can't drop a rate unnoticed" with scenarios {
+test "a misspelled currency stops the run" with scenarios {
   with_example(() => {
     rates = samples.example_text("rates.csv")
     write_file("in/rates.csv", rates.replace("CNY,2026-07-01", "CYN,2026-07-01"))
-    ran = run_command("in")
-    expect ran.exit_code == 0
-    expect ran.stderr
-      == "regional-content: warning: rates.csv, line 5: no part or lot is in CYN, so its rates "
-        + "aren't used\n"
+    stderr = "regional-content: rates.csv, line 5: no part or lot is in CYN, so its rates aren't "
+      + "used{spare_hint}\n"
+    expect run_command("in {each("", "--csv", "--lot F-102")}")
+      == CommandResult { exit_code: 1, stderr }
   })
 }
 
