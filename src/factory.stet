@@ -20,16 +20,40 @@ const rates_file = "rates.csv"
 // Points out each currency and parts list that nothing uses. It may just be spare, but if its name
 // is misspelled, then some lots have lost a rate or a part.
 pub fn Factory.warnings(self) -> List<Mistake> {
+  claim result.is_empty()
+    == (@unused_lists.is_empty() and every number, currency in @catalog.currencies {
+      currency.line is none or @has_amount_in(number)
+    })
+
   var is_used = List.filled(@catalog.currencies.size, false), found = List<Mistake>()
   for part in @catalog.parts { is_used[part.currency] = true }
-  for block in @lots.blocks { lots.mark(block.currencies, edit is_used) }
+  for done, block in @lots.blocks {
+    invariant every number, is_marked in is_used {
+      is_marked
+        == ((any part in @catalog.parts { part.currency == number })
+          or any earlier in @lots.blocks[..done] { earlier.currencies.has(number) })
+    }
+
+    lots.mark(block.currencies, edit is_used)
+  }
+
+  prove every number, is_marked in is_used { is_marked == @has_amount_in(number) }
   for number, currency in @catalog.currencies {
+    invariant found.is_empty() == every earlier in 0..number {
+      is_used[earlier] or @catalog.currencies[earlier].line is none
+    }
+
     if is_used[number] { continue }
     place = Place { file: rates_file, line: currency.line else continue }
     found.push(place.mistake("no part or lot is in {currency.name}, so its rates aren't used"))
   }
 
   found + @unused_lists
+}
+
+spec fn Factory.has_amount_in(self, currency: Int) -> Bool {
+  (any part in @catalog.parts { part.currency == currency })
+    or any block in @lots.blocks { block.currencies.has(currency) }
 }
 
 // `read` returns the text of the file with that name.

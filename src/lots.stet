@@ -72,6 +72,9 @@ pub inline fn Block.batch(self, numbers: Ints) -> Batch {
 pub fn mark(numbers: [Int], edit is_used: [Bool]) {
   claim every number in numbers { is_used.get(number) == true }
   claim every number, was_used in old is_used { is_used[number] or not was_used }
+  claim every number, is_marked in is_used {
+    if is_marked { (old is_used)[number] or numbers.has(number) }
+  }
 
   for number in numbers { is_used[number] = true }
 }

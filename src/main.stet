@@ -36,6 +36,10 @@ data NoSuchLot { name: Text }
 data LostOutput { cause: io.Error }
 
 fn run(options: Options) {
+  // No verdict is printed from a folder that has a name that nothing uses.
+  claim before print(_) { last Factory.warnings returned unused and unused.is_empty() }
+  claim never uses Stdout except [print]
+
   plant = Factory.read(options.currency, options.folder.path())
   for warning in plant.warnings() {
     Log.line("regional-content: warning: {system.unquoted_line(warning.describe())}")

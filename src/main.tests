@@ -180,7 +180,7 @@ fn margins(results: Str) -> List<Int> {
   })
 }
 
-test "whichever cell is misspelled, it's pointed out or no lot gains by it" with scenarios {
+test "whichever cell is misspelled, the run stops or no lot gains by it" with scenarios {
   file = each(samples.example_files.map(((name, _)) => "{name}"))
   with_example(() => {
     // This overrules a declaration that the part is regional.
@@ -194,7 +194,8 @@ test "whichever cell is misspelled, it's pointed out or no lot gains by it" with
       if byte != ',' and byte != '\n' { continue }
       write_file("in/{file}", "{text[..end]}x{text[end..]}")
       ran = run_command("in --csv --reach 0")
-      if ran.stderr.contains(".csv, line ") { continue }
+      if ran.exit_code == 1 and ran.stdout == "" and ran.stderr.contains(".csv, line ") { continue }
+      expect (ran.exit_code, ran.stderr) == (0, "")
       for lot, margin in margins(ran.stdout) { expect margin <= margins(sound.stdout)[lot] }
     }
   })
