@@ -1,8 +1,7 @@
 # Notes
 
 ## Open questions about the spec
-- **Should a parts list or a currency that nothing uses stop the run?** It may be a misspelling that
-  changes verdicts, against rule 7, but sound files often have spare ones. So it only gets a warning.
+None.
 
 ## Rules that must always hold
 1. A part without a valid declaration always counts as foreign.
@@ -13,6 +12,8 @@
 6. If I get the declarations that I'm told to ask for, I save the duty that I was promised, and no
    lot's duty is promised twice.
 7. A mistake in my files is pointed out, and never turned into a verdict.
+8. Unless I give `--allow-unused`, a folder with a parts list or a currency that nothing uses gives no
+   verdict.
 
 ## Other rules
 - The methods are build-down, build-up and net cost, and there's no rule about tariff headings. A
@@ -27,6 +28,9 @@
 - The first mistake that's found stops the run, with its file and line, and nothing is reported. A
   name that isn't known is a mistake, even a declaration's part or supplier, and so is a part, rule,
   lot or day's rate that's listed twice.
+- An unused name is pointed out after any other mistake that's found while reading the files, but
+  before a lot's missing rate or too large an amount, or a `--lot` that isn't there. Currencies come
+  before parts lists, each in the order of its file. The home currency is never unused.
 - `--lot` checks all the files, but looks for a missing rate or too large an amount only in that lot.
 - Names and currency codes are compared exactly, apart from the ordinary spaces around them. A
   non-breaking space is part of a name. A component that's listed twice in one assembly is added up.

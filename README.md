@@ -52,9 +52,11 @@ in the folder itself, since a link that leads out of it is refused.
 | rates.csv | currency, from, rate | What one unit is worth in the home currency from that day on, with up to 8 places |
 | lots.csv | lot, product, date, units, sale_value, sale_currency, own_cost, own_currency | The date of production, and the whole lot's sale value and own cost (labor and overhead) |
 
-A parts list or a currency that nothing uses gets a warning on standard error, and the report is still
-printed. Check its spelling: if `motor` is typed as `motr` in one row, that part is left out of the
-motor, and a failing lot may seem to qualify.
+A parts list or a currency that nothing uses is a mistake, since it may be misspelled: if `motor` is
+typed as `motr` in one row, that part is left out of the motor, and a failing lot may seem to qualify.
+If your folder has spares on purpose, `--allow-unused` gives a warning for each on standard error, and
+carries on. It excuses no other mistake. A product with no lots, a part in no list, and a currency that
+only one part or lot is in are all fine.
 
 ## How a lot is judged
 A part is regional only if its own supplier has declared it so for the lot's date, and hasn't also
@@ -81,6 +83,7 @@ declared it foreign. Every other part is foreign.
   They're chosen greedily, by duty per part, so a better combination may exist.
 
 ## Limits
+- A typo that makes another name that's in use can't be noticed.
 - There are just the three methods. A rule about a change of tariff heading isn't checked.
 - A foreign part stays foreign in any subassembly, even where an agreement would count a qualifying
   subassembly as wholly regional. That can only understate the content.
@@ -117,6 +120,10 @@ decides it, in whole numbers.
 ## What's proved, and what's tested
 The proofs start once the files have been read, and end before the results are stored and printed.
 They say that an answer is right, but not that the program can't crash before giving one.
+
+It's proved that without `--allow-unused`, no report, CSV or worksheet is printed if rates.csv has a
+foreign currency that no part or lot is in, or if a parts list was found to be unused. Finding those
+lists, and noting the lots' currencies as they're read, are only tested.
 
 Proved of the plain version, which judges one lot at a time and gives the worksheet:
 - On every day, a part is regional exactly as described above, by its own rows of declarations.csv.
@@ -163,8 +170,8 @@ The proofs rely on these.
 
 Only tested:
 - Reading the files and pointing out their mistakes, and that the quick readers find the same rows and
-  mistakes as the csv library. Each cell of the example is misspelled in turn, and no lot may gain by
-  that unless it's pointed out.
+  mistakes as the csv library. Each cell of the example is misspelled in turn, and either the run
+  stops or no lot gains by it.
 - Packing the lots and their results, sorting them into batches, and handing each proved step the
   answers of the one before. Every lot's result is compared with an independent plain version
   (src/model.tests) on random factories, and with amounts that aren't rounded at all.

@@ -19,7 +19,7 @@ const rates_file = "rates.csv"
 
 // Points out each currency and parts list that nothing uses. It may just be spare, but if its name
 // is misspelled, then some lots have lost a rate or a part.
-pub fn Factory.warnings(self) -> List<Mistake> {
+pub fn Factory.unused_names(self) -> List<Mistake> {
   claim result.is_empty()
     == (@unused_lists.is_empty() and every number, currency in @catalog.currencies {
       currency.line is none or @has_amount_in(number)

@@ -29,7 +29,7 @@ test "mistakes in the lots" {
     == "lots.csv, line 2: date: must be a date, such as 2026-01-02"
 }
 
-test "a currency that only a lot is in, or a list that's only a component, gets no warning" {
+test "a currency that only a lot is in, or a list that's only a component, counts as used" {
   files = Map.of_pairs([
     ("rates.csv", "JPY,2026-01-01,0.0067\nGBP,2026-01-01,1.3\nGBP,2026-07-01,1.4\n"),
     ("lots.csv", each("A,fan,2026-03-02,1,36,JPY,0,USD", "A,fan,2026-03-02,1,36,USD,1,JPY")),
@@ -37,6 +37,6 @@ test "a currency that only a lot is in, or a list that's only a component, gets 
   ])
 
   plant = Factory.load("USD", file => "{samples.example_text(file)}{files.get(file) else ""}")
-  expect plant.warnings().map(warning => (warning.file[..], warning.line))
+  expect plant.unused_names().map(unused => (unused.file[..], unused.line))
     == [("rates.csv", 8), ("parts_lists.csv", 18)]
 }

@@ -19,6 +19,7 @@ data Options {
   currency: Name = "USD",  // the home currency, which rates.csv quotes the others in
   reach: Reach = 50,       // the largest shift to try
   requests: Size = 10,     // the most requests for declarations to list
+  allow_unused: Bool,      // only warn of a parts list or a currency that nothing uses
 } where not (csv and lot is not none), "--csv and --lot can't be used together"
 
 type Reach = Hundredths where 0 <= it < 100, "must be a percentage from 0 to 99.99"
@@ -33,16 +34,22 @@ Options is cli.Cli {
 
 data NoSuchLot { name: Text }
 
+data UnusedName { mistake: Mistake }
+
 data LostOutput { cause: io.Error }
 
 fn run(options: Options) {
-  // No verdict is printed from a folder that has a name that nothing uses.
-  claim before print(_) { last Factory.warnings returned unused and unused.is_empty() }
+  // Unless that's allowed, no verdict is printed from a folder with a name that nothing uses.
+  claim before print(_) {
+    last Factory.unused_names returned unused and (unused.is_empty() or options.allow_unused)
+  }
+
   claim never uses Stdout except [print]
 
   plant = Factory.read(options.currency, options.folder.path())
-  for warning in plant.warnings() {
-    Log.line("regional-content: warning: {system.unquoted_line(warning.describe())}")
+  for mistake in plant.unused_names() {
+    if not options.allow_unused { fail UnusedName { mistake } }
+    Log.line("regional-content: warning: {system.unquoted_line(mistake.describe())}")
   }
 
   reach = options.reach.units
@@ -84,6 +91,8 @@ fn main() -> u8 {
   run(options) catch e {
     return match e {
       Mistake(mistake) => complain(1, mistake.describe())
+      UnusedName(unused) =>
+        complain(1, "{unused.mistake.describe()} (if it's a spare, use --allow-unused)")
       NoSuchLot(missing) => complain(2, "there's no lot named {missing.name}")
       io.Error(unreadable) => complain(2, "{unreadable}")
       LostOutput(lost) => complain(3, "the output is incomplete: {lost.cause}")

@@ -92,6 +92,106 @@ test "a misspelled currency stops the run" with scenarios {
   })
 }
 
+// Starts with one lot of fans in the folder `f`, and these rows added to its files.
+fn with_fans(added: [(Str, Str)], scene: fn()) {
+  var files: Map<Text, Text> = Map.of_pairs([
+    ("rules.csv", "product,build_down,build_up,net_cost,duty_saved\nfan,60,,,5"),
+    (
+      "parts.csv",
+      """
+        part,supplier,price,currency
+        stator,Ningbo,100,CNY
+        wire,Cobre,4,USD
+        blade,Juarez,6,USD
+        """,
+    ),
+    (
+      "parts_lists.csv",
+      """
+        assembly,component,quantity
+        motor,stator,1
+        motor,wire,1
+        fan,motor,1
+        fan,blade,1
+        """,
+    ),
+    (
+      "declarations.csv",
+      """
+        part,supplier,origin,from,until
+        stator,Ningbo,foreign,2026-01-01,2026-12-31
+        wire,Cobre,regional,2026-01-01,2026-12-31
+        blade,Juarez,regional,2026-01-01,2026-12-31
+        """,
+    ),
+    ("rates.csv", "currency,from,rate\nCNY,2026-01-01,0.13\nCNY,2026-07-01,0.15"),
+    ("lots.csv", "{samples.lots_header}\nA,fan,2026-09-01,100,3500,USD,500,USD"),
+  ])
+
+  for (name, rows) in added { files[name].add("\n{rows}") }
+  scenarios.run(main, autostart: false, () => {
+    for name, text in files { write_file("f/{name}", text) }
+    scene()
+  })
+}
+
+const fan_results = """
+  lot,product,verdict,method,content,needed,margin,duty,tipped_by,shift
+  A,fan,fails,build_down,57.14,60.00,-100.00,175.00,CNY,-6.67
+
+  """
+
+const old_motor = "parts_lists.csv, line 6: old-motor has no rule and isn't a component, so its "
+  + "parts aren't counted"
+
+const pounds = "rates.csv, line 4: no part or lot is in GBP, so its rates aren't used"
+
+test "a spare list stops the run, even for a lot that isn't there" with scenarios {
+  with_fans([("parts_lists.csv", "old-motor,wire,2\nold-fan,blade,1")], () => {
+    expect run_command("f --lot {each("A", "B")}")
+      == CommandResult { exit_code: 1, stderr: "regional-content: {old_motor}{spare_hint}\n" }
+  })
+}
+
+test "a currency is named before a list, and --allow-unused warns of both" with scenarios {
+  with_fans([("parts_lists.csv", "old-motor,wire,2"), ("rates.csv", "GBP,2026-01-01,1.3")], () => {
+    expect run_command("f --csv")
+      == CommandResult { exit_code: 1, stderr: "regional-content: {pounds}{spare_hint}\n" }
+
+    stderr = "regional-content: warning: {pounds}\nregional-content: warning: {old_motor}\n"
+    expect run_command("f --csv --allow-unused") == CommandResult { stdout: fan_results, stderr }
+  })
+}
+
+test "other mistakes in the files come before an unused name, and aren't excused" with scenarios {
+  (file, row, message) = each(
+    ("parts_lists.csv", "fan,bladd,1", "line 7: bladd is neither a bought part nor an assembly"),
+    ("lots.csv", "B,fen,2026-09-01,1,35,USD,5,USD", "line 3: fen has no rule"),
+  )
+  added = [
+    ("parts_lists.csv", "old-motor,wire,2"),
+    ("rates.csv", "GBP,2026-01-01,1.3"),
+    (file, row),
+  ]
+  with_fans(added, () => {
+    expect run_command("f --csv {each("", "--allow-unused")}")
+      == CommandResult { exit_code: 1, stderr: "regional-content: {file}, {message}\n" }
+  })
+}
+
+test "a product with no lots, a part in no list and their currencies aren't unused" with scenarios {
+  added = [
+    ("rules.csv", "kit,60,,,5"),
+    ("parts_lists.csv", "kit,blade,2"),
+    ("parts.csv", "bearing,Lager,1,EUR"),
+    ("rates.csv", "EUR,2026-01-01,1.08\nMXN,2026-01-01,0.05\nUSD,2026-01-01,1"),
+  ]
+  with_fans(added, () => {
+    write_file("f/lots.csv", "{samples.lots_header}\nA,fan,2026-09-01,100,3500,USD,10000,MXN")
+    expect run_command("f --csv") == CommandResult { stdout: fan_results }
+  })
+}
+
 test "rates for another home currency are refused" with scenarios {
   with_example(() => {
     stderr =

@@ -108,12 +108,12 @@ fn RuleRow.rule(self) -> Rule? {
 
 fn basis_points(threshold: Threshold?) -> BasisPoints? { BasisPoints((try threshold).units) }
 
-// Adds a warning for each parts list that nothing uses.
+// Points out each parts list that nothing uses in `unused`.
 pub fn load(
   rules_sheet: Sheet,
   lists: Sheet,
   catalog: Catalog,
-  edit warnings: List<Mistake>,
+  edit unused: List<Mistake>,
 ) -> List<Product> {
   assemblies = read_assemblies(lists, catalog)
   var products = List<Product>(), seen = Set<Text>()
@@ -135,7 +135,7 @@ pub fn load(
     name = assemblies.names.text(assembly)
     if assemblies.is_component[assembly] or seen.has(name) { continue }
     place = Place { file: lists.name, line }
-    warnings.push(
+    unused.push(
       place.mistake("{name} has no rule and isn't a component, so its parts aren't counted")
     )
   }

@@ -9,12 +9,12 @@ fn products_of(rule_rows: Str, list_rows: Str) -> List<Product> {
     Sheet { name: "declared", text: "part,supplier,origin,from,until" },
   )
 
-  var warnings = List<Mistake>()
+  var unused = List<Mistake>()
   load(
     Sheet { name: "rules", text: "product,build_down,build_up,net_cost,duty_saved\n{rule_rows}" },
     Sheet { name: "lists", text: "assembly,component,quantity\n{list_rows}" },
     bought,
-    edit warnings,
+    edit unused,
   )
 }
 

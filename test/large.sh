@@ -5,9 +5,9 @@ set -e
 here=$(dirname "$0")
 lots=${LOTS:-200000}
 
-# The factory has many spare subassemblies, so this leaves out the warnings about them.
+# The factory has many spare subassemblies, so this allows them and leaves out the warnings.
 run() {
-  "$PROGRAM" "$@" 2> err || { grep -v ': warning: ' err >&2; return 1; }
+  "$PROGRAM" "$@" --allow-unused 2> err || { grep -v ': warning: ' err >&2; return 1; }
 }
 
 mkdir -p large
@@ -42,7 +42,7 @@ done
 # Output that's lost is reported, whichever core was writing it.
 if [ -w /dev/full ]; then
   code=0
-  "$PROGRAM" large --currency VND > /dev/full 2> err || code=$?
+  "$PROGRAM" large --currency VND --allow-unused > /dev/full 2> err || code=$?
   test "$code" = 3
 fi
 

@@ -7,7 +7,7 @@ lots=100000
 
 # Takes a folder, and what to call it if it fails.
 run() {
-  (ulimit -t 10; exec "$PROGRAM" "$1" --reach 99.99 > report 2> err) ||
+  (ulimit -t 10; exec "$PROGRAM" "$1" --reach 99.99 --allow-unused > report 2> err) ||
     { echo "failed: $2" >&2; return 1; }
 }
 
