@@ -20,4 +20,16 @@ check() {
 }
 
 check "2237930884 5030080" -v products=1
+check "2025864196 5021069" -v products=10 -v days=336
+check "2045910906 5515672" -v products=10 -v currencies=5 -v days=336 -v declared=20 -v foreign=5
+
+# Nearly every lot has a remedy of its own.
+check "334498147 5041250" -v currencies=40 -v days=336 -v prices=5000
+
+# Every part ties, or parts only tie once they're rounded.
+check "3461919907 5083370" -v prices=1
+check "2377063725 4790277" -v units=1 -v prices=5000 -v currencies=3 -v days=3000 -v alike=1
+
+# Most parts are declared, and the rest have many ties.
+check "1140002631 5756300" -v declared=90 -v foreign=40 -v prices=3 -v days=336 -v currencies=2
 exit $code
