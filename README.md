@@ -143,7 +143,8 @@ Proved of the plain version, which judges one lot at a time and gives the worksh
   does, up or down. If none is given, there's none within reach. The SIMD loops of src/sweep.stet give
   the same verdict and method at every step as trying the steps one by one.
 - Given a failing lot's list of parts, each remedy that's found for it is enough to rescue it, and a
-  part that's declared counts once. That it asks for no more parts than it needs is only tested.
+  part that's declared counts once. That it asks for no more parts than it needs is only tested. The
+  report's remedies come from faster code, which is only tested against this.
 
 Proved of the fast version, which gives the report and `--csv`:
 - Each lot in a batch gets the plain version's verdict, method, margin, percentage, duty and smallest
@@ -176,9 +177,9 @@ Only tested:
   answers of the one before. Every lot's result is compared with an independent plain version
   (src/model.tests) on random factories, and with amounts that aren't rounded at all.
 - That getting the requested declarations, for just the dates printed, saves exactly the duty promised.
-  The lanes that choose remedies (src/batch_remedies.stet) are compared with the plain version on lots
-  within a few cents of each choice. Putting each lot in one group, ranking the requests and adding
-  up their duty (src/planning.stet) are compared with it on random factories.
+  Both ways of choosing remedies (src/batch_remedies.stet, src/exact_remedies.stet) are compared with
+  the plain version on lots within a few cents of each choice. Putting each lot in one group, ranking
+  the requests and adding up their duty (src/planning.stet) are compared with it on random factories.
 - That the report and the CSV are the same as their plain versions' (src/plain_*.tests), and the
   example's worksheet.
 - That thresholds of 0% and 100%, and very many rows about one thing, aren't slow (test/slow_cases.sh).

@@ -1,7 +1,7 @@
 // Finds the remedies of a batch of one product's failing lots, as `Case.remedies` does.
 //
 // Declaring a part wins a lot its cost, to within a cent, by whichever method. So the lanes compare
-// unrounded costs with the shortfall, and leave a lot to the plain version if that's too close.
+// unrounded costs with the shortfall, and leave a lot to exact_remedies.stet if that's too close.
 import ./market { Market }
 import ./recipe { Recipe }
 import ./vectors { Floats, Ints, lanes, larger, smaller }

@@ -1,7 +1,8 @@
 // Some of one product's failing lots, and the duty that each remedy would rescue among them.
+import ./batch_costing { Costs }
 import ./batch_remedies { Prospect, Remedies }
-import ./costing
 import ./declarations { Days }
+import ./exact_remedies { Finder }
 import ./factory { Factory }
 import ./market { Market }
 import ./recipe { Recipe }
@@ -55,6 +56,8 @@ pub fn Cohort.count(edit self, evidence: Evidence, requested: Set<Size>) {
   made_of = evidence.recipes[@product]
   gap_count = made_of.gap_parts.size
   var remedies = Remedies.new(made_of, part => requested.has(part))
+  product = evidence.plant.products[@product]
+  var referee = Referee { finder: Finder.new(product, made_of, part => requested.has(part)) }
   var tally = Tally {
     singles: List.filled(gap_count, 0),
     bounds: List.filled(gap_count, 0),
@@ -83,10 +86,10 @@ pub fn Cohort.count(edit self, evidence: Evidence, requested: Set<Size>) {
       spec was_open = copy @is_open
       for word, each in remedies.gaps { gaps.store_le64(8 * word, each[k]) }
       var prospect = remedies.prospect(k)
-      if prospect == :unsure { prospect = @settle(evidence, member, requested, edit gaps) }
+      if prospect == :unsure { prospect = referee.settle(evidence, self, member, edit gaps) }
 
       match prospect {
-        :unsure => panic("the plain version is always sure")
+        :unsure => panic("the referee is always sure")
         :hopeless => @is_open[member.position] = false
         :rescued => {
           @is_open[member.position] = false
@@ -209,41 +212,46 @@ simd fn Cohort.open_members(self, losses: [Losses]) -> List<Member> {
   members
 }
 
-// Works out one lot's prospect and gaps with the plain version.
-fn Cohort.settle(
-  self,
+// Takes the lots that the lanes leave in doubt. `costs` is for the batch that starts at the
+// position `first`, and is kept since the next lot is often in it too.
+data Referee { finder: Finder, costs: Costs = Costs {}, first: Int? = none }
+
+fn Referee.settle(
+  edit self,
   evidence: Evidence,
+  cohort: Cohort,
   member: Member,
-  requested: Set<Size>,
   edit gaps: [u8],
 ) -> Prospect {
   var skipped = member.position, run = 0
-  while skipped >= @rows[run].end - @rows[run].first {
-    skipped -= @rows[run].end - @rows[run].first
+  while skipped >= cohort.rows[run].end - cohort.rows[run].first {
+    skipped -= cohort.rows[run].end - cohort.rows[run].first
     run += 1
   }
 
-  plant = evidence.plant
-  lot = plant.lots.lot(evidence.losses[@rows[run].block].block, @rows[run].first + skipped)
-  costs = costing.cost(plant, lot) catch _ { panic("the lot has been costed before") }
-  var case =
-    rescue.case_for(plant.products[@product].rule, costs, member.duty) else return :hopeless
-  case.declare(requested)
-
-  var prospect = Prospect.rescued, parts = case.requested
-  if not case.is_rescued() {
-    remedies = case.remedies()
-    prospect = if remedies[0].size == 1 { :any_one } else { :together }
-    parts = remedies.flatten()
+  (rows, k) = (cohort.rows[run], skipped % lanes)
+  made_of = evidence.recipes[cohort.product]
+  if @first != member.position - k {
+    start = rows.first + skipped - k
+    batch_costing.cost(
+      evidence.market,
+      evidence.plant.products[cohort.product],
+      made_of,
+      evidence.losses[rows.block].block,
+      List.filled_by(min(lanes, rows.end - start), lane => u32(start + lane)),
+      edit @costs,
+    )
+    @first = member.position - k
   }
 
-  gaps.fill(0)
-  chosen = Set.of(parts)
-  for gap, part in evidence.recipes[@product].gap_parts {
-    if chosen.has(part) { gaps[gap / 8] |= u8(1) << (gap % 8) }
-  }
-
-  prospect
+  @finder.find(
+    evidence.market,
+    made_of,
+    member.date,
+    member.units,
+    @costs.totals.lane(k),
+    edit gaps,
+  )
 }
 
 // Calls `handle` with each set of parts that starts with this gap, and its duty.

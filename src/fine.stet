@@ -47,7 +47,7 @@ pub fn Fine.times(self, factor: Factor) -> Fine {
 }
 
 // Trillionths times a rate's hundred-millionths make this many to a cent.
-const per_cent = 1_000_000_000_000_000_000
+pub const per_cent = 1_000_000_000_000_000_000
 
 // The cost of `count` of these in the home currency.
 pub inline fn Fine.in_cents(self, count: Int, rate: Rate) -> Bounds {

@@ -224,6 +224,40 @@ test "--requests limits the plan" with scenarios {
   })
 }
 
+test "parts that cost the same are asked for in the order of parts.csv" with scenarios {
+  with_fans([], () => {
+    parts = ["d", "c", "b", "a"].map(part => "{part},Ohio,10,USD\n").join("")
+    write_file("f/parts.csv", "part,supplier,price,currency\n{parts}")
+    write_file(
+      "f/parts_lists.csv",
+      "assembly,component,quantity\nfan,a,1\nfan,b,1\nfan,c,1\nfan,d,1",
+    )
+    write_file("f/declarations.csv", "part,supplier,origin,from,until")
+    write_file("f/rates.csv", "currency,from,rate")
+    lots = "A,fan,2026-03-02,100,6000,USD,0,USD\nB,fan,2026-04-06,10,400,USD,0,USD"
+    write_file("f/lots.csv", "{samples.lots_header}\n{lots}")
+    stdout = """
+      Lots that qualify                   0  of 2
+      Duty saved                       0.00  USD
+      Duty lost                      320.00  USD
+      Lost for want of declarations  320.00  USD
+
+      Declarations to ask for, in order
+      request  part  supplier  from        until       lots  duty rescued  in all
+      1        d     Ohio      2026-03-02  2026-04-06
+      1        c     Ohio      2026-03-02  2026-04-06     1        300.00  300.00
+      2        b     Ohio      2026-04-06  2026-04-06     1         20.00  320.00
+
+      Failing lots, with the most duty first
+      lot  product  closest method  content  needed     margin  duty lost  qualifies with
+      A    fan      build-down       33.33%  60.00%  -1,600.00     300.00  foreign prices down 40.00%, by build-down
+      B    fan      build-down        0.00%  60.00%    -240.00      20.00  no shift up to 50.00%
+
+      """
+    expect run_command("f") == CommandResult { stdout }
+  })
+}
+
 test "a request leaves out the days that its supplier has declared foreign" with scenarios {
   with_example(() => {
     row = "controller,Laredo Circuits,foreign,2026-09-01,2026-10-31"

@@ -1,5 +1,5 @@
-// Finds the missing declarations that would rescue one lot. This is the plain version, which also
-// takes the lots that the lanes can't.
+// Finds the missing declarations that would rescue one lot. This is the plain version, which the
+// tests compare the lanes with.
 import ./costing { Costing, Line }
 import ./money { Bounds }
 import ./rules { Rule, Sums, Totals }
@@ -54,7 +54,7 @@ pub fn case_for(rule: Rule, costs: Costing, duty: Int) -> Case? {
     if not line.standing.is_missing { continue }
     gap = Gap { part: line.part, cost: line.cost }
     gaps.push(gap)
-    at_best = declared(at_best, gap)
+    at_best = declared(at_best, gap.cost)
   }
 
   if rule.verdict(at_best) is none { return none }
@@ -63,12 +63,8 @@ pub fn case_for(rule: Rule, costs: Costing, duty: Int) -> Case? {
 }
 
 // The part was rounded up as foreign, and is now rounded down as regional.
-fn declared(totals: Totals, gap: Gap) -> Totals {
-  Totals {
-    ..totals,
-    foreign: totals.foreign - gap.cost.high,
-    regional: totals.regional + gap.cost.low,
-  }
+pub fn declared(totals: Totals, cost: Bounds) -> Totals {
+  Totals { ..totals, foreign: totals.foreign - cost.high, regional: totals.regional + cost.low }
 }
 
 // Part numbers, in rising order.
@@ -83,7 +79,7 @@ pub fn Case.remedies(self) -> List<Parts> {
   var singles = List<Parts>()
   for position, gap in @gaps {
     if gap.cost.high < shortfall { break }
-    if @rule.verdict(declared(@totals, gap)) is not none {
+    if @rule.verdict(declared(@totals, gap.cost)) is not none {
       proof more_never_hurt(self, position, position + 1, [gap.part])
       singles.push([gap.part])
     }
@@ -96,7 +92,7 @@ pub fn Case.remedies(self) -> List<Parts> {
     invariant totals.sums() == with_declared(@totals, @gaps[..done])
     invariant parts == @gaps[..done].map(each => each.part)
 
-    totals = declared(totals, gap)
+    totals = declared(totals, gap.cost)
     parts.push(gap.part)
     if @rule.verdict(totals) is not none {
       together = parts.sorted()
@@ -153,7 +149,7 @@ pub fn Case.declare(edit self, parts: Set<Size>) {
 
   for gap in @gaps {
     if not parts.has(gap.part) { continue }
-    @totals = declared(@totals, gap)
+    @totals = declared(@totals, gap.cost)
     @requested.push(gap.part)
   }
 

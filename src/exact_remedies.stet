@@ -1,0 +1,274 @@
+// Finds one lot's remedies, as `Case.remedies` does, with one of its parts in each lane.
+//
+// It works in whole cents, so ties and close calls leave it in no doubt. It never sorts the parts,
+// so its time only grows in step with their number.
+import masks
+import random
+import ./batch_remedies { Prospect }
+import ./fine { per_cent }
+import ./market { Market }
+import ./money { Bounds }
+import ./products { Product }
+import ./recipe { Recipe }
+import ./rescue { Gap }
+import ./rules { Rule, Totals }
+import ./vectors { Floats, Ints, lanes }
+
+// Gaps are laid out in rows of `lanes`, and a set of them has a bit for each in every row.
+type Gaps = List<u16>
+
+// What each of a row's gaps costs for one unit, as an estimate and as the low 64 bits of its
+// trillionths.
+data Prices { estimates: Floats = [0.0; lanes], low_bits: Ints = [0; lanes] }
+
+// A run of gaps that are bought in one currency. If it's `exact`, their bounds are equal.
+data Basket { currency: Size, first: Size, end: Size, is_exact: Bool }
+
+// Some of one row's gaps. `dearer` has those of them that come before the latest pivot.
+data Candidates { row: u32, gaps: u16, dearer: u16 = 0 }
+
+pub type Finder {
+  rule: Rule,
+  baskets: List<Basket> = [],
+  requested: Gaps,
+  lacking: Map<Int, Gaps> = Map(),  // By date, for the dates that have come up.
+
+  // By row.
+  parts: List<Ints>,
+  low_prices: List<Prices>,
+  high_prices: List<Prices>,
+
+  // By row, the bounds of each gap's cost in the latest lot.
+  lows: List<Ints>,
+  highs: List<Ints>,
+
+  candidates: List<Candidates> = [],
+  pivots: random.Rng = random.new(0),  // This only affects the speed.
+}
+
+pub fn Finder.new(product: Product, made_of: Recipe, is_requested: fn(Size) -> Bool) -> Finder {
+  rows = made_of.gap_parts.size.ceil_div(lanes)
+  var finder = Finder {
+    rule: product.rule,
+    requested: List.filled(rows, 0),
+    parts: List.filled(rows, [0; lanes]),
+    low_prices: List.filled(rows, Prices {}),
+    high_prices: List.filled(rows, Prices {}),
+    lows: List.filled(rows, [0; lanes]),
+    highs: List.filled(rows, [0; lanes]),
+  }
+
+  // The gaps are in the same order as the materials.
+  var gap = 0
+  for bought in product.purchases {
+    var basket = Basket { currency: bought.currency, first: gap, end: gap, is_exact: true }
+    for material in bought.materials {
+      if made_of.gap_parts.get(gap) != material.part { continue }
+      (row, k) = (gap / lanes, gap % lanes)
+      finder.parts[row][k] = material.part
+      finder.low_prices[row].set(k, material.cost.low)
+      finder.high_prices[row].set(k, material.cost.high)
+      if is_requested(material.part) { finder.requested[row] |= u16(1) << k }
+      if material.cost.low != material.cost.high { basket.is_exact = false }
+      gap += 1
+    }
+
+    basket.end = gap
+    if basket.first < basket.end { finder.baskets.push(basket) }
+  }
+
+  finder
+}
+
+fn Prices.set(edit self, k: Int, trillionths: i128) {
+  (@estimates[k], @low_bits[k]) = (recipe.cents(trillionths), Int.wrap(trillionths))
+}
+
+// Takes a failing lot in which the plain version finds no mistake. Sets a bit in `found` for each
+// gap of its remedies or, if it's rescued, for each requested one that it lacked.
+pub simd fn Finder.find(
+  edit self,
+  market: Market,
+  made_of: Recipe,
+  date: Int,
+  units: Int,
+  totals: Totals,
+  edit found: [u8],
+) -> Prospect {
+  for basket in @baskets {
+    cost(
+      basket,
+      market.rate(basket.currency, date),
+      units,
+      @low_prices,
+      @high_prices,
+      edit @lows,
+      edit @highs,
+    )
+  }
+
+  lacking =
+    @lacking.get_or_insert_by(date, () => lacking_on(made_of, market.day_numbers([date; lanes])[0]))
+
+  found.fill(0)
+  @candidates.clear()
+  var won = Sum {}, open = Sum {}
+  for row, gaps in lacking {
+    (requested, others) = (gaps & @requested[row], gaps & ~@requested[row])
+    won.add(requested, @lows[row], @highs[row])
+    open.add(others, @lows[row], @highs[row])
+    found.store_le16(2 * row, requested)
+    if others != 0 { @candidates.push(Candidates { row: u32(row), gaps: others }) }
+  }
+
+  so_far = rescue.declared(totals, won.bounds())
+  if @passes(so_far) { return :rescued }
+  if not @passes(rescue.declared(so_far, open.bounds())) { return :hopeless }
+
+  found.fill(0)
+  if @mark_singles(so_far, edit found) { return :any_one }
+  @mark_dearest(so_far, edit found)
+  :together
+}
+
+fn Finder.passes(self, totals: Totals) -> Bool { @rule.verdict(totals) is not none }
+
+fn lacking_on(made_of: Recipe, day: Int) -> Gaps {
+  var gaps = List.filled(made_of.gap_parts.size.ceil_div(lanes), u16(0))
+  for lapse in made_of.lapses {
+    gaps[lapse.gap / lanes] |= u16(lapse.days.has(day)) << (lapse.gap % lanes)
+  }
+
+  gaps
+}
+
+// Its last row may run into the next basket, which then writes over those lanes.
+inline fn cost(
+  basket: Basket,
+  rate: Int,
+  units: Int,
+  low_prices: [Prices],
+  high_prices: [Prices],
+  edit lows: [Ints],
+  edit highs: [Ints],
+) {
+  (scale, estimate) = (units *% rate, F64(units) * F64(rate))
+  for row in basket.first / lanes..basket.end.ceil_div(lanes) {
+    var (low, high) = high_prices[row].in_cents(scale, estimate)
+    if not basket.is_exact { low = low_prices[row].in_cents(scale, estimate).0 }
+    skipped = basket.first - row * lanes
+    edit row_lows = lows[row]
+    edit row_highs = highs[row]
+    for k in 0..lanes {
+      row_lows[k] = if k < skipped { row_lows[k] } else { low[k] }
+      row_highs[k] = if k < skipped { row_highs[k] } else { high[k] }
+    }
+  }
+}
+
+// Rounded down and up. No part of a lot is over the limit, so each estimate is out by less than a
+// cent. The remainder then fits in 64 bits, and only depends on the low bits of its factors.
+inline fn Prices.in_cents(self, scale: Int, estimate: F64) -> (Ints, Ints) {
+  var low = [0; lanes], high = [0; lanes]
+  for k in 0..lanes {
+    (low[k], high[k]) = vectors.mul_div(@low_bits[k], scale, per_cent, @estimates[k] * estimate)
+  }
+
+  (low, high)
+}
+
+// Gaps that a lot lacks are part of its foreign total, so these can't wrap.
+data Sum { lows: Ints = [0; lanes], highs: Ints = [0; lanes] }
+
+inline fn Sum.add(edit self, gaps: u16, lows: Ints, highs: Ints) {
+  for k in 0..lanes {
+    counts = ((u64(gaps) >> k) & 1) == 1
+    @lows[k] = @lows[k] +% if counts { lows[k] } else { 0 }
+    @highs[k] = @highs[k] +% if counts { highs[k] } else { 0 }
+  }
+}
+
+inline fn Sum.bounds(self) -> Bounds {
+  var low = 0, high = 0
+  for k in 0..lanes { (low, high) = (low +% @lows[k], high +% @highs[k]) }
+  Bounds { low, high }
+}
+
+inline fn Finder.gap(self, row: Int, k: Int) -> Gap {
+  Gap { part: @parts[row][k], cost: Bounds { low: @lows[row][k], high: @highs[row][k] } }
+}
+
+// Marks each candidate that would rescue the lot alone, and returns false if there's none.
+inline fn Finder.mark_singles(self, totals: Totals, edit found: [u8]) -> Bool {
+  shortfall = -@rule.best_test(totals).margin()
+  var has_any = false
+  for each in @candidates {
+    (lows, highs) = (@lows[each.row], @highs[each.row])
+    dear = each.gaps & masks.bitmask_x16(k => highs[k] >= shortfall)
+    if dear == 0 { continue }
+
+    // By any method, a declaration wins something between its bounds.
+    var enough = dear & masks.bitmask_x16(k => lows[k] >= shortfall), close = u64(dear & ~enough)
+    while close != 0 {
+      k = masks.first_set_bit(close)
+      if @passes(rescue.declared(totals, @gap(each.row, k).cost)) { enough |= u16(1) << k }
+      close = masks.clear_first_set_bit(close)
+    }
+
+    found.store_le16(2 * each.row, enough)
+    if enough != 0 { has_any = true }
+  }
+
+  has_any
+}
+
+// Marks as many of the dearest candidates as it takes, by quickselect. At each step the lot fails
+// with the gaps that are marked, and would pass with all the candidates too.
+inline fn Finder.mark_dearest(edit self, totals: Totals, edit found: [u8]) {
+  var so_far = totals
+  loop {
+    position = @pivots.below(@candidates.size)
+    pick = @candidates[position]
+    turn = @pivots.below(lanes)
+    lane = (pick.gaps.rotate_right(turn).trailing_zeros() + turn) % lanes
+    pivot = @gap(pick.row, lane)
+
+    with_dearer = rescue.declared(so_far, @split_at(pivot))
+    are_enough = @passes(with_dearer)
+    if not are_enough {
+      so_far = rescue.declared(with_dearer, pivot.cost)
+      @candidates[position].dearer |= u16(1) << lane
+      for each in @candidates {
+        found.store_le16(2 * each.row, found.load_le16(2 * each.row) | each.dearer)
+      }
+
+      if @passes(so_far) { return }
+    }
+
+    var kept = 0
+    for at in 0..@candidates.size {
+      each = @candidates[at]
+      gaps = if are_enough { each.dearer } else { each.gaps & ~each.dearer }
+      @candidates[kept] = Candidates { row: each.row, gaps }
+      kept += Int(gaps != 0)
+    }
+
+    @candidates.truncate(kept)
+  }
+}
+
+// Notes which candidates come before the pivot in a Case's order, and returns their cost.
+inline fn Finder.split_at(edit self, pivot: Gap) -> Bounds {
+  (low, high, part) = (Int(pivot.cost.low), Int(pivot.cost.high), Int(pivot.part))
+  var sum = Sum {}
+  for edit each in @candidates {
+    (lows, highs, parts) = (@lows[each.row], @highs[each.row], @parts[each.row])
+    each.dearer = each.gaps & masks.bitmask_x16(k => {
+      highs[k] +% Int(lows[k] +% Int(parts[k] < part) > low) > high
+    })
+
+    sum.add(each.dearer, lows, highs)
+  }
+
+  sum.bounds()
+}

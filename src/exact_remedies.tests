@@ -1,0 +1,84 @@
+import sim
+import ./close_calls { close_shortfall, plain_remedy }
+import ./costing { Costing }
+import ./factories
+import ./factory { Factory }
+import ./samples
+
+// Each method wins back a different amount of a part's cost. All three are about equally short
+// here.
+fn close_totals(costs: Costing, requested: Set<Size>) -> Totals {
+  down = close_shortfall(costs, requested, false)
+  up = sim.one_of([close_shortfall(costs, requested, true), max(down - Sim.below(3), 1)])
+  foreign = max(costs.totals.foreign, down + up)
+  Totals {
+    sale: Bounds { low: foreign - down, high: foreign - down },
+    foreign,
+    regional: foreign - down - up,
+    own: max(down - up - Sim.below(3), 0),
+  }
+}
+
+fn any_rule() -> Rule {
+  sim.one_of([
+    Rule { build_down: 0 },
+    Rule { build_up: 10_000 },
+    Rule { net_cost: 5000 },
+    Rule { build_down: 0, build_up: 10_000, net_cost: 5000 },
+  ])
+}
+
+fn compare_with_plain(plant: Factory) {
+  market = Market.new(plant)
+  lots = samples.all_lots(plant.lots)
+  (product, made_of) = (plant.products[lots[0].product], recipe.all(plant)[lots[0].product])
+  rule = any_rule()
+  rarity = sim.one_of([2, 5, 999])
+  requested = Set.of(made_of.gap_parts.filter(_ => Sim.below(rarity) == 0))
+  var finder = Finder.new(Product { ..product, rule }, made_of, part => requested.has(part))
+  var found = List.filled(8 * batch_remedies.words_for(made_of), u8(255))
+
+  for lot in lots.filter(each => each.product == lots[0].product) {
+    costs = costing.cost(plant, lot)
+    if costs.totals.foreign == 0 { continue }
+    date = plant.lots.dates.find(lot.date) else panic("each lot's date is listed")
+    for _ in 0..4 {
+      totals = close_totals(costs, requested)
+      (prospect, parts) = plain_remedy(rule, Costing { ..costs, totals }, requested)
+      expect finder.find(market, made_of, date, lot.units, totals, edit found) == prospect
+
+      var marked = List<Size>()
+      for gap in 0..8 * found.size {
+        if ((found[gap / 8] >> (gap % 8)) & 1) == 1 { marked.push(made_of.gap_parts[gap]) }
+      }
+
+      if prospect != :hopeless { expect marked.sorted() == parts }
+    }
+  }
+}
+
+test "a shortfall that's within cents of a remedy gets the plain version's answer" (_run: u32) {
+  compare_with_plain(factories.any_factory(4, sim.one_of([3, 12, 40, 150])))
+}
+
+test "so does one of billions of units, whose parts' costs were rounded" (_run: u32) {
+  compare_with_plain(factories.bulk_factory())
+}
+
+test "so does one whose part costs a hair more than whole cents" (_run: u32) {
+  compare_with_plain(factories.hair_factory())
+}
+
+test "a part's cost is rounded as the plain version rounds it, up to the limit" (_run: u32) {
+  (units, rate) = (1 + Sim.below(10.pow(Sim.below(16))), 1 + Sim.below(10.pow(Sim.below(16))))
+  cents = sim.one_of([money.max_lot_cents, 1 + Sim.below(10.pow(Sim.below(15)))])
+  trillionths = i128(cents) * per_cent / (i128(units) * rate) - Sim.below(2)
+  if trillionths < 1 { return }
+
+  var prices = Prices {}
+  prices.set(0, trillionths)
+  (low, high) = prices.in_cents(units *% rate, F64(units) * F64(rate))
+  plain = fine.Fine { low: trillionths, high: trillionths }
+  expect Bounds { low: low[0], high: high[0] }
+    == plain.in_cents(units, fine.EightPlaces.units(rate))
+}
