@@ -18,13 +18,19 @@ pub data Rows { block: Size, first: Size, end: Size }
 
 pub type Cohort {
   pub readonly product: Size,
+  tries_batches: Bool,  // If not, every lot goes straight to the referee.
   rows: List<Rows>,
   is_open: List<Bool>,  // A lot is closed once it's rescued, or known to be hopeless.
   pub readonly tally: Tally = Tally {},
 }
 
-pub fn Cohort.new(product: Size, take rows: List<Rows>) -> Cohort {
-  Cohort { product, is_open: List.filled(rows.sum(each => each.end - each.first), true), rows }
+pub fn Cohort.new(product: Size, tries_batches: Bool, take rows: List<Rows>) -> Cohort {
+  Cohort {
+    product,
+    tries_batches,
+    is_open: List.filled(rows.sum(each => each.end - each.first), true),
+    rows,
+  }
 }
 
 // The lists that aren't of sets have an item for each of the recipe's gaps.
@@ -55,7 +61,11 @@ pub fn Cohort.count(edit self, evidence: Evidence, requested: Set<Size>) {
 
   made_of = evidence.recipes[@product]
   gap_count = made_of.gap_parts.size
-  var remedies = Remedies.new(made_of, part => requested.has(part))
+  var remedies: Remedies? = none
+  if @tries_batches {
+    remedies = Remedies.new(made_of, part => requested.has(part))
+  }
+
   product = evidence.plant.products[@product]
   var referee = Referee { finder: Finder.new(product, made_of, part => requested.has(part)) }
   var tally = Tally {
@@ -64,7 +74,7 @@ pub fn Cohort.count(edit self, evidence: Evidence, requested: Set<Size>) {
     relied_on: List.filled(gap_count, none),
   }
 
-  var sets = Vocabulary.new(), gaps = List.filled(8 * remedies.gaps.size, u8(0))
+  var sets = Vocabulary.new(), gaps = List.filled(8 * batch_remedies.words_for(made_of), u8(0))
 
   members = @open_members(evidence.losses)
   for first in 0..members.size by lanes {
@@ -79,13 +89,20 @@ pub fn Cohort.count(edit self, evidence: Evidence, requested: Set<Size>) {
       (dates[k], units[k], shortfalls[k]) = (member.date, F64(member.units), F64(member.shortfall))
     }
 
-    remedies.find(evidence.market, made_of, dates, units, shortfalls)
+    if edit remedies is some(batched) {
+      batched.find(evidence.market, made_of, dates, units, shortfalls)
+    }
+
     for k, member in batch {
       invariant tally.is_covered_by(members[..first + k], @is_open)
 
       spec was_open = copy @is_open
-      for word, each in remedies.gaps { gaps.store_le64(8 * word, each[k]) }
-      var prospect = remedies.prospect(k)
+      var prospect = Prospect.unsure
+      if remedies is some(batched) {
+        for word, each in batched.gaps { gaps.store_le64(8 * word, each[k]) }
+        prospect = batched.prospect(k)
+      }
+
       if prospect == :unsure { prospect = referee.settle(evidence, self, member, edit gaps) }
 
       match prospect {

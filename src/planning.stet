@@ -21,8 +21,16 @@ pub data Plan {
 // A product with more failing lots than this is shared among several cores.
 const usual_cohort_size = 4096
 
-pub fn plan(evidence: Evidence, max_requests: Size, cohort_size: Size = usual_cohort_size) -> Plan {
-  var cohorts = cohorts_of(evidence, cohort_size), requested = Set<Size>()
+// With more gaps than this, it's quicker to take each lot by itself than to sort a batch's costs.
+const usual_batch_gaps = 256
+
+pub fn plan(
+  evidence: Evidence,
+  max_requests: Size,
+  cohort_size: Size = usual_cohort_size,
+  batch_gaps: Size = usual_batch_gaps,
+) -> Plan {
+  var cohorts = cohorts_of(evidence, cohort_size, batch_gaps), requested = Set<Size>()
   cohorts.parallel_each((_, edit each) => each.count(evidence, requested))
 
   var made = Plan { rescuable_duty: cohorts.sum(each => each.tally.open_duty) }
@@ -59,9 +67,10 @@ pub fn plan(evidence: Evidence, max_requests: Size, cohort_size: Size = usual_co
   made
 }
 
-fn cohorts_of(evidence: Evidence, cohort_size: Size) -> List<Cohort> {
+fn cohorts_of(evidence: Evidence, cohort_size: Size, batch_gaps: Size) -> List<Cohort> {
   var cohorts = List<Cohort>()
-  for product in 0..evidence.recipes.size {
+  for product, made_of in evidence.recipes {
+    tries_batches = made_of.gap_parts.size <= batch_gaps
     var rows = List<Rows>(), size = 0
     for block, lost in evidence.losses {
       (first, end) = (lost.starts[product], lost.starts[product + 1])
@@ -69,12 +78,12 @@ fn cohorts_of(evidence: Evidence, cohort_size: Size) -> List<Cohort> {
       rows.push(Rows { block, first, end })
       size += end - first
       if size >= cohort_size {
-        cohorts.push(Cohort.new(product, rows.take()))
+        cohorts.push(Cohort.new(product, tries_batches, rows.take()))
         size = 0
       }
     }
 
-    if size > 0 { cohorts.push(Cohort.new(product, rows)) }
+    if size > 0 { cohorts.push(Cohort.new(product, tries_batches, rows)) }
   }
 
   cohorts
