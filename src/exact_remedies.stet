@@ -2,6 +2,7 @@
 //
 // It works in whole cents, so ties and close calls leave it in no doubt. It never sorts the parts,
 // so its time only grows in step with their number.
+import arrays
 import masks
 import random
 import ./batch_remedies { Prospect }
@@ -180,9 +181,12 @@ inline fn Prices.in_cents(self, scale: Int, estimate: F64) -> (Ints, Ints) {
 // Gaps that a lot lacks are part of its foreign total, so these can't wrap.
 data Sum { lows: Ints = [0; lanes], highs: Ints = [0; lanes] }
 
+// Testing these is much quicker than shifting a set by each lane's number.
+const lane_bits: Ints = arrays.map(vectors.counting(0, lanes), k => 1 << k)
+
 inline fn Sum.add(edit self, gaps: u16, lows: Ints, highs: Ints) {
   for k in 0..lanes {
-    counts = ((u64(gaps) >> k) & 1) == 1
+    counts = (Int(gaps) & lane_bits[k]) != 0
     @lows[k] = @lows[k] +% if counts { lows[k] } else { 0 }
     @highs[k] = @highs[k] +% if counts { highs[k] } else { 0 }
   }
