@@ -8,6 +8,7 @@ import ./market { Market }
 import ./recipe { Recipe }
 import ./rescue { Parts }
 import ./results { Losses }
+import ./spans { mixed }
 import ./vectors { lanes }
 import ./vocabulary { Vocabulary }
 
@@ -40,6 +41,8 @@ pub data Tally {
 
   sets: List<u8> = [],  // The words of each set, end to end.
   set_duties: List<i128> = [],
+  first_gaps: List<u32> = [],
+  outlines: List<Outline> = [],
   // At least the duty per declaration of any set that starts with this gap.
   bounds: List<i128> = [],
 
@@ -47,6 +50,19 @@ pub data Tally {
   rescued_lots: Size = 0,
   rescued_duty: i128 = 0,
   relied_on: List<Days?> = [],
+}
+
+// Sets of the same parts have the same outline, in any product. Other sets almost never do.
+pub data Outline { size: Size, hash: u64 }
+
+fn Outline.of(set: [u8], made_of: Recipe) -> Outline {
+  var size = 0, hash = u64(0)
+  each_gap(set, gap => {
+    size += 1
+    hash = hash +% mixed(mixed(u64(made_of.gap_parts[gap])))
+  })
+
+  Outline { size, hash }
 }
 
 data Member { date: Int, units: Int, shortfall: Int, duty: Int, position: Int }
@@ -138,10 +154,10 @@ pub fn Cohort.count(edit self, evidence: Evidence, requested: Set<Size>) {
 
   for number, duty in tally.set_duties {
     set = tally.sets.chunk(number, gaps.size)
-    var size = 0
-    for at in 0..set.size by 8 { size += set.load_le64(at).count_ones() }
-    edit bound = tally.bounds[first_gap(set)]
-    bound = max(bound, duty / size + 1)
+    (first, outline) = (first_gap(set), Outline.of(set, made_of))
+    tally.first_gaps.push(u32(first))
+    tally.outlines.push(outline)
+    tally.bounds[first] = max(tally.bounds[first], duty / outline.size + 1)
   }
 
   @tally = tally
@@ -271,15 +287,13 @@ fn Referee.settle(
   )
 }
 
-// Calls `handle` with each set of parts that starts with this gap, and its duty.
-pub fn Cohort.each_set_from(self, made_of: Recipe, gap: Int, handle: fn(take Parts, i128)) {
-  for number, duty in @tally.set_duties {
-    set = @tally.sets.chunk(number, 8 * batch_remedies.words_for(made_of))
-    if first_gap(set) != gap { continue }
-    var parts = List<Size>()
-    each_gap(set, each => parts.push(made_of.gap_parts[each]))
-    handle(parts.sorted(), duty)
-  }
+pub fn Cohort.parts_of(self, made_of: Recipe, set: Int) -> Parts {
+  var parts = List<Size>()
+  each_gap(@tally.sets.chunk(set, 8 * batch_remedies.words_for(made_of)), gap => {
+    parts.push(made_of.gap_parts[gap])
+  })
+
+  parts.sorted()
 }
 
 inline fn each_gap(set: [u8], handle: fn(Int)) {

@@ -3,7 +3,7 @@
 // A lot may need several, so finding the best few is as hard as set cover. The plan is greedy: each
 // request is the one that rescues the most duty per declaration, once the earlier ones are met.
 import parallel
-import ./cohort { Cohort, Rows, Evidence }
+import ./cohort { Cohort, Evidence, Outline, Rows }
 import ./declarations { Days }
 import ./rescue { Parts }
 
@@ -149,6 +149,39 @@ fn Offer.consider(edit self, parts: Parts, duty: i128) {
   }
 }
 
+// The sets that have one outline, by cohort and number, and their duty in all.
+data Lookalikes { size: Size, duty: i128 = 0, sets: List<(u32, u32)> = [] }
+
+// Considers the sets that start at these places. Each lot may have its own set of thousands of
+// parts, so it only lists the parts of those whose outlines have enough duty to win.
+fn Offer.consider_sets(edit self, evidence: Evidence, cohorts: [Cohort], places: [Place]) {
+  var by_outline = Map<Outline, Lookalikes>()
+  for place in places {
+    tally = cohorts[place.cohort].tally
+    for set, first in tally.first_gaps {
+      if first != place.gap { continue }
+      outline = tally.outlines[set]
+      edit alike = by_outline.get_or_insert(outline, Lookalikes { size: outline.size })
+      alike.duty += tally.set_duties[set]
+      alike.sets.push((place.cohort, u32(set)))
+    }
+  }
+
+  var groups = by_outline.values()
+  groups.sort_by(alike => -alike.duty / alike.size)
+  for alike in groups {
+    if alike.duty * @parts.size < @duty * alike.size { continue }
+    var duties = Map<Parts, i128>()
+    for (number, set) in alike.sets {
+      each = cohorts[number]
+      parts = each.parts_of(evidence.recipes[each.product], set)
+      duties.get_or_insert(parts, 0) += each.tally.set_duties[set]
+    }
+
+    for parts, duty in duties { @consider(parts, duty) }
+  }
+}
+
 fn Standings.best(self, evidence: Evidence, cohorts: [Cohort]) -> Parts? {
   var best = Offer { parts: [], duty: 0 }
   for standing in @list {
@@ -164,15 +197,7 @@ fn Standings.best(self, evidence: Evidence, cohorts: [Cohort]) -> Parts? {
   for position in contenders {
     standing = @list[position]
     if standing.bound * best.parts.size < best.duty { break }
-    var duties = Map<Parts, i128>()
-    for place in standing.places {
-      each = cohorts[place.cohort]
-      each.each_set_from(evidence.recipes[each.product], place.gap, (take parts, duty) => {
-        duties.get_or_insert(parts, 0) += duty
-      })
-    }
-
-    for parts, duty in duties { best.consider(parts, duty) }
+    best.consider_sets(evidence, cohorts, standing.places)
   }
 
   if best.duty == 0 { none } else { best.parts }
