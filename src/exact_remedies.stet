@@ -1,7 +1,7 @@
 // Finds one lot's remedies, as `Case.remedies` does, with one of its parts in each lane.
 //
-// It works in whole cents, so ties and close calls leave it in no doubt. It never sorts the parts,
-// so its time only grows in step with their number.
+// It works in whole cents, so ties and close calls leave it in no doubt. It doesn't sort each lot's
+// parts, so a lot's time only grows in step with their number.
 import arrays
 import masks
 import random
@@ -9,20 +9,23 @@ import ./batch_remedies { Prospect }
 import ./fine { per_cent }
 import ./market { Market }
 import ./money { Bounds }
-import ./products { Product }
+import ./products { Material, Product }
 import ./recipe { Recipe }
 import ./rescue { Gap }
 import ./rules { Rule, Totals }
 import ./vectors { Floats, Ints, lanes }
 
-// Gaps are laid out in rows of `lanes`, and a set of them has a bit for each in every row.
+// Each gap has a slot, in rows of `lanes`, and a set of them has a bit for each slot. A basket's
+// gaps are in order of price, so that the search can drop whole rows. Any order gives the same
+// answers.
 type Gaps = List<u16>
 
 // What each of a row's gaps costs for one unit, as an estimate and as the low 64 bits of its
 // trillionths.
 data Prices { estimates: Floats = [0.0; lanes], low_bits: Ints = [0; lanes] }
 
-// A run of gaps that are bought in one currency. If it's `exact`, their bounds are equal.
+// The slots of the gaps that are bought in one currency. If `is_exact`, each one's prices are
+// equal.
 data Basket { currency: Size, first: Size, end: Size, is_exact: Bool }
 
 // Some of one row's gaps. `dearer` has those of them that come before the latest pivot.
@@ -34,6 +37,10 @@ pub type Finder {
   requested: Gaps,
   lacking: Map<Int, Gaps> = Map(),  // By date, for the dates that have come up.
 
+  // Each slot's gap, and each gap's slot.
+  gaps: List<u32> = [],
+  slots: List<u32>,
+
   // By row.
   parts: List<Ints>,
   low_prices: List<Prices>,
@@ -43,6 +50,7 @@ pub type Finder {
   lows: List<Ints>,
   highs: List<Ints>,
 
+  marked: Gaps,
   candidates: List<Candidates> = [],
   pivots: random.Rng = random.new(0),  // This only affects the speed.
 }
@@ -52,33 +60,44 @@ pub fn Finder.new(product: Product, made_of: Recipe, is_requested: fn(Size) -> B
   var finder = Finder {
     rule: product.rule,
     requested: List.filled(rows, 0),
+    slots: List.filled(made_of.gap_parts.size, 0),
     parts: List.filled(rows, [0; lanes]),
     low_prices: List.filled(rows, Prices {}),
     high_prices: List.filled(rows, Prices {}),
     lows: List.filled(rows, [0; lanes]),
     highs: List.filled(rows, [0; lanes]),
+    marked: List.filled(rows, 0),
   }
 
   // The gaps are in the same order as the materials.
-  var gap = 0
+  var end = 0
   for bought in product.purchases {
-    var basket = Basket { currency: bought.currency, first: gap, end: gap, is_exact: true }
+    first = end
+    var missing = List<(Size, Material)>()
     for material in bought.materials {
-      if made_of.gap_parts.get(gap) != material.part { continue }
-      (row, k) = (gap / lanes, gap % lanes)
-      finder.parts[row][k] = material.part
-      finder.low_prices[row].set(k, material.cost.low)
-      finder.high_prices[row].set(k, material.cost.high)
-      if is_requested(material.part) { finder.requested[row] |= u16(1) << k }
-      if material.cost.low != material.cost.high { basket.is_exact = false }
-      gap += 1
+      if made_of.gap_parts.get(end) != material.part { continue }
+      missing.push((end, material))
+      end += 1
     }
 
-    basket.end = gap
-    if basket.first < basket.end { finder.baskets.push(basket) }
+    if missing.is_empty() { continue }
+    is_exact = missing.all(((_, material)) => material.cost.low == material.cost.high)
+    finder.baskets.push(Basket { currency: bought.currency, first, end, is_exact })
+    missing.sort_by(((_, material)) => material.cost.high)
+    for (gap, material) in missing { finder.add(gap, material, is_requested(material.part)) }
   }
 
   finder
+}
+
+fn Finder.add(edit self, gap: Size, material: Material, is_requested: Bool) {
+  (row, k) = (@gaps.size / lanes, @gaps.size % lanes)
+  @slots[gap] = u32(@gaps.size)
+  @gaps.push(u32(gap))
+  @parts[row][k] = material.part
+  @low_prices[row].set(k, material.cost.low)
+  @high_prices[row].set(k, material.cost.high)
+  if is_requested { @requested[row] |= u16(1) << k }
 }
 
 fn Prices.set(edit self, k: Int, trillionths: i128) {
@@ -96,29 +115,37 @@ pub simd fn Finder.find(
   totals: Totals,
   edit found: [u8],
 ) -> Prospect {
-  for basket in @baskets {
-    cost(
-      basket,
-      market.rate(basket.currency, date),
-      units,
-      @low_prices,
-      @high_prices,
-      edit @lows,
-      edit @highs,
-    )
+  for number in 0..@baskets.size {
+    basket = @baskets[number]
+    @cost(basket, market.rate(basket.currency, date), units)
   }
 
-  lacking =
-    @lacking.get_or_insert_by(date, () => lacking_on(made_of, market.day_numbers([date; lanes])[0]))
+  if not @lacking.has(date) {
+    @lacking[date] = @lacking_on(made_of, market.day_numbers([date; lanes])[0])
+  }
 
+  prospect = @mark(date, totals)
   found.fill(0)
+  for row, marked in @marked {
+    var left = u64(marked)
+    while left != 0 {
+      gap = @gaps[row * lanes + masks.first_set_bit(left)]
+      found[gap / 8] |= u8(1) << (gap % 8)
+      left = masks.clear_first_set_bit(left)
+    }
+  }
+
+  prospect
+}
+
+inline fn Finder.mark(edit self, date: Int, totals: Totals) -> Prospect {
   @candidates.clear()
   var won = Sum {}, open = Sum {}
-  for row, gaps in lacking {
+  for row, gaps in @lacking[date] {
     (requested, others) = (gaps & @requested[row], gaps & ~@requested[row])
     won.add(requested, @lows[row], @highs[row])
     open.add(others, @lows[row], @highs[row])
-    found.store_le16(2 * row, requested)
+    @marked[row] = requested
     if others != 0 { @candidates.push(Candidates { row: u32(row), gaps: others }) }
   }
 
@@ -126,40 +153,33 @@ pub simd fn Finder.find(
   if @passes(so_far) { return :rescued }
   if not @passes(rescue.declared(so_far, open.bounds())) { return :hopeless }
 
-  found.fill(0)
-  if @mark_singles(so_far, edit found) { return :any_one }
-  @mark_dearest(so_far, edit found)
+  @marked.fill(0)
+  if @mark_singles(so_far) { return :any_one }
+  @mark_dearest(so_far)
   :together
 }
 
 fn Finder.passes(self, totals: Totals) -> Bool { @rule.verdict(totals) is not none }
 
-fn lacking_on(made_of: Recipe, day: Int) -> Gaps {
-  var gaps = List.filled(made_of.gap_parts.size.ceil_div(lanes), u16(0))
+fn Finder.lacking_on(self, made_of: Recipe, day: Int) -> Gaps {
+  var gaps = List.filled(@parts.size, u16(0))
   for lapse in made_of.lapses {
-    gaps[lapse.gap / lanes] |= u16(lapse.days.has(day)) << (lapse.gap % lanes)
+    slot = @slots[lapse.gap]
+    gaps[slot / lanes] |= u16(lapse.days.has(day)) << (slot % lanes)
   }
 
   gaps
 }
 
 // Its last row may run into the next basket, which then writes over those lanes.
-inline fn cost(
-  basket: Basket,
-  rate: Int,
-  units: Int,
-  low_prices: [Prices],
-  high_prices: [Prices],
-  edit lows: [Ints],
-  edit highs: [Ints],
-) {
+inline fn Finder.cost(edit self, basket: Basket, rate: Int, units: Int) {
   (scale, estimate) = (units *% rate, F64(units) * F64(rate))
   for row in basket.first / lanes..basket.end.ceil_div(lanes) {
-    var (low, high) = high_prices[row].in_cents(scale, estimate)
-    if not basket.is_exact { low = low_prices[row].in_cents(scale, estimate).0 }
+    var (low, high) = @high_prices[row].in_cents(scale, estimate)
+    if not basket.is_exact { low = @low_prices[row].in_cents(scale, estimate).0 }
     skipped = basket.first - row * lanes
-    edit row_lows = lows[row]
-    edit row_highs = highs[row]
+    edit row_lows = @lows[row]
+    edit row_highs = @highs[row]
     for k in 0..lanes {
       row_lows[k] = if k < skipped { row_lows[k] } else { low[k] }
       row_highs[k] = if k < skipped { row_highs[k] } else { high[k] }
@@ -203,7 +223,7 @@ inline fn Finder.gap(self, row: Int, k: Int) -> Gap {
 }
 
 // Marks each candidate that would rescue the lot alone, and returns false if there's none.
-inline fn Finder.mark_singles(self, totals: Totals, edit found: [u8]) -> Bool {
+inline fn Finder.mark_singles(edit self, totals: Totals) -> Bool {
   shortfall = -@rule.best_test(totals).margin()
   var has_any = false
   for each in @candidates {
@@ -219,7 +239,7 @@ inline fn Finder.mark_singles(self, totals: Totals, edit found: [u8]) -> Bool {
       close = masks.clear_first_set_bit(close)
     }
 
-    found.store_le16(2 * each.row, enough)
+    @marked[each.row] = enough
     if enough != 0 { has_any = true }
   }
 
@@ -228,7 +248,7 @@ inline fn Finder.mark_singles(self, totals: Totals, edit found: [u8]) -> Bool {
 
 // Marks as many of the dearest candidates as it takes, by quickselect. At each step the lot fails
 // with the gaps that are marked, and would pass with all the candidates too.
-inline fn Finder.mark_dearest(edit self, totals: Totals, edit found: [u8]) {
+inline fn Finder.mark_dearest(edit self, totals: Totals) {
   var so_far = totals
   loop {
     position = @pivots.below(@candidates.size)
@@ -242,10 +262,7 @@ inline fn Finder.mark_dearest(edit self, totals: Totals, edit found: [u8]) {
     if not are_enough {
       so_far = rescue.declared(with_dearer, pivot.cost)
       @candidates[position].dearer |= u16(1) << lane
-      for each in @candidates {
-        found.store_le16(2 * each.row, found.load_le16(2 * each.row) | each.dearer)
-      }
-
+      for each in @candidates { @marked[each.row] |= each.dearer }
       if @passes(so_far) { return }
     }
 
