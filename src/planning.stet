@@ -22,7 +22,7 @@ pub data Plan {
 const usual_cohort_size = 4096
 
 // With more gaps than this, it's quicker to take each lot by itself than to sort a batch's costs.
-const usual_batch_gaps = 256
+const usual_batch_gaps = 512
 
 pub fn plan(
   evidence: Evidence,
