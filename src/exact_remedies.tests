@@ -69,6 +69,10 @@ test "so does one whose part costs a hair more than whole cents" (_run: u32) {
   compare_with_plain(factories.hair_factory())
 }
 
+test "so does one whose parts tie once they're rounded" (_run: u32) {
+  compare_with_plain(factories.tied_factory())
+}
+
 test "a part's cost is rounded as the plain version rounds it, up to the limit" (_run: u32) {
   (units, rate) = (1 + Sim.below(10.pow(Sim.below(16))), 1 + Sim.below(10.pow(Sim.below(16))))
   cents = sim.one_of([money.max_lot_cents, 1 + Sim.below(10.pow(Sim.below(15)))])

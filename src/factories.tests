@@ -212,3 +212,22 @@ pub fn hair_factory() -> Factory {
     else => "{samples.lots_header}\nA,fan,{date(1)},{any_number(1000, false)},1,USD,0,USD"
   })
 }
+
+// Its parts cost a few quarters of a cent, so many round up to the same cent but not down.
+pub fn tied_factory() -> Factory {
+  var parts = "part,supplier,price,currency\n", lists = "assembly,component,quantity\n"
+  for part in 0..2 + Sim.below(40) {
+    price = SixPlaces.units(2500 * any_number(12, false))
+    parts.add("p{part},own,{price},{sim.one_of(["USD", "MXN"])}\n")
+    lists.add("fan,p{part},1\n")
+  }
+
+  Factory.load("USD", file => match file {
+    "rates.csv" => "currency,from,rate\nMXN,{date(1)},2"
+    "parts.csv" => "{parts}"
+    "declarations.csv" => "part,supplier,origin,from,until"
+    "parts_lists.csv" => "{lists}"
+    "rules.csv" => "product,build_down,build_up,net_cost,duty_saved\nfan,50,,,5"
+    else => "{samples.lots_header}\nA,fan,{date(1)},{any_number(3, false)},1,USD,0,USD"
+  })
+}
