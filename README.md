@@ -96,7 +96,8 @@ declared it foreign. Every other part is foreign.
 - A rate holds until the next one, however old it is, so a forgotten update to rates.csv isn't noticed.
 
 ## Speed
-On four cores with AVX-512, a million lots of 100 parts each (test/factory.awk) take about:
+On four cores with AVX-512, a million lots of 100 parts each (test/factory.awk, with
+`--allow-unused`) take about:
 
 | Home currency | Report | `--csv` |
 |-|-|-|
@@ -108,14 +109,22 @@ it takes about one and a half times as long. Quoted cells, lot names that aren't
 only a few hundred dollars take up to five times the work. If lots.csv has a mistake, or line breaks
 inside its cells, it's read again on one core, at about 2 s for a million lots.
 
-Choosing the requests is slow if each failing lot lacks thousands of declarations. With 50,000 lots of
-5,000 parts and no declarations at all, the report takes 100 s, or 10 s with `--requests 0`. `--csv`
-isn't slowed.
+Choosing the requests takes longer if each failing lot lacks thousands of declarations, since the lots
+are counted again after each request. 50,000 lots of 5,000 parts each (test/cars.awk) take about:
+
+| Factory | Report | `--requests 0` |
+|-|-|-|
+| one product, currency and date, and no declarations | 1.3 s | 0.25 s |
+| ten products, five currencies, 336 dates, and a fifth of the parts declared | 2 s | 0.3 s |
+
+With only AVX2 that's up to twice as long, and so it is if every part has several short declarations.
+`--csv` chooses no requests, and isn't slowed.
 
 Each core reads a block of lots.csv and packs it (src/lots_file.stet). A block's lots are then judged
 16 of one product at a time, one in each SIMD lane (src/results.stet, src/batch_*.stet). The lanes work
 in floats and know how far out those can be. Where that leaves a lot in doubt, the plain version
-decides it, in whole numbers.
+decides it, in whole numbers. But if a lot's remedy is in doubt, or its product lacks declarations for
+over 512 parts, the lanes take that lot's parts instead, in whole cents (src/exact_remedies.stet).
 
 ## What's proved, and what's tested
 The proofs start once the files have been read, and end before the results are stored and printed.
@@ -183,3 +192,4 @@ Only tested:
 - That the report and the CSV are the same as their plain versions' (src/plain_*.tests), and the
   example's worksheet.
 - That thresholds of 0% and 100%, and very many rows about one thing, aren't slow (test/slow_cases.sh).
+  Nor are products of 5,000 parts, whose reports are checked too (test/large_products.sh).
