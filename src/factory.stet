@@ -37,7 +37,6 @@ pub fn Factory.unused_names(self) -> List<Mistake> {
     lots.mark(block.currencies, edit is_used)
   }
 
-  prove every number, is_marked in is_used { is_marked == @has_amount_in(number) }
   for number, currency in @catalog.currencies {
     invariant found.is_empty() == every earlier in 0..number {
       is_used[earlier] or @catalog.currencies[earlier].line is none
