@@ -2,7 +2,6 @@
 //
 // It works in whole cents, so ties and close calls leave it in no doubt. It doesn't sort each lot's
 // parts, so a lot's time only grows in step with their number.
-import arrays
 import masks
 import random
 import ./batch_remedies { Prospect }
@@ -202,7 +201,9 @@ inline fn Prices.in_cents(self, scale: Int, estimate: F64) -> (Ints, Ints) {
 data Sum { lows: Ints = [0; lanes], highs: Ints = [0; lanes] }
 
 // Testing these is much quicker than shifting a set by each lane's number.
-const lane_bits: Ints = arrays.map(vectors.counting(0, lanes), k => 1 << k)
+const lane_bits: Ints = [
+  1, 2, 4, 8, 16, 32, 64, 128, 256, 512, 1024, 2048, 4096, 8192, 16_384, 32_768,
+]
 
 inline fn Sum.add(edit self, gaps: u16, lows: Ints, highs: Ints) {
   for k in 0..lanes {
