@@ -23,7 +23,7 @@ check "2237930884 5030080" -v products=1
 check "2025864196 5021069" -v products=10 -v days=336
 check "2045910906 5515672" -v products=10 -v currencies=5 -v days=336 -v declared=20 -v foreign=5
 
-# Nearly every lot has a remedy of its own.
+# Each day's rates put the parts in another order.
 check "334498147 5041250" -v currencies=40 -v days=336 -v prices=5000
 
 # Every part ties, or parts only tie once they're rounded.
