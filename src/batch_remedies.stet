@@ -14,7 +14,7 @@ pub type Prospect =
   | together  // It needs all of its gaps.
 
 // A set of a recipe's gaps has a bit for each, in as many words as that takes.
-pub fn words_for(made_of: Recipe) -> Size { made_of.gap_parts.size.ceil_div(64) }
+pub fn words_for(made_of: Recipe) -> Size { made_of.gap_sources.size.ceil_div(64) }
 
 pub type Remedies {
   // What `find` found. A rescued lot's gaps are the requested ones that it lacked.
@@ -29,13 +29,13 @@ pub type Remedies {
 }
 
 pub fn Remedies.new(made_of: Recipe, is_requested: fn(Size) -> Bool) -> Remedies {
-  open = made_of.gap_parts.count(part => not is_requested(part))
+  open = made_of.gap_sources.count(source => not is_requested(source))
   Remedies {
     gaps: List.filled(words_for(made_of), [0; lanes]),
-    is_requested: made_of.gap_parts.map(part => is_requested(part)),
+    is_requested: made_of.gap_sources.map(source => is_requested(source)),
     network: sorting_network(open),
     scales: List.filled(made_of.baskets.size, [0.0; lanes]),
-    costs: List.filled(made_of.gap_parts.size, [0.0; lanes]),
+    costs: List.filled(made_of.gap_sources.size, [0.0; lanes]),
     sorted: List.filled(open + 1, [0.0; lanes]),
   }
 }

@@ -23,8 +23,8 @@ fn compare_with_plain(plant: Factory) {
   if costs.totals.foreign == 0 { return }
 
   dates = block.batch([0; lanes]).dates
-  requested = Set.of(made_of.gap_parts.filter(_ => Sim.below(3) == 0))
-  var remedies = Remedies.new(made_of, part => requested.has(part))
+  requested = Set.of(made_of.gap_sources.filter(_ => Sim.below(3) == 0))
+  var remedies = Remedies.new(made_of, source => requested.has(source))
   for is_build_up in [false, true] {
     var shortfalls = [0.0; lanes]
     for k in 0..lanes {
@@ -36,15 +36,15 @@ fn compare_with_plain(plant: Factory) {
     for k in 0..lanes {
       if remedies.prospect(k) == :unsure { continue }
       (rule, short) = short_by(costs, Int(shortfalls[k]), is_build_up)
-      (prospect, parts) = plain_remedy(rule, short, requested)
+      (prospect, sources) = plain_remedy(rule, short, requested)
       expect remedies.prospect(k) == prospect
 
       var found = List<Size>()
-      for gap, part in made_of.gap_parts {
-        if ((remedies.gaps[gap / 64][k] >> (gap % 64)) & 1) == 1 { found.push(part) }
+      for gap, source in made_of.gap_sources {
+        if ((remedies.gaps[gap / 64][k] >> (gap % 64)) & 1) == 1 { found.push(source) }
       }
 
-      if prospect != :hopeless { expect found.sorted() == parts }
+      if prospect != :hopeless { expect found.sorted() == sources }
     }
   }
 }

@@ -11,13 +11,17 @@ import ./vocabulary { Vocabulary }
 // `line` is where rates.csv first names it. The home currency has none.
 pub data Currency { name: Text, rates: Timeline<Rate>, line: Int? }
 
-pub data Part { supplier: u32, price: Factor, currency: u32 }
+// One part from one supplier, which is what a declaration is about.
+pub data Source { part: u32, supplier: u32 }
 
-// Currencies and parts are known by their positions in these lists.
+pub data Part { source: u32, price: Factor, currency: u32 }
+
+// Currencies, parts and sources are known by their positions in these lists.
 pub type Catalog {
   pub readonly currencies: List<Currency>,
   pub readonly parts: List<Part> = [],
-  pub readonly histories: List<History> = [],  // By part.
+  pub readonly sources: List<Source> = [],
+  pub readonly histories: List<History> = [],  // By source.
   currency_names: Vocabulary = Vocabulary.new(),
   part_names: Vocabulary = Vocabulary.new(),
   suppliers: Vocabulary = Vocabulary.new(),
@@ -37,9 +41,9 @@ pub fn Catalog.load(home: Str, rates: Sheet, parts: Sheet, declared: Sheet) -> C
 
 pub fn Catalog.find_part(self, name: Str) -> Size? { @part_names.find(name) }
 
-pub fn Catalog.part_name(self, part: Size) -> Str { @part_names.text(part) }
+pub fn Catalog.part_name(self, source: Size) -> Str { @part_names.text(@sources[source].part) }
 
-pub fn Catalog.supplier_of(self, part: Size) -> Str { @suppliers.text(@parts[part].supplier) }
+pub fn Catalog.supplier_of(self, source: Size) -> Str { @suppliers.text(@sources[source].supplier) }
 
 pub fn Catalog.find_currency(self, name: Str) -> Size? { @currency_names.find(name) }
 
@@ -99,8 +103,9 @@ fn Catalog.read_parts(edit self, parts: Sheet) {
       fail place.mistake("the part {row.part} is listed twice")
     }
 
+    @sources.push(Source { part: u32(@parts.size), supplier: u32(@suppliers.number(row.supplier)) })
     @parts.push(Part {
-      supplier: u32(@suppliers.number(row.supplier)),
+      source: u32(@sources.size - 1),
       price: row.price,
       currency: u32(@currency_named(row.currency, place)),
     })
@@ -132,21 +137,30 @@ fn Catalog.read_declarations(edit self, declared: Sheet) {
     all.push(Declaration { supplier, origin, from, until })
   })
 
-  @histories = histories_of(all, numbers, @parts.map(part => @suppliers.text(part.supplier)))
+  suppliers = @sources.map(source => @suppliers.text(source.supplier))
+  @histories = histories_of(all, numbers, @parts.size, @sources, suppliers)
 }
 
-// `numbers` has the part that each declaration is about, and `suppliers` has each part's supplier.
-fn histories_of(all: [Declaration], numbers: [u32], suppliers: [Str]) -> List<History> {
-  require numbers.size == all.size
-  claim result.size == suppliers.size
-  claim every part, history in result {
-    is_history_of(history, part, suppliers[part], all, numbers)
+// `numbers` has the part that each declaration is about, and `suppliers` has each source's
+// supplier.
+fn histories_of(
+  all: [Declaration],
+  numbers: [u32],
+  part_count: Size,
+  sources: [Source],
+  suppliers: [Str],
+) -> List<History> {
+  require numbers.size == all.size, suppliers.size == sources.size
+  claim result.size == sources.size
+  claim every source, history in result {
+    is_history_of(history, sources[source].part, suppliers[source], all, numbers)
   }
 
-  by_part = Grouping.of(numbers, suppliers.size)
+  by_part = Grouping.of(numbers, part_count)
   var histories = List<History>(), own = List<Declaration>()
   histories.reserve_exact(suppliers.size)
-  for part, supplier in suppliers {
+  for source, supplier in suppliers {
+    part = Int(sources[source].part)
     own.clear()
     prove by_part.has_group(numbers, part)
     spec positions = grouping.positions_of(numbers, part)

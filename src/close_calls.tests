@@ -18,7 +18,7 @@ pub fn close_shortfall(costs: Costing, requested: Set<Size>, is_build_up: Bool) 
   var won = 0, others = List<Int>()
   for line in costs.lines.filter(each => each.standing.is_missing) {
     cents = sim.one_of([if is_build_up { line.cost.low } else { line.cost.high }, line.cost.high])
-    if requested.has(line.part) { won += cents } else { others.push(cents) }
+    if requested.has(line.source) { won += cents } else { others.push(cents) }
   }
 
   others.sort_by(cents => -cents)

@@ -6,7 +6,7 @@ import ./exact_remedies { Finder }
 import ./factory { Factory }
 import ./market { Market }
 import ./recipe { Recipe }
-import ./rescue { Parts }
+import ./rescue { Sources }
 import ./results { Losses }
 import ./spans { mixed }
 import ./vectors { lanes }
@@ -52,14 +52,14 @@ pub data Tally {
   relied_on: List<Days?> = [],
 }
 
-// Sets of the same parts have the same outline, in any product. Other sets almost never do.
+// Sets of the same sources have the same outline, in any product. Other sets almost never do.
 pub data Outline { size: Size, hash: u64 }
 
 fn Outline.of(set: [u8], made_of: Recipe) -> Outline {
   var size = 0, hash = u64(0)
   each_gap(set, gap => {
     size += 1
-    hash = hash +% mixed(mixed(u64(made_of.gap_parts[gap])))
+    hash = hash +% mixed(mixed(u64(made_of.gap_sources[gap])))
   })
 
   Outline { size, hash }
@@ -67,7 +67,7 @@ fn Outline.of(set: [u8], made_of: Recipe) -> Outline {
 
 data Member { date: Int, units: Int, shortfall: Int, duty: Int, position: Int }
 
-// Counts the open lots afresh, given the parts that have been requested so far.
+// Counts the open lots afresh, given the sources that have been requested so far.
 pub fn Cohort.count(edit self, evidence: Evidence, requested: Set<Size>) {
   // No duty is promised twice: it's that of lots that were open, and that are now closed for good.
   claim none_reopens(old @is_open, @is_open)
@@ -76,14 +76,14 @@ pub fn Cohort.count(edit self, evidence: Evidence, requested: Set<Size>) {
   }
 
   made_of = evidence.recipes[@product]
-  gap_count = made_of.gap_parts.size
+  gap_count = made_of.gap_sources.size
   var remedies: Remedies? = none
   if @tries_batches {
-    remedies = Remedies.new(made_of, part => requested.has(part))
+    remedies = Remedies.new(made_of, source => requested.has(source))
   }
 
   product = evidence.plant.products[@product]
-  var referee = Referee { finder: Finder.new(product, made_of, part => requested.has(part)) }
+  var referee = Referee { finder: Finder.new(product, made_of, source => requested.has(source)) }
   var tally = Tally {
     singles: List.filled(gap_count, 0),
     bounds: List.filled(gap_count, 0),
@@ -287,13 +287,13 @@ fn Referee.settle(
   )
 }
 
-pub fn Cohort.parts_of(self, made_of: Recipe, set: Int) -> Parts {
-  var parts = List<Size>()
+pub fn Cohort.sources_of(self, made_of: Recipe, set: Int) -> Sources {
+  var sources = List<Size>()
   each_gap(@tally.sets.chunk(set, 8 * batch_remedies.words_for(made_of)), gap => {
-    parts.push(made_of.gap_parts[gap])
+    sources.push(made_of.gap_sources[gap])
   })
 
-  parts.sorted()
+  sources.sorted()
 }
 
 inline fn each_gap(set: [u8], handle: fn(Int)) {

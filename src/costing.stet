@@ -10,8 +10,8 @@ import ./money { Bounds, Cents, max_lot_cents }
 import ./products { Material, Purchases }
 import ./rules { Sums, Totals }
 
-// All of one bought part that's in the lot.
-pub data Line { part: Size, standing: Standing, cost: Bounds }
+// All of one bought part that's in the lot, from one supplier.
+pub data Line { source: Size, standing: Standing, cost: Bounds }
 
 // The share of the totals that's paid or received in one currency.
 pub data Exposure { currency: Size, totals: Totals }
@@ -61,8 +61,8 @@ pub spec fn rate_on(catalog: Catalog, currency: Int, lot: Lot) -> Int {
   quoted.rates.on(lot.date.day_number())?.units else 0
 }
 
-pub spec fn is_regional(catalog: Catalog, part: Int, lot: Lot) -> Bool {
-  catalog.histories.get(part) is some(history) and history.on(lot.date.day_number()) == :regional
+pub spec fn is_regional(catalog: Catalog, source: Int, lot: Lot) -> Bool {
+  catalog.histories.get(source) is some(history) and history.on(lot.date.day_number()) == :regional
 }
 
 pub spec fn parts_cents(
@@ -87,7 +87,7 @@ pub spec fn basket_cents(
   regional: Bool,
 ) -> Int {
   scale = lot.units * rate_on(catalog, currency, lot)
-  materials.sum(material => if is_regional(catalog, material.part, lot) == regional {
+  materials.sum(material => if is_regional(catalog, material.source, lot) == regional {
     part_cents(material, scale, regional)
   } else {
     0
@@ -203,8 +203,8 @@ fn add_lines(plant: Factory, lot: Lot, purchases: Purchases, edit lines: List<Li
     }
 
     lines.push(Line {
-      part: material.part,
-      standing: plant.catalog.histories[material.part].on(day),
+      source: material.source,
+      standing: plant.catalog.histories[material.source].on(day),
       cost: material.cost.in_cents(lot.units, rate),
     })
   }

@@ -41,7 +41,7 @@ pub type Finder {
   slots: List<u32>,
 
   // By row.
-  parts: List<Ints>,
+  sources: List<Ints>,
   low_prices: List<Prices>,
   high_prices: List<Prices>,
 
@@ -55,12 +55,12 @@ pub type Finder {
 }
 
 pub fn Finder.new(product: Product, made_of: Recipe, is_requested: fn(Size) -> Bool) -> Finder {
-  rows = made_of.gap_parts.size.ceil_div(lanes)
+  rows = made_of.gap_sources.size.ceil_div(lanes)
   var finder = Finder {
     rule: product.rule,
     requested: List.filled(rows, 0),
-    slots: List.filled(made_of.gap_parts.size, 0),
-    parts: List.filled(rows, [0; lanes]),
+    slots: List.filled(made_of.gap_sources.size, 0),
+    sources: List.filled(rows, [0; lanes]),
     low_prices: List.filled(rows, Prices {}),
     high_prices: List.filled(rows, Prices {}),
     lows: List.filled(rows, [0; lanes]),
@@ -74,7 +74,7 @@ pub fn Finder.new(product: Product, made_of: Recipe, is_requested: fn(Size) -> B
     first = end
     var missing = List<(Size, Material)>()
     for material in bought.materials {
-      if made_of.gap_parts.get(end) != material.part { continue }
+      if made_of.gap_sources.get(end) != material.source { continue }
       missing.push((end, material))
       end += 1
     }
@@ -83,7 +83,7 @@ pub fn Finder.new(product: Product, made_of: Recipe, is_requested: fn(Size) -> B
     is_exact = missing.all(((_, material)) => material.cost.low == material.cost.high)
     finder.baskets.push(Basket { currency: bought.currency, first, end, is_exact })
     missing.sort_by(((_, material)) => material.cost.high)
-    for (gap, material) in missing { finder.add(gap, material, is_requested(material.part)) }
+    for (gap, material) in missing { finder.add(gap, material, is_requested(material.source)) }
   }
 
   finder
@@ -93,7 +93,7 @@ fn Finder.add(edit self, gap: Size, material: Material, is_requested: Bool) {
   (row, k) = (@gaps.size / lanes, @gaps.size % lanes)
   @slots[gap] = u32(@gaps.size)
   @gaps.push(u32(gap))
-  @parts[row][k] = material.part
+  @sources[row][k] = material.source
   @low_prices[row].set(k, material.cost.low)
   @high_prices[row].set(k, material.cost.high)
   if is_requested { @requested[row] |= u16(1) << k }
@@ -161,7 +161,7 @@ inline fn Finder.mark(edit self, date: Int, totals: Totals) -> Prospect {
 fn Finder.passes(self, totals: Totals) -> Bool { @rule.verdict(totals) is not none }
 
 fn Finder.lacking_on(self, made_of: Recipe, day: Int) -> Gaps {
-  var gaps = List.filled(@parts.size, u16(0))
+  var gaps = List.filled(@sources.size, u16(0))
   for lapse in made_of.lapses {
     slot = @slots[lapse.gap]
     gaps[slot / lanes] |= u16(lapse.days.has(day)) << (slot % lanes)
@@ -220,7 +220,7 @@ inline fn Sum.bounds(self) -> Bounds {
 }
 
 inline fn Finder.gap(self, row: Int, k: Int) -> Gap {
-  Gap { part: @parts[row][k], cost: Bounds { low: @lows[row][k], high: @highs[row][k] } }
+  Gap { source: @sources[row][k], cost: Bounds { low: @lows[row][k], high: @highs[row][k] } }
 }
 
 // Marks each candidate that would rescue the lot alone, and returns false if there's none.
@@ -281,12 +281,12 @@ inline fn Finder.mark_dearest(edit self, totals: Totals) {
 
 // Notes which candidates come before the pivot in a Case's order, and returns their cost.
 inline fn Finder.split_at(edit self, pivot: Gap) -> Bounds {
-  (low, high, part) = (Int(pivot.cost.low), Int(pivot.cost.high), Int(pivot.part))
+  (low, high, source) = (Int(pivot.cost.low), Int(pivot.cost.high), Int(pivot.source))
   var sum = Sum {}
   for edit each in @candidates {
-    (lows, highs, parts) = (@lows[each.row], @highs[each.row], @parts[each.row])
+    (lows, highs, sources) = (@lows[each.row], @highs[each.row], @sources[each.row])
     each.dearer = each.gaps & masks.bitmask_x16(k => {
-      highs[k] +% Int(lows[k] +% Int(parts[k] < part) > low) > high
+      highs[k] +% Int(lows[k] +% Int(sources[k] < source) > low) > high
     })
 
     sum.add(each.dearer, lows, highs)

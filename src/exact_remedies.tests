@@ -34,8 +34,8 @@ fn compare_with_plain(plant: Factory) {
   (product, made_of) = (plant.products[lots[0].product], recipe.all(plant)[lots[0].product])
   rule = any_rule()
   rarity = sim.one_of([2, 5, 999])
-  requested = Set.of(made_of.gap_parts.filter(_ => Sim.below(rarity) == 0))
-  var finder = Finder.new(Product { ..product, rule }, made_of, part => requested.has(part))
+  requested = Set.of(made_of.gap_sources.filter(_ => Sim.below(rarity) == 0))
+  var finder = Finder.new(Product { ..product, rule }, made_of, source => requested.has(source))
   var found = List.filled(8 * batch_remedies.words_for(made_of), u8(255))
 
   for lot in lots.filter(each => each.product == lots[0].product) {
@@ -44,15 +44,15 @@ fn compare_with_plain(plant: Factory) {
     date = plant.lots.dates.find(lot.date) else panic("each lot's date is listed")
     for _ in 0..4 {
       totals = close_totals(costs, requested)
-      (prospect, parts) = plain_remedy(rule, Costing { ..costs, totals }, requested)
+      (prospect, sources) = plain_remedy(rule, Costing { ..costs, totals }, requested)
       expect finder.find(market, made_of, date, lot.units, totals, edit found) == prospect
 
       var marked = List<Size>()
       for gap in 0..8 * found.size {
-        if ((found[gap / 8] >> (gap % 8)) & 1) == 1 { marked.push(made_of.gap_parts[gap]) }
+        if ((found[gap / 8] >> (gap % 8)) & 1) == 1 { marked.push(made_of.gap_sources[gap]) }
       }
 
-      if prospect != :hopeless { expect marked.sorted() == parts }
+      if prospect != :hopeless { expect marked.sorted() == sources }
     }
   }
 }

@@ -1,8 +1,8 @@
 // The plain version of planning.stet.
-import ./rescue { Case, Parts }
+import ./rescue { Case, Sources }
 
 // For each remedy, the duty of the failing lots that name it.
-type Tally { duties: Map<Parts, i128> = Map() }
+type Tally { duties: Map<Sources, i128> = Map() }
 
 fn Tally.add(edit self, case: Case) {
   for remedy in case.remedies() { @duties.get_or_insert(remedy, 0) += case.duty }
@@ -16,13 +16,13 @@ fn Tally.remove(edit self, case: Case) {
   }
 }
 
-// A tie goes to the remedy with fewer parts, and then to the parts that are listed first.
-fn Tally.best(self) -> Parts? {
+// A tie goes to the remedy with fewer sources, and then to the sources that are listed first.
+fn Tally.best(self) -> Sources? {
   var best = List<Size>(), best_duty: i128 = 0
-  for parts, duty in @duties {
-    lead = duty * best.size - best_duty * parts.size
-    if best.is_empty() or lead > 0 or (lead == 0 and (parts.size, parts) < (best.size, best)) {
-      (best, best_duty) = (parts, duty)
+  for sources, duty in @duties {
+    lead = duty * best.size - best_duty * sources.size
+    if best.is_empty() or lead > 0 or (lead == 0 and (sources.size, sources) < (best.size, best)) {
+      (best, best_duty) = (sources, duty)
     }
   }
 
@@ -30,9 +30,9 @@ fn Tally.best(self) -> Parts? {
 }
 
 // Declarations to ask for together, with the lots that they rescue and no earlier request does.
-pub data Request { parts: Parts, rescued: List<Rescued> }
+pub data Request { sources: Sources, rescued: List<Rescued> }
 
-// `relies_on` has the parts of this request and earlier ones that the lot lacked.
+// `relies_on` has the sources of this request and earlier ones that the lot lacked.
 pub data Rescued { lot: Size, relies_on: List<Size> }
 
 // `cases` has an item for each lot.
@@ -41,16 +41,16 @@ pub fn plan(take cases: List<Case?>, max_requests: Size) -> List<Request> {
   for lot, each in cases {
     case = each else continue
     tally.add(case)
-    for gap in case.gaps { lots_lacking.get_or_insert(gap.part, []).push(lot) }
+    for gap in case.gaps { lots_lacking.get_or_insert(gap.source, []).push(lot) }
   }
 
   var requests = List<Request>()
   while requests.size < max_requests {
-    parts = tally.best() else break
-    wanted = Set.of(parts)
+    sources = tally.best() else break
+    wanted = Set.of(sources)
     var affected = List<Size>()
-    for part in parts {
-      affected.extend(lots_lacking.get(part) else panic("a remedy is made of gaps"))
+    for source in sources {
+      affected.extend(lots_lacking.get(source) else panic("a remedy is made of gaps"))
     }
 
     affected.sort()
@@ -69,7 +69,7 @@ pub fn plan(take cases: List<Case?>, max_requests: Size) -> List<Request> {
       }
     }
 
-    requests.push(Request { parts, rescued })
+    requests.push(Request { sources, rescued })
   }
 
   requests

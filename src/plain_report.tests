@@ -79,7 +79,7 @@ fn requests_table(plant: Factory, findings: Findings) -> Text {
   ]
   var total: i128 = 0
   for position, request in findings.requests {
-    for number in request.parts {
+    for number in request.sources {
       (name, supplier) = (plant.catalog.part_name(number), plant.catalog.supplier_of(number))
       period = periods.get(number) else panic("a request rescues a lot that lacks all of its parts")
       for piece in without_foreign_days(period, plant.catalog.histories[number]) {
@@ -111,15 +111,15 @@ fn without_foreign_days(period: Period, history: History) -> List<Period> {
   pieces
 }
 
-// A part's declaration has to cover every lot that relies on it, even in a later request.
+// A source's declaration has to cover every lot that relies on it, even in a later request.
 fn periods_to_cover(plant: Factory, findings: Findings) -> Map<Size, Period> {
   all = samples.all_lots(plant.lots)
   var periods = Map<Size, Period>()
   for request in findings.requests {
     for rescued in request.rescued {
       date = all[rescued.lot].date
-      for part in rescued.relies_on {
-        edit period = periods.get_or_insert(part, Period { from: date, until: date })
+      for source in rescued.relies_on {
+        edit period = periods.get_or_insert(source, Period { from: date, until: date })
         if date < period.from { period.from = date }
         if date > period.until { period.until = date }
       }

@@ -5,16 +5,16 @@
 import parallel
 import ./cohort { Cohort, Evidence, Outline, Rows }
 import ./declarations { Days }
-import ./rescue { Parts }
+import ./rescue { Sources }
 
 // Declarations to ask for together, with the lots that they rescue and no earlier request does.
-pub data Request { parts: Parts, lots: Size = 0, duty: i128 = 0 }
+pub data Request { sources: Sources, lots: Size = 0, duty: i128 = 0 }
 
 pub data Plan {
   rescuable_duty: i128,  // What all the missing declarations would rescue.
   requests: List<Request> = [],
 
-  // A part's declaration has to cover every lot that relies on it, even in a later request.
+  // A source's declaration has to cover every lot that relies on it, even in a later request.
   periods: Map<Size, Days> = Map(),
 }
 
@@ -38,9 +38,9 @@ pub fn plan(
   for number, each in cohorts { standings.add(number, each, 1) }
 
   while made.requests.size < max_requests {
-    var request = Request { parts: standings.best(evidence, cohorts) else break }
-    requested.extend(request.parts)
-    affected = standings.cohorts_lacking(request.parts)
+    var request = Request { sources: standings.best(evidence, cohorts) else break }
+    requested.extend(request.sources)
+    affected = standings.cohorts_lacking(request.sources)
     recounted = parallel.map(affected, number => {
       var each = cohorts[number]
       each.count(evidence, requested)
@@ -53,9 +53,9 @@ pub fn plan(
       standings.add(number, each, 1)
       request.lots += each.tally.rescued_lots
       request.duty += each.tally.rescued_duty
-      for gap, part in evidence.recipes[each.product].gap_parts {
+      for gap, source in evidence.recipes[each.product].gap_sources {
         days = each.tally.relied_on[gap] else continue
-        made.periods[part] = days.joined(made.periods.get(part))
+        made.periods[source] = days.joined(made.periods.get(source))
       }
 
       cohorts[number] = each
@@ -70,7 +70,7 @@ pub fn plan(
 fn cohorts_of(evidence: Evidence, cohort_size: Size, batch_gaps: Size) -> List<Cohort> {
   var cohorts = List<Cohort>()
   for product, made_of in evidence.recipes {
-    tries_batches = made_of.gap_parts.size <= batch_gaps
+    tries_batches = made_of.gap_sources.size <= batch_gaps
     var rows = List<Rows>(), size = 0
     for block, lost in evidence.losses {
       (first, end) = (lost.starts[product], lost.starts[product + 1])
@@ -91,25 +91,25 @@ fn cohorts_of(evidence: Evidence, cohort_size: Size, batch_gaps: Size) -> List<C
 
 data Place { cohort: u32, gap: u32 }
 
-// One part's totals over all the cohorts. Every recipe has its gaps in the same order, so a set
-// starts with the same part in each, and rescues at most that part's `bound` per declaration.
-data Standing { part: Size, single: i128 = 0, bound: i128 = 0, places: List<Place> = [] }
+// One source's totals over all the cohorts. Every recipe has its gaps in the same order, so a set
+// starts with the same source in each, and rescues at most that source's `bound` per declaration.
+data Standing { source: Size, single: i128 = 0, bound: i128 = 0, places: List<Place> = [] }
 
-// There's a standing for each part that any lot lacks.
+// There's a standing for each source that any lot lacks.
 type Standings {
   list: List<Standing> = [],
-  by_part: List<u32?>,
+  by_source: List<u32?>,
   by_gap: List<List<u32>> = [],  // For each cohort.
 }
 
 fn Standings.new(evidence: Evidence, cohorts: [Cohort]) -> Standings {
-  var standings = Standings { by_part: List.filled(evidence.plant.catalog.parts.size, none) }
+  var standings = Standings { by_source: List.filled(evidence.plant.catalog.sources.size, none) }
   for number, each in cohorts {
     var positions = List<u32>()
-    for gap, part in evidence.recipes[each.product].gap_parts {
-      position = standings.by_part[part] else u32(standings.list.size)
-      if position == standings.list.size { standings.list.push(Standing { part }) }
-      standings.by_part[part] = position
+    for gap, source in evidence.recipes[each.product].gap_sources {
+      position = standings.by_source[source] else u32(standings.list.size)
+      if position == standings.list.size { standings.list.push(Standing { source }) }
+      standings.by_source[source] = position
       standings.list[position].places.push(Place { cohort: u32(number), gap: u32(gap) })
       positions.push(position)
     }
@@ -127,9 +127,9 @@ fn Standings.add(edit self, number: Int, counted: Cohort, sign: Int) {
   }
 }
 
-fn Standings.cohorts_lacking(self, parts: Parts) -> List<Int> {
-  var numbers = parts.flat_map(part => {
-    @list[@by_part[part] else panic("a remedy is made of gaps")].places.map(
+fn Standings.cohorts_lacking(self, sources: Sources) -> List<Int> {
+  var numbers = sources.flat_map(source => {
+    @list[@by_source[source] else panic("a remedy is made of gaps")].places.map(
       place => Int(place.cohort)
     )
   })
@@ -139,13 +139,13 @@ fn Standings.cohorts_lacking(self, parts: Parts) -> List<Int> {
   numbers
 }
 
-data Offer { parts: Parts, duty: i128 }
+data Offer { sources: Sources, duty: i128 }
 
-// A tie goes to the remedy with fewer parts, and then to the parts that are listed first.
-fn Offer.consider(edit self, parts: Parts, duty: i128) {
-  lead = duty * @parts.size - @duty * parts.size
-  if @duty == 0 or lead > 0 or (lead == 0 and (parts.size, parts) < (@parts.size, @parts)) {
-    self = Offer { parts, duty }
+// A tie goes to the remedy with fewer sources, and then to the sources that are listed first.
+fn Offer.consider(edit self, sources: Sources, duty: i128) {
+  lead = duty * @sources.size - @duty * sources.size
+  if @duty == 0 or lead > 0 or (lead == 0 and (sources.size, sources) < (@sources.size, @sources)) {
+    self = Offer { sources, duty }
   }
 }
 
@@ -153,7 +153,7 @@ fn Offer.consider(edit self, parts: Parts, duty: i128) {
 data Lookalikes { size: Size, duty: i128 = 0, sets: List<(u32, u32)> = [] }
 
 // Considers the sets that start at these places. Each lot may have its own set of thousands of
-// parts, so it only lists the parts of those whose outlines have enough duty to win.
+// sources, so it only lists the sources of those whose outlines have enough duty to win.
 fn Offer.consider_sets(edit self, evidence: Evidence, cohorts: [Cohort], places: [Place]) {
   var by_outline = Map<Outline, Lookalikes>()
   for place in places {
@@ -170,22 +170,22 @@ fn Offer.consider_sets(edit self, evidence: Evidence, cohorts: [Cohort], places:
   var groups = by_outline.values()
   groups.sort_by(alike => -alike.duty / alike.size)
   for alike in groups {
-    if alike.duty * @parts.size < @duty * alike.size { continue }
-    var duties = Map<Parts, i128>()
+    if alike.duty * @sources.size < @duty * alike.size { continue }
+    var duties = Map<Sources, i128>()
     for (number, set) in alike.sets {
       each = cohorts[number]
-      parts = each.parts_of(evidence.recipes[each.product], set)
-      duties.get_or_insert(parts, 0) += each.tally.set_duties[set]
+      sources = each.sources_of(evidence.recipes[each.product], set)
+      duties.get_or_insert(sources, 0) += each.tally.set_duties[set]
     }
 
-    for parts, duty in duties { @consider(parts, duty) }
+    for sources, duty in duties { @consider(sources, duty) }
   }
 }
 
-fn Standings.best(self, evidence: Evidence, cohorts: [Cohort]) -> Parts? {
-  var best = Offer { parts: [], duty: 0 }
+fn Standings.best(self, evidence: Evidence, cohorts: [Cohort]) -> Sources? {
+  var best = Offer { sources: [], duty: 0 }
   for standing in @list {
-    if standing.single >= max(best.duty, 1) { best.consider([standing.part], standing.single) }
+    if standing.single >= max(best.duty, 1) { best.consider([standing.source], standing.single) }
   }
 
   var contenders = List<Int>()
@@ -196,9 +196,9 @@ fn Standings.best(self, evidence: Evidence, cohorts: [Cohort]) -> Parts? {
   contenders.sort_by(position => -@list[position].bound)
   for position in contenders {
     standing = @list[position]
-    if standing.bound * best.parts.size < best.duty { break }
+    if standing.bound * best.sources.size < best.duty { break }
     best.consider_sets(evidence, cohorts, standing.places)
   }
 
-  if best.duty == 0 { none } else { best.parts }
+  if best.duty == 0 { none } else { best.sources }
 }

@@ -12,11 +12,11 @@ fn plain_plan(plant: Factory, max_requests: Size) -> Plan {
   var made = Plan { rescuable_duty: found.duty_of(rescuable) }
   for request in found.requests {
     duty = found.duty_of(request.rescued.map(each => each.lot))
-    made.requests.push(Request { parts: request.parts, lots: request.rescued.size, duty })
+    made.requests.push(Request { sources: request.sources, lots: request.rescued.size, duty })
     for rescued in request.rescued {
       day = i32(lots[rescued.lot].date.day_number())
-      for part in rescued.relies_on {
-        made.periods[part] = Days { first: day, last: day }.joined(made.periods.get(part))
+      for source in rescued.relies_on {
+        made.periods[source] = Days { first: day, last: day }.joined(made.periods.get(source))
       }
     }
   }

@@ -12,7 +12,7 @@ import ./sheet { Cells, Mistake, Name, Place, Sheet }
 import ./vocabulary { Vocabulary }
 
 // The cost of all of one bought part that goes into one unit of a product, in the part's currency.
-pub data Material { part: Size, cost: Fine } where cost.high > 0
+pub data Material { part: Size, source: u32, cost: Fine } where cost.high > 0
 
 // The materials that are paid for in one currency.
 pub data Purchases { currency: Size, materials: List<Material> }
@@ -160,7 +160,9 @@ pub spec fn most_cost(materials: [Material], weights: Values) -> Int {
 
 pub spec fn Purchases.is_in_one_currency(self, catalog: Catalog) -> Bool {
   every each in @materials {
-    catalog.parts.get(each.part) is some(part) and part.currency == @currency
+    catalog.parts.get(each.part) is some(part)
+      and part.currency == @currency
+      and part.source == each.source
   }
 }
 
@@ -269,6 +271,7 @@ inline fn materials_for(needs: [Need], positions: [u32], catalog: Catalog) -> Li
     need = needs[position]
     materials.push(Material {
       part: need.part,
+      source: catalog.parts[need.part].source,
       cost: need.quantity.times(catalog.parts[need.part].price),
     })
   }

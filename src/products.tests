@@ -30,10 +30,13 @@ test "a product has its rule, and its parts' costs by currency" {
       rule: Rule { build_down: 6250, net_cost: 5000 },
       duty_rate: 250,
       purchases: [
-        Purchases { currency: 0, materials: [Material { part: 0, cost: Fine.of_hundredths(110) }] },
+        Purchases {
+          currency: 0,
+          materials: [Material { part: 0, source: 0, cost: Fine.of_hundredths(110) }],
+        },
         Purchases {
           currency: 1,
-          materials: [Material { part: 1, cost: Fine.of_hundredths(32_000) }],
+          materials: [Material { part: 1, source: 1, cost: Fine.of_hundredths(32_000) }],
         },
       ],
     },

@@ -18,7 +18,7 @@ pub data Run { start: u32, dated: u32, end: u32, first_days: u32 }
 // `spread` is how far its materials' lower bounds are below their upper ones, in all.
 pub data Basket { currency: Size, regional: Run, foreign: Run, spread: F64 }
 
-// A stretch of days in which a part lacks a declaration. `gap` is its position in `gap_parts`.
+// A stretch of days in which a part lacks a declaration. `gap` is its position in `gap_sources`.
 pub data Lapse { cost: F64, days: Days, basket: u32, gap: u32 }
 
 // There's a basket for each of the product's purchases.
@@ -32,7 +32,7 @@ pub data Recipe {
 
   days: List<Days> = [],
   lapses: List<Lapse> = [],
-  gap_parts: List<Size> = [],
+  gap_sources: List<Size> = [],
 }
 
 // Each product's recipe, for the days from the first lot to the last. It's empty if the product has
@@ -78,7 +78,7 @@ fn days_of(dates: [Date]) -> Days {
   Days { first: numbers.min() else 0, last: numbers.max() else 0 }
 }
 
-// `steady` has each part's standing, if that never changes. It's far smaller than the histories.
+// `steady` has each source's standing, if that never changes. It's far smaller than the histories.
 fn Recipe.of(
   product: Product,
   histories: [History],
@@ -99,11 +99,11 @@ fn Recipe.of(
 
     spec earlier = recipe
     for number, material in purchases.materials {
-      if steady[material.part] is some(standing) {
+      if steady[material.source] is some(standing) {
         stretches.clear()
         stretches.push(Stretch { days: all_days, standing })
       } else {
-        histories[material.part].divide(all_days, edit stretches)
+        histories[material.source].divide(all_days, edit stretches)
       }
 
       spec (regional_before, foreign_before) = (regional, foreign)
@@ -112,7 +112,7 @@ fn Recipe.of(
         regional_before, foreign_before, regional, foreign, purchases.materials, number, stretches,
         histories, all_days,
       )
-      add_lapses(material, basket, stretches, edit recipe.lapses, edit recipe.gap_parts)
+      add_lapses(material, basket, stretches, edit recipe.lapses, edit recipe.gap_sources)
     }
 
     spec before = recipe
@@ -162,16 +162,16 @@ inline fn add_lapses(
   basket: Int,
   stretches: [Stretch],
   edit lapses: List<Lapse>,
-  edit gap_parts: List<Size>,
+  edit gap_sources: List<Size>,
 ) {
   for stretch in stretches {
     if not stretch.standing.is_missing { continue }
-    if gap_parts.last() != material.part { gap_parts.push(material.part) }
+    if gap_sources.last() != material.source { gap_sources.push(material.source) }
     lapses.push(Lapse {
       cost: cents(material.cost.high),
       days: stretch.days,
       basket: u32(basket),
-      gap: u32(gap_parts.size - 1),
+      gap: u32(gap_sources.size - 1),
     })
   }
 }
@@ -375,7 +375,7 @@ pub spec fn are_terms_of(
   are_priced(regional, materials, true)
     and are_priced(foreign, materials, false)
     and every number, material in materials {
-      histories.get(material.part) is some(history)
+      histories.get(material.source) is some(history)
         and is_counted(regional, foreign, number, history, all_days)
     }
 }

@@ -238,7 +238,7 @@ fn requests_table(plant: Factory, plan: Plan) -> Text {
   ]
   var total: i128 = 0
   for position, request in plan.requests {
-    for number in request.parts {
+    for number in request.sources {
       (name, supplier) = (plant.catalog.part_name(number), plant.catalog.supplier_of(number))
       days =
         plan.periods.get(number) else panic("a request rescues a lot that lacks all of its parts")

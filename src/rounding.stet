@@ -26,7 +26,7 @@ pub spec fn weight(catalog: Catalog, number: Int, lot: Lot, regional: Bool) -> I
   claim result >= 0
 
   part = catalog.parts.get(number) else return 0
-  if is_regional(catalog, number, lot) == regional {
+  if is_regional(catalog, part.source, lot) == regional {
     lot.units * rate_on(catalog, part.currency, lot)
   } else {
     0
@@ -107,7 +107,9 @@ proof fn materials_are_bounded(
 ) {
   require fineness > 0
   require every each in materials {
-    catalog.parts.get(each.part) is some(part) and part.currency == currency
+    catalog.parts.get(each.part) is some(part)
+      and part.currency == currency
+      and part.source == each.source
   }
 
   claim basket_cents(catalog, currency, materials, lot, true) * fineness * per_cent
@@ -122,10 +124,10 @@ proof fn materials_are_bounded(
     part_is_bounded(last, scale, fineness)
     prove basket_cents(catalog, currency, materials, lot, true)
       == basket_cents(catalog, currency, earlier, lot, true)
-        + if is_regional(catalog, last.part, lot) { part_cents(last, scale, true) } else { 0 }
+        + if is_regional(catalog, last.source, lot) { part_cents(last, scale, true) } else { 0 }
     prove basket_cents(catalog, currency, materials, lot, false)
       == basket_cents(catalog, currency, earlier, lot, false)
-        + if is_regional(catalog, last.part, lot) { 0 } else { part_cents(last, scale, false) }
+        + if is_regional(catalog, last.source, lot) { 0 } else { part_cents(last, scale, false) }
   }
 }
 

@@ -34,8 +34,9 @@ pub fn text(plant: Factory, name: Str, lot: Lot, reach: Step) -> Text {
 
 fn parts_table(plant: Factory, costs: Costing) -> Text {
   var rows: List<List<Text>> = [["part", "supplier", "cost", "counts as"]]
-  for line in costs.lines.sorted_by(line => line.part) {
-    (name, supplier) = (plant.catalog.part_name(line.part), plant.catalog.supplier_of(line.part))
+  for line in costs.lines.sorted_by(line => line.source) {
+    (name, supplier) =
+      (plant.catalog.part_name(line.source), plant.catalog.supplier_of(line.source))
     rows.push(
       if line.standing == :regional {
         [name, supplier, amount(line.cost.low), "regional"]

@@ -59,7 +59,7 @@ proof fn materials_add_up(
   require 0 <= count <= bought.materials.size
   require every number, material in bought.materials {
     recipe.times_counted(terms, number, case.lot.date.day_number())
-      == Int(costing.is_regional(case.catalog, material.part, case.lot) == regional)
+      == Int(costing.is_regional(case.catalog, material.source, case.lot) == regional)
   }
 
   claim case.run(bought, regional).cents_of(terms, count) == costing.basket_cents(

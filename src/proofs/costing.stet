@@ -15,7 +15,7 @@ spec fn is_line_for(
   lot: Lot,
 ) -> Bool {
   scale = lot.units * rate_on(catalog, currency, lot)
-  (line.standing == :regional) == is_regional(catalog, material.part, lot)
+  (line.standing == :regional) == is_regional(catalog, material.source, lot)
     and line.cost.low == part_cents(material, scale, true)
     and line.cost.high == part_cents(material, scale, false)
 }

@@ -2,10 +2,10 @@
 part of recipe
 
 spec fn are_steady(steady: [Standing?], histories: [History], all_days: Days) -> Bool {
-  steady.size == histories.size and every part in 0..steady.size {
-    if steady[part] is some(standing) {
+  steady.size == histories.size and every source in 0..steady.size {
+    if steady[source] is some(standing) {
       every day: DayNumber {
-        if all_days.has(day) { histories[part].on(day) == standing }
+        if all_days.has(day) { histories[source].on(day) == standing }
       }
     }
   }
@@ -58,14 +58,14 @@ proof fn one_more_material(
   histories: [History],
   all_days: Days,
 ) {
-  require number < materials.size, materials[number].part < histories.size
-  require histories[materials[number].part].is_divided(all_days, stretches)
+  require number < materials.size, materials[number].source < histories.size
+  require histories[materials[number].source].is_divided(all_days, stretches)
   require are_terms_of(regional_before, foreign_before, materials[..number], histories, all_days)
   require gains_terms(regional_before, regional, materials[number], number, stretches, true)
   require gains_terms(foreign_before, foreign, materials[number], number, stretches, false)
   claim are_terms_of(regional, foreign, materials[..number + 1], histories, all_days)
 
-  history = histories[materials[number].part]
+  history = histories[materials[number].source]
   prove every day: DayNumber {
     if all_days.has(day) {
       times_counted(regional, number, day) == Int(history.on(day) == :regional)
