@@ -20,17 +20,20 @@ pub fn Mistake.describe(self) -> Text { "{@file}, line {@line}: {@message}" }
 pub type Name = Text where not it.is_empty(), "can't be blank"
 
 // Calls `handle` with each row below the header, apart from the blank ones that spreadsheets leave.
-// `skipped` is how many lines have been cut out of the text, just below the header.
+// `skipped` is how many lines have been cut out of the text, just below the header. The file
+// may lack the `optional` columns.
 pub fn Sheet.each_row<Row: csv.Csv + Owned>(
   self,
   skipped: Int = 0,
+  optional: [Str] = [],
   handle: fn(Row, Place) fails Mistake,
 ) {
-  var reader = @reader<Row>()
+  var reader = @reader<Row>(optional)
+  options = csv.RecordOptions { trim_cells: true, allow_missing: optional }
   while reader.next() catch e { fail @malformed(e, skipped) } {
     if reader.row.all(cell => cell.is_blank()) { continue }
     place = Place { file: @name, line: reader.line + skipped }
-    row = reader.decode<Row>(csv.RecordOptions { trim_cells: true }) catch e {
+    row = reader.decode<Row>(options) catch e {
       hint = if e.hint.is_empty() { "" } else { " ({e.hint})" }
       fail place.mistake("{e.column}: {e.message}{hint}")
     }
@@ -39,13 +42,19 @@ pub fn Sheet.each_row<Row: csv.Csv + Owned>(
   }
 }
 
-fn Sheet.reader<Row: csv.Csv>(self) -> csv.Reader {
+// Returns false if the header has a mistake.
+pub fn Sheet.has_column(self, column: Str) -> Bool {
+  reader = csv.named_reader(@text, ',') catch _ { return false }
+  reader.names.any(name => name.trim() == column)
+}
+
+fn Sheet.reader<Row: csv.Csv>(self, optional: [Str]) -> csv.Reader {
   var reader = csv.named_reader(@text, ',') catch e { fail @malformed(e, 0) }
   reader.rename_columns(name => name.trim()) catch e { fail @malformed(e, 0) }
 
   // Without this, a file that had lost its header would lose its first row too, unnoticed.
   for column in csv.column_names<Row>() {
-    if not reader.names.has(column) {
+    if not reader.names.has(column) and not optional.has(column) {
       fail Place { file: @name, line: 1 }.mistake("the header has no column named {column}")
     }
   }
@@ -57,14 +66,14 @@ fn Sheet.malformed(self, error: csv.ParseError, skipped: Int) -> Mistake {
   Place { file: @name, line: error.line + skipped }.mistake("{error.kind.message()}")
 }
 
-// `positions` has the column of each of a row's fields.
+// `positions` has the column of each of a row's fields, or -1 if the file lacks it.
 pub data Header { line: Text, columns: Size, positions: List<Int> }
 
 // Returns none unless the text's first line is a whole header, with no mistake.
-pub fn Header.of<Row: csv.Csv>(text: [u8]) -> Header? {
+pub fn Header.of<Row: csv.Csv>(text: [u8], optional: [Str] = []) -> Header? {
   first = Sheet { name: "", text: try text[..(try text.find('\n')) + 1].utf8() }
-  reader = first.reader<Row>() catch _ { return none }
-  positions = csv.column_names<Row>().filter_map(name => reader.names.find(name))
+  reader = first.reader<Row>(optional) catch _ { return none }
+  positions = csv.column_names<Row>().map(name => Int(reader.names.find(name) else -1))
   Header { line: first.text, columns: reader.names.size, positions }
 }
 
@@ -76,9 +85,10 @@ pub const piece_bytes = 64 << 10
 pub fn Sheet.each_simple_row<Row: csv.Csv + Owned>(
   self,
   read: fn(Cells) -> Row?,
+  optional: [Str] = [],
   handle: fn(Row, Place) fails Mistake,
 ) {
-  header = Header.of<Row>(@text) else return @each_row<Row>(0, handle)
+  header = Header.of<Row>(@text, optional) else return @each_row<Row>(0, optional, handle)
   var grid = Grid.new(header.columns), rest = @text.bytes[header.line.size..], done = 0
   loop {
     end = (rest.first_items(piece_bytes).find_last('\n') else break) + 1
@@ -102,7 +112,9 @@ pub fn Sheet.each_simple_row<Row: csv.Csv + Owned>(
   }
 
   if rest.is_empty() { return }
-  Sheet { name: @name, text: "{header.line}{rest.utf8_lossy()}" }.each_row<Row>(done, handle)
+  Sheet { name: @name, text: "{header.line}{rest.utf8_lossy()}" }.each_row<Row>(
+    done, optional, handle,
+  )
 }
 
 // The cells of one row, by the numbers of its fields. Each method returns none if the library has
@@ -112,6 +124,13 @@ pub type Cells { lines: Str, grid: read Grid, row: Int, positions: [Int] }
 pub inline fn Cells.name(self, field: Int) -> Str? {
   (start, end) = @grid.cell(@row, @positions[field])
   if spans.is_trimmed(@lines, start, end) { @lines.slice(start, end) } else { none }
+}
+
+// Returns true if the cell has nothing in it, or the file lacks that optional column.
+pub inline fn Cells.is_empty(self, field: Int) -> Bool {
+  if @positions[field] < 0 { return true }
+  (start, end) = @grid.cell(@row, @positions[field])
+  start == end
 }
 
 pub fn Cells.date(self, field: Int) -> Date? { Date.parse(try @name(field)) }

@@ -33,13 +33,14 @@ test "a mistake names its file and line" {
 
 type TwoPlaces = Decimal(2)
 
-data Delivery { part: Name, price: TwoPlaces, date: Date }
+data Delivery { part: Name, price: TwoPlaces, date: Date, fee: TwoPlaces? }
 
 Delivery is csv.Csv
 
 fn Delivery.of(cells: Cells) -> Delivery? {
   price = try cells.positive<TwoPlaces>(1)
-  Delivery { part: try cells.name(0), price, date: try cells.date(2) }
+  fee = if cells.is_empty(3) { none } else { some(try cells.positive<TwoPlaces>(3)) }
+  Delivery { part: try cells.name(0), price, date: try cells.date(2), fee }
 }
 
 fn read_deliveries(text: Str, is_simple: Bool) -> Text {
@@ -47,9 +48,13 @@ fn read_deliveries(text: Str, is_simple: Bool) -> Text {
   var rows = ""
   {
     if is_simple {
-      deliveries.each_simple_row(Delivery.of, (row, place) => rows.add("{place.line}: {row}; "))
+      deliveries.each_simple_row(
+        Delivery.of,
+        ["fee"],
+        (row, place) => rows.add("{place.line}: {row}; "),
+      )
     } else {
-      deliveries.each_row<Delivery>((row, place) => rows.add("{place.line}: {row}; "))
+      deliveries.each_row<Delivery>(0, ["fee"], (row, place) => rows.add("{place.line}: {row}; "))
     }
   } catch mistake {
     rows.add(mistake.describe())
@@ -59,6 +64,21 @@ fn read_deliveries(text: Str, is_simple: Bool) -> Text {
 }
 
 test "the quick reader finds the same rows and mistakes as the library" (_run: u32) {
-  text = spellings.any_sheet([("part", :name), ("price", :amount), ("date", :date)], Sim.below(6))
+  var columns: List<(Str, spellings.Kind)> = [("part", :name), ("price", :amount), ("date", :date)]
+  if Sim.below(2) == 0 { columns.push(("fee", :amount)) }
+  text = spellings.any_sheet(columns, Sim.below(6))
   expect read_deliveries(text, true) == read_deliveries(text, false)
+}
+
+test "an optional column may be blank or absent" {
+  (is_simple, row) = (each(false, true), "nut,1,2026-03-02")
+  absent = read_deliveries("part,price,date\n{row}\n", is_simple)
+  expect absent.contains("fee: none")
+  expect read_deliveries("fee,part,price,date\n{each("", " ")},{row}\n", is_simple) == absent
+  expect read_deliveries("part,price,date,fee\n{row},2.5\n", is_simple).contains("2.50")
+}
+
+test "a column is found as the reader finds it" {
+  stock = Sheet { name: "stock.csv", text: "\u{feff}count,\"a\nnote\", part \nfee,,nut" }
+  expect ["count", "part", "fee"].map(column => stock.has_column(column)) == [true, true, false]
 }
