@@ -4,23 +4,25 @@ import time { Date }
 import ./declarations { Declaration, History, Origin }
 import ./fine { EightPlaces, Factor, Rate, SixPlaces }
 import ./grouping { Grouping }
+import ./money { Hundredths, Share }
 import ./sheet { Cells, Name, Place, Sheet }
+import ./supplies { Row, Source, Supply }
 import ./timeline { Change, Timeline }
 import ./vocabulary { Vocabulary }
 
 // `line` is where rates.csv first names it. The home currency has none.
 pub data Currency { name: Text, rates: Timeline<Rate>, line: Int? }
 
-// One part from one supplier, which is what a declaration is about.
-pub data Source { part: u32, supplier: u32 }
+// The range of the catalog's supplies that are this part's.
+pub data Part { first: u32, end: u32 }
 
-pub data Part { source: u32, price: Factor, currency: u32 }
-
-// Currencies, parts and sources are known by their positions in these lists.
+// Currencies, parts, sources and supplies are known by their positions in these lists. Parts are in
+// the order of their first rows, and so are each part's sources.
 pub type Catalog {
   pub readonly currencies: List<Currency>,
   pub readonly parts: List<Part> = [],
   pub readonly sources: List<Source> = [],
+  pub readonly supplies: List<Supply> = [],
   pub readonly histories: List<History> = [],  // By source.
   currency_names: Vocabulary = Vocabulary.new(),
   part_names: Vocabulary = Vocabulary.new(),
@@ -84,7 +86,7 @@ fn read_currencies(rates: Sheet, home: Str) -> List<Currency> {
   })
 }
 
-data PartRow { part: Name, supplier: Name, price: Factor, currency: Name }
+data PartRow { part: Name, supplier: Name, price: Factor, currency: Name, share: Hundredths? }
 
 PartRow is csv.Csv
 
@@ -94,22 +96,74 @@ fn PartRow.of(cells: Cells) -> PartRow? {
     supplier: try cells.name(1),
     price: try cells.positive<SixPlaces>(2),
     currency: try cells.name(3),
+    share: if cells.is_empty(4) { none } else { some(try cells.positive<Hundredths>(4)) },
   }
 }
 
+const optional_columns: [Str; 1] = ["share"]
+
+// A row of parts.csv, whose supply has no source yet.
+data Listing { row: Row, supplier: u32 }
+
 fn Catalog.read_parts(edit self, parts: Sheet) {
-  parts.each_simple_row(PartRow.of, (row, place) => {
-    if @part_names.number(row.part) < @parts.size {
+  can_repeat = optional_columns.any(column => parts.has_column(column))
+  var listings = List<Listing>(), numbers = List<u32>()
+  parts.each_simple_row(PartRow.of, optional_columns, (row, place) => {
+    number = @part_names.number(row.part)
+    if number < numbers.size and not can_repeat {
       fail place.mistake("the part {row.part} is listed twice")
     }
 
-    @sources.push(Source { part: u32(@parts.size), supplier: u32(@suppliers.number(row.supplier)) })
-    @parts.push(Part {
-      source: u32(@sources.size - 1),
-      price: row.price,
-      currency: u32(@currency_named(row.currency, place)),
+    share = Share.of((row.share else 100).units)
+      else fail place.mistake("a share of {row.part} must be above 0 and at most 100")
+    currency = u32(@currency_named(row.currency, place))
+    numbers.push(u32(number))
+    listings.push(Listing {
+      row: Row {
+        supply: Supply { source: 0, share, price: row.price, currency },
+        line: place.line,
+      },
+      supplier: u32(@suppliers.number(row.supplier)),
     })
   })
+
+  @add_parts(listings, Grouping.of(numbers, @part_names.size()), parts.name)
+}
+
+fn Catalog.add_parts(edit self, listings: [Listing], by_part: Grouping, file: Str) {
+  var rows = List<Row>(), latest_sources = List<u32?>.filled(@suppliers.size(), none)
+  for part in 0..@part_names.size() {
+    rows.clear()
+    for position in by_part.members(part) {
+      Listing { row, supplier } = listings[position]
+      source = if latest_sources[supplier] is some(known) and @sources[known].part == part {
+        known
+      } else {
+        @sources.push(Source { part: u32(part), supplier })
+        u32(@sources.size - 1)
+      }
+
+      latest_sources[supplier] = source
+      rows.push(Row { ..row, supply: Supply { ..row.supply, source } })
+    }
+
+    rows.sort_by(row => row.supply.source)
+    first = u32(@supplies.size)
+    supplies.add_part(rows, edit @supplies) catch bad {
+      fail Place { file, line: bad.row.line }.mistake(@describe(bad))
+    }
+
+    @parts.push(Part { first, end: u32(@supplies.size) })
+  }
+}
+
+fn Catalog.describe(self, bad: supplies.BadSet) -> Text {
+  source = bad.row.supply.source
+  shares = "the shares of {@part_name(source)}"
+  match bad.flaw {
+    :repeated_source => "{shares} name {@supplier_of(source)} twice"
+    :wrong_total(total) => "{shares} add up to {Hundredths.units(total)}, not 100"
+  }
 }
 
 data DeclarationRow { part: Name, supplier: Name, origin: Origin, from: Date, until: Date }

@@ -58,6 +58,56 @@ test "mistakes in the parts" {
     == "parts, line 2: price: must be a number with at most 6 decimal places"
 }
 
+// Takes the whole of parts.csv.
+fn load_parts(text: Str, declared: Str = "") -> Catalog {
+  Catalog.load(
+    "USD",
+    Sheet { name: "rates", text: "currency,from,rate" },
+    Sheet { name: "parts", text },
+    Sheet { name: "declared", text: "part,supplier,origin,from,until\n{declared}" },
+  )
+}
+
+fn mistake_in_parts(text: Str) -> Text {
+  _ = load_parts(text) catch mistake { return mistake.describe() }
+  "none"
+}
+
+const with_shares = "part,supplier,price,currency,share\n"
+
+test "parts go by their first rows, and a part's suppliers by their first rows for it" {
+  catalog = load_parts(
+    "{with_shares}nut,Acme,1,USD,60\nbolt,Zenith,1,USD,0.01\nnut,Zenith,1,USD,40\nbolt,Acme,1,USD,99.99\n",
+    "nut,Acme,regional,2026-01-01,2026-12-31",
+  )
+  expect catalog.supplies.map(each => {
+    standing = catalog.histories[each.source].on(day("2026-06-01"))
+    "{catalog.part_name(each.source)} {catalog.supplier_of(each.source)} {each.share} {standing.name}"
+  })
+    == [
+      "nut Acme 6000 regional",
+      "nut Zenith 4000 other_supplier",
+      "bolt Zenith 1 undeclared",
+      "bolt Acme 9999 undeclared",
+    ]
+}
+
+test "mistakes in the shares" {
+  expect mistake_in_parts("{with_shares}nut,Acme,1,USD,{each("", " ", "100", "100.00")}\n")
+    == "none"
+  expect mistake_in_parts("{with_shares}nut,Acme,1,USD,{each("0", "-1", "100.01")}\n")
+    == "parts, line 2: a share of nut must be above 0 and at most 100"
+  expect mistake_in_parts("{with_shares}nut,Acme,1,USD,99.999\n")
+    == "parts, line 2: share: must be a number with at most 2 decimal places"
+  expect mistake_in_parts("{with_shares}nut,Acme,1,USD,66.66\nnut,Zenith,1,USD,33.33\n")
+    == "parts, line 2: the shares of nut add up to 99.99, not 100"
+  expect mistake_in_parts("{with_shares}nut,Acme,1,USD,\nnut,Zenith,1,USD,0.01\n")
+    == "parts, line 2: the shares of nut add up to 100.01, not 100"
+  expect mistake_in_parts(
+    "{with_shares}nut,Acme,1,USD,25\nnut,Zenith,1,USD,50\nnut,Acme,2,USD,25\n"
+  ) == "parts, line 4: the shares of nut name Acme twice"
+}
+
 test "mistakes in the declarations" {
   expect mistake_in(declared: "nutt,Acme,regional,2026-01-01,2026-12-31")
     == "declared, line 2: nutt isn't a bought part"

@@ -11,7 +11,7 @@ import ./products { Material, Purchases }
 import ./rules { Sums, Totals }
 
 // All of one bought part that's in the lot, from one supplier.
-pub data Line { source: Size, standing: Standing, cost: Bounds }
+pub data Line { supply: Size, source: Size, standing: Standing, cost: Bounds }
 
 // The share of the totals that's paid or received in one currency.
 pub data Exposure { currency: Size, totals: Totals }
@@ -203,6 +203,7 @@ fn add_lines(plant: Factory, lot: Lot, purchases: Purchases, edit lines: List<Li
     }
 
     lines.push(Line {
+      supply: material.supply,
       source: material.source,
       standing: plant.catalog.histories[material.source].on(day),
       cost: material.cost.in_cents(lot.units, rate),

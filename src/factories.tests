@@ -32,6 +32,15 @@ fn any_name(number: Int) -> Text {
   ])
 }
 
+// The supplier of each of one part's rows, and its cells for the optional columns.
+fn any_sets(is_round: Bool) -> List<(Text, Text)> {
+  (first, second) = sim.one_of([("own", "other"), ("other", "own")])
+  share = sim.one_of([10_000, any_number(10_000, is_round)])
+  var rows: List<(Text, Text)> = [(first, ",{TwoPlaces.units(share)}")]
+  if share < 10_000 { rows.push((second, ",{TwoPlaces.units(10_000 - share)}")) }
+  rows
+}
+
 pub fn any_factory(lot_count: Int, part_count: Int = 12) -> Factory {
   is_round = Sim.below(2) == 0
   price =
@@ -45,16 +54,24 @@ pub fn any_factory(lot_count: Int, part_count: Int = 12) -> Factory {
     }
   }
 
-  var parts = "part,supplier,price,currency\n", declared = "part,supplier,origin,from,until\n"
+  has_sets = Sim.below(2) == 0
+  var parts = "part,supplier,price,currency{if has_sets { ",share" } else { "" }}\n"
+  var declared = "part,supplier,origin,from,until\n"
   var lists = "assembly,component,quantity\nshared,p0,1\n"
   for part in 0..part_count {
-    parts.add(
-      "p{part},own,{SixPlaces.units(any_number(price, is_round))},{sim.one_of(currencies)}\n"
-    )
-    for _ in 0..Sim.below(3) {
-      (from, until) = (sim.one_of([1, 1, 3, 5]), sim.one_of([5, 7, 9, 9]))
-      origin = sim.one_of(["regional", "regional", "regional", "foreign"])
-      declared.add("p{part},own,{origin},{date(from)},{date(until)}\n")
+    var suppliers = List<Text>()
+    for (supplier, cells) in if has_sets { any_sets(is_round) } else { [("own", "")] } {
+      cost = "{SixPlaces.units(any_number(price, is_round))},{sim.one_of(currencies)}"
+      parts.add("p{part},{supplier},{cost}{cells}\n")
+      suppliers.push_unique(supplier)
+    }
+
+    for supplier in suppliers {
+      for _ in 0..Sim.below(3) {
+        (from, until) = (sim.one_of([1, 1, 3, 5]), sim.one_of([5, 7, 9, 9]))
+        origin = sim.one_of(["regional", "regional", "regional", "foreign"])
+        declared.add("p{part},{supplier},{origin},{date(from)},{date(until)}\n")
+      }
     }
 
     quantity = SixPlaces.units(any_number(2_000_000, is_round))

@@ -26,11 +26,11 @@ pub fn Factory.unused_names(self) -> List<Mistake> {
     })
 
   var is_used = List.filled(@catalog.currencies.size, false), found = List<Mistake>()
-  for part in @catalog.parts { is_used[part.currency] = true }
+  for supply in @catalog.supplies { is_used[supply.currency] = true }
   for done, block in @lots.blocks {
     invariant every number, is_marked in is_used {
       is_marked
-        == ((any part in @catalog.parts { part.currency == number })
+        == ((any supply in @catalog.supplies { supply.currency == number })
           or any earlier in @lots.blocks[..done] { earlier.currencies.has(number) })
     }
 
@@ -51,7 +51,7 @@ pub fn Factory.unused_names(self) -> List<Mistake> {
 }
 
 spec fn Factory.has_amount_in(self, currency: Int) -> Bool {
-  (any part in @catalog.parts { part.currency == currency })
+  (any supply in @catalog.supplies { supply.currency == currency })
     or any block in @lots.blocks { block.currencies.has(currency) }
 }
 

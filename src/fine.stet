@@ -1,6 +1,6 @@
 // Quantities and costs that are finer than a cent. Each is kept as a lower and an upper bound, so
 // that it can be rounded against the lot once we know whether it's foreign.
-import ./money { Bounds, max_lot_cents }
+import ./money { Bounds, Share, max_lot_cents }
 
 pub const trillion = 1_000_000_000_000
 
@@ -43,6 +43,25 @@ pub fn Fine.times(self, factor: Factor) -> Fine {
 
   low = @low.mul_div(factor.units, 1_000_000, :floor) else fail TooLarge {}
   high = @high.mul_div(factor.units, 1_000_000, :ceiling) else fail TooLarge {}
+  Fine { low, high }
+}
+
+// Trillionths times a price's millionths and a share's basis points make this many to a trillionth.
+pub const per_trillionth = 10_000_000_000
+
+// What a share of this quantity costs. It's only rounded once.
+pub fn Fine.priced(self, price: Factor, share: Share) -> Fine {
+  claim if succeeds {
+    is_floor(result.low, @low * (price.units * share), per_trillionth)
+  }
+
+  claim if succeeds {
+    is_ceiling(result.high, @high * (price.units * share), per_trillionth)
+  }
+
+  scale = i128(price.units) * share
+  low = @low.mul_div(scale, per_trillionth, :floor) else fail TooLarge {}
+  high = @high.mul_div(scale, per_trillionth, :ceiling) else fail TooLarge {}
   Fine { low, high }
 }
 

@@ -10,6 +10,12 @@ test "what's too small for 12 places keeps an upper bound above zero" {
   expect speck == Fine { low: 0, high: 1 }
 }
 
+test "a share's cost is exact if that takes no more than 12 places" {
+  speck = Fine.one().times(0.000001).times(0.000005)
+  expect speck.priced(0.5, 4000) == Fine { low: 1, high: 1 }
+  expect speck.priced(0.5, 6000) == Fine { low: 1, high: 2 }
+}
+
 test "a trillion is the most that fits" {
   expect Fine.one().in_cents(trillion, 1).high == max_lot_cents
   expect Fine.one().in_cents(trillion + 1, 1) fails TooLarge {}

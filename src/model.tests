@@ -2,9 +2,10 @@
 // README.md, and calls nothing of the program's.
 import sim
 
-// Days are in January 2026. Prices and rates are in ten-thousandths, and quantities in halves.
-pub data Declared { part: Int, is_own: Bool, is_regional: Bool, from: Int, until: Int }
-pub data Part { price: Int, currency: Int }
+// Days are in January 2026. Prices, rates and shares are in ten-thousandths, and quantities in
+// halves.
+pub data Declared { part: Int, supplier: Int, is_regional: Bool, from: Int, until: Int }
+pub data Row { part: Int, supplier: Int, share: Int = 10_000, price: Int, currency: Int }
 pub data Entry { assembly: Int, is_part: Bool, component: Int, halves: Int }
 pub data Terms { thresholds: List<Int?>, duty_rate: Int }
 pub data Sum { cents: Int, currency: Int }
@@ -13,7 +14,7 @@ pub data Batch { product: Int, day: Int, units: Int, sale: Sum, own: Sum }
 // Every assembly is a product too. Each currency has one rate until day 4, and another from day 5.
 pub data World {
   rates: List<(Int, Int)>,
-  parts: List<Part>,
+  rows: List<Row>,
   declarations: List<Declared>,
   entries: List<Entry>,
   terms: List<Terms>,
@@ -22,7 +23,8 @@ pub data World {
 
 const currencies: List<Text> = ["USD", "MXN", "CNY"]
 const methods: List<Text> = ["build_down", "build_up", "net_cost"]
-const part_count = 5
+pub const part_count = 5
+pub const supplier_count = 3
 const assembly_count = 3
 
 fn between(low: Int, high: Int) -> Int { low + Sim.below(high - low + 1) }
@@ -30,24 +32,46 @@ fn between(low: Int, high: Int) -> Int { low + Sim.below(high - low + 1) }
 // `size` is a typical price. If it's small, rounding decides many verdicts.
 pub fn any_world(lot_count: Int) -> World {
   size = sim.one_of([200, 10_000, 3_000_000])
+  has_sets = Sim.below(3) > 0
   World {
     rates: [(10_000, 10_000), (between(5000, 9000), 7500), (12_345, between(9000, 15_000))],
-    parts: List.filled_by(part_count, _ => Part {
-      price: between(1, size),
-      currency: Sim.below(3),
-    }),
-    declarations: List.filled_by(between(2, 9), _ => any_declaration()),
+    rows: shuffled(List.filled_by(part_count, part => any_rows(part, size, has_sets)).flatten()),
+    declarations: List.filled_by(between(2, 9), _ => any_declaration(has_sets)),
     entries: List.filled_by(assembly_count, any_entries).flat_map(each => each),
     terms: List.filled_by(assembly_count, _ => any_terms()),
     lots: List.filled_by(lot_count, _ => any_lot(size)),
   }
 }
 
-fn any_declaration() -> Declared {
+fn shuffled(take rows: List<Row>) -> List<Row> {
+  for at in 1..rows.size { rows.swap(at, Sim.below(at + 1)) }
+  rows
+}
+
+fn any_rows(part: Int, size: Int, has_sets: Bool) -> List<Row> {
+  if has_sets { return any_set(part, size) }
+  [Row { part, supplier: 0, price: between(1, size), currency: Sim.below(3) }]
+}
+
+fn any_set(part: Int, size: Int) -> List<Row> {
+  var rows = List<Row>(), left = 10_000
+  first = Sim.below(supplier_count)
+  while left > 0 {
+    is_last = rows.size == supplier_count - 1 or Sim.below(2) == 0
+    share = if is_last { left } else { between(1, left) }
+    supplier = (first + rows.size) % supplier_count
+    rows.push(Row { part, supplier, share, price: between(1, size), currency: Sim.below(3) })
+    left -= share
+  }
+
+  rows
+}
+
+fn any_declaration(has_sets: Bool) -> Declared {
   from = between(1, 4)
   Declared {
     part: Sim.below(part_count),
-    is_own: Sim.below(6) < 5,
+    supplier: if has_sets { Sim.below(supplier_count) } else { Int(Sim.below(6) == 5) },
     is_regional: Sim.below(6) < 5,
     from,
     until: between(from, 9),
@@ -100,19 +124,23 @@ pub fn World.file(self, name: Str) -> Text {
       }
     }
     "parts.csv" => {
-      rows.push("part,supplier,price,currency")
-      for number, part in @parts {
-        rows.push("p{number},own,{ten_thousandths(part.price)},{currencies[part.currency]}")
+      has_sets = @rows.size > part_count
+      rows.push("part,supplier,price,currency{if has_sets { ",share" } else { "" }}")
+      for row in @rows {
+        cost = "{ten_thousandths(row.price)},{currencies[row.currency]}"
+        cells = if has_sets { ",{hundredths(row.share)}" } else { "" }
+        rows.push("p{row.part},s{row.supplier},{cost}{cells}")
       }
 
-      rows.push("spare,other,1,USD")
+      for supplier in 0..supplier_count {
+        rows.push("spare{supplier},s{supplier},1,USD{if has_sets { "," } else { "" }}")
+      }
     }
     "declarations.csv" => {
       rows.push("part,supplier,origin,from,until")
       for each in @declarations {
-        supplier = if each.is_own { "own" } else { "other" }
         origin = if each.is_regional { "regional" } else { "foreign" }
-        rows.push("p{each.part},{supplier},{origin},{date(each.from)},{date(each.until)}")
+        rows.push("p{each.part},s{each.supplier},{origin},{date(each.from)},{date(each.until)}")
       }
     }
     "parts_lists.csv" => {
@@ -164,13 +192,21 @@ fn World.eighths(self, assembly: Int, part: Int) -> Int {
 type Kind = sale | foreign | regional | own
 
 // An amount with no rounding, of which there are `per_cent` to a cent of the home currency.
-data Item { kind: Kind, currency: Int, exact: Int }
+data Item { kind: Kind, currency: Int, exact: i128 }
 
-const per_cent = 8 * 100 * 10_000
+const per_cent = 8 * 100 * 10_000 * 10_000
 
-fn World.item(self, kind: Kind, eight_hundredths_of_cents: Int, currency: Int, day: Int) -> Item {
+fn World.item(
+  self,
+  kind: Kind,
+  eight_hundredths_of_cents: Int,
+  currency: Int,
+  day: Int,
+  share: Int = 10_000,
+) -> Item {
   (early, late) = @rates[currency]
-  Item { kind, currency, exact: eight_hundredths_of_cents * if day < 5 { early } else { late } }
+  rate = if day < 5 { early } else { late }
+  Item { kind, currency, exact: i128(eight_hundredths_of_cents) * share * rate }
 }
 
 fn World.items(self, lot: Batch) -> List<Item> {
@@ -179,13 +215,15 @@ fn World.items(self, lot: Batch) -> List<Item> {
     @item(:own, lot.own.cents * 800, lot.own.currency, lot.day),
   ]
 
-  for number, part in @parts {
-    valid = @declarations.filter(
-      each => each.part == number and each.is_own and each.from <= lot.day <= each.until
-    )
+  for row in @rows {
+    valid = @declarations.filter(each => {
+      (each.part, each.supplier) == (row.part, row.supplier) and each.from <= lot.day <= each.until
+    })
+
     is_regional = not valid.is_empty() and valid.all(each => each.is_regional)
-    cost = lot.units * @eighths(lot.product, number) * part.price
-    items.push(@item(if is_regional { :regional } else { :foreign }, cost, part.currency, lot.day))
+    kind = if is_regional { Kind.regional } else { :foreign }
+    cost = lot.units * @eighths(lot.product, row.part) * row.price
+    items.push(@item(kind, cost, row.currency, lot.day, row.share))
   }
 
   items
@@ -209,24 +247,24 @@ fn total(items: [Item], kind: Kind, rounding: Round, driver: Int, shift: Int) ->
   var fixed = 0, moving = 0
   for item in items {
     if item.kind != kind { continue }
-    cents = item.exact.mul_div(1, per_cent, rounding) else panic("it fits")
+    cents = Int(item.exact.mul_div(1, per_cent, rounding) else panic("it fits"))
     if item.is_moved_by(driver) { moving += cents } else { fixed += cents }
   }
 
   fixed + (moving.mul_div(10_000 + shift, 10_000, rounding) else panic("it fits"))
 }
 
-data Ratio { method: Int, needed: Int, above: Int, below: Int }
+data Ratio { method: Int, needed: Int, above: i128, below: i128 }
 
-fn Ratio.room(self) -> Int { @above * 10_000 - @needed * @below }
+fn Ratio.room(self) -> i128 { @above * 10_000 - @needed * @below }
 
 fn best_ratio(
   terms: Terms,
-  sale_down: Int,
-  sale_up: Int,
-  foreign: Int,
-  regional: Int,
-  own: Int,
+  sale_down: i128,
+  sale_up: i128,
+  foreign: i128,
+  regional: i128,
+  own: i128,
 ) -> Ratio {
   cost = foreign + regional + own
   var best: Ratio? = none
@@ -291,10 +329,10 @@ pub fn World.results(self, reach: Int) -> Text {
     content = if best.below == 0 {
       ""
     } else {
-      hundredths((best.above * 10_000).floor_div(best.below))
+      hundredths((Int(best.above) * 10_000).floor_div(Int(best.below)))
     }
 
-    margin = best.above - (best.needed * best.below).ceil_div(10_000)
+    margin = Int(best.above) - (best.needed * Int(best.below)).ceil_div(10_000)
     out.add("L{number},a{lot.product},{verdict},{methods[best.method]},{content},")
     out.add("{hundredths(best.needed)},{hundredths(margin)},{hundredths(@duty(lot))},")
     out.add("{@tipping_point(lot, reach)}\n")

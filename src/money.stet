@@ -12,6 +12,9 @@ pub const hundred_percent = 10_000
 
 pub type BasisPoints = Int where 0 <= it <= hundred_percent
 
+// How much of a part one supplier provides.
+pub type Share = Int where 1 <= it <= hundred_percent
+
 // The whole cents on either side of an exact amount. Each use takes the side that's worse for the
 // lot, so that rounding can't help it.
 pub data Bounds { low: Cents, high: Cents } where low <= high

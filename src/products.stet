@@ -3,7 +3,7 @@ part proofs/products
 
 import csv
 import ./catalog { Catalog }
-import ./fine { Factor, Fine, SixPlaces, TooLarge }
+import ./fine { Factor, Fine, SixPlaces, TooLarge, per_trillionth }
 import ./grouping { Grouping }
 import ./money { BasisPoints, Hundredths }
 import ./parts_lists { Entry, Need, PartsLists, Values }
@@ -11,8 +11,9 @@ import ./rules { Rule }
 import ./sheet { Cells, Mistake, Name, Place, Sheet }
 import ./vocabulary { Vocabulary }
 
-// The cost of all of one bought part that goes into one unit of a product, in the part's currency.
-pub data Material { part: Size, source: u32, cost: Fine } where cost.high > 0
+// The cost of one supply of a bought part in one unit of a product, in the supply's currency. It
+// has the supply's source too, which saves a lookup.
+pub data Material { supply: u32, source: u32, cost: Fine } where cost.high > 0
 
 // The materials that are paid for in one currency.
 pub data Purchases { currency: Size, materials: List<Material> }
@@ -143,43 +144,59 @@ pub fn load(
   products
 }
 
-// Each part is worth its price, in millionths, times its weight.
+// Each supply is worth its price, in millionths, times its share and its weight.
 pub spec fn is_priced(values: Values, weights: Values, catalog: Catalog) -> Bool {
+  every number, supply in catalog.supplies {
+    values.part(number) == supply.price.units * supply.share * weights.part(number)
+  }
+}
+
+// Each part is worth what all of its supplies are.
+pub spec fn is_shared(values: Values, by_supply: Values, catalog: Catalog) -> Bool {
   every number, part in catalog.parts {
-    values.part(number) == part.price.units * weights.part(number)
+    values.part(number) == range_list(part.first, part.end).sum(supply => by_supply.part(supply))
   }
 }
 
 pub spec fn least_cost(materials: [Material], weights: Values) -> Int {
-  materials.sum(each => each.cost.low * weights.part(each.part))
+  materials.sum(each => each.cost.low * weights.part(each.supply))
 }
 
 pub spec fn most_cost(materials: [Material], weights: Values) -> Int {
-  materials.sum(each => each.cost.high * weights.part(each.part))
+  materials.sum(each => each.cost.high * weights.part(each.supply))
+}
+
+pub spec fn Material.is_bought_in(self, currency: Int, catalog: Catalog) -> Bool {
+  catalog.supplies.get(@supply) is some(supply)
+    and supply.currency == currency
+    and supply.source == @source
 }
 
 pub spec fn Purchases.is_in_one_currency(self, catalog: Catalog) -> Bool {
-  every each in @materials {
-    catalog.parts.get(each.part) is some(part)
-      and part.currency == @currency
-      and part.source == each.source
-  }
+  every each in @materials { each.is_bought_in(@currency, catalog) }
 }
 
-// However the parts are weighted, the product's exact cost is between its materials' bounds.
+// Each part is worth its supplies' prices, in their shares, and each assembly its components.
+pub spec data Valuation { weights: Values, by_supply: Values, values: Values }
+
+pub spec fn Valuation.is_of(self, lists: PartsLists, catalog: Catalog) -> Bool {
+  is_priced(@by_supply, @weights, catalog)
+    and is_shared(@values, @by_supply, catalog)
+    and lists.agrees_with(@values)
+}
+
+// However the supplies are weighted, the product's exact cost is between its materials' bounds.
 pub spec fn are_rolled_up(
   purchases: [Purchases],
   product: Size,
   lists: PartsLists,
   catalog: Catalog,
 ) -> Bool {
-  (every bought in purchases { bought.is_in_one_currency(catalog) }) and every values: Values {
-    every weights: Values {
-      if lists.agrees_with(values) and is_priced(values, weights, catalog) {
-        purchases.sum(bought => least_cost(bought.materials, weights))
-          <= values.assembly(product) * 1_000_000
-          <= purchases.sum(bought => most_cost(bought.materials, weights))
-      }
+  (every bought in purchases { bought.is_in_one_currency(catalog) }) and every exact: Valuation {
+    if exact.is_of(lists, catalog) {
+      purchases.sum(bought => least_cost(bought.materials, exact.weights))
+        <= exact.values.assembly(product) * 100
+        <= purchases.sum(bought => most_cost(bought.materials, exact.weights))
     }
   }
 }
@@ -196,11 +213,11 @@ fn purchases_for(product: Size, lists: PartsLists, catalog: Catalog) -> List<Pur
   claim if succeeds { are_rolled_up(result, product, lists, catalog) }
   claim if succeeds { are_in_order(result, catalog.currencies.size) }
 
-  needs = lists.roll_up(product)
-  currencies = needs.map(need => catalog.parts[need.part].currency)
+  needs = by_supply(lists.roll_up(product), catalog)
+  currencies = needs.map(need => catalog.supplies[need.part].currency)
   by_currency = Grouping.of(currencies, catalog.currencies.size)
   prove every at, need in needs {
-    catalog.parts.get(need.part) is some(part) and part.currency == currencies[at]
+    catalog.supplies.get(need.part) is some(supply) and supply.currency == currencies[at]
   }
 
   var purchases = List<Purchases>()
@@ -241,19 +258,40 @@ fn purchases_for(product: Size, lists: PartsLists, catalog: Catalog) -> List<Pur
   purchases
 }
 
+// Repeats each need for every supply of its part, with the supply's number in place of the part's.
+fn by_supply(needs: [Need], catalog: Catalog) -> List<Need> {
+  claim every values: Values {
+    every shared: Values {
+      if is_shared(values, shared, catalog) {
+        shared.least(result) == values.least(needs) and shared.most(result) == values.most(needs)
+      }
+    }
+  }
+
+  var found = List<Need>()
+  found.reserve(needs.size)
+  for need in needs {
+    part = catalog.parts[need.part]
+    for supply in part.first..part.end { found.push(Need { ..need, part: supply }) }
+  }
+
+  found
+}
+
 inline fn materials_for(needs: [Need], positions: [u32], catalog: Catalog) -> List<Material> {
   claim if succeeds {
-    result.size == positions.size
-      and every at, position in positions { needs.get(position)?.part == result[at].part }
+    result.size == positions.size and every at, position in positions {
+      position < needs.size and is_cost_of(result[at], needs[position], catalog)
+    }
   }
 
   claim if succeeds {
     every values: Values {
       every weights: Values {
         if is_priced(values, weights, catalog) {
-          least_cost(result, weights) * 1_000_000
+          least_cost(result, weights) * per_trillionth
               <= values.least(parts_lists.picked(needs, positions))
-            and most_cost(result, weights) * 1_000_000
+            and most_cost(result, weights) * per_trillionth
               >= values.most(parts_lists.picked(needs, positions))
         }
       }
@@ -269,19 +307,20 @@ inline fn materials_for(needs: [Need], positions: [u32], catalog: Catalog) -> Li
     }
 
     need = needs[position]
+    supply = catalog.supplies[need.part]
     materials.push(Material {
-      part: need.part,
-      source: catalog.parts[need.part].source,
-      cost: need.quantity.times(catalog.parts[need.part].price),
+      supply: u32(need.part),
+      source: supply.source,
+      cost: need.quantity.priced(supply.price, supply.share),
     })
   }
 
   prove every values: Values {
     every weights: Values {
       if is_priced(values, weights, catalog) {
-        least_cost(materials, weights) * 1_000_000
+        least_cost(materials, weights) * per_trillionth
             <= values.least(parts_lists.picked(needs, positions))
-          and most_cost(materials, weights) * 1_000_000
+          and most_cost(materials, weights) * per_trillionth
             >= values.most(parts_lists.picked(needs, positions))
       }
     }

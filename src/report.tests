@@ -8,8 +8,8 @@ fn duty_saved(world: World) -> Int {
   world.lots.sum(lot => if world.qualifies(lot) { world.duty(lot) } else { 0 })
 }
 
-fn regional(part: Int, from: Int = 1, until: Int = 9) -> Declared {
-  Declared { part, is_own: true, is_regional: true, from, until }
+fn regional(part: Int, supplier: Int, from: Int = 1, until: Int = 9) -> Declared {
+  Declared { part, supplier, is_regional: true, from, until }
 }
 
 fn gain_from(world: World, obtained: [Declared]) -> Int {
@@ -43,7 +43,13 @@ fn request_rows(printed: Str) -> List<List<Str>> {
 }
 
 fn digits(word: Str) -> Int {
-  word.trim_prefix("p").trim_prefix("2026-01-").replace(",", "").replace(".", "").to_int()
+  word
+      .trim_prefix("p")
+      .trim_prefix("s")
+      .trim_prefix("2026-01-")
+      .replace(",", "")
+      .replace(".", "")
+      .to_int()
     else panic("{word} has no number")
 }
 
@@ -51,7 +57,7 @@ test "the declarations, for just the dates printed, save exactly the duty promis
   world = model.any_world(20)
   var obtained = List<Declared>()
   for row in request_rows(report_on(world, each(1, 2, 99))) {
-    obtained.push(regional(digits(row[1]), digits(row[3]), digits(row[4])))
+    obtained.push(regional(digits(row[1]), digits(row[2]), digits(row[3]), digits(row[4])))
     if row is [_, _, _, _, _, _, _, in_all] { expect gain_from(world, obtained) == digits(in_all) }
   }
 }
@@ -61,7 +67,8 @@ test "a request starts and ends on days that lack a declaration, and has none th
 ) {
   var world = model.any_world(20)
   for _ in 0..4 {
-    declared = regional(Sim.below(world.parts.size))
+    row = sim.one_of(world.rows)
+    declared = regional(row.part, row.supplier)
     day = 2 + Sim.below(7)
     world.declarations.push(Declared {
       ..declared,
@@ -72,9 +79,10 @@ test "a request starts and ends on days that lack a declaration, and has none th
   }
 
   for row in request_rows(report_on(world, 99)) {
-    (part, from, until) = (digits(row[1]), digits(row[3]), digits(row[4]))
+    source = (digits(row[1]), digits(row[2]))
+    (from, until) = (digits(row[3]), digits(row[4]))
     for each in world.declarations {
-      if each.part != part or not each.is_own or each.until < from or until < each.from { continue }
+      if (each.part, each.supplier) != source or each.until < from or until < each.from { continue }
       expect each.is_regional and from < each.from and each.until < until
     }
   }
@@ -82,7 +90,7 @@ test "a request starts and ends on days that lack a declaration, and has none th
 
 test "the whole plan saves as much as declaring every part would" (_run: u8) {
   world = model.any_world(20)
-  most = gain_from(world, List.filled_by(world.parts.size, part => regional(part)))
+  most = gain_from(world, world.rows.map(row => regional(row.part, row.supplier)))
   printed = report_on(world, 99)
   expect digits(printed.lines()[3].words().list()[5]) == most
   expect (request_rows(printed).last().map(row => digits(row[7])) else 0) == most
@@ -92,8 +100,8 @@ test "no single declaration saves more than each of the first request's" (_run: 
   world = model.any_world(20)
   rows = request_rows(report_on(world, 1))
   promised = rows.last().map(row => digits(row[6])) else 0
-  asked = Set.of(rows.map(row => digits(row[1])))
-  for part in 0..world.parts.size {
-    expect gain_from(world, [regional(part)]) * max(asked.size, 1) <= promised
+  asked = Set.of(rows.map(row => (digits(row[1]), digits(row[2]))))
+  for row in world.rows {
+    expect gain_from(world, [regional(row.part, row.supplier)]) * max(asked.size, 1) <= promised
   }
 }

@@ -3,7 +3,7 @@ import ./declarations { Standing }
 import ./plain_plan { plan }
 
 fn line(source: Size, cents: Int, standing: Standing = :undeclared) -> Line {
-  Line { source, standing, cost: Bounds { low: cents, high: cents } }
+  Line { supply: source, source, standing, cost: Bounds { low: cents, high: cents } }
 }
 
 // A lot that qualifies once `shortfall` cents of its parts turn regional.
@@ -53,7 +53,7 @@ test "a later request builds on an earlier one, and no lot is counted twice" {
 
 test "a part that was rounded up as foreign is rounded down once it's declared" {
   totals = Totals { sale: Bounds { low: 100, high: 100 }, foreign: 50, regional: 0, own: 0 }
-  between = Line { source: 0, standing: :undeclared, cost: Bounds { low: 49, high: 50 } }
+  between = Line { supply: 0, source: 0, standing: :undeclared, cost: Bounds { low: 49, high: 50 } }
   costs = Costing { lines: [between], exposures: [], totals }
   expect case_for(Rule { build_up: 5000 }, costs, 9) is none
   expect case_for(Rule { build_up: 4900 }, costs, 9) is not none

@@ -3,31 +3,41 @@ import ./catalog { Catalog }
 import ./costing { basket_cents, converted, is_regional, part_cents, parts_cents, rate_on }
 import ./lots { Lot }
 import ./parts_lists { PartsLists, Values }
-import ./products { Material, Purchases, least_cost, most_cost }
+import ./products { Material, Purchases, Valuation, least_cost, most_cost }
 import ./rules { ExactAmounts, Rule, Totals }
 
-// What each part and assembly would add to a lot's regional or foreign total, with no rounding at
-// all. There are `fineness` trillion of its units to a cent.
+// What each supply, part and assembly would add to a lot's regional or foreign total, with no
+// rounding at all. There are `fineness` times 10^16 of its units to a cent.
 pub spec fn is_exact(
-  values: Values,
+  exact: Valuation,
   fineness: Int,
   regional: Bool,
   catalog: Catalog,
   lists: PartsLists,
   lot: Lot,
 ) -> Bool {
-  lists.agrees_with(values) and every number, part in catalog.parts {
-    values.part(number) == part.price.units * (weight(catalog, number, lot, regional) * fineness)
+  exact.is_of(lists, catalog) and are_weights(exact.weights, fineness, regional, catalog, lot)
+}
+
+pub spec fn are_weights(
+  weights: Values,
+  fineness: Int,
+  regional: Bool,
+  catalog: Catalog,
+  lot: Lot,
+) -> Bool {
+  every number in 0..catalog.supplies.size {
+    weights.part(number) == weight(catalog, number, lot, regional) * fineness
   }
 }
 
-// The lot's units times the part's rate, if it's of that kind.
+// The lot's units times the supply's rate, if it's of that kind.
 pub spec fn weight(catalog: Catalog, number: Int, lot: Lot, regional: Bool) -> Int {
   claim result >= 0
 
-  part = catalog.parts.get(number) else return 0
-  if is_regional(catalog, part.source, lot) == regional {
-    lot.units * rate_on(catalog, part.currency, lot)
+  supply = catalog.supplies.get(number) else return 0
+  if is_regional(catalog, supply.source, lot) == regional {
+    lot.units * rate_on(catalog, supply.currency, lot)
   } else {
     0
   }
@@ -43,11 +53,11 @@ pub proof fn a_lot_that_qualifies_would_with_no_rounding(
   rule: Rule,
   totals: Totals,
   fineness: Int,
-  foreign: Values,
-  regional: Values,
+  foreign: Valuation,
+  regional: Valuation,
 ) {
-  spec sale = converted(catalog, lot, lot.sale) * 10_000 * fineness
-  spec own = converted(catalog, lot, lot.own_cost) * 10_000 * fineness
+  spec sale = converted(catalog, lot, lot.sale) * 100_000_000 * fineness
+  spec own = converted(catalog, lot, lot.own_cost) * 100_000_000 * fineness
 
   require products.are_rolled_up(purchases, product, lists, catalog)
   require totals.sums() == costing.sums_for(catalog, purchases, lot, none)
@@ -56,36 +66,28 @@ pub proof fn a_lot_that_qualifies_would_with_no_rounding(
   require is_exact(regional, fineness, true, catalog, lists, lot)
 
   claim if rule.verdict(totals) is not none {
-    rules.is_met(rule, sale, sale, foreign.assembly(product), regional.assembly(product), own)
+    rules.is_met(
+      rule,
+      sale,
+      sale,
+      foreign.values.assembly(product),
+      regional.values.assembly(product),
+      own,
+    )
   }
 
-  prove products.is_priced(foreign, weights(catalog, lot, false, fineness), catalog)
-  prove products.is_priced(regional, weights(catalog, lot, true, fineness), catalog)
-  purchases_are_bounded(catalog, purchases, lot, fineness)
+  purchases_are_bounded(catalog, purchases, lot, fineness, regional.weights, foreign.weights)
 
   // Every step rounded the foreign parts up, and the regional ones down.
-  prove foreign.assembly(product) <= totals.foreign * fineness * 1_000_000_000_000
-  prove regional.assembly(product) >= totals.regional * fineness * 1_000_000_000_000
+  prove foreign.values.assembly(product) <= totals.foreign * fineness * 10_000_000_000_000_000
+  prove regional.values.assembly(product) >= totals.regional * fineness * 10_000_000_000_000_000
   rules.rounding_never_lifts_a_lot(rule, totals, ExactAmounts {
-    parts_per_cent: fineness * 1_000_000_000_000,
+    parts_per_cent: fineness * 10_000_000_000_000_000,
     sale,
-    foreign: foreign.assembly(product),
-    regional: regional.assembly(product),
+    foreign: foreign.values.assembly(product),
+    regional: regional.values.assembly(product),
     own,
   })
-}
-
-spec fn weights(catalog: Catalog, lot: Lot, regional: Bool, fineness: Int) -> Values {
-  require fineness > 0
-  claim every number in 0..catalog.parts.size {
-    result.part(number) == weight(catalog, number, lot, regional) * fineness
-  }
-
-  Values {
-    parts: range_list(0, catalog.parts.size)
-      .map(number => weight(catalog, number, lot, regional) * fineness),
-    assemblies: [],
-  }
 }
 
 const per_cent = 1_000_000_000_000_000_000
@@ -104,23 +106,23 @@ proof fn materials_are_bounded(
   materials: [Material],
   lot: Lot,
   fineness: Int,
+  regional: Values,
+  foreign: Values,
 ) {
   require fineness > 0
-  require every each in materials {
-    catalog.parts.get(each.part) is some(part)
-      and part.currency == currency
-      and part.source == each.source
-  }
+  require are_weights(regional, fineness, true, catalog, lot)
+  require are_weights(foreign, fineness, false, catalog, lot)
+  require every each in materials { each.is_bought_in(currency, catalog) }
 
   claim basket_cents(catalog, currency, materials, lot, true) * fineness * per_cent
-    <= least_cost(materials, weights(catalog, lot, true, fineness))
+    <= least_cost(materials, regional)
   claim basket_cents(catalog, currency, materials, lot, false) * fineness * per_cent
-    >= most_cost(materials, weights(catalog, lot, false, fineness))
+    >= most_cost(materials, foreign)
 
   if materials.last() is some(last) {
     earlier = materials[..materials.size - 1]
     scale = lot.units * rate_on(catalog, currency, lot)
-    materials_are_bounded(catalog, currency, earlier, lot, fineness)
+    materials_are_bounded(catalog, currency, earlier, lot, fineness, regional, foreign)
     part_is_bounded(last, scale, fineness)
     prove basket_cents(catalog, currency, materials, lot, true)
       == basket_cents(catalog, currency, earlier, lot, true)
@@ -131,16 +133,25 @@ proof fn materials_are_bounded(
   }
 }
 
-proof fn purchases_are_bounded(catalog: Catalog, purchases: [Purchases], lot: Lot, fineness: Int) {
+proof fn purchases_are_bounded(
+  catalog: Catalog,
+  purchases: [Purchases],
+  lot: Lot,
+  fineness: Int,
+  regional: Values,
+  foreign: Values,
+) {
   require fineness > 0, every bought in purchases { bought.is_in_one_currency(catalog) }
+  require are_weights(regional, fineness, true, catalog, lot)
+  require are_weights(foreign, fineness, false, catalog, lot)
   claim parts_cents(catalog, purchases, lot, none, true) * fineness * per_cent
-    <= purchases.sum(bought => least_cost(bought.materials, weights(catalog, lot, true, fineness)))
+    <= purchases.sum(bought => least_cost(bought.materials, regional))
   claim parts_cents(catalog, purchases, lot, none, false) * fineness * per_cent
-    >= purchases.sum(bought => most_cost(bought.materials, weights(catalog, lot, false, fineness)))
+    >= purchases.sum(bought => most_cost(bought.materials, foreign))
 
   if purchases.last() is some(last) {
     earlier = purchases[..purchases.size - 1]
-    purchases_are_bounded(catalog, earlier, lot, fineness)
-    materials_are_bounded(catalog, last.currency, last.materials, lot, fineness)
+    purchases_are_bounded(catalog, earlier, lot, fineness, regional, foreign)
+    materials_are_bounded(catalog, last.currency, last.materials, lot, fineness, regional, foreign)
   }
 }

@@ -5,6 +5,7 @@ import ./costing { Costing }
 import ./factory { Factory }
 import ./lots { Lot }
 import ./ladder { Step }
+import ./money { hundred_percent }
 import ./rules { Method, Rule, Totals, Verdict }
 import ./shifts
 import ./sweep
@@ -35,8 +36,10 @@ pub fn text(plant: Factory, name: Str, lot: Lot, reach: Step) -> Text {
 fn parts_table(plant: Factory, costs: Costing) -> Text {
   var rows: List<List<Text>> = [["part", "supplier", "cost", "counts as"]]
   for line in costs.lines.sorted_by(line => line.source) {
-    (name, supplier) =
-      (plant.catalog.part_name(line.source), plant.catalog.supplier_of(line.source))
+    name = plant.catalog.part_name(line.source)
+    share = plant.catalog.supplies[line.supply].share
+    var supplier: Text = plant.catalog.supplier_of(line.source)
+    if share < hundred_percent { supplier.add(" ({percent(share)})") }
     rows.push(
       if line.standing == :regional {
         [name, supplier, amount(line.cost.low), "regional"]

@@ -2,10 +2,13 @@
 part of products
 
 spec fn is_cost_of(material: Material, need: Need, catalog: Catalog) -> Bool {
-  material.part == need.part
-    and catalog.parts.get(need.part) is some(part)
-    and material.cost.low * 1_000_000 <= need.quantity.low * part.price.units
-    and material.cost.high * 1_000_000 >= need.quantity.high * part.price.units
+  material.supply == need.part
+    and catalog.supplies.get(need.part) is some(supply)
+    and material.source == supply.source
+    and material.cost.low * per_trillionth
+      <= need.quantity.low * (supply.price.units * supply.share)
+    and material.cost.high * per_trillionth
+      >= need.quantity.high * (supply.price.units * supply.share)
 }
 
 proof fn one_cost(
@@ -16,9 +19,9 @@ proof fn one_cost(
   weights: Values,
 ) {
   require is_cost_of(material, need, catalog), is_priced(values, weights, catalog)
-  claim material.cost.low * weights.part(material.part) * 1_000_000
+  claim material.cost.low * weights.part(material.supply) * per_trillionth
     <= need.quantity.low * values.part(need.part)
-  claim material.cost.high * weights.part(material.part) * 1_000_000
+  claim material.cost.high * weights.part(material.supply) * per_trillionth
     >= need.quantity.high * values.part(need.part)
 }
 
@@ -31,8 +34,8 @@ proof fn costs_add_up(
 ) {
   require materials.size == needs.size, is_priced(values, weights, catalog)
   require every at, need in needs { is_cost_of(materials[at], need, catalog) }
-  claim least_cost(materials, weights) * 1_000_000 <= values.least(needs)
-  claim most_cost(materials, weights) * 1_000_000 >= values.most(needs)
+  claim least_cost(materials, weights) * per_trillionth <= values.least(needs)
+  claim most_cost(materials, weights) * per_trillionth >= values.most(needs)
 
   if needs.size > 0 {
     last = needs.size - 1
@@ -42,8 +45,9 @@ proof fn costs_add_up(
 }
 
 spec fn cover(purchases: [Purchases], needs: [Need], values: Values, weights: Values) -> Bool {
-  purchases.sum(bought => least_cost(bought.materials, weights)) * 1_000_000 <= values.least(needs)
-    and purchases.sum(bought => most_cost(bought.materials, weights)) * 1_000_000
+  purchases.sum(bought => least_cost(bought.materials, weights)) * per_trillionth
+      <= values.least(needs)
+    and purchases.sum(bought => most_cost(bought.materials, weights)) * per_trillionth
       >= values.most(needs)
 }
 
