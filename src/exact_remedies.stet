@@ -14,9 +14,9 @@ import ./rescue { Gap }
 import ./rules { Rule, Totals }
 import ./vectors { Floats, Ints, lanes }
 
-// Each gap has a slot, in rows of `lanes`, and a set of them has a bit for each slot. A basket's
-// gaps are in order of price, so that the search can drop whole rows. Any order gives the same
-// answers.
+// A gap has a slot for each of its materials, in rows of `lanes`, and a set of them has a bit for
+// each slot. A basket's slots are in order of price, so that the search can drop whole rows. Any
+// order gives the same answers.
 type Gaps = List<u16>
 
 // What each of a row's gaps costs for one unit, as an estimate and as the low 64 bits of its
@@ -36,7 +36,7 @@ pub type Finder {
   requested: Gaps,
   lacking: Map<Int, Gaps> = Map(),  // By date, for the dates that have come up.
 
-  // Each slot's gap, and each gap's slot.
+  // Each slot's gap, and each lapse's slot.
   gaps: List<u32> = [],
   slots: List<u32>,
 
@@ -55,11 +55,12 @@ pub type Finder {
 }
 
 pub fn Finder.new(product: Product, made_of: Recipe, is_requested: fn(Size) -> Bool) -> Finder {
-  rows = made_of.gap_sources.size.ceil_div(lanes)
+  runs = made_of.lapses.chunks_by(lapse => (lapse.basket, lapse.material))
+  rows = runs.size.ceil_div(lanes)
   var finder = Finder {
     rule: product.rule,
     requested: List.filled(rows, 0),
-    slots: List.filled(made_of.gap_sources.size, 0),
+    slots: List.filled(made_of.lapses.size, 0),
     sources: List.filled(rows, [0; lanes]),
     low_prices: List.filled(rows, Prices {}),
     high_prices: List.filled(rows, Prices {}),
@@ -68,31 +69,38 @@ pub fn Finder.new(product: Product, made_of: Recipe, is_requested: fn(Size) -> B
     marked: List.filled(rows, 0),
   }
 
-  // The gaps are in the same order as the materials.
   var end = 0
-  for bought in product.purchases {
-    first = end
-    var missing = List<(Size, Material)>()
-    for material in bought.materials {
-      if made_of.gap_sources.get(end) != material.source { continue }
-      missing.push((end, material))
-      end += 1
+  for basket in runs.chunks_by(run => run[0].basket) {
+    bought = product.purchases[basket[0][0].basket]
+    var missing = List<Missing>()
+    for run in basket {
+      material = bought.materials[run[0].material]
+      missing.push(Missing { material, gap: run[0].gap, first: end, end: end + run.size })
+      end += run.size
     }
 
-    if missing.is_empty() { continue }
-    is_exact = missing.all(((_, material)) => material.cost.low == material.cost.high)
-    finder.baskets.push(Basket { currency: bought.currency, first, end, is_exact })
-    missing.sort_by(((_, material)) => material.cost.high)
-    for (gap, material) in missing { finder.add(gap, material, is_requested(material.source)) }
+    first = finder.gaps.size
+    is_exact = missing.all(each => each.material.cost.low == each.material.cost.high)
+    missing.sort_by(each => each.material.cost.high)
+    for each in missing { finder.add(each, is_requested(each.material.source)) }
+    finder.baskets.push(Basket {
+      currency: bought.currency,
+      first,
+      end: finder.gaps.size,
+      is_exact,
+    })
   }
 
   finder
 }
 
-fn Finder.add(edit self, gap: Size, material: Material, is_requested: Bool) {
-  (row, k) = (@gaps.size / lanes, @gaps.size % lanes)
-  @slots[gap] = u32(@gaps.size)
-  @gaps.push(u32(gap))
+// A material, and the range of its lapses.
+data Missing { material: Material, gap: u32, first: Size, end: Size }
+
+fn Finder.add(edit self, missing: Missing, is_requested: Bool) {
+  (row, k, material) = (@gaps.size / lanes, @gaps.size % lanes, missing.material)
+  @slots[missing.first..missing.end].fill(u32(@gaps.size))
+  @gaps.push(missing.gap)
   @sources[row][k] = material.source
   @low_prices[row].set(k, material.cost.low)
   @high_prices[row].set(k, material.cost.high)
@@ -162,8 +170,8 @@ fn Finder.passes(self, totals: Totals) -> Bool { @rule.verdict(totals) is not no
 
 fn Finder.lacking_on(self, made_of: Recipe, day: Int) -> Gaps {
   var gaps = List.filled(@sources.size, u16(0))
-  for lapse in made_of.lapses {
-    slot = @slots[lapse.gap]
+  for number, lapse in made_of.lapses {
+    slot = @slots[number]
     gaps[slot / lanes] |= u16(lapse.days.has(day)) << (slot % lanes)
   }
 

@@ -5,6 +5,7 @@ import parallel
 import time { Date, DayNumber }
 import ./declarations { Days, History, Standing, Stretch }
 import ./factory { Factory }
+import ./grouping
 import ./lots
 import ./products { Material, Product, Purchases }
 
@@ -18,8 +19,9 @@ pub data Run { start: u32, dated: u32, end: u32, first_days: u32 }
 // `spread` is how far its materials' lower bounds are below their upper ones, in all.
 pub data Basket { currency: Size, regional: Run, foreign: Run, spread: F64 }
 
-// A stretch of days in which a part lacks a declaration. `gap` is its position in `gap_sources`.
-pub data Lapse { cost: F64, days: Days, basket: u32, gap: u32 }
+// A stretch of days in which a basket's material lacks a declaration. `gap` is its source's
+// position in `gap_sources`.
+pub data Lapse { cost: F64, days: Days, basket: u32, material: u32, gap: u32 }
 
 // There's a basket for each of the product's purchases.
 pub data Recipe {
@@ -31,8 +33,8 @@ pub data Recipe {
   materials: List<u32> = [],
 
   days: List<Days> = [],
-  lapses: List<Lapse> = [],
-  gap_sources: List<Size> = [],
+  lapses: List<Lapse> = [],      // In the order of the materials.
+  gap_sources: List<Size> = [],  // In rising order.
 }
 
 // Each product's recipe, for the days from the first lot to the last. It's empty if the product has
@@ -112,7 +114,7 @@ fn Recipe.of(
         regional_before, foreign_before, regional, foreign, purchases.materials, number, stretches,
         histories, all_days,
       )
-      add_lapses(material, basket, stretches, edit recipe.lapses, edit recipe.gap_sources)
+      add_lapses(material, basket, number, stretches, edit recipe.lapses)
     }
 
     spec before = recipe
@@ -131,6 +133,7 @@ fn Recipe.of(
     }
   }
 
+  recipe.gap_sources = number_gaps(edit recipe.lapses, product.purchases)
   recipe.costs.shrink_to_fit()
   recipe.lapses.shrink_to_fit()
   recipe
@@ -160,20 +163,32 @@ inline fn add_terms(
 inline fn add_lapses(
   material: Material,
   basket: Int,
+  number: Int,
   stretches: [Stretch],
   edit lapses: List<Lapse>,
-  edit gap_sources: List<Size>,
 ) {
   for stretch in stretches {
     if not stretch.standing.is_missing { continue }
-    if gap_sources.last() != material.source { gap_sources.push(material.source) }
     lapses.push(Lapse {
       cost: cents(material.cost.high),
       days: stretch.days,
       basket: u32(basket),
-      gap: u32(gap_sources.size - 1),
+      material: u32(number),
+      gap: 0,
     })
   }
+}
+
+// Gives each lapse its gap, and returns each gap's source.
+fn number_gaps(edit lapses: [Lapse], purchases: [Purchases]) -> List<Size> {
+  sources = lapses.map(lapse => Int(purchases[lapse.basket].materials[lapse.material].source))
+  var gap_sources = List<Size>()
+  for position in grouping.sorted_positions(sources) {
+    if gap_sources.last() != sources[position] { gap_sources.push(sources[position]) }
+    lapses[position].gap = u32(gap_sources.size - 1)
+  }
+
+  gap_sources
 }
 
 // Leaves both lists of terms empty.
