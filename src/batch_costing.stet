@@ -92,8 +92,9 @@ pub fn Amounts.lane(self, k: Lane) -> Totals {
 
 pub data Exposure { amounts: Amounts, currency: Size }
 
-// The exposures are in order of their currencies, and leave out the home one.
-pub data Costs { totals: Amounts = Amounts {}, exposures: List<Exposure> = [] }
+// The exposures are in order of their currencies, and leave out the home one. `too_early` has a bit
+// for each lot from before its product's start.
+pub data Costs { totals: Amounts = Amounts {}, exposures: List<Exposure> = [], too_early: u16 = 0 }
 
 // The lane has the costing's totals, and its share in each currency but the home one.
 pub spec fn Costs.has(self, k: Lane, plain: Costing) -> Bool {
@@ -145,10 +146,11 @@ pub fn Costs.lane(self, k: Lane) -> Costing {
   Costing { lines: [], exposures, totals: @totals.lane(k) }
 }
 
-// Has a bit for each lane that may lack a rate or be too large, and so has to be costed plainly.
+// Has a bit for each lane that may lack a price or a rate or be too large, and so has to be costed
+// plainly.
 pub inline fn Costs.doubtful(self) -> u16 {
   limit = F64(max_lot_cents)
-  masks.bitmask_x16(k => {
+  @too_early | masks.bitmask_x16(k => {
     not ((@totals.sale_high[k] < limit)
       & (@totals.foreign[k] < limit)
       & (@totals.regional[k] < limit)
@@ -225,12 +227,14 @@ pub simd fn cost(
     }
   }
 
-  cost_batch(market, product.purchases, made_of, block.batch(vectors.leading(lots)), edit costs)
+  batch = block.batch(vectors.leading(lots))
+  cost_batch(market, product.purchases, product.start.day, made_of, batch, edit costs)
 }
 
 inline fn cost_batch(
   market: Market,
   purchases: [Purchases],
+  first_day: Int,
   made_of: Recipe,
   batch: Batch,
   edit costs: Costs,
@@ -243,6 +247,7 @@ inline fn cost_batch(
   }
 
   sizes = Sizes.of(market, batch)
+  costs.too_early = masks.bitmask_x16(k => sizes.days[k] < first_day)
   (sale_low, sale_high) = market.convert(batch.sales, batch.sale_currencies, batch.dates)
   (own, _own_high) = market.convert(batch.own_costs, batch.own_currencies, batch.dates)
   var all_foreign = [0.0; lanes], all_regional = [0.0; lanes], number = 0, exposed = 0
@@ -610,7 +615,6 @@ fn Scaling.add_up(self, purchases: Purchases, made_of: Recipe, run: Run) -> (F64
   }
 
   mistaken = (F64.infinity(), F64.infinity())
-  if @rate == 0 { return mistaken }
   var low = 0, high = 0
   for term in run.start..run.end {
     invariant low <= high
@@ -626,6 +630,7 @@ fn Scaling.add_up(self, purchases: Purchases, made_of: Recipe, run: Run) -> (F64
       continue
     }
 
+    if @rate == 0 { return mistaken }
     cents = purchases.materials[made_of.materials[term]].cost.in_cents(
       @units,
       EightPlaces.units(@rate),

@@ -149,7 +149,11 @@ inline fn Remedies.cost_gaps(
   for number, basket in made_of.baskets {
     scale = market.scale(basket.currency, dates, units)
     @scales[number] = scale
-    for k in 0..lanes { spread[k] += basket.spread * scale[k] }
+
+    // A lot may lack the rate of a basket that it uses nothing from.
+    for k in 0..lanes {
+      spread[k] += if scale[k] < F64.infinity() { basket.spread * scale[k] } else { 0.0 }
+    }
   }
 
   days = market.day_numbers(dates)

@@ -1,19 +1,19 @@
 // What the factory buys: its currencies, its parts, and what their suppliers have declared.
 import csv
 import time { Date }
-import ./declarations { Declaration, History, Origin }
+import ./declarations { Days, Declaration, History, Origin }
 import ./fine { EightPlaces, Factor, Rate, SixPlaces }
 import ./grouping { Grouping }
 import ./money { Hundredths, Share }
 import ./sheet { Cells, Name, Place, Sheet }
-import ./supplies { Row, Source, Supply }
+import ./supplies { Row, Source, Supply, always }
 import ./timeline { Change, Timeline }
 import ./vocabulary { Vocabulary }
 
 // `line` is where rates.csv first names it. The home currency has none.
 pub data Currency { name: Text, rates: Timeline<Rate>, line: Int? }
 
-// The range of the catalog's supplies that are this part's.
+// The range of the catalog's supplies that are this part's, by date and then source.
 pub data Part { first: u32, end: u32 }
 
 // Currencies, parts, sources and supplies are known by their positions in these lists. Parts are in
@@ -46,6 +46,11 @@ pub fn Catalog.find_part(self, name: Str) -> Size? { @part_names.find(name) }
 pub fn Catalog.part_name(self, source: Size) -> Str { @part_names.text(@sources[source].part) }
 
 pub fn Catalog.supplier_of(self, source: Size) -> Str { @suppliers.text(@sources[source].supplier) }
+
+// The day on which the source's part has its first set.
+pub fn Catalog.first_day(self, source: Size) -> i32 {
+  @supplies[@parts[@sources[source].part].first].days.first
+}
 
 pub fn Catalog.find_currency(self, name: Str) -> Size? { @currency_names.find(name) }
 
@@ -86,7 +91,14 @@ fn read_currencies(rates: Sheet, home: Str) -> List<Currency> {
   })
 }
 
-data PartRow { part: Name, supplier: Name, price: Factor, currency: Name, share: Hundredths? }
+data PartRow {
+  part: Name,
+  supplier: Name,
+  price: Factor,
+  currency: Name,
+  share: Hundredths?,
+  from: Date?,
+}
 
 PartRow is csv.Csv
 
@@ -97,10 +109,11 @@ fn PartRow.of(cells: Cells) -> PartRow? {
     price: try cells.positive<SixPlaces>(2),
     currency: try cells.name(3),
     share: if cells.is_empty(4) { none } else { some(try cells.positive<Hundredths>(4)) },
+    from: if cells.is_empty(5) { none } else { some(try cells.date(5)) },
   }
 }
 
-const optional_columns: [Str; 1] = ["share"]
+const optional_columns: [Str; 2] = ["share", "from"]
 
 // A row of parts.csv, whose supply has no source yet.
 data Listing { row: Row, supplier: u32 }
@@ -117,14 +130,11 @@ fn Catalog.read_parts(edit self, parts: Sheet) {
     share = Share.of((row.share else 100).units)
       else fail place.mistake("a share of {row.part} must be above 0 and at most 100")
     currency = u32(@currency_named(row.currency, place))
+    days = Days { ..always, first: i32(row.from?.day_number() else always.first) }
+    supply = Supply { source: 0, days, share, price: row.price, currency }
+    supplier = u32(@suppliers.number(row.supplier))
+    listings.push(Listing { row: Row { supply, line: place.line }, supplier })
     numbers.push(u32(number))
-    listings.push(Listing {
-      row: Row {
-        supply: Supply { source: 0, share, price: row.price, currency },
-        line: place.line,
-      },
-      supplier: u32(@suppliers.number(row.supplier)),
-    })
   })
 
   @add_parts(listings, Grouping.of(numbers, @part_names.size()), parts.name)
@@ -147,7 +157,7 @@ fn Catalog.add_parts(edit self, listings: [Listing], by_part: Grouping, file: St
       rows.push(Row { ..row, supply: Supply { ..row.supply, source } })
     }
 
-    rows.sort_by(row => row.supply.source)
+    rows.sort_by(row => (row.supply.days.first, row.supply.source))
     first = u32(@supplies.size)
     supplies.add_part(rows, edit @supplies) catch bad {
       fail Place { file, line: bad.row.line }.mistake(@describe(bad))
@@ -158,8 +168,9 @@ fn Catalog.add_parts(edit self, listings: [Listing], by_part: Grouping, file: St
 }
 
 fn Catalog.describe(self, bad: supplies.BadSet) -> Text {
-  source = bad.row.supply.source
-  shares = "the shares of {@part_name(source)}"
+  Supply { source, days, .. } = bad.row.supply
+  var shares = "the shares of {@part_name(source)}"
+  if days.first > always.first { shares.add(" from {Date.from_day_number(days.first)}") }
   match bad.flaw {
     :repeated_source => "{shares} name {@supplier_of(source)} twice"
     :wrong_total(total) => "{shares} add up to {Hundredths.units(total)}, not 100"

@@ -108,6 +108,30 @@ test "mistakes in the shares" {
   ) == "parts, line 4: the shares of nut name Acme twice"
 }
 
+const with_dates = "part,supplier,price,currency,from\n"
+
+test "a set ends as the next begins, whatever the order of the rows" {
+  catalog = load_parts(
+    "{with_dates}nut,Zenith,3,USD,9999-12-31\nnut,Acme,1,USD,\nnut,Zenith,2,USD,2026-07-01\n"
+  )
+  expect catalog.supplies.map(each => (Int(each.source), Int(each.days.first), Int(each.days.last)))
+    == [
+      (1, day("0000-01-01"), day("2026-06-30")),
+      (0, day("2026-07-01"), day("9999-12-30")),
+      (0, day("9999-12-31"), day("9999-12-31")),
+    ]
+}
+
+test "mistakes in the dates of sets" {
+  first = "{with_dates}nut,Acme,1,USD,\n"
+  expect mistake_in_parts("{first}nut,Acme,2,USD,2026-07-01\nnut,Zenith,2,USD,2026-07-01\n")
+    == "parts, line 3: the shares of nut from 2026-07-01 add up to 200.00, not 100"
+  expect mistake_in_parts("{first}nut,Acme,2,USD,{each("", "0000-01-01")}\n")
+    == "parts, line 3: the shares of nut name Acme twice"
+  expect mistake_in_parts("{first}nut,Acme,2,USD,2026-02-30\n")
+    == "parts, line 3: from: must be a date, such as 2026-01-02"
+}
+
 test "mistakes in the declarations" {
   expect mistake_in(declared: "nutt,Acme,regional,2026-01-01,2026-12-31")
     == "declared, line 2: nutt isn't a bought part"

@@ -24,6 +24,16 @@ pub fn cost(plant: Factory, lot: Lot) -> Costing {
       and is_sound(plant.catalog, plant.products[lot.product].purchases, lot)
   }
 
+  claim if succeeds {
+    lot.date.day_number() >= plant.products[lot.product].start.day
+  }
+
+  start = plant.products[lot.product].start
+  if lot.date.day_number() < start.day {
+    part = plant.catalog.part_name(start.source)
+    fail lot.place().mistake("{part} has no price on or before {lot.date}")
+  }
+
   cost_unless_too_large(plant, lot) catch TooLarge(_) {
     fail lot.place().mistake("the lot has an amount of over a trillion")
   }
@@ -65,6 +75,15 @@ pub spec fn is_regional(catalog: Catalog, source: Int, lot: Lot) -> Bool {
   catalog.histories.get(source) is some(history) and history.on(lot.date.day_number()) == :regional
 }
 
+pub spec fn is_used(material: Material, lot: Lot) -> Bool {
+  material.days.first <= lot.date.day_number() <= material.days.last
+}
+
+// The lot uses the material, and it's of that kind.
+pub spec fn counts_as(catalog: Catalog, material: Material, lot: Lot, regional: Bool) -> Bool {
+  is_used(material, lot) and is_regional(catalog, material.source, lot) == regional
+}
+
 pub spec fn parts_cents(
   catalog: Catalog,
   purchases: [Purchases],
@@ -87,7 +106,7 @@ pub spec fn basket_cents(
   regional: Bool,
 ) -> Int {
   scale = lot.units * rate_on(catalog, currency, lot)
-  materials.sum(material => if is_regional(catalog, material.source, lot) == regional {
+  materials.sum(material => if counts_as(catalog, material, lot, regional) {
     part_cents(material, scale, regional)
   } else {
     0
@@ -118,8 +137,11 @@ pub spec fn can_convert(catalog: Catalog, lot: Lot, amount: Amount) -> Bool {
 
 pub spec fn can_buy(catalog: Catalog, lot: Lot, bought: Purchases) -> Bool {
   rate = rate_on(catalog, bought.currency, lot)
-  rate > 0 and every material in bought.materials {
-    material.cost.high * (lot.units * rate) <= max_lot_cents * 1_000_000_000_000_000_000
+  every material in bought.materials {
+    if is_used(material, lot) {
+      rate > 0
+        and material.cost.high * (lot.units * rate) <= max_lot_cents * 1_000_000_000_000_000_000
+    }
   }
 }
 
@@ -163,7 +185,6 @@ fn cost_unless_too_large(plant: Factory, lot: Lot) -> Costing {
     first = costing.lines.size
     add_lines(plant, lot, purchases, edit costing.lines)
     totals = add_up(costing.lines[first..])
-    proof lines_add_up(plant.catalog, purchases, lot, costing.lines[first..])
     costing.add(purchases.currency, totals)
   }
 
@@ -176,32 +197,39 @@ fn cost_unless_too_large(plant: Factory, lot: Lot) -> Costing {
 
 fn add_lines(plant: Factory, lot: Lot, purchases: Purchases, edit lines: List<Line>) {
   claim if succeeds {
-    lines.size == (old lines).size + purchases.materials.size
-      and every at, material in purchases.materials {
-        is_line_for(lines[(old lines).size + at], plant.catalog, purchases.currency, material, lot)
-      }
+    lines.size >= (old lines).size
+      and are_lines_for(
+        lines[(old lines).size..],
+        plant.catalog,
+        purchases.currency,
+        purchases.materials,
+        lot,
+      )
   }
 
   claim if succeeds { can_buy(plant.catalog, lot, purchases) }
 
   day = lot.date.day_number()
+  if not purchases.materials.any(material => material.days.has(day)) { return }
+
   rate = rate_for(plant, lot, purchases.currency)
   for done, material in purchases.materials {
-    invariant lines.size == (old lines).size + done
     invariant every earlier in purchases.materials[..done] {
-      earlier.cost.high * (lot.units * rate.units) <= max_lot_cents * 1_000_000_000_000_000_000
+      if is_used(earlier, lot) {
+        earlier.cost.high * (lot.units * rate.units) <= max_lot_cents * 1_000_000_000_000_000_000
+      }
     }
 
-    invariant every at in 0..done {
-      is_line_for(
-        lines[(old lines).size + at],
+    invariant lines.size >= (old lines).size
+      and are_lines_for(
+        lines[(old lines).size..],
         plant.catalog,
         purchases.currency,
-        purchases.materials[at],
+        purchases.materials[..done],
         lot,
       )
-    }
 
+    if not material.days.has(day) { continue }
     lines.push(Line {
       supply: material.supply,
       source: material.source,

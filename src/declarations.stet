@@ -158,6 +158,12 @@ pub fn Days.joined(self, other: Days?) -> Days {
   Days { first: min(@first, more.first), last: max(@last, more.last) }
 }
 
+// Returns none if they have no day in common.
+pub inline fn Days.overlap(self, other: Days) -> Days? {
+  days = Days { first: max(@first, other.first), last: min(@last, other.last) }
+  if days.first <= days.last { days } else { none }
+}
+
 // Returns none if the standing isn't the same on all the days.
 pub fn History.throughout(self, days: Days) -> Standing? {
   claim if result is some(steady) {

@@ -178,7 +178,8 @@ fn Finder.lacking_on(self, made_of: Recipe, day: Int) -> Gaps {
   gaps
 }
 
-// Its last row may run into the next basket, which then writes over those lanes.
+// Its last row may run into the next basket, which then writes over those lanes. A material that
+// the lot doesn't use may get any cost, since the lot doesn't lack it.
 inline fn Finder.cost(edit self, basket: Basket, rate: Int, units: Int) {
   (scale, estimate) = (units *% rate, F64(units) * F64(rate))
   for row in basket.first / lanes..basket.end.ceil_div(lanes) {

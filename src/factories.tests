@@ -32,21 +32,31 @@ fn any_name(number: Int) -> Text {
   ])
 }
 
-// The supplier of each of one part's rows, and its cells for the optional columns.
-fn any_sets(is_round: Bool) -> List<(Text, Text)> {
-  (first, second) = sim.one_of([("own", "other"), ("other", "own")])
-  share = sim.one_of([10_000, any_number(10_000, is_round)])
-  var rows: List<(Text, Text)> = [(first, ",{TwoPlaces.units(share)}")]
-  if share < 10_000 { rows.push((second, ",{TwoPlaces.units(10_000 - share)}")) }
+// A row of parts.csv, with its cells for the optional columns. A `from` of 0 is a blank.
+data Listing { supplier: Text, from: Int = 0, cells: Text = "" }
+
+fn any_sets(is_round: Bool) -> List<Listing> {
+  var rows = List<Listing>()
+  for from in [Sim.below(2), sim.one_of([2, 4]), sim.one_of([5, 9, 20])] {
+    if from > 1 and Sim.below(2) == 0 { continue }
+    (first, second) = sim.one_of([("own", "other"), ("other", "own")])
+    share = sim.one_of([10_000, any_number(10_000, is_round)])
+    for (supplier, units) in [(first, share), (second, 10_000 - share)] {
+      cells = ",{TwoPlaces.units(units)},{if from == 0 { "" } else { date(from) }}"
+      if units > 0 { rows.push(Listing { supplier, from, cells }) }
+    }
+  }
+
   rows
 }
 
+// Only later sets are in GBP, since the first lots have no rate for it.
 pub fn any_factory(lot_count: Int, part_count: Int = 12) -> Factory {
   is_round = Sim.below(2) == 0
   price =
     sim.one_of([2000, 200_000, 20_000_000, 2_000_000_000, 2_000_000_000_000, 20_000_000_000_000])
 
-  var rates = "currency,from,rate\n"
+  var rates = "currency,from,rate\nGBP,{date(4)},1.3\n"
   for currency in currencies[1..] {
     for day in [1, 4, 7] {
       rate = 50_000_000 + any_number(100_000_000, is_round)
@@ -55,13 +65,15 @@ pub fn any_factory(lot_count: Int, part_count: Int = 12) -> Factory {
   }
 
   has_sets = Sim.below(2) == 0
-  var parts = "part,supplier,price,currency{if has_sets { ",share" } else { "" }}\n"
+  var parts = "part,supplier,price,currency{if has_sets { ",share,from" } else { "" }}\n"
   var declared = "part,supplier,origin,from,until\n"
   var lists = "assembly,component,quantity\nshared,p0,1\n"
   for part in 0..part_count {
     var suppliers = List<Text>()
-    for (supplier, cells) in if has_sets { any_sets(is_round) } else { [("own", "")] } {
-      cost = "{SixPlaces.units(any_number(price, is_round))},{sim.one_of(currencies)}"
+    rows = if has_sets { any_sets(is_round) } else { [Listing { supplier: "own" }] }
+    for Listing { supplier, from, cells } in rows {
+      currency = if from >= 4 and Sim.below(4) == 0 { "GBP" } else { sim.one_of(currencies) }
+      cost = "{SixPlaces.units(any_number(price, is_round))},{currency}"
       parts.add("p{part},{supplier},{cost}{cells}\n")
       suppliers.push_unique(supplier)
     }
@@ -181,8 +193,8 @@ fn paid(hundredths: Int) -> Text {
   "{TwoPlaces.units(hundredths + Sim.below(5) - 2)},{currency}"
 }
 
-// It has one lot. One of its amounts is within cents of a trillion, or one of its rates may be
-// missing, so that about half of these have a mistake.
+// It has one lot. One of its amounts is within cents of a trillion, or one of its rates or
+// prices may be missing, so that about half of these have a mistake.
 pub fn borderline_factory() -> Factory {
   rate = sim.one_of([100_000_000, 50_000_000, any_number(1_000_000_000, false) + 10_000_000])
   var amounts = [100, 100, 100, 100]  // The sale, own cost, and two parts, in hundredths.
@@ -198,7 +210,12 @@ pub fn borderline_factory() -> Factory {
 
   [sale, own, nut, bolt] = amounts
   lots = "{samples.lots_header}\nA,fan,{date(2)},1,{paid(sale)},{paid(own)}"
-  parts = "part,supplier,price,currency\nnut,own,{paid(nut)}\nbolt,own,{paid(bolt)}"
+  var parts = "part,supplier,price,currency,from\nnut,own,{paid(nut)},\n"
+  parts.add("bolt,own,{paid(bolt)},{sim.one_of(["", "", "", date(2), date(3)])}\n")
+  if Sim.below(3) == 0 {
+    parts.add("nut,own,{paid(sim.one_of([100, limit]))},{date(sim.one_of([2, 3]))}\n")
+  }
+
   var declared = "part,supplier,origin,from,until\n"
   for part in ["nut", "bolt"] {
     if Sim.below(2) == 0 { declared.add("{part},own,regional,{date(1)},{date(9)}\n") }

@@ -3,9 +3,18 @@
 import sim
 
 // Days are in January 2026. Prices, rates and shares are in ten-thousandths, and quantities in
-// halves.
+// halves. A row's `from` is 0 if it's blank.
 pub data Declared { part: Int, supplier: Int, is_regional: Bool, from: Int, until: Int }
-pub data Row { part: Int, supplier: Int, share: Int = 10_000, price: Int, currency: Int }
+
+pub data Row {
+  part: Int,
+  supplier: Int,
+  from: Int = 0,
+  share: Int = 10_000,
+  price: Int,
+  currency: Int,
+}
+
 pub data Entry { assembly: Int, is_part: Bool, component: Int, halves: Int }
 pub data Terms { thresholds: List<Int?>, duty_rate: Int }
 pub data Sum { cents: Int, currency: Int }
@@ -49,18 +58,22 @@ fn shuffled(take rows: List<Row>) -> List<Row> {
 }
 
 fn any_rows(part: Int, size: Int, has_sets: Bool) -> List<Row> {
-  if has_sets { return any_set(part, size) }
-  [Row { part, supplier: 0, price: between(1, size), currency: Sim.below(3) }]
+  if not has_sets {
+    return [Row { part, supplier: 0, price: between(1, size), currency: Sim.below(3) }]
+  }
+
+  starts = Set.of([Sim.below(2)] + List.filled_by(Sim.below(3), _ => between(2, 9)))
+  starts.keys().flat_map(from => any_set(part, from, size))
 }
 
-fn any_set(part: Int, size: Int) -> List<Row> {
+pub fn any_set(part: Int, from: Int, size: Int) -> List<Row> {
   var rows = List<Row>(), left = 10_000
   first = Sim.below(supplier_count)
   while left > 0 {
     is_last = rows.size == supplier_count - 1 or Sim.below(2) == 0
     share = if is_last { left } else { between(1, left) }
     supplier = (first + rows.size) % supplier_count
-    rows.push(Row { part, supplier, share, price: between(1, size), currency: Sim.below(3) })
+    rows.push(Row { part, supplier, from, share, price: between(1, size), currency: Sim.below(3) })
     left -= share
   }
 
@@ -124,16 +137,17 @@ pub fn World.file(self, name: Str) -> Text {
       }
     }
     "parts.csv" => {
-      has_sets = @rows.size > part_count
-      rows.push("part,supplier,price,currency{if has_sets { ",share" } else { "" }}")
+      has_sets = @rows.any(row => row.from > 0 or row.share < 10_000)
+      rows.push("part,supplier,price,currency{if has_sets { ",share,from" } else { "" }}")
       for row in @rows {
         cost = "{ten_thousandths(row.price)},{currencies[row.currency]}"
-        cells = if has_sets { ",{hundredths(row.share)}" } else { "" }
+        from = if row.from == 0 { "" } else { date(row.from) }
+        cells = if has_sets { ",{hundredths(row.share)},{from}" } else { "" }
         rows.push("p{row.part},s{row.supplier},{cost}{cells}")
       }
 
       for supplier in 0..supplier_count {
-        rows.push("spare{supplier},s{supplier},1,USD{if has_sets { "," } else { "" }}")
+        rows.push("spare{supplier},s{supplier},1,USD{if has_sets { ",," } else { "" }}")
       }
     }
     "declarations.csv" => {
@@ -209,13 +223,19 @@ fn World.item(
   Item { kind, currency, exact: i128(eight_hundredths_of_cents) * share * rate }
 }
 
+// The row's set has begun, and no later one of its part has.
+fn World.is_in_use(self, row: Row, day: Int) -> Bool {
+  row.from <= day
+    and not @rows.any(other => other.part == row.part and row.from < other.from <= day)
+}
+
 fn World.items(self, lot: Batch) -> List<Item> {
   var items: List<Item> = [
     @item(:sale, lot.sale.cents * 800, lot.sale.currency, lot.day),
     @item(:own, lot.own.cents * 800, lot.own.currency, lot.day),
   ]
 
-  for row in @rows {
+  for row in @rows.filter(each => @is_in_use(each, lot.day)) {
     valid = @declarations.filter(each => {
       (each.part, each.supplier) == (row.part, row.supplier) and each.from <= lot.day <= each.until
     })

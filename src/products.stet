@@ -3,17 +3,19 @@ part proofs/products
 
 import csv
 import ./catalog { Catalog }
+import ./declarations { Days }
 import ./fine { Factor, Fine, SixPlaces, TooLarge, per_trillionth }
 import ./grouping { Grouping }
 import ./money { BasisPoints, Hundredths }
 import ./parts_lists { Entry, Need, PartsLists, Values }
 import ./rules { Rule }
 import ./sheet { Cells, Mistake, Name, Place, Sheet }
+import ./supplies { always }
 import ./vocabulary { Vocabulary }
 
 // The cost of one supply of a bought part in one unit of a product, in the supply's currency. It
-// has the supply's source too, which saves a lookup.
-pub data Material { supply: u32, source: u32, cost: Fine } where cost.high > 0
+// has the supply's source and days too, which saves a lookup.
+pub data Material { supply: u32, source: u32, days: Days, cost: Fine } where cost.high > 0
 
 // The materials that are paid for in one currency.
 pub data Purchases { currency: Size, materials: List<Material> }
@@ -21,7 +23,16 @@ pub data Purchases { currency: Size, materials: List<Material> }
 // The duty that the preference saves, in basis points of the sale value. It can be over 100%.
 pub type DutyRate = Int where 0 <= it <= 100 * money.hundred_percent
 
-pub data Product { name: Text, rule: Rule, duty_rate: DutyRate, purchases: List<Purchases> }
+// The first day on which all of a product's parts have a set, and a source of the last to get one.
+pub data Start { day: i32 = always.first, source: u32 = 0 }
+
+pub data Product {
+  name: Text,
+  rule: Rule,
+  duty_rate: DutyRate,
+  purchases: List<Purchases>,
+  start: Start = Start {},
+}
 
 data EntryRow { assembly: Name, component: Name, quantity: Factor }
 
@@ -129,7 +140,8 @@ pub fn load(
       fail place.mistake("the parts of {name} come to more than can be counted")
     }
 
-    products.push(Product { name, rule, duty_rate: row.duty_saved.units, purchases })
+    start = start_of(purchases, catalog)
+    products.push(Product { name, rule, duty_rate: row.duty_saved.units, purchases, start })
   })
 
   for assembly, line in assemblies.first_lines {
@@ -142,6 +154,19 @@ pub fn load(
   }
 
   products
+}
+
+fn start_of(purchases: [Purchases], catalog: Catalog) -> Start {
+  var start = Start {}
+  for bought in purchases {
+    for each in bought.materials {
+      if each.days.first > start.day and each.days.first == catalog.first_day(each.source) {
+        start = Start { day: each.days.first, source: each.source }
+      }
+    }
+  }
+
+  start
 }
 
 // Each supply is worth its price, in millionths, times its share and its weight.
@@ -170,6 +195,7 @@ pub spec fn Material.is_bought_in(self, currency: Int, catalog: Catalog) -> Bool
   catalog.supplies.get(@supply) is some(supply)
     and supply.currency == currency
     and supply.source == @source
+    and supply.days == @days
 }
 
 pub spec fn Purchases.is_in_one_currency(self, catalog: Catalog) -> Bool {
@@ -311,6 +337,7 @@ inline fn materials_for(needs: [Need], positions: [u32], catalog: Catalog) -> Li
     materials.push(Material {
       supply: u32(need.part),
       source: supply.source,
+      days: supply.days,
       cost: need.quantity.priced(supply.price, supply.share),
     })
   }

@@ -32,11 +32,15 @@ test "a product has its rule, and its parts' costs by currency" {
       purchases: [
         Purchases {
           currency: 0,
-          materials: [Material { supply: 0, source: 0, cost: Fine.of_hundredths(110) }],
+          materials: [
+            Material { supply: 0, source: 0, days: always, cost: Fine.of_hundredths(110) },
+          ],
         },
         Purchases {
           currency: 1,
-          materials: [Material { supply: 1, source: 1, cost: Fine.of_hundredths(32_000) }],
+          materials: [
+            Material { supply: 1, source: 1, days: always, cost: Fine.of_hundredths(32_000) },
+          ],
         },
       ],
     },

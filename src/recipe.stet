@@ -101,13 +101,7 @@ fn Recipe.of(
 
     spec earlier = recipe
     for number, material in purchases.materials {
-      if steady[material.source] is some(standing) {
-        stretches.clear()
-        stretches.push(Stretch { days: all_days, standing })
-      } else {
-        histories[material.source].divide(all_days, edit stretches)
-      }
-
+      divide(material, histories, all_days, steady, edit stretches)
       spec (regional_before, foreign_before) = (regional, foreign)
       add_terms(material, number, stretches, edit regional, edit foreign)
       proof one_more_material(
@@ -137,6 +131,28 @@ fn Recipe.of(
   recipe.costs.shrink_to_fit()
   recipe.lapses.shrink_to_fit()
   recipe
+}
+
+// Fills `stretches` with those of the days on which the material is used.
+inline fn divide(
+  material: Material,
+  histories: [History],
+  all_days: Days,
+  steady: [Standing?],
+  edit stretches: List<Stretch>,
+) {
+  proved require are_steady(steady, histories, all_days)
+  claim material.source < histories.size
+    and are_stretches_of(stretches, material, histories[material.source], all_days)
+
+  stretches.clear()
+  known = steady[material.source]
+  days = material.days.overlap(all_days) else return
+  if known is some(standing) {
+    stretches.push(Stretch { days, standing })
+  } else {
+    histories[material.source].divide(days, edit stretches)
+  }
 }
 
 inline fn add_terms(
@@ -352,18 +368,21 @@ pub spec fn times_counted(terms: [Term], material: Int, day: Int) -> Int {
   terms.count(term => term.material == material and term.days.first <= day <= term.days.last)
 }
 
-// On each day, a material is counted once: as regional if that's its standing, or else as foreign.
+// On each of its days, a material is counted once: as regional if that's its standing, or else as
+// foreign. On other days it isn't counted.
 pub spec fn is_counted(
   regional: [Term],
   foreign: [Term],
-  material: Int,
+  number: Int,
+  days: Days,
   history: History,
   all_days: Days,
 ) -> Bool {
   every day: DayNumber {
     if all_days.has(day) {
-      times_counted(regional, material, day) == Int(history.on(day) == :regional)
-        and times_counted(foreign, material, day) == Int(history.on(day) != :regional)
+      times_counted(regional, number, day) == Int(days.has(day) and history.on(day) == :regional)
+        and times_counted(foreign, number, day)
+          == Int(days.has(day) and history.on(day) != :regional)
     }
   }
 }
@@ -391,7 +410,7 @@ pub spec fn are_terms_of(
     and are_priced(foreign, materials, false)
     and every number, material in materials {
       histories.get(material.source) is some(history)
-        and is_counted(regional, foreign, number, history, all_days)
+        and is_counted(regional, foreign, number, material.days, history, all_days)
     }
 }
 

@@ -1,6 +1,8 @@
 // Joins up the steps of rounding, from the parts' prices and quantities to a lot's verdict.
 import ./catalog { Catalog }
-import ./costing { basket_cents, converted, is_regional, part_cents, parts_cents, rate_on }
+import ./costing {
+  basket_cents, converted, counts_as, is_regional, part_cents, parts_cents, rate_on,
+}
 import ./lots { Lot }
 import ./parts_lists { PartsLists, Values }
 import ./products { Material, Purchases, Valuation, least_cost, most_cost }
@@ -31,12 +33,13 @@ pub spec fn are_weights(
   }
 }
 
-// The lot's units times the supply's rate, if it's of that kind.
+// The lot's units times the supply's rate, if the lot uses it and it's of that kind.
 pub spec fn weight(catalog: Catalog, number: Int, lot: Lot, regional: Bool) -> Int {
   claim result >= 0
 
   supply = catalog.supplies.get(number) else return 0
-  if is_regional(catalog, supply.source, lot) == regional {
+  if supply.days.has(lot.date.day_number())
+      and is_regional(catalog, supply.source, lot) == regional {
     lot.units * rate_on(catalog, supply.currency, lot)
   } else {
     0
@@ -126,10 +129,10 @@ proof fn materials_are_bounded(
     part_is_bounded(last, scale, fineness)
     prove basket_cents(catalog, currency, materials, lot, true)
       == basket_cents(catalog, currency, earlier, lot, true)
-        + if is_regional(catalog, last.source, lot) { part_cents(last, scale, true) } else { 0 }
+        + if counts_as(catalog, last, lot, true) { part_cents(last, scale, true) } else { 0 }
     prove basket_cents(catalog, currency, materials, lot, false)
       == basket_cents(catalog, currency, earlier, lot, false)
-        + if is_regional(catalog, last.source, lot) { 0 } else { part_cents(last, scale, false) }
+        + if counts_as(catalog, last, lot, false) { part_cents(last, scale, false) } else { 0 }
   }
 }
 

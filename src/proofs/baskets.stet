@@ -59,7 +59,7 @@ proof fn materials_add_up(
   require 0 <= count <= bought.materials.size
   require every number, material in bought.materials {
     recipe.times_counted(terms, number, case.lot.date.day_number())
-      == Int(costing.is_regional(case.catalog, material.source, case.lot) == regional)
+      == Int(costing.counts_as(case.catalog, material, case.lot, regional))
   }
 
   claim case.run(bought, regional).cents_of(terms, count) == costing.basket_cents(
@@ -98,7 +98,9 @@ proof fn run_adds_up(
   prove recipe.are_priced(terms, bought.materials, regional)
   terms_add_up(case.run(bought, regional), made_of, run, case.all_days, run.end - run.start)
   materials_add_up(case, bought, regional, terms, bought.materials.size)
-  prove every term in run.start..run.end { case.run(bought, regional).has_term(made_of, term) } by {
+  prove every term in run.start..run.end {
+    case.run(bought, regional).has_term(made_of, run, term)
+  } by {
     prove terms[term - run.start].material == made_of.materials[term]
   }
 }

@@ -48,22 +48,25 @@ proof fn cents_only_grow(case: RunCase, made_of: Recipe, run: Run, earlier: Int,
   }
 }
 
-spec fn RunCase.has_term(self, made_of: Recipe, term: Int) -> Bool {
+spec fn RunCase.has_term(self, made_of: Recipe, run: Run, term: Int) -> Bool {
   material = @material(made_of, term) else return false
   trillionths = if @regional { material.cost.low } else { material.cost.high }
   made_of.costs.get(term) is some(cost)
     and identical(cost, recipe.cents(trillionths))
     and made_of.digit_bits.get(term) == recipe.wide_digit_bits(trillionths)
-    and material.cost.high * (@lot.units * @lot.rate) <= max_lot_cents * per_cent
+    and if applies(made_of, run, term, @lot.day) {
+      @lot.rate >= 1 and material.cost.high * (@lot.units * @lot.rate) <= max_lot_cents * per_cent
+    }
 }
 
-// The run's terms are of the materials, and the lot is within the limit.
+// The run's terms are of the materials, and the lot has a rate for those that apply and is within
+// the limit.
 spec fn RunCase.is_sound(self, made_of: Recipe, run: Run) -> Bool {
   made_of.has_run(run)
     and @lot.units >= 1
-    and @lot.rate >= 1
+    and @lot.rate >= 0
     and @cents_before(made_of, run, run.end) <= max_lot_cents
-    and every term in run.start..run.end { @has_term(made_of, term) }
+    and every term in run.start..run.end { @has_term(made_of, run, term) }
 }
 
 spec fn RunCase.fits(
@@ -77,7 +80,7 @@ spec fn RunCase.fits(
 ) -> Bool {
   floats_round_to_nearest()
     and @is_sound(made_of, run)
-    and identical(scale[@lane], F64(@lot.units) * F64(@lot.rate))
+    and identical(scale[@lane], F64(@lot.units) * float_rate(@lot.rate))
     and days[@lane] == @lot.day
     and identical(rounding, if @regional { round_down } else { round_up })
     and (spare_bits < 0
@@ -353,7 +356,7 @@ proof fn one_more_term(
   (exact, cents) = (case.cents_before(made_of, run, term), case.cents(made_of, run, term))
   cents_only_grow(case, made_of, run, term + 1, run.end)
   cents_only_grow(case, made_of, run, term, term + 1)
-  prove case.has_term(made_of, term)
+  prove case.has_term(made_of, run, term)
   if case.material(made_of, term) is some(material) and applies(made_of, run, term, case.lot.day) {
     has_few_digits = made_of.digit_bits[term] <= spare_bits
     if has_few_digits {

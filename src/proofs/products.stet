@@ -5,6 +5,7 @@ spec fn is_cost_of(material: Material, need: Need, catalog: Catalog) -> Bool {
   material.supply == need.part
     and catalog.supplies.get(need.part) is some(supply)
     and material.source == supply.source
+    and material.days == supply.days
     and material.cost.low * per_trillionth
       <= need.quantity.low * (supply.price.units * supply.share)
     and material.cost.high * per_trillionth

@@ -41,10 +41,20 @@ spec fn stretches_on(stretches: [Stretch], day: Int, is_regional: Bool) -> Int {
   )
 }
 
-proof fn one_stretch_a_day(history: History, all_days: Days, stretches: [Stretch], day: DayNumber) {
-  require history.is_divided(all_days, stretches), all_days.has(day)
-  claim stretches_on(stretches, day, true) == Int(history.on(day) == :regional)
-  claim stretches_on(stretches, day, false) == Int(history.on(day) != :regional)
+spec fn are_stretches_of(
+  stretches: [Stretch],
+  material: Material,
+  history: History,
+  all_days: Days,
+) -> Bool {
+  every day: DayNumber {
+    if all_days.has(day) {
+      stretches_on(stretches, day, true)
+          == Int(material.days.has(day) and history.on(day) == :regional)
+        and stretches_on(stretches, day, false)
+          == Int(material.days.has(day) and history.on(day) != :regional)
+    }
+  }
 }
 
 proof fn one_more_material(
@@ -59,21 +69,16 @@ proof fn one_more_material(
   all_days: Days,
 ) {
   require number < materials.size, materials[number].source < histories.size
-  require histories[materials[number].source].is_divided(all_days, stretches)
+  require are_stretches_of(
+    stretches,
+    materials[number],
+    histories[materials[number].source],
+    all_days,
+  )
   require are_terms_of(regional_before, foreign_before, materials[..number], histories, all_days)
   require gains_terms(regional_before, regional, materials[number], number, stretches, true)
   require gains_terms(foreign_before, foreign, materials[number], number, stretches, false)
   claim are_terms_of(regional, foreign, materials[..number + 1], histories, all_days)
-
-  history = histories[materials[number].source]
-  prove every day: DayNumber {
-    if all_days.has(day) {
-      times_counted(regional, number, day) == Int(history.on(day) == :regional)
-        and times_counted(foreign, number, day) == Int(history.on(day) != :regional)
-    }
-  } by {
-    one_stretch_a_day(history, all_days, stretches, day)
-  }
 }
 
 // Terms have only been added at the end.
