@@ -1,3 +1,4 @@
+import sim
 import ./plain_findings
 import ./factories
 import ./plain_export
@@ -13,6 +14,24 @@ test "every lot's whole result is the plain version's" (reach: Step) {
   world = model.any_world(3)
   plant = Factory.load("USD", name => world.file(name))
   expect text(plant, reach) == world.results(reach)
+}
+
+test "adding a set changes nothing for the lots made before its date" (reach: u8) {
+  var world = model.any_world(20)
+  (part, from) = (Sim.below(model.part_count), 2 + Sim.below(8))
+  world.rows.retain(row => (row.part, row.from) != (part, from))
+  before = text(Factory.load("USD", name => world.file(name)), reach)
+
+  for row in model.any_set(part, from, 3_000_000) {
+    world.rows.insert(Sim.below(world.rows.size + 1), row)
+  }
+
+  after = text(Factory.load("USD", name => world.file(name)), reach)
+  for number, lot in world.lots {
+    if lot.day < from {
+      expect after.lines()[1 + number] == before.lines()[1 + number]
+    }
+  }
 }
 
 test "the rows are written as the plain version writes them" (reach: u8) {

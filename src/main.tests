@@ -334,3 +334,247 @@ test "whichever cell is misspelled, the run stops or no lot gains by it" with sc
     }
   })
 }
+
+// Only `parts` has its header.
+data Folder {
+  rules: Text = "fan,60,,,5",
+  parts: Text,
+  lists: Text = "fan,controller,1",
+  declared: Text = "",
+  rates: Text = "",
+  lots: Text = "A,fan,2026-03-02,100,3000,USD,0,USD",
+}
+
+// Starts with these files in the folder `f`.
+fn Folder.use(self, scene: fn()) {
+  scenarios.run(main, autostart: false, () => {
+    write_file("f/rules.csv", "product,build_down,build_up,net_cost,duty_saved\n{@rules}\n")
+    write_file("f/parts.csv", "{@parts}\n")
+    write_file("f/parts_lists.csv", "assembly,component,quantity\n{@lists}\n")
+    write_file("f/declarations.csv", "part,supplier,origin,from,until\n{@declared}\n")
+    write_file("f/rates.csv", "currency,from,rate\n{@rates}\n")
+    write_file("f/lots.csv", "{samples.lots_header}\n{@lots}\n")
+    scene()
+  })
+}
+
+test "a lot uses the set for its date, and needs no other set's rates" with scenarios {
+  folder = Folder {
+    rules: "fan,,,54.5,5",
+    parts: """
+      part,supplier,price,currency,from
+      controller,Shenzhen,100,CNY,2026-10-01
+      stator,Ningbo,10,USD,
+      controller,Laredo,6.80,USD,
+      controller,Laredo,7.20,USD,2026-07-01
+      """,
+    lists: "fan,stator,1\nfan,controller,1",
+    declared: """
+      controller,Laredo,regional,2026-01-01,2026-12-31
+      stator,Ningbo,foreign,2026-01-01,2026-12-31
+      """,
+    rates: "CNY,2026-10-01,0.05",
+    lots: """
+      A,fan,2026-06-30,100,3000,USD,500,USD
+      B,fan,2026-07-01,100,3000,USD,500,USD
+      C,fan,2026-09-30,100,3000,USD,500,USD
+      D,fan,2026-10-01,100,3600,USD,500,USD
+      """,
+  }
+
+  folder.use(() => {
+    stdout = """
+      lot,product,verdict,method,content,needed,margin,duty,tipped_by,shift
+      A,fan,fails,net_cost,54.12,54.50,-8.10,150.00,foreign prices,-1.49
+      B,fan,qualifies,net_cost,54.95,54.50,10.10,150.00,foreign prices,1.86
+      C,fan,qualifies,net_cost,54.95,54.50,10.10,150.00,foreign prices,1.86
+      D,fan,fails,net_cost,25.00,54.50,-590.00,180.00,,
+
+      """
+    expect run_command("f --csv") == CommandResult { stdout }
+  })
+}
+
+test "a worksheet has a line for each row that its lot uses" with scenarios {
+  folder = Folder {
+    rules: "fan,60,35,,5",
+    parts: """
+      part,supplier,share,from,price,currency
+      controller,Laredo,,,6.80,USD
+      stator,Ningbo,100,,10,USD
+      controller,Juarez,33.33,2026-07-01,121,MXN
+      controller,Laredo,66.67,2026-07-01,7.21,USD
+      """,
+    lists: "fan,board,2\nboard,controller,1\nfan,stator,1\nfan,controller,1",
+    declared: """
+      controller,Laredo,regional,2026-01-01,2026-12-31
+      controller,Juarez,regional,2026-01-01,2026-06-30
+      """,
+    rates: "MXN,2026-01-01,0.055",
+    lots: "A,fan,2026-08-10,7,400,USD,50,USD",
+  }
+
+  folder.use(() => {
+    stdout = """
+      Lot         A
+      Made        7 of fan, on 2026-08-10
+      Verdict     qualifies by build-down
+      Amounts in  USD
+
+      part        supplier           cost  counts as
+      controller  Laredo (66.67%)  100.94  regional
+      controller  Juarez (33.33%)   46.59  foreign: no declaration for this date
+      stator      Ningbo            70.00  foreign: no declaration
+
+      Foreign parts   116.59
+      Regional parts  100.94
+      Own costs        50.00
+      Sale value      400.00
+
+      method      content  needed  margin
+      build-down   70.85%  60.00%   43.41
+      build-up     25.23%  35.00%  -39.06
+
+      shift                 changes up to 50.00%
+      MXN up                none
+      MXN down              none
+      foreign prices up     fails at 37.24%
+      foreign prices down   none
+      regional prices up    none
+      regional prices down  none
+      sale price up         none
+      sale price down       fails at 27.14%, qualifies by build-up at 27.90%
+      own costs up          none
+      own costs down        none
+
+      """
+    expect run_command("f --lot A") == CommandResult { stdout }
+  })
+}
+
+test "one part from one supplier is one request, across all its sets" with scenarios {
+  folder = Folder {
+    rules: "fan,60,,,5",
+    parts: """
+      part,supplier,price,currency,from,share
+      stator,Ningbo,10,USD,,
+      controller,Laredo,6,USD,,
+      controller,Laredo,8,USD,2026-07-01,
+      controller,Juarez,9,USD,2026-10-01,40
+      controller,Laredo,8,USD,2026-10-01,60
+      """,
+    lists: "fan,stator,1\nfan,controller,1",
+    declared: "stator,Ningbo,foreign,2026-01-01,2026-12-31",
+    lots: """
+      A,fan,2026-03-02,100,3000,USD,0,USD
+      B,fan,2026-08-10,100,3000,USD,0,USD
+      C,fan,2026-11-16,50,1300,USD,0,USD
+      """,
+  }
+
+  folder.use(() => {
+    stdout = """
+      Lots that qualify                   0  of 3
+      Duty saved                       0.00  USD
+      Duty lost                      365.00  USD
+      Lost for want of declarations  365.00  USD
+
+      Declarations to ask for, in order
+      request  part        supplier  from        until       lots  duty rescued  in all
+      1        controller  Laredo    2026-03-02  2026-11-16     2        300.00  300.00
+      2        controller  Juarez    2026-11-16  2026-11-16     1         65.00  365.00
+
+      Failing lots, with the most duty first
+      lot  product  closest method  content  needed   margin  duty lost  qualifies with
+      A    fan      build-down       46.66%  60.00%  -400.00     150.00  foreign prices down 25.00%, by build-down
+      B    fan      build-down       40.00%  60.00%  -600.00     150.00  foreign prices down 33.34%, by build-down
+      C    fan      build-down       29.23%  60.00%  -400.00      65.00  foreign prices down 43.48%, by build-down
+
+      """
+    expect run_command("f") == CommandResult { stdout }
+  })
+}
+
+test "a declaration outlasts a change of price, currency or share" with scenarios {
+  folder = Folder {
+    rules: "pump,,40,,2.5",
+    parts: """
+      part,supplier,price,currency,from,share
+      housing,Saltillo,200,MXN,2026-01-01,75
+      housing,Ningbo,8,USD,2026-01-01,25
+      housing,Ningbo,8,USD,2026-05-01,
+      housing,Saltillo,12,USD,2026-09-01,
+      """,
+    lists: "pump,housing,1",
+    declared: "housing,Saltillo,regional,2026-01-01,2026-12-31",
+    rates: "MXN,2026-01-01,0.05",
+    lots: """
+      A,pump,2026-04-30,100,1800,USD,0,USD
+      B,pump,2026-05-01,100,1800,USD,0,USD
+      C,pump,2026-09-01,100,2500,USD,0,USD
+      """,
+  }
+
+  folder.use(() => {
+    stdout = """
+      lot,product,verdict,method,content,needed,margin,duty,tipped_by,shift
+      A,pump,qualifies,build_up,41.66,40.00,30.00,45.00,MXN,-4.01
+      B,pump,fails,build_up,0.00,40.00,-720.00,45.00,,
+      C,pump,qualifies,build_up,48.00,40.00,200.00,62.50,regional prices,-16.67
+
+      """
+    expect run_command("f --csv") == CommandResult { stdout }
+  })
+}
+
+test "a set with a mistake stops the run, even if no lot uses it" with scenarios {
+  (parts, message) = each(
+    (
+      """
+        part,supplier,price,currency,from,share
+        controller,Laredo,6,USD,,
+        controller,Laredo,6,USD,2027-01-01,66.66
+        controller,Juarez,7,USD,2027-01-01,33.33
+        """,
+      "the shares of controller from 2027-01-01 add up to 99.99, not 100",
+    ),
+    (
+      "part,supplier,price,currency,share\ncontroller,Laredo,6,USD,50\ncontroller,Laredo,7,USD,50",
+      "the shares of controller name Laredo twice",
+    ),
+  )
+  Folder { parts }.use(() => {
+    expect run_command("f {each("", "--csv", "--lot A")}")
+      == CommandResult { exit_code: 1, stderr: "regional-content: parts.csv, line 3: {message}\n" }
+  })
+}
+
+test "a lot from before a part's first set is a mistake, unless --lot names another"
+    with scenarios {
+  folder = Folder {
+    parts: """
+      part,supplier,price,currency,from
+      stator,Ningbo,10,USD,2026-01-01
+      controller,Laredo,6,USD,2026-03-03
+      stator,Ningbo,11,USD,2026-07-01
+      spare,Ohio,1,USD,2027-01-01
+      """,
+    lists: "fan,stator,1\nfan,board,1\nboard,controller,1",
+    lots: "A,fan,2026-03-02,100,3000,USD,0,USD\nB,fan,2026-03-03,100,3000,USD,0,USD",
+  }
+
+  folder.use(() => {
+    stderr = "regional-content: lots.csv, line 2: controller has no price on or before 2026-03-02\n"
+    expect run_command("f {each("", "--csv", "--lot A")}") == CommandResult { exit_code: 1, stderr }
+    expect run_command("f --lot B").stdout.contains("Foreign parts   1,600.00")
+  })
+}
+
+test "a new price or supplier from October leaves September's lot as it was" with scenarios {
+  with_example(() => {
+    earlier = samples.example_text("parts.csv").lines()[1..].map(row => "{row},\n").join("")
+    october = "controller,{each("Laredo Circuits", "Shenzhen Link")},7.20,USD,2026-10-01"
+    write_file("in/parts.csv", "part,supplier,price,currency,from\n{earlier}{october}")
+    expect run_command("in --lot F-103") == CommandResult { stdout: example_worksheet.utf8_lossy() }
+  })
+}
