@@ -79,7 +79,7 @@ pub fn Export.new(take plant: Factory, reach: Step, piece_lots: Size = 2048) -> 
 fn add_signed(edit texts: List<Text>, text: Str) { texts.append(["{text}", "{text}-"]) }
 
 // Quotes a name if it needs that, and keeps it from running as a formula.
-fn escaped(name: Str) -> Text {
+pub fn escaped(name: Str) -> Text {
   var writer = csv.Writer.for_people(',', line_ending: :lf)
   writer.write_cell(name)
   writer.take_text().trim_suffix("\n")

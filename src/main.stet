@@ -6,6 +6,7 @@ import ./assessment
 import ./export { Export }
 import ./factory { Factory }
 import ./money { Hundredths }
+import ./part_history
 import ./report { Report }
 import ./sheet { Mistake, Name }
 import ./worksheet
@@ -15,24 +16,30 @@ import ./worksheet
 data Options {
   folder: cli.File,
   lot: Name?,              // show the worksheet of just this lot
+  part: Name?,             // print this part's prices and suppliers as CSV, in place of the report
   csv: Bool,               // print a row of CSV for each lot, in place of the report
   currency: Name = "USD",  // the home currency, which rates.csv quotes the others in
   reach: Reach = 50,       // the largest shift to try
   requests: Size = 10,     // the most requests for declarations to list
   allow_unused: Bool,      // only warn of a parts list or a currency that nothing uses
-} where not (csv and lot is not none), "--csv and --lot can't be used together"
+}
+  where not (csv and lot is not none), "--csv and --lot can't be used together",
+    not (part is not none and (csv or lot is not none)), "--part can't be used with --csv or --lot"
 
 type Reach = Hundredths where 0 <= it < 100, "must be a percentage from 0 to 99.99"
 
 Options is cli.Cli {
   folder as "FOLDER",
   lot as "--lot NAME",
+  part as "--part NAME",
   currency as "--currency CODE",
   reach as "--reach PERCENT",
   requests as "--requests N"
 }
 
 data NoSuchLot { name: Text }
+
+data NoSuchPart { name: Text }
 
 data UnusedName { mistake: Mistake }
 
@@ -56,6 +63,9 @@ fn run(options: Options) {
   if options.lot is some(name) {
     lot = plant.lots.named(name) else fail NoSuchLot { name }
     print(worksheet.text(plant, name, lot, reach))
+  } else if options.part is some(name) {
+    part = plant.catalog.find_part(name) else fail NoSuchPart { name }
+    print(part_history.text(plant, part))
   } else if options.csv {
     exported = Export.new(plant, reach)
     print_pieces(exported.piece_count(), piece => exported.piece(piece))
@@ -94,6 +104,7 @@ fn main() -> u8 {
       UnusedName(unused) =>
         complain(1, "{unused.mistake.describe()} (if it's a spare, use --allow-unused)")
       NoSuchLot(missing) => complain(2, "there's no lot named {missing.name}")
+      NoSuchPart(missing) => complain(2, "there's no bought part named {missing.name}")
       io.Error(unreadable) => complain(2, "{unreadable}")
       LostOutput(lost) => complain(3, "the output is incomplete: {lost.cause}")
     }

@@ -360,3 +360,20 @@ pub fn World.results(self, reach: Int) -> Text {
 
   out
 }
+
+// What `--part` should print.
+pub fn World.history(self, part: Int) -> Text {
+  own = @rows.filter(row => row.part == part)
+  suppliers = own.map(row => row.supplier)
+  var out = "from,until,supplier,share,price,currency,lots\n"
+  for row in own.sorted_by(each => (each.from, suppliers.find(each.supplier) else 0)) {
+    from = if row.from == 0 { "" } else { date(row.from) }
+    next = own.map(each => each.from).filter(day => day > row.from).min()
+    until = next.map(day => date(day - 1)) else ""
+    lots = @lots.count(lot => @eighths(lot.product, part) > 0 and @is_in_use(row, lot.day))
+    out.add("{from},{until},s{row.supplier},{hundredths(row.share)},")
+    out.add("{ten_thousandths(row.price)}00,{currencies[row.currency]},{lots}\n")
+  }
+
+  out
+}
