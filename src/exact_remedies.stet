@@ -15,8 +15,8 @@ import ./rules { Rule, Totals }
 import ./vectors { Floats, Ints, lanes }
 
 // A gap has a slot for each of its materials, in rows of `lanes`, and a set of them has a bit for
-// each slot. A basket's slots are in order of price, so that the search can drop whole rows. Any
-// order gives the same answers.
+// each slot. A basket's slots are in order of first day and then price, so that the search can
+// skip or drop whole rows. Any order gives the same answers.
 type Gaps = List<u16>
 
 // What each of a row's gaps costs for one unit, as an estimate and as the low 64 bits of its
@@ -81,7 +81,7 @@ pub fn Finder.new(product: Product, made_of: Recipe, is_requested: fn(Size) -> B
 
     first = finder.gaps.size
     is_exact = missing.all(each => each.material.cost.low == each.material.cost.high)
-    missing.sort_by(each => each.material.cost.high)
+    missing.sort_by(each => (each.material.days.first, each.material.cost.high))
     for each in missing { finder.add(each, is_requested(each.material.source)) }
     finder.baskets.push(Basket {
       currency: bought.currency,
@@ -122,13 +122,13 @@ pub simd fn Finder.find(
   totals: Totals,
   edit found: [u8],
 ) -> Prospect {
-  for number in 0..@baskets.size {
-    basket = @baskets[number]
-    @cost(basket, market.rate(basket.currency, date), units)
-  }
-
   if not @lacking.has(date) {
     @lacking[date] = @lacking_on(made_of, market.day_numbers([date; lanes])[0])
+  }
+
+  for number in 0..@baskets.size {
+    basket = @baskets[number]
+    @cost(basket, date, market.rate(basket.currency, date), units)
   }
 
   prospect = @mark(date, totals)
@@ -150,10 +150,11 @@ inline fn Finder.mark(edit self, date: Int, totals: Totals) -> Prospect {
   var won = Sum {}, open = Sum {}
   for row, gaps in @lacking[date] {
     (requested, others) = (gaps & @requested[row], gaps & ~@requested[row])
-    won.add(requested, @lows[row], @highs[row])
-    open.add(others, @lows[row], @highs[row])
     @marked[row] = requested
-    if others != 0 { @candidates.push(Candidates { row: u32(row), gaps: others }) }
+    if requested != 0 { won.add(requested, @lows[row], @highs[row]) }
+    if others == 0 { continue }
+    open.add(others, @lows[row], @highs[row])
+    @candidates.push(Candidates { row: u32(row), gaps: others })
   }
 
   so_far = rescue.declared(totals, won.bounds())
@@ -180,9 +181,11 @@ fn Finder.lacking_on(self, made_of: Recipe, day: Int) -> Gaps {
 
 // Its last row may run into the next basket, which then writes over those lanes. A material that
 // the lot doesn't use may get any cost, since the lot doesn't lack it.
-inline fn Finder.cost(edit self, basket: Basket, rate: Int, units: Int) {
+inline fn Finder.cost(edit self, basket: Basket, date: Int, rate: Int, units: Int) {
   (scale, estimate) = (units *% rate, F64(units) * F64(rate))
+  lacking = @lacking[date]
   for row in basket.first / lanes..basket.end.ceil_div(lanes) {
+    if lacking[row] == 0 { continue }
     var (low, high) = @high_prices[row].in_cents(scale, estimate)
     if not basket.is_exact { low = @low_prices[row].in_cents(scale, estimate).0 }
     skipped = basket.first - row * lanes
