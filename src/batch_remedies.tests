@@ -1,18 +1,8 @@
 import sim
-import ./close_calls { close_shortfall, plain_remedy }
-import ./costing { Costing }
+import ./close_calls { close_shortfall, plain_remedy, short_by }
+import ./costing
 import ./factories
 import ./factory { Factory }
-import ./money { Bounds }
-import ./rules { Rule, Totals }
-
-// A foreign part wins back its upper bound by build-down, and its lower bound by build-up.
-fn short_by(costs: Costing, shortfall: Int, is_build_up: Bool) -> (Rule, Costing) {
-  totals = costs.totals
-  sale = if is_build_up { totals.regional + shortfall } else { totals.foreign - shortfall }
-  rule = if is_build_up { Rule { build_up: 10_000 } } else { Rule { build_down: 0 } }
-  (rule, Costing { ..costs, totals: Totals { ..totals, sale: Bounds { low: sale, high: sale } } })
-}
 
 fn compare_with_plain(plant: Factory) {
   market = Market.new(plant)

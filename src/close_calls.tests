@@ -2,8 +2,10 @@
 import sim
 import ./batch_remedies { Prospect }
 import ./costing { Costing }
+import ./money { Bounds }
+import ./recipe { Recipe }
 import ./rescue
-import ./rules { Rule }
+import ./rules { Rule, Totals }
 
 pub fn plain_remedy(rule: Rule, costs: Costing, requested: Set<Size>) -> (Prospect, List<Size>) {
   var case = rescue.case_for(rule, costs, 1) else return (:hopeless, [])
@@ -25,4 +27,22 @@ pub fn close_shortfall(costs: Costing, requested: Set<Size>, is_build_up: Bool) 
   end = Sim.below(others.size + 1)
   won += others[sim.one_of([0, max(end - 1, 0)])..end].sum()
   max(min(won + Sim.below(9) - 4, costs.totals.foreign), 1)
+}
+
+// A foreign part wins back its upper bound by build-down, and its lower bound by build-up.
+pub fn short_by(costs: Costing, shortfall: Int, is_build_up: Bool) -> (Rule, Costing) {
+  totals = costs.totals
+  sale = if is_build_up { totals.regional + shortfall } else { totals.foreign - shortfall }
+  rule = if is_build_up { Rule { build_up: 10_000 } } else { Rule { build_down: 0 } }
+  (rule, Costing { ..costs, totals: Totals { ..totals, sale: Bounds { low: sale, high: sale } } })
+}
+
+// The sources of a set of gaps, in rising order.
+pub fn sources_in(set: [u8], made_of: Recipe) -> List<Size> {
+  var sources = List<Size>()
+  for gap in 0..8 * set.size {
+    if ((set[gap / 8] >> (gap % 8)) & 1) == 1 { sources.push(made_of.gap_sources[gap]) }
+  }
+
+  sources.sorted()
 }

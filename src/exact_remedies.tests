@@ -46,13 +46,7 @@ fn compare_with_plain(plant: Factory) {
       totals = close_totals(costs, requested)
       (prospect, sources) = plain_remedy(rule, Costing { ..costs, totals }, requested)
       expect finder.find(market, made_of, date, lot.units, totals, edit found) == prospect
-
-      var marked = List<Size>()
-      for gap in 0..8 * found.size {
-        if ((found[gap / 8] >> (gap % 8)) & 1) == 1 { marked.push(made_of.gap_sources[gap]) }
-      }
-
-      if prospect != :hopeless { expect marked.sorted() == sources }
+      if prospect != :hopeless { expect close_calls.sources_in(found, made_of) == sources }
     }
   }
 }

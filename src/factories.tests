@@ -248,10 +248,11 @@ pub fn hair_factory() -> Factory {
 }
 
 // Its parts cost a few quarters of a cent, so many round up to the same cent but not down.
-pub fn tied_factory() -> Factory {
+// `step` is in millionths.
+pub fn tied_factory(step: Int = 2500) -> Factory {
   var parts = "part,supplier,price,currency\n", lists = "assembly,component,quantity\n"
   for part in 0..2 + Sim.below(40) {
-    price = SixPlaces.units(2500 * any_number(12, false))
+    price = SixPlaces.units(step * any_number(12, false))
     parts.add("p{part},own,{price},{sim.one_of(["USD", "MXN"])}\n")
     lists.add("fan,p{part},1\n")
   }

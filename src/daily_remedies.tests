@@ -1,0 +1,62 @@
+import sim
+import ./close_calls { close_shortfall, plain_remedy, short_by }
+import ./costing
+import ./factories
+import ./factory { Factory }
+import ./samples
+
+// Returns how many of its tries were left in doubt.
+fn compare_with_plain(plant: Factory) -> Int {
+  market = Market.new(plant)
+  lots = samples.all_lots(plant.lots)
+  (product, made_of) = (plant.products[lots[0].product], recipe.all(plant)[lots[0].product])
+  rarity = sim.one_of([2, 5, 999])
+  requested = Set.of(made_of.gap_sources.filter(_ => Sim.below(rarity) == 0))
+  var list = PriceList.new(made_of, source => requested.has(source)), doubts = 0
+  var found = List.filled(8 * batch_remedies.words_for(made_of), u8(255))
+
+  for lot in lots.filter(each => each.product == lots[0].product) {
+    costs = costing.cost(plant, lot)
+    if costs.totals.foreign == 0 { continue }
+    date = plant.lots.dates.find(lot.date) else panic("each lot's date is listed")
+    list.set_date(market, product, made_of, date)
+    for attempt in 0..16 {
+      is_build_up = attempt % 2 == 0
+      shortfall = close_shortfall(costs, requested, is_build_up)
+      answer = list.find(Need { units: lot.units, shortfall }, edit found)
+      if answer == :unsure {
+        doubts += 1
+        continue
+      }
+
+      (rule, short) = short_by(costs, shortfall, is_build_up)
+      (prospect, sources) = plain_remedy(rule, short, requested)
+      expect answer == prospect
+      if prospect != :hopeless { expect close_calls.sources_in(found, made_of) == sources }
+    }
+  }
+
+  doubts
+}
+
+test "a shortfall that's within cents of a remedy gets the plain version's answer, or none" (
+  _run: u32,
+) {
+  _ = compare_with_plain(factories.any_factory(3, sim.one_of([3, 12, 12, 80])))
+}
+
+test "so does one of billions of units, whose parts' costs were rounded" (_run: u32) {
+  _ = compare_with_plain(factories.bulk_factory())
+}
+
+test "so does one whose part costs a hair more than whole cents" (_run: u32) {
+  _ = compare_with_plain(factories.hair_factory())
+}
+
+test "so does one whose parts tie once they're rounded" (_run: u32) {
+  _ = compare_with_plain(factories.tied_factory())
+}
+
+test "prices of whole cents leave no doubt, even if they tie" (_run: u32) {
+  expect compare_with_plain(factories.tied_factory(10_000)) == 0
+}
