@@ -1,9 +1,11 @@
 // Some of one product's failing lots, and the duty that each remedy would rescue among them.
 import ./batch_costing { Costs }
 import ./batch_remedies { Prospect, Remedies }
+import ./daily_remedies { Need, PriceList }
 import ./declarations { Days }
 import ./exact_remedies { Finder }
 import ./factory { Factory }
+import ./grouping { Grouping }
 import ./market { Market }
 import ./recipe { Recipe }
 import ./rescue { Sources }
@@ -17,21 +19,18 @@ pub data Evidence { plant: read Factory, market: read Market, recipes: [Recipe],
 // Some rows of one block's losses.
 pub data Rows { block: Size, first: Size, end: Size }
 
+// How remedies are looked for. Lots that the first two leave in doubt go to the referee.
+pub type Search = by_date | by_batch | by_lot
+
 pub type Cohort {
   pub readonly product: Size,
-  tries_batches: Bool,  // If not, every lot goes straight to the referee.
   rows: List<Rows>,
   is_open: List<Bool>,  // A lot is closed once it's rescued, or known to be hopeless.
   pub readonly tally: Tally = Tally {},
 }
 
-pub fn Cohort.new(product: Size, tries_batches: Bool, take rows: List<Rows>) -> Cohort {
-  Cohort {
-    product,
-    tries_batches,
-    is_open: List.filled(rows.sum(each => each.end - each.first), true),
-    rows,
-  }
+pub fn Cohort.new(product: Size, take rows: List<Rows>) -> Cohort {
+  Cohort { product, is_open: List.filled(rows.sum(each => each.end - each.first), true), rows }
 }
 
 // The lists that aren't of sets have an item for each of the recipe's gaps.
@@ -67,8 +66,19 @@ fn Outline.of(set: [u8], made_of: Recipe) -> Outline {
 
 data Member { date: Int, units: Int, shortfall: Int, duty: Int, position: Int }
 
-// Counts the open lots afresh, given the sources that have been requested so far.
-pub fn Cohort.count(edit self, evidence: Evidence, requested: Set<Size>) {
+// With more gaps than this, it's quicker to take each lot by itself than to sort their costs.
+const max_sorted_gaps = 512
+
+// A batch looks at every lapse for each lot, and a date's list sorts the gaps for all of its lots.
+fn quickest_search(made_of: Recipe, lots: Size, dates: Size) -> Search {
+  gaps = made_of.gap_sources.size
+  if gaps > max_sorted_gaps { return :by_lot }
+  if lots * made_of.lapses.size >= 16 * dates * gaps { :by_date } else { :by_batch }
+}
+
+// Counts the open lots afresh, given the sources that have been requested so far. Every search
+// gives the same answers.
+pub fn Cohort.count(edit self, evidence: Evidence, requested: Set<Size>, chosen: Search?) {
   // No duty is promised twice: it's that of lots that were open, and that are now closed for good.
   claim none_reopens(old @is_open, @is_open)
   claim if (old self).open_members(evidence.losses) returns members {
@@ -77,9 +87,12 @@ pub fn Cohort.count(edit self, evidence: Evidence, requested: Set<Size>) {
 
   made_of = evidence.recipes[@product]
   gap_count = made_of.gap_sources.size
-  var remedies: Remedies? = none
-  if @tries_batches {
-    remedies = Remedies.new(made_of, source => requested.has(source))
+  members = @open_members(evidence.losses)
+  var remedies: Remedies? = none, answers: Answers? = none
+  match chosen else quickest_search(made_of, members.size, evidence.plant.lots.dates.size) {
+    :by_date => answers = Answers.of(evidence, @product, members, requested)
+    :by_batch => remedies = Remedies.new(made_of, source => requested.has(source))
+    :by_lot => {}
   }
 
   product = evidence.plant.products[@product]
@@ -92,7 +105,6 @@ pub fn Cohort.count(edit self, evidence: Evidence, requested: Set<Size>) {
 
   var sets = Vocabulary.new(), gaps = List.filled(8 * batch_remedies.words_for(made_of), u8(0))
 
-  members = @open_members(evidence.losses)
   for first in 0..members.size by lanes {
     // Only the members that have been counted so far have promised anything.
     invariant tally.is_covered_by(members.first_items(first), @is_open)
@@ -117,6 +129,9 @@ pub fn Cohort.count(edit self, evidence: Evidence, requested: Set<Size>) {
       if remedies is some(batched) {
         for word, each in batched.gaps { gaps.store_le64(8 * word, each[k]) }
         prospect = batched.prospect(k)
+      } else if answers is some(found) {
+        gaps.copy_from(found.sets.chunk(first + k, gaps.size))
+        prospect = found.prospects[first + k]
       }
 
       if prospect == :unsure { prospect = referee.settle(evidence, self, member, edit gaps) }
@@ -161,6 +176,33 @@ pub fn Cohort.count(edit self, evidence: Evidence, requested: Set<Size>) {
   }
 
   @tally = tally
+}
+
+// Each member's prospect and set of gaps, as they're found a date at a time.
+data Answers { prospects: List<Prospect>, sets: List<u8> }
+
+fn Answers.of(
+  evidence: Evidence,
+  product: Size,
+  members: [Member],
+  requested: Set<Size>,
+) -> Answers {
+  made_of = evidence.recipes[product]
+  (dates, size) = (evidence.plant.lots.dates.size, 8 * batch_remedies.words_for(made_of))
+  var prices = PriceList.new(made_of, source => requested.has(source))
+  var prospects = List.filled(members.size, Prospect.unsure)
+  var sets = List.filled(members.size * size, u8(0))
+  by_date = Grouping.of(members.map(member => u32(member.date)), dates)
+  for date in 0..dates {
+    if by_date.members(date).is_empty() { continue }
+    prices.set_date(evidence.market, evidence.plant.products[product], made_of, date)
+    for at in by_date.members(date) {
+      need = Need { units: members[at].units, shortfall: members[at].shortfall }
+      prospects[at] = prices.find(need, edit sets[at * size..(at + 1) * size])
+    }
+  }
+
+  Answers { prospects, sets }
 }
 
 spec fn none_reopens(before: [Bool], after: [Bool]) -> Bool {

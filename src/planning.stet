@@ -3,9 +3,10 @@
 // A lot may need several, so finding the best few is as hard as set cover. The plan is greedy: each
 // request is the one that rescues the most duty per declaration, once the earlier ones are met.
 import parallel
-import ./cohort { Cohort, Evidence, Outline, Rows }
+import ./cohort { Cohort, Evidence, Outline, Rows, Search }
 import ./declarations { Days }
 import ./rescue { Sources }
+import ./results { Losses }
 
 // Declarations to ask for together, with the lots that they rescue and no earlier request does.
 pub data Request { sources: Sources, lots: Size = 0, duty: i128 = 0 }
@@ -18,20 +19,21 @@ pub data Plan {
   periods: Map<Size, Days> = Map(),
 }
 
-// A product with more failing lots than this is shared among several cores.
-const usual_cohort_size = 4096
-
-// With more gaps than this, it's quicker to take each lot by itself than to sort a batch's costs.
-const usual_batch_gaps = 512
+// A product with more failing lots than this is shared among several cores. If there are very many,
+// each core takes more, so that more of them have the same date.
+fn usual_cohort_size(losses: [Losses]) -> Size {
+  max(4096, losses.sum(lost => lost.stakes.size) / 32)
+}
 
 pub fn plan(
   evidence: Evidence,
   max_requests: Size,
-  cohort_size: Size = usual_cohort_size,
-  batch_gaps: Size = usual_batch_gaps,
+  cohort_size: Size? = none,
+  search: Search? = none,
 ) -> Plan {
-  var cohorts = cohorts_of(evidence, cohort_size, batch_gaps), requested = Set<Size>()
-  cohorts.parallel_each((_, edit each) => each.count(evidence, requested))
+  var cohorts = cohorts_of(evidence, cohort_size else usual_cohort_size(evidence.losses))
+  var requested = Set<Size>()
+  cohorts.parallel_each((_, edit each) => each.count(evidence, requested, search))
 
   var made = Plan { rescuable_duty: cohorts.sum(each => each.tally.open_duty) }
   var standings = Standings.new(evidence, cohorts)
@@ -43,7 +45,7 @@ pub fn plan(
     affected = standings.cohorts_lacking(request.sources)
     recounted = parallel.map(affected, number => {
       var each = cohorts[number]
-      each.count(evidence, requested)
+      each.count(evidence, requested, search)
       each
     })
 
@@ -67,10 +69,9 @@ pub fn plan(
   made
 }
 
-fn cohorts_of(evidence: Evidence, cohort_size: Size, batch_gaps: Size) -> List<Cohort> {
+fn cohorts_of(evidence: Evidence, cohort_size: Size) -> List<Cohort> {
   var cohorts = List<Cohort>()
-  for product, made_of in evidence.recipes {
-    tries_batches = made_of.gap_sources.size <= batch_gaps
+  for product in 0..evidence.recipes.size {
     var rows = List<Rows>(), size = 0
     for block, lost in evidence.losses {
       (first, end) = (lost.starts[product], lost.starts[product + 1])
@@ -78,12 +79,12 @@ fn cohorts_of(evidence: Evidence, cohort_size: Size, batch_gaps: Size) -> List<C
       rows.push(Rows { block, first, end })
       size += end - first
       if size >= cohort_size {
-        cohorts.push(Cohort.new(product, tries_batches, rows.take()))
+        cohorts.push(Cohort.new(product, rows.take()))
         size = 0
       }
     }
 
-    if size > 0 { cohorts.push(Cohort.new(product, tries_batches, rows)) }
+    if size > 0 { cohorts.push(Cohort.new(product, rows)) }
   }
 
   cohorts

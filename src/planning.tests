@@ -29,7 +29,7 @@ test "the plan is the plain version's" (_run: u32) {
   expected = plain_plan(plant, 6)
   found = results.assess_all(edit plant, 0, keep_losses: true)
   evidence = Evidence { plant, market: found.market, recipes: found.recipes, losses: found.losses }
-  for batch_gaps in [0, usual_batch_gaps] {
-    expect plan(evidence, 6, sim.one_of([1, 99]), batch_gaps) == expected
+  for search in Search.all {
+    expect plan(evidence, 6, Size(sim.one_of([1, 99])), search) == expected
   }
 }
