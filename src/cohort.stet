@@ -70,10 +70,11 @@ data Member { date: Int, units: Int, shortfall: Int, duty: Int, position: Int }
 const max_sorted_gaps = 512
 
 // A batch looks at every lapse for each lot, and a date's list sorts the gaps for all of its lots.
-fn quickest_search(made_of: Recipe, lots: Size, dates: Size) -> Search {
+// Finding a lot in that list takes about as long as 32 lapses, and sorting a gap as long as 8.
+pub fn quickest_search(made_of: Recipe, lots: Size, dates: Size) -> Search {
   gaps = made_of.gap_sources.size
   if gaps > max_sorted_gaps { return :by_lot }
-  if lots * made_of.lapses.size >= 16 * dates * gaps { :by_date } else { :by_batch }
+  if lots * (made_of.lapses.size - 32) >= 8 * dates * gaps { :by_date } else { :by_batch }
 }
 
 // Counts the open lots afresh, given the sources that have been requested so far. Every search
@@ -193,7 +194,7 @@ fn Answers.of(
   var prospects = List.filled(members.size, Prospect.unsure)
   var sets = List.filled(members.size * size, u8(0))
   by_date = Grouping.of(members.map(member => u32(member.date)), dates)
-  for date in 0..dates {
+  for date in evidence.plant.lots.dates.sorted_indexes((a, b) => a < b) {
     if by_date.members(date).is_empty() { continue }
     prices.set_date(evidence.market, evidence.plant.products[product], made_of, date)
     for at in by_date.members(date) {

@@ -3,14 +3,16 @@
 // They all have their gaps in the same order of price, so those are sorted and added up just once.
 // Nothing is rounded, and a lot is left to exact_remedies.stet if rounding could change its answer.
 import ./batch_remedies { Prospect }
+import ./declarations { Days }
 import ./fine { per_cent }
 import ./market { Market }
 import ./products { Product }
 import ./recipe { Recipe }
+import ./supplies { always }
 import ./vectors { lanes, nearest_int }
 
 // A gap's bounds for one unit, of which there are `per_cent` to a cent.
-data Price { high: i128, low: i128, gap: u32, is_whole: Bool }
+data Price { high: i128 = 0, low: i128 = 0, is_whole: Bool = true, gap: u32, lapse: u32 }
 
 // The upper bound of some gaps for one unit, and how many of them aren't whole cents.
 data Total { high: i128 = 0, fractions: Int = 0 }
@@ -21,12 +23,18 @@ fn Total.plus(self, price: Price) -> Total {
 
 pub type PriceList {
   is_requested: List<Bool>,  // By gap.
-  spread: i128 = 0,          // How far the lower bounds are below the upper ones, in all.
-  requested: List<u8>,       // The set of requested gaps that the date lacks.
 
-  // The other gaps, dearest first, and how far each is from the nearest price that isn't the same.
+  // The days that have the same lapses as the list's date, and each basket's rate on that date.
+  days: Days? = none,
+  rates: List<Int>,
+
+  // The gaps that the date lacks. Those that aren't requested are dearest first.
+  requested: List<Price> = [],
   prices: List<Price> = [],
-  distances: List<i128> = [],
+
+  spread: i128 = 0,            // How far the lower bounds are below the upper ones, in all.
+  distances: List<i128> = [],  // How far each price is from the nearest that isn't the same.
+  requested_set: List<u8>,
 
   // For each number of the dearest from 0 on: their set, and their total with the requested gaps.
   sets: List<u8> = [],
@@ -36,42 +44,70 @@ pub type PriceList {
 pub fn PriceList.new(made_of: Recipe, is_requested: fn(Size) -> Bool) -> PriceList {
   PriceList {
     is_requested: made_of.gap_sources.map(source => is_requested(source)),
-    requested: List.filled(8 * batch_remedies.words_for(made_of), 0),
+    rates: List.filled(made_of.baskets.size, 0),
+    requested_set: List.filled(8 * batch_remedies.words_for(made_of), 0),
   }
 }
 
-// Takes the date of a lot of this product in which the plain version finds no mistake.
+// Takes the date of a lot of this product in which the plain version finds no mistake. It's
+// quickest with the dates in order, since little changes from one to the next.
 pub fn PriceList.set_date(edit self, market: Market, product: Product, made_of: Recipe, date: Int) {
   day = market.day_numbers([date; lanes])[0]
-  var total = Total {}
-  @spread = 0
-  @requested.fill(0)
+  rates = made_of.baskets.map(basket => market.rate(basket.currency, date))
+  has_gaps = @days is some(days) and days.has(day)
+  if has_gaps and rates == @rates { return }
+  if not has_gaps { @list_gaps(made_of, day) }
+  @rates = rates
+
+  for edit price in @requested { price.convert(product, made_of, @rates) }
+  for edit price in @prices { price.convert(product, made_of, @rates) }
+  @prices.sort_with((a, b) => a.high > b.high or (a.high == b.high and a.gap < b.gap))
+  @add_up()
+  @measure_distances()
+}
+
+fn PriceList.list_gaps(edit self, made_of: Recipe, day: Int) {
+  @requested.clear()
   @prices.clear()
-  for lapse in made_of.lapses {
-    if not lapse.days.has(day) { continue }
-    bought = product.purchases[lapse.basket]
-    (cost, rate) = (bought.materials[lapse.material].cost, market.rate(bought.currency, date))
-    (high, low) = (cost.high * rate, cost.low * rate)
-    is_whole = high == low and high == i128(nearest_int(lapse.cost * F64(rate))) * per_cent
-    price = Price { high, low, gap: lapse.gap, is_whole }
-    @spread += high - low
-    if @is_requested[lapse.gap] {
-      total = total.plus(price)
-      include(edit @requested, lapse.gap)
+  var days = copy always
+  for number, lapse in made_of.lapses {
+    if lapse.days.last < day {
+      days.first = max(days.first, lapse.days.last + 1)
+    } else if lapse.days.first > day {
+      days.last = min(days.last, lapse.days.first - 1)
     } else {
-      @prices.push(price)
+      days = days.overlap(lapse.days) else panic("both have the day")
+      edit list = if @is_requested[lapse.gap] { @requested } else { @prices }
+      list.push(Price { gap: lapse.gap, lapse: u32(number) })
     }
   }
 
-  @prices.sort_by(price => (-price.high, price.gap))
-  @add_up(total)
-  @measure_distances()
+  @days = days
+}
+
+// No lot's parts are over the limit, so neither these products nor a Need's can wrap.
+inline fn Price.convert(edit self, product: Product, made_of: Recipe, rates: [Int]) {
+  lapse = made_of.lapses[@lapse]
+  cost = product.purchases[lapse.basket].materials[lapse.material].cost
+  rate = rates[lapse.basket]
+  (@high, @low) = (cost.high *% i128(rate), cost.low *% i128(rate))
+  @is_whole = @high == @low and @high == i128(nearest_int(lapse.cost * F64(rate))) * per_cent
 }
 
 fn include(edit set: [u8], gap: u32) { set[gap / 8] |= u8(1) << (gap % 8) }
 
-fn PriceList.add_up(edit self, requested: Total) {
-  size = @requested.size
+fn PriceList.add_up(edit self) {
+  @spread =
+    @requested.sum(price => price.high - price.low) + @prices.sum(price => price.high - price.low)
+
+  var requested = Total {}
+  @requested_set.fill(0)
+  for price in @requested {
+    requested = requested.plus(price)
+    include(edit @requested_set, price.gap)
+  }
+
+  size = @requested_set.size
   @totals.clear()
   @totals.push(requested)
   @sets.clear()
@@ -106,11 +142,11 @@ pub data Need { units: Int, shortfall: Int }
 // By any method, declaring a gap wins something between its rounded bounds. Rounding moves each
 // fraction by less than a cent, and leaves a whole number of cents in all.
 fn Need.is_surely_met(self, total: Total, spread: i128) -> Bool {
-  (total.high - spread) * @units >= i128(@shortfall + max(total.fractions - 1, 0)) * per_cent
+  (total.high - spread) *% i128(@units) >= i128(@shortfall + max(total.fractions - 1, 0)) * per_cent
 }
 
 fn Need.is_surely_unmet(self, total: Total) -> Bool {
-  total.high * @units <= i128(@shortfall - max(total.fractions, 1)) * per_cent
+  total.high *% i128(@units) <= i128(@shortfall - max(total.fractions, 1)) * per_cent
 }
 
 // Sets a bit in `found` for each gap of the lot's remedies or, if it's rescued, for each requested
@@ -120,7 +156,7 @@ pub fn PriceList.find(self, need: Need, edit found: [u8]) -> Prospect {
   if taken == @totals.size { return :hopeless }
   if not need.is_surely_met(@totals[taken], @spread) { return :unsure }
   if taken == 0 {
-    found.copy_from(@requested)
+    found.copy_from(@requested_set)
     return :rescued
   }
 
@@ -132,7 +168,7 @@ pub fn PriceList.find(self, need: Need, edit found: [u8]) -> Prospect {
   }
 
   // Equal prices go by their sources in every lot, but close ones may tie once they're rounded.
-  if @distances[taken - 1] * need.units < per_cent { return :unsure }
+  if @distances[taken - 1] *% i128(need.units) < per_cent { return :unsure }
   found.copy_from(@sets.chunk(taken, found.size))
   :together
 }

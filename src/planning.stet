@@ -6,7 +6,6 @@ import parallel
 import ./cohort { Cohort, Evidence, Outline, Rows, Search }
 import ./declarations { Days }
 import ./rescue { Sources }
-import ./results { Losses }
 
 // Declarations to ask for together, with the lots that they rescue and no earlier request does.
 pub data Request { sources: Sources, lots: Size = 0, duty: i128 = 0 }
@@ -19,20 +18,16 @@ pub data Plan {
   periods: Map<Size, Days> = Map(),
 }
 
-// A product with more failing lots than this is shared among several cores. If there are very many,
-// each core takes more, so that more of them have the same date.
-fn usual_cohort_size(losses: [Losses]) -> Size {
-  max(4096, losses.sum(lost => lost.stakes.size) / 32)
-}
+// A product with more failing lots than this is shared among several cores.
+const usual_cohort_size = 4096
 
 pub fn plan(
   evidence: Evidence,
   max_requests: Size,
-  cohort_size: Size? = none,
+  cohort_size: Size = usual_cohort_size,
   search: Search? = none,
 ) -> Plan {
-  var cohorts = cohorts_of(evidence, cohort_size else usual_cohort_size(evidence.losses))
-  var requested = Set<Size>()
+  var cohorts = cohorts_of(evidence, cohort_size), requested = Set<Size>()
   cohorts.parallel_each((_, edit each) => each.count(evidence, requested, search))
 
   var made = Plan { rescuable_duty: cohorts.sum(each => each.tally.open_duty) }
@@ -69,9 +64,13 @@ pub fn plan(
   made
 }
 
-fn cohorts_of(evidence: Evidence, cohort_size: Size) -> List<Cohort> {
+fn cohorts_of(evidence: Evidence, usual_size: Size) -> List<Cohort> {
+  // In a larger cohort, more lots share each date's list. The cores still have several each.
+  large_size = max(usual_size, evidence.losses.sum(lost => lost.stakes.size) / 32)
   var cohorts = List<Cohort>()
-  for product in 0..evidence.recipes.size {
+  for product, made_of in evidence.recipes {
+    search = cohort.quickest_search(made_of, large_size, evidence.plant.lots.dates.size)
+    cohort_size = if search == :by_date { large_size } else { usual_size }
     var rows = List<Rows>(), size = 0
     for block, lost in evidence.losses {
       (first, end) = (lost.starts[product], lost.starts[product + 1])

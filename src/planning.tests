@@ -30,6 +30,6 @@ test "the plan is the plain version's" (_run: u32) {
   found = results.assess_all(edit plant, 0, keep_losses: true)
   evidence = Evidence { plant, market: found.market, recipes: found.recipes, losses: found.losses }
   for search in Search.all {
-    expect plan(evidence, 6, Size(sim.one_of([1, 99])), search) == expected
+    expect plan(evidence, 6, sim.one_of([1, 99]), search) == expected
   }
 }
