@@ -1,6 +1,6 @@
 // Quantities and costs that are finer than a cent. Each is kept as a lower and an upper bound, so
 // that it can be rounded against the lot once we know whether it's foreign.
-import ./money { Bounds, Share, max_lot_cents }
+import ./money { Bounds, Share, hundred_percent, max_lot_cents }
 
 pub const trillion = 1_000_000_000_000
 
@@ -58,6 +58,9 @@ pub fn Fine.priced(self, price: Factor, share: Share) -> Fine {
   claim if succeeds {
     is_ceiling(result.high, @high * (price.units * share), per_trillionth)
   }
+
+  // This gives the same bounds, and is quicker with its smaller numbers.
+  if share == hundred_percent { return @times(price) }
 
   scale = i128(price.units) * share
   low = @low.mul_div(scale, per_trillionth, :floor) else fail TooLarge {}
