@@ -1,5 +1,7 @@
 # Writes a factory whose products each have 5,000 parts to `folder`. As it stands, it has one
 # product, 50,000 lots on one day, 500 prices in dollars and no declarations. These vary it:
+#   parts       how many parts each product has
+#   lots        how many lots there are
 #   products    how many products there are, each with its own quantities
 #   currencies  how many currencies the parts are in, with a new rate each day
 #   days        how many days the lots are spread over
@@ -13,6 +15,8 @@ function date(day) {
 }
 
 BEGIN {
+  if (!parts) parts = 5000
+  if (!lots) lots = 50000
   if (!products) products = 1
   if (!currencies) currencies = 1
   if (!days) days = 1
@@ -30,7 +34,7 @@ BEGIN {
   origins = folder "/declarations.csv"
   print "part,supplier,price,currency" > file
   print "part,supplier,origin,from,until" > origins
-  for (n = 1; n <= 5000; n++) {
+  for (n = 1; n <= parts; n++) {
     c = n * 7 % 4999 % currencies
     printf "p%d,s%d,%.4f,%s\n", n, n % 70, (1 + n % prices) * 5.01 / (prices + 1),
       (c ? "C" c : "USD") > file
@@ -46,17 +50,18 @@ BEGIN {
   print "product,build_down,build_up,net_cost,duty_saved" > rules
   for (m = 0; m < products; m++) {
     printf "car%s,75,,65,2.5\n", (m ? m : "") > rules
-    for (n = 1; n <= 5000; n++)
+    for (n = 1; n <= parts; n++)
       printf "car%s,p%d,%s\n", (m ? m : ""), n, (m ? 0.5 + n * m % 11 / 10 : 1) > file
   }
 
   file = folder "/lots.csv"
   print "lot,product,date,units,sale_value,sale_currency,own_cost,own_currency" > file
-  for (n = 1; n <= 50000; n++) {
+  for (n = 1; n <= lots; n++) {
     m = n % 4999 % products
     count = 1 + n % units
     printf "L%d,car%s,%s,%d,%d,USD,%d,USD\n", n, (m ? m : ""),
-      date(first_day + n * 31 % 49999 % days), count, count * (18000 + (alike ? 0 : n % 7001)),
-      count * (2000 + (alike ? 0 : n % 2001)) > file
+      date(first_day + n * 31 % 49999 % days), count,
+      count * (18000 + (alike ? 0 : n % 7001)) * parts / 5000,
+      count * (2000 + (alike ? 0 : n % 2001)) * parts / 5000 > file
   }
 }
