@@ -159,10 +159,11 @@ fn Catalog.add_parts(edit self, listings: [Listing], by_part: Grouping, file: St
 
     rows.sort_by(row => (row.supply.days.first, row.supply.source))
     first = u32(@supplies.size)
-    supplies.add_part(rows, edit @supplies) catch bad {
+    own = supplies.of_part(rows) catch bad {
       fail Place { file, line: bad.row.line }.mistake(@describe(bad))
     }
 
+    @supplies.extend(own)
     @parts.push(Part { first, end: u32(@supplies.size) })
   }
 }
@@ -216,6 +217,7 @@ fn histories_of(
   suppliers: [Str],
 ) -> List<History> {
   require numbers.size == all.size, suppliers.size == sources.size
+  require every source in sources { source.part < part_count }
   claim result.size == sources.size
   claim every source, history in result {
     is_history_of(history, sources[source].part, suppliers[source], all, numbers)

@@ -2,7 +2,7 @@
 part proofs/products
 
 import csv
-import ./catalog { Catalog }
+import ./catalog { Catalog, Part }
 import ./declarations { Days }
 import ./fine { Factor, Fine, SixPlaces, TooLarge, per_trillionth }
 import ./grouping { Grouping }
@@ -179,8 +179,15 @@ pub spec fn is_priced(values: Values, weights: Values, catalog: Catalog) -> Bool
 // Each part is worth what all of its supplies are.
 pub spec fn is_shared(values: Values, by_supply: Values, catalog: Catalog) -> Bool {
   every number, part in catalog.parts {
-    values.part(number) == range_list(part.first, part.end).sum(supply => by_supply.part(supply))
+    values.part(number) == worth(by_supply, part.first, part.end)
   }
+}
+
+// What a range of the supplies is worth.
+pub spec fn worth(by_supply: Values, first: Int, end: Int) -> Int {
+  decreases max(end - first, 0)
+
+  if end <= first { 0 } else { worth(by_supply, first, end - 1) + by_supply.part(end - 1) }
 }
 
 pub spec fn least_cost(materials: [Material], weights: Values) -> Int {
@@ -296,12 +303,40 @@ fn by_supply(needs: [Need], catalog: Catalog) -> List<Need> {
 
   var found = List<Need>()
   found.reserve(needs.size)
-  for need in needs {
-    part = catalog.parts[need.part]
-    for supply in part.first..part.end { found.push(Need { ..need, part: supply }) }
+  for done, need in needs {
+    invariant every values: Values {
+      every shared: Values {
+        if is_shared(values, shared, catalog) {
+          shared.least(found) == values.least(needs[..done])
+            and shared.most(found) == values.most(needs[..done])
+        }
+      }
+    }
+
+    repeat(need.quantity, catalog.parts[need.part], edit found)
   }
 
   found
+}
+
+inline fn repeat(quantity: Fine, part: Part, edit found: List<Need>) {
+  claim every shared: Values {
+    shared.least(found)
+        == shared.least(old found) + quantity.low * worth(shared, part.first, part.end)
+      and shared.most(found)
+        == shared.most(old found) + quantity.high * worth(shared, part.first, part.end)
+  }
+
+  for supply in part.first..part.end {
+    invariant every shared: Values {
+      shared.least(found)
+          == shared.least(old found) + quantity.low * worth(shared, part.first, supply)
+        and shared.most(found)
+          == shared.most(old found) + quantity.high * worth(shared, part.first, supply)
+    }
+
+    found.push(Need { part: supply, quantity })
+  }
 }
 
 inline fn materials_for(needs: [Need], positions: [u32], catalog: Catalog) -> List<Material> {

@@ -10,6 +10,7 @@ spec fn Expected.is_described(self, product: Product, reach: Step) -> Bool {
 proof fn costs_agree(case: LotCase, purchases: [Purchases], costs: Costs, plain: Costing) {
   require plain.is_of(case.catalog, purchases, case.lot),
     costing.is_sound(case.catalog, purchases, case.lot)
+  require products.are_in_order(purchases, case.catalog.currencies.size)
   require costs.totals.has(case.lane, case.sums(purchases, none))
   require case.has_exposures(purchases, costs.exposures, case.catalog.currencies.size)
   claim costs.has(case.lane, plain)
