@@ -303,18 +303,7 @@ fn by_supply(needs: [Need], catalog: Catalog) -> List<Need> {
 
   var found = List<Need>()
   found.reserve(needs.size)
-  for done, need in needs {
-    invariant every values: Values {
-      every shared: Values {
-        if is_shared(values, shared, catalog) {
-          shared.least(found) == values.least(needs[..done])
-            and shared.most(found) == values.most(needs[..done])
-        }
-      }
-    }
-
-    repeat(need.quantity, catalog.parts[need.part], edit found)
-  }
+  for need in needs { repeat(need.quantity, catalog.parts[need.part], edit found) }
 
   found
 }

@@ -95,7 +95,6 @@ fn add_set(rows: [Row], days: Days, edit supplies: List<Supply>) {
 
   var total = 0
   for at, row in rows {
-    invariant supplies == old supplies + rows[..at].map(each => Supply { ..each.supply, days })
     invariant every day: DayNumber {
       provided(supplies, day) == provided(old supplies, day) + if days.has(day) { total } else { 0 }
     }

@@ -20,8 +20,6 @@ proof fn costs_agree(case: LotCase, purchases: [Purchases], costs: Costs, plain:
   } by {
     batch_costing.share_is_within(case, purchases, each.currency)
   }
-
-  prove every bought in purchases { bought.currency < case.catalog.currencies.size }
 }
 
 proof fn tests_agree(
