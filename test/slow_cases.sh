@@ -39,6 +39,7 @@ done
 long() {
   rm -rf long
   cp -R "$here/../example" long
+  if [ "$1" = parts.csv ]; then sed '1s/$/,from/; 1!s/$/,/' "$here/../example/$1" > "long/$1"; fi
   awk -v row="$2" 'BEGIN {
     cells = split(row, cell, ",")
     for (n = 0; n < 100000; n++) {
@@ -55,6 +56,7 @@ long declarations.csv "seal,Ohio Fasteners,regional,DAY,DAY"
 long declarations.csv "seal,Ohio Fasteners,foreign,DAY,DAY"
 long declarations.csv "seal,Ohio Fasteners,regional,DAY,2026-06-30"
 long declarations.csv "seal,Lager Werke,regional,DAY,DAY"
+long parts.csv "seal,Ohio Fasteners,0.95,USD,DAY"
 long rates.csv "EUR,DAY,1.07"
 long parts_lists.csv "motor,screw,0.000001"
 long parts_lists.csv "fan,motor,0.000001"
