@@ -69,12 +69,18 @@ data Member { date: Int, units: Int, shortfall: Int, duty: Int, position: Int }
 // With more gaps than this, it's quicker to take each lot by itself than to sort their costs.
 const max_sorted_gaps = 512
 
-// A batch looks at every lapse for each lot, and a date's list sorts the gaps for all of its lots.
-// Finding a lot in that list takes about as long as 32 lapses, and sorting a gap as long as 8.
-pub fn quickest_search(made_of: Recipe, lots: Size, dates: Size) -> Search {
-  gaps = made_of.gap_sources.size
+// A batch looks at every lapse for each lot, and a list sorts the gaps for all the lots of its
+// dates. In lapses, it takes about 32 to find a lot in a list, 8 to sort a gap and 16 for a date.
+pub fn quickest_search(plant: Factory, made_of: Recipe, lots: Size) -> Search {
+  (gaps, dates) = (made_of.gap_sources.size, plant.lots.dates.size)
   if gaps > max_sorted_gaps { return :by_lot }
-  if lots * (made_of.lapses.size - 32) >= 8 * dates * gaps { :by_date } else { :by_batch }
+  saved = lots * (made_of.lapses.size - 32) - 16 * dates
+  if saved <= 0 { return :by_batch }
+
+  // A list holds until a rate or a lapse changes.
+  changes = Set.of(made_of.lapses.map(lapse => lapse.days)).size
+    + made_of.baskets.sum(basket => plant.catalog.currencies[basket.currency].rates.changes.size)
+  if saved >= 8 * gaps * min(dates, changes) { :by_date } else { :by_batch }
 }
 
 // Counts the open lots afresh, given the sources that have been requested so far. Every search
@@ -90,7 +96,7 @@ pub fn Cohort.count(edit self, evidence: Evidence, requested: Set<Size>, chosen:
   gap_count = made_of.gap_sources.size
   members = @open_members(evidence.losses)
   var remedies: Remedies? = none, answers: Answers? = none
-  match chosen else quickest_search(made_of, members.size, evidence.plant.lots.dates.size) {
+  match chosen else quickest_search(evidence.plant, made_of, members.size) {
     :by_date => answers = Answers.of(evidence, @product, members, requested)
     :by_batch => remedies = Remedies.new(made_of, source => requested.has(source))
     :by_lot => {}

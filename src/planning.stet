@@ -69,7 +69,7 @@ fn cohorts_of(evidence: Evidence, usual_size: Size) -> List<Cohort> {
   large_size = max(usual_size, evidence.losses.sum(lost => lost.stakes.size) / 32)
   var cohorts = List<Cohort>()
   for product, made_of in evidence.recipes {
-    search = cohort.quickest_search(made_of, large_size, evidence.plant.lots.dates.size)
+    search = cohort.quickest_search(evidence.plant, made_of, large_size)
     cohort_size = if search == :by_date { large_size } else { usual_size }
     var rows = List<Rows>(), size = 0
     for block, lost in evidence.losses {
