@@ -31,8 +31,9 @@ P-202  pump     net cost         19.39%  50.00%  -21,258.00   1,860.00  foreign 
 P-203  pump     build-down       43.10%  60.00%   -8,313.60   1,230.00  foreign prices down 29.70%, by build-down
 ```
 
-    tmp/regional-content example --lot F-103   # one lot's worksheet: its parts, tests and shifts
-    tmp/regional-content example --csv         # a row for each lot, for a spreadsheet
+    tmp/regional-content example --lot F-103        # one lot's worksheet: its parts, tests and shifts
+    tmp/regional-content example --csv              # a row for each lot, for a spreadsheet
+    tmp/regional-content example --part controller  # one part's prices and suppliers, as CSV
 
 `--currency` names the home currency (USD by default), `--reach` the largest shift to try (50%), and
 `--requests` the most requests to list (10). It exits with 0 once it has reported, whatever the
@@ -46,7 +47,7 @@ in the folder itself, since a link that leads out of it is refused.
 | File | Columns | |
 |-|-|-|
 | rules.csv | product, build_down, build_up, net_cost, duty_saved | Each method's threshold in percent, or a blank if it isn't permitted. Then the duty that the preference saves, in percent of the sale value |
-| parts.csv | part, supplier, price, currency | The parts that you buy. A price has up to 6 places |
+| parts.csv | part, supplier, price, currency, and if you like from, share | The parts that you buy. A price has up to 6 places |
 | parts_lists.csv | assembly, component, quantity | What one unit of a product or subassembly contains, to any depth. A quantity has up to 6 places |
 | declarations.csv | part, supplier, origin, from, until | The origin is `regional` or `foreign`, and both dates are included |
 | rates.csv | currency, from, rate | What one unit is worth in the home currency from that day on, with up to 8 places |
@@ -58,9 +59,33 @@ If your folder has spares on purpose, `--allow-unused` gives a warning for each 
 carries on. It excuses no other mistake. A product with no lots, a part in no list, and a currency that
 only one part or lot is in are all fine.
 
+### New prices, and several suppliers
+If parts.csv has a `from` or a `share` column, a part may have several rows, in any order.
+
+```text
+part,supplier,price,currency,from,share
+controller,Laredo,6.80,USD,,
+controller,Laredo,7.20,USD,2026-10-01,60
+controller,Juarez,121.50,MXN,2026-10-01,40
+```
+
+- `from` is the row's first day of production. A blank means from the beginning.
+- `share` is the percentage of the part that this supplier provides, with up to 2 places. A blank
+  means 100.
+- A part's rows with the same `from` are a set, which holds until the next set replaces all of it. So
+  list every supplier again, even if only one price has changed. A set's shares have to add up to
+  exactly 100, and it can't name a supplier twice.
+- A lot from before the first set of any of its parts is a mistake. It only needs rates for the rows
+  that it uses.
+- A declaration outlasts a change of price, currency or share, and a former supplier's can stay.
+
+`--part` lists a part's rows under `from,until,supplier,share,price,currency,lots`, with the number of
+lots that use each at any depth. It judges no lot, and can't be given with `--lot` or `--csv`.
+
 ## How a lot is judged
-A part is regional only if its own supplier has declared it so for the lot's date, and hasn't also
-declared it foreign. Every other part is foreign.
+A lot uses each part's set for its date. Each row costs quantity × share × price, and counts below as
+a part of its own. It's regional only if its own supplier has declared the part so for the lot's date,
+and hasn't also declared it foreign. Every other part is foreign.
 
 | Method | Regional content |
 |-|-|
@@ -78,18 +103,21 @@ declared it foreign. Every other part is foreign.
   rounded against the lot again. The report gives the smallest shift at which every permitted method
   fails, or, for a failing lot, at which one passes.
 - **Requests.** Each names one declaration, or several that are needed together, and the production
-  dates to cover. Where a supplier has declared some days in between foreign, there's a row for the
-  dates on each side of them. A request counts only the lots that the earlier requests leave failing.
-  They're chosen greedily, by duty per part, so a better combination may exist.
+  dates to cover. One part from one supplier is one declaration, across all its sets. Where a supplier
+  has declared some days in between foreign, there's a row for the dates on each side of them. A
+  request counts only the lots that the earlier requests leave failing. They're chosen greedily, by
+  duty per declaration, so a better combination may exist.
 
 ## Limits
 - A typo that makes another name that's in use can't be noticed.
 - There are just the three methods. A rule about a change of tariff heading isn't checked.
 - A foreign part stays foreign in any subassembly, even where an agreement would count a qualifying
   subassembly as wholly regional. That can only understate the content.
-- A declaration is valid only if it's from the supplier that the part is bought from, and its dates
-  cover the day of production. If two valid ones disagree, the part is foreign.
-- A part has one price and one supplier. If it has several, give each its own part number.
+- A declaration is valid only for its own supplier's share, and if its dates cover the day of
+  production. If two valid ones disagree, that share is foreign.
+- Every lot in a set's dates gets the same shares, whichever supplier's stock it really used.
+- `from` and `share` are optional, so if either name is misspelled, that column is ignored. The run
+  then stops if a part has several sets or suppliers, but not if each has just one row.
 - One rate or kind of price shifts at a time, and never the home currency against all the others.
 - A shift moves the lot's rounded totals. If you enter the shifted prices, each part is rounded afresh,
   and a small lot may get another verdict.
@@ -109,6 +137,11 @@ it takes about one and a half times as long. Quoted cells, lot names that aren't
 only a few hundred dollars take up to five times the work. If lots.csv has a mistake, or line breaks
 inside its cells, it's read again on one core, at about 2 s for a million lots.
 
+With quarterly prices for every part, and two suppliers for a tenth of them (test/quarters.awk), the
+report takes about 0.3 s and `--csv` 0.2 s. If every lot fails for want of dozens of declarations, the
+report takes 0.5 to 1.4 s, even over several years of prices. It's slower if the rates also change
+daily, and hundreds of products lack the same declarations: 2 s for 500, and up to 6 s for 2,000.
+
 Choosing the requests takes longer if each failing lot lacks thousands of declarations, since the lots
 are counted again after each request. 50,000 lots of 5,000 parts each (test/cars.awk) take about:
 
@@ -117,14 +150,15 @@ are counted again after each request. 50,000 lots of 5,000 parts each (test/cars
 | one product, currency and date, and no declarations | 1.3 s | 0.25 s |
 | ten products, five currencies, 336 dates, and a fifth of the parts declared | 2 s | 0.3 s |
 
-With only AVX2 that's up to twice as long, and so it is if every part has several short declarations.
-`--csv` chooses no requests, and isn't slowed.
+With only AVX2 that's up to twice as long, and so it is if every part has several short declarations or
+quarterly prices. `--csv` chooses no requests, and isn't slowed.
 
 Each core reads a block of lots.csv and packs it (src/lots_file.stet). A block's lots are then judged
 16 of one product at a time, one in each SIMD lane (src/results.stet, src/batch_*.stet). The lanes work
 in floats and know how far out those can be. Where that leaves a lot in doubt, the plain version
 decides it, in whole numbers. But if a lot's remedy is in doubt, or its product lacks declarations for
 over 512 parts, the lanes take that lot's parts instead, in whole cents (src/exact_remedies.stet).
+Where many failing lots have the same date, they share one sorted list (src/daily_remedies.stet).
 
 ## What's proved, and what's tested
 The proofs start once the files have been read, and end before the results are stored and printed.
@@ -134,20 +168,27 @@ It's proved that without `--allow-unused`, no report, CSV or worksheet is printe
 foreign currency that no part or lot is in, or if a parts list was found to be unused. Finding those
 lists, and noting the lots' currencies as they're read, are only tested.
 
+It's proved that once a part's rows are sorted and accepted, each is in use on just the days that its
+set is the latest, so a later set makes no difference to which rows an earlier lot uses. On every day
+from the first set on, the shares in use add up to exactly 100. Gathering each part's rows, numbering
+its suppliers, refusing one that's named twice, and that no sound set is refused are only tested.
+
 Proved of the plain version, which judges one lot at a time and gives the worksheet:
-- On every day, a part is regional exactly as described above, by its own rows of declarations.csv.
-- A lot's totals, and each currency's share of them, are its parts, sale value and own cost, converted
-  at the latest rate on or before its day and rounded as described above. Any part that isn't regional
-  is in the foreign total. A lot that lacks a rate, or is over the limit, gets no totals. That no
-  other lot is refused is only tested.
-- Rolling up nested parts lists never errs in the lot's favor. That it errs by no more than the 12th
-  place at each step, and counts each part on one line, is only tested.
+- On every day, a supplier's share of a part is regional exactly as described above, by that
+  supplier's own declarations for the part.
+- A lot's totals, and each currency's share of them, are the rows in use on its day, its sale value and
+  its own cost, converted at the latest rate on or before that day and rounded as described above. Any
+  such row that isn't regional is in the foreign total. A lot that lacks a rate for one of those, is
+  over the limit, or is from before its product's first day gets no totals. Finding that day from the
+  parts' first sets, and that no other lot is refused, are only tested.
+- Rolling up nested parts lists and sharing them among the rows never errs in the lot's favor. That it
+  errs by no more than the 12th place at each step, and counts each row on one line, is only tested.
 - A lot qualifies exactly when a permitted formula reaches its threshold, and no permitted method has
   more room than the chosen one. The percentage, as it's rounded for the report, reaches the
   threshold only if the method passes.
-- A lot that qualifies would also qualify with no rounding at all, from the prices and quantities in
-  its parts lists (src/rounding.stet). Under a shift, less is proved: the shifted amounts are rounded
-  against the lot too.
+- A lot that qualifies would also qualify with no rounding at all, from the prices, shares and
+  quantities of its parts (src/rounding.stet). Under a shift, less is proved: the shifted amounts are
+  rounded against the lot too.
 - The shift that's given changes the verdict, and no smaller shift of any one rate or kind of price
   does, up or down. If none is given, there's none within reach. The SIMD loops of src/sweep.stet give
   the same verdict and method at every step as trying the steps one by one.
@@ -159,8 +200,8 @@ Proved of the fast version, which gives the report and `--csv`:
 - Each lot in a batch gets the plain version's verdict, method, margin, percentage, duty and smallest
   shift, whether the lanes decide it or leave it in doubt (`Work.judge` in src/results.stet). That
   covers how far out the floats can be, and the sums that wrap.
-- The tables that the lanes use for that have each day's rates, and count each part once on each day,
-  as foreign unless it's regional on that day.
+- The tables that the lanes use for that have each day's rates, and count each row once on each of
+  its days and on no other, as foreign unless it's regional on that day.
 - When a group of failing lots is recounted after a request, the duty that it promises is at most that
   of the lots that were still open and that it now closes. A closed lot is never opened or counted
   again.
@@ -171,12 +212,12 @@ The first of those stops in three places, and beyond them it's only tested:
 - It supposes that adding 1.5 × 2^52 to a float rounds it to the nearest whole number, which can then be
   read from its bits. The prover can't see that (`floats_round_to_nearest` in src/vectors.stet).
 - It's about lots in which the plain version finds no mistake. That the lanes leave every other lot to
-  the plain version is tested with missing rates and with amounts within cents of the limit.
+  the plain version is tested with missing prices and rates, and with amounts within cents of the limit.
 - It supposes that the batch holds the right lots, and comes with their own product and tables.
 
 Checked on every run, which stops if one fails: that rolling up a parts list leaves no assembly
-unopened, that every key being grouped is in range, and that each part's cost, rounded up, is above 0.
-The proofs rely on these.
+unopened, that every key being grouped is in range, that a part's rows are in order of date, and that
+each row's cost, rounded up, is above 0. The proofs rely on these.
 
 Only tested:
 - Reading the files and pointing out their mistakes, and that the quick readers find the same rows and
@@ -184,12 +225,15 @@ Only tested:
   stops or no lot gains by it.
 - Packing the lots and their results, sorting them into batches, and handing each proved step the
   answers of the one before. Every lot's result is compared with an independent plain version
-  (src/model.tests) on random factories, and with amounts that aren't rounded at all.
+  (src/model.tests) on random factories, and with amounts that aren't rounded at all. So is `--part`.
+- That adding a set leaves every earlier lot's row of the CSV as it was, on random factories.
 - That getting the requested declarations, for just the dates printed, saves exactly the duty promised.
-  Both ways of choosing remedies (src/batch_remedies.stet, src/exact_remedies.stet) are compared with
-  the plain version on lots within a few cents of each choice. Putting each lot in one group, ranking
+  All three ways of choosing remedies (src/*_remedies.stet) are compared with the plain version
+  on lots within a few cents of each choice. Putting each lot in one group, ranking
   the requests and adding up their duty (src/planning.stet) are compared with it on random factories.
 - That the report and the CSV are the same as their plain versions' (src/plain_*.tests), and the
   example's worksheet.
 - That thresholds of 0% and 100%, and very many rows about one thing, aren't slow (test/slow_cases.sh).
-  Nor are products of 5,000 parts, whose reports are checked too (test/large_products.sh).
+  Nor are products of 5,000 parts, whose reports are checked too (test/large_products.sh), or a
+  million lots with quarterly prices (test/quarters.sh). Run these with `stet test --thorough --scripts`,
+  since the build that they get otherwise is too slow for their limits.
