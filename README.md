@@ -209,8 +209,8 @@ Proved of the fast version, which gives the report and `--csv`:
   a declaration, and none that its supplier has declared foreign.
 
 The first of those stops in three places, and beyond them it's only tested:
-- It supposes that adding 1.5 × 2^52 to a float rounds it to the nearest whole number, which can then be
-  read from its bits. The prover can't see that (`floats_round_to_nearest` in src/vectors.stet).
+- It supposes that adding 1.5 × 2^52 to a float rounds it to the nearest whole number, which can then
+  be read from its bits. The prover can't see that (`floats_round_to_nearest` in src/vectors.stet).
 - It's about lots in which the plain version finds no mistake. That the lanes leave every other lot to
   the plain version is tested with missing prices and rates, and with amounts within cents of the limit.
 - It supposes that the batch holds the right lots, and comes with their own product and tables.
@@ -233,7 +233,8 @@ Only tested:
   the requests and adding up their duty (src/planning.stet) are compared with it on random factories.
 - That the report and the CSV are the same as their plain versions' (src/plain_*.tests), and the
   example's worksheet.
-- That thresholds of 0% and 100%, and very many rows about one thing, aren't slow (test/slow_cases.sh).
-  Nor are products of 5,000 parts, whose reports are checked too (test/large_products.sh), or a
-  million lots with quarterly prices (test/quarters.sh). Run these with `stet test --thorough --scripts`,
-  since the build that they get otherwise is too slow for their limits.
+- That thresholds of 0% and 100%, and very many rows about one thing, aren't slow
+  (test/slow_cases.sh). Nor are products of 5,000 parts, whose reports are checked too
+  (test/large_products.sh), or a million lots with quarterly prices (test/quarters.sh). Run these with
+  `stet test --thorough --scripts`, since the build that they get otherwise is too slow for their
+  limits.
