@@ -17,6 +17,8 @@ None.
 9. Adding a set never changes the verdict, margin or smallest shift of a lot made before its date.
 10. All of every part is counted once, and one supplier's declaration never makes another's share
     regional.
+11. I'm never told to ask a supplier that I've skipped.
+12. Skipping a supplier never changes a lot's verdict, margin or smallest shift.
 
 ## Other rules
 - The methods are build-down, build-up and net cost, and there's no rule about tariff headings. A
@@ -65,4 +67,11 @@ None.
 - A lot within a cent or two of its line can be tipped by the rounding of a shift alone.
 - Nobody is asked to declare a part for a lot if its supplier has declared it foreign on that lot's
   date. A lot with no duty to save prompts no request.
+- With `--skip-supplier`, the requests are chosen afresh among the other suppliers' declarations, so a
+  lot may be rescued by others than before. One that they can't rescue prompts no request, but still
+  counts in "Lost for want of declarations".
+- A skipped name that parts.csv lacks is pointed out after any mistake that's found while reading the
+  files, even an unused name. It comes before a lot's missing price or rate or too large an amount, and
+  a `--lot` or `--part` that isn't there. Of several, the first that was given is named. Spaces around
+  it aren't dropped, and a blank one is a wrong option.
 - A worksheet lists the first three changes under each shift, and counts the rest.
