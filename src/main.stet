@@ -70,7 +70,7 @@ fn run(options: Options) {
     exported = Export.new(plant, reach)
     print_pieces(exported.piece_count(), piece => exported.piece(piece))
   } else {
-    made = Report.new(plant, reach, options.requests)
+    made = Report.new(plant, reach, options.requests, Set())
     print_pieces(made.piece_count(), piece => made.piece(piece))
   }
 }

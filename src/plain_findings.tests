@@ -1,6 +1,6 @@
 // Judges each lot and plans the requests, with just the plain versions.
 import ./assessment { Assessment }
-import ./costing
+import ./costing { Costing }
 import ./factory { Factory }
 import ./ladder { Step }
 import ./plain_plan { Request }
@@ -15,16 +15,25 @@ pub data Findings {
   requests: List<Request>,
 }
 
-pub fn examine(plant: Factory, reach: Step, max_requests: Size) -> Findings {
+pub fn examine(
+  plant: Factory,
+  reach: Step,
+  max_requests: Size,
+  skipped: Set<Text> = Set(),
+) -> Findings {
   lots = samples.all_lots(plant.lots)
   assessments = lots.map(lot => assessment.assess(plant, lot, reach))
-  var cases = List<rescue.Case?>()
+  var cases = List<rescue.Case?>(), can_be_rescued = List<Bool>()
   for number, lot in lots {
     rule = plant.products[lot.product].rule
-    cases.push(rescue.case_for(rule, costing.cost(plant, lot), assessments[number].duty))
+    (costs, duty) = (costing.cost(plant, lot), assessments[number].duty)
+    can_be_rescued.push(rescue.case_for(rule, costs, duty) is not none)
+
+    // A skipped supplier's parts stay in the totals, but can't be asked for.
+    lines = costs.lines.filter(line => not skipped.has(plant.catalog.supplier_of(line.source)))
+    cases.push(rescue.case_for(rule, Costing { ..costs, lines }, duty))
   }
 
-  can_be_rescued = cases.map(case => case is not none)
   Findings { reach, assessments, can_be_rescued, requests: plain_plan.plan(cases, max_requests) }
 }
 

@@ -21,12 +21,30 @@ pub data Plan {
 // A product with more failing lots than this is shared among several cores.
 const usual_cohort_size = 4096
 
+// `skipped` has the names of the suppliers who aren't to be asked.
 pub fn plan(
   evidence: Evidence,
   max_requests: Size,
+  skipped: Set<Text>,
   cohort_size: Size = usual_cohort_size,
   search: Search? = none,
 ) -> Plan {
+  if skipped.is_empty() { return choose(evidence, max_requests, cohort_size, search) }
+
+  // Their declarations are still missing, so they count in what could be rescued.
+  rescuable_duty = choose(evidence, 0, cohort_size, search).rescuable_duty
+  recipes = parallel.map(evidence.recipes, made_of => {
+    made_of.keeping_gaps(source => not skipped.has(evidence.plant.catalog.supplier_of(source)))
+  })
+
+  Plan {
+    ..choose(Evidence { ..evidence, recipes }, max_requests, cohort_size, search),
+    rescuable_duty,
+  }
+}
+
+// It may ask for any of the recipes' gaps.
+fn choose(evidence: Evidence, max_requests: Size, cohort_size: Size, search: Search?) -> Plan {
   var cohorts = cohorts_of(evidence, cohort_size), requested = Set<Size>()
   cohorts.parallel_each((_, edit each) => each.count(evidence, requested, search))
 
@@ -69,6 +87,7 @@ fn cohorts_of(evidence: Evidence, usual_size: Size) -> List<Cohort> {
   large_size = max(usual_size, evidence.losses.sum(lost => lost.stakes.size) / 32)
   var cohorts = List<Cohort>()
   for product, made_of in evidence.recipes {
+    if made_of.gap_sources.is_empty() { continue }
     search = cohort.quickest_search(evidence.plant, made_of, large_size)
     cohort_size = if search == :by_date { large_size } else { usual_size }
     var rows = List<Rows>(), size = 0

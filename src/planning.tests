@@ -5,9 +5,9 @@ import ./factories
 import ./factory { Factory }
 import ./results
 
-fn plain_plan(plant: Factory, max_requests: Size) -> Plan {
+fn plain_plan(plant: Factory, max_requests: Size, skipped: Set<Text>) -> Plan {
   lots = samples.all_lots(plant.lots)
-  found = plain_findings.examine(plant, 0, max_requests)
+  found = plain_findings.examine(plant, 0, max_requests, skipped)
   rescuable = List.filled_by(lots.size, lot => Size(lot)).filter(lot => found.can_be_rescued[lot])
   var made = Plan { rescuable_duty: found.duty_of(rescuable) }
   for request in found.requests {
@@ -24,12 +24,19 @@ fn plain_plan(plant: Factory, max_requests: Size) -> Plan {
   made
 }
 
-test "the plan is the plain version's" (_run: u32) {
+fn compare_with_plain(skipped: Set<Text>) {
   var plant = factories.any_factory(30, sim.one_of([12, 12, 4, 30, 150]))
-  expected = plain_plan(plant, 6)
+  expected = plain_plan(plant, 6, skipped)
   found = results.assess_all(edit plant, 0, keep_losses: true)
   evidence = Evidence { plant, market: found.market, recipes: found.recipes, losses: found.losses }
   for search in Search.all {
-    expect plan(evidence, 6, sim.one_of([1, 99]), search) == expected
+    expect plan(evidence, 6, skipped, sim.one_of([1, 99]), search) == expected
   }
+}
+
+test "the plan is the plain version's" (_run: u32) { compare_with_plain(Set()) }
+
+test "so is one that skips suppliers" (_run: u32) {
+  names: List<List<Text>> = [["own"], ["other"], ["other"], ["own", "other"]]
+  compare_with_plain(Set.of(sim.one_of(names)))
 }

@@ -207,6 +207,19 @@ fn number_gaps(edit lapses: [Lapse], purchases: [Purchases]) -> List<Size> {
   gap_sources
 }
 
+// The other gaps' parts are still foreign, but no remedy will have them.
+pub fn Recipe.keeping_gaps(self, is_kept: fn(Size) -> Bool) -> Recipe {
+  gap_sources = @gap_sources.filter(source => is_kept(source))
+  var lapses = List<Lapse>()
+  for lapse in @lapses {
+    source = @gap_sources[lapse.gap]
+    gap = gap_sources.partition_point(kept => kept < source)
+    if gap_sources.get(gap) == source { lapses.push(Lapse { ..lapse, gap: u32(gap) }) }
+  }
+
+  Recipe { ..self, lapses, gap_sources }
+}
+
 // Leaves both lists of terms empty.
 fn Recipe.add_basket(
   edit self,

@@ -37,6 +37,7 @@ pub fn Report.new(
   take plant: Factory,
   reach: Step,
   max_requests: Size,
+  skipped: Set<Text>,
   piece_lots: Size = 2048,
 ) -> Report {
   var found = results.assess_all(edit plant, reach, keep_losses: true)
@@ -48,6 +49,7 @@ pub fn Report.new(
       losses: found.losses.take(),
     },
     max_requests,
+    skipped,
   )
 
   // Each block should have enough lots in a piece to fill the lanes.

@@ -16,8 +16,8 @@ fn gain_from(world: World, obtained: [Declared]) -> Int {
   duty_saved(World { ..world, declarations: world.declarations + obtained }) - duty_saved(world)
 }
 
-fn text(take plant: Factory, reach: Step, max_requests: Size) -> Text {
-  made = Report.new(plant, reach, max_requests, 8)
+fn text(take plant: Factory, reach: Step, max_requests: Size, skipped: Set<Text> = Set()) -> Text {
+  made = Report.new(plant, reach, max_requests, skipped, 8)
   List.filled_by(made.piece_count(), piece => made.piece(piece)).flatten().into_text_lossy()
 }
 
@@ -104,4 +104,33 @@ test "no single declaration saves more than each of the first request's" (_run: 
   for row in world.rows {
     expect gain_from(world, [regional(row.part, row.supplier)]) * max(asked.size, 1) <= promised
   }
+}
+
+test "a skipped supplier is never asked, and the others are asked for all that they can save" (
+  _run: u8,
+) {
+  world = model.any_world(20)
+  numbers = [Sim.below(model.supplier_count), Sim.below(model.supplier_count)]
+  skipped = Set.of(numbers.map(number => "s{number}"))
+  printed = text(Factory.load("USD", name => world.file(name)), 0, 99, skipped)
+  var obtained = List<Declared>()
+  for row in request_rows(printed) {
+    expect not skipped.has(row[2])
+    obtained.push(regional(digits(row[1]), digits(row[2]), digits(row[3]), digits(row[4])))
+    if row is [_, _, _, _, _, _, _, in_all] { expect gain_from(world, obtained) == digits(in_all) }
+  }
+
+  others = world.rows.filter(row => not numbers.has(row.supplier))
+  expect gain_from(world, obtained)
+    == gain_from(world, others.map(row => regional(row.part, row.supplier)))
+}
+
+fn without_requests(printed: Str) -> List<Str> {
+  printed.split_text("\n\n").filter(section => not section.starts_with("Declarations to ask for"))
+}
+
+test "skipping a supplier changes nothing but the requests" (reach: u8) {
+  plant = factories.any_factory(30)
+  skipped = Set.of(["{sim.one_of(["own", "other"])}"])
+  expect without_requests(text(plant, reach, 3, skipped)) == without_requests(text(plant, reach, 3))
 }
