@@ -40,6 +40,14 @@ P-203  pump     build-down       43.10%  60.00%   -8,313.60   1,230.00  foreign 
 verdicts, 1 for a mistake in a file, 2 for a wrong option or a file that it can't read, and 3 if it
 can't write the report.
 
+If a supplier never answers, `--skip-supplier NAME` leaves them out of the requests, which are then
+chosen among the other suppliers. Give it once for each supplier to skip. Their declarations still
+count, and the four totals and the lists of lots don't change, so "Lost for want of declarations" may be
+more than the requests can rescue. NAME has to be exactly as in parts.csv, where a former supplier will
+do, or the run exits with 2. With `--lot`, `--csv` or `--part`, the names are only checked.
+
+    tmp/regional-content example --skip-supplier "Laredo Circuits"
+
 ## The folder
 Copy example/, and fill in its six CSV files. Dates are written as 2026-03-02. Save them as UTF-8, and
 in the folder itself, since a link that leads out of it is refused.

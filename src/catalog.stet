@@ -43,6 +43,8 @@ pub fn Catalog.load(home: Str, rates: Sheet, parts: Sheet, declared: Sheet) -> C
 
 pub fn Catalog.find_part(self, name: Str) -> Size? { @part_names.find(name) }
 
+pub fn Catalog.has_supplier(self, name: Str) -> Bool { @suppliers.find(name) is not none }
+
 pub fn Catalog.part_name(self, source: Size) -> Str { @part_names.text(@sources[source].part) }
 
 pub fn Catalog.supplier_of(self, source: Size) -> Str { @suppliers.text(@sources[source].supplier) }
@@ -197,7 +199,7 @@ fn Catalog.read_declarations(edit self, declared: Sheet) {
   declared.each_simple_row(DeclarationRow.of, (row, place) => {
     DeclarationRow { part, supplier, origin, from, until } = row
     number = @find_part(part) else fail place.mistake("{part} isn't a bought part")
-    if @suppliers.find(supplier) is none { fail place.mistake("no part is bought from {supplier}") }
+    if not @has_supplier(supplier) { fail place.mistake("no part is bought from {supplier}") }
     if until < from { fail place.mistake("the declaration ends before it starts") }
     numbers.push(u32(number))
     all.push(Declaration { supplier, origin, from, until })

@@ -21,6 +21,7 @@ data Options {
   currency: Name = "USD",  // the home currency, which rates.csv quotes the others in
   reach: Reach = 50,       // the largest shift to try
   requests: Size = 10,     // the most requests for declarations to list
+  skipped: List<Name>,     // leave this supplier out of the requests
   allow_unused: Bool,      // only warn of a parts list or a currency that nothing uses
 }
   where not (csv and lot is not none), "--csv and --lot can't be used together",
@@ -34,12 +35,15 @@ Options is cli.Cli {
   part as "--part NAME",
   currency as "--currency CODE",
   reach as "--reach PERCENT",
-  requests as "--requests N"
+  requests as "--requests N",
+  skipped as "--skip-supplier NAME"
 }
 
 data NoSuchLot { name: Text }
 
 data NoSuchPart { name: Text }
+
+data NoSuchSupplier { name: Text }
 
 data UnusedName { mistake: Mistake }
 
@@ -59,6 +63,10 @@ fn run(options: Options) {
     Log.line("regional-content: warning: {system.unquoted_line(mistake.describe())}")
   }
 
+  for name in options.skipped {
+    if not plant.catalog.has_supplier(name) { fail NoSuchSupplier { name } }
+  }
+
   reach = options.reach.units
   if options.lot is some(name) {
     lot = plant.lots.named(name) else fail NoSuchLot { name }
@@ -70,7 +78,7 @@ fn run(options: Options) {
     exported = Export.new(plant, reach)
     print_pieces(exported.piece_count(), piece => exported.piece(piece))
   } else {
-    made = Report.new(plant, reach, options.requests, Set())
+    made = Report.new(plant, reach, options.requests, Set.of(options.skipped))
     print_pieces(made.piece_count(), piece => made.piece(piece))
   }
 }
@@ -105,6 +113,7 @@ fn main() -> u8 {
         complain(1, "{unused.mistake.describe()} (if it's a spare, use --allow-unused)")
       NoSuchLot(missing) => complain(2, "there's no lot named {missing.name}")
       NoSuchPart(missing) => complain(2, "there's no bought part named {missing.name}")
+      NoSuchSupplier(missing) => complain(2, "there's no supplier named {missing.name}")
       io.Error(unreadable) => complain(2, "{unreadable}")
       LostOutput(lost) => complain(3, "the output is incomplete: {lost.cause}")
     }
