@@ -215,6 +215,7 @@ Proved of the fast version, which gives the report and `--csv`:
   again.
 - Between the first and last days that a part is needed, the dates asked for have every day that lacks
   a declaration, and none that its supplier has declared foreign.
+- No request that's chosen has a declaration from a skipped supplier (`plan` in src/planning.stet).
 
 The first of those stops in three places, and beyond them it's only tested:
 - It supposes that adding 1.5 × 2^52 to a float rounds it to the nearest whole number, which can then
@@ -239,6 +240,8 @@ Only tested:
   All three ways of choosing remedies (src/*_remedies.stet) are compared with the plain version
   on lots within a few cents of each choice. Putting each lot in one group, ranking
   the requests and adding up their duty (src/planning.stet) are compared with it on random factories.
+- That `--skip-supplier` changes nothing but the requests, that the printed table names no skipped
+  supplier, and that the others are asked for all that they can save, on random factories.
 - That the report and the CSV are the same as their plain versions' (src/plain_*.tests), and the
   example's worksheet.
 - That thresholds of 0% and 100%, and very many rows about one thing, aren't slow

@@ -337,6 +337,8 @@ fn Referee.settle(
 }
 
 pub fn Cohort.sources_of(self, made_of: Recipe, set: Int) -> Sources {
+  claim every source in result { made_of.gap_sources.has(source) }
+
   var sources = List<Size>()
   each_gap(@tally.sets.chunk(set, 8 * batch_remedies.words_for(made_of)), gap => {
     sources.push(made_of.gap_sources[gap])

@@ -5,6 +5,7 @@
 import parallel
 import ./cohort { Cohort, Evidence, Outline, Rows, Search }
 import ./declarations { Days }
+import ./recipe { Recipe }
 import ./rescue { Sources }
 
 // Declarations to ask for together, with the lots that they rescue and no earlier request does.
@@ -29,6 +30,11 @@ pub fn plan(
   cohort_size: Size = usual_cohort_size,
   search: Search? = none,
 ) -> Plan {
+  // No request names a supplier who's skipped.
+  claim every request in result.requests {
+    every source in request.sources { not skipped.has(evidence.plant.catalog.supplier_of(source)) }
+  }
+
   if skipped.is_empty() { return choose(evidence, max_requests, cohort_size, search) }
 
   // Their declarations are still missing, so they count in what could be rescued.
@@ -43,8 +49,17 @@ pub fn plan(
   }
 }
 
-// It may ask for any of the recipes' gaps.
+spec fn is_gap(source: Int, recipes: [Recipe]) -> Bool {
+  any made_of in recipes { made_of.gap_sources.has(source) }
+}
+
+spec fn are_gaps(sources: [Size], recipes: [Recipe]) -> Bool {
+  every source in sources { is_gap(source, recipes) }
+}
+
 fn choose(evidence: Evidence, max_requests: Size, cohort_size: Size, search: Search?) -> Plan {
+  claim every request in result.requests { are_gaps(request.sources, evidence.recipes) }
+
   var cohorts = cohorts_of(evidence, cohort_size), requested = Set<Size>()
   cohorts.parallel_each((_, edit each) => each.count(evidence, requested, search))
 
@@ -121,7 +136,13 @@ type Standings {
   by_gap: List<List<u32>> = [],  // For each cohort.
 }
 
+spec fn Standings.are_of(self, recipes: [Recipe]) -> Bool {
+  every standing in @list { is_gap(standing.source, recipes) }
+}
+
 fn Standings.new(evidence: Evidence, cohorts: [Cohort]) -> Standings {
+  claim result.are_of(evidence.recipes)
+
   var standings = Standings { by_source: List.filled(evidence.plant.catalog.sources.size, none) }
   for number, each in cohorts {
     var positions = List<u32>()
@@ -140,6 +161,9 @@ fn Standings.new(evidence: Evidence, cohorts: [Cohort]) -> Standings {
 }
 
 fn Standings.add(edit self, number: Int, counted: Cohort, sign: Int) {
+  claim @list.size == (old @list).size
+    and every at, standing in @list { standing.source == (old @list)[at].source }
+
   for gap, position in @by_gap[number] {
     @list[position].single += sign * counted.tally.singles[gap]
     @list[position].bound += sign * counted.tally.bounds[gap]
@@ -174,6 +198,9 @@ data Lookalikes { size: Size, duty: i128 = 0, sets: List<(u32, u32)> = [] }
 // Considers the sets that start at these places. Each lot may have its own set of thousands of
 // sources, so it only lists the sources of those whose outlines have enough duty to win.
 fn Offer.consider_sets(edit self, evidence: Evidence, cohorts: [Cohort], places: [Place]) {
+  proved require are_gaps(@sources, evidence.recipes)
+  claim are_gaps(@sources, evidence.recipes)
+
   var by_outline = Map<Outline, Lookalikes>()
   for place in places {
     tally = cohorts[place.cohort].tally
@@ -189,19 +216,30 @@ fn Offer.consider_sets(edit self, evidence: Evidence, cohorts: [Cohort], places:
   var groups = by_outline.values()
   groups.sort_by(alike => -alike.duty / alike.size)
   for alike in groups {
+    invariant are_gaps(@sources, evidence.recipes)
+
     if alike.duty * @sources.size < @duty * alike.size { continue }
     var duties = Map<Sources, i128>()
     for (number, set) in alike.sets {
+      invariant every sources, _ in duties { are_gaps(sources, evidence.recipes) }
+
       each = cohorts[number]
       sources = each.sources_of(evidence.recipes[each.product], set)
       duties.get_or_insert(sources, 0) += each.tally.set_duties[set]
     }
 
-    for sources, duty in duties { @consider(sources, duty) }
+    for sources, duty in duties {
+      invariant are_gaps(@sources, evidence.recipes)
+
+      @consider(sources, duty)
+    }
   }
 }
 
 fn Standings.best(self, evidence: Evidence, cohorts: [Cohort]) -> Sources? {
+  proved require @are_of(evidence.recipes)
+  claim if result is some(sources) { are_gaps(sources, evidence.recipes) }
+
   var best = Offer { sources: [], duty: 0 }
   for standing in @list {
     if standing.single >= max(best.duty, 1) { best.consider([standing.source], standing.single) }

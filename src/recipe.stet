@@ -209,6 +209,8 @@ fn number_gaps(edit lapses: [Lapse], purchases: [Purchases]) -> List<Size> {
 
 // The other gaps' parts are still foreign, but no remedy will have them.
 pub fn Recipe.keeping_gaps(self, is_kept: fn(Size) -> Bool) -> Recipe {
+  claim every source in result.gap_sources { is_kept(source) }
+
   gap_sources = @gap_sources.filter(source => is_kept(source))
   var lapses = List<Lapse>()
   for lapse in @lapses {
