@@ -23,6 +23,17 @@ check "2237930884 5030080" -v products=1
 check "2025864196 5021069" -v products=10 -v days=336
 check "2045910906 5515672" -v products=10 -v currencies=5 -v days=336 -v declared=20 -v foreign=5
 
+# With two of that factory's suppliers skipped, others are asked and the rest is the same.
+requests='/^Declarations to ask for/,/^$/'
+if ! (ulimit -t 20; exec "$PROGRAM" cars --skip-supplier s7 --skip-supplier s8 > skipping); then
+  echo "too slow, or failed: --skip-supplier" >&2
+  code=1
+elif ! grep -q ' s[78] ' report || grep -q ' s[78] ' skipping || ! grep -q ' s9 ' skipping ||
+  [ "$(sed "${requests}d" skipping | cksum)" != "$(sed "${requests}d" report | cksum)" ]; then
+  echo "the report is wrong: --skip-supplier" >&2
+  code=1
+fi
+
 # Each day's rates put the parts in another order.
 check "334498147 5041250" -v currencies=40 -v days=336 -v prices=5000
 
