@@ -204,25 +204,26 @@ Proved of the plain version, which judges one lot at a time and gives the worksh
   part that's declared counts once. That it asks for no more parts than it needs is only tested. The
   report's remedies come from faster code, which is only tested against this.
 
-Proved of the fast version, which gives the report and `--csv`:
-- Each lot in a batch gets the plain version's verdict, method, margin, percentage, duty and smallest
-  shift, whether the lanes decide it or leave it in doubt (`Work.judge` in src/results.stet). That
-  covers how far out the floats can be, and the sums that wrap.
-- The tables that the lanes use for that have each day's rates, and count each row once on each of
-  its days and on no other, as foreign unless it's regional on that day.
-- When a group of failing lots is recounted after a request, the duty that it promises is at most that
-  of the lots that were still open and that it now closes. A closed lot is never opened or counted
-  again.
-- Between the first and last days that a part is needed, the dates asked for have every day that lacks
-  a declaration, and none that its supplier has declared foreign.
-- No request that's chosen has a declaration from a skipped supplier (`plan` in src/planning.stet).
+Proved of the fast version, which judges lots in batches and gives the report and `--csv`:
+- The tables that it works from have each day's rates, and count each row once on each of its days and
+  on no other, as foreign unless it's regional on that day.
+- Each lot gets the plain version's verdict, method, margin, percentage, duty and smallest shift
+  (`Work.judge` in src/results.stet), although the fast version works in floats.
 
-The first of those stops in three places, and beyond them it's only tested:
+That last proof stops in three places, and beyond them it's only tested:
 - It supposes that adding 1.5 × 2^52 to a float rounds it to the nearest whole number, which can then
   be read from its bits. The prover can't see that (`floats_round_to_nearest` in src/vectors.stet).
-- It's about lots in which the plain version finds no mistake. That the lanes leave every other lot to
-  the plain version is tested with missing prices and rates, and with amounts within cents of the limit.
+- It's about lots in which the plain version finds no mistake. That the fast version finds the same
+  mistakes is tested with missing prices and rates, and with amounts within cents of the limit.
 - It supposes that the batch holds the right lots, and comes with their own product and tables.
+
+Less is proved of the report's requests. That they rescue the lots that they promise to, and that none
+is missing, are only tested. It's proved that:
+- No request that's chosen has a declaration from a skipped supplier (`plan` in src/planning.stet).
+- Failing lots are counted in groups, and no group is promised more duty in all than its lots lose.
+  Adding up the groups, and that no single lot's duty is promised twice, are only tested.
+- Between the first and last days that a part is needed, the dates asked for have every day that lacks
+  a declaration, and none that its supplier has declared foreign. Finding those two days is only tested.
 
 Checked on every run, which stops if one fails: that rolling up a parts list leaves no assembly
 unopened, that every key being grouped is in range, that a part's rows are in order of date, and that
