@@ -69,3 +69,91 @@ example/, where F-102 and P-202 fail.
   last dates, links, a pipe, a full disk, and lots.csv being replaced during the run.
 - For speed: a million lots, `--requests 100000` (33 s at worst, with steady prices), 50,000 products,
   lists 100,000 deep, and 150 currencies with ten years of daily rates.
+
+## 2027-01-08, of c36ff6e
+Two more bugs, and the one above is still open. I found no wrong verdict, margin or shift, and no panic.
+
+### Bug: the requests aren't best first, and the best can be left out altogether
+The input is the README's factory of ten products and 50,000 lots of 5,000 parts. Ten small products
+are added, each with one lot that loses 2,500.00 for want of one declaration of its own.
+
+```sh
+mkdir -p tmp/kits
+awk -v folder=tmp/kits -v products=10 -v currencies=5 -v declared=20 -v days=336 -f test/cars.awk
+for n in $(seq 10); do
+  echo "kit$n,60,,,2.5" >> tmp/kits/rules.csv
+  echo "kit$n,k$n,1" >> tmp/kits/parts_lists.csv
+  echo "k$n,t$n,50,USD" >> tmp/kits/parts.csv
+  echo "K$n,kit$n,2026-06-01,1000,100000,USD,0,USD" >> tmp/kits/lots.csv
+done
+tmp/main tmp/kits | head -17
+tmp/main tmp/kits --requests 11 | grep '^11 ' | tail -1
+```
+
+**The right answer** starts with the cars' declarations. SPEC.md asks for those "that would rescue the
+most duty", the ticket says "best first", and the README says "greedily, by duty per declaration". One
+request of 860 declarations rescues 254,068,374.08, which is about 295,000 for each, or 118 times what
+a kit's rescues. It needs none of the kits' declarations: I entered just those 860, and the duty saved
+rose by exactly that much. The README's "a better combination may exist" doesn't cover this, since it's
+a single request that's better by the README's own measure.
+
+**What it did:** it listed only the ten kits, which rescue 25,000.00 in all. The request for 254 million
+is number 11, and shows only with `--requests 11`. Without the kits, it's number 1, and the ten requests
+rescue 294,334,799.77. So adding ten small lots hides all the useful advice.
+
+Three lots are enough to see it. Everything is in USD, nothing is declared, own costs are 0, and both
+rules are `60,,,5`. A fan has one each of motor (20), blade (19), guard (18) and cord (17), and a pump
+has one housing (50). The lots are 1,000 fans for 90,000, 2,000 fans for 160,000, and 600 pumps for
+60,000. Request 1 is the housing, for 3,000.00. Request 2 is motor, blade and guard, for 12,500.00,
+which is 4,166.67 for each, and so it should be first.
+
+### Bug: one worksheet takes 16 GB and nearly a minute if many products share a price history
+The input is 6 MB: a car of 5,000 parts with monthly prices for three years, and 2,000 variants of it,
+each of which is the car and one more part. The variants have no lots, which the README says is fine.
+**This needs 17 GB of free memory.** With 1,000 variants it needs half of that.
+
+```sh
+mkdir -p tmp/trims
+awk -v folder=tmp/trims -v lots=1000 -v currencies=5 -v declared=20 -v days=336 -f test/cars.awk
+mv tmp/trims/parts.csv tmp/steady.csv
+awk -F, 'NR == 1 { print $0 ",from"; next } { for (d = 57; d < 1065; d += 28)
+  printf "%s,%s,%.4f,%s,%d-%02d-%02d\n", $1, $2, $3 * (0.95 + (NR * 31 + d * 17) % 101 / 1000),
+    $4, 2026 + d / 336, 1 + d / 28 % 12, 1 + d % 28 }' tmp/steady.csv > tmp/trims/parts.csv
+for n in $(seq 2000); do
+  echo "trim$n,75,,65,2.5" >> tmp/trims/rules.csv
+  printf "trim$n,car,1\ntrim$n,p$n,1\n" >> tmp/trims/parts_lists.csv
+done
+time tmp/main tmp/trims --lot L1 > /dev/null
+```
+
+**The right answer** is the worksheet in a second or two, on an office computer. It's about one lot of
+one product, at one day's prices. It takes 0.1 s and 32 MB without the variants, and 1.6 s and 0.5 GB
+with the variants but steady prices.
+
+**What it did:** it took 51 s and 16.5 GB, and so did `--part p1` and `--csv`. So it isn't the earlier
+bug, which is about the report on many failing lots. Time and memory grow in step with the products
+times the sets: 100 products with weekly prices took 11 s and 3.4 GB. At that rate, 3,000 variants
+would fill this machine's 24 GB, which I didn't try.
+
+### For the owner to decide
+As before, each starts from example/, and gives no warning.
+
+7. **Should a lot whose parts cost many times its sale value be pointed out?** Enter the MXN rates the
+   way they're usually quoted, as 18.18 and 19.23, and all seven lots qualify. Enter P-202's sale value
+   for one unit (62.00), and it qualifies too, with a content of 13676.12%.
+8. **Should a threshold of 0 give a warning?** It's easily meant as "not permitted", but every lot meets
+   it. With `fan,60,0,50,4.7`, F-102 qualifies by build-up.
+9. **Should a declaration from a supplier who has never supplied that part be pointed out?** It's
+   ignored, even if it says `foreign`. Add `controller,Ohio Fasteners,foreign,2026-01-01,2026-12-31`,
+   with the wrong supplier, and F-101 still qualifies. Its worksheet doesn't mention that row.
+
+### What I tried
+- 1,500 random factories with names that aren't ASCII, shuffled columns, quoted cells and MXN as the
+  home currency. Two worksheets of each (parts, totals, tests and every shift) and one `--part` matched
+  a separate model in exact fractions.
+- In 1,453 of them there were requests. I entered the printed rows as declarations and ran it again,
+  with and without `--skip-supplier` and a limit. The duty saved always rose by just what was promised.
+- A build with `--no-avx512` gave the same report and CSV for all of those and for two large
+  factories. So did the report on one core.
+- About 140 odd files: CR line ends, byte order marks, UTF-16, a repeated header, padding with zeros,
+  spreadsheets' ways of writing numbers and dates, and lot names that look like formulas.
