@@ -853,3 +853,75 @@ test "an unknown supplier comes after the mistakes found in reading, and before 
       == CommandResult { exit_code, stderr: "regional-content: {message}\n" }
   })
 }
+
+// Nothing is declared. One lot of fans needs two of its parts declared, and the other needs three.
+fn fans_and_pumps(fan_lot: Str, pump_lot: Str) -> Folder {
+  Folder {
+    rules: "fan,60,,,5\npump,60,,,5",
+    parts: """
+      part,supplier,price,currency
+      motor,Alba,20,USD
+      blade,Brea,19,USD
+      guard,Cora,18,USD
+      cord,Duna,17,USD
+      housing,Ebro,50,USD
+      """,
+    lists: "fan,motor,1\nfan,blade,1\nfan,guard,1\nfan,cord,1\npump,housing,1",
+    lots: """
+      F1,fan,2026-03-02,{fan_lot},USD,0,USD
+      F2,fan,2026-04-06,2000,160000,USD,0,USD
+      P1,pump,2026-05-04,{pump_lot},USD,0,USD
+      """,
+  }
+}
+
+fn requests_in(ran: CommandResult) -> Text {
+  expect (ran.exit_code, ran.stderr) == (0, "")
+  ran.stdout.split_text("\n\n")[1].trim_prefix("Declarations to ask for, in order\n")
+}
+
+test "a request is weighed by every lot that it rescues, even one that needs less" with scenarios {
+  fans_and_pumps("1000,90000", "600,60000").use(() => {
+    expect requests_in(run_command("f")) == """
+      request  part     supplier  from        until       lots  duty rescued     in all
+      1        motor    Alba      2026-03-02  2026-04-06
+      1        blade    Brea      2026-03-02  2026-04-06
+      1        guard    Cora      2026-03-02  2026-04-06     2     12,500.00  12,500.00
+      2        housing  Ebro      2026-05-04  2026-05-04     1      3,000.00  15,500.00
+      """
+
+    expect requests_in(run_command("f --skip-supplier Cora")) == """
+      request  part     supplier  from        until       lots  duty rescued     in all
+      1        motor    Alba      2026-03-02  2026-04-06
+      1        blade    Brea      2026-03-02  2026-04-06
+      1        cord     Duna      2026-03-02  2026-04-06     2     12,500.00  12,500.00
+      2        housing  Ebro      2026-05-04  2026-05-04     1      3,000.00  15,500.00
+      """
+  })
+}
+
+test "the best request isn't left out for a smaller lot's pair of declarations" with scenarios {
+  var folder = fans_and_pumps("1000,90000", "1200,120000")
+  folder.parts.add("\nseal,Ebro,50,USD")
+  folder.lists.add("\npump,seal,1")
+  folder.use(() => {
+    expect requests_in(run_command("f --requests 1")) == """
+      request  part   supplier  from        until       lots  duty rescued     in all
+      1        motor  Alba      2026-03-02  2026-04-06
+      1        blade  Brea      2026-03-02  2026-04-06
+      1        guard  Cora      2026-03-02  2026-04-06     2     12,500.00  12,500.00
+      """
+  })
+}
+
+test "of two requests that rescue as much per declaration, the smaller is first" with scenarios {
+  fans_and_pumps("900,80000", "800,80000").use(() => {
+    expect requests_in(run_command("f")) == """
+      request  part     supplier  from        until       lots  duty rescued     in all
+      1        housing  Ebro      2026-05-04  2026-05-04     1      4,000.00   4,000.00
+      2        motor    Alba      2026-03-02  2026-04-06
+      2        blade    Brea      2026-03-02  2026-04-06
+      2        guard    Cora      2026-03-02  2026-04-06     2     12,000.00  16,000.00
+      """
+  })
+}

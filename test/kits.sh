@@ -1,0 +1,26 @@
+#!/bin/sh
+# Runs the built program on 50,000 lots of cars and ten small lots of kits, each of which lacks one
+# declaration and then two. The cars' request has to come first. Each report may take 5 s on four
+# cores, so it's stopped after 20 s of processor time.
+set -e
+here=$(dirname "$0")
+mkdir -p plant
+awk -v folder=plant -v products=10 -v currencies=5 -v declared=20 -v days=336 -f "$here/cars.awk"
+for n in $(seq 10); do
+  echo "kit$n,60,,,2.5" >> plant/rules.csv
+  echo "K$n,kit$n,2026-06-01,1000,100000,USD,0,USD" >> plant/lots.csv
+done
+
+for part in first second; do
+  for n in $(seq 10); do
+    echo "kit$n,$part$n,1" >> plant/parts_lists.csv
+    echo "$part$n,t$n,50,USD" >> plant/parts.csv
+  done
+
+  (ulimit -t 20; exec "$PROGRAM" plant > report) ||
+    { echo "too slow, or failed, with the kits' $part parts" >&2; exit 1; }
+
+  # The kits mustn't hide the request for 860 declarations that rescues 254,068,374.08.
+  awk '$1 == 1 { rows++; duty = $7 } END { gsub(",", "", duty); exit !(duty / rows >= 295428) }' \
+    report || { echo "the cars aren't first, with the kits' $part parts" >&2; exit 1; }
+done
