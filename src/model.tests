@@ -52,6 +52,30 @@ pub fn any_world(lot_count: Int) -> World {
   }
 }
 
+// Each product has a few parts, most of them its own, and nothing is declared. Its lots need
+// different numbers of declarations, so a request often rescues more lots than it's needed for.
+pub fn undeclared_world(lot_count: Int) -> World {
+  var world = World { ..any_world(0), rows: [], declarations: [], entries: [] }
+  for assembly, edit terms in world.terms {
+    terms = Terms { thresholds: [6000, none, none], duty_rate: 500 }
+    for _ in 0..between(1, 6) {
+      part = world.rows.size
+      world.rows.push(Row { part, supplier: 0, price: between(10, 20) * 10_000, currency: 0 })
+      component = if Sim.below(8) == 0 { Sim.below(part + 1) } else { part }
+      world.entries.push(Entry { assembly, is_part: true, component, halves: 2 })
+    }
+  }
+
+  for _ in 0..lot_count {
+    (product, units) = (Sim.below(assembly_count), between(1, 9))
+    parts = world.entries.count(each => each.assembly == product)
+    sale = Sum { cents: units * parts * between(500, 3000), currency: 0 }
+    world.lots.push(Batch { product, day: 1, units, sale, own: Sum { cents: 0, currency: 0 } })
+  }
+
+  world
+}
+
 fn shuffled(take rows: List<Row>) -> List<Row> {
   for at in 1..rows.size { rows.swap(at, Sim.below(at + 1)) }
   rows

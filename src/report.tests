@@ -106,6 +106,30 @@ test "no single declaration saves more than each of the first request's" (_run: 
   }
 }
 
+// Each request's declarations, for every day.
+fn requests_for(world: World, max_requests: Size) -> List<List<Declared>> {
+  request_rows(report_on(world, max_requests))
+    .chunks_by(row => digits(row[0]))
+    .map(rows => { rows.map(row => regional(digits(row[1]), digits(row[2]))) })
+}
+
+test "other products' lots never hide a better request for the one with the most to rescue" (
+  _run: u32,
+) {
+  var world = model.undeclared_world(12)
+  everything = world.rows.map(row => regional(row.part, row.supplier))
+  for given in requests_for(world, 3) {
+    alone = List.filled_by(world.terms.size, product => {
+      World { ..world, lots: world.lots.filter(lot => lot.product == product) }
+    })
+
+    largest = alone.min_by(each => -gain_from(each, everything)) else panic("there are products")
+    other = requests_for(largest, 1)[0]
+    expect gain_from(world, given) * other.size >= gain_from(world, other) * given.size
+    world.declarations.extend(given)
+  }
+}
+
 test "a skipped supplier is never asked, and the others are asked for all that they can save" (
   _run: u8,
 ) {
