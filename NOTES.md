@@ -19,6 +19,7 @@ None.
     regional.
 11. I'm never told to ask a supplier that I've skipped.
 12. Skipping a supplier never changes a lot's verdict, margin or smallest shift.
+13. Of two requests on the shortlist, I'm given the one that really rescues more duty per declaration.
 
 ## Other rules
 - The methods are build-down, build-up and net cost, and there's no rule about tariff headings. A
@@ -67,6 +68,9 @@ None.
 - A lot within a cent or two of its line can be tipped by the rounding of a shift alone.
 - Nobody is asked to declare a part for a lot if its supplier has declared it foreign on that lot's
   date. A lot with no duty to save prompts no request.
+- Requests that tie go to the one with fewer declarations, and then by the order of parts.csv. Of
+  products with as much duty left to rescue, the first in rules.csv is shortlisted. That duty leaves out
+  lots that only a skipped supplier could rescue.
 - With `--skip-supplier`, the requests are chosen afresh among the other suppliers' declarations, so a
   lot may be rescued by others than before. One that they can't rescue prompts no request, but still
   counts in "Lost for want of declarations".

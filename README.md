@@ -113,10 +113,16 @@ and hasn't also declared it foreign. Every other part is foreign.
 - **Requests.** Each names one declaration, or several that are needed together, and the production
   dates to cover. One part from one supplier is one declaration, across all its sets. Where a supplier
   has declared some days in between foreign, there's a row for the dates on each side of them. A
-  request counts only the lots that the earlier requests leave failing. They're chosen greedily, by
-  duty per declaration, so a better combination may exist.
+  request counts only the lots that the earlier requests leave failing.
+- **Their order.** A failing lot's remedies are the declarations that would each rescue it alone or, if
+  there's none, as many of its dearest missing ones as it takes. Each step shortlists two: the best
+  remedy among all the lots, and the best among those of the product with the most duty left to rescue.
+  There a remedy is credited only with the lots whose remedy it is. The two are then weighed by the
+  duty that's printed, from every lot that they rescue, and the one with more per declaration is given.
 
 ## Limits
+- Only the shortlist is weighed in full, a step at a time. So another product's remedy, or a combination
+  that's no lot's remedy, may rescue more per declaration than the request that's given.
 - A typo that makes another name that's in use can't be noticed.
 - There are just the three methods. A rule about a change of tariff heading isn't checked.
 - A foreign part stays foreign in any subassembly, even where an agreement would count a qualifying
@@ -241,6 +247,8 @@ Only tested:
   All three ways of choosing remedies (src/*_remedies.stet) are compared with the plain version
   on lots within a few cents of each choice. Putting each lot in one group, ranking
   the requests and adding up their duty (src/planning.stet) are compared with it on random factories.
+- That of the two requests on a shortlist, the one that really rescues more per declaration is given.
+  Both are entered into the independent plain version, at each step, on random factories.
 - That `--skip-supplier` changes nothing but the requests, that the printed table names no skipped
   supplier, and that the others are asked for all that they can save, on random factories.
 - That the report and the CSV are the same as their plain versions' (src/plain_*.tests), and the

@@ -34,7 +34,8 @@ pub fn examine(
     cases.push(rescue.case_for(rule, Costing { ..costs, lines }, duty))
   }
 
-  Findings { reach, assessments, can_be_rescued, requests: plain_plan.plan(cases, max_requests) }
+  requests = plain_plan.plan(cases, lots.map(lot => lot.product), max_requests)
+  Findings { reach, assessments, can_be_rescued, requests }
 }
 
 pub fn Findings.duty_of(self, lots: [Size]) -> i128 {

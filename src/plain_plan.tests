@@ -1,25 +1,10 @@
 // The plain version of planning.stet.
 import ./rescue { Case, Sources }
 
-// For each remedy, the duty of the failing lots that name it.
-type Tally { duties: Map<Sources, i128> = Map() }
-
-fn Tally.add(edit self, case: Case) {
-  for remedy in case.remedies() { @duties.get_or_insert(remedy, 0) += case.duty }
-}
-
-fn Tally.remove(edit self, case: Case) {
-  for remedy in case.remedies() {
-    edit duty = @duties.get(remedy) else panic("the case was added, and hasn't changed since")
-    duty -= case.duty
-    if duty == 0 { _ = @duties.swap_remove(remedy) }
-  }
-}
-
 // A tie goes to the remedy with fewer sources, and then to the sources that are listed first.
-fn Tally.best(self) -> Sources? {
+fn best_of(duties: Map<Sources, i128>) -> Sources? {
   var best = List<Size>(), best_duty: i128 = 0
-  for sources, duty in @duties {
+  for sources, duty in duties {
     lead = duty * best.size - best_duty * sources.size
     if best.is_empty() or lead > 0 or (lead == 0 and (sources.size, sources) < (best.size, best)) {
       (best, best_duty) = (sources, duty)
@@ -29,41 +14,53 @@ fn Tally.best(self) -> Sources? {
   if best.is_empty() { none } else { best }
 }
 
+// Credits each remedy with the duty of the failing lots that name it.
+fn best_remedy(cases: [Case]) -> Sources? {
+  var duties = Map<Sources, i128>()
+  for case in cases {
+    for remedy in case.remedies() { duties.get_or_insert(remedy, 0) += case.duty }
+  }
+
+  best_of(duties)
+}
+
+fn duty_rescued(cases: [Case], sources: Sources) -> i128 {
+  var total: i128 = 0
+  for case in cases {
+    var declared = copy case
+    declared.declare(Set.of(sources))
+    if declared.is_rescued() { total += case.duty }
+  }
+
+  total
+}
+
+fn next_request(cases: [Case?], products: [Size]) -> Sources? {
+  var by_product = List.filled((products.max() else 0) + 1, List<Case>())
+  for lot, each in cases { by_product[products[lot]].push(each else continue) }
+
+  failing = by_product.flatten()
+  largest = try by_product.min_by(own => -own.sum(case => i128(case.duty)))
+  shortlist = [try best_remedy(failing), try best_remedy(largest)]
+  best_of(Map.of(shortlist, sources => (sources, duty_rescued(failing, sources))))
+}
+
 // Declarations to ask for together, with the lots that they rescue and no earlier request does.
 pub data Request { sources: Sources, rescued: List<Rescued> }
 
 // `relies_on` has the sources of this request and earlier ones that the lot lacked.
 pub data Rescued { lot: Size, relies_on: List<Size> }
 
-// `cases` has an item for each lot.
-pub fn plan(take cases: List<Case?>, max_requests: Size) -> List<Request> {
-  var tally = Tally {}, lots_lacking = Map<Size, List<Size>>()
-  for lot, each in cases {
-    case = each else continue
-    tally.add(case)
-    for gap in case.gaps { lots_lacking.get_or_insert(gap.source, []).push(lot) }
-  }
-
+// `cases` and `products` have an item for each lot.
+pub fn plan(take cases: List<Case?>, products: [Size], max_requests: Size) -> List<Request> {
   var requests = List<Request>()
   while requests.size < max_requests {
-    sources = tally.best() else break
-    wanted = Set.of(sources)
-    var affected = List<Size>()
-    for source in sources {
-      affected.extend(lots_lacking.get(source) else panic("a remedy is made of gaps"))
-    }
-
-    affected.sort()
-    affected.dedup()
-
+    sources = next_request(cases, products) else break
     var rescued = List<Rescued>()
-    for lot in affected {
-      edit case = cases[lot] else continue  // An earlier request rescued it.
-      tally.remove(case)
-      case.declare(wanted)
-      if not case.is_rescued() {
-        tally.add(case)
-      } else {
+    for lot in 0..cases.size {
+      edit case = cases[lot] else continue
+      case.declare(Set.of(sources))
+      if case.is_rescued() {
         rescued.push(Rescued { lot, relies_on: case.requested })
         cases[lot] = none
       }

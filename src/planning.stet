@@ -1,7 +1,8 @@
 // Chooses which missing declarations to ask for, so as to rescue the most duty.
 //
 // A lot may need several, so finding the best few is as hard as set cover. The plan is greedy: each
-// request is the one that rescues the most duty per declaration, once the earlier ones are met.
+// request is the one on a shortlist that rescues the most duty per declaration, once the earlier
+// ones are met.
 import parallel
 import ./cohort { Cohort, Evidence, Outline, Rows, Search }
 import ./declarations { Days }
@@ -65,24 +66,31 @@ fn choose(evidence: Evidence, max_requests: Size, cohort_size: Size, search: Sea
 
   var made = Plan { rescuable_duty: cohorts.sum(each => each.tally.open_duty) }
   var standings = Standings.new(evidence, cohorts)
-  for number, each in cohorts { standings.add(number, each, 1) }
-
   while made.requests.size < max_requests {
-    var request = Request { sources: standings.best(evidence, cohorts) else break }
-    requested.extend(request.sources)
-    affected = standings.cohorts_lacking(request.sources)
-    recounted = parallel.map(affected, number => {
-      var each = cohorts[number]
-      each.count(evidence, requested, search)
-      each
-    })
+    var best: Trial? = none
+    for sources in standings.shortlist(evidence, cohorts) {
+      requested.extend(sources)
+      affected = standings.cohorts_lacking(sources)
+      recounted = parallel.map(affected, number => {
+        var each = cohorts[number]
+        each.count(evidence, requested, search)
+        each
+      })
 
+      for source in sources { _ = requested.swap_remove(source) }
+      duty = recounted.sum(each => each.tally.rescued_duty)
+      if best is some(earlier) and not beats(sources, duty, earlier.offer) { continue }
+      best = Trial { offer: Offer { sources, duty }, affected, recounted }
+    }
+
+    Trial { offer, affected, recounted } = take best else break
+    var request = Request { sources: offer.sources, duty: offer.duty }
+    requested.extend(request.sources)
     for position, each in take recounted {
       number = affected[position]
       standings.add(number, cohorts[number], -1)
       standings.add(number, each, 1)
       request.lots += each.tally.rescued_lots
-      request.duty += each.tally.rescued_duty
       for gap, source in evidence.recipes[each.product].gap_sources {
         days = each.tally.relied_on[gap] else continue
         made.periods[source] = days.joined(made.periods.get(source))
@@ -97,6 +105,11 @@ fn choose(evidence: Evidence, max_requests: Size, cohort_size: Size, search: Sea
   made
 }
 
+// An offer with the duty of every lot that it rescues, and the cohorts that lack any of its
+// sources: their numbers, and what they become if it's the next request.
+data Trial { offer: Offer, affected: List<Int>, recounted: List<Cohort> }
+
+// A product's cohorts are next to each other.
 fn cohorts_of(evidence: Evidence, usual_size: Size) -> List<Cohort> {
   // In a larger cohort, more lots share each date's list. The cores still have several each.
   large_size = max(usual_size, evidence.losses.sum(lost => lost.stakes.size) / 32)
@@ -155,6 +168,7 @@ fn Standings.new(evidence: Evidence, cohorts: [Cohort]) -> Standings {
     }
 
     standings.by_gap.push(positions)
+    standings.add(number, each, 1)
   }
 
   standings
@@ -185,11 +199,13 @@ fn Standings.cohorts_lacking(self, sources: Sources) -> List<Int> {
 data Offer { sources: Sources, duty: i128 }
 
 // A tie goes to the remedy with fewer sources, and then to the sources that are listed first.
+fn beats(sources: Sources, duty: i128, other: Offer) -> Bool {
+  lead = duty * other.sources.size - other.duty * sources.size
+  lead > 0 or (lead == 0 and (sources.size, sources) < (other.sources.size, other.sources))
+}
+
 fn Offer.consider(edit self, sources: Sources, duty: i128) {
-  lead = duty * @sources.size - @duty * sources.size
-  if @duty == 0 or lead > 0 or (lead == 0 and (sources.size, sources) < (@sources.size, @sources)) {
-    self = Offer { sources, duty }
-  }
+  if @duty == 0 or beats(sources, duty, self) { self = Offer { sources, duty } }
 }
 
 // The sets that have one outline, by cohort and number, and their duty in all.
@@ -236,6 +252,23 @@ fn Offer.consider_sets(edit self, evidence: Evidence, cohorts: [Cohort], places:
   }
 }
 
+// The best remedy of all the lots, and that of the product with the most duty left to rescue.
+fn Standings.shortlist(self, evidence: Evidence, cohorts: [Cohort]) -> List<Sources> {
+  proved require @are_of(evidence.recipes)
+  claim every sources in result { are_gaps(sources, evidence.recipes) }
+
+  overall = @best(evidence, cohorts) else return []
+  by_product = cohorts.chunks_by(each => each.product)
+  largest = by_product.min_by(own => -own.sum(each => each.tally.open_duty))
+    else panic("some lot has a remedy")
+  other = Standings.new(evidence, largest).best(evidence, largest) else panic("its lots have one")
+
+  // A single source is a remedy of every lot that it rescues, so it has had its chance.
+  if other.size == 1 or other == overall { [overall] } else { [overall, other] }
+}
+
+// The remedy with the most duty per declaration, counting just the lots that it's a remedy of. A
+// set may rescue others too.
 fn Standings.best(self, evidence: Evidence, cohorts: [Cohort]) -> Sources? {
   proved require @are_of(evidence.recipes)
   claim if result is some(sources) { are_gaps(sources, evidence.recipes) }

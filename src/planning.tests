@@ -3,6 +3,7 @@ import ./plain_findings
 import ./samples
 import ./factories
 import ./factory { Factory }
+import ./model
 import ./results
 
 fn plain_plan(plant: Factory, max_requests: Size, skipped: Set<Text>) -> Plan {
@@ -24,8 +25,9 @@ fn plain_plan(plant: Factory, max_requests: Size, skipped: Set<Text>) -> Plan {
   made
 }
 
-fn compare_with_plain(skipped: Set<Text>) {
-  var plant = factories.any_factory(30, sim.one_of([12, 12, 4, 30, 150]))
+fn any_factory() -> Factory { factories.any_factory(30, sim.one_of([12, 12, 4, 30, 150])) }
+
+fn compare_with_plain(take plant: Factory, skipped: Set<Text>) {
   expected = plain_plan(plant, 6, skipped)
   found = results.assess_all(edit plant, 0, keep_losses: true)
   evidence = Evidence { plant, market: found.market, recipes: found.recipes, losses: found.losses }
@@ -34,9 +36,14 @@ fn compare_with_plain(skipped: Set<Text>) {
   }
 }
 
-test "the plan is the plain version's" (_run: u32) { compare_with_plain(Set()) }
+test "the plan is the plain version's" (_run: u32) { compare_with_plain(any_factory(), Set()) }
 
 test "so is one that skips suppliers" (_run: u32) {
   names: List<List<Text>> = [["own"], ["other"], ["other"], ["own", "other"]]
-  compare_with_plain(Set.of(sim.one_of(names)))
+  compare_with_plain(any_factory(), Set.of(sim.one_of(names)))
+}
+
+test "so is one whose requests rescue more lots than they're needed for" (_run: u32) {
+  world = model.undeclared_world(12)
+  compare_with_plain(Factory.load("USD", name => world.file(name)), Set())
 }

@@ -14,9 +14,9 @@ fn lot(duty: Int, shortfall: Int, lines: [Line]) -> Case? {
   case_for(Rule { build_down: 0 }, Costing { lines, exposures: [], totals }, duty)
 }
 
-// Lists the parts and the lots of each request.
+// Lists the parts and the lots of each request, if all the lots are of one product.
 fn outline(cases: List<Case?>, max_requests: Size = 9) -> Text {
-  plan(cases, max_requests)
+  plan(cases, cases.map(_ => Size(0)), max_requests)
     .map(each => "{each.sources} saves {each.rescued.map(saved => saved.lot)}")
     .join(", ")
 }
@@ -48,7 +48,7 @@ test "declarations that only work together are ranked by the duty for each" {
 test "a later request builds on an earlier one, and no lot is counted twice" {
   cases = [lot(9, 10, [line(0, 10), line(1, 10)]), none, lot(2, 20, [line(1, 10), line(0, 10)])]
   expect outline(cases) == "[0] saves [0], [1] saves [2]"
-  expect plan(cases, 9)[1].rescued[0].relies_on == [0, 1]
+  expect plan(cases, [0, 0, 0], 9)[1].rescued[0].relies_on == [0, 1]
 }
 
 test "a part that was rounded up as foreign is rounded down once it's declared" {

@@ -20,7 +20,12 @@ for part in first second; do
   (ulimit -t 20; exec "$PROGRAM" plant > report) ||
     { echo "too slow, or failed, with the kits' $part parts" >&2; exit 1; }
 
-  # The kits mustn't hide the request for 860 declarations that rescues 254,068,374.08.
-  awk '$1 == 1 { rows++; duty = $7 } END { gsub(",", "", duty); exit !(duty / rows >= 295428) }' \
-    report || { echo "the cars aren't first, with the kits' $part parts" >&2; exit 1; }
+  # The product with the most to rescue needs these 837. A kit's would rescue 2,500.00.
+  test "$(awk '$1 == 1 { rows++; duty = $7 } END { print rows, duty }' report)" = \
+    "837 184,737,579.54" || { echo "the cars aren't first, with the kits' $part parts" >&2; exit 1; }
 done
+
+# Entering all ten requests saves what they promise. No car qualified before.
+promised=$(awk '/^10 / && NF == 8 { print $8 }' report)
+awk '/^[0-9]+ / { print $2 "," $3 ",regional," $4 "," $5 }' report >> plant/declarations.csv
+test "$("$PROGRAM" plant --requests 0 | awk '/^Duty saved/ { print $3 }')" = "$promised"

@@ -4,7 +4,8 @@
 here=$(dirname "$0")
 code=0
 
-# Takes the sum of the report that the plain version of the remedies gave, and cars.awk's options.
+# Takes the report's sum, and cars.awk's options. With one product, it's the sum that the plain
+# version of the remedies gave.
 check() {
   sum=$1
   shift
@@ -20,8 +21,8 @@ check() {
 }
 
 check "2237930884 5030080" -v products=1
-check "2025864196 5021069" -v products=10 -v days=336
-check "2045910906 5515672" -v products=10 -v currencies=5 -v days=336 -v declared=20 -v foreign=5
+check "801557155 5033581" -v products=10 -v days=336
+check "1763309631 5519690" -v products=10 -v currencies=5 -v days=336 -v declared=20 -v foreign=5
 
 # With two of that factory's suppliers skipped, others are asked and the rest is the same.
 requests='/^Declarations to ask for/,/^$/'

@@ -10,8 +10,7 @@ run() {
     { echo "too slow, or failed: $name $*" >&2; return 1; }
 }
 
-# Takes what to call the factory, and the sum of its report and CSV. Those sums are from before the
-# remedies were found a date at a time.
+# Takes what to call the factory, and the sum of its report and CSV.
 check() {
   name=$1
   mv plant/parts.csv steady.csv
@@ -33,7 +32,7 @@ check "500 products" "3453444329 191850089"
 # Nothing is declared but some second suppliers, and many parts tie.
 awk -v folder=plant -v parts=100 -v lots=1000000 -v products=10 -v currencies=3 -v days=270 \
   -v prices=5 -f "$here/cars.awk"
-check "few declarations" "32508215 165225058"
+check "few declarations" "1502235802 165225159"
 
 # Every lot has this part, and so uses one of its sets.
 run --part p1 > history
