@@ -925,3 +925,47 @@ test "of two requests that rescue as much per declaration, the smaller is first"
       """
   })
 }
+
+// A fan's blade is regional, and its motor isn't.
+fn blade_and_motor(rules: Str, lots: Str = "A,fan,2026-03-02,100,5000,USD,0,USD") -> Folder {
+  Folder {
+    rules,
+    parts: "part,supplier,price,currency\nblade,Brea,10,USD\nmotor,Alba,30,USD",
+    lists: "fan,blade,1\nfan,motor,1",
+    declared: "blade,Brea,regional,2026-01-01,2026-12-31",
+    lots,
+  }
+}
+
+const threshold_hint = "(60% is written as 60, and a blank means that the method isn't permitted)"
+
+test "a threshold below 1 is a mistake" with scenarios {
+  (rule, message) = each(
+    ("0.6,,", "build_down: must be a percentage from 1 to 100"),
+    ("60,0,", "build_up: must be a percentage from 1 to 100"),
+    ("60,,0.99", "net_cost: must be a percentage from 1 to 100"),
+    ("0.625,,", "build_down: must be a number with at most 2 decimal places"),
+  )
+  blade_and_motor("fan,{rule},5").use(() => {
+    stderr = "regional-content: rules.csv, line 2: {message} {threshold_hint}\n"
+    for options in ["", "--csv", "--lot A --allow-unused", "--part blade"] {
+      expect run_command("f {options}") == CommandResult { exit_code: 1, stderr }
+    }
+  })
+}
+
+test "so is one of a product with no lots" with scenarios {
+  with_fans([("rules.csv", "kit,0.6,,,5"), ("parts_lists.csv", "kit,blade,2")], () => {
+    stderr = "regional-content: rules.csv, line 3: build_down: must be a percentage from 1 to 100 "
+      + "{threshold_hint}\n"
+    expect run_command("f") == CommandResult { exit_code: 1, stderr }
+  })
+}
+
+test "a threshold of exactly 1 is fine, and the duty saved may be less" with scenarios {
+  (duty_saved, duty) = each(("0.5", "25.00"), ("0", "0.00"))
+  blade_and_motor("fan,,1,,{duty_saved}").use(() => {
+    expect run_command("f --csv").stdout.lines()[1]
+      == "A,fan,qualifies,build_up,20.00,1.00,950.00,{duty},,"
+  })
+}
