@@ -32,7 +32,10 @@ pub data Product {
   duty_rate: DutyRate,
   purchases: List<Purchases>,
   start: Start = Start {},
-}
+} where is_credible(rule.build_down) and is_credible(rule.build_up) and is_credible(rule.net_cost)
+
+// No lot is judged against a threshold below 1%, which nearly any lot would meet.
+fn is_credible(threshold: BasisPoints?) -> Bool { not (threshold is some(needed) and needed < 100) }
 
 data EntryRow { assembly: Name, component: Name, quantity: Factor }
 
