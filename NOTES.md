@@ -20,6 +20,7 @@ None.
 11. I'm never told to ask a supplier that I've skipped.
 12. Skipping a supplier never changes a lot's verdict, margin or smallest shift.
 13. Of two requests on the shortlist, I'm given the one that really rescues more duty per declaration.
+14. No lot is judged against a threshold below 1%.
 
 ## Other rules
 - The methods are build-down, build-up and net cost, and there's no rule about tariff headings. A
@@ -56,6 +57,7 @@ None.
 - Extra columns, empty lines and rows of blank cells below the header are ignored. But it's a mistake if
   two columns have the same name, or a row (even one of just spaces) has a different number of cells
   than the header.
+- Any mistake in a threshold's cell says how to write one, so `0.625` and `60%` do too.
 - A price has to be above 0, so that a foreign part that was supplied free can't vanish from the sum.
 - A rate holds until the next one, however old it is. A lot from before the first is a mistake, if it
   uses that currency.

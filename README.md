@@ -54,7 +54,7 @@ in the folder itself, since a link that leads out of it is refused.
 
 | File | Columns | |
 |-|-|-|
-| rules.csv | product, build_down, build_up, net_cost, duty_saved | Each method's threshold in percent, or a blank if it isn't permitted. Then the duty that the preference saves, in percent of the sale value |
+| rules.csv | product, build_down, build_up, net_cost, duty_saved | Each method's threshold in percent, from 1 to 100, or a blank if it isn't permitted. Then the duty that the preference saves, in percent of the sale value |
 | parts.csv | part, supplier, price, currency, and if you like from, share | The parts that you buy. A price has up to 6 places |
 | parts_lists.csv | assembly, component, quantity | What one unit of a product or subassembly contains, to any depth. A quantity has up to 6 places |
 | declarations.csv | part, supplier, origin, from, until | The origin is `regional` or `foreign`, and both dates are included |
@@ -187,6 +187,8 @@ set is the latest, so a later set makes no difference to which rows an earlier l
 from the first set on, the shares in use add up to exactly 100. Gathering each part's rows, numbering
 its suppliers, refusing one that's named twice, and that no sound set is refused are only tested.
 
+It's proved that no product has a threshold below 1%, so no lot is judged against one.
+
 Proved of the plain version, which judges one lot at a time and gives the worksheet:
 - On every day, a supplier's share of a part is regional exactly as described above, by that
   supplier's own declarations for the part.
@@ -253,7 +255,7 @@ Only tested:
   supplier, and that the others are asked for all that they can save, on random factories.
 - That the report and the CSV are the same as their plain versions' (src/plain_*.tests), and the
   example's worksheet.
-- That thresholds of 0% and 100%, and very many rows about one thing, aren't slow
+- That thresholds of 1% and 100%, and very many rows about one thing, aren't slow
   (test/slow_cases.sh). Nor are products of 5,000 parts, whose reports are checked too
   (test/large_products.sh), or a million lots with quarterly prices (test/quarters.sh). Run these with
   `stet test --thorough --scripts`, since the build that they get otherwise is too slow for their

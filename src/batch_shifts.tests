@@ -50,7 +50,7 @@ fn any_costs() -> Costs {
 fn any_rule() -> Rule {
   required = Sim.below(3)
   thresholds = List.filled_by(3, method => {
-    threshold = sim.one_of([5000, 5000, 6000, 0, 10_000, Sim.below(10_001)])
+    threshold = sim.one_of([5000, 5000, 6000, 100, 10_000, 100 + Sim.below(9901)])
     if method == required or Sim.below(2) == 0 { money.BasisPoints.of(threshold) } else { none }
   })
 

@@ -12,7 +12,7 @@ fn close_totals(costs: Costing, requested: Set<Size>) -> Totals {
   up = sim.one_of([close_shortfall(costs, requested, true), max(down - Sim.below(3), 1)])
   foreign = max(costs.totals.foreign, down + up)
   Totals {
-    sale: Bounds { low: foreign - down, high: foreign - down },
+    sale: Bounds { low: 2 * (foreign - down), high: 2 * (foreign - down) },
     foreign,
     regional: foreign - down - up,
     own: max(down - up - Sim.below(3), 0),
@@ -21,10 +21,10 @@ fn close_totals(costs: Costing, requested: Set<Size>) -> Totals {
 
 fn any_rule() -> Rule {
   sim.one_of([
-    Rule { build_down: 0 },
-    Rule { build_up: 10_000 },
+    Rule { build_down: 5000 },
+    Rule { build_up: 5000 },
     Rule { net_cost: 5000 },
-    Rule { build_down: 0, build_up: 10_000, net_cost: 5000 },
+    Rule { build_down: 5000, build_up: 5000, net_cost: 5000 },
   ])
 }
 

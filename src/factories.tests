@@ -96,10 +96,10 @@ pub fn any_factory(lot_count: Int, part_count: Int = 12) -> Factory {
     required = Sim.below(3)
     thresholds = List.filled_by(3, method => {
       threshold = sim.one_of([
-        0,
+        100,
         5000,
         10_000,
-        any_number(10_000, is_round),
+        max(any_number(10_000, is_round), 100),
         4000 + any_number(5000, is_round),
         4000 + any_number(5000, is_round),
       ])
@@ -158,7 +158,7 @@ pub fn stepped_factory(powers: Int) -> Factory {
     "parts.csv" => "part,supplier,price,currency\nnut,Acme,0.01,USD"
     "declarations.csv" => "part,supplier,origin,from,until"
     "parts_lists.csv" => "assembly,component,quantity\nfan,nut,1"
-    "rules.csv" => "product,build_down,build_up,net_cost,duty_saved\nfan,0,,,10000"
+    "rules.csv" => "product,build_down,build_up,net_cost,duty_saved\nfan,1,,,10000"
     else => lots
   })
 }

@@ -54,7 +54,7 @@ pub spec fn shifted(whole: Sums, moving: Sums, rise: Int) -> Sums {
   }
 }
 
-// Returns true if the lot meets a threshold of 0% or 100% in a way that no shift can undo.
+// Returns true if the lot meets a threshold of 100% in a way that no shift can undo.
 pub fn cannot_fail(rule: Rule, totals: Totals) -> Bool {
   claim every moving: Sums {
     every rise in -10_000..10_000 {
@@ -64,10 +64,7 @@ pub fn cannot_fail(rule: Rule, totals: Totals) -> Bool {
     }
   }
 
-  rule.build_up == 0
-    or rule.net_cost == 0
-    or (totals.foreign == 0
-      and (rule.build_down == hundred_percent or rule.net_cost == hundred_percent))
+  totals.foreign == 0 and (rule.build_down == hundred_percent or rule.net_cost == hundred_percent)
 }
 
 pub spec fn Ladder.whole(self) -> Sums { @fixed.sums().plus(@moving.sums()) }

@@ -8,7 +8,7 @@ import ./fine { Factor, Fine, SixPlaces, TooLarge, per_trillionth }
 import ./grouping { Grouping }
 import ./money { BasisPoints, Hundredths }
 import ./parts_lists { Entry, Need, PartsLists, Values }
-import ./rules { Rule }
+import ./rules { Method, Rule }
 import ./sheet { Cells, Mistake, Name, Place, Sheet }
 import ./supplies { always }
 import ./vocabulary { Vocabulary }
@@ -99,7 +99,7 @@ fn read_assemblies(lists: Sheet, catalog: Catalog) -> Assemblies {
   Assemblies { names, lists: linked, first_lines, is_component }
 }
 
-type Threshold = Hundredths where 0 <= it <= 100, "must be a percentage from 0 to 100"
+type Threshold = Hundredths where 1 <= it <= 100, "must be a percentage from 1 to 100"
 type DutySaved = Hundredths where 0 <= it <= 10_000, "must be a percentage from 0 to 10000"
 
 data RuleRow {
@@ -111,6 +111,8 @@ data RuleRow {
 }
 
 RuleRow is csv.Csv
+
+const threshold_hint = "60% is written as 60, and a blank means that the method isn't permitted"
 
 fn RuleRow.rule(self) -> Rule? {
   if @build_down is none and @build_up is none and @net_cost is none { return none }
@@ -132,7 +134,8 @@ pub fn load(
 ) -> List<Product> {
   assemblies = read_assemblies(lists, catalog)
   var products = List<Product>(), seen = Set<Text>()
-  rules_sheet.each_row<RuleRow>((row, place) => {
+  hints = Map.of(Method.all, method => ("{method.name}", "{threshold_hint}"))
+  rules_sheet.each_row<RuleRow>(hints: hints, (row, place) => {
     name = row.product
     if seen.has(name) { fail place.mistake("{name} already has a rule") }
     seen.add(name)

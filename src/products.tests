@@ -52,7 +52,7 @@ test "mistakes in the rules" {
   expect mistake_in("cart,60,,,5\ncart,,35,,5") == "rules, line 3: cart already has a rule"
   expect mistake_in("nut,60,,,5") == "rules, line 2: nut has no parts list"
   expect mistake_in("cart,100.01,,,5")
-    == "rules, line 2: build_down: must be a percentage from 0 to 100"
+    == "rules, line 2: build_down: must be a percentage from 1 to 100 ({threshold_hint})"
   expect mistake_in("cart,60,,,-1")
     == "rules, line 2: duty_saved: must be a percentage from 0 to 10000"
 }

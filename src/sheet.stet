@@ -21,11 +21,12 @@ pub type Name = Text where not it.is_empty(), "can't be blank"
 
 // Calls `handle` with each row below the header, apart from the blank ones that spreadsheets leave.
 // `skipped` is how many lines have been cut out of the text, just below the header. The file
-// may lack the `optional` columns.
+// may lack the `optional` columns, and `hints` has what to add to a mistake in some columns.
 pub fn Sheet.each_row<Row: csv.Csv + Owned>(
   self,
   skipped: Int = 0,
   optional: [Str] = [],
+  hints: Map<Text, Text> = Map(),
   handle: fn(Row, Place) fails Mistake,
 ) {
   var reader = @reader<Row>(optional)
@@ -34,8 +35,9 @@ pub fn Sheet.each_row<Row: csv.Csv + Owned>(
     if reader.row.all(cell => cell.is_blank()) { continue }
     place = Place { file: @name, line: reader.line + skipped }
     row = reader.decode<Row>(options) catch e {
-      hint = if e.hint.is_empty() { "" } else { " ({e.hint})" }
-      fail place.mistake("{e.column}: {e.message}{hint}")
+      hint = hints.get(e.column) else e.hint
+      aside = if hint.is_empty() { "" } else { " ({hint})" }
+      fail place.mistake("{e.column}: {e.message}{aside}")
     }
 
     handle(row, place)

@@ -15,19 +15,19 @@ mkdir -p usual odd
 awk -v folder=usual -v lots=$lots -v home=USD -f "$here/factory.awk"
 cp usual/* odd
 
-# A threshold of 0% or 100% can leave a lot exactly on its line, however far anything shifts.
+# These thresholds are the extremes. 100% can leave a lot on its line, however far anything shifts.
 for origin in regional foreign; do
   awk -F, -v OFS=, -v declared=$origin,2026-01-01,2026-12-31 \
     '{ print $1, $2, (NR == 1 ? "origin,from,until" : declared) }' \
     usual/parts.csv > odd/declarations.csv
-  for thresholds in 0,, ,0, ,,0 100,, ,100, ,,100 100,100,100; do
+  for thresholds in 1,, ,1, ,,1 100,, ,100, ,,100 100,100,100; do
     awk -F, -v OFS=, -v thresholds=$thresholds 'NR == 1; NR > 1 { print $1, thresholds, $5 }' \
       usual/rules.csv > odd/rules.csv
     run odd "every part $origin, with thresholds of $thresholds"
     test "$(grep -c '^L[0-9]' report)" = $lots
 
     case "$origin $thresholds" in
-      "regional 100,"* | "regional ,,100" | "foreign ,0,")
+      "regional 100,"* | "regional ,,100")
         test "$(grep -c 'no shift up to 99.99%$' report)" = $lots
         if grep -q '^Failing lots' report; then exit 1; fi ;;
     esac
