@@ -148,7 +148,7 @@ pub fn Costs.lane(self, k: Lane) -> Costing {
 
 // Has a bit for each lane that may lack a price or a rate or be too large, and so has to be costed
 // plainly.
-pub inline fn Costs.doubtful(self) -> u16 {
+pub inline fn Costs.undecided(self) -> u16 {
   limit = F64(max_lot_cents)
   @too_early | masks.bitmask_x16(k => {
     not ((@totals.sale_high[k] < limit)

@@ -4,7 +4,7 @@ import ./samples
 
 // Returns how many lots were left to the plain version.
 fn compare_with_plain(plant: Factory) -> Int {
-  var costs = Costs {}, doubtful = 0
+  var costs = Costs {}, undecided = 0
   market = Market.new(plant)
   recipes = recipe.all(plant)
   for block in plant.lots.blocks {
@@ -14,8 +14,8 @@ fn compare_with_plain(plant: Factory) -> Int {
       for batch in numbers.chunks(lanes) {
         cost(market, plant.products[product], recipes[product], block, batch, edit costs)
         for k, number in batch {
-          if ((costs.doubtful() >> k) & 1) == 1 {
-            doubtful += 1
+          if ((costs.undecided() >> k) & 1) == 1 {
+            undecided += 1
           } else {
             expect_same(costs, k, costing.cost(plant, plant.lots.lot(block, number)))
           }
@@ -24,7 +24,7 @@ fn compare_with_plain(plant: Factory) -> Int {
     }
   }
 
-  doubtful
+  undecided
 }
 
 fn expect_same(costs: Costs, lane: Int, plain: Costing) {

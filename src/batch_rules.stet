@@ -18,7 +18,7 @@ pub data Tests {
   duties: Ints = [0; lanes],
 
   // Has a bit for each lane that has no share, or whose share or duty is too large to divide here.
-  doubtful: u16 = 0,
+  undecided: u16 = 0,
 }
 
 // The lane has the method that's chosen for these amounts, and its margin, rounded down.
@@ -39,7 +39,7 @@ pub simd fn apply(product: Product, totals: Amounts, edit tests: Tests) {
   claim every k: Lane {
     if floats_round_to_nearest() and totals.is_whole(k) {
       tests.has_verdict(k, product.rule, totals.sums(k))
-        and (has_lane(tests.doubtful, k)
+        and (has_lane(tests.undecided, k)
           or tests.has_share_and_duty(k, product.duty_rate, totals.sums(k)))
     }
   }
@@ -140,7 +140,7 @@ pub simd fn apply(product: Product, totals: Amounts, edit tests: Tests) {
     }
   }
 
-  tests.doubtful = masks.bitmask_x16(k => (best.bases[k] <= 0) | (not (sizes[k] < max_quotient)))
+  tests.undecided = masks.bitmask_x16(k => (best.bases[k] <= 0) | (not (sizes[k] < max_quotient)))
   tests.methods = best.methods
   tests.margins = margins
   tests.shares = shares

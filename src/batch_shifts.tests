@@ -65,7 +65,7 @@ test "each lane's test and duty are the plain version's" (duty_rate: products.Du
     totals = costs.totals.lane(k)
     best = rule.best_test(totals)
     expect (Method.all[tests.methods[k]], tests.margins[k]) == (best.method, best.margin())
-    if ((tests.doubtful >> k) & 1) == 0 {
+    if ((tests.undecided >> k) & 1) == 0 {
       expect best.share() == tests.shares[k]
       expect totals.sale.low.mul_div(duty_rate, 10_000, :floor) == tests.duties[k]
     }

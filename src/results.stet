@@ -267,8 +267,8 @@ inline fn Work.judge(
   }
 
   product = plant.products[number]
-  doubtful = @judge_in_lanes(market, product, made_of, block, members)
-  var lack_shares = [0; lanes], left = u64(doubtful)
+  undecided = @judge_in_lanes(market, product, made_of, block, members)
+  var lack_shares = [0; lanes], left = u64(undecided)
 
   while left != 0 {
     invariant every expected: Expected {
@@ -311,14 +311,14 @@ inline fn Work.judge_in_lanes(
 
   batch_costing.cost(market, product, made_of, block, members, edit @costs)
   batch_rules.apply(product, @costs.totals, edit @tests)
-  doubtful = @costs.doubtful() | @tests.doubtful
-  wanted = u16((1 << members.size) - 1) & ~doubtful
+  undecided = @costs.undecided() | @tests.undecided
+  wanted = u16((1 << members.size) - 1) & ~undecided
   @search.find(product.rule, @costs, @tests.margins, wanted, @reach, edit @tips)
 
   prove every expected: Expected {
     if expected.is_in(market, product, made_of, block, members)
         and expected.is_described(product, @reach)
-        and not has_lane(doubtful, expected.case.lane) {
+        and not has_lane(undecided, expected.case.lane) {
       expected.is_met(@tests, [0; lanes], @tips)
     }
   } by {
@@ -330,7 +330,7 @@ inline fn Work.judge_in_lanes(
     )
   }
 
-  doubtful
+  undecided
 }
 
 fn set_lane(
