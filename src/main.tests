@@ -1,5 +1,7 @@
 // These tests run the real main on a simulated machine.
+import sim
 import server/scenarios { CommandResult, read_file, run_command, write_file }
+import ./model
 import ./samples
 
 const example_report: [u8] = embed "../test/example.out"
@@ -1049,4 +1051,33 @@ test "there's no warning of a doubtful lot if another has a mistake" with scenar
     expect run_command("in {each("", "--csv", "--lot Z")}")
       == CommandResult { exit_code: 1, stderr }
   })
+}
+
+test "no doubtful lot's verdict is given without a warning, and no other lot's with one" (_run: u8)
+    with scenarios {
+  var world = model.any_world(4)
+  for edit lot in world.lots { lot.sale.cents = lot.sale.cents / (1 + Sim.below(12)) + 1 }
+  doubtful =
+    List.filled_by(world.lots.size, lot => lot).filter(lot => world.is_doubtful(world.lots[lot]))
+  expected = match doubtful {
+    [] => ""
+    [only] => warning("1 lot is doubtful", "L{only}")
+    [first, ..] => warning("{doubtful.size} lots are doubtful", "the first, L{first}")
+  }
+
+  scenarios.run(main, autostart: false, () => {
+    for (name, _) in samples.example_files { write_file("f/{name}", world.file(name)) }
+    for options in ["", "--csv"] { expect doubts_from("f {options}") == expected }
+    for number, lot in world.lots {
+      expect doubts_from("f --lot L{number}")
+        == if world.is_doubtful(lot) { warning("1 lot is doubtful", "L{number}") } else { "" }
+    }
+  })
+}
+
+// The warnings, apart from those of unused names.
+fn doubts_from(command: Str) -> Text {
+  ran = run_command("{command} --reach 0 --allow-unused")
+  expect ran.exit_code == 0
+  ran.stderr.lines().filter(line => not line.contains(".csv")).map(line => "{line}\n").join("")
 }

@@ -345,6 +345,14 @@ pub fn World.qualifies_unrounded(self, lot: Batch) -> Bool {
   best_ratio(@terms[lot.product], sums[0], sums[0], sums[1], sums[2], sums[3]).room() >= 0
 }
 
+pub fn World.is_doubtful(self, lot: Batch) -> Bool {
+  items = @items(lot)
+  costs = total(items, :foreign, :ceiling, 0, 0)
+    + total(items, :regional, :floor, 0, 0)
+    + total(items, :own, :floor, 0, 0)
+  costs > 10 * total(items, :sale, :floor, 0, 0)
+}
+
 pub fn World.duty(self, lot: Batch) -> Int {
   total(@items(lot), :sale, :floor, 0, 0) * @terms[lot.product].duty_rate / 10_000
 }
