@@ -21,6 +21,7 @@ None.
 12. Skipping a supplier never changes a lot's verdict, margin or smallest shift.
 13. Of two requests on the shortlist, I'm given the one that really rescues more duty per declaration.
 14. No lot is judged against a threshold below 1%.
+15. I'm never given a doubtful lot's verdict without a warning.
 
 ## Other rules
 - The methods are build-down, build-up and net cost, and there's no rule about tariff headings. A
@@ -80,4 +81,6 @@ None.
   files, even an unused name. It comes before a lot's missing price or rate or too large an amount, and
   a `--lot` or `--part` that isn't there. Of several, the first that was given is named. Spaces around
   it aren't dropped, and a blank one is a wrong option.
+- Where a worksheet shows two sale values, the lower one decides whether the lot is doubtful. That
+  warning comes after those of unused names, and before the output.
 - A worksheet lists the first three changes under each shift, and counts the rest.

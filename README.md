@@ -67,6 +67,12 @@ If your folder has spares on purpose, `--allow-unused` gives a warning for each 
 carries on. It excuses no other mistake. A product with no lots, a part in no list, and a currency that
 only one part or lot is in are all fine.
 
+A lot is doubtful if its foreign parts, regional parts and own costs come to more than ten times its
+sale value, as its worksheet shows them. A rate may be upside down, or the sale value may be one unit's.
+It may also be a real sample, so it's judged like any other. But the report and `--csv` give one warning
+on standard error, which counts such lots and names the first in the file, and `--lot` warns of its own
+lot. `--allow-unused` doesn't silence that.
+
 ### New prices, and several suppliers
 If parts.csv has a `from` or a `share` column, a part may have several rows, in any order.
 
@@ -123,6 +129,7 @@ and hasn't also declared it foreign. Every other part is foreign.
 ## Limits
 - Only the shortlist is weighed in full, a step at a time. So another product's remedy, or a combination
   that's no lot's remedy, may rescue more per declaration than the request that's given.
+- A slip in a rate or a sale value goes unnoticed unless it makes a lot doubtful, so smaller ones do.
 - A typo that makes another name that's in use can't be noticed.
 - There are just the three methods. A rule about a change of tariff heading isn't checked.
 - A foreign part stays foreign in any subassembly, even where an agreement would count a qualifying
@@ -189,6 +196,10 @@ its suppliers, refusing one that's named twice, and that no sound set is refused
 
 It's proved that no product has a threshold below 1%, so no lot is judged against one.
 
+It's proved that both versions below find a lot doubtful exactly when its totals are as described above,
+and that the step which warns comes before any verdict is printed. Counting those lots, finding the
+first and writing the warning are only tested, against the independent plain version.
+
 Proved of the plain version, which judges one lot at a time and gives the worksheet:
 - On every day, a supplier's share of a part is regional exactly as described above, by that
   supplier's own declarations for the part.
@@ -215,8 +226,8 @@ Proved of the plain version, which judges one lot at a time and gives the worksh
 Proved of the fast version, which judges lots in batches and gives the report and `--csv`:
 - The tables that it works from have each day's rates, and count each row once on each of its days and
   on no other, as foreign unless it's regional on that day.
-- Each lot gets the plain version's verdict, method, margin, percentage, duty and smallest shift
-  (`Work.judge` in src/results.stet), although the fast version works in floats.
+- Each lot gets the plain version's totals, verdict, method, margin, percentage, duty and smallest
+  shift (`Work.judge` in src/results.stet), although the fast version works in floats.
 
 That last proof stops in three places, and beyond them it's only tested:
 - It supposes that adding 1.5 × 2^52 to a float rounds it to the nearest whole number, which can then

@@ -1,6 +1,7 @@
 // Every lot's result as CSV, in the order of lots.csv.
 import csv
 import ./digits { Scraps, zeros }
+import ./doubts { Doubts }
 import ./factory { Factory }
 import ./ladder { Step }
 import ./names { Names }
@@ -18,6 +19,7 @@ import ./money
 data Piece { block: Size, first: Size, end: Size }
 
 pub type Export {
+  pub readonly doubts: Doubts?,
   names: List<Names>,  // As they're written.
   results: List<Results>,
   pieces: List<Piece>,
@@ -30,7 +32,7 @@ pub type Export {
 }
 
 pub fn Export.new(take plant: Factory, reach: Step, piece_lots: Size = 2048) -> Export {
-  assessed = results.assess_all(edit plant, reach).results
+  found = results.assess_all(edit plant, reach)
   var names = plant.lots.names.take(), pieces = List<Piece>()
   names.parallel_each((_, edit block) => {
     if not are_simple(block) {
@@ -38,7 +40,7 @@ pub fn Export.new(take plant: Factory, reach: Step, piece_lots: Size = 2048) -> 
     }
   })
 
-  for block, each in assessed {
+  for block, each in found.results {
     for first in 0..each.size() by piece_lots {
       pieces.push(Piece { block, first, end: min(first + piece_lots, each.size()) })
     }
@@ -66,8 +68,9 @@ pub fn Export.new(take plant: Factory, reach: Step, piece_lots: Size = 2048) -> 
   }
 
   Export {
+    doubts: found.doubts,
     names,
-    results: assessed,
+    results: found.results,
     pieces,
     products: Phrases.new(plant.products.map(product => ",{escaped(product.name)},")),
     verdicts: Phrases.new(verdicts),

@@ -3,6 +3,8 @@ import cores
 import io
 import system
 import ./assessment
+import ./costing
+import ./doubts { Doubts }
 import ./export { Export }
 import ./factory { Factory }
 import ./money { Hundredths }
@@ -55,12 +57,14 @@ fn run(options: Options) {
     last Factory.unused_names returned unused and (unused.is_empty() or options.allow_unused)
   }
 
+  // Nor is one printed before the doubtful lots, if there are any, have been pointed out.
+  claim before print(_) { options.part is not none or warn_of called }
   claim never uses Stdout except [print]
 
   plant = Factory.read(options.currency, options.folder.path())
   for mistake in plant.unused_names() {
     if not options.allow_unused { fail UnusedName { mistake } }
-    Log.line("regional-content: warning: {system.unquoted_line(mistake.describe())}")
+    warn(mistake.describe())
   }
 
   for name in options.skipped {
@@ -70,17 +74,29 @@ fn run(options: Options) {
   reach = options.reach.units
   if options.lot is some(name) {
     lot = plant.lots.named(name) else fail NoSuchLot { name }
-    print(worksheet.text(plant, name, lot, reach))
+    costs = costing.cost(plant, lot)
+    warn_of(doubts.of_lot(name, costs.totals))
+    print(worksheet.text(plant, name, lot, costs, reach))
   } else if options.part is some(name) {
     part = plant.catalog.find_part(name) else fail NoSuchPart { name }
     print(part_history.text(plant, part))
   } else if options.csv {
     exported = Export.new(plant, reach)
+    warn_of(exported.doubts)
     print_pieces(exported.piece_count(), piece => exported.piece(piece))
   } else {
     made = Report.new(plant, reach, options.requests, Set.of(options.skipped))
+    warn_of(made.doubts)
     print_pieces(made.piece_count(), piece => made.piece(piece))
   }
+}
+
+fn warn(message: Str) {
+  Log.line("regional-content: warning: {system.unquoted_line(message)}")
+}
+
+fn warn_of(doubtful: Doubts?) {
+  if doubtful is some(found) { warn(found.describe()) }
 }
 
 fn print(output: [u8]) {

@@ -3,6 +3,7 @@ import time { Date }
 import unicode
 import ./catalog { home_currency }
 import ./cohort { Evidence }
+import ./doubts { Doubts }
 import ./factory { Factory }
 import ./grouping
 import ./ladder { Step }
@@ -26,6 +27,7 @@ data Section {
 }
 
 pub type Report {
+  pub readonly doubts: Doubts?,
   sections: List<Section>,
   tables: List<Table>,
   titles: List<Text>,  // All that comes before each table's first lot.
@@ -85,6 +87,7 @@ pub fn Report.new(
   }
 
   Report {
+    doubts: found.doubts,
     sections,
     tables,
     titles,

@@ -8,6 +8,7 @@ import ./batch_costing { Costs, LotCase }
 import ./batch_rules { Tests }
 import ./batch_shifts { Search, TipCase, Tips }
 import ./costing { Costing }
+import ./doubts { Doubts }
 import ./factory { Factory }
 import ./grouping { Grouping }
 import ./ladder { Step }
@@ -112,9 +113,10 @@ pub data Findings {
   recipes: List<Recipe>,
   results: List<Results> = [],
   losses: List<Losses> = [],
+  doubts: Doubts? = none,
 }
 
-type Outcome = assessed(Results, Losses?) | mistaken(product: Int, Mistake)
+type Outcome = assessed(Results, Losses?, doubtful: List<u32>) | mistaken(product: Int, Mistake)
 
 // Takes the blocks out of the factory, and frees each as it's finished. Of several mistakes, it
 // fails with the first product's first.
@@ -126,9 +128,14 @@ pub fn assess_all(edit plant: Factory, reach: Step, keep_losses: Bool = false) -
     assess_block(plant, found.market, found.recipes, edit part[0], reach, keep_losses)
   })
 
-  for outcome in take outcomes {
+  for block, outcome in take outcomes {
     match take outcome {
-      :assessed(results, losses) => {
+      :assessed(results, losses, doubtful) => {
+        if doubtful.min() is some(first) {
+          earlier = found.doubts else Doubts { lots: 0, first: plant.lots.names[block].at(first) }
+          found.doubts = Doubts { ..earlier, lots: earlier.lots + doubtful.size }
+        }
+
         found.results.push(results)
         if take losses is some(kept) { found.losses.push(kept) }
       }
@@ -171,13 +178,14 @@ fn assess_block(
   block.rows = Packed.new()
   var positions = List.filled(by_product.order.size, u32(0))
   for position, lot in by_product.order { positions[lot] = u32(position) }
-  :assessed(work.results.select(positions), losses)
+  :assessed(work.results.select(positions), losses, work.doubtful)
 }
 
 type Work {
   reach: Step,
   results: Results = Results {},
   failures: Failures = Failures {},
+  doubtful: List<u32> = [],  // By their numbers in the block.
 
   // These are only kept so that each batch can use their memory.
   costs: Costs = Costs {},
@@ -199,6 +207,12 @@ simd fn Work.assess(
   lack_shares = @judge(plant, market, number, made_of, block, members)
   @results.push(number, @tests, lack_shares, @tips, members.size)
   if can_lose { @failures.add(members, @tests) }
+
+  doubtful = doubts.of_lanes(@costs.totals)
+  if doubtful == 0 { return }
+  for k, lot in members {
+    if ((doubtful >> k) & 1) == 1 { @doubtful.push(lot) }
+  }
 }
 
 // One of a batch's lots, and what the plain version makes of it.
@@ -235,6 +249,10 @@ spec fn Expected.is_plain(self, plant: Factory, block: Block, members: [u32], re
   false
 }
 
+spec fn Expected.has_totals(self, found: Costs) -> Bool {
+  found.totals.has(@case.lane, @costs.totals.sums())
+}
+
 spec fn Expected.is_met(self, tests: Tests, lack_shares: Ints, tips: Tips) -> Bool {
   (k, best) = (@case.lane, @plain.best)
   tests.methods[k] == Int(best.method)
@@ -245,7 +263,7 @@ spec fn Expected.is_met(self, tests: Tests, lack_shares: Ints, tips: Tips) -> Bo
     and tips.has(k, @plain.tipping_point)
 }
 
-// Fills `tests` and `tips`, and returns a 1 for each lot that has no share.
+// Fills `costs`, `tests` and `tips`, and returns a 1 for each lot that has no share.
 inline fn Work.judge(
   edit self,
   plant: Factory,
@@ -255,13 +273,13 @@ inline fn Work.judge(
   block: Block,
   members: [u32],
 ) -> Ints {
-  // Each lot gets the plain version's method, margin, share, duty and tipping point.
+  // Each lot gets the plain version's totals, method, margin, share, duty and tipping point.
   claim if succeeds {
     every expected: Expected {
       if expected.is_in(market, plant.products[number], made_of, block, members)
           and expected.case.lot.product == number
           and expected.is_plain(plant, block, members, old @reach) {
-        expected.is_met(@tests, result, @tips)
+        expected.is_met(@tests, result, @tips) and expected.has_totals(@costs)
       }
     }
   }
@@ -301,6 +319,13 @@ inline fn Work.judge_in_lanes(
   members: [u32],
 ) -> u16 {
   claim @reach == old @reach
+  claim every expected: Expected {
+    if expected.is_in(market, product, made_of, block, members)
+        and expected.is_described(product, @reach) {
+      expected.has_totals(@costs)
+    }
+  }
+
   claim every expected: Expected {
     if expected.is_in(market, product, made_of, block, members)
         and expected.is_described(product, @reach)

@@ -28,6 +28,18 @@ test "every lot's assessment is the plain version's" (reach: u8) {
   expect number == plain.size
 }
 
+test "the doubtful lots are the plain version's, whichever blocks they're in" (_run: u32) {
+  var plant = factories.any_factory(30)
+  names = samples.all_names(plant.lots)
+  var plain = List<Doubts>()
+  for number, lot in samples.all_lots(plant.lots) {
+    plain.push(doubts.of_lot(names[number], costing.cost(plant, lot).totals) else continue)
+  }
+
+  expect assess_all(edit plant, 0).doubts
+    == plain.first().map(first => Doubts { ..first, lots: plain.size })
+}
+
 test "a lot is a mistake exactly when the plain version finds one in it" (_run: u32) {
   var plant = factories.borderline_factory()
   plain = assessment.assess(plant, samples.all_lots(plant.lots)[0], 5) catch mistake {

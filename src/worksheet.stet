@@ -11,9 +11,8 @@ import ./shifts
 import ./sweep
 import ./wording { amount, percent }
 
-pub fn text(plant: Factory, name: Str, lot: Lot, reach: Step) -> Text {
+pub fn text(plant: Factory, name: Str, lot: Lot, costs: Costing, reach: Step) -> Text {
   product = plant.products[lot.product]
-  costs = costing.cost(plant, lot)
   heading = unicode.format_table(
     [
       ["Lot", name],
