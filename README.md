@@ -174,6 +174,11 @@ are counted again after each request. 50,000 lots of 5,000 parts each (test/cars
 With only AVX2 that's up to twice as long, and so it is if every part has several short declarations or
 quarterly prices. `--csv` chooses no requests, and isn't slowed.
 
+A product is only priced for the sets that its own lots use, a worksheet for just its lot, and `--part`
+not at all. With 2,000 variants of a car of 5,000 parts and monthly prices (test/variants.sh), each of
+`--lot`, `--part` and `--csv` takes about 1 s and 30 MB. If every variant has a lot, `--csv` takes 2 s and
+1.1 GB, and the report 6 s and 2 GB. Those two grow with each further set that a variant's lots use.
+
 Each core reads a block of lots.csv and packs it (src/lots_file.stet). A block's lots are then judged
 16 of one product at a time, one in each SIMD lane (src/results.stet, src/batch_*.stet). The lanes work
 in floats and know how far out those can be. Where that leaves a lot in doubt, the plain version
@@ -208,8 +213,9 @@ Proved of the plain version, which judges one lot at a time and gives the worksh
   such row that isn't regional is in the foreign total. A lot that lacks a rate for one of those, is
   over the limit, or is from before its product's first day gets no totals. Finding that day from the
   parts' first sets, and that no other lot is refused, are only tested.
-- Rolling up nested parts lists and sharing them among the rows never errs in the lot's favor. That it
-  errs by no more than the 12th place at each step, and counts each row on one line, is only tested.
+- Rolling up nested parts lists and sharing them among the rows never errs in the lot's favor, on any day
+  that the product is priced for. That it errs by no more than the 12th place at each step, and counts
+  each row on one line, is only tested.
 - A lot qualifies exactly when a permitted formula reaches its threshold, and no permitted method has
   more room than the chosen one. The percentage, as it's rounded for the report, reaches the
   threshold only if the method passes.
@@ -234,7 +240,8 @@ That last proof stops in three places, and beyond them it's only tested:
   be read from its bits. The prover can't see that (`floats_round_to_nearest` in src/vectors.stet).
 - It's about lots in which the plain version finds no mistake. That the fast version finds the same
   mistakes is tested with missing prices and rates, and with amounts within cents of the limit.
-- It supposes that the batch holds the right lots, and comes with their own product and tables.
+- It supposes that the batch holds the right lots, and comes with their own product and tables, priced
+  for their days.
 
 Less is proved of the report's requests. That they rescue the lots that they promise to, and that none
 is missing, are only tested. It's proved that:
@@ -245,8 +252,9 @@ is missing, are only tested. It's proved that:
   a declaration, and none that its supplier has declared foreign. Finding those two days is only tested.
 
 Checked on every run, which stops if one fails: that rolling up a parts list leaves no assembly
-unopened, that every key being grouped is in range, that a part's rows are in order of date, and that
-each row's cost, rounded up, is above 0. The proofs rely on these.
+unopened, that every key being grouped is in range, that a part's rows are in order of date, that
+each row's cost, rounded up, is above 0, and that the plain version's product is priced for its lot's
+day. The proofs rely on these.
 
 Only tested:
 - Reading the files and pointing out their mistakes, and that the quick readers find the same rows and
@@ -255,6 +263,7 @@ Only tested:
 - Packing the lots and their results, sorting them into batches, and handing each proved step the
   answers of the one before. Every lot's result is compared with an independent plain version
   (src/model.tests) on random factories, and with amounts that aren't rounded at all. So is `--part`.
+- That a product is priced for just the rows that its lots use, on random factories.
 - That adding a set leaves every earlier lot's row of the CSV as it was, on random factories.
 - That getting the requested declarations, for just the dates printed, saves exactly the duty promised.
   All three ways of choosing remedies (src/*_remedies.stet) are compared with the plain version
@@ -268,6 +277,6 @@ Only tested:
   example's worksheet.
 - That thresholds of 1% and 100%, and very many rows about one thing, aren't slow
   (test/slow_cases.sh). Nor are products of 5,000 parts, whose reports are checked too
-  (test/large_products.sh), or a million lots with quarterly prices (test/quarters.sh). Run these with
+  (test/large_products.sh, test/kits.sh), 2,000 variants (test/variants.sh), or a million lots with quarterly prices (test/quarters.sh). Run these with
   `stet test --thorough --scripts`, since the build that they get otherwise is too slow for their
   limits.

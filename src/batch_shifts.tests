@@ -60,7 +60,7 @@ fn any_rule() -> Rule {
 test "each lane's test and duty are the plain version's" (duty_rate: products.DutyRate) {
   (rule, costs) = (any_rule(), any_costs())
   var tests = batch_rules.Tests {}
-  batch_rules.apply(Product { name: "", rule, duty_rate, purchases: [] }, costs.totals, edit tests)
+  batch_rules.apply(Product { name: "", rule, duty_rate, assembly: 0 }, costs.totals, edit tests)
   for k in 0..lanes {
     totals = costs.totals.lane(k)
     best = rule.best_test(totals)

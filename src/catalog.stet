@@ -49,11 +49,6 @@ pub fn Catalog.part_name(self, source: Size) -> Str { @part_names.text(@sources[
 
 pub fn Catalog.supplier_of(self, source: Size) -> Str { @suppliers.text(@sources[source].supplier) }
 
-// The day on which the source's part has its first set.
-pub fn Catalog.first_day(self, source: Size) -> i32 {
-  @supplies[@parts[@sources[source].part].first].days.first
-}
-
 pub fn Catalog.find_currency(self, name: Str) -> Size? { @currency_names.find(name) }
 
 pub fn Catalog.currency_named(self, name: Str, place: Place) -> Size {

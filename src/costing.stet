@@ -26,6 +26,11 @@ pub fn cost(plant: Factory, lot: Lot) -> Costing {
 
   claim if succeeds {
     lot.date.day_number() >= plant.products[lot.product].start.day
+      and plant.products[lot.product].priced_days.covers(lot.date.day_number())
+  }
+
+  if not plant.products[lot.product].priced_days.has(lot.date.day_number()) {
+    panic("a product is priced for a lot's day before the lot is costed")
   }
 
   start = plant.products[lot.product].start

@@ -47,6 +47,16 @@ pub fn Cover.has(self, day: Int) -> Bool {
   started > 0 and @latest[started - 1] >= day
 }
 
+// Whether it has any of the range's days.
+pub fn Cover.meets(self, other: Range) -> Bool {
+  claim every day: Int {
+    if other.first <= day <= other.last and @covers(day) { result }
+  }
+
+  started = @ranges.partition_point(range => range.first <= other.last)
+  started > 0 and @latest[started - 1] >= other.first
+}
+
 test "a day is covered even if a shorter range has started and ended since" {
   cover = Cover.of([Range { first: 3, last: 4 }, Range { first: 1, last: 6 }])
   expect [0, 1, 5, 6, 7].map(day => cover.has(day)) == [false, true, true, true, false]

@@ -1,15 +1,21 @@
 // All that the customs staff have entered, checked and linked together.
 import cores
 import io
+import parallel
 import ./catalog { Catalog }
-import ./lots { Draft, LotRow, Lots }
+import ./cover { Cover, Range }
+import ./lots { Block, Draft, Lot, LotRow, Lots }
 import ./lots_file
 import ./names
+import ./parts_lists { PartsLists }
 import ./products { Product }
 import ./sheet { Header, Mistake, Place, Sheet }
+import ./supplies { always }
+import ./vectors { lanes }
 
 pub data Factory {
   catalog: Catalog,
+  lists: PartsLists,
   products: List<Product>,
   lots: Lots,
   unused_lists: List<Mistake>,
@@ -55,7 +61,51 @@ spec fn Factory.has_amount_in(self, currency: Int) -> Bool {
     or any block in @lots.blocks { block.currencies.has(currency) }
 }
 
-// `read` returns the text of the file with that name.
+// Prices the lot's product for just its day.
+pub fn Factory.price_lot(edit self, lot: Lot) {
+  day = lot.date.day_number()
+  @products[lot.product].price(Cover.of([Range { first: day, last: day }]), @lists, @catalog)
+}
+
+// Prices each product for the days of its own lots.
+pub fn Factory.price_lots(edit self) {
+  // No set begins in the middle of a period, so all its lots use the same supplies.
+  var starts = Set.of([always.first, always.last + 1])
+  for supply in @catalog.supplies { starts.add(supply.days.first) }
+  bounds = starts.keys().sorted()
+  periods = @lots.dates.map(date => bounds.partition_point(day => day <= date.day_number()) - 1)
+
+  var ranges = List.filled(@products.size, List<Range>()), seen = Set<(Int, Int)>()
+  for used in parallel.map(@lots.blocks, block => periods_used(block, periods)) {
+    for (product, period) in used {
+      if seen.has((product, period)) { continue }
+      seen.add((product, period))
+      ranges[product].push(Range { first: bounds[period], last: bounds[period + 1] - 1 })
+    }
+  }
+
+  (lists, bought) = (@lists, @catalog)
+  @products.parallel_each((number, edit product) => {
+    if not ranges[number].is_empty() { product.price(Cover.of(ranges[number]), lists, bought) }
+  })
+}
+
+// Each lot's product and period. `periods` has the period of each date.
+simd fn periods_used(block: Block, periods: [Int]) -> Set<(Int, Int)> {
+  if Set.of(block.dates.map(date => periods[date])).keys() is [only] {
+    return Set.of(block.products.map(product => (product, only)))
+  }
+
+  var used = Set<(Int, Int)>()
+  for first in 0..block.rows.size by lanes {
+    batch = block.batch(vectors.counting(first, block.rows.size))
+    for k in 0..lanes { used.add((batch.products[k], periods[batch.dates[k]])) }
+  }
+
+  used
+}
+
+// `read` returns the text of the file with that name. The products are priced for all the lots.
 pub fn Factory.load<E>(
   home_currency: Str,
   read: fn(Str) -> Text fails E,
@@ -64,6 +114,7 @@ pub fn Factory.load<E>(
   var plant = Factory.without_lots(home_currency, read)
   plant.lots =
     lots.read_plainly(open(lots.file_name, read), plant.catalog, plant.products, block_size)
+  plant.price_lots()
   plant
 }
 
@@ -76,9 +127,15 @@ fn Factory.without_lots<E>(home_currency: Str, read: fn(Str) -> Text fails E) ->
   )
 
   var unused_lists = List<Mistake>()
-  made =
+  (made, lists) =
     products.load(open("rules.csv", read), open("parts_lists.csv", read), bought, edit unused_lists)
-  Factory { catalog: bought, products: made, lots: Lots { names: [], blocks: [] }, unused_lists }
+  Factory {
+    catalog: bought,
+    lists,
+    products: made,
+    lots: Lots { names: [], blocks: [] },
+    unused_lists,
+  }
 }
 
 fn open<E>(name: Str, read: fn(Str) -> Text fails E) -> Sheet { Sheet { name, text: read(name) } }
@@ -92,7 +149,8 @@ const min_shared_bytes = 64 << 10
 type Job = other_files | block(from: Size, to: Size)
 type Loaded = other_files(Factory) | block(Draft?)
 
-// Does what `load` does, on all cores. One reads the other files while the rest read the lots.
+// Does what `load` does, on all cores, but prices nothing. One core reads the other files while the
+// rest read the lots.
 pub fn Factory.read(home_currency: Str, folder: Path) -> Factory {
   source = Source.open("{folder}/{lots.file_name}")
   if source is some(opened) and opened.stat.size < min_shared_bytes { cores.at_most(1) }

@@ -61,7 +61,7 @@ fn run(options: Options) {
   claim before print(_) { options.part is not none or warn_of called }
   claim never uses Stdout except [print]
 
-  plant = Factory.read(options.currency, options.folder.path())
+  var plant = Factory.read(options.currency, options.folder.path())
   for mistake in plant.unused_names() {
     if not options.allow_unused { fail UnusedName { mistake } }
     warn(mistake.describe())
@@ -74,6 +74,7 @@ fn run(options: Options) {
   reach = options.reach.units
   if options.lot is some(name) {
     lot = plant.lots.named(name) else fail NoSuchLot { name }
+    plant.price_lot(lot)
     costs = costing.cost(plant, lot)
     warn_of(doubts.of_lot(name, costs.totals))
     print(worksheet.text(plant, name, lot, costs, reach))

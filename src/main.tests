@@ -1081,3 +1081,22 @@ fn doubts_from(command: Str) -> Text {
   expect ran.exit_code == 0
   ran.stderr.lines().filter(line => not line.contains(".csv")).map(line => "{line}\n").join("")
 }
+
+test "a row that costs too much to count is a mistake, even if no lot uses it" with scenarios {
+  folder = Folder {
+    rules: "fan,60,,,5\nkit,60,,,5",
+    parts: """
+      part,supplier,price,currency,from,share
+      controller,Laredo,6,USD,,
+      controller,Laredo,9000000000000,USD,2027-01-01,0.01
+      controller,Juarez,1000000000000,USD,2027-01-01,99.99
+      """,
+    lists: "fan,controller,1\nkit,box,1000000000\nbox,controller,1000000",
+  }
+
+  folder.use(() => {
+    stderr =
+      "regional-content: rules.csv, line 3: the parts of kit come to more than can be counted\n"
+    expect run_command("f --lot A") == CommandResult { exit_code: 1, stderr }
+  })
+}

@@ -1,6 +1,5 @@
 // One part's rows as CSV, with the number of lots that use each.
 import time { Date }
-import ./catalog { Part }
 import ./export { escaped }
 import ./factory { Factory }
 import ./money { Hundredths }
@@ -10,7 +9,7 @@ import ./vectors { lanes }
 pub fn text(plant: Factory, part: Size) -> Text {
   range = plant.catalog.parts[part]
   own = plant.catalog.supplies[range.first..range.end]
-  lots_by_set = count_by_set(own, plant.lots.dates, count_by_date(plant, range))
+  lots_by_set = count_by_set(own, plant.lots.dates, count_by_date(plant, part))
 
   var out = "from,until,supplier,share,price,currency,lots\n"
   for Supply { source, days, share, price, currency } in own {
@@ -25,17 +24,14 @@ pub fn text(plant: Factory, part: Size) -> Text {
 }
 
 // For each of the lots' dates, how many of that day's lots have the part.
-fn count_by_date(plant: Factory, part: Part) -> List<Int> {
-  has_part = plant.products.map(product => product.purchases.any(bought => {
-    bought.materials.any(material => part.first <= material.supply < part.end)
-  }))
-
+fn count_by_date(plant: Factory, part: Size) -> List<Int> {
+  has_part = plant.lists.having(part)
   var counts = List.filled(plant.lots.dates.size, 0)
   for block in plant.lots.blocks {
     for first in 0..block.rows.size by lanes {
       batch = block.batch(vectors.counting(first, block.rows.size))
       for k in 0..min(lanes, block.rows.size - first) {
-        if has_part[batch.products[k]] { counts[batch.dates[k]] += 1 }
+        if has_part[plant.products[batch.products[k]].assembly] { counts[batch.dates[k]] += 1 }
       }
     }
   }

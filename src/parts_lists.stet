@@ -33,6 +33,19 @@ fn subassemblies(list: [Entry]) -> List<Int> {
   list.filter_map(entry => if entry.component is :assembly(inner) { Int(inner) } else { none })
 }
 
+// For each assembly, whether it has the part at any depth.
+pub fn PartsLists.having(self, part: Size) -> List<Bool> {
+  var has_part = List.filled(@entries.size, false)
+  for assembly in @ranks.sorted_indexes((a, b) => a > b) {
+    has_part[assembly] = @entries[assembly].any(entry => match entry.component {
+      :part(number) => number == part
+      :assembly(inner) => has_part[inner]
+    })
+  }
+
+  has_part
+}
+
 // What each part and assembly is worth by some measure, such as its foreign cost. Nothing is
 // rounded, since the unit can be as fine as need be.
 pub spec data Values { parts: [Int], assemblies: [Int] }

@@ -3,6 +3,7 @@ part proofs/products
 
 import csv
 import ./catalog { Catalog, Part }
+import ./cover { Cover, Range }
 import ./declarations { Days }
 import ./fine { Factor, Fine, SixPlaces, TooLarge, per_trillionth }
 import ./grouping { Grouping }
@@ -10,7 +11,7 @@ import ./money { BasisPoints, Hundredths }
 import ./parts_lists { Entry, Need, PartsLists, Values }
 import ./rules { Method, Rule }
 import ./sheet { Cells, Mistake, Name, Place, Sheet }
-import ./supplies { always }
+import ./supplies { Supply, always }
 import ./vocabulary { Vocabulary }
 
 // The cost of one supply of a bought part in one unit of a product, in the supply's currency. It
@@ -30,8 +31,13 @@ pub data Product {
   name: Text,
   rule: Rule,
   duty_rate: DutyRate,
-  purchases: List<Purchases>,
+  assembly: Size,
   start: Start = Start {},
+
+  // A long history of prices is only costed for the days that need it. The purchases have each
+  // supply that's in use on any of those.
+  priced_days: Cover = Cover.of([]),
+  purchases: List<Purchases> = [],
 } where is_credible(rule.build_down) and is_credible(rule.build_up) and is_credible(rule.net_cost)
 
 // No lot is judged against a threshold below 1%, which nearly any lot would meet.
@@ -125,14 +131,16 @@ fn RuleRow.rule(self) -> Rule? {
 
 fn basis_points(threshold: Threshold?) -> BasisPoints? { BasisPoints((try threshold).units) }
 
-// Points out each parts list that nothing uses in `unused`.
+// The products aren't priced for any day yet. Points out each parts list that nothing uses in
+// `unused`.
 pub fn load(
   rules_sheet: Sheet,
   lists: Sheet,
   catalog: Catalog,
   edit unused: List<Mistake>,
-) -> List<Product> {
+) -> (List<Product>, PartsLists) {
   assemblies = read_assemblies(lists, catalog)
+  dearest = catalog.parts.map(part => dearest_of(catalog.supplies[part.first..part.end]))
   var products = List<Product>(), seen = Set<Text>()
   hints = Map.of(Method.all, method => ("{method.name}", "{threshold_hint}"))
   rules_sheet.each_row<RuleRow>(hints: hints, (row, place) => {
@@ -142,12 +150,12 @@ pub fn load(
 
     rule = row.rule() else fail place.mistake("the rule permits no method")
     assembly = assemblies.names.find(name) else fail place.mistake("{name} has no parts list")
-    purchases = purchases_for(assembly, assemblies.lists, catalog) catch TooLarge(_) {
+    needs = countable_needs(assembly, assemblies.lists, dearest) catch TooLarge(_) {
       fail place.mistake("the parts of {name} come to more than can be counted")
     }
 
-    start = start_of(purchases, catalog)
-    products.push(Product { name, rule, duty_rate: row.duty_saved.units, purchases, start })
+    start = start_of(needs, catalog)
+    products.push(Product { name, rule, duty_rate: row.duty_saved.units, assembly, start })
   })
 
   for assembly, line in assemblies.first_lines {
@@ -159,20 +167,49 @@ pub fn load(
     )
   }
 
-  products
+  (products, assemblies.lists)
 }
 
-fn start_of(purchases: [Purchases], catalog: Catalog) -> Start {
-  var start = Start {}
-  for bought in purchases {
-    for each in bought.materials {
-      if each.days.first > start.day and each.days.first == catalog.first_day(each.source) {
-        start = Start { day: each.days.first, source: each.source }
+fn dearest_of(own: [Supply]) -> Supply {
+  own.max_by(supply => i128(supply.price.units) * supply.share) else panic("a part has a row")
+}
+
+// Fails if any supply's cost would be too large, whether or not a lot uses it.
+fn countable_needs(assembly: Size, lists: PartsLists, dearest: [Supply]) -> List<Need> {
+  needs = lists.roll_up(assembly)
+  for Need { part, quantity } in needs {
+    _ = quantity.priced(dearest[part].price, dearest[part].share)
+  }
+
+  needs
+}
+
+// A tie goes to the first currency, and then to the first part.
+fn start_of(needs: [Need], catalog: Catalog) -> Start {
+  var start = Start {}, currency = u32(0)
+  for need in needs {
+    part = catalog.parts[need.part]
+    day = catalog.supplies[part.first].days.first
+    for supply in catalog.supplies[part.first..part.end] {
+      if supply.days.first > day { break }
+      if day > start.day or (day == start.day and supply.currency < currency) {
+        (start, currency) = (Start { day, source: supply.source }, supply.currency)
       }
     }
   }
 
   start
+}
+
+pub fn Product.price(edit self, take days: Cover, lists: PartsLists, catalog: Catalog) {
+  claim are_rolled_up(@purchases, @assembly, @priced_days, lists, catalog)
+  claim are_in_order(@purchases, catalog.currencies.size)
+
+  @purchases = purchases_for(@assembly, days, lists, catalog) catch TooLarge(_) {
+    panic("its needs were countable when it was loaded")
+  }
+
+  @priced_days = days
 }
 
 // Each supply is worth its price, in millionths, times its share and its weight.
@@ -224,15 +261,24 @@ pub spec fn Valuation.is_of(self, lists: PartsLists, catalog: Catalog) -> Bool {
     and lists.agrees_with(@values)
 }
 
-// However the supplies are weighted, the product's exact cost is between its materials' bounds.
+// Only supplies that are in use on one of the days are worth anything.
+pub spec fn is_confined(values: Values, days: Cover, catalog: Catalog) -> Bool {
+  every number, supply in catalog.supplies {
+    values.part(number) == 0 or any day: Int { supply.days.has(day) and days.covers(day) }
+  }
+}
+
+// However those days' supplies are weighted, the product's exact cost is between its materials'
+// bounds.
 pub spec fn are_rolled_up(
   purchases: [Purchases],
   product: Size,
+  days: Cover,
   lists: PartsLists,
   catalog: Catalog,
 ) -> Bool {
   (every bought in purchases { bought.is_in_one_currency(catalog) }) and every exact: Valuation {
-    if exact.is_of(lists, catalog) {
+    if exact.is_of(lists, catalog) and is_confined(exact.by_supply, days, catalog) {
       purchases.sum(bought => least_cost(bought.materials, exact.weights))
         <= exact.values.assembly(product) * 100
         <= purchases.sum(bought => most_cost(bought.materials, exact.weights))
@@ -248,11 +294,16 @@ pub spec fn are_in_order(purchases: [Purchases], currencies: Int) -> Bool {
   }
 }
 
-fn purchases_for(product: Size, lists: PartsLists, catalog: Catalog) -> List<Purchases> {
-  claim if succeeds { are_rolled_up(result, product, lists, catalog) }
+fn purchases_for(
+  product: Size,
+  days: Cover,
+  lists: PartsLists,
+  catalog: Catalog,
+) -> List<Purchases> {
+  claim if succeeds { are_rolled_up(result, product, days, lists, catalog) }
   claim if succeeds { are_in_order(result, catalog.currencies.size) }
 
-  needs = by_supply(lists.roll_up(product), catalog)
+  needs = by_supply(lists.roll_up(product), days, catalog)
   currencies = needs.map(need => catalog.supplies[need.part].currency)
   by_currency = Grouping.of(currencies, catalog.currencies.size)
   prove every at, need in needs {
@@ -297,11 +348,12 @@ fn purchases_for(product: Size, lists: PartsLists, catalog: Catalog) -> List<Pur
   purchases
 }
 
-// Repeats each need for every supply of its part, with the supply's number in place of the part's.
-fn by_supply(needs: [Need], catalog: Catalog) -> List<Need> {
+// Repeats each need for every supply of its part that's in use on one of the days, with the
+// supply's number in place of the part's.
+fn by_supply(needs: [Need], days: Cover, catalog: Catalog) -> List<Need> {
   claim every values: Values {
     every shared: Values {
-      if is_shared(values, shared, catalog) {
+      if is_shared(values, shared, catalog) and is_confined(shared, days, catalog) {
         shared.least(result) == values.least(needs) and shared.most(result) == values.most(needs)
       }
     }
@@ -309,28 +361,41 @@ fn by_supply(needs: [Need], catalog: Catalog) -> List<Need> {
 
   var found = List<Need>()
   found.reserve(needs.size)
-  for need in needs { repeat(need.quantity, catalog.parts[need.part], edit found) }
+  for need in needs {
+    repeat(need.quantity, catalog.parts[need.part], days, catalog, edit found)
+  }
 
   found
 }
 
-inline fn repeat(quantity: Fine, part: Part, edit found: List<Need>) {
+inline fn repeat(
+  quantity: Fine,
+  part: Part,
+  days: Cover,
+  catalog: Catalog,
+  edit found: List<Need>,
+) {
   claim every shared: Values {
-    shared.least(found)
-        == shared.least(old found) + quantity.low * worth(shared, part.first, part.end)
-      and shared.most(found)
-        == shared.most(old found) + quantity.high * worth(shared, part.first, part.end)
+    if is_confined(shared, days, catalog) {
+      shared.least(found)
+          == shared.least(old found) + quantity.low * worth(shared, part.first, part.end)
+        and shared.most(found)
+          == shared.most(old found) + quantity.high * worth(shared, part.first, part.end)
+    }
   }
 
   for supply in part.first..part.end {
     invariant every shared: Values {
-      shared.least(found)
-          == shared.least(old found) + quantity.low * worth(shared, part.first, supply)
-        and shared.most(found)
-          == shared.most(old found) + quantity.high * worth(shared, part.first, supply)
+      if is_confined(shared, days, catalog) {
+        shared.least(found)
+            == shared.least(old found) + quantity.low * worth(shared, part.first, supply)
+          and shared.most(found)
+            == shared.most(old found) + quantity.high * worth(shared, part.first, supply)
+      }
     }
 
-    found.push(Need { part: supply, quantity })
+    Days { first, last } = catalog.supplies[supply].days
+    if days.meets(Range { first, last }) { found.push(Need { part: supply, quantity }) }
   }
 }
 

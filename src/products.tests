@@ -1,5 +1,7 @@
 const cart = "cart,wheel,4\ncart,nut,2\nwheel,tire,1\nwheel,nut,5"
 
+fn one_day() -> Cover { Cover.of([Range { first: 0, last: 0 }]) }
+
 fn products_of(rule_rows: Str, list_rows: Str) -> List<Product> {
   parts = "nut,Acme,0.05,USD\ntire,Llantas,80,MXN"
   bought = Catalog.load(
@@ -10,12 +12,16 @@ fn products_of(rule_rows: Str, list_rows: Str) -> List<Product> {
   )
 
   var unused = List<Mistake>()
-  load(
+  (loaded, lists) = load(
     Sheet { name: "rules", text: "product,build_down,build_up,net_cost,duty_saved\n{rule_rows}" },
     Sheet { name: "lists", text: "assembly,component,quantity\n{list_rows}" },
     bought,
     edit unused,
   )
+
+  var made = loaded
+  for edit product in made { product.price(one_day(), lists, bought) }
+  made
 }
 
 fn mistake_in(rule_rows: Str = "cart,60,,,5", list_rows: Str = cart) -> Text {
@@ -29,6 +35,8 @@ test "a product has its rule, and its parts' costs by currency" {
       name: "cart",
       rule: Rule { build_down: 6250, net_cost: 5000 },
       duty_rate: 250,
+      assembly: 0,
+      priced_days: one_day(),
       purchases: [
         Purchases {
           currency: 0,

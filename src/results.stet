@@ -121,6 +121,7 @@ type Outcome = assessed(Results, Losses?, doubtful: List<u32>) | mistaken(produc
 // Takes the blocks out of the factory, and frees each as it's finished. Of several mistakes, it
 // fails with the first product's first.
 pub fn assess_all(edit plant: Factory, reach: Step, keep_losses: Bool = false) -> Findings {
+  plant.price_lots()
   var found = Findings { market: Market.new(plant), recipes: recipe.all(plant) }
   var blocks = plant.lots.blocks.take(), mistakes = List<(Int, Mistake)>()
   bounds = List.filled_by(blocks.size + 1, block => block)

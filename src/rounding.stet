@@ -3,6 +3,7 @@ import ./catalog { Catalog }
 import ./costing {
   basket_cents, converted, counts_as, is_regional, part_cents, parts_cents, rate_on,
 }
+import ./cover { Cover }
 import ./lots { Lot }
 import ./parts_lists { PartsLists, Values }
 import ./products { Material, Purchases, Valuation, least_cost, most_cost }
@@ -46,11 +47,12 @@ pub spec fn weight(catalog: Catalog, number: Int, lot: Lot, regional: Bool) -> I
   }
 }
 
-// `products.purchases_for` claims the first condition, and `costing.cost` the second.
+// `Product.price` claims the first condition, and `costing.cost` the next two.
 pub proof fn a_lot_that_qualifies_would_with_no_rounding(
   catalog: Catalog,
   lists: PartsLists,
   product: Size,
+  days: Cover,
   purchases: [Purchases],
   lot: Lot,
   rule: Rule,
@@ -62,7 +64,8 @@ pub proof fn a_lot_that_qualifies_would_with_no_rounding(
   spec sale = converted(catalog, lot, lot.sale) * 100_000_000 * fineness
   spec own = converted(catalog, lot, lot.own_cost) * 100_000_000 * fineness
 
-  require products.are_rolled_up(purchases, product, lists, catalog)
+  require products.are_rolled_up(purchases, product, days, lists, catalog)
+  require days.covers(lot.date.day_number())
   require totals.sums() == costing.sums_for(catalog, purchases, lot, none)
   require fineness > 0
   require is_exact(foreign, fineness, false, catalog, lists, lot)
