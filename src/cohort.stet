@@ -1,5 +1,4 @@
 // Some of one product's failing lots, and the duty that each remedy would rescue among them.
-import ./batch_costing { Costs }
 import ./batch_remedies { Prospect, Remedies }
 import ./daily_remedies { Need, PriceList }
 import ./declarations { Days }
@@ -64,7 +63,16 @@ fn Outline.of(set: [u8], made_of: Recipe) -> Outline {
   Outline { size, hash }
 }
 
-data Member { date: Int, units: Int, shortfall: Int, duty: Int, position: Int }
+// `position` is in the cohort, and `row` in the block's losses.
+data Member {
+  date: Int,
+  units: Int,
+  shortfall: Int,
+  duty: Int,
+  position: Int,
+  block: u32,
+  row: u32,
+}
 
 // With more gaps than this, it's quicker to take each lot by itself than to sort their costs.
 const max_sorted_gaps = 512
@@ -103,7 +111,7 @@ pub fn Cohort.count(edit self, evidence: Evidence, requested: Set<Size>, chosen:
   }
 
   product = evidence.plant.products[@product]
-  var referee = Referee { finder: Finder.new(product, made_of, source => requested.has(source)) }
+  var referee = Finder.new(product, made_of, source => requested.has(source))
   var tally = Tally {
     singles: List.filled(gap_count, 0),
     bounds: List.filled(gap_count, 0),
@@ -141,7 +149,11 @@ pub fn Cohort.count(edit self, evidence: Evidence, requested: Set<Size>, chosen:
         prospect = found.prospects[first + k]
       }
 
-      if prospect == :unsure { prospect = referee.settle(evidence, self, member, edit gaps) }
+      if prospect == :unsure {
+        totals = evidence.losses[member.block].totals(member.row)
+        prospect =
+          referee.find(evidence.market, made_of, member.date, member.units, totals, edit gaps)
+      }
 
       match prospect {
         :unsure => panic("the referee is always sure")
@@ -266,23 +278,22 @@ simd fn Cohort.open_members(self, losses: [Losses]) -> List<Member> {
     invariant position >= 0 and are_open_once(members, @is_open, position)
 
     if @rows.get(number + 2) is some(later) {
-      losses[later.block].block.rows.prefetch_range(later.first, later.end)
       losses[later.block].stakes.prefetch_range(later.first, later.end)
     }
 
     lost = losses[rows.block]
     for first in rows.first..rows.end by lanes {
-      numbers = vectors.counting(first, rows.end)
-      batch = lost.block.batch(numbers)
-      [shortfalls, duties] = lost.stakes.rows(numbers)
+      [dates, units, shortfalls, duties] = lost.stakes.rows(vectors.counting(first, rows.end))
       for k in 0..min(lanes, rows.end - first) {
         if @is_open[position] {
           members.push(Member {
-            date: batch.dates[k],
-            units: batch.units[k],
+            date: dates[k],
+            units: units[k],
             shortfall: shortfalls[k],
             duty: duties[k],
             position,
+            block: u32(rows.block),
+            row: u32(first + k),
           })
         }
 
@@ -292,48 +303,6 @@ simd fn Cohort.open_members(self, losses: [Losses]) -> List<Member> {
   }
 
   members
-}
-
-// Takes the lots that the lanes leave in doubt. `costs` is for the batch that starts at the
-// position `first`, and is kept since the next lot is often in it too.
-data Referee { finder: Finder, costs: Costs = Costs {}, first: Int? = none }
-
-fn Referee.settle(
-  edit self,
-  evidence: Evidence,
-  cohort: Cohort,
-  member: Member,
-  edit gaps: [u8],
-) -> Prospect {
-  var skipped = member.position, run = 0
-  while skipped >= cohort.rows[run].end - cohort.rows[run].first {
-    skipped -= cohort.rows[run].end - cohort.rows[run].first
-    run += 1
-  }
-
-  (rows, k) = (cohort.rows[run], skipped % lanes)
-  made_of = evidence.recipes[cohort.product]
-  if @first != member.position - k {
-    start = rows.first + skipped - k
-    batch_costing.cost(
-      evidence.market,
-      evidence.plant.products[cohort.product],
-      made_of,
-      evidence.losses[rows.block].block,
-      List.filled_by(min(lanes, rows.end - start), lane => u32(start + lane)),
-      edit @costs,
-    )
-    @first = member.position - k
-  }
-
-  @finder.find(
-    evidence.market,
-    made_of,
-    member.date,
-    member.units,
-    @costs.totals.lane(k),
-    edit gaps,
-  )
 }
 
 pub fn Cohort.sources_of(self, made_of: Recipe, set: Int) -> Sources {

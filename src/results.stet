@@ -4,7 +4,7 @@ part proofs/results
 import masks
 import parallel
 import ./assessment { Assessment }
-import ./batch_costing { Costs, LotCase }
+import ./batch_costing { Amounts, Costs, LotCase }
 import ./batch_rules { Tests }
 import ./batch_shifts { Search, TipCase, Tips }
 import ./costing { Costing }
@@ -14,9 +14,11 @@ import ./grouping { Grouping }
 import ./ladder { Step }
 import ./lots { Block }
 import ./market { Market }
+import ./money { Bounds }
 import ./packed { Packed }
 import ./products { Product, Purchases }
 import ./recipe { Recipe }
+import ./rules { Totals }
 import ./sheet { Mistake }
 import ./vectors { Count, Ints, Lane, has_lane, lanes }
 
@@ -102,9 +104,41 @@ inline fn unfolded(bits: Ints) -> Ints {
 
 // A block's failing lots that declarations might win some duty for, in order of their products.
 pub data Losses {
-  block: Block,
-  stakes: Packed<2>,   // Each lot's shortfall and duty.
-  starts: List<Size>,  // Where each product's lots start, and then where they all end.
+  stakes: Packed<4> = Packed.new(),  // Each lot's date, units, shortfall and duty.
+  amounts: Packed<5> = Packed.new(),
+  starts: List<Size> = [0],  // Where each product's lots start, and then where they all end.
+}
+
+simd fn Losses.add(edit self, block: Block, lots: [u32], totals: Amounts, tests: Tests) {
+  var failing = u64(masks.bitmask_x16(k => (tests.margins[k] < 0) & (tests.duties[k] > 0)))
+  failing &= (1 << lots.size) - 1
+  if failing == 0 { return }
+
+  batch = block.batch(vectors.leading(lots))
+  var stakes = [[0; lanes]; 4], amounts = [[0; lanes]; 5]
+  count = failing.count_ones()
+  for found in 0..count {
+    k = masks.first_set_bit(failing)
+    for column, number in [batch.dates[k], batch.units[k], -tests.margins[k], tests.duties[k]] {
+      stakes[column][found] = number
+    }
+
+    Totals { sale, foreign, regional, own } = totals.lane(k)
+    for column, cents in [sale.low, sale.high - sale.low, foreign, regional, own] {
+      amounts[column][found] = cents
+    }
+
+    failing = masks.clear_first_set_bit(failing)
+  }
+
+  @stakes.push(stakes, count)
+  @amounts.push(amounts, count)
+}
+
+pub fn Losses.totals(self, row: Size) -> Totals {
+  [low, spread, foreign, regional, own] = @amounts.rows([row; lanes])
+  sale = Bounds { low: low[0], high: low[0] + spread[0] }
+  Totals { sale, foreign: foreign[0], regional: regional[0], own: own[0] }
 }
 
 // The results and the losses have an item for each block.
@@ -172,10 +206,10 @@ fn assess_block(
       }
     }
 
-    work.failures.starts.push(work.failures.lots.size)
+    work.losses.starts.push(work.losses.stakes.size)
   }
 
-  losses = if keep_losses { some(work.failures.losses(block)) } else { none }
+  losses = if keep_losses { some(replace(edit work.losses, Losses {})) } else { none }
   block.rows = Packed.new()
   var positions = List.filled(by_product.order.size, u32(0))
   for position, lot in by_product.order { positions[lot] = u32(position) }
@@ -185,7 +219,7 @@ fn assess_block(
 type Work {
   reach: Step,
   results: Results = Results {},
-  failures: Failures = Failures {},
+  losses: Losses = Losses {},
   doubtful: List<u32> = [],  // By their numbers in the block.
 
   // These are only kept so that each batch can use their memory.
@@ -207,7 +241,7 @@ simd fn Work.assess(
 ) {
   lack_shares = @judge(plant, market, number, made_of, block, members)
   @results.push(number, @tests, lack_shares, @tips, members.size)
-  if can_lose { @failures.add(members, @tests) }
+  if can_lose { @losses.add(block, members, @costs.totals, @tests) }
 
   doubtful = doubts.of_lanes(@costs.totals)
   if doubtful == 0 { return }
@@ -381,32 +415,4 @@ fn set_lane(
   (tests.shares[k], lack_shares[k]) = (share else 0, Int(share is none))
   tests.duties[k] = plain.duty
   tips.set(k, plain.tipping_point)
-}
-
-// A block's Losses, as they're found.
-type Failures { lots: List<u32> = [], starts: List<Size> = [0], stakes: Packed<2> = Packed.new() }
-
-simd fn Failures.add(edit self, lots: [u32], tests: Tests) {
-  var failing = u64(masks.bitmask_x16(k => (tests.margins[k] < 0) & (tests.duties[k] > 0)))
-  failing &= (1 << lots.size) - 1
-  if failing == 0 { return }
-
-  var shortfalls = [0; lanes], duties = [0; lanes]
-  count = failing.count_ones()
-  for found in 0..count {
-    k = masks.first_set_bit(failing)
-    @lots.push(lots[k])
-    (shortfalls[found], duties[found]) = (-tests.margins[k], tests.duties[k])
-    failing = masks.clear_first_set_bit(failing)
-  }
-
-  @stakes.push([shortfalls, duties], count)
-}
-
-fn Failures.losses(self, block: Block) -> Losses {
-  Losses {
-    block: Block { ..block, rows: block.rows.select(@lots) },
-    stakes: @stakes,
-    starts: @starts,
-  }
 }
