@@ -9,6 +9,7 @@ import ./market { Market }
 import ./recipe { Recipe }
 import ./rescue { Sources }
 import ./results { Losses }
+import ./seasons { Seasons }
 import ./spans { mixed }
 import ./vectors { lanes }
 import ./vocabulary { Vocabulary }
@@ -18,7 +19,7 @@ pub data Evidence { plant: read Factory, market: read Market, recipes: [Recipe],
 // Some rows of one block's losses.
 pub data Rows { block: Size, first: Size, end: Size }
 
-// How remedies are looked for. Lots that the first two leave in doubt go to the referee.
+// How remedies are looked for. Lots that the first two leave in doubt go to the third.
 pub type Search = by_date | by_batch | by_lot
 
 pub type Cohort {
@@ -74,6 +75,8 @@ data Member {
   row: u32,
 }
 
+fn Member.day(self, plant: Factory) -> Int { plant.lots.dates[@date].day_number() }
+
 // With more gaps than this, it's quicker to take each lot by itself than to sort their costs.
 const max_sorted_gaps = 512
 
@@ -93,7 +96,13 @@ pub fn quickest_search(plant: Factory, made_of: Recipe, lots: Size) -> Search {
 
 // Counts the open lots afresh, given the sources that have been requested so far. Every search
 // gives the same answers.
-pub fn Cohort.count(edit self, evidence: Evidence, requested: Set<Size>, chosen: Search?) {
+pub fn Cohort.count(
+  edit self,
+  evidence: Evidence,
+  by_season: Seasons,
+  requested: Set<Size>,
+  chosen: Search?,
+) {
   // No duty is promised twice: it's that of lots that were open, and that are now closed for good.
   claim none_reopens(old @is_open, @is_open)
   claim if (old self).open_members(evidence.losses) returns members {
@@ -103,91 +112,56 @@ pub fn Cohort.count(edit self, evidence: Evidence, requested: Set<Size>, chosen:
   made_of = evidence.recipes[@product]
   gap_count = made_of.gap_sources.size
   members = @open_members(evidence.losses)
-  var remedies: Remedies? = none, answers: Answers? = none
+  var answers = Answers.new(made_of, members.size)
   match chosen else quickest_search(evidence.plant, made_of, members.size) {
-    :by_date => answers = Answers.of(evidence, @product, members, requested)
-    :by_batch => remedies = Remedies.new(made_of, source => requested.has(source))
+    :by_date => answers.find_by_date(evidence, @product, by_season, members, requested)
+    :by_batch => answers.find_by_batch(evidence.market, made_of, members, requested)
     :by_lot => {}
   }
 
-  product = evidence.plant.products[@product]
-  var referee = Finder.new(product, made_of, source => requested.has(source))
+  answers.find_by_lot(evidence, @product, by_season, members, requested)
   var tally = Tally {
     singles: List.filled(gap_count, 0),
     bounds: List.filled(gap_count, 0),
     relied_on: List.filled(gap_count, none),
   }
 
-  var sets = Vocabulary.new(), gaps = List.filled(8 * batch_remedies.words_for(made_of), u8(0))
-
-  for first in 0..members.size by lanes {
+  var sets = Vocabulary.new()
+  for at, member in members {
     // Only the members that have been counted so far have promised anything.
-    invariant tally.is_covered_by(members.first_items(first), @is_open)
+    invariant tally.is_covered_by(members[..at], @is_open)
     invariant none_reopens(old @is_open, @is_open)
 
-    batch = members[first..min(first + lanes, members.size)]
-    var dates = [0; lanes], units = [0.0; lanes], shortfalls = [0.0; lanes]
-    for k in 0..lanes {
-      member = batch[min(k, batch.size - 1)]
-      (dates[k], units[k], shortfalls[k]) = (member.date, F64(member.units), F64(member.shortfall))
+    spec was_open = copy @is_open
+    gaps = answers.sets.chunk(at, answers.set_size)
+    match answers.prospects[at] {
+      :unsure => panic("the search by lot is always sure")
+      :hopeless => @is_open[member.position] = false
+      :rescued => {
+        @is_open[member.position] = false
+        tally.add_rescued(member.duty, i32(member.day(evidence.plant)), gaps)
+      }
+      :any_one => {
+        tally.open_duty += member.duty
+        each_gap(gaps, gap => { tally.singles[gap] += member.duty })
+      }
+      :together => {
+        tally.open_duty += member.duty
+        set = sets.number(gaps)
+        if set == tally.set_duties.size {
+          tally.sets.extend(gaps)
+          tally.set_duties.push(0)
+        }
+
+        tally.set_duties[set] += member.duty
+      }
     }
 
-    if edit remedies is some(batched) {
-      batched.find(evidence.market, made_of, dates, units, shortfalls)
-    }
-
-    for k, member in batch {
-      invariant tally.is_covered_by(members[..first + k], @is_open)
-
-      spec was_open = copy @is_open
-      var prospect = Prospect.unsure
-      if remedies is some(batched) {
-        for word, each in batched.gaps { gaps.store_le64(8 * word, each[k]) }
-        prospect = batched.prospect(k)
-      } else if answers is some(found) {
-        gaps.copy_from(found.sets.chunk(first + k, gaps.size))
-        prospect = found.prospects[first + k]
-      }
-
-      if prospect == :unsure {
-        totals = evidence.losses[member.block].totals(member.row)
-        prospect =
-          referee.find(evidence.market, made_of, member.date, member.units, totals, edit gaps)
-      }
-
-      match prospect {
-        :unsure => panic("the referee is always sure")
-        :hopeless => @is_open[member.position] = false
-        :rescued => {
-          @is_open[member.position] = false
-          tally.add_rescued(
-            member.duty,
-            i32(evidence.plant.lots.dates[member.date].day_number()),
-            gaps,
-          )
-        }
-        :any_one => {
-          tally.open_duty += member.duty
-          each_gap(gaps, gap => { tally.singles[gap] += member.duty })
-        }
-        :together => {
-          tally.open_duty += member.duty
-          set = sets.number(gaps)
-          if set == tally.set_duties.size {
-            tally.sets.extend(gaps)
-            tally.set_duties.push(0)
-          }
-
-          tally.set_duties[set] += member.duty
-        }
-      }
-
-      proof closing_only_adds(members[..first + k], was_open, @is_open)
-    }
+    proof closing_only_adds(members[..at], was_open, @is_open)
   }
 
   for number, duty in tally.set_duties {
-    set = tally.sets.chunk(number, gaps.size)
+    set = tally.sets.chunk(number, answers.set_size)
     (first, outline) = (first_gap(set), Outline.of(set, made_of))
     tally.first_gaps.push(u32(first))
     tally.outlines.push(outline)
@@ -197,31 +171,92 @@ pub fn Cohort.count(edit self, evidence: Evidence, requested: Set<Size>, chosen:
   @tally = tally
 }
 
-// Each member's prospect and set of gaps, as they're found a date at a time.
-data Answers { prospects: List<Prospect>, sets: List<u8> }
+// Each member's prospect, and its set of gaps in `set_size` bytes.
+data Answers { prospects: List<Prospect>, sets: List<u8>, set_size: Size }
 
-fn Answers.of(
+fn Answers.new(made_of: Recipe, members: Size) -> Answers {
+  set_size = 8 * batch_remedies.words_for(made_of)
+  Answers {
+    prospects: List.filled(members, :unsure),
+    sets: List.filled(members * set_size, 0),
+    set_size,
+  }
+}
+
+fn Answers.find_by_date(
+  edit self,
   evidence: Evidence,
   product: Size,
+  by_season: Seasons,
   members: [Member],
   requested: Set<Size>,
-) -> Answers {
-  made_of = evidence.recipes[product]
-  (dates, size) = (evidence.plant.lots.dates.size, 8 * batch_remedies.words_for(made_of))
+) {
+  (made_of, size) = (evidence.recipes[product], @set_size)
   var prices = PriceList.new(made_of, source => requested.has(source))
-  var prospects = List.filled(members.size, Prospect.unsure)
-  var sets = List.filled(members.size * size, u8(0))
-  by_date = Grouping.of(members.map(member => u32(member.date)), dates)
+  by_date = Grouping.of(members.map(member => u32(member.date)), evidence.plant.lots.dates.size)
   for date in evidence.plant.lots.dates.sorted_indexes((a, b) => a < b) {
     if by_date.members(date).is_empty() { continue }
-    prices.set_date(evidence.market, evidence.plant.products[product], made_of, date)
+    prices.set_date(evidence.market, evidence.plant.products[product], made_of, by_season, date)
     for at in by_date.members(date) {
       need = Need { units: members[at].units, shortfall: members[at].shortfall }
-      prospects[at] = prices.find(need, edit sets[at * size..(at + 1) * size])
+      @prospects[at] = prices.find(need, edit @sets[at * size..(at + 1) * size])
     }
   }
+}
 
-  Answers { prospects, sets }
+fn Answers.find_by_batch(
+  edit self,
+  market: Market,
+  made_of: Recipe,
+  members: [Member],
+  requested: Set<Size>,
+) {
+  var remedies = Remedies.new(made_of, source => requested.has(source))
+  for first in 0..members.size by lanes {
+    batch = members[first..min(first + lanes, members.size)]
+    var dates = [0; lanes], units = [0.0; lanes], shortfalls = [0.0; lanes]
+    for k in 0..lanes {
+      member = batch[min(k, batch.size - 1)]
+      (dates[k], units[k], shortfalls[k]) = (member.date, F64(member.units), F64(member.shortfall))
+    }
+
+    remedies.find(market, made_of, dates, units, shortfalls)
+    for k in 0..batch.size {
+      @prospects[first + k] = remedies.prospect(k)
+      for word, each in remedies.gaps {
+        @sets.store_le64((first + k) * @set_size + 8 * word, each[k])
+      }
+    }
+  }
+}
+
+// Takes just the members that are still unsure.
+fn Answers.find_by_lot(
+  edit self,
+  evidence: Evidence,
+  product: Size,
+  by_season: Seasons,
+  members: [Member],
+  requested: Set<Size>,
+) {
+  var unsure = List<Int>()
+  for at, prospect in @prospects {
+    if prospect == :unsure { unsure.push(at) }
+  }
+
+  unsure.sort_by_int(at => members[at].day(evidence.plant))
+  is_requested = evidence.recipes[product].gap_sources.map(source => requested.has(source))
+  size = @set_size
+  for run in unsure.chunks_by(at => by_season.on(members[at].day(evidence.plant)).days) {
+    season = by_season.on(members[run[0]].day(evidence.plant))
+    var finder = Finder.new(evidence.plant.products[product], season.lapses, is_requested)
+    for at in run {
+      Member { date, units, block, row, .. } = members[at]
+      totals = evidence.losses[block].totals(row)
+      @prospects[at] =
+        finder.find(evidence.market, date, units, totals, edit @sets[at * size..(at + 1) * size])
+    }
+  }
 }
 
 spec fn none_reopens(before: [Bool], after: [Bool]) -> Bool {

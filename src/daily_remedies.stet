@@ -7,11 +7,11 @@ import ./declarations { Days }
 import ./fine { per_cent }
 import ./market { Market }
 import ./products { Product }
-import ./recipe { Recipe }
-import ./supplies { always }
+import ./recipe { Lapse, Recipe }
+import ./seasons { Season, Seasons }
 import ./vectors { lanes, nearest_int }
 
-// A gap's bounds for one unit, of which there are `per_cent` to a cent.
+// A gap's bounds for one unit, of which there are `per_cent` to a cent. `lapse` is in its season.
 data Price { high: i128 = 0, low: i128 = 0, is_whole: Bool = true, gap: u32, lapse: u32 }
 
 // The upper bound of some gaps for one unit, and how many of them aren't whole cents.
@@ -51,26 +51,34 @@ pub fn PriceList.new(made_of: Recipe, is_requested: fn(Size) -> Bool) -> PriceLi
 
 // Takes the date of a lot of this product in which the plain version finds no mistake. It's
 // quickest with the dates in order, since little changes from one to the next.
-pub fn PriceList.set_date(edit self, market: Market, product: Product, made_of: Recipe, date: Int) {
+pub fn PriceList.set_date(
+  edit self,
+  market: Market,
+  product: Product,
+  made_of: Recipe,
+  by_season: Seasons,
+  date: Int,
+) {
   day = market.day_numbers([date; lanes])[0]
   rates = made_of.baskets.map(basket => market.rate(basket.currency, date))
   has_gaps = @days is some(days) and days.has(day)
   if has_gaps and rates == @rates { return }
-  if not has_gaps { @list_gaps(made_of, day) }
+  season = by_season.on(day)
+  if not has_gaps { @list_gaps(season, day) }
   @rates = rates
 
-  for edit price in @requested { price.convert(product, made_of, @rates) }
-  for edit price in @prices { price.convert(product, made_of, @rates) }
+  for edit price in @requested { price.convert(product, season.lapses, @rates) }
+  for edit price in @prices { price.convert(product, season.lapses, @rates) }
   @prices.sort_with((a, b) => a.high > b.high or (a.high == b.high and a.gap < b.gap))
   @add_up()
   @measure_distances()
 }
 
-fn PriceList.list_gaps(edit self, made_of: Recipe, day: Int) {
+fn PriceList.list_gaps(edit self, season: Season, day: Int) {
   @requested.clear()
   @prices.clear()
-  var days = copy always
-  for number, lapse in made_of.lapses {
+  var days = copy season.days
+  for number, lapse in season.lapses {
     if lapse.days.last < day {
       days.first = max(days.first, lapse.days.last + 1)
     } else if lapse.days.first > day {
@@ -86,8 +94,8 @@ fn PriceList.list_gaps(edit self, made_of: Recipe, day: Int) {
 }
 
 // No lot's parts are over the limit, so neither these products nor a Need's can wrap.
-inline fn Price.convert(edit self, product: Product, made_of: Recipe, rates: [Int]) {
-  lapse = made_of.lapses[@lapse]
+inline fn Price.convert(edit self, product: Product, lapses: [Lapse], rates: [Int]) {
+  lapse = lapses[@lapse]
   cost = product.purchases[lapse.basket].materials[lapse.material].cost
   rate = rates[lapse.basket]
   (@high, @low) = (cost.high *% i128(rate), cost.low *% i128(rate))

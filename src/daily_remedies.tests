@@ -12,6 +12,7 @@ fn compare_with_plain(plant: Factory) -> Int {
   (product, made_of) = (plant.products[lots[0].product], recipe.all(plant)[lots[0].product])
   rarity = sim.one_of([2, 5, 999])
   requested = Set.of(made_of.gap_sources.filter(_ => Sim.below(rarity) == 0))
+  by_season = Seasons.of(made_of)
   var list = PriceList.new(made_of, source => requested.has(source)), doubts = 0
   var found = List.filled(8 * batch_remedies.words_for(made_of), u8(255))
 
@@ -19,7 +20,7 @@ fn compare_with_plain(plant: Factory) -> Int {
     costs = costing.cost(plant, lot)
     if costs.totals.foreign == 0 { continue }
     date = plant.lots.dates.find(lot.date) else panic("each lot's date is listed")
-    list.set_date(market, product, made_of, date)
+    list.set_date(market, product, made_of, by_season, date)
     for attempt in 0..16 {
       is_build_up = attempt % 2 == 0
       shortfall = close_shortfall(costs, requested, is_build_up)

@@ -5,18 +5,19 @@
 import masks
 import random
 import ./batch_remedies { Prospect }
+import ./declarations { Days }
 import ./fine { per_cent }
 import ./market { Market }
 import ./money { Bounds }
 import ./products { Material, Product }
-import ./recipe { Recipe }
+import ./recipe { Lapse }
 import ./rescue { Gap }
 import ./rules { Rule, Totals }
 import ./vectors { Floats, Ints, lanes }
 
 // A gap has a slot for each of its materials, in rows of `lanes`, and a set of them has a bit for
-// each slot. A basket's slots are in order of first day and then price, so that the search can
-// skip or drop whole rows. Any order gives the same answers.
+// each slot. A basket's slots are in order of price, so that the search can drop whole rows.
+// Any order gives the same answers.
 type Gaps = List<u16>
 
 // What each of a row's gaps costs for one unit, as an estimate and as the low 64 bits of its
@@ -34,11 +35,14 @@ pub type Finder {
   rule: Rule,
   baskets: List<Basket> = [],
   requested: Gaps,
-  lacking: Map<Int, Gaps> = Map(),  // By date, for the dates that have come up.
 
-  // Each slot's gap, and each lapse's slot.
+  // The latest lot's date, and the gaps that it lacks.
+  date: Int? = none,
+  lacking: Gaps,
+
+  // Each slot's gap, and each lapse's slot and days.
   gaps: List<u32> = [],
-  slots: List<u32>,
+  lapses: List<(u32, Days)> = [],
 
   // By row.
   sources: List<Ints>,
@@ -54,13 +58,14 @@ pub type Finder {
   pivots: random.Rng = random.new(0),  // This only affects the speed.
 }
 
-pub fn Finder.new(product: Product, made_of: Recipe, is_requested: fn(Size) -> Bool) -> Finder {
-  runs = made_of.lapses.chunks_by(lapse => (lapse.basket, lapse.material))
+// It's for the lots of one season, and takes that season's lapses.
+pub fn Finder.new(product: Product, lapses: [Lapse], is_requested: [Bool]) -> Finder {
+  runs = lapses.chunks_by(lapse => (lapse.basket, lapse.material))
   rows = runs.size.ceil_div(lanes)
   var finder = Finder {
     rule: product.rule,
     requested: List.filled(rows, 0),
-    slots: List.filled(made_of.lapses.size, 0),
+    lacking: List.filled(rows, 0),
     sources: List.filled(rows, [0; lanes]),
     low_prices: List.filled(rows, Prices {}),
     high_prices: List.filled(rows, Prices {}),
@@ -69,20 +74,16 @@ pub fn Finder.new(product: Product, made_of: Recipe, is_requested: fn(Size) -> B
     marked: List.filled(rows, 0),
   }
 
-  var end = 0
   for basket in runs.chunks_by(run => run[0].basket) {
     bought = product.purchases[basket[0][0].basket]
-    var missing = List<Missing>()
+    first = finder.gaps.size
+    var is_exact = true
     for run in basket {
       material = bought.materials[run[0].material]
-      missing.push(Missing { material, gap: run[0].gap, first: end, end: end + run.size })
-      end += run.size
+      if material.cost.low != material.cost.high { is_exact = false }
+      finder.add(material, run, is_requested[run[0].gap])
     }
 
-    first = finder.gaps.size
-    is_exact = missing.all(each => each.material.cost.low == each.material.cost.high)
-    missing.sort_by(each => (each.material.days.first, each.material.cost.high))
-    for each in missing { finder.add(each, is_requested(each.material.source)) }
     finder.baskets.push(Basket {
       currency: bought.currency,
       first,
@@ -94,13 +95,10 @@ pub fn Finder.new(product: Product, made_of: Recipe, is_requested: fn(Size) -> B
   finder
 }
 
-// A material, and the range of its lapses.
-data Missing { material: Material, gap: u32, first: Size, end: Size }
-
-fn Finder.add(edit self, missing: Missing, is_requested: Bool) {
-  (row, k, material) = (@gaps.size / lanes, @gaps.size % lanes, missing.material)
-  @slots[missing.first..missing.end].fill(u32(@gaps.size))
-  @gaps.push(missing.gap)
+fn Finder.add(edit self, material: Material, lapses: [Lapse], is_requested: Bool) {
+  (row, k) = (@gaps.size / lanes, @gaps.size % lanes)
+  for lapse in lapses { @lapses.push((u32(@gaps.size), lapse.days)) }
+  @gaps.push(lapses[0].gap)
   @sources[row][k] = material.source
   @low_prices[row].set(k, material.cost.low)
   @high_prices[row].set(k, material.cost.high)
@@ -112,26 +110,23 @@ fn Prices.set(edit self, k: Int, trillionths: i128) {
 }
 
 // Takes a failing lot in which the plain version finds no mistake. Sets a bit in `found` for each
-// gap of its remedies or, if it's rescued, for each requested one that it lacked.
+// gap of its remedies or, if it's rescued, for each requested one that it lacked. It's quickest
+// with the lots in order of date.
 pub simd fn Finder.find(
   edit self,
   market: Market,
-  made_of: Recipe,
   date: Int,
   units: Int,
   totals: Totals,
   edit found: [u8],
 ) -> Prospect {
-  if not @lacking.has(date) {
-    @lacking[date] = @lacking_on(made_of, market.day_numbers([date; lanes])[0])
-  }
-
+  if @date != date { @set_date(market, date) }
   for number in 0..@baskets.size {
     basket = @baskets[number]
-    @cost(basket, date, market.rate(basket.currency, date), units)
+    @cost(basket, market.rate(basket.currency, date), units)
   }
 
-  prospect = @mark(date, totals)
+  prospect = @mark(totals)
   found.fill(0)
   for row, marked in @marked {
     var left = u64(marked)
@@ -145,10 +140,10 @@ pub simd fn Finder.find(
   prospect
 }
 
-inline fn Finder.mark(edit self, date: Int, totals: Totals) -> Prospect {
+inline fn Finder.mark(edit self, totals: Totals) -> Prospect {
   @candidates.clear()
   var won = Sum {}, open = Sum {}
-  for row, gaps in @lacking[date] {
+  for row, gaps in @lacking {
     (requested, others) = (gaps & @requested[row], gaps & ~@requested[row])
     @marked[row] = requested
     if requested != 0 { won.add(requested, @lows[row], @highs[row]) }
@@ -169,23 +164,21 @@ inline fn Finder.mark(edit self, date: Int, totals: Totals) -> Prospect {
 
 fn Finder.passes(self, totals: Totals) -> Bool { @rule.verdict(totals) is not none }
 
-fn Finder.lacking_on(self, made_of: Recipe, day: Int) -> Gaps {
-  var gaps = List.filled(@sources.size, u16(0))
-  for number, lapse in made_of.lapses {
-    slot = @slots[number]
-    gaps[slot / lanes] |= u16(lapse.days.has(day)) << (slot % lanes)
+fn Finder.set_date(edit self, market: Market, date: Int) {
+  day = market.day_numbers([date; lanes])[0]
+  @date = date
+  @lacking.fill(0)
+  for (slot, days) in @lapses {
+    @lacking[slot / lanes] |= u16(days.has(day)) << (slot % lanes)
   }
-
-  gaps
 }
 
 // Its last row may run into the next basket, which then writes over those lanes. A material that
 // the lot doesn't use may get any cost, since the lot doesn't lack it.
-inline fn Finder.cost(edit self, basket: Basket, date: Int, rate: Int, units: Int) {
+inline fn Finder.cost(edit self, basket: Basket, rate: Int, units: Int) {
   (scale, estimate) = (units *% rate, F64(units) * F64(rate))
-  lacking = @lacking[date]
   for row in basket.first / lanes..basket.end.ceil_div(lanes) {
-    if lacking[row] == 0 { continue }
+    if @lacking[row] == 0 { continue }
     var (low, high) = @high_prices[row].in_cents(scale, estimate)
     if not basket.is_exact { low = @low_prices[row].in_cents(scale, estimate).0 }
     skipped = basket.first - row * lanes

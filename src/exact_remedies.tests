@@ -4,6 +4,7 @@ import ./costing { Costing }
 import ./factories
 import ./factory { Factory }
 import ./samples
+import ./seasons { Seasons }
 
 // Each method wins back a different amount of a part's cost. All three are about equally short
 // here.
@@ -35,17 +36,20 @@ fn compare_with_plain(plant: Factory) {
   rule = any_rule()
   rarity = sim.one_of([2, 5, 999])
   requested = Set.of(made_of.gap_sources.filter(_ => Sim.below(rarity) == 0))
-  var finder = Finder.new(Product { ..product, rule }, made_of, source => requested.has(source))
+  is_requested = made_of.gap_sources.map(source => requested.has(source))
+  by_season = Seasons.of(made_of)
   var found = List.filled(8 * batch_remedies.words_for(made_of), u8(255))
 
   for lot in lots.filter(each => each.product == lots[0].product) {
     costs = costing.cost(plant, lot)
     if costs.totals.foreign == 0 { continue }
     date = plant.lots.dates.find(lot.date) else panic("each lot's date is listed")
+    season = by_season.on(lot.date.day_number())
+    var finder = Finder.new(Product { ..product, rule }, season.lapses, is_requested)
     for _ in 0..4 {
       totals = close_totals(costs, requested)
       (prospect, sources) = plain_remedy(rule, Costing { ..costs, totals }, requested)
-      expect finder.find(market, made_of, date, lot.units, totals, edit found) == prospect
+      expect finder.find(market, date, lot.units, totals, edit found) == prospect
       if prospect != :hopeless { expect close_calls.sources_in(found, made_of) == sources }
     }
   }

@@ -8,6 +8,7 @@ import ./cohort { Cohort, Evidence, Outline, Rows, Search }
 import ./declarations { Days }
 import ./recipe { Recipe }
 import ./rescue { Sources }
+import ./seasons { Seasons }
 
 // Declarations to ask for together, with the lots that they rescue and no earlier request does.
 pub data Request { sources: Sources, lots: Size = 0, duty: i128 = 0 }
@@ -61,8 +62,11 @@ spec fn are_gaps(sources: [Size], recipes: [Recipe]) -> Bool {
 fn choose(evidence: Evidence, max_requests: Size, cohort_size: Size, search: Search?) -> Plan {
   claim every request in result.requests { are_gaps(request.sources, evidence.recipes) }
 
+  by_season = parallel.map(evidence.recipes, made_of => Seasons.of(made_of))
   var cohorts = cohorts_of(evidence, cohort_size), requested = Set<Size>()
-  cohorts.parallel_each((_, edit each) => each.count(evidence, requested, search))
+  cohorts.parallel_each(
+    (_, edit each) => each.count(evidence, by_season[each.product], requested, search)
+  )
 
   var made = Plan { rescuable_duty: cohorts.sum(each => each.tally.open_duty) }
   var standings = Standings.new(evidence, cohorts)
@@ -73,7 +77,7 @@ fn choose(evidence: Evidence, max_requests: Size, cohort_size: Size, search: Sea
       affected = standings.cohorts_lacking(sources)
       recounted = parallel.map(affected, number => {
         var each = cohorts[number]
-        each.count(evidence, requested, search)
+        each.count(evidence, by_season[each.product], requested, search)
         each
       })
 
