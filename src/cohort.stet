@@ -171,6 +171,24 @@ pub fn Cohort.count(
   @tally = tally
 }
 
+// What these sources would rescue if they were requested next. That doesn't depend on the other
+// gaps, so it's much quicker to count without them.
+pub fn Cohort.duty_rescued(
+  self,
+  evidence: Evidence,
+  by_season: Seasons,
+  earlier: Set<Size>,
+  sources: Sources,
+  chosen: Search?,
+) -> i128 {
+  gap_sources = evidence.recipes[@product].gap_sources
+  requested = Set.of(gap_sources.filter(source => earlier.has(source)) + sources)
+  is_requested = gap_sources.map(source => requested.has(source))
+  var trial = Cohort { product: @product, rows: @rows, is_open: @is_open }
+  trial.count(evidence, by_season.keeping(is_requested), requested, chosen)
+  trial.tally.rescued_duty
+}
+
 // Each member's prospect, and its set of gaps in `set_size` bytes.
 data Answers { prospects: List<Prospect>, sets: List<u8>, set_size: Size }
 

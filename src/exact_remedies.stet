@@ -77,6 +77,8 @@ pub fn Finder.new(product: Product, lapses: [Lapse], is_requested: [Bool]) -> Fi
   for basket in runs.chunks_by(run => run[0].basket) {
     bought = product.purchases[basket[0][0].basket]
     first = finder.gaps.size
+    for run in basket { bought.materials.prefetch(run[0].material) }
+
     var is_exact = true
     for run in basket {
       material = bought.materials[run[0].material]

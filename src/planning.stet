@@ -71,30 +71,38 @@ fn choose(evidence: Evidence, max_requests: Size, cohort_size: Size, search: Sea
   var made = Plan { rescuable_duty: cohorts.sum(each => each.tally.open_duty) }
   var standings = Standings.new(evidence, cohorts)
   while made.requests.size < max_requests {
-    var best: Trial? = none
-    for sources in standings.shortlist(evidence, cohorts) {
-      requested.extend(sources)
-      affected = standings.cohorts_lacking(sources)
-      recounted = parallel.map(affected, number => {
-        var each = cohorts[number]
-        each.count(evidence, by_season[each.product], requested, search)
-        each
-      })
+    shortlist = standings.shortlist(evidence, cohorts)
+    var request = Request { sources: shortlist.first() else break }
+    if shortlist.size > 1 {
+      var best = Offer { sources: [], duty: 0 }
+      for sources in shortlist {
+        invariant are_gaps(best.sources, evidence.recipes)
 
-      for source in sources { _ = requested.swap_remove(source) }
-      duty = recounted.sum(each => each.tally.rescued_duty)
-      if best is some(earlier) and not beats(sources, duty, earlier.offer) { continue }
-      best = Trial { offer: Offer { sources, duty }, affected, recounted }
+        duties = parallel.map(standings.cohorts_lacking(sources), number => {
+          each = cohorts[number]
+          each.duty_rescued(evidence, by_season[each.product], requested, sources, search)
+        })
+
+        best.consider(sources, duties.sum())
+      }
+
+      request.sources = best.sources
     }
 
-    Trial { offer, affected, recounted } = take best else break
-    var request = Request { sources: offer.sources, duty: offer.duty }
     requested.extend(request.sources)
+    affected = standings.cohorts_lacking(request.sources)
+    recounted = parallel.map(affected, number => {
+      var each = cohorts[number]
+      each.count(evidence, by_season[each.product], requested, search)
+      each
+    })
+
     for position, each in take recounted {
       number = affected[position]
       standings.add(number, cohorts[number], -1)
       standings.add(number, each, 1)
       request.lots += each.tally.rescued_lots
+      request.duty += each.tally.rescued_duty
       for gap, source in evidence.recipes[each.product].gap_sources {
         days = each.tally.relied_on[gap] else continue
         made.periods[source] = days.joined(made.periods.get(source))
@@ -109,10 +117,6 @@ fn choose(evidence: Evidence, max_requests: Size, cohort_size: Size, search: Sea
   made
 }
 
-// An offer with the duty of every lot that it rescues, and the cohorts that lack any of its
-// sources: their numbers, and what they become if it's the next request.
-data Trial { offer: Offer, affected: List<Int>, recounted: List<Cohort> }
-
 // A product's cohorts are next to each other.
 fn cohorts_of(evidence: Evidence, usual_size: Size) -> List<Cohort> {
   // In a larger cohort, more lots share each date's list. The cores still have several each.
@@ -121,7 +125,12 @@ fn cohorts_of(evidence: Evidence, usual_size: Size) -> List<Cohort> {
   for product, made_of in evidence.recipes {
     if made_of.gap_sources.is_empty() { continue }
     search = cohort.quickest_search(evidence.plant, made_of, large_size)
-    cohort_size = if search == :by_date { large_size } else { usual_size }
+    cohort_size = match search {
+      :by_date => large_size
+      :by_batch => usual_size
+      :by_lot => usual_size / 2  // These lots take longest, so they're shared out most evenly.
+    }
+
     var rows = List<Rows>(), size = 0
     for block, lost in evidence.losses {
       (first, end) = (lost.starts[product], lost.starts[product + 1])
@@ -203,13 +212,11 @@ fn Standings.cohorts_lacking(self, sources: Sources) -> List<Int> {
 data Offer { sources: Sources, duty: i128 }
 
 // A tie goes to the remedy with fewer sources, and then to the sources that are listed first.
-fn beats(sources: Sources, duty: i128, other: Offer) -> Bool {
-  lead = duty * other.sources.size - other.duty * sources.size
-  lead > 0 or (lead == 0 and (sources.size, sources) < (other.sources.size, other.sources))
-}
-
 fn Offer.consider(edit self, sources: Sources, duty: i128) {
-  if @duty == 0 or beats(sources, duty, self) { self = Offer { sources, duty } }
+  lead = duty * @sources.size - @duty * sources.size
+  if @duty == 0 or lead > 0 or (lead == 0 and (sources.size, sources) < (@sources.size, @sources)) {
+    self = Offer { sources, duty }
+  }
 }
 
 // The sets that have one outline, by cohort and number, and their duty in all.

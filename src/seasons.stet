@@ -40,3 +40,13 @@ pub fn Seasons.of(made_of: Recipe) -> Seasons {
 pub fn Seasons.on(self, day: Int) -> read Season {
   @list[@list.partition_point(season => season.days.last < day)]
 }
+
+// `is_kept` has an item for each gap.
+pub fn Seasons.keeping(self, is_kept: [Bool]) -> Seasons {
+  list = @list.map(season => Season {
+    days: season.days,
+    lapses: season.lapses.filter(lapse => is_kept[lapse.gap]),
+  })
+
+  Seasons { list }
+}
