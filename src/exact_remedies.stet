@@ -15,9 +15,9 @@ import ./rescue { Gap }
 import ./rules { Rule, Totals }
 import ./vectors { Floats, Ints, lanes }
 
-// A gap has a slot for each of its materials, in rows of `lanes`, and a set of them has a bit for
-// each slot. A basket's slots are in order of price, so that the search can drop whole rows.
-// Any order gives the same answers.
+// Each of a season's lapses has a slot, in rows of `lanes`, and a set of gaps has a bit for each
+// slot. A basket's slots are in order of price, so that the search can drop whole rows. Any order
+// gives the same answers.
 type Gaps = List<u16>
 
 // What each of a row's gaps costs for one unit, as an estimate and as the low 64 bits of its
@@ -31,25 +31,23 @@ data Basket { currency: Size, first: Size, end: Size, is_exact: Bool }
 // Some of one row's gaps. `dearer` has those of them that come before the latest pivot.
 data Candidates { row: u32, gaps: u16, dearer: u16 = 0 }
 
+// The first and last days of a row's lapses. A slot that's spare has none.
+data Dates { firsts: [i32; lanes] = [1; lanes], lasts: [i32; lanes] = [0; lanes] }
+
 pub type Finder {
   rule: Rule,
   baskets: List<Basket> = [],
   requested: Gaps,
-
-  // The latest lot's date, and the gaps that it lacks.
-  date: Int? = none,
-  lacking: Gaps,
-
-  // Each slot's gap, and each lapse's slot and days.
-  gaps: List<u32> = [],
-  lapses: List<(u32, Days)> = [],
+  gaps: List<u32>,  // By slot.
 
   // By row.
+  dates: List<Dates>,
   sources: List<Ints>,
   low_prices: List<Prices>,
   high_prices: List<Prices>,
 
-  // By row, the bounds of each gap's cost in the latest lot.
+  // By row, the gaps that the latest lot lacks, and the bounds of their costs.
+  lacking: Gaps,
   lows: List<Ints>,
   highs: List<Ints>,
 
@@ -60,51 +58,47 @@ pub type Finder {
 
 // It's for the lots of one season, and takes that season's lapses.
 pub fn Finder.new(product: Product, lapses: [Lapse], is_requested: [Bool]) -> Finder {
-  runs = lapses.chunks_by(lapse => (lapse.basket, lapse.material))
-  rows = runs.size.ceil_div(lanes)
+  rows = lapses.size.ceil_div(lanes)
   var finder = Finder {
     rule: product.rule,
     requested: List.filled(rows, 0),
-    lacking: List.filled(rows, 0),
+    gaps: lapses.map(lapse => lapse.gap),
+    dates: List.filled(rows, Dates {}),
     sources: List.filled(rows, [0; lanes]),
     low_prices: List.filled(rows, Prices {}),
     high_prices: List.filled(rows, Prices {}),
+    lacking: List.filled(rows, 0),
     lows: List.filled(rows, [0; lanes]),
     highs: List.filled(rows, [0; lanes]),
     marked: List.filled(rows, 0),
   }
 
-  for basket in runs.chunks_by(run => run[0].basket) {
-    bought = product.purchases[basket[0][0].basket]
-    first = finder.gaps.size
-    for run in basket { bought.materials.prefetch(run[0].material) }
-
+  var first = 0
+  for basket in lapses.chunks_by(lapse => lapse.basket) {
+    bought = product.purchases[basket[0].basket]
     var is_exact = true
-    for run in basket {
-      material = bought.materials[run[0].material]
+    for at, lapse in basket {
+      if basket.get(at + lanes) is some(later) { bought.materials.prefetch(later.material) }
+      material = bought.materials[lapse.material]
       if material.cost.low != material.cost.high { is_exact = false }
-      finder.add(material, run, is_requested[run[0].gap])
+      finder.fill(first + at, lapse.days, material, is_requested[lapse.gap])
     }
 
-    finder.baskets.push(Basket {
-      currency: bought.currency,
-      first,
-      end: finder.gaps.size,
-      is_exact,
-    })
+    end = first + basket.size
+    finder.baskets.push(Basket { currency: bought.currency, first, end, is_exact })
+    first = end
   }
 
   finder
 }
 
-fn Finder.add(edit self, material: Material, lapses: [Lapse], is_requested: Bool) {
-  (row, k) = (@gaps.size / lanes, @gaps.size % lanes)
-  for lapse in lapses { @lapses.push((u32(@gaps.size), lapse.days)) }
-  @gaps.push(lapses[0].gap)
+inline fn Finder.fill(edit self, slot: Size, days: Days, material: Material, is_requested: Bool) {
+  (row, k) = (slot / lanes, slot % lanes)
+  (@dates[row].firsts[k], @dates[row].lasts[k]) = (days.first, days.last)
   @sources[row][k] = material.source
   @low_prices[row].set(k, material.cost.low)
   @high_prices[row].set(k, material.cost.high)
-  if is_requested { @requested[row] |= u16(1) << k }
+  @requested[row] |= u16(Int(is_requested)) << k
 }
 
 fn Prices.set(edit self, k: Int, trillionths: i128) {
@@ -112,8 +106,7 @@ fn Prices.set(edit self, k: Int, trillionths: i128) {
 }
 
 // Takes a failing lot in which the plain version finds no mistake. Sets a bit in `found` for each
-// gap of its remedies or, if it's rescued, for each requested one that it lacked. It's quickest
-// with the lots in order of date.
+// gap of its remedies or, if it's rescued, for each requested one that it lacked.
 pub simd fn Finder.find(
   edit self,
   market: Market,
@@ -122,7 +115,11 @@ pub simd fn Finder.find(
   totals: Totals,
   edit found: [u8],
 ) -> Prospect {
-  if @date != date { @set_date(market, date) }
+  day = i32(market.day_numbers([date; lanes])[0])
+  for row, dates in @dates {
+    @lacking[row] = masks.bitmask_x16(k => (dates.firsts[k] <= day) & (day <= dates.lasts[k]))
+  }
+
   for number in 0..@baskets.size {
     basket = @baskets[number]
     @cost(basket, market.rate(basket.currency, date), units)
@@ -144,36 +141,23 @@ pub simd fn Finder.find(
 
 inline fn Finder.mark(edit self, totals: Totals) -> Prospect {
   @candidates.clear()
-  var won = Sum {}, open = Sum {}
+  var won = Sum {}
   for row, gaps in @lacking {
     (requested, others) = (gaps & @requested[row], gaps & ~@requested[row])
     @marked[row] = requested
     if requested != 0 { won.add(requested, @lows[row], @highs[row]) }
-    if others == 0 { continue }
-    open.add(others, @lows[row], @highs[row])
-    @candidates.push(Candidates { row: u32(row), gaps: others })
+    if others != 0 { @candidates.push(Candidates { row: u32(row), gaps: others }) }
   }
 
   so_far = rescue.declared(totals, won.bounds())
   if @passes(so_far) { return :rescued }
-  if not @passes(rescue.declared(so_far, open.bounds())) { return :hopeless }
 
   @marked.fill(0)
   if @mark_singles(so_far) { return :any_one }
-  @mark_dearest(so_far)
-  :together
+  if @mark_dearest(so_far) { :together } else { :hopeless }
 }
 
 fn Finder.passes(self, totals: Totals) -> Bool { @rule.verdict(totals) is not none }
-
-fn Finder.set_date(edit self, market: Market, date: Int) {
-  day = market.day_numbers([date; lanes])[0]
-  @date = date
-  @lacking.fill(0)
-  for (slot, days) in @lapses {
-    @lacking[slot / lanes] |= u16(days.has(day)) << (slot % lanes)
-  }
-}
 
 // Its last row may run into the next basket, which then writes over those lanes. A material that
 // the lot doesn't use may get any cost, since the lot doesn't lack it.
@@ -254,11 +238,11 @@ inline fn Finder.mark_singles(edit self, totals: Totals) -> Bool {
   has_any
 }
 
-// Marks as many of the dearest candidates as it takes, by quickselect. At each step the lot fails
-// with the gaps that are marked, and would pass with all the candidates too.
-inline fn Finder.mark_dearest(edit self, totals: Totals) {
+// Marks as many of the dearest candidates as it takes, by quickselect, and returns false if all
+// of them aren't enough. At each step the lot fails with the gaps that are marked.
+inline fn Finder.mark_dearest(edit self, totals: Totals) -> Bool {
   var so_far = totals
-  loop {
+  while not @candidates.is_empty() {
     position = @pivots.below(@candidates.size)
     pick = @candidates[position]
     turn = @pivots.below(lanes)
@@ -271,7 +255,7 @@ inline fn Finder.mark_dearest(edit self, totals: Totals) {
       so_far = rescue.declared(with_dearer, pivot.cost)
       @candidates[position].dearer |= u16(1) << lane
       for each in @candidates { @marked[each.row] |= each.dearer }
-      if @passes(so_far) { return }
+      if @passes(so_far) { return true }
     }
 
     var kept = 0
@@ -284,6 +268,8 @@ inline fn Finder.mark_dearest(edit self, totals: Totals) {
 
     @candidates.truncate(kept)
   }
+
+  false
 }
 
 // Notes which candidates come before the pivot in a Case's order, and returns their cost.

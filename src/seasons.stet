@@ -4,8 +4,7 @@ import ./declarations { Days }
 import ./recipe { Lapse, Recipe }
 import ./supplies { always }
 
-// The lapses that have any of the days, by basket and then cost. A material's are next to each
-// other.
+// The lapses that have any of the days, by basket and then cost.
 pub data Season { days: Days, lapses: List<Lapse> = [] }
 
 // They're in order, and each day is in one.
