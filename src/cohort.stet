@@ -222,7 +222,7 @@ fn Answers.find_by_date(
   }
 }
 
-fn Answers.find_by_batch(
+simd fn Answers.find_by_batch(
   edit self,
   market: Market,
   made_of: Recipe,

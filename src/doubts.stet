@@ -32,7 +32,7 @@ pub fn of_lot(name: Str, totals: Totals) -> Doubts? {
 }
 
 // Has a bit for each doubtful lot. Nothing wraps in one that's within the limit.
-pub inline fn of_lanes(totals: Amounts) -> u16 {
+pub simd fn of_lanes(totals: Amounts) -> u16 {
   claim every k: Lane {
     if floats_round_to_nearest() and totals.is_whole(k) {
       has_lane(result, k) == is_doubtful(totals.sums(k))

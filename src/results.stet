@@ -20,7 +20,7 @@ import ./products { Product, Purchases }
 import ./recipe { Recipe }
 import ./rules { Totals }
 import ./sheet { Mistake }
-import ./vectors { Count, Ints, Lane, has_lane, lanes }
+import ./vectors { Count, Ints, Lane, has_lane, lanes, nearest_int }
 
 // An Assessment in each lane.
 pub data Assessments {
@@ -109,32 +109,6 @@ pub data Losses {
   starts: List<Size> = [0],  // Where each product's lots start, and then where they all end.
 }
 
-simd fn Losses.add(edit self, block: Block, lots: [u32], totals: Amounts, tests: Tests) {
-  var failing = u64(masks.bitmask_x16(k => (tests.margins[k] < 0) & (tests.duties[k] > 0)))
-  failing &= (1 << lots.size) - 1
-  if failing == 0 { return }
-
-  batch = block.batch(vectors.leading(lots))
-  var stakes = [[0; lanes]; 4], amounts = [[0; lanes]; 5]
-  count = failing.count_ones()
-  for found in 0..count {
-    k = masks.first_set_bit(failing)
-    for column, number in [batch.dates[k], batch.units[k], -tests.margins[k], tests.duties[k]] {
-      stakes[column][found] = number
-    }
-
-    Totals { sale, foreign, regional, own } = totals.lane(k)
-    for column, cents in [sale.low, sale.high - sale.low, foreign, regional, own] {
-      amounts[column][found] = cents
-    }
-
-    failing = masks.clear_first_set_bit(failing)
-  }
-
-  @stakes.push(stakes, count)
-  @amounts.push(amounts, count)
-}
-
 pub fn Losses.totals(self, row: Size) -> Totals {
   [low, spread, foreign, regional, own] = @amounts.rows([row; lanes])
   sale = Bounds { low: low[0], high: low[0] + spread[0] }
@@ -206,10 +180,10 @@ fn assess_block(
       }
     }
 
-    work.losses.starts.push(work.losses.stakes.size)
+    work.failures.end_product()
   }
 
-  losses = if keep_losses { some(replace(edit work.losses, Losses {})) } else { none }
+  losses = if keep_losses { some(work.failures.finish()) } else { none }
   block.rows = Packed.new()
   var positions = List.filled(by_product.order.size, u32(0))
   for position, lot in by_product.order { positions[lot] = u32(position) }
@@ -219,7 +193,7 @@ fn assess_block(
 type Work {
   reach: Step,
   results: Results = Results {},
-  losses: Losses = Losses {},
+  failures: Failures = Failures {},
   doubtful: List<u32> = [],  // By their numbers in the block.
 
   // These are only kept so that each batch can use their memory.
@@ -241,7 +215,7 @@ simd fn Work.assess(
 ) {
   lack_shares = @judge(plant, market, number, made_of, block, members)
   @results.push(number, @tests, lack_shares, @tips, members.size)
-  if can_lose { @losses.add(block, members, @costs.totals, @tests) }
+  if can_lose { @failures.add(block, members, @costs.totals, @tests) }
 
   doubtful = doubts.of_lanes(@costs.totals)
   if doubtful == 0 { return }
@@ -415,4 +389,47 @@ fn set_lane(
   (tests.shares[k], lack_shares[k]) = (share else 0, Int(share is none))
   tests.duties[k] = plain.duty
   tips.set(k, plain.tipping_point)
+}
+
+// A block's Losses, as they're found. It's quickest to pack them once they fill the lanes.
+type Failures { losses: Losses = Losses {}, columns: [Ints; 9] = [[0; lanes]; 9], waiting: Int = 0 }
+
+simd fn Failures.add(edit self, block: Block, lots: [u32], totals: Amounts, tests: Tests) {
+  var failing = u64(masks.bitmask_x16(k => (tests.margins[k] < 0) & (tests.duties[k] > 0)))
+  failing &= (1 << lots.size) - 1
+  if failing == 0 { return }
+
+  batch = block.batch(vectors.leading(lots))
+  var found = [[0; lanes]; 9]
+  (found[0], found[1], found[3]) = (batch.dates, batch.units, tests.duties)
+  for k in 0..lanes {
+    found[2][k] = 0 -% tests.margins[k]
+    found[4][k] = nearest_int(totals.sale_low[k])
+    found[5][k] = nearest_int(totals.sale_high[k] - totals.sale_low[k])
+    found[6][k] = nearest_int(totals.foreign[k])
+    found[7][k] = nearest_int(totals.regional[k])
+    found[8][k] = nearest_int(totals.own[k])
+  }
+
+  while failing != 0 {
+    (k, at) = (masks.first_set_bit(failing), @waiting)
+    for column in 0..9 { @columns[column][at] = found[column][k] }
+    @waiting += 1
+    if @waiting == lanes { @pack() }
+    failing = masks.clear_first_set_bit(failing)
+  }
+}
+
+simd fn Failures.pack(edit self) {
+  [dates, units, shortfalls, duties, sales, spreads, foreign, regional, own] = @columns
+  @losses.stakes.push([dates, units, shortfalls, duties], @waiting)
+  @losses.amounts.push([sales, spreads, foreign, regional, own], @waiting)
+  @waiting = 0
+}
+
+fn Failures.end_product(edit self) { @losses.starts.push(@losses.stakes.size + @waiting) }
+
+fn Failures.finish(edit self) -> Losses {
+  if @waiting > 0 { @pack() }
+  replace(edit @losses, Losses {})
 }
