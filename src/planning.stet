@@ -71,24 +71,8 @@ fn choose(evidence: Evidence, max_requests: Size, cohort_size: Size, search: Sea
   var made = Plan { rescuable_duty: cohorts.sum(each => each.tally.open_duty) }
   var standings = Standings.new(evidence, cohorts)
   while made.requests.size < max_requests {
-    shortlist = standings.shortlist(evidence, cohorts)
-    var request = Request { sources: shortlist.first() else break }
-    if shortlist.size > 1 {
-      var best = Offer { sources: [], duty: 0 }
-      for sources in shortlist {
-        invariant are_gaps(best.sources, evidence.recipes)
-
-        duties = parallel.map(standings.cohorts_lacking(sources), number => {
-          each = cohorts[number]
-          each.duty_rescued(evidence, by_season[each.product], requested, sources, search)
-        })
-
-        best.consider(sources, duties.sum())
-      }
-
-      request.sources = best.sources
-    }
-
+    sources = next_request(evidence, by_season, cohorts, standings, requested, search) else break
+    var request = Request { sources }
     requested.extend(request.sources)
     affected = standings.cohorts_lacking(request.sources)
     recounted = parallel.map(affected, number => {
@@ -115,6 +99,36 @@ fn choose(evidence: Evidence, max_requests: Size, cohort_size: Size, search: Sea
   }
 
   made
+}
+
+// Weighs the shortlist by the duty of every lot that each would rescue.
+fn next_request(
+  evidence: Evidence,
+  by_season: [Seasons],
+  cohorts: [Cohort],
+  standings: Standings,
+  requested: Set<Size>,
+  search: Search?,
+) -> Sources? {
+  proved require standings.are_of(evidence.recipes)
+  claim if result is some(sources) { are_gaps(sources, evidence.recipes) }
+
+  shortlist = standings.shortlist(evidence, cohorts)
+  if shortlist.size < 2 { return shortlist.first() }
+
+  var best = Offer { sources: [], duty: 0 }
+  for sources in shortlist {
+    invariant are_gaps(best.sources, evidence.recipes)
+
+    duties = parallel.map(standings.cohorts_lacking(sources), number => {
+      each = cohorts[number]
+      each.duty_rescued(evidence, by_season[each.product], requested, sources, search)
+    })
+
+    best.consider(sources, duties.sum())
+  }
+
+  best.sources
 }
 
 // A product's cohorts are next to each other.
