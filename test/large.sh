@@ -46,6 +46,14 @@ if [ -w /dev/full ]; then
   test "$code" = 3
 fi
 
+# Three lots in different blocks sell for a cent, and the first of them in the file is named.
+cp large/lots.csv sound.csv
+awk -F, -v OFS=, -v gap=$((lots / 3)) 'NR % gap == 9 && ++n <= 3 { $1 = "slip" n; $5 = 0.01 } 1' \
+  sound.csv > large/lots.csv
+run large --currency VND --csv > results
+grep -q ': 3 lots are doubtful, .* the first, slip1$' err
+mv sound.csv large/lots.csv
+
 # The first lot is repeated in the last block.
 repeated=$(sed -n 2p large/lots.csv)
 echo "$repeated" >> large/lots.csv
