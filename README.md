@@ -129,16 +129,23 @@ and hasn't also declared it foreign. Every other part is foreign.
 ## Limits
 - Only the shortlist is weighed in full, a step at a time. So another product's remedy, or a combination
   that's no lot's remedy, may rescue more per declaration than the request that's given.
-- A slip in a rate or a sale value goes unnoticed unless it makes a lot doubtful, so smaller ones do.
+- A slip in a rate or a sale value is only noticed if it makes a lot doubtful. Smaller slips go unnoticed.
 - A typo that makes another name that's in use can't be noticed.
+- Rows that are repeated in parts_lists.csv are added up, so pasting them twice isn't noticed.
+- Nor is a row that's lost from parts_lists.csv, as when the file is cut short, unless it leaves a
+  parts list unused or missing. The product is judged without that part.
+- A quoted cell may have line breaks, even in a column that's ignored. So a stray `"` there, such as a
+  ditto mark, makes the rows up to the next one part of that cell, and they're lost with no warning.
+- A declaration from a supplier who supplies other parts, but has never supplied that one, counts for
+  nothing and gives no warning, even if it says `foreign`.
 - There are just the three methods. A rule about a change of tariff heading isn't checked.
 - A foreign part stays foreign in any subassembly, even where an agreement would count a qualifying
   subassembly as wholly regional. That can only understate the content.
 - A declaration is valid only for its own supplier's share, and if its dates cover the day of
   production. If two valid ones disagree, that share is foreign.
 - Every lot in a set's dates gets the same shares, whichever supplier's stock it really used.
-- `from` and `share` are optional, so if either name is misspelled, that column is ignored. The run
-  then stops if a part has several sets or suppliers, but not if each has just one row.
+- `from` and `share` are optional, so if either name is misspelled or capitalized, that column is
+  ignored. The run then stops if a part has several sets or suppliers, but not if each has just one row.
 - One rate or kind of price shifts at a time, and never the home currency against all the others.
 - A shift moves the lot's rounded totals. If you enter the shifted prices, each part is rounded afresh,
   and a small lot may get another verdict.
@@ -150,8 +157,8 @@ On four cores with AVX-512, a million lots of 100 parts each (test/factory.awk, 
 
 | Home currency | Report | `--csv` |
 |-|-|-|
-| dollars | 0.21 s, 50 MB | 0.14 s, 39 MB |
-| dong | 0.22 s, 58 MB | 0.16 s, 42 MB |
+| dollars | 0.22 s, 60 MB | 0.15 s, 45 MB |
+| dong | 0.23 s, 74 MB | 0.16 s, 52 MB |
 
 That's with the output thrown away, and saving the report's 100 MB adds about 0.05 s. With only AVX2
 it takes about one and a half times as long. Quoted cells, lot names that aren't ASCII and lots worth
@@ -168,16 +175,19 @@ are counted again after each request. 50,000 lots of 5,000 parts each (test/cars
 
 | Factory | Report | `--requests 0` |
 |-|-|-|
-| one product, currency and date, and no declarations | 1.3 s | 0.25 s |
-| ten products, five currencies, 336 dates, and a fifth of the parts declared | 2 s | 0.3 s |
+| one product, currency and date, and no declarations | 1.9 s | 0.3 s |
+| ten products, five currencies, 336 dates, and a fifth of the parts declared | 2.7 s | 0.3 s |
+| the same over three years, with monthly prices (test/history.awk) | 5 s | 1.5 s |
+| the same with weekly prices, which takes 1 GB | 10 s | 5 s |
 
-With only AVX2 that's up to twice as long, and so it is if every part has several short declarations or
-quarterly prices. `--csv` chooses no requests, and isn't slowed.
+With only AVX2 that's up to twice as long. Prices or declarations that change on different days for each
+part add up to half. `--csv` chooses no requests, and takes 1 s with those monthly prices and 4 s with
+the weekly ones, since costing a lot still passes over every set that its product's lots use.
 
 A product is only priced for the sets that its own lots use, a worksheet for just its lot, and `--part`
 not at all. With 2,000 variants of a car of 5,000 parts and monthly prices (test/variants.sh), each of
 `--lot`, `--part` and `--csv` takes about 1 s and 30 MB. If every variant has a lot, `--csv` takes 2 s and
-1.1 GB, and the report 6 s and 2 GB. Those two grow with each further set that a variant's lots use.
+1.1 GB, and the report 5 s and 2.2 GB. Those two grow with each further set that a variant's lots use.
 
 Each core reads a block of lots.csv and packs it (src/lots_file.stet). A block's lots are then judged
 16 of one product at a time, one in each SIMD lane (src/results.stet, src/batch_*.stet). The lanes work
@@ -185,6 +195,7 @@ in floats and know how far out those can be. Where that leaves a lot in doubt, t
 decides it, in whole numbers. But if a lot's remedy is in doubt, or its product lacks declarations for
 over 512 parts, the lanes take that lot's parts instead, in whole cents (src/exact_remedies.stet).
 Where many failing lots have the same date, they share one sorted list (src/daily_remedies.stet).
+Both of those look only at the prices and declarations of the lot's season (src/seasons.stet).
 
 ## What's proved, and what's tested
 The proofs start once the files have been read, and end before the results are stored and printed.
@@ -201,9 +212,9 @@ its suppliers, refusing one that's named twice, and that no sound set is refused
 
 It's proved that no product has a threshold below 1%, so no lot is judged against one.
 
-It's proved that both versions below find a lot doubtful exactly when its totals are as described above,
-and that the step which warns comes before any verdict is printed. Counting those lots, finding the
-first and writing the warning are only tested, against the independent plain version.
+It's proved that the test for a doubtful lot picks exactly the totals that are described above, for one
+lot and in the lanes, and that the step which warns comes before any verdict is printed. Counting those
+lots, finding the first, handing them to that step and writing the warning are only tested.
 
 Proved of the plain version, which judges one lot at a time and gives the worksheet:
 - On every day, a supplier's share of a part is regional exactly as described above, by that
@@ -270,13 +281,15 @@ Only tested:
   on lots within a few cents of each choice. Putting each lot in one group, ranking
   the requests and adding up their duty (src/planning.stet) are compared with it on random factories.
 - That of the two requests on a shortlist, the one that really rescues more per declaration is given.
-  Both are entered into the independent plain version, at each step, on random factories.
+  Besides that comparison, the request and the largest product's are entered into the independent plain
+  version at each step, on random factories.
 - That `--skip-supplier` changes nothing but the requests, that the printed table names no skipped
   supplier, and that the others are asked for all that they can save, on random factories.
 - That the report and the CSV are the same as their plain versions' (src/plain_*.tests), and the
   example's worksheet.
 - That thresholds of 1% and 100%, and very many rows about one thing, aren't slow
   (test/slow_cases.sh). Nor are products of 5,000 parts, whose reports are checked too
-  (test/large_products.sh, test/kits.sh), 2,000 variants (test/variants.sh), or a million lots with quarterly prices (test/quarters.sh). Run these with
+  (test/large_products.sh, test/kits.sh), even with long histories (test/histories.sh) or 2,000 variants
+  (test/variants.sh), or a million lots with quarterly prices (test/quarters.sh). Run these with
   `stet test --thorough --scripts`, since the build that they get otherwise is too slow for their
-  limits.
+  limits. Memory is only measured by hand.
