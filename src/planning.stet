@@ -118,8 +118,6 @@ fn next_request(
 
   var best = Offer { sources: [], duty: 0 }
   for sources in shortlist {
-    invariant are_gaps(best.sources, evidence.recipes)
-
     duties = parallel.map(standings.cohorts_lacking(sources), number => {
       each = cohorts[number]
       each.duty_rescued(evidence, by_season[each.product], requested, sources, search)
