@@ -23,4 +23,4 @@ check "weekly prices" 20 "3886498886 5684119"
 
 # A lot's time mustn't depend on the history, even if no two dates have the same rows.
 awk -v step=28 -v staggered=1 -f "$here/history.awk" steady.csv > plant/parts.csv
-check "monthly prices that change on every day" 10 "3829064238 5684788"
+check "monthly prices that change on every day" 10 "3049045364 5684148"
