@@ -129,7 +129,8 @@ and hasn't also declared it foreign. Every other part is foreign.
 ## Limits
 - Only the shortlist is weighed in full, a step at a time. So another product's remedy, or a combination
   that's no lot's remedy, may rescue more per declaration than the request that's given.
-- A slip in a rate or a sale value is only noticed if it makes a lot doubtful. Smaller slips go unnoticed.
+- A slip in a rate or a sale value is only noticed if it makes a lot doubtful, so smaller slips go
+  unnoticed.
 - A typo that makes another name that's in use can't be noticed.
 - Rows that are repeated in parts_lists.csv are added up, so pasting them twice isn't noticed.
 - Nor is a row that's lost from parts_lists.csv, as when the file is cut short, unless it leaves a
@@ -186,8 +187,9 @@ the weekly ones, since costing a lot still passes over every set that its produc
 
 A product is only priced for the sets that its own lots use, a worksheet for just its lot, and `--part`
 not at all. With 2,000 variants of a car of 5,000 parts and monthly prices (test/variants.sh), each of
-`--lot`, `--part` and `--csv` takes about 1 s and 30 MB. If every variant has a lot, `--csv` takes 2 s and
-1.1 GB, and the report 5 s and 2.2 GB. Those two grow with each further set that a variant's lots use.
+`--lot`, `--part` and `--csv` takes about 1 s and 30 MB. If every variant has a lot, `--csv` takes 2 s
+and 1.1 GB, and the report 5 s and 2.2 GB. Those two grow with each further set that a variant's lots
+use.
 
 Each core reads a block of lots.csv and packs it (src/lots_file.stet). A block's lots are then judged
 16 of one product at a time, one in each SIMD lane (src/results.stet, src/batch_*.stet). The lanes work
@@ -224,9 +226,9 @@ Proved of the plain version, which judges one lot at a time and gives the worksh
   such row that isn't regional is in the foreign total. A lot that lacks a rate for one of those, is
   over the limit, or is from before its product's first day gets no totals. Finding that day from the
   parts' first sets, and that no other lot is refused, are only tested.
-- Rolling up nested parts lists and sharing them among the rows never errs in the lot's favor, on any day
-  that the product is priced for. That it errs by no more than the 12th place at each step, and counts
-  each row on one line, is only tested.
+- Rolling up nested parts lists and sharing them among the rows never errs in the lot's favor, on any
+  day that the product is priced for. That it errs by no more than the 12th place at each step, and
+  counts each row on one line, is only tested.
 - A lot qualifies exactly when a permitted formula reaches its threshold, and no permitted method has
   more room than the chosen one. The percentage, as it's rounded for the report, reaches the
   threshold only if the method passes.

@@ -8,8 +8,8 @@ mkdir -p plant
 awk -v folder=plant -v products=10 -v currencies=5 -v declared=20 -v days=1008 -f "$here/cars.awk"
 mv plant/parts.csv steady.csv
 
-# Takes what to call the factory, the seconds allowed, and the sum of its report. Those sums are from
-# when every lot was searched with the whole history.
+# Takes what to call the factory, the seconds allowed, and the sum of its report. Those sums are
+# from when every lot was searched with the whole history.
 check() {
   (ulimit -t $((4 * $2)); exec "$PROGRAM" plant > report) ||
     { echo "too slow, or failed: $1" >&2; return 1; }

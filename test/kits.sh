@@ -21,8 +21,9 @@ for part in first second; do
     { echo "too slow, or failed, with the kits' $part parts" >&2; exit 1; }
 
   # The product with the most to rescue needs these 837. A kit's would rescue 2,500.00.
-  test "$(awk '$1 == 1 { rows++; duty = $7 } END { print rows, duty }' report)" = \
-    "837 184,737,579.54" || { echo "the cars aren't first, with the kits' $part parts" >&2; exit 1; }
+  first=$(awk '$1 == 1 { rows++; duty = $7 } END { print rows, duty }' report)
+  test "$first" = "837 184,737,579.54" ||
+    { echo "the cars aren't first, with the kits' $part parts" >&2; exit 1; }
 done
 
 # Entering all ten requests saves what they promise. No car qualified before.

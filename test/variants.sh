@@ -1,7 +1,7 @@
 #!/bin/sh
-# Runs the built program on 2,000 variants of a car of 5,000 parts with monthly prices, first with no
-# lots of them and then with one each. A run may take 10 s, and much of it is on one core, so it's
-# stopped after 20 s of processor time. Its memory, which may be 2 GB, is measured by hand.
+# Runs the built program on 2,000 variants of a car of 5,000 parts with monthly prices, first with
+# no lots of them and then with one each. A run may take 10 s, and much of it is on one core, so
+# it's stopped after 20 s of processor time. Its memory, which may be 2 GB, is measured by hand.
 set -e
 here=$(dirname "$0")
 mkdir -p plant
