@@ -1,5 +1,6 @@
 import ./factories
 import ./factory { Factory }
+import ./folders { Folder }
 import ./samples
 
 // Returns how many lots were left to the plain version.
@@ -58,28 +59,26 @@ test "a cost that's a hair from a whole cent is rounded exactly" {
   (quantity, price, rate) =
     each(("0.000001", "1000.000001", "9.99999999"), ("0.000001", "999999.000001", "0.01000001"))
   origin = each("regional", "foreign")
-  plant = Factory.load("USD", file => match file {
-    "rates.csv" => "currency,from,rate\nMXN,2026-01-01,{rate}"
-    "parts.csv" => "part,supplier,price,currency\nnut,Acme,{price},MXN"
-    "declarations.csv" => "part,supplier,origin,from,until\nnut,Acme,{origin},2026-01-01,2026-12-31"
-    "parts_lists.csv" => "assembly,component,quantity\nfan,nut,{quantity}"
-    "rules.csv" => "product,build_down,build_up,net_cost,duty_saved\nfan,50,,,5"
-    else =>
-      "{samples.lots_header}\nA,fan,2026-03-02,1,1,USD,0,USD\nB,fan,2026-03-02,70000,1,USD,0,USD"
-  })
+  plant = Folder {
+    rules: "fan,50,,,5",
+    parts: "nut,Acme,{price},MXN",
+    lists: "fan,nut,{quantity}",
+    declared: "nut,Acme,{origin},2026-01-01,2026-12-31",
+    rates: "MXN,2026-01-01,{rate}",
+    lots: "A,fan,2026-03-02,1,1,USD,0,USD\nB,fan,2026-03-02,70000,1,USD,0,USD",
+  }.factory()
 
   expect compare_with_plain(plant) == 0
 }
 
 test "a regional part that's only too large by its upper bound is left to the plain version" {
-  plant = Factory.load("USD", file => match file {
-    "rates.csv" => "currency,from,rate"
-    "parts.csv" => "part,supplier,price,currency\nnut,Acme,1000000000000,USD"
-    "declarations.csv" => "part,supplier,origin,from,until\nnut,Acme,regional,2026-01-01,2026-12-31"
-    "parts_lists.csv" => "assembly,component,quantity\nfan,a,0.000001\na,b,0.000001\nb,nut,0.5"
-    "rules.csv" => "product,build_down,build_up,net_cost,duty_saved\nfan,50,,,5"
-    else => "{samples.lots_header}\nA,fan,2026-03-02,1000000000001,1,USD,0,USD"
-  })
+  plant = Folder {
+    rules: "fan,50,,,5",
+    parts: "nut,Acme,1000000000000,USD",
+    lists: "fan,a,0.000001\na,b,0.000001\nb,nut,0.5",
+    declared: "nut,Acme,regional,2026-01-01,2026-12-31",
+    lots: "A,fan,2026-03-02,1000000000001,1,USD,0,USD",
+  }.factory()
 
   expect compare_with_plain(plant) == 1
 }

@@ -2,7 +2,7 @@
 // amounts of every size, round numbers that land exactly on a cent or a threshold, and long lists.
 import sim
 import ./factory { Factory }
-import ./samples
+import ./folders { Folder }
 
 const currencies: List<Text> = ["USD", "MXN", "CNY", "=€"]
 
@@ -56,7 +56,7 @@ pub fn any_factory(lot_count: Int, part_count: Int = 12) -> Factory {
   price =
     sim.one_of([2000, 200_000, 20_000_000, 2_000_000_000, 2_000_000_000_000, 20_000_000_000_000])
 
-  var rates = "currency,from,rate\nGBP,{date(4)},1.3\n"
+  var rates = "GBP,{date(4)},1.3\n"
   for currency in currencies[1..] {
     for day in [1, 4, 7] {
       rate = 50_000_000 + any_number(100_000_000, is_round)
@@ -65,9 +65,8 @@ pub fn any_factory(lot_count: Int, part_count: Int = 12) -> Factory {
   }
 
   has_sets = Sim.below(2) == 0
-  var parts = "part,supplier,price,currency{if has_sets { ",share,from" } else { "" }}\n"
-  var declared = "part,supplier,origin,from,until\n"
-  var lists = "assembly,component,quantity\nshared,p0,1\n"
+  part_columns = "part,supplier,price,currency{if has_sets { ",share,from" } else { "" }}"
+  var parts = "", declared = "", lists = "shared,p0,1\n"
   for part in 0..part_count {
     var suppliers = List<Text>()
     rows = if has_sets { any_sets(is_round) } else { [Listing { supplier: "own" }] }
@@ -90,7 +89,7 @@ pub fn any_factory(lot_count: Int, part_count: Int = 12) -> Factory {
     lists.add("{sim.one_of(["shared", "shared", "fan", "bơm"])},p{part},{quantity}\n")
   }
 
-  var terms = "product,build_down,build_up,net_cost,duty_saved\n"
+  var rules = ""
   for product in ["fan", "bơm"] {
     lists.add("{product},shared,{sim.one_of(["1", "1", "0.777777"])}\n")
     required = Sim.below(3)
@@ -106,12 +105,12 @@ pub fn any_factory(lot_count: Int, part_count: Int = 12) -> Factory {
       if method == required or Sim.below(2) == 0 { TwoPlaces.units(threshold).text() } else { "" }
     })
 
-    terms.add(
+    rules.add(
       "{product},{thresholds.join(",")},{sim.one_of(["0", "2.5", "2.5", "4.71", "10000"])}\n"
     )
   }
 
-  var lots = "lot,product,date,units,sale_value,sale_currency,own_cost,own_currency\n"
+  var lots = ""
   has_odd_names = Sim.below(3) == 0
   for lot in 0..lot_count {
     units = any_number(sim.one_of([1, 20, 200]), is_round)
@@ -127,24 +126,14 @@ pub fn any_factory(lot_count: Int, part_count: Int = 12) -> Factory {
     )
   }
 
-  files = Map.of_pairs([
-    ("rates.csv", rates),
-    ("parts.csv", parts),
-    ("declarations.csv", declared),
-    ("parts_lists.csv", lists),
-    ("rules.csv", terms),
-    ("lots.csv", lots),
-  ])
-  Factory.load("USD", name => "{files.get(name) else panic("there are six files")}", sim.one_of([
-    7, 25, 999,
-  ]))
+  folder = Folder { rules, part_columns, parts, lists, declared, rates, lots }
+  folder.factory(sim.one_of([7, 25, 999]))
 }
 
 // Its margins, duties and shares are on each side of every power of ten up to this one, in cents.
 // One lot has no share.
 pub fn stepped_factory(powers: Int) -> Factory {
-  var lots = "lot,product,date,units,sale_value,sale_currency,own_cost,own_currency\n"
-  lots.add("none,fan,{date(1)},1,0.01,MXN,0,USD\n")
+  var lots = "none,fan,{date(1)},1,0.01,MXN,0,USD\n"
   for power in 0..=powers {
     for less in 0..min(power + 1, 3) {
       cents = 10.pow(power) - less
@@ -153,21 +142,19 @@ pub fn stepped_factory(powers: Int) -> Factory {
     }
   }
 
-  Factory.load("USD", file => match file {
-    "rates.csv" => "currency,from,rate\nMXN,{date(1)},0.05"
-    "parts.csv" => "part,supplier,price,currency\nnut,Acme,0.01,USD"
-    "declarations.csv" => "part,supplier,origin,from,until"
-    "parts_lists.csv" => "assembly,component,quantity\nfan,nut,1"
-    "rules.csv" => "product,build_down,build_up,net_cost,duty_saved\nfan,1,,,10000"
-    else => lots
-  })
+  Folder {
+    rules: "fan,1,,,10000",
+    parts: "nut,Acme,0.01,USD",
+    lists: "fan,nut,1",
+    rates: "MXN,{date(1)},0.05",
+    lots,
+  }.factory()
 }
 
 // It has one lot, which may be so large that the 12th place of a part's cost is worth whole cents.
 // Some of its parts cost nearly the same.
 pub fn bulk_factory() -> Factory {
-  var parts = "part,supplier,price,currency\n"
-  var lists = "assembly,component,quantity\nfan,kit,0.777777\n"
+  var parts = "", lists = "fan,kit,0.777777\n"
   (price, spread) = (any_number(1_000_000, false), sim.one_of([2, 100_000]))
   for part in 0..1 + Sim.below(8) {
     parts.add(
@@ -177,14 +164,13 @@ pub fn bulk_factory() -> Factory {
   }
 
   units = any_number(10.pow(sim.one_of([5, 6, 9, 12])), false)
-  Factory.load("USD", file => match file {
-    "rates.csv" => "currency,from,rate\nMXN,{date(1)},0.99999997"
-    "parts.csv" => "{parts}"
-    "declarations.csv" => "part,supplier,origin,from,until"
-    "parts_lists.csv" => "{lists}"
-    "rules.csv" => "product,build_down,build_up,net_cost,duty_saved\nfan,50,,,5"
-    else => "{samples.lots_header}\nA,fan,{date(1)},{units},1,USD,0,USD"
-  })
+  Folder {
+    rules: "fan,50,,,5",
+    parts,
+    lists,
+    rates: "MXN,{date(1)},0.99999997",
+    lots: "A,fan,{date(1)},{units},1,USD,0,USD",
+  }.factory()
 }
 
 // An amount of about so many hundredths, and its currency. A large one is in MXN.
@@ -209,60 +195,58 @@ pub fn borderline_factory() -> Factory {
   }
 
   [sale, own, nut, bolt] = amounts
-  lots = "{samples.lots_header}\nA,fan,{date(2)},1,{paid(sale)},{paid(own)}"
-  var parts = "part,supplier,price,currency,from\nnut,own,{paid(nut)},\n"
+  lots = "A,fan,{date(2)},1,{paid(sale)},{paid(own)}"
+  var parts = "nut,own,{paid(nut)},\n"
   parts.add("bolt,own,{paid(bolt)},{sim.one_of(["", "", "", date(2), date(3)])}\n")
   if Sim.below(3) == 0 {
     parts.add("nut,own,{paid(sim.one_of([100, limit]))},{date(sim.one_of([2, 3]))}\n")
   }
 
-  var declared = "part,supplier,origin,from,until\n"
+  var declared = ""
   for part in ["nut", "bolt"] {
     if Sim.below(2) == 0 { declared.add("{part},own,regional,{date(1)},{date(9)}\n") }
   }
 
-  rates =
-    "currency,from,rate\nMXN,{date(1)},{EightPlaces.units(rate)}\nCNY,{date(sim.one_of([2, 3]))},1"
-  Factory.load("USD", file => match file {
-    "rates.csv" => "{rates}"
-    "parts.csv" => "{parts}"
-    "declarations.csv" => "{declared}"
-    "parts_lists.csv" => "assembly,component,quantity\nfan,nut,1\nfan,bolt,1"
-    "rules.csv" => "product,build_down,build_up,net_cost,duty_saved\nfan,50,,,5"
-    else => "{lots}"
-  })
+  rates = "MXN,{date(1)},{EightPlaces.units(rate)}\nCNY,{date(sim.one_of([2, 3]))},1"
+  Folder {
+    rules: "fan,50,,,5",
+    part_columns: "part,supplier,price,currency,from",
+    parts,
+    lists: "fan,nut,1\nfan,bolt,1",
+    declared,
+    rates,
+    lots,
+  }.factory()
 }
 
 // Its one part costs a whole cent and 10^-18 of a cent for each unit, which floats can't tell.
 pub fn hair_factory() -> Factory {
   rate = sim.one_of([101, 9901, 1_000_001])  // These divide 10^18 + 1.
   price = SixPlaces.units((10.pow(18) + 1) / rate)
-  Factory.load("USD", file => match file {
-    "rates.csv" => "currency,from,rate\nMXN,{date(1)},{EightPlaces.units(rate)}"
-    "parts.csv" => "part,supplier,price,currency\nnut,Acme,{price},MXN"
-    "declarations.csv" => "part,supplier,origin,from,until"
-    "parts_lists.csv" => "assembly,component,quantity\nfan,nut,0.000001"
-    "rules.csv" => "product,build_down,build_up,net_cost,duty_saved\nfan,50,,,5"
-    else => "{samples.lots_header}\nA,fan,{date(1)},{any_number(1000, false)},1,USD,0,USD"
-  })
+  Folder {
+    rules: "fan,50,,,5",
+    parts: "nut,Acme,{price},MXN",
+    lists: "fan,nut,0.000001",
+    rates: "MXN,{date(1)},{EightPlaces.units(rate)}",
+    lots: "A,fan,{date(1)},{any_number(1000, false)},1,USD,0,USD",
+  }.factory()
 }
 
 // Its parts cost a few quarters of a cent, so many round up to the same cent but not down.
 // `step` is in millionths.
 pub fn tied_factory(step: Int = 2500) -> Factory {
-  var parts = "part,supplier,price,currency\n", lists = "assembly,component,quantity\n"
+  var parts = "", lists = ""
   for part in 0..2 + Sim.below(40) {
     price = SixPlaces.units(step * any_number(12, false))
     parts.add("p{part},own,{price},{sim.one_of(["USD", "MXN"])}\n")
     lists.add("fan,p{part},1\n")
   }
 
-  Factory.load("USD", file => match file {
-    "rates.csv" => "currency,from,rate\nMXN,{date(1)},2"
-    "parts.csv" => "{parts}"
-    "declarations.csv" => "part,supplier,origin,from,until"
-    "parts_lists.csv" => "{lists}"
-    "rules.csv" => "product,build_down,build_up,net_cost,duty_saved\nfan,50,,,5"
-    else => "{samples.lots_header}\nA,fan,{date(1)},{any_number(3, false)},1,USD,0,USD"
-  })
+  Folder {
+    rules: "fan,50,,,5",
+    parts,
+    lists,
+    rates: "MXN,{date(1)},2",
+    lots: "A,fan,{date(1)},{any_number(3, false)},1,USD,0,USD",
+  }.factory()
 }
