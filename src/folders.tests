@@ -1,6 +1,6 @@
 // A factory's six files, for tests that only want to write the rows.
 import ./factory { Factory }
-import ./lots
+import ./lots { usual_block_size }
 import ./samples
 
 // Each file's rows, without its header.
@@ -13,6 +13,27 @@ pub data Folder {
   rates: Text = "",
   lots: Text = "A,fan,2026-03-02,100,3000,USD,0,USD",
 }
+
+// Adds these rows at the ends of their files.
+pub fn Folder.with_rows(
+  self,
+  rules: Str = "",
+  parts: Str = "",
+  lists: Str = "",
+  rates: Str = "",
+  lots: Str = "",
+) -> Folder {
+  Folder {
+    ..self,
+    rules: joined(@rules, rules),
+    parts: joined(@parts, parts),
+    lists: joined(@lists, lists),
+    rates: joined(@rates, rates),
+    lots: joined(@lots, lots),
+  }
+}
+
+fn joined(rows: Str, more: Str) -> Text { "{rows}\n{more}".trim() }
 
 // Every line ends in a line feed, whether or not the last row had one.
 pub fn Folder.file(self, name: Str) -> Text {
@@ -29,6 +50,6 @@ pub fn Folder.file(self, name: Str) -> Text {
   "{text.trim_suffix("\n")}\n"
 }
 
-pub fn Folder.factory(self, block_size: Size = lots.usual_block_size) -> Factory {
+pub fn Folder.factory(self, block_size: Size = usual_block_size) -> Factory {
   Factory.load("USD", name => @file(name), block_size)
 }

@@ -1,6 +1,7 @@
 // These tests run the real main on a simulated machine.
 import sim
 import server/scenarios { CommandResult, read_file, run_command, write_file }
+import ./folders { Folder }
 import ./model
 import ./samples
 
@@ -94,47 +95,27 @@ test "a misspelled currency stops the run" with scenarios {
   })
 }
 
-// Starts with one lot of fans in the folder `f`, and these rows added to its files.
-fn with_fans(added: [(Str, Str)], scene: fn()) {
-  var files: Map<Text, Text> = Map.of_pairs([
-    ("rules.csv", "product,build_down,build_up,net_cost,duty_saved\nfan,60,,,5"),
-    (
-      "parts.csv",
-      """
-        part,supplier,price,currency
-        stator,Ningbo,100,CNY
-        wire,Cobre,4,USD
-        blade,Juarez,6,USD
-        """,
-    ),
-    (
-      "parts_lists.csv",
-      """
-        assembly,component,quantity
-        motor,stator,1
-        motor,wire,1
-        fan,motor,1
-        fan,blade,1
-        """,
-    ),
-    (
-      "declarations.csv",
-      """
-        part,supplier,origin,from,until
-        stator,Ningbo,foreign,2026-01-01,2026-12-31
-        wire,Cobre,regional,2026-01-01,2026-12-31
-        blade,Juarez,regional,2026-01-01,2026-12-31
-        """,
-    ),
-    ("rates.csv", "currency,from,rate\nCNY,2026-01-01,0.13\nCNY,2026-07-01,0.15"),
-    ("lots.csv", "{samples.lots_header}\nA,fan,2026-09-01,100,3500,USD,500,USD"),
-  ])
-
-  for (name, rows) in added { files[name].add("\n{rows}") }
+// Starts with these files in the folder `f`.
+fn with_folder(folder: Folder, scene: fn()) {
   scenarios.run(main, autostart: false, () => {
-    for name, text in files { write_file("f/{name}", text) }
+    for (name, _) in samples.example_files { write_file("f/{name}", folder.file(name)) }
     scene()
   })
+}
+
+// One lot of fans, whose motors have a foreign stator.
+fn fans() -> Folder {
+  Folder {
+    parts: "stator,Ningbo,100,CNY\nwire,Cobre,4,USD\nblade,Juarez,6,USD",
+    lists: "motor,stator,1\nmotor,wire,1\nfan,motor,1\nfan,blade,1",
+    declared: """
+      stator,Ningbo,foreign,2026-01-01,2026-12-31
+      wire,Cobre,regional,2026-01-01,2026-12-31
+      blade,Juarez,regional,2026-01-01,2026-12-31
+      """,
+    rates: "CNY,2026-01-01,0.13\nCNY,2026-07-01,0.15",
+    lots: "A,fan,2026-09-01,100,3500,USD,500,USD",
+  }
 }
 
 const fan_results = """
@@ -143,20 +124,31 @@ const fan_results = """
 
   """
 
+test "a file may end with no line feed, or with a blank line" with scenarios {
+  ending = each("", "\n\n")
+  with_folder(fans(), () => {
+    for (name, _) in samples.example_files {
+      write_file("f/{name}", "{fans().file(name).trim_end()}{ending}")
+    }
+
+    expect run_command("f --csv") == CommandResult { stdout: fan_results }
+  })
+}
+
 const old_motor = "parts_lists.csv, line 6: old-motor has no rule and isn't a component, so its "
   + "parts aren't counted"
 
 const pounds = "rates.csv, line 4: no part or lot is in GBP, so its rates aren't used"
 
 test "a spare list stops the run, even for a lot that isn't there" with scenarios {
-  with_fans([("parts_lists.csv", "old-motor,wire,2\nold-fan,blade,1")], () => {
+  with_folder(fans().with_rows(lists: "old-motor,wire,2\nold-fan,blade,1"), () => {
     expect run_command("f --lot {each("A", "B")}")
       == CommandResult { exit_code: 1, stderr: "regional-content: {old_motor}{spare_hint}\n" }
   })
 }
 
 test "a currency is named before a list, and --allow-unused warns of both" with scenarios {
-  with_fans([("parts_lists.csv", "old-motor,wire,2"), ("rates.csv", "GBP,2026-01-01,1.3")], () => {
+  with_folder(fans().with_rows(lists: "old-motor,wire,2", rates: "GBP,2026-01-01,1.3"), () => {
     expect run_command("f --csv")
       == CommandResult { exit_code: 1, stderr: "regional-content: {pounds}{spare_hint}\n" }
 
@@ -166,30 +158,31 @@ test "a currency is named before a list, and --allow-unused warns of both" with 
 }
 
 test "other mistakes in the files come before an unused name, and aren't excused" with scenarios {
-  (file, row, message) = each(
-    ("parts_lists.csv", "fan,bladd,1", "line 7: bladd is neither a bought part nor an assembly"),
-    ("lots.csv", "B,fen,2026-09-01,1,35,USD,5,USD", "line 3: fen has no rule"),
+  unused = fans().with_rows(lists: "old-motor,wire,2", rates: "GBP,2026-01-01,1.3")
+  (folder, message) = each(
+    (
+      unused.with_rows(lists: "fan,bladd,1"),
+      "parts_lists.csv, line 7: bladd is neither a bought part nor an assembly",
+    ),
+    (
+      unused.with_rows(lots: "B,fen,2026-09-01,1,35,USD,5,USD"),
+      "lots.csv, line 3: fen has no rule",
+    ),
   )
-  added = [
-    ("parts_lists.csv", "old-motor,wire,2"),
-    ("rates.csv", "GBP,2026-01-01,1.3"),
-    (file, row),
-  ]
-  with_fans(added, () => {
+  with_folder(folder, () => {
     expect run_command("f --csv {each("", "--allow-unused")}")
-      == CommandResult { exit_code: 1, stderr: "regional-content: {file}, {message}\n" }
+      == CommandResult { exit_code: 1, stderr: "regional-content: {message}\n" }
   })
 }
 
 test "a product with no lots, a part in no list and their currencies aren't unused" with scenarios {
-  added = [
-    ("rules.csv", "kit,60,,,5"),
-    ("parts_lists.csv", "kit,blade,2"),
-    ("parts.csv", "bearing,Lager,1,EUR"),
-    ("rates.csv", "EUR,2026-01-01,1.08\nMXN,2026-01-01,0.05\nUSD,2026-01-01,1"),
-  ]
-  with_fans(added, () => {
-    write_file("f/lots.csv", "{samples.lots_header}\nA,fan,2026-09-01,100,3500,USD,10000,MXN")
+  folder = Folder { ..fans(), lots: "A,fan,2026-09-01,100,3500,USD,10000,MXN" }.with_rows(
+    rules: "kit,60,,,5",
+    parts: "bearing,Lager,1,EUR",
+    lists: "kit,blade,2",
+    rates: "EUR,2026-01-01,1.08\nMXN,2026-01-01,0.05\nUSD,2026-01-01,1",
+  )
+  with_folder(folder, () => {
     expect run_command("f --csv") == CommandResult { stdout: fan_results }
   })
 }
@@ -227,17 +220,13 @@ test "--requests limits the plan" with scenarios {
 }
 
 test "parts that cost the same are asked for in the order of parts.csv" with scenarios {
-  with_fans([], () => {
-    parts = ["d", "c", "b", "a"].map(part => "{part},Ohio,10,USD\n").join("")
-    write_file("f/parts.csv", "part,supplier,price,currency\n{parts}")
-    write_file(
-      "f/parts_lists.csv",
-      "assembly,component,quantity\nfan,a,1\nfan,b,1\nfan,c,1\nfan,d,1",
-    )
-    write_file("f/declarations.csv", "part,supplier,origin,from,until")
-    write_file("f/rates.csv", "currency,from,rate")
-    lots = "A,fan,2026-03-02,100,6000,USD,0,USD\nB,fan,2026-04-06,10,400,USD,0,USD"
-    write_file("f/lots.csv", "{samples.lots_header}\n{lots}")
+  folder = Folder {
+    parts: "d,Ohio,10,USD\nc,Ohio,10,USD\nb,Ohio,10,USD\na,Ohio,10,USD",
+    lists: "fan,a,1\nfan,b,1\nfan,c,1\nfan,d,1",
+    lots: "A,fan,2026-03-02,100,6000,USD,0,USD\nB,fan,2026-04-06,10,400,USD,0,USD",
+  }
+
+  with_folder(folder, () => {
     stdout = """
       Lots that qualify                   0  of 2
       Duty saved                       0.00  USD
@@ -337,34 +326,11 @@ test "whichever cell is misspelled, the run stops or no lot gains by it" with sc
   })
 }
 
-// Only `parts` has its header.
-data Folder {
-  rules: Text = "fan,60,,,5",
-  parts: Text,
-  lists: Text = "fan,controller,1",
-  declared: Text = "",
-  rates: Text = "",
-  lots: Text = "A,fan,2026-03-02,100,3000,USD,0,USD",
-}
-
-// Starts with these files in the folder `f`.
-fn Folder.use(self, scene: fn()) {
-  scenarios.run(main, autostart: false, () => {
-    write_file("f/rules.csv", "product,build_down,build_up,net_cost,duty_saved\n{@rules}\n")
-    write_file("f/parts.csv", "{@parts}\n")
-    write_file("f/parts_lists.csv", "assembly,component,quantity\n{@lists}\n")
-    write_file("f/declarations.csv", "part,supplier,origin,from,until\n{@declared}\n")
-    write_file("f/rates.csv", "currency,from,rate\n{@rates}\n")
-    write_file("f/lots.csv", "{samples.lots_header}\n{@lots}\n")
-    scene()
-  })
-}
-
 test "a lot uses the set for its date, and needs no other set's rates" with scenarios {
   folder = Folder {
     rules: "fan,,,54.5,5",
+    part_columns: "part,supplier,price,currency,from",
     parts: """
-      part,supplier,price,currency,from
       controller,Shenzhen,100,CNY,2026-10-01
       stator,Ningbo,10,USD,
       controller,Laredo,6.80,USD,
@@ -384,7 +350,7 @@ test "a lot uses the set for its date, and needs no other set's rates" with scen
       """,
   }
 
-  folder.use(() => {
+  with_folder(folder, () => {
     stdout = """
       lot,product,verdict,method,content,needed,margin,duty,tipped_by,shift
       A,fan,fails,net_cost,54.12,54.50,-8.10,150.00,foreign prices,-1.49
@@ -400,8 +366,8 @@ test "a lot uses the set for its date, and needs no other set's rates" with scen
 test "a worksheet has a line for each row that its lot uses" with scenarios {
   folder = Folder {
     rules: "fan,60,35,,5",
+    part_columns: "part,supplier,share,from,price,currency",
     parts: """
-      part,supplier,share,from,price,currency
       controller,Laredo,,,6.80,USD
       stator,Ningbo,100,,10,USD
       controller,Juarez,33.33,2026-07-01,121,MXN
@@ -416,7 +382,7 @@ test "a worksheet has a line for each row that its lot uses" with scenarios {
     lots: "A,fan,2026-08-10,7,400,USD,50,USD",
   }
 
-  folder.use(() => {
+  with_folder(folder, () => {
     stdout = """
       Lot         A
       Made        7 of fan, on 2026-08-10
@@ -457,8 +423,8 @@ test "a worksheet has a line for each row that its lot uses" with scenarios {
 test "one part from one supplier is one request, across all its sets" with scenarios {
   folder = Folder {
     rules: "fan,60,,,5",
+    part_columns: "part,supplier,price,currency,from,share",
     parts: """
-      part,supplier,price,currency,from,share
       stator,Ningbo,10,USD,,
       controller,Laredo,6,USD,,
       controller,Laredo,8,USD,2026-07-01,
@@ -474,7 +440,7 @@ test "one part from one supplier is one request, across all its sets" with scena
       """,
   }
 
-  folder.use(() => {
+  with_folder(folder, () => {
     stdout = """
       Lots that qualify                   0  of 3
       Duty saved                       0.00  USD
@@ -500,8 +466,8 @@ test "one part from one supplier is one request, across all its sets" with scena
 test "a declaration outlasts a change of price, currency or share" with scenarios {
   folder = Folder {
     rules: "pump,,40,,2.5",
+    part_columns: "part,supplier,price,currency,from,share",
     parts: """
-      part,supplier,price,currency,from,share
       housing,Saltillo,200,MXN,2026-01-01,75
       housing,Ningbo,8,USD,2026-01-01,25
       housing,Ningbo,8,USD,2026-05-01,
@@ -517,7 +483,7 @@ test "a declaration outlasts a change of price, currency or share" with scenario
       """,
   }
 
-  folder.use(() => {
+  with_folder(folder, () => {
     stdout = """
       lot,product,verdict,method,content,needed,margin,duty,tipped_by,shift
       A,pump,qualifies,build_up,41.66,40.00,30.00,45.00,MXN,-4.01
@@ -530,10 +496,10 @@ test "a declaration outlasts a change of price, currency or share" with scenario
 }
 
 test "a set with a mistake stops the run, even if no lot uses it" with scenarios {
-  (parts, message) = each(
+  (part_columns, parts, message) = each(
     (
+      "part,supplier,price,currency,from,share",
       """
-        part,supplier,price,currency,from,share
         controller,Laredo,6,USD,,
         controller,Laredo,6,USD,2027-01-01,66.66
         controller,Juarez,7,USD,2027-01-01,33.33
@@ -541,11 +507,12 @@ test "a set with a mistake stops the run, even if no lot uses it" with scenarios
       "the shares of controller from 2027-01-01 add up to 99.99, not 100",
     ),
     (
-      "part,supplier,price,currency,share\ncontroller,Laredo,6,USD,50\ncontroller,Laredo,7,USD,50",
+      "part,supplier,price,currency,share",
+      "controller,Laredo,6,USD,50\ncontroller,Laredo,7,USD,50",
       "the shares of controller name Laredo twice",
     ),
   )
-  Folder { parts }.use(() => {
+  with_folder(Folder { part_columns, parts }, () => {
     expect run_command("f {each("", "--csv", "--lot A")}")
       == CommandResult { exit_code: 1, stderr: "regional-content: parts.csv, line 3: {message}\n" }
   })
@@ -554,8 +521,8 @@ test "a set with a mistake stops the run, even if no lot uses it" with scenarios
 test "a lot from before a part's first set is a mistake, unless --lot names another"
     with scenarios {
   folder = Folder {
+    part_columns: "part,supplier,price,currency,from",
     parts: """
-      part,supplier,price,currency,from
       stator,Ningbo,10,USD,2026-01-01
       controller,Laredo,6,USD,2026-03-03
       stator,Ningbo,11,USD,2026-07-01
@@ -565,7 +532,7 @@ test "a lot from before a part's first set is a mistake, unless --lot names anot
     lots: "A,fan,2026-03-02,100,3000,USD,0,USD\nB,fan,2026-03-03,100,3000,USD,0,USD",
   }
 
-  folder.use(() => {
+  with_folder(folder, () => {
     stderr = "regional-content: lots.csv, line 2: controller has no price on or before 2026-03-02\n"
     expect run_command("f {each("", "--csv", "--lot A")}") == CommandResult { exit_code: 1, stderr }
     expect run_command("f --lot B").stdout.contains("Foreign parts   1,600.00")
@@ -584,8 +551,8 @@ test "a new price or supplier from October leaves September's lot as it was" wit
 test "--part prints a part's history, though a lot lacks a rate" with scenarios {
   folder = Folder {
     rules: "fan,60,,,5\nkit,60,,,5",
+    part_columns: "part,supplier,price,currency,from,share",
     parts: """
-      part,supplier,price,currency,from,share
       controller,Laredo,7.2,USD,2026-03-01,60
       screw,Ohio,0.0125,USD,,
       controller,Juarez,130,MXN,2027-01-01,
@@ -602,7 +569,7 @@ test "--part prints a part's history, though a lot lacks a rate" with scenarios 
       """,
   }
 
-  folder.use(() => {
+  with_folder(folder, () => {
     stdout = """
       from,until,supplier,share,price,currency,lots
       ,2026-02-28,Laredo,100.00,6.800000,USD,1
@@ -628,15 +595,19 @@ test "--part needs a bought part, and neither --lot nor --csv" with scenarios {
 }
 
 test "--part checks the files first" with scenarios {
-  with_fans([("rates.csv", "GBP,2026-01-01,1.3")], () => {
+  with_folder(fans().with_rows(rates: "GBP,2026-01-01,1.3"), () => {
     expect run_command("f --part {each("wire", "nut")}")
       == CommandResult { exit_code: 1, stderr: "regional-content: {pounds}{spare_hint}\n" }
   })
 }
 
 test "--part defuses formulas, and passes over a lot from before the first set" with scenarios {
-  parts = "part,supplier,price,currency,from\ncontroller,\"=A, B\",6,USD,2026-03-03"
-  Folder { parts }.use(() => {
+  folder = Folder {
+    part_columns: "part,supplier,price,currency,from",
+    parts: "controller,\"=A, B\",6,USD,2026-03-03",
+  }
+
+  with_folder(folder, () => {
     stdout = """
       from,until,supplier,share,price,currency,lots
       2026-03-03,,"'=A, B",100.00,6.000000,USD,0
@@ -656,8 +627,8 @@ fn five_products() -> Folder {
       horn,60,,,5
       bell,60,,,5
       """,
+    part_columns: "part,supplier,price,currency,from",
     parts: """
-      part,supplier,price,currency,from
       motor,Alba,50,USD,
       valve,Brea,50,USD,
       shade,"Cora, S.A.",50,USD,
@@ -718,7 +689,7 @@ test "a skipped supplier isn't asked, but the next supplier of its part is" with
     2        shade  Cora, S.A.  2026-06-01  2026-06-01     1      1,000.00  2,500.00
     3        coil   Brea        2026-08-03  2026-08-03     1        500.00  3,000.00
     """
-  five_products().use(() => {
+  with_folder(five_products(), () => {
     expect run_command("f --skip-supplier Alba") == report_with([requests])
   })
 }
@@ -729,7 +700,7 @@ test "a skipped supplier takes up no place in --requests" with scenarios {
     request  part   supplier  from        until       lots  duty rescued    in all
     1        valve  Brea      2026-05-04  2026-05-04     1      1,500.00  1,500.00
     """
-  five_products().use(() => {
+  with_folder(five_products(), () => {
     expect run_command("f --skip-supplier Alba --requests 1") == report_with([requests])
   })
 }
@@ -741,7 +712,7 @@ test "several suppliers may be skipped, and one twice" with scenarios {
     1        motor  Alba      2026-03-02  2026-03-02     1      2,500.00  2,500.00
     2        coil   Alba      2026-04-06  2026-04-06     1      2,000.00  4,500.00
     """
-  five_products().use(() => {
+  with_folder(five_products(), () => {
     expect run_command("f --skip-supplier Brea --skip-supplier 'Cora, S.A.' --skip-supplier Brea")
       == report_with([requests])
   })
@@ -757,13 +728,13 @@ test "skipping a supplier whom no lot uses changes nothing" with scenarios {
     4        shade  Cora, S.A.  2026-06-01  2026-06-01     1      1,000.00  7,000.00
     5        coil   Brea        2026-08-03  2026-08-03     1        500.00  7,500.00
     """
-  five_products().use(() => {
+  with_folder(five_products(), () => {
     expect run_command("f {each("", "--skip-supplier Duna")}") == report_with([requests])
   })
 }
 
 test "with nobody left to ask, there's no table of requests" with scenarios {
-  five_products().use(() => {
+  with_folder(five_products(), () => {
     expect run_command("f --skip-supplier Alba --skip-supplier Brea --skip-supplier 'Cora, S.A.'")
       == report_with([])
   })
@@ -772,8 +743,8 @@ test "with nobody left to ask, there's no table of requests" with scenarios {
 test "a lot that a skipped supplier would rescue alone is rescued by the others together"
     with scenarios {
   folder = Folder {
+    part_columns: "part,supplier,price,currency,share",
     parts: """
-      part,supplier,price,currency,share
       controller,Alba,15,USD,80
       controller,Brea,15,USD,20
       blade,Cora,5,USD,
@@ -783,7 +754,7 @@ test "a lot that a skipped supplier would rescue alone is rescued by the others 
   }
 
   // B can't do without Alba.
-  folder.use(() => {
+  with_folder(folder, () => {
     expect run_command("f --skip-supplier Alba").stdout.contains("""
       Lost for want of declarations  250.00  USD
 
@@ -798,7 +769,7 @@ test "a lot that a skipped supplier would rescue alone is rescued by the others 
 }
 
 test "--skip-supplier leaves --csv, --lot and --part as they are" with scenarios {
-  five_products().use(() => {
+  with_folder(five_products(), () => {
     stdout = """
       lot,product,verdict,method,content,needed,margin,duty,tipped_by,shift
       F1,fan,fails,build_down,50.00,60.00,-5000.00,2500.00,foreign prices,-20.00
@@ -819,7 +790,7 @@ test "--skip-supplier leaves --csv, --lot and --part as they are" with scenarios
 }
 
 test "a skipped name has to be exactly a supplier's" with scenarios {
-  five_products().use(() => {
+  with_folder(five_products(), () => {
     option = each("", "--csv", "--lot F1", "--part coil", "--lot Z", "--part nut")
     for name in ["Bera", "alba", " Alba", "Cora", "motor"] {
       stderr = "regional-content: there's no supplier named {name}\n"
@@ -850,7 +821,7 @@ test "an unknown supplier comes after the mistakes found in reading, and before 
       "there's no supplier named Bera",
     ),
   )
-  folder.use(() => {
+  with_folder(folder, () => {
     expect run_command("f --skip-supplier Bera")
       == CommandResult { exit_code, stderr: "regional-content: {message}\n" }
   })
@@ -861,7 +832,6 @@ fn fans_and_pumps(fan_lot: Str, pump_lot: Str) -> Folder {
   Folder {
     rules: "fan,60,,,5\npump,60,,,5",
     parts: """
-      part,supplier,price,currency
       motor,Alba,20,USD
       blade,Brea,19,USD
       guard,Cora,18,USD
@@ -883,7 +853,7 @@ fn requests_in(ran: CommandResult) -> Text {
 }
 
 test "a request is weighed by every lot that it rescues, even one that needs less" with scenarios {
-  fans_and_pumps("1000,90000", "600,60000").use(() => {
+  with_folder(fans_and_pumps("1000,90000", "600,60000"), () => {
     expect requests_in(run_command("f")) == """
       request  part     supplier  from        until       lots  duty rescued     in all
       1        motor    Alba      2026-03-02  2026-04-06
@@ -903,10 +873,9 @@ test "a request is weighed by every lot that it rescues, even one that needs les
 }
 
 test "the best request isn't left out for a smaller lot's pair of declarations" with scenarios {
-  var folder = fans_and_pumps("1000,90000", "1200,120000")
-  folder.parts.add("\nseal,Ebro,50,USD")
-  folder.lists.add("\npump,seal,1")
-  folder.use(() => {
+  folder = fans_and_pumps("1000,90000", "1200,120000")
+    .with_rows(parts: "seal,Ebro,50,USD", lists: "pump,seal,1")
+  with_folder(folder, () => {
     expect requests_in(run_command("f --requests 1")) == """
       request  part   supplier  from        until       lots  duty rescued     in all
       1        motor  Alba      2026-03-02  2026-04-06
@@ -917,7 +886,7 @@ test "the best request isn't left out for a smaller lot's pair of declarations" 
 }
 
 test "of two requests that rescue as much per declaration, the smaller is first" with scenarios {
-  fans_and_pumps("900,80000", "800,80000").use(() => {
+  with_folder(fans_and_pumps("900,80000", "800,80000"), () => {
     expect requests_in(run_command("f")) == """
       request  part     supplier  from        until       lots  duty rescued     in all
       1        housing  Ebro      2026-05-04  2026-05-04     1      4,000.00   4,000.00
@@ -932,7 +901,7 @@ test "of two requests that rescue as much per declaration, the smaller is first"
 fn blade_and_motor(rules: Str, lots: Str = "A,fan,2026-03-02,100,5000,USD,0,USD") -> Folder {
   Folder {
     rules,
-    parts: "part,supplier,price,currency\nblade,Brea,10,USD\nmotor,Alba,30,USD",
+    parts: "blade,Brea,10,USD\nmotor,Alba,30,USD",
     lists: "fan,blade,1\nfan,motor,1",
     declared: "blade,Brea,regional,2026-01-01,2026-12-31",
     lots,
@@ -948,7 +917,7 @@ test "a threshold below 1 is a mistake" with scenarios {
     ("60,,0.99", "net_cost: must be a percentage from 1 to 100"),
     ("0.625,,", "build_down: must be a number with at most 2 decimal places"),
   )
-  blade_and_motor("fan,{rule},5").use(() => {
+  with_folder(blade_and_motor("fan,{rule},5"), () => {
     stderr = "regional-content: rules.csv, line 2: {message} {threshold_hint}\n"
     for options in ["", "--csv", "--lot A --allow-unused", "--part blade"] {
       expect run_command("f {options}") == CommandResult { exit_code: 1, stderr }
@@ -957,7 +926,7 @@ test "a threshold below 1 is a mistake" with scenarios {
 }
 
 test "so is one of a product with no lots" with scenarios {
-  with_fans([("rules.csv", "kit,0.6,,,5"), ("parts_lists.csv", "kit,blade,2")], () => {
+  with_folder(fans().with_rows(rules: "kit,0.6,,,5", lists: "kit,blade,2"), () => {
     stderr = "regional-content: rules.csv, line 3: build_down: must be a percentage from 1 to 100 "
       + "{threshold_hint}\n"
     expect run_command("f") == CommandResult { exit_code: 1, stderr }
@@ -966,7 +935,7 @@ test "so is one of a product with no lots" with scenarios {
 
 test "a threshold of exactly 1 is fine, and the duty saved may be less" with scenarios {
   (duty_saved, duty) = each(("0.5", "25.00"), ("0", "0.00"))
-  blade_and_motor("fan,,1,,{duty_saved}").use(() => {
+  with_folder(blade_and_motor("fan,,1,,{duty_saved}"), () => {
     expect run_command("f --csv").stdout.lines()[1]
       == "A,fan,qualifies,build_up,20.00,1.00,950.00,{duty},,"
   })
@@ -1010,7 +979,7 @@ test "a lot is doubtful from a cent over ten times its sale value, and is judged
     OVER-2,fan,2026-03-02,100,500,USD,1000.01,USD
     OVER-3,fan,2026-02-02,100,50,USD,0,USD
     """
-  blade_and_motor("fan,,1,,0.5", lots).use(() => {
+  with_folder(blade_and_motor("fan,,1,,0.5", lots), () => {
     stdout = """
       lot,product,verdict,method,content,needed,margin,duty,tipped_by,shift
       TEN-1,fan,qualifies,build_up,200.00,1.00,995.00,2.50,,
@@ -1028,11 +997,11 @@ test "a doubtful lot's worksheet is as ever" with scenarios {
   lots = "PESO-1,fan,2026-03-02,100,5000,USD,0,USD\nPESO-2,fan,2026-04-06,10,500,USD,0,USD"
   folder = Folder {
     ..blade_and_motor("fan,60,,50,5", lots),
-    parts: "part,supplier,price,currency\nblade,Brea,180,MXN\nmotor,Alba,30,USD",
+    parts: "blade,Brea,180,MXN\nmotor,Alba,30,USD",
     rates: "MXN,2026-01-01,18.18",
   }
 
-  folder.use(() => {
+  with_folder(folder, () => {
     ran = run_command("f --lot PESO-2")
     expect (ran.exit_code, ran.stderr) == (0, warning("1 lot is doubtful", "PESO-2"))
     expect ran.stdout.contains("""
@@ -1085,8 +1054,8 @@ fn doubts_from(command: Str) -> Text {
 test "a row that costs too much to count is a mistake, even if no lot uses it" with scenarios {
   folder = Folder {
     rules: "fan,60,,,5\nkit,60,,,5",
+    part_columns: "part,supplier,price,currency,from,share",
     parts: """
-      part,supplier,price,currency,from,share
       controller,Laredo,6,USD,,
       controller,Laredo,9000000000000,USD,2027-01-01,0.01
       controller,Juarez,1000000000000,USD,2027-01-01,99.99
@@ -1094,7 +1063,7 @@ test "a row that costs too much to count is a mistake, even if no lot uses it" w
     lists: "fan,controller,1\nkit,box,1000000000\nbox,controller,1000000",
   }
 
-  folder.use(() => {
+  with_folder(folder, () => {
     stderr =
       "regional-content: rules.csv, line 3: the parts of kit come to more than can be counted\n"
     expect run_command("f --lot A") == CommandResult { exit_code: 1, stderr }
