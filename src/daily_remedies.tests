@@ -46,15 +46,19 @@ test "a shortfall that's within cents of a remedy gets the plain version's answe
   _ = compare_with_plain(factories.any_factory(3, sim.one_of([3, 12, 12, 80])))
 }
 
-test "so does one of billions of units, whose parts' costs were rounded" (_run: u32) {
+test "billions of units, whose parts' costs were rounded, get the plain answer, or none" (
+  _run: u32,
+) {
   _ = compare_with_plain(factories.bulk_factory())
 }
 
-test "so does one whose part costs a hair more than whole cents" (_run: u32) {
+test "a lot whose part costs a hair more than whole cents gets the plain answer, or none" (
+  _run: u32,
+) {
   _ = compare_with_plain(factories.hair_factory())
 }
 
-test "so does one whose parts tie once they're rounded" (_run: u32) {
+test "a lot whose parts tie once they're rounded gets the plain answer, or none" (_run: u32) {
   _ = compare_with_plain(factories.tied_factory())
 }
 

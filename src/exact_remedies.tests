@@ -59,15 +59,15 @@ test "a shortfall that's within cents of a remedy gets the plain version's answe
   compare_with_plain(factories.any_factory(4, sim.one_of([3, 12, 40, 150])))
 }
 
-test "so does one of billions of units, whose parts' costs were rounded" (_run: u32) {
+test "billions of units, whose parts' costs were rounded, get the plain answer" (_run: u32) {
   compare_with_plain(factories.bulk_factory())
 }
 
-test "so does one whose part costs a hair more than whole cents" (_run: u32) {
+test "a lot whose part costs a hair more than whole cents gets the plain answer" (_run: u32) {
   compare_with_plain(factories.hair_factory())
 }
 
-test "so does one whose parts tie once they're rounded" (_run: u32) {
+test "a lot whose parts tie once they're rounded gets the plain answer" (_run: u32) {
   compare_with_plain(factories.tied_factory())
 }
 

@@ -23,7 +23,7 @@ test "simple text has the cells that the library finds" (rows: u8) {
   expect cells_of(text, columns) == csv.rows(text, ',')
 }
 
-test "anything else is refused" {
+test "text that isn't simple is refused" {
   line = each("a,\"b\"\n", "a\n", "a,b,c\nd\n", "\n", "a,b\r\n", "a\r,b\r\n", "a,b")
   expect cells_of("x,y\n{line}", 2) is none
   expect cells_of([0xff, ',', '\n'], 2) is none

@@ -38,12 +38,14 @@ fn compare_with_plain(take plant: Factory, skipped: Set<Text>) {
 
 test "the plan is the plain version's" (_run: u32) { compare_with_plain(any_factory(), Set()) }
 
-test "so is one that skips suppliers" (_run: u32) {
+test "a plan that skips suppliers is the plain version's" (_run: u32) {
   names: List<List<Text>> = [["own"], ["other"], ["other"], ["own", "other"]]
   compare_with_plain(any_factory(), Set.of(sim.one_of(names)))
 }
 
-test "so is one whose requests rescue more lots than they're needed for" (_run: u32) {
+test "a plan whose requests rescue more lots than they're needed for is the plain version's" (
+  _run: u32,
+) {
   world = model.undeclared_world(12)
   compare_with_plain(Factory.load("USD", name => world.file(name)), Set())
 }
