@@ -123,3 +123,42 @@ test "--csv has a row for each lot, and defuses formulas" with scenarios {
     expect run_command("in --csv --lot F-102").exit_code == 2
   })
 }
+
+test "--currency names the home currency, and the dollar then shifts like any other"
+    with scenarios {
+  folder = Folder {
+    rules: "fan,60,,50,5",
+    parts: "blade,Juarez,180,MXN\nmotor,Ohio,20,USD",
+    lists: "fan,blade,1\nfan,motor,1",
+    declared: """
+      blade,Juarez,regional,2026-01-01,2026-12-31
+      motor,Ohio,foreign,2026-01-01,2026-12-31
+      """,
+    rates: "USD,2026-01-01,18\nUSD,2026-07-01,20",
+    lots: """
+      A,fan,2026-03-02,100,5200,USD,9000,MXN
+      B,fan,2026-03-02,100,7000,USD,9000,MXN
+      C,fan,2026-08-03,100,95000,MXN,9000,MXN
+      """,
+  }
+
+  with_folder(folder, () => {
+    stdout = """
+      Lots that qualify                      2  of 3
+      Duty saved                     10,980.00  MXN
+      Duty lost                       4,750.00  MXN
+      Lost for want of declarations       0.00  MXN
+
+      Qualifying lots, with the easiest to fail first
+      lot  product  method      content  needed     margin  duty saved  fails with
+      A    fan      build-down   61.53%  60.00%   1,440.00    4,680.00  sale price down 3.85%
+      B    fan      build-down   71.42%  60.00%  14,400.00    6,300.00  no shift up to 10.00%
+
+      Failing lots, with the most duty first
+      lot  product  closest method  content  needed     margin  duty lost  qualifies with
+      C    fan      build-down       57.89%  60.00%  -2,000.00   4,750.00  USD down 5.00%, by build-down
+
+      """
+    expect run_command("f --currency MXN --reach 10") == CommandResult { stdout }
+  })
+}

@@ -117,3 +117,28 @@ fn doubts_from(command: Str) -> Text {
   expect ran.exit_code == 0
   ran.stderr.lines().filter(line => not line.contains(".csv")).map(line => "{line}\n").join("")
 }
+
+test "a lot whose sale value rounds to nothing is doubtful, and has no content in the CSV"
+    with scenarios {
+  folder = Folder {
+    rules: "\"fan, large\",60,,,5",
+    parts: "motor,Alba,20,USD",
+    lists: "\"fan, large\",motor,1",
+    rates: "MXN,2026-01-01,0.05",
+    lots: """
+      =1+1,"fan, large",2026-03-02,100,6000,USD,0,USD
+      B,"fan, large",2026-03-02,1,0.01,MXN,0,USD
+      """,
+  }
+
+  with_folder(folder, () => {
+    stderr = warning("1 lot is doubtful", "B")
+    stdout = """
+      lot,product,verdict,method,content,needed,margin,duty,tipped_by,shift
+      "'=1+1","fan, large",qualifies,build_down,66.66,60.00,400.00,300.00,sale price,-16.67
+      B,"fan, large",fails,build_down,,60.00,-20.00,0.00,,
+
+      """
+    expect run_command("f --csv") == CommandResult { stdout, stderr }
+  })
+}

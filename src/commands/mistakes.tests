@@ -97,3 +97,16 @@ test "whichever cell is misspelled, the run stops or no lot gains by it" with sc
     }
   })
 }
+
+test "a parts list that contains itself stops even --part" with scenarios {
+  folder = Folder {
+    parts: "motor,Alba,20,USD",
+    lists: "fan,head,1\nhead,motor,1\nhead,fan,1",
+    lots: "A,fan,2026-03-02,100,6000,USD,0,USD",
+  }
+
+  with_folder(folder, () => {
+    stderr = "regional-content: parts_lists.csv, line 2: fan contains itself\n"
+    expect run_command("f --part motor") == CommandResult { exit_code: 1, stderr }
+  })
+}

@@ -168,3 +168,103 @@ test "of two requests that rescue as much per declaration, the smaller is first"
       """
   })
 }
+
+// The motor is declared foreign in June, when one of the three lots is made.
+fn foreign_in_june() -> Folder {
+  Folder {
+    parts: "motor,Alba,30,USD\nblade,Brea,20,USD",
+    lists: "fan,motor,1\nfan,blade,1",
+    declared: "motor,Alba,foreign,2026-06-01,2026-06-30",
+    lots: """
+      A,fan,2026-03-02,100,6000,USD,0,USD
+      B,fan,2026-06-15,100,6000,USD,0,USD
+      C,fan,2026-11-16,50,2000,USD,0,USD
+      """,
+  }
+}
+
+test "a lot from the days that are declared foreign isn't rescued, or asked about" with scenarios {
+  with_folder(foreign_in_june(), () => {
+    stdout = """
+      Lots that qualify                   0  of 3
+      Duty saved                       0.00  USD
+      Duty lost                      700.00  USD
+      Lost for want of declarations  400.00  USD
+
+      Declarations to ask for, in order
+      request  part   supplier  from        until       lots  duty rescued  in all
+      1        motor  Alba      2026-03-02  2026-05-31
+      1        motor  Alba      2026-07-01  2026-11-16     1        300.00  300.00
+      2        blade  Brea      2026-11-16  2026-11-16     1        100.00  400.00
+
+      Failing lots, with the most duty first
+      lot  product  closest method  content  needed     margin  duty lost  qualifies with
+      A    fan      build-down       16.66%  60.00%  -2,600.00     300.00  no shift up to 50.00%
+      B    fan      build-down       16.66%  60.00%  -2,600.00     300.00  no shift up to 50.00%
+      C    fan      build-down      -25.00%  60.00%  -1,700.00     100.00  no shift up to 50.00%
+
+      """
+    expect run_command("f") == CommandResult { stdout }
+  })
+}
+
+test "--requests 0 still says how much is lost for want of declarations" with scenarios {
+  with_folder(foreign_in_june(), () => {
+    stdout = """
+      Lots that qualify                   0  of 3
+      Duty saved                       0.00  USD
+      Duty lost                      700.00  USD
+      Lost for want of declarations  400.00  USD
+
+      Failing lots, with the most duty first
+      lot  product  closest method  content  needed     margin  duty lost  qualifies with
+      A    fan      build-down       16.66%  60.00%  -2,600.00     300.00  no shift up to 50.00%
+      B    fan      build-down       16.66%  60.00%  -2,600.00     300.00  no shift up to 50.00%
+      C    fan      build-down      -25.00%  60.00%  -1,700.00     100.00  no shift up to 50.00%
+
+      """
+    expect run_command("f --requests 0") == CommandResult { stdout }
+  })
+}
+
+test "a request may have parts from either side of a product's 64th" with scenarios {
+  dear = Map.of_pairs([(2, 9), (64, 8), (65, 7), (70, 6)])
+  var parts = "", lists = ""
+  for part in 1..=70 {
+    parts.add("p{part},s{part % 3},{dear.get(part) else 1},USD\n")
+    lists.add("car,p{part},1\n")
+  }
+
+  folder = Folder {
+    rules: "car,60,,,5",
+    parts,
+    lists,
+    lots: """
+      A,car,2026-03-02,100,19000,USD,0,USD
+      B,car,2026-04-06,10,1700,USD,0,USD
+      """,
+  }
+
+  with_folder(folder, () => {
+    stdout = """
+      Lots that qualify                     0  of 2
+      Duty saved                         0.00  USD
+      Duty lost                      1,035.00  USD
+      Lost for want of declarations  1,035.00  USD
+
+      Declarations to ask for, in order
+      request  part  supplier  from        until       lots  duty rescued    in all
+      1        p2    s2        2026-03-02  2026-04-06
+      1        p64   s1        2026-03-02  2026-04-06
+      1        p65   s2        2026-03-02  2026-04-06     1        950.00    950.00
+      2        p70   s1        2026-04-06  2026-04-06     1         85.00  1,035.00
+
+      Failing lots, with the most duty first
+      lot  product  closest method  content  needed     margin  duty lost  qualifies with
+      A    car      build-down       49.47%  60.00%  -2,000.00     950.00  foreign prices down 20.84%, by build-down
+      B    car      build-down       43.52%  60.00%    -280.00      85.00  foreign prices down 29.17%, by build-down
+
+      """
+    expect run_command("f") == CommandResult { stdout }
+  })
+}

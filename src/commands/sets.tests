@@ -125,3 +125,72 @@ test "a lot from before a part's first set is a mistake, unless --lot names anot
     expect run_command("f --lot B").stdout.contains("Foreign parts   1,600.00")
   })
 }
+
+// The motor has three sets. The second is in CNY, whose first rate comes a month late.
+fn three_motor_prices(lots: Str) -> Folder {
+  Folder {
+    rules: "fan,60,,,5\npump,60,,,5",
+    part_columns: "part,supplier,price,currency,from",
+    parts: """
+      motor,Alba,20,USD,2026-01-01
+      motor,Ningbo,100,CNY,2026-04-01
+      motor,Alba,26,USD,2026-07-01
+      """,
+    lists: "fan,motor,1\npump,motor,2",
+    rates: "CNY,2026-05-01,0.14",
+    lots,
+  }
+}
+
+test "products that share a part each use the sets of their own lots' dates" with scenarios {
+  lots = """
+    A,fan,2026-03-31,100,6000,USD,0,USD
+    B,pump,2026-05-01,100,8000,USD,0,USD
+    C,fan,2026-07-01,100,6000,USD,0,USD
+    """
+  with_folder(three_motor_prices(lots), () => {
+    stdout = """
+      lot,product,verdict,method,content,needed,margin,duty,tipped_by,shift
+      A,fan,qualifies,build_down,66.66,60.00,400.00,300.00,sale price,-16.67
+      B,pump,qualifies,build_down,65.00,60.00,400.00,400.00,sale price,-12.51
+      C,fan,fails,build_down,56.66,60.00,-200.00,300.00,foreign prices,-7.70
+
+      """
+    expect run_command("f --csv") == CommandResult { stdout }
+  })
+}
+
+test "a worksheet uses its own lot's set, though other lots lack a price or a rate" with scenarios {
+  lots = """
+    A,fan,2025-12-31,100,6000,USD,0,USD
+    B,fan,2026-04-30,100,6000,USD,0,USD
+    C,fan,2026-07-01,100,6000,USD,0,USD
+    """
+  with_folder(three_motor_prices(lots), () => {
+    stdout = """
+      Lot         C
+      Made        100 of fan, on 2026-07-01
+      Verdict     fails
+      Amounts in  USD
+
+      part   supplier      cost  counts as
+      motor  Alba      2,600.00  foreign: no declaration
+
+      Foreign parts   2,600.00
+      Regional parts      0.00
+      Own costs           0.00
+      Sale value      6,000.00
+
+      method      content  needed   margin
+      build-down   56.66%  60.00%  -200.00
+
+      shift                changes up to 50.00%
+      foreign prices up    none
+      foreign prices down  qualifies by build-down at 7.70%
+      sale price up        qualifies by build-down at 8.34%
+      sale price down      none
+
+      """
+    expect run_command("f --lot C") == CommandResult { stdout }
+  })
+}
