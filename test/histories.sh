@@ -2,8 +2,7 @@
 # Runs the built program on 50,000 lots of 5,000 parts over three years, with long histories. The
 # report may take 10 s on four cores, or 20 s with weekly prices, and is stopped after that much of
 # all four's time.
-set -e
-here=$(dirname "$0")
+. "$(dirname "$0")/helpers.sh"
 mkdir -p plant
 awk -v folder=plant -v products=10 -v currencies=5 -v declared=20 -v days=1008 -f "$here/cars.awk"
 mv plant/parts.csv steady.csv
@@ -11,9 +10,8 @@ mv plant/parts.csv steady.csv
 # Takes what to call the factory, the seconds allowed, and the sum of its report. Those sums are
 # from when every lot was searched with the whole history.
 check() {
-  (ulimit -t $((4 * $2)); exec "$PROGRAM" plant > report) ||
-    { echo "too slow, or failed: $1" >&2; return 1; }
-  test "$(cksum < report)" = "$3" || { echo "the report has changed: $1" >&2; return 1; }
+  run_within $((4 * $2)) "$1" plant > report
+  check_sum "$1" "$3" report
 }
 
 awk -v step=28 -f "$here/history.awk" steady.csv > plant/parts.csv

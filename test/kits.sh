@@ -2,8 +2,7 @@
 # Runs the built program on 50,000 lots of cars and ten small lots of kits, each of which lacks one
 # declaration and then two. The cars' request has to come first. Each report may take 5 s on four
 # cores, so it's stopped after 20 s of processor time.
-set -e
-here=$(dirname "$0")
+. "$(dirname "$0")/helpers.sh"
 mkdir -p plant
 awk -v folder=plant -v products=10 -v currencies=5 -v declared=20 -v days=336 -f "$here/cars.awk"
 for n in $(seq 10); do
@@ -17,13 +16,11 @@ for part in first second; do
     echo "$part$n,t$n,50,USD" >> plant/parts.csv
   done
 
-  (ulimit -t 20; exec "$PROGRAM" plant > report) ||
-    { echo "too slow, or failed, with the kits' $part parts" >&2; exit 1; }
+  run_within 20 "the kits' $part parts" plant > report
 
   # The product with the most to rescue needs these 837. A kit's would rescue 2,500.00.
   first=$(awk '$1 == 1 { rows++; duty = $7 } END { print rows, duty }' report)
-  test "$first" = "837 184,737,579.54" ||
-    { echo "the cars aren't first, with the kits' $part parts" >&2; exit 1; }
+  test "$first" = "837 184,737,579.54" || fail "the cars aren't first, with the $part parts"
 done
 
 # Entering all ten requests saves what they promise. No car qualified before.

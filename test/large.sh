@@ -1,14 +1,11 @@
 #!/bin/sh
 # Runs the built program on the large factory of factory.awk, in dollars and in dong. LOTS sets the
 # number of lots.
-set -e
-here=$(dirname "$0")
+. "$(dirname "$0")/helpers.sh"
 lots=${LOTS:-200000}
 
 # The factory has many spare subassemblies, so this allows them and leaves out the warnings.
-run() {
-  "$PROGRAM" "$@" --allow-unused 2> err || { grep -v ': warning: ' err >&2; return 1; }
-}
+run() { run_within unlimited "$home" "$@" --allow-unused; }
 
 mkdir -p large
 for home in USD VND; do
@@ -25,8 +22,8 @@ for home in USD VND; do
 
   # These sums are of what the program printed before it was tuned, a lot at a time.
   case "$home $lots" in
-    "USD 200000") test "$(cat report results | cksum)" = "1687312327 38299529" ;;
-    "VND 200000") test "$(cat report results | cksum)" = "3778195447 42514106" ;;
+    "USD 200000") check_sum $home "1687312327 38299529" report results ;;
+    "VND 200000") check_sum $home "3778195447 42514106" report results ;;
   esac
 
   # The tests run the SIMD code a lane at a time, so check its real instructions here. The search's

@@ -1,14 +1,10 @@
 #!/bin/sh
 # Runs the built program on a million lots of 100 parts, with quarterly prices and two suppliers for
 # a tenth of them. Each run may take 2 s on four cores, so it's stopped after 8 s of processor time.
-set -e
-here=$(dirname "$0")
+. "$(dirname "$0")/helpers.sh"
 mkdir -p plant
 
-run() {
-  (ulimit -t 8; exec "$PROGRAM" plant --allow-unused "$@" 2> err) ||
-    { echo "too slow, or failed: $name $*" >&2; return 1; }
-}
+run() { run_within 8 "$name" plant --allow-unused "$@"; }
 
 # Takes what to call the factory, and the sum of its report and CSV.
 check() {
@@ -17,13 +13,8 @@ check() {
   awk -v declared=plant/declarations.csv -f "$here/quarters.awk" steady.csv > plant/parts.csv
   run > report
   run --csv > results
-  test "$(cat report results | cksum)" = "$2"
-
-  # The worksheet comes from the plain version, which has to find the same margin.
-  sed -n 2,6p results | while IFS=, read -r lot _ _ method _ _ margin _; do
-    run --lot "$lot" > worksheet
-    tr -d , < worksheet | grep -q "^$(echo "$method" | tr _ .) .* $margin\$"
-  done
+  check_sum "$name" "$2" report results
+  sed -n 2,6p results | check_margins run
 }
 
 awk -v folder=plant -v lots=1000000 -v home=USD -f "$here/factory.awk"

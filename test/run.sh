@@ -1,7 +1,6 @@
 #!/bin/sh
-# Runs the built program, $PROGRAM, on the example. It starts in an empty folder.
-set -e
-here=$(dirname "$0")
+# Runs the built program on the example, and on a folder that isn't there.
+. "$(dirname "$0")/helpers.sh"
 
 "$PROGRAM" "$here/../example" > out
 diff "$here/example.out" out

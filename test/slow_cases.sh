@@ -1,15 +1,11 @@
 #!/bin/sh
 # Runs the built program on sound factories of the kinds that its shortcuts could miss. Each should
 # take about a second of processor time or less, and is stopped after ten.
-set -e
-here=$(dirname "$0")
+. "$(dirname "$0")/helpers.sh"
 lots=100000
 
 # Takes a folder, and what to call it if it fails.
-run() {
-  (ulimit -t 10; exec "$PROGRAM" "$1" --reach 99.99 --allow-unused > report 2> err) ||
-    { echo "failed: $2" >&2; return 1; }
-}
+run() { run_within 10 "$2" "$1" --reach 99.99 --allow-unused > report; }
 
 mkdir -p usual odd
 awk -v folder=usual -v lots=$lots -v home=USD -f "$here/factory.awk"

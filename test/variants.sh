@@ -2,17 +2,13 @@
 # Runs the built program on 2,000 variants of a car of 5,000 parts with monthly prices, first with
 # no lots of them and then with one each. A run may take 10 s, and much of it is on one core, so
 # it's stopped after 20 s of processor time. Its memory, which may be 2 GB, is measured by hand.
-set -e
-here=$(dirname "$0")
+. "$(dirname "$0")/helpers.sh"
 mkdir -p plant
 awk -v folder=plant -v lots=1000 -v currencies=5 -v declared=20 -v days=336 -f "$here/cars.awk"
 mv plant/parts.csv steady.csv
 awk -v step=28 -f "$here/history.awk" steady.csv > plant/parts.csv
 
-run() {
-  (ulimit -t 20; exec "$PROGRAM" plant "$@") || { echo "too slow, or failed: $*" >&2; return 1; }
-}
-
+run() { run_within 20 variants plant "$@"; }
 run_each() { run --lot L1; run --part p1; run --csv; }
 
 # Variants with no lots change no answer.
@@ -29,9 +25,6 @@ awk 'BEGIN { for (n = 1; n <= 2000; n++)
 run --part p1 > history
 test "$(awk -F, 'NR > 1 { lots += $7 } END { print lots }' history)" = 3000
 
-# The worksheet comes from the plain version, which has to find the same margin.
 run --csv > results
-run --lot T2000 > worksheet
-tail -n 1 results | while IFS=, read -r _ _ _ method _ _ margin _; do
-  tr -d , < worksheet | grep -q "^$(echo "$method" | tr _ .) .* $margin\$"
-done
+tail -n 1 results | grep '^T2000,' > last
+check_margins run < last
