@@ -166,7 +166,7 @@ it takes about one and a half times as long. Quoted cells, lot names that aren't
 only a few hundred dollars take up to five times the work. If lots.csv has a mistake, or line breaks
 inside its cells, it's read again on one core, at about 2 s for a million lots.
 
-With quarterly prices for every part, and two suppliers for a tenth of them (test/quarters.awk), the
+With quarterly prices for every part, and two suppliers for a tenth of them (test/add_quarterly_prices.awk), the
 report takes about 0.3 s and `--csv` 0.2 s. If every lot fails for want of dozens of declarations, the
 report takes 0.5 to 1.4 s, even over several years of prices. It's slower if the rates also change
 daily, and hundreds of products lack the same declarations: 2 s for 500, and up to 6 s for 2,000.
@@ -178,7 +178,7 @@ are counted again after each request. 50,000 lots of 5,000 parts each (test/cars
 |-|-|-|
 | one product, currency and date, and no declarations | 1.9 s | 0.3 s |
 | ten products, five currencies, 336 dates, and a fifth of the parts declared | 2.7 s | 0.3 s |
-| the same over three years, with monthly prices (test/history.awk) | 5 s | 1.5 s |
+| the same over three years, with monthly prices (test/add_price_history.awk) | 5 s | 1.5 s |
 | the same with weekly prices, which takes 1 GB | 10 s | 5 s |
 
 With only AVX2 that's up to twice as long. Prices or declarations that change on different days for each
@@ -186,7 +186,7 @@ part add up to half. `--csv` chooses no requests, and takes 1 s with those month
 the weekly ones, since costing a lot still passes over every set that its product's lots use.
 
 A product is only priced for the sets that its own lots use, a worksheet for just its lot, and `--part`
-not at all. With 2,000 variants of a car of 5,000 parts and monthly prices (test/variants.sh), each of
+not at all. With 2,000 variants of a car of 5,000 parts and monthly prices (test/speed_with_many_variants.sh), each of
 `--lot`, `--part` and `--csv` takes about 1 s and 30 MB. If every variant has a lot, `--csv` takes 2 s
 and 1.1 GB, and the report 5 s and 2.2 GB. Those two grow with each further set that a variant's lots
 use.
@@ -290,8 +290,8 @@ Only tested:
 - That the report and the CSV are the same as their plain versions' (src/plain_*.tests), and the
   example's worksheet.
 - That thresholds of 1% and 100%, and very many rows about one thing, aren't slow
-  (test/slow_cases.sh). Nor are products of 5,000 parts, whose reports are checked too
-  (test/large_products.sh, test/kits.sh), even with long histories (test/histories.sh) or 2,000 variants
-  (test/variants.sh), or a million lots with quarterly prices (test/quarters.sh). Run these with
+  (test/speed_with_extreme_inputs.sh). Nor are products of 5,000 parts, whose reports are checked too
+  (test/speed_with_many_parts.sh, test/best_request_first.sh), even with long histories (test/speed_with_long_histories.sh) or 2,000 variants
+  (test/speed_with_many_variants.sh), or a million lots with quarterly prices (test/speed_with_a_million_lots.sh). Run these with
   `stet test --thorough --scripts`, since the build that they get otherwise is too slow for their
   limits. Memory is only measured by hand.

@@ -14,11 +14,11 @@ check() {
   check_sum "$1" "$3" report
 }
 
-awk -v step=28 -f "$here/history.awk" steady.csv > plant/parts.csv
+awk -v step=28 -f "$here/add_price_history.awk" steady.csv > plant/parts.csv
 check "monthly prices" 10 "396720075 5684509"
-awk -v step=7 -f "$here/history.awk" steady.csv > plant/parts.csv
+awk -v step=7 -f "$here/add_price_history.awk" steady.csv > plant/parts.csv
 check "weekly prices" 20 "3886498886 5684119"
 
 # A lot's time mustn't depend on the history, even if no two dates have the same rows.
-awk -v step=28 -v staggered=1 -f "$here/history.awk" steady.csv > plant/parts.csv
+awk -v step=28 -v staggered=1 -f "$here/add_price_history.awk" steady.csv > plant/parts.csv
 check "monthly prices that change on every day" 10 "3049045364 5684148"

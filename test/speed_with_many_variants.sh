@@ -6,7 +6,7 @@
 mkdir -p plant
 awk -v folder=plant -v lots=1000 -v currencies=5 -v declared=20 -v days=336 -f "$here/cars.awk"
 mv plant/parts.csv steady.csv
-awk -v step=28 -f "$here/history.awk" steady.csv > plant/parts.csv
+awk -v step=28 -f "$here/add_price_history.awk" steady.csv > plant/parts.csv
 
 run() { run_within 20 variants plant "$@"; }
 run_each() { run --lot L1; run --part p1; run --csv; }

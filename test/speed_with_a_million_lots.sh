@@ -10,7 +10,8 @@ run() { run_within 8 "$name" plant --allow-unused "$@"; }
 check() {
   name=$1
   mv plant/parts.csv steady.csv
-  awk -v declared=plant/declarations.csv -f "$here/quarters.awk" steady.csv > plant/parts.csv
+  awk -v declared=plant/declarations.csv -f "$here/add_quarterly_prices.awk" steady.csv \
+    > plant/parts.csv
   run > report
   run --csv > results
   check_sum "$name" "$2" report results
