@@ -5,9 +5,9 @@
 part proofs/batch_costing, proofs/baskets
 
 import masks
+import ./calendar { Days }
 import ./catalog { Catalog, home_currency }
 import ./costing { Costing, part_cents }
-import ./declarations { Days }
 import ./fine { EightPlaces, TooLarge }
 import ./floats
 import ./lots { Batch, Block, Lot }

@@ -1,12 +1,13 @@
 // What the factory buys: its currencies, its parts, and what their suppliers have declared.
 import csv
 import time { Date }
-import ./declarations { Days, Declaration, History, Origin }
+import ./calendar { Days, always }
+import ./declarations { Declaration, History, Origin }
 import ./fine { EightPlaces, Factor, Rate, SixPlaces }
 import ./grouping { Grouping }
 import ./money { Hundredths, Share }
 import ./sheet { Cells, Name, Place, Sheet }
-import ./supplies { Row, Source, Supply, always }
+import ./supplies { Row, Source, Supply }
 import ./timeline { Change, Timeline }
 import ./vocabulary { Vocabulary }
 

@@ -1,7 +1,7 @@
 // Some of one product's failing lots, and the duty that each remedy would rescue among them.
 import ./batch_remedies { Prospect, Remedies }
+import ./calendar { Days }
 import ./daily_remedies { Need, PriceList }
-import ./declarations { Days }
 import ./exact_remedies { Finder }
 import ./factory { Factory }
 import ./grouping { Grouping }
@@ -139,7 +139,7 @@ pub fn Cohort.count(
       :hopeless => @is_open[member.position] = false
       :rescued => {
         @is_open[member.position] = false
-        tally.add_rescued(member.duty, i32(member.day(evidence.plant)), gaps)
+        tally.add_rescued(member.duty, member.day(evidence.plant), gaps)
       }
       :any_one => {
         tally.open_duty += member.duty
@@ -304,14 +304,12 @@ proof fn closing_only_adds(members: [Member], before: [Bool], after: [Bool]) {
   }
 }
 
-fn Tally.add_rescued(edit self, duty: Int, day: i32, gaps: [u8]) {
+fn Tally.add_rescued(edit self, duty: Int, day: Int, gaps: [u8]) {
   claim @rescued_lots == old @rescued_lots + 1 and @rescued_duty == old @rescued_duty + duty
 
   @rescued_lots += 1
   @rescued_duty += duty
-  each_gap(gaps, gap => {
-    @relied_on[gap] = Days { first: day, last: day }.joined(@relied_on[gap])
-  })
+  each_gap(gaps, gap => { @relied_on[gap] = Days.only(day).joined(@relied_on[gap]) })
 }
 
 spec fn are_open_once(members: [Member], is_open: [Bool], end: Int) -> Bool {

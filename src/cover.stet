@@ -1,11 +1,9 @@
 // Says whether any of many ranges of days has a given day, without trying each range.
-
-// Both days are included.
-pub data Range { first: Int, last: Int }
+import ./calendar { Days }
 
 pub type Cover {
-  ranges: List<Range>,  // In order of their first days.
-  latest: List<Int>,    // For each range, the latest day that it or an earlier one ends on.
+  ranges: List<Days>,  // In order of their first days.
+  latest: List<i32>,   // For each range, the latest day that it or an earlier one ends on.
 }
   claim every later in 0..@ranges.size {
     every earlier in 0..later { @ranges[earlier].first <= @ranges[later].first }
@@ -13,24 +11,24 @@ pub type Cover {
 
   claim @latest.size == @ranges.size and are_latest(@latest, @ranges)
 
-spec fn are_latest(latest: [Int], ranges: [Range]) -> Bool {
+spec fn are_latest(latest: [i32], ranges: [Days]) -> Bool {
   latest.size <= ranges.size and every at, day in latest {
     (every earlier in 0..at + 1 { ranges[earlier].last <= day })
       and any earlier in 0..at + 1 { ranges[earlier].last == day }
   }
 }
 
-pub spec fn is_in_any(ranges: [Range], day: Int) -> Bool {
+pub spec fn is_in_any(ranges: [Days], day: Int) -> Bool {
   any range in ranges { range.first <= day <= range.last }
 }
 
 pub spec fn Cover.covers(self, day: Int) -> Bool { is_in_any(@ranges, day) }
 
-pub fn Cover.of(take ranges: List<Range>) -> Cover {
+pub fn Cover.of(take ranges: List<Days>) -> Cover {
   claim every day: Int { result.covers(day) == is_in_any(ranges, day) }
 
   sorted = ranges.sorted_by(range => range.first)
-  var latest = List<Int>()
+  var latest = List<i32>()
   for done, range in sorted {
     invariant latest.size == done and are_latest(latest, sorted)
 
@@ -48,7 +46,7 @@ pub fn Cover.has(self, day: Int) -> Bool {
 }
 
 // Whether it has any of the range's days.
-pub fn Cover.meets(self, other: Range) -> Bool {
+pub fn Cover.meets(self, other: Days) -> Bool {
   claim every day: Int {
     if other.first <= day <= other.last and @covers(day) { result }
   }
@@ -58,6 +56,6 @@ pub fn Cover.meets(self, other: Range) -> Bool {
 }
 
 test "a day is covered even if a shorter range has started and ended since" {
-  cover = Cover.of([Range { first: 3, last: 4 }, Range { first: 1, last: 6 }])
+  cover = Cover.of([Days { first: 3, last: 4 }, Days { first: 1, last: 6 }])
   expect [0, 1, 5, 6, 7].map(day => cover.has(day)) == [false, true, true, true, false]
 }

@@ -3,7 +3,7 @@
 // They all have their gaps in the same order of price, so those are sorted and added up just once.
 // Nothing is rounded, and a lot is left to exact_remedies.stet if rounding could change its answer.
 import ./batch_remedies { Prospect }
-import ./declarations { Days }
+import ./calendar { Days }
 import ./fine { per_cent }
 import ./market { Market }
 import ./products { Product }

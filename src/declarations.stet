@@ -2,7 +2,8 @@
 part proofs/declarations
 
 import time { Date, DayNumber }
-import ./cover { Cover, Range }
+import ./calendar { Days, always }
+import ./cover { Cover }
 import ./timeline { Change, Timeline }
 
 pub type Origin = regional | foreign
@@ -118,7 +119,7 @@ fn days_declared(declarations: [Declaration], origin: Origin, supplier: Str) -> 
     result.covers(day.day_number()) == is_declared(declarations, origin, supplier, day)
   }
 
-  var ranges = List<Range>()
+  var ranges = List<Days>()
   for done, each in declarations {
     invariant every day: Date {
       cover.is_in_any(ranges, day.day_number())
@@ -126,7 +127,7 @@ fn days_declared(declarations: [Declaration], origin: Origin, supplier: Str) -> 
     }
 
     if each.origin != origin or each.supplier != supplier { continue }
-    ranges.push(Range { first: each.from.day_number(), last: each.until.day_number() })
+    ranges.push(Days { first: i32(each.from.day_number()), last: i32(each.until.day_number()) })
   }
 
   Cover.of(ranges)
@@ -146,23 +147,6 @@ fn Index.change_on(self, day: Date) -> Change<Standing> {
 }
 
 pub fn History.on(self, day: DayNumber) -> Standing { @changes.on(day) else @at_first }
-
-// Both days are included.
-pub data Days { first: i32, last: i32 }
-
-pub inline fn Days.has(self, day: Int) -> Bool { (@first <= day) & (day <= @last) }
-
-// From the earlier first day to the later last one.
-pub fn Days.joined(self, other: Days?) -> Days {
-  more = other else return self
-  Days { first: min(@first, more.first), last: max(@last, more.last) }
-}
-
-// Returns none if they have no day in common.
-pub inline fn Days.overlap(self, other: Days) -> Days? {
-  days = Days { first: max(@first, other.first), last: min(@last, other.last) }
-  if days.first <= days.last { days } else { none }
-}
 
 // Returns none if the standing isn't the same on all the days.
 pub fn History.throughout(self, days: Days) -> Standing? {

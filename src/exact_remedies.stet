@@ -5,7 +5,7 @@
 import masks
 import random
 import ./batch_remedies { Prospect }
-import ./declarations { Days }
+import ./calendar { Days }
 import ./fine { per_cent }
 import ./market { Market }
 import ./money { Bounds }

@@ -2,15 +2,15 @@
 import cores
 import io
 import parallel
+import ./calendar { Days, always }
 import ./catalog { Catalog }
-import ./cover { Cover, Range }
+import ./cover { Cover }
 import ./lots { Block, Draft, Lot, LotRow, Lots }
 import ./lots_file
 import ./names
 import ./parts_lists { PartsLists }
 import ./products { Product }
 import ./sheet { Header, Mistake, Place, Sheet }
-import ./supplies { always }
 import ./vectors { lanes }
 
 pub data Factory {
@@ -63,8 +63,7 @@ spec fn Factory.has_amount_in(self, currency: Int) -> Bool {
 
 // Prices the lot's product for just its day.
 pub fn Factory.price_lot(edit self, lot: Lot) {
-  day = lot.date.day_number()
-  @products[lot.product].price(Cover.of([Range { first: day, last: day }]), @lists, @catalog)
+  @products[lot.product].price(Cover.of([Days.only(lot.date.day_number())]), @lists, @catalog)
 }
 
 // Prices each product for the days of its own lots.
@@ -75,12 +74,12 @@ pub fn Factory.price_lots(edit self) {
   bounds = starts.keys().sorted()
   periods = @lots.dates.map(date => bounds.partition_point(day => day <= date.day_number()) - 1)
 
-  var ranges = List.filled(@products.size, List<Range>()), seen = Set<(Int, Int)>()
+  var ranges = List.filled(@products.size, List<Days>()), seen = Set<(Int, Int)>()
   for used in parallel.map(@lots.blocks, block => periods_used(block, periods)) {
     for (product, period) in used {
       if seen.has((product, period)) { continue }
       seen.add((product, period))
-      ranges[product].push(Range { first: bounds[period], last: bounds[period + 1] - 1 })
+      ranges[product].push(Days { first: bounds[period], last: bounds[period + 1] - 1 })
     }
   }
 

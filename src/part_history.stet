@@ -1,9 +1,10 @@
 // One part's rows as CSV, with the number of lots that use each.
 import time { Date }
+import ./calendar { always }
 import ./export { escaped }
 import ./factory { Factory }
 import ./money { Hundredths }
-import ./supplies { Supply, always }
+import ./supplies { Supply }
 import ./vectors { lanes }
 
 pub fn text(plant: Factory, part: Size) -> Text {

@@ -4,8 +4,8 @@
 // request is the one on a shortlist that rescues the most duty per declaration, once the earlier
 // ones are met.
 import parallel
+import ./calendar { Days }
 import ./cohort { Cohort, Evidence, Outline, Rows, Search }
-import ./declarations { Days }
 import ./recipe { Recipe }
 import ./rescue { Sources }
 import ./seasons { Seasons }

@@ -15,9 +15,9 @@ fn plain_plan(plant: Factory, max_requests: Size, skipped: Set<Text>) -> Plan {
     duty = found.duty_of(request.rescued.map(each => each.lot))
     made.requests.push(Request { sources: request.sources, lots: request.rescued.size, duty })
     for rescued in request.rescued {
-      day = i32(lots[rescued.lot].date.day_number())
+      day = lots[rescued.lot].date.day_number()
       for source in rescued.relies_on {
-        made.periods[source] = Days { first: day, last: day }.joined(made.periods.get(source))
+        made.periods[source] = Days.only(day).joined(made.periods.get(source))
       }
     }
   }

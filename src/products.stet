@@ -2,16 +2,16 @@
 part proofs/products
 
 import csv
+import ./calendar { Days, always }
 import ./catalog { Catalog, Part }
-import ./cover { Cover, Range }
-import ./declarations { Days }
+import ./cover { Cover }
 import ./fine { Factor, Fine, SixPlaces, TooLarge, per_trillionth }
 import ./grouping { Grouping }
 import ./money { BasisPoints, Hundredths }
 import ./parts_lists { Entry, Need, PartsLists, Values }
 import ./rules { Method, Rule }
 import ./sheet { Cells, Mistake, Name, Place, Sheet }
-import ./supplies { Supply, always }
+import ./supplies { Supply }
 import ./vocabulary { Vocabulary }
 
 // The cost of one supply of a bought part in one unit of a product, in the supply's currency. It
@@ -394,8 +394,7 @@ inline fn repeat(
       }
     }
 
-    Days { first, last } = catalog.supplies[supply].days
-    if days.meets(Range { first, last }) { found.push(Need { part: supply, quantity }) }
+    if days.meets(catalog.supplies[supply].days) { found.push(Need { part: supply, quantity }) }
   }
 }
 

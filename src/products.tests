@@ -1,6 +1,6 @@
 const cart = "cart,wheel,4\ncart,nut,2\nwheel,tire,1\nwheel,nut,5"
 
-fn one_day() -> Cover { Cover.of([Range { first: 0, last: 0 }]) }
+fn one_day() -> Cover { Cover.of([Days.only(0)]) }
 
 fn products_of(rule_rows: Str, list_rows: Str) -> List<Product> {
   parts = "nut,Acme,0.05,USD\ntire,Llantas,80,MXN"

@@ -3,7 +3,8 @@ part proofs/recipe
 
 import parallel
 import time { Date, DayNumber }
-import ./declarations { Days, History, Standing, Stretch }
+import ./calendar { Days }
+import ./declarations { History, Standing, Stretch }
 import ./factory { Factory }
 import ./grouping
 import ./lots

@@ -1,8 +1,7 @@
 // Cuts a recipe's lapses into seasons, so that searching a lot takes as long as its own gaps do,
 // however long the history of prices and declarations is.
-import ./declarations { Days }
+import ./calendar { Days, always }
 import ./recipe { Lapse, Recipe }
-import ./supplies { always }
 
 // The lapses that have any of the days, by basket and then cost.
 pub data Season { days: Days, lapses: List<Lapse> = [] }

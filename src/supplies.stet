@@ -1,14 +1,11 @@
 // The rows of parts.csv: who supplies each part, when, how much of it, and at what price.
 import time { DayNumber }
-import ./declarations { Days }
+import ./calendar { Days, always }
 import ./fine { Factor }
 import ./money { Share, hundred_percent }
 
 // One part from one supplier, which is what a declaration is about.
 pub data Source { part: u32, supplier: u32 }
-
-// From the first date that there is to the last.
-pub const always = Days { first: -719_528, last: 2_932_896 }
 
 // A lot uses the supplies whose days have its date.
 pub data Supply { source: u32, days: Days, share: Share, price: Factor, currency: u32 }

@@ -1,8 +1,6 @@
 // Why a History has the standing that the declarations give, on every day.
 part of declarations
 
-const last_day_number = 2_932_896
-
 spec fn Index.is_of(self, declarations: [Declaration], supplier: Str) -> Bool {
   @otherwise == uncovered(declarations, supplier) and every day: Date {
     @foreign.covers(day.day_number()) == is_declared(declarations, :foreign, supplier, day)
@@ -26,8 +24,7 @@ spec fn has_day(changes: [Change<Standing>], day: Int) -> Bool {
 // There's a change as the declaration starts, and another once it has run out.
 spec fn marks_ends(changes: [Change<Standing>], each: Declaration) -> Bool {
   has_day(changes, each.from.day_number())
-    and (each.until.day_number() == last_day_number
-      or has_day(changes, each.until.day_number() + 1))
+    and (each.until.day_number() == always.last or has_day(changes, each.until.day_number() + 1))
 }
 
 proof fn validity_by_numbers(each: Declaration, supplier: Str, day: Date) {
