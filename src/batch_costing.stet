@@ -96,28 +96,28 @@ pub data Exposure { amounts: Amounts, currency: Size }
 // for each lot from before its product's start.
 pub data Costs { totals: Amounts = Amounts {}, exposures: List<Exposure> = [], too_early: u16 = 0 }
 
-// The lane has the costing's totals, and its share in each currency but the home one.
+// The lane has the costing's totals, and its exposure to each currency but the home one.
 pub spec fn Costs.has(self, k: Lane, plain: Costing) -> Bool {
   @totals.has(k, plain.totals.sums())
     and (every later, each in @exposures {
       each.currency != home_currency
-        and each.amounts.has(k, plain.share(each.currency))
-        and plain.share(each.currency).is_within(plain.totals.sums())
+        and each.amounts.has(k, plain.exposure(each.currency))
+        and plain.exposure(each.currency).is_within(plain.totals.sums())
         and every earlier in 0..later { @exposures[earlier].currency < each.currency }
     })
     and every currency: Size {
       currency == home_currency
-        or plain.share(currency) == Totals.zero().sums()
+        or plain.exposure(currency) == Totals.zero().sums()
         or any each in @exposures { each.currency == currency }
     }
 }
 
-// One lane's costing, without its lines or its share in the home currency.
+// One lane's costing, without its lines or its exposure to the home currency.
 pub fn Costs.lane(self, k: Lane) -> Costing {
   claim every plain: Costing {
     if floats_round_to_nearest() and @has(k, plain) {
       result.lists_currencies_once() and result.totals == plain.totals and every currency: Size {
-        currency == home_currency or result.share(currency) == plain.share(currency)
+        currency == home_currency or result.exposure(currency) == plain.exposure(currency)
       }
     }
   }
@@ -139,7 +139,7 @@ pub fn Costs.lane(self, k: Lane) -> Costing {
     if floats_round_to_nearest() and @has(k, plain) {
       @totals.is_whole(k)
         and @totals.sums(k) == plain.totals.sums()
-        and every made in exposures { made.totals.sums() == plain.share(made.currency) }
+        and every made in exposures { made.totals.sums() == plain.exposure(made.currency) }
     }
   }
 
@@ -279,11 +279,11 @@ inline fn cost_batch(
       if case.fits(market, purchases, made_of, batch) {
         is_bought == (number < purchases.size and purchases[number].currency == currency)
           and if not is_bought {
-            case.has_share(purchases, currency, [0.0; lanes], [0.0; lanes])
+            case.has_parts_in(purchases, currency, [0.0; lanes], [0.0; lanes])
           }
       }
     } by {
-      share_is_one_basket(case, purchases, number, currency)
+      currency_has_one_basket(case, purchases, number, currency)
     }
 
     var regional = [0.0; lanes], foreign = [0.0; lanes]
@@ -298,7 +298,7 @@ inline fn cost_batch(
       prove every case: LotCase {
         if case.fits(market, purchases, made_of, batch) {
           case.has_parts(purchases[..number + 1], all_regional, all_foreign)
-            and case.has_share(purchases, currency, regional, foreign)
+            and case.has_parts_in(purchases, currency, regional, foreign)
         }
       } by {
         one_more_basket(

@@ -14,10 +14,11 @@ import ./vectors {
 pub data Tests {
   methods: Ints = [0; lanes],  // Positions in `Method.all`.
   margins: Ints = [0; lanes],  // A lot passes unless its margin is negative.
-  shares: Ints = [0; lanes],
+  percentages: Ints = [0; lanes],
   duties: Ints = [0; lanes],
 
-  // Has a bit for each lane that has no share, or whose share or duty is too large to divide here.
+  // Has a bit for each lane that has no percentage, or whose percentage or duty is too large to
+  // divide here.
   undecided: u16 = 0,
 }
 
@@ -28,9 +29,9 @@ pub spec fn Tests.has_verdict(self, k: Lane, rule: Rule, sums: Sums) -> Bool {
     and is_floor(@margins[k], rule.slack(method, sums), 10_000)
 }
 
-pub spec fn Tests.has_share_and_duty(self, k: Lane, duty_rate: Int, sums: Sums) -> Bool {
+pub spec fn Tests.has_percentage_and_duty(self, k: Lane, duty_rate: Int, sums: Sums) -> Bool {
   Method.all.get(@methods[k]) is some(method)
-    and is_floor(@shares[k], sums.content(method) * 10_000, sums.base(method))
+    and is_floor(@percentages[k], sums.content(method) * 10_000, sums.base(method))
     and is_floor(@duties[k], sums.sale_low * duty_rate, 10_000)
 }
 
@@ -40,7 +41,7 @@ pub simd fn apply(product: Product, totals: Amounts, edit tests: Tests) {
     if floats_round_to_nearest() and totals.is_whole(k) {
       tests.has_verdict(k, product.rule, totals.sums(k))
         and (has_lane(tests.undecided, k)
-          or tests.has_share_and_duty(k, product.duty_rate, totals.sums(k)))
+          or tests.has_percentage_and_duty(k, product.duty_rate, totals.sums(k)))
     }
   }
 
@@ -96,7 +97,7 @@ pub simd fn apply(product: Product, totals: Amounts, edit tests: Tests) {
     )
   }
 
-  var margins = [0; lanes], shares = [0; lanes], duties = [0; lanes], sizes = [0.0; lanes]
+  var margins = [0; lanes], percentages = [0; lanes], duties = [0; lanes], sizes = [0.0; lanes]
   for k in 0..lanes {
     invariant every done in 0..k {
       if floats_round_to_nearest() and totals.is_whole(done) {
@@ -109,28 +110,28 @@ pub simd fn apply(product: Product, totals: Amounts, edit tests: Tests) {
   }
 
   duty_rate = Int(product.duty_rate)
-  duty_share = F64(duty_rate) * 0.0001
+  duty_fraction = F64(duty_rate) * 0.0001
   for k in 0..lanes {
     invariant every done in 0..k {
       if floats_round_to_nearest()
           and totals.is_whole(done)
           and best.bases[done] > 0
           and sizes[done] < max_quotient {
-        is_floor(shares[done], best.contents[done] * 10_000, best.bases[done])
+        is_floor(percentages[done], best.contents[done] * 10_000, best.bases[done])
           and is_floor(duties[done], sale_low[done] * duty_rate, 10_000)
       }
     }
 
-    share = F64(best.contents[k]) * 10_000.0 / F64(best.bases[k])
-    duty = totals.sale_low[k] * duty_share
-    shares[k] = mul_div(best.contents[k], hundred_percent, best.bases[k], share).0
+    percentage = F64(best.contents[k]) * 10_000.0 / F64(best.bases[k])
+    duty = totals.sale_low[k] * duty_fraction
+    percentages[k] = mul_div(best.contents[k], hundred_percent, best.bases[k], percentage).0
     duties[k] = mul_div(sale_low[k], duty_rate, hundred_percent, duty).0
-    sizes[k] = share.abs() + duty
+    sizes[k] = percentage.abs() + duty
     proof if floats_round_to_nearest()
         and totals.is_whole(k)
         and best.bases[k] > 0
         and sizes[k] < max_quotient {
-      share_and_duty_are_near(
+      percentage_and_duty_are_near(
         best.contents[k],
         best.bases[k],
         totals.sale_low[k],
@@ -143,7 +144,7 @@ pub simd fn apply(product: Product, totals: Amounts, edit tests: Tests) {
   tests.undecided = masks.bitmask_x16(k => (best.bases[k] <= 0) | (not (sizes[k] < max_quotient)))
   tests.methods = best.methods
   tests.margins = margins
-  tests.shares = shares
+  tests.percentages = percentages
   tests.duties = duties
 }
 

@@ -569,7 +569,7 @@ inline fn Search.tip_at(
         batch_costing.amounts_are_kept(
           costs.exposures[number].amounts,
           lane,
-          case.plain.share(costs.exposures[number].currency),
+          case.plain.exposure(costs.exposures[number].currency),
         )
       }
     }

@@ -66,7 +66,7 @@ test "each lane's test and duty are the plain version's" (duty_rate: products.Du
     best = rule.best_test(totals)
     expect (Method.all[tests.methods[k]], tests.margins[k]) == (best.method, best.margin())
     if ((tests.undecided >> k) & 1) == 0 {
-      expect best.share() == tests.shares[k]
+      expect best.percentage() == tests.percentages[k]
       expect totals.sale.low.mul_div(duty_rate, 10_000, :floor) == tests.duties[k]
     }
   }

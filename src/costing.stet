@@ -13,7 +13,7 @@ import ./rules { Sums, Totals }
 // All of one bought part that's in the lot, from one supplier.
 pub data Line { supply: Size, source: Size, standing: Standing, cost: Bounds }
 
-// The share of the totals that's paid or received in one currency.
+// The part of the totals that's paid or received in one currency.
 pub data Exposure { currency: Size, totals: Totals }
 
 pub data Costing { lines: List<Line>, exposures: List<Exposure>, totals: Totals }
@@ -44,8 +44,8 @@ pub fn cost(plant: Factory, lot: Lot) -> Costing {
   }
 }
 
-// What a lot should come to, as README.md describes it. With a currency, it's just the share that's
-// paid or received in that one.
+// What a lot should come to, as README.md describes it. With a currency, it's just what's paid
+// or received in that one.
 pub spec fn sums_for(catalog: Catalog, purchases: [Purchases], lot: Lot, only: Int?) -> Sums {
   sale = if is_among(lot.sale.currency, only) { converted(catalog, lot, lot.sale) } else { 0 }
   own = if is_among(lot.own_cost.currency, only) {
@@ -151,7 +151,7 @@ pub spec fn can_buy(catalog: Catalog, lot: Lot, bought: Purchases) -> Bool {
 }
 
 // The totals in one currency.
-pub spec fn Costing.share(self, currency: Int) -> Sums {
+pub spec fn Costing.exposure(self, currency: Int) -> Sums {
   (@exposures.first_where(each => each.currency == currency)?.totals else Totals.zero()).sums()
 }
 
@@ -165,7 +165,7 @@ pub spec fn Costing.is_of(self, catalog: Catalog, purchases: [Purchases], lot: L
   @totals.sums() == sums_for(catalog, purchases, lot, none)
     and @lists_currencies_once()
     and every currency: Size {
-      @share(currency) == sums_for(catalog, purchases, lot, currency)
+      @exposure(currency) == sums_for(catalog, purchases, lot, currency)
     }
 }
 
@@ -184,7 +184,8 @@ fn cost_unless_too_large(plant: Factory, lot: Lot) -> Costing {
     invariant costing.totals.sums()
       == parts_for(plant.catalog, product.purchases[..done], lot, none)
     invariant every currency: Size {
-      costing.share(currency) == parts_for(plant.catalog, product.purchases[..done], lot, currency)
+      costing.exposure(currency)
+        == parts_for(plant.catalog, product.purchases[..done], lot, currency)
     }
 
     first = costing.lines.size
@@ -295,11 +296,11 @@ fn Costing.add(edit self, currency: Size, totals: Totals) {
     @lists_currencies_once()
       and @totals.sums() == (old @totals).sums().plus(totals.sums())
       and every other: Size {
-        @share(other)
+        @exposure(other)
           == if other == currency {
-            (old self).share(other).plus(totals.sums())
+            (old self).exposure(other).plus(totals.sums())
           } else {
-            (old self).share(other)
+            (old self).exposure(other)
           }
       }
   }

@@ -26,7 +26,7 @@ pub type Export {
 
   // Each of these has the commas around it, and a sign that follows.
   products: Phrases,
-  verdicts: Phrases,    // By method, whether the lot fails, and whether its share is negative.
+  verdicts: Phrases,    // By method, whether the lot fails, and whether its percentage is negative.
   thresholds: Phrases,  // By product, method and whether the lot fails.
   drivers: Phrases,     // The first is for no shift.
 }
@@ -151,16 +151,21 @@ simd fn Export.rows(self, piece: Piece) -> List<u8> {
     batch = @results[piece.block].batch(numbers)
     runs = names.runs(numbers)
     (margins, duties) = (Figures.of(batch.margins), Figures.of(batch.duties))
-    var shares = Figures.of(batch.shares), steps = Scraps {}
+    var percentages = Figures.of(batch.percentages), steps = Scraps {}
     var verdicts = [0; lanes], thresholds = [0; lanes], drivers = [0; lanes], name_bytes = 0
     for k in 0..lanes {
-      shares.back.sizes[k] = if batch.lack_shares[k] == 0 { shares.back.sizes[k] } else { 0 }
+      percentages.back.sizes[k] = if batch.lack_percentages[k] == 0 {
+        percentages.back.sizes[k]
+      } else {
+        0
+      }
+
       step = batch.tips.steps[k]
       size = if step == 0 { 1 } else if step < 1000 { 5 } else { 6 }
       steps.set(k, (with_point(step) >> 8) | (u64('\n') << 56), size)
 
       outcome = 2 *% batch.methods[k] +% Int(batch.margins[k] < 0)
-      verdicts[k] = 2 *% outcome +% Int(batch.shares[k] < 0)
+      verdicts[k] = 2 *% outcome +% Int(batch.percentages[k] < 0)
       thresholds[k] = 6 *% batch.products[k] +% outcome
       drivers[k] = if step == 0 { 0 } else { 1 +% batch.tips.shifts[k] }
       name_bytes = max(name_bytes, runs.ends[k] -% runs.starts[k])
@@ -174,7 +179,7 @@ simd fn Export.rows(self, piece: Piece) -> List<u8> {
       at += runs.ends[k] - runs.starts[k]
       @products.write(batch.products[k], edit out, edit at)
       @verdicts.write(verdicts[k], edit out, edit at)
-      shares.write(k, edit out, edit at)
+      percentages.write(k, edit out, edit at)
       @thresholds.write(thresholds[k], edit out, edit at)
       margins.write(k, edit out, edit at)
       out[at] = ','

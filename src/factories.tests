@@ -130,8 +130,8 @@ pub fn any_factory(lot_count: Int, part_count: Int = 12) -> Factory {
   folder.factory(sim.one_of([7, 25, 999]))
 }
 
-// Its margins, duties and shares are on each side of every power of ten up to this one, in cents.
-// One lot has no share.
+// Its margins, duties and percentages are on each side of every power of ten up to this one, in
+// cents. One lot has no percentage.
 pub fn stepped_factory(powers: Int) -> Factory {
   var lots = "none,fan,{date(1)},1,0.01,MXN,0,USD\n"
   for power in 0..=powers {

@@ -35,8 +35,8 @@ pub data Extent {
   duty: i128 = 0,
   name_width: Int = 0,
   methods: List<u8>,  // For each product, a bit for each method that one of its lots shows.
-  least_share: Int = 0,
-  most_share: Int = 0,
+  least_percentage: Int = 0,
+  most_percentage: Int = 0,
   margin: Int = 0,  // The furthest from 0.
   most_duty: Int = 0,
 }
@@ -48,8 +48,8 @@ pub fn Extent.add(edit self, other: Extent) {
   @duty += other.duty
   @name_width = max(@name_width, other.name_width)
   for product, edit bits in @methods { bits |= other.methods[product] }
-  @least_share = min(@least_share, other.least_share)
-  @most_share = max(@most_share, other.most_share)
+  @least_percentage = min(@least_percentage, other.least_percentage)
+  @most_percentage = max(@most_percentage, other.most_percentage)
   if other.margin.abs() > @margin.abs() { @margin = other.margin }
   @most_duty = max(@most_duty, other.most_duty)
 }
@@ -59,7 +59,7 @@ pub type Table {
 
   // Each width and phrase includes the two spaces between columns.
   pub readonly name_width: Int,
-  share_width: Int,
+  percentage_width: Int,
   margin_width: Int,
   duty_width: Int,
   products: Phrases,    // By product and method, with the method.
@@ -105,8 +105,10 @@ pub fn Table.new(plant: Factory, extent: Extent, titles: [Str; 3], reach: Step) 
   }
 
   name_width = max("lot".size, extent.name_width) + 2
-  share_width =
-    2 + max("content".size, max(percent(extent.least_share).size, percent(extent.most_share).size))
+  percentage_width = 2 + max(
+    "content".size,
+    max(percent(extent.least_percentage).size, percent(extent.most_percentage).size),
+  )
   margin_width = 2 + max("margin".size, amount(extent.margin).size)
   duty_width = 2 + max(duty_title.size, amount(extent.most_duty).size)
   Table {
@@ -114,14 +116,14 @@ pub fn Table.new(plant: Factory, extent: Extent, titles: [Str; 3], reach: Step) 
       "lot".pad_end(name_width),
       "product".pad_end(product_width + 2),
       method_title.pad_end(method_width),
-      "content".pad_start(share_width),
+      "content".pad_start(percentage_width),
       "needed".pad_start(2 + threshold_width),
       "margin".pad_start(margin_width),
       duty_title.pad_start(duty_width),
       "  {shift_title}\n",
     ].join(""),
     name_width,
-    share_width,
+    percentage_width,
     margin_width,
     duty_width,
     products,
@@ -147,7 +149,7 @@ pub inline fn Table.write(
   are_padded: Bool,
   edit lines: Lines,
 ) {
-  shares = Column.of_percentages(batch.shares, batch.lack_shares, @share_width)
+  percentages = Column.of_percentages(batch.percentages, batch.lack_percentages, @percentage_width)
   margins = Column.of_amounts(batch.margins, @margin_width)
   duties = Column.of_amounts(batch.duties, @duty_width)
   var steps = Scraps {}, products = [0; lanes], moves = [0; lanes], name_bytes = @name_width
@@ -162,7 +164,7 @@ pub inline fn Table.write(
   var at = lines.starts[lines.starts.size - 1], ends = [0; lanes]
   longest = name_bytes
     + @products.longest
-    + @share_width
+    + @percentage_width
     + @thresholds.longest
     + @margin_width
     + @duty_width
@@ -178,7 +180,7 @@ pub inline fn Table.write(
     for blank in name_end..at by 8 { out.store_le64(blank, spaces) }
 
     @products.write(products[k], edit out, edit at)
-    shares.write(k, edit out, edit at)
+    percentages.write(k, edit out, edit at)
     @thresholds.write(products[k], edit out, edit at)
     margins.write(k, edit out, edit at)
     duties.write(k, edit out, edit at)
@@ -259,7 +261,7 @@ inline fn Column.of_percentages(basis_points: Ints, are_lacking: Ints, width: In
       text = if word == 0 { percentage(rest[k]) } else { digits.eight_digits(rest[k]) | zeros }
       count = if word == 0 { max(digits.count(rest[k]), 3) + 2 } else { digits.count(rest[k]) }
 
-      // A share that's lacking is just a minus sign.
+      // A percentage that's lacking is just a minus sign.
       is_lacking = are_lacking[k] != 0
       size = if higher[k] > 0 {
         8

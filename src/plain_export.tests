@@ -14,7 +14,7 @@ pub fn text(plant: Factory, findings: Findings) -> Text {
     assessed = findings.assessments[number]
     best = assessed.best
     verdict = if best.passes() { "qualifies" } else { "fails" }
-    content = best.share().map(share => two_places(share).text()) else ""
+    content = best.percentage().map(share => two_places(share).text()) else ""
     out.add(escaped(edit writer, names[number]))
     out.add(",{escaped(edit writer, plant.products[lot.product].name)}")
     out.add(",{verdict},{best.method.name},{content},{two_places(best.threshold)}")

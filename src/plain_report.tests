@@ -60,7 +60,7 @@ fn lots_table(plant: Factory, findings: Findings, lots: [Size], headings: [Str; 
       names[number],
       plant.products[lot.product].name,
       assessed.best.method.label,
-      wording.share(assessed.best),
+      wording.content(assessed.best),
       percent(assessed.best.threshold),
       amount(assessed.best.margin()),
       amount(assessed.duty),

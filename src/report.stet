@@ -99,8 +99,8 @@ pub fn Report.new(
 // An Extent's numbers in each lane.
 data Gauge {
   name_widths: Ints = [0; lanes],
-  least_shares: Ints = [0; lanes],
-  most_shares: Ints = [0; lanes],
+  least_percentages: Ints = [0; lanes],
+  most_percentages: Ints = [0; lanes],
   margins: Ints = [0; lanes],
   duties: Ints = [0; lanes],
   lots: Int = 0,
@@ -112,8 +112,8 @@ inline fn Gauge.add(edit self, is_failing: Bool, numbers: Ints, batch: Assessmen
   for k in 0..lanes {
     counts = -Int(((batch.margins[k] < 0) == is_failing) & (numbers[k] == numbers[0] +% k))
     @name_widths[k] = max(@name_widths[k], widths[k] & counts)
-    @least_shares[k] = min(@least_shares[k], batch.shares[k] & counts)
-    @most_shares[k] = max(@most_shares[k], batch.shares[k] & counts)
+    @least_percentages[k] = min(@least_percentages[k], batch.percentages[k] & counts)
+    @most_percentages[k] = max(@most_percentages[k], batch.percentages[k] & counts)
     @margins[k] = if is_failing {
       min(@margins[k], batch.margins[k])
     } else {
@@ -135,8 +135,8 @@ fn Gauge.extent(self, take methods: List<u8>) -> Extent {
     duty: @duty,
     name_width: @name_widths.max() else 0,
     methods,
-    least_share: @least_shares.min() else 0,
-    most_share: @most_shares.max() else 0,
+    least_percentage: @least_percentages.min() else 0,
+    most_percentage: @most_percentages.max() else 0,
     margin: @margins.max_by(margin => margin.abs()) else 0,
     most_duty: @duties.max() else 0,
   }

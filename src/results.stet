@@ -27,8 +27,8 @@ pub data Assessments {
   products: Ints,
   methods: Ints,  // Positions in `Method.all`.
   margins: Ints,  // A lot qualifies unless its margin is negative.
-  shares: Ints,
-  lack_shares: Ints,  // 1 if the lot has no share.
+  percentages: Ints,
+  lack_percentages: Ints,  // 1 if the lot has no percentage.
   duties: Ints,
   tips: Tips,
 }
@@ -53,37 +53,37 @@ inline fn Results.push(
   edit self,
   product: Int,
   tests: Tests,
-  lack_shares: Ints,
+  lack_percentages: Ints,
   tips: Tips,
   count: Count,
 ) {
   var flags = [0; lanes]
   for k in 0..lanes {
-    flags[k] = tests.methods[k] | (tips.verdicts[k] <<% 2) | (lack_shares[k] <<% 4)
+    flags[k] = tests.methods[k] | (tips.verdicts[k] <<% 2) | (lack_percentages[k] <<% 4)
   }
 
-  (margins, shares) = (folded(tests.margins), folded(tests.shares))
+  (margins, percentages) = (folded(tests.margins), folded(tests.percentages))
   @rows.push(
-    [[product; lanes], flags, margins, shares, tests.duties, tips.steps, tips.shifts],
+    [[product; lanes], flags, margins, percentages, tests.duties, tips.steps, tips.shifts],
     count,
   )
 }
 
 pub inline fn Results.batch(self, numbers: Ints) -> Assessments {
-  [products, flags, margins, shares, duties, steps, shifts] = @rows.rows(numbers)
-  var methods = [0; lanes], verdicts = [0; lanes], lack_shares = [0; lanes]
+  [products, flags, margins, percentages, duties, steps, shifts] = @rows.rows(numbers)
+  var methods = [0; lanes], verdicts = [0; lanes], lack_percentages = [0; lanes]
   for k in 0..lanes {
     methods[k] = flags[k] & 3
     verdicts[k] = (flags[k] >> 2) & 3
-    lack_shares[k] = flags[k] >> 4
+    lack_percentages[k] = flags[k] >> 4
   }
 
   Assessments {
     products,
     methods,
     margins: unfolded(margins),
-    shares: unfolded(shares),
-    lack_shares,
+    percentages: unfolded(percentages),
+    lack_percentages,
     duties,
     tips: Tips { steps, shifts, verdicts },
   }
@@ -213,8 +213,8 @@ simd fn Work.assess(
   members: [u32],
   can_lose: Bool,
 ) {
-  lack_shares = @judge(plant, market, number, made_of, block, members)
-  @results.push(number, @tests, lack_shares, @tips, members.size)
+  lack_percentages = @judge(plant, market, number, made_of, block, members)
+  @results.push(number, @tests, lack_percentages, @tips, members.size)
   if can_lose { @failures.add(block, members, @costs.totals, @tests) }
 
   doubtful = doubts.of_lanes(@costs.totals)
@@ -262,17 +262,17 @@ spec fn Expected.has_totals(self, found: Costs) -> Bool {
   found.totals.has(@case.lane, @costs.totals.sums())
 }
 
-spec fn Expected.is_met(self, tests: Tests, lack_shares: Ints, tips: Tips) -> Bool {
+spec fn Expected.is_met(self, tests: Tests, lack_percentages: Ints, tips: Tips) -> Bool {
   (k, best) = (@case.lane, @plain.best)
   tests.methods[k] == Int(best.method)
     and tests.margins[k] == best.margin()
-    and tests.shares[k] == (best.share() else 0)
-    and lack_shares[k] == Int(best.share() is none)
+    and tests.percentages[k] == (best.percentage() else 0)
+    and lack_percentages[k] == Int(best.percentage() is none)
     and tests.duties[k] == @plain.duty
     and tips.has(k, @plain.tipping_point)
 }
 
-// Fills `costs`, `tests` and `tips`, and returns a 1 for each lot that has no share.
+// Fills `costs`, `tests` and `tips`, and returns a 1 for each lot that has no percentage.
 inline fn Work.judge(
   edit self,
   plant: Factory,
@@ -282,7 +282,7 @@ inline fn Work.judge(
   block: Block,
   members: [u32],
 ) -> Ints {
-  // Each lot gets the plain version's totals, method, margin, share, duty and tipping point.
+  // Each lot gets the plain version's totals, method, margin, percentage, duty and tipping point.
   claim if succeeds {
     every expected: Expected {
       if expected.is_in(market, plant.products[number], made_of, block, members)
@@ -295,7 +295,7 @@ inline fn Work.judge(
 
   product = plant.products[number]
   undecided = @judge_in_lanes(market, product, made_of, block, members)
-  var lack_shares = [0; lanes], left = u64(undecided)
+  var lack_percentages = [0; lanes], left = u64(undecided)
 
   while left != 0 {
     invariant every expected: Expected {
@@ -303,7 +303,7 @@ inline fn Work.judge(
           and expected.case.lot.product == number
           and expected.is_plain(plant, block, members, @reach)
           and not has_bit(left, expected.case.lane) {
-        expected.is_met(@tests, lack_shares, @tips)
+        expected.is_met(@tests, lack_percentages, @tips)
       }
     }
 
@@ -311,11 +311,11 @@ inline fn Work.judge(
     plain =
       assessment.assess(plant, plant.lots.lot(block, members[min(k, members.size - 1)]), @reach)
 
-    set_lane(k, plain, edit @tests, edit lack_shares, edit @tips)
+    set_lane(k, plain, edit @tests, edit lack_percentages, edit @tips)
     left = masks.clear_first_set_bit(left)
   }
 
-  lack_shares
+  lack_percentages
 }
 
 // Returns a bit for each lane that's left to the plain version.
@@ -371,22 +371,22 @@ fn set_lane(
   k: Lane,
   plain: Assessment,
   edit tests: Tests,
-  edit lack_shares: Ints,
+  edit lack_percentages: Ints,
   edit tips: Tips,
 ) {
   claim every expected: Expected {
     if (if expected.case.lane == k {
       expected.plain == plain
     } else {
-      expected.is_met(old tests, old lack_shares, old tips)
+      expected.is_met(old tests, old lack_percentages, old tips)
     }) {
-      expected.is_met(tests, lack_shares, tips)
+      expected.is_met(tests, lack_percentages, tips)
     }
   }
 
-  share = plain.best.share()
+  percentage = plain.best.percentage()
   (tests.methods[k], tests.margins[k]) = (Int(plain.best.method), plain.best.margin())
-  (tests.shares[k], lack_shares[k]) = (share else 0, Int(share is none))
+  (tests.percentages[k], lack_percentages[k]) = (percentage else 0, Int(percentage is none))
   tests.duties[k] = plain.duty
   tips.set(k, plain.tipping_point)
 }

@@ -4,9 +4,9 @@ import ./model
 import ./samples
 
 fn Assessments.set(edit self, lane: Int, assessed: Assessment) {
-  share = assessed.best.share()
+  percentage = assessed.best.percentage()
   (@methods[lane], @margins[lane]) = (Int(assessed.best.method), assessed.best.margin())
-  (@shares[lane], @lack_shares[lane]) = (share else 0, Int(share is none))
+  (@percentages[lane], @lack_percentages[lane]) = (percentage else 0, Int(percentage is none))
   @duties[lane] = assessed.duty
   @tips.set(lane, assessed.tipping_point)
 }

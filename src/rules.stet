@@ -101,9 +101,10 @@ pub fn Test.margin(self) -> Int {
   @slack().floor_div(hundred_percent)
 }
 
-// The regional share in basis points, rounded down so that a lot that fails never seems to pass.
-pub fn Test.share(self) -> Int? {
-  claim if result is some(share) { (share >= @threshold) == @passes() }
+// The content in basis points of the base, rounded down so that a lot that fails never seems to
+// pass.
+pub fn Test.percentage(self) -> Int? {
+  claim if result is some(percentage) { (percentage >= @threshold) == @passes() }
 
   if @base == 0 { none } else { (@content * hundred_percent).floor_div(@base) }
 }

@@ -11,9 +11,9 @@ test "a lot on the line qualifies, and one cent under it fails" {
   expect Rule { net_cost: 5000 }.verdict(totals(1, 400, 300, own: 99)) is none
 }
 
-test "a share of 59.9999% isn't rounded up to 60%" {
+test "a percentage of 59.9999% isn't rounded up to 60%" {
   best = Rule { build_down: 6000 }.best_test(totals(1_000_000, 400_001))
-  expect best.share() == 5999
+  expect best.percentage() == 5999
   expect best.margin() == -1
 }
 
@@ -31,6 +31,6 @@ test "the method with the most room is chosen, and a tie goes to the first" {
 
 test "a lot whose foreign parts cost more than it sells for has negative content" {
   best = Rule { build_down: 0 }.best_test(totals(1000, 1500))
-  expect best.share() == -5000
+  expect best.percentage() == -5000
   expect not best.passes()
 }

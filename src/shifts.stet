@@ -108,7 +108,11 @@ pub data TippingPoint { driver: Driver, direction: Direction, flip: Flip }
 pub spec fn moved_by(costs: Costing, driver: Driver) -> Sums {
   (whole, nothing) = (costs.totals.sums(), Totals.zero().sums())
   match driver {
-    :currency(currency) => if currency == home_currency { nothing } else { costs.share(currency) }
+    :currency(currency) => if currency == home_currency {
+      nothing
+    } else {
+      costs.exposure(currency)
+    }
     :foreign_prices => Sums { ..nothing, foreign: whole.foreign }
     :regional_prices => Sums { ..nothing, regional: whole.regional }
     :sale_price => Sums { ..nothing, sale_low: whole.sale_low, sale_high: whole.sale_high }

@@ -18,12 +18,12 @@ fn any_cents(size: Int) -> Int {
   sim.one_of([0, size, Sim.below(size + 1), Sim.below(size + 1)])
 }
 
-// Usually puts the threshold beside the lot's share at some step, so that the verdict changes
+// Usually puts the threshold beside the lot's percentage at some step, so that the verdict changes
 // there.
 fn any_threshold(method: Method, totals: Totals) -> Int? {
   test =
     Rule { build_down: 0, build_up: 0, net_cost: 0 }.test(method, totals) else panic("permitted")
-  near = (test.share() else 0) + Sim.below(2)
+  near = (test.percentage() else 0) + Sim.below(2)
   match Sim.below(6) {
     0 => none
     1 => sim.one_of([0, 5000, 10_000])
@@ -99,8 +99,8 @@ test "a flip is found on either side of a stretch's end, and only within reach" 
 }
 
 test "a flip that only rounding causes isn't passed over" {
-  // Everything is in one currency, so the exact share is always 60%. The ends of every wide stretch
-  // come to whole cents and pass.
+  // Everything is in one currency, so the exact percentage is always 60%. The ends of every wide
+  // stretch come to whole cents and pass.
   moving = Totals { ..Totals.zero(), sale: Bounds { low: 10_000, high: 10_000 }, foreign: 4000 }
   ladder = Ladder { rule: Rule { build_down: 6000 }, fixed: Totals.zero(), moving, direction: :up }
   expect first_flip(ladder, 5000) == Flip { step: 1, verdict: none }

@@ -14,8 +14,8 @@ pub fn amount(cents: i128) -> Text {
 
 pub fn percent(basis_points: Int) -> Text { "{Hundredths.units(basis_points)}%" }
 
-pub fn share(test: Test) -> Text {
-  if test.share() is some(basis_points) { percent(basis_points) } else { "-" }
+pub fn content(test: Test) -> Text {
+  if test.percentage() is some(basis_points) { percent(basis_points) } else { "-" }
 }
 
 pub fn verdict(found: Verdict) -> Text {

@@ -70,7 +70,7 @@ fn tests_table(rule: Rule, totals: Totals) -> Text {
   var rows: List<List<Text>> = [["method", "content", "needed", "margin"]]
   for method in Method.all {
     test = rule.test(method, totals) else continue
-    rows.push([method.label, wording.share(test), percent(test.threshold), amount(test.margin())])
+    rows.push([method.label, wording.content(test), percent(test.threshold), amount(test.margin())])
   }
 
   unicode.format_table(rows, [:left, :right, :right, :right])

@@ -121,7 +121,7 @@ proof fn baskets_only_add(case: LotCase, purchases: [Purchases], number: Int, re
   prove every bought in purchases { case.basket_cents(bought, regional) >= 0 }
 }
 
-pub proof fn share_is_within(case: LotCase, purchases: [Purchases], currency: Size) {
+pub proof fn exposure_is_within(case: LotCase, purchases: [Purchases], currency: Size) {
   claim case.sums(purchases, currency).is_within(case.sums(purchases, none))
 
   prove every bought in purchases {
@@ -210,7 +210,7 @@ spec fn LotCase.has_parts(self, purchases: [Purchases], regional: Floats, foreig
     and is_cents(foreign[@lane], @parts_cents(purchases, none, false))
 }
 
-spec fn LotCase.has_share(
+spec fn LotCase.has_parts_in(
   self,
   purchases: [Purchases],
   currency: Size,
@@ -264,7 +264,12 @@ spec fn is_next(purchases: [Purchases], number: Int, currency: Int) -> Bool {
     and every at, bought in purchases { (at < number) == (bought.currency < currency) }
 }
 
-proof fn share_is_one_basket(case: LotCase, purchases: [Purchases], number: Int, currency: Size) {
+proof fn currency_has_one_basket(
+  case: LotCase,
+  purchases: [Purchases],
+  number: Int,
+  currency: Size,
+) {
   spec is_bought = number < purchases.size and purchases[number].currency == currency
 
   require products.are_in_order(purchases, case.catalog.currencies.size),
@@ -276,7 +281,7 @@ proof fn share_is_one_basket(case: LotCase, purchases: [Purchases], number: Int,
     == if is_bought { case.basket_cents(purchases[number], false) } else { 0 }
 
   if purchases.size > 0 {
-    share_is_one_basket(
+    currency_has_one_basket(
       case,
       purchases[..purchases.size - 1],
       min(number, purchases.size - 1),

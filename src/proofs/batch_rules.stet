@@ -107,37 +107,38 @@ proof fn margin_is_near(slack: Int) {
   vectors.nearest_is_near(F64(slack) * 0.0001)
 }
 
-proof fn share_and_duty_are_near(
+proof fn percentage_and_duty_are_near(
   content: Int,
   base: Int,
   sale: F64,
   sale_cents: Int,
   duty_rate: products.DutyRate,
 ) {
-  spec (share, duty) = (F64(content) * 10_000.0 / F64(base), sale * (F64(duty_rate) * 0.0001))
+  spec (percentage, duty) = (F64(content) * 10_000.0 / F64(base), sale * (F64(duty_rate) * 0.0001))
 
   require floats_round_to_nearest(),
     fit(content, base),
     base > 0,
     batch_costing.is_cents(sale, sale_cents)
-  require share.abs() + duty < max_quotient
+  require percentage.abs() + duty < max_quotient
 
-  claim vectors.is_within_one(nearest_int(share), content * 10_000, base)
+  claim vectors.is_within_one(nearest_int(percentage), content * 10_000, base)
   claim vectors.is_within_one(nearest_int(duty), sale_cents * duty_rate, 10_000)
 
-  prove 0.0 <= duty <= max_quotient + 1.0 and -max_quotient - 1.0 <= share <= max_quotient + 1.0
-  vectors.nearest_is_near(share)
+  prove 0.0 <= duty <= max_quotient + 1.0
+    and -max_quotient - 1.0 <= percentage <= max_quotient + 1.0
+  vectors.nearest_is_near(percentage)
   vectors.nearest_is_near(duty)
-  share_is_near(content, base, nearest_int(share))
+  percentage_is_near(content, base, nearest_int(percentage))
   duty_is_near(sale, sale_cents, duty_rate, nearest_int(duty))
 }
 
-proof fn share_is_near(content: Int, base: Int, nearest: Int) {
-  spec share = F64(content) * 10_000.0 / F64(base)
+proof fn percentage_is_near(content: Int, base: Int, nearest: Int) {
+  spec percentage = F64(content) * 10_000.0 / F64(base)
 
   require fit(content, base), base > 0, -(1 << 50) <= nearest <= 1 << 50
-  require -max_quotient - 1.0 <= share <= max_quotient + 1.0,
-    F64(nearest) - 0.5 <= share <= F64(nearest) + 0.5
+  require -max_quotient - 1.0 <= percentage <= max_quotient + 1.0,
+    F64(nearest) - 0.5 <= percentage <= F64(nearest) + 0.5
 
   claim -base < content * 10_000 - nearest * base < base
 }

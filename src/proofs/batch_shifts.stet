@@ -290,7 +290,7 @@ proof fn same_tipping_point(
 ) {
   require own.totals == case.plain.totals,
     every currency: Size {
-      currency == home_currency or own.share(currency) == case.plain.share(currency)
+      currency == home_currency or own.exposure(currency) == case.plain.exposure(currency)
     }
 
   require is_tipping_point(case.point, rule, case.plain, reach),

@@ -16,9 +16,9 @@ proof fn costs_agree(case: LotCase, purchases: [Purchases], costs: Costs, plain:
   claim costs.has(case.lane, plain)
 
   prove every each in costs.exposures {
-    plain.share(each.currency).is_within(plain.totals.sums())
+    plain.exposure(each.currency).is_within(plain.totals.sums())
   } by {
-    batch_costing.share_is_within(case, purchases, each.currency)
+    batch_costing.exposure_is_within(case, purchases, each.currency)
   }
 }
 
@@ -34,12 +34,12 @@ proof fn tests_agree(
 
   require plain.is_of(product, costs, reach)
   require tests.has_verdict(k, product.rule, sums),
-    tests.has_share_and_duty(k, product.duty_rate, sums)
+    tests.has_percentage_and_duty(k, product.duty_rate, sums)
 
   claim tests.methods[k] == Int(plain.best.method)
   claim tests.margins[k] == plain.best.margin()
     and (tests.margins[k] >= 0) == product.rule.is_met_by(sums)
-  claim plain.best.share() == tests.shares[k] and tests.duties[k] == plain.duty
+  claim plain.best.percentage() == tests.percentages[k] and tests.duties[k] == plain.duty
 
   prove plain.best.content == sums.content(plain.best.method)
     and plain.best.base == sums.base(plain.best.method)
