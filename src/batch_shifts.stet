@@ -421,8 +421,8 @@ inline fn Candidates.first_of(pulls: [Pull]) -> Candidates {
   Candidates { steps, shifts: chosen, slopes }
 }
 
-// Returns each lot's best method at its candidate, counting from 1, and by how much it has tipped
-// beyond all doubt.
+// Returns each lot's best method at its candidate, counting from 1, and by how much it has surely
+// tipped.
 inline fn Candidates.test(self, footing: Footing) -> (Floats, Floats) {
   claim every k: Lane {
     identical((result.0[k], result.1[k]), @test_lane(footing, k))

@@ -1,7 +1,7 @@
 // Some of one product's failing lots, and the duty that each remedy would rescue among them.
 import ./batch_remedies { Prospect, Remedies }
 import ./calendar { Days }
-import ./daily_remedies { Need, PriceList }
+import ./daily_remedies { Shortfall, PriceList }
 import ./exact_remedies { Finder }
 import ./factory { Factory }
 import ./grouping { Grouping }
@@ -19,7 +19,7 @@ pub data Evidence { plant: read Factory, market: read Market, recipes: [Recipe],
 // Some rows of one block's losses.
 pub data Rows { block: Size, first: Size, end: Size }
 
-// How remedies are looked for. Lots that the first two leave in doubt go to the third.
+// How remedies are looked for. Lots that the first two leave unsure go to the third.
 pub type Search = by_date | by_batch | by_lot
 
 pub type Cohort {
@@ -216,8 +216,8 @@ fn Answers.find_by_date(
     if by_date.members(date).is_empty() { continue }
     prices.set_date(evidence.market, evidence.plant.products[product], made_of, by_season, date)
     for at in by_date.members(date) {
-      need = Need { units: members[at].units, shortfall: members[at].shortfall }
-      @prospects[at] = prices.find(need, edit @sets[at * size..(at + 1) * size])
+      shortfall = Shortfall { units: members[at].units, cents: members[at].shortfall }
+      @prospects[at] = prices.find(shortfall, edit @sets[at * size..(at + 1) * size])
     }
   }
 }

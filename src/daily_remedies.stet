@@ -93,7 +93,7 @@ fn PriceList.list_gaps(edit self, season: Season, day: Int) {
   @days = days
 }
 
-// No lot's parts are over the limit, so neither these products nor a Need's can wrap.
+// No lot's parts are over the limit, so neither these products nor a Shortfall's can wrap.
 inline fn Price.convert(edit self, product: Product, lapses: [Lapse], rates: [Int]) {
   lapse = lapses[@lapse]
   cost = product.purchases[lapse.basket].materials[lapse.material].cost
@@ -145,38 +145,38 @@ fn PriceList.measure_distances(edit self) {
 }
 
 // A lot's units, and the cents that it's short by.
-pub data Need { units: Int, shortfall: Int }
+pub data Shortfall { units: Int, cents: Int }
 
 // By any method, declaring a gap wins something between its rounded bounds. Rounding moves each
 // fraction by less than a cent, and leaves a whole number of cents in all.
-fn Need.is_surely_met(self, total: Total, spread: i128) -> Bool {
-  (total.high - spread) *% i128(@units) >= i128(@shortfall + max(total.fractions - 1, 0)) * per_cent
+fn Shortfall.is_surely_met(self, total: Total, spread: i128) -> Bool {
+  (total.high - spread) *% i128(@units) >= i128(@cents + max(total.fractions - 1, 0)) * per_cent
 }
 
-fn Need.is_surely_unmet(self, total: Total) -> Bool {
-  total.high *% i128(@units) <= i128(@shortfall - max(total.fractions, 1)) * per_cent
+fn Shortfall.is_surely_unmet(self, total: Total) -> Bool {
+  total.high *% i128(@units) <= i128(@cents - max(total.fractions, 1)) * per_cent
 }
 
 // Sets a bit in `found` for each gap of the lot's remedies or, if it's rescued, for each requested
 // one that it lacked.
-pub fn PriceList.find(self, need: Need, edit found: [u8]) -> Prospect {
-  taken = @totals.partition_point(total => need.is_surely_unmet(total))
+pub fn PriceList.find(self, shortfall: Shortfall, edit found: [u8]) -> Prospect {
+  taken = @totals.partition_point(total => shortfall.is_surely_unmet(total))
   if taken == @totals.size { return :hopeless }
-  if not need.is_surely_met(@totals[taken], @spread) { return :unsure }
+  if not shortfall.is_surely_met(@totals[taken], @spread) { return :unsure }
   if taken == 0 {
     found.copy_from(@requested_set)
     return :rescued
   }
 
   if taken == 1 {
-    singles = @prices.partition_point(price => not need.is_surely_unmet(@with_one(price)))
-    if not need.is_surely_met(@with_one(@prices[singles - 1]), @spread) { return :unsure }
+    singles = @prices.partition_point(price => not shortfall.is_surely_unmet(@with_one(price)))
+    if not shortfall.is_surely_met(@with_one(@prices[singles - 1]), @spread) { return :unsure }
     found.copy_from(@sets.chunk(singles, found.size))
     return :any_one
   }
 
   // Equal prices go by their sources in every lot, but close ones may tie once they're rounded.
-  if @distances[taken - 1] *% i128(need.units) < per_cent { return :unsure }
+  if @distances[taken - 1] *% i128(shortfall.units) < per_cent { return :unsure }
   found.copy_from(@sets.chunk(taken, found.size))
   :together
 }

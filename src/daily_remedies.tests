@@ -5,7 +5,7 @@ import ./factories
 import ./factory { Factory }
 import ./samples
 
-// Returns how many of its tries were left in doubt.
+// Returns how many of its tries were left unsure.
 fn compare_with_plain(plant: Factory) -> Int {
   market = Market.new(plant)
   lots = samples.all_lots(plant.lots)
@@ -13,7 +13,7 @@ fn compare_with_plain(plant: Factory) -> Int {
   rarity = sim.one_of([2, 5, 999])
   requested = Set.of(made_of.gap_sources.filter(_ => Sim.below(rarity) == 0))
   by_season = Seasons.of(made_of)
-  var list = PriceList.new(made_of, source => requested.has(source)), doubts = 0
+  var list = PriceList.new(made_of, source => requested.has(source)), unsure = 0
   var found = List.filled(8 * batch_remedies.words_for(made_of), u8(255))
 
   for lot in lots.filter(each => each.product == lots[0].product) {
@@ -24,9 +24,9 @@ fn compare_with_plain(plant: Factory) -> Int {
     for attempt in 0..16 {
       is_build_up = attempt % 2 == 0
       shortfall = close_shortfall(costs, requested, is_build_up)
-      answer = list.find(Need { units: lot.units, shortfall }, edit found)
+      answer = list.find(Shortfall { units: lot.units, cents: shortfall }, edit found)
       if answer == :unsure {
-        doubts += 1
+        unsure += 1
         continue
       }
 
@@ -37,7 +37,7 @@ fn compare_with_plain(plant: Factory) -> Int {
     }
   }
 
-  doubts
+  unsure
 }
 
 test "a shortfall that's within cents of a remedy gets the plain version's answer, or none" (
@@ -62,6 +62,6 @@ test "a lot whose parts tie once they're rounded gets the plain answer, or none"
   _ = compare_with_plain(factories.tied_factory())
 }
 
-test "prices of whole cents leave no doubt, even if they tie" (_run: u32) {
+test "prices of whole cents leave no lot unsure, even if they tie" (_run: u32) {
   expect compare_with_plain(factories.tied_factory(10_000)) == 0
 }

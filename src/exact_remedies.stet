@@ -1,6 +1,6 @@
 // Finds one lot's remedies, as `Case.remedies` does, with one of its parts in each lane.
 //
-// It works in whole cents, so ties and close calls leave it in no doubt. It doesn't sort each lot's
+// It works in whole cents, so it settles even ties and close calls. It doesn't sort each lot's
 // parts, so a lot's time only grows in step with their number.
 import masks
 import random

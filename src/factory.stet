@@ -151,11 +151,11 @@ type Loaded = other_files(Factory) | block(Draft?)
 // Does what `load` does, on all cores, but prices nothing. One core reads the other files while the
 // rest read the lots.
 pub fn Factory.read(home_currency: Str, folder: Path) -> Factory {
-  source = Source.open("{folder}/{lots.file_name}")
-  if source is some(opened) and opened.stat.size < min_shared_bytes { cores.at_most(1) }
+  lots_csv = LotsFile.open("{folder}/{lots.file_name}")
+  if lots_csv is some(opened) and opened.stat.size < min_shared_bytes { cores.at_most(1) }
 
   var jobs: List<Job> = [:other_files]
-  if source is some(opened) { jobs.append(opened.jobs()) }
+  if lots_csv is some(opened) { jobs.append(opened.jobs()) }
 
   var loaded = cores.map(jobs, job => match job {
     :other_files => {
@@ -164,12 +164,12 @@ pub fn Factory.read(home_currency: Str, folder: Path) -> Factory {
       )
     }
     :block(from, to) =>
-      Loaded.block(if source is some(opened) { opened.read_block(from, to) } else { none })
+      Loaded.block(if lots_csv is some(opened) { opened.read_block(from, to) } else { none })
   })
 
   :other_files(unfinished) = loaded.remove(0) else panic("that's the first job")
   var plant = unfinished
-  is_whole = source is some(opened) and opened.is_unchanged()
+  is_whole = lots_csv is some(opened) and opened.is_unchanged()
   quick = if is_whole { checked_lots(loaded, plant) } else { none }
   plant.lots = quick else {
     whole = open(lots.file_name, file => io.read_text("{folder}/{file}"))
@@ -192,22 +192,22 @@ fn checked_lots(take loaded: List<Loaded>, plant: Factory) -> Lots? {
 
 // lots.csv, if it's a regular file that starts with its header. Nothing here reports a failure,
 // since the file is then read again in the plain way, after any mistake in the other files.
-type Source { file: io.File, stat: io.Stat, header: Header }
+type LotsFile { file: io.File, stat: io.Stat, header: Header }
 
-fn Source.open(path: Path) -> Source? {
+fn LotsFile.open(path: Path) -> LotsFile? {
   {
     if (try io.stat(path)).kind != :file { return none }
     file = io.open(path)
     stat = file.stat()
     start = try file.read_exact(0, min(stat.size, 4096))
-    some(Source { file, stat, header: try Header.of<LotRow>(start) })
+    some(LotsFile { file, stat, header: try Header.of<LotRow>(start) })
   } catch _ {
     none
   }
 }
 
 // The blocks are equal, and a large file's can be shared evenly among four cores.
-fn Source.jobs(self) -> List<Job> {
+fn LotsFile.jobs(self) -> List<Job> {
   first = @header.line.size
   size = @stat.size - first
   count = if size < min_shared_bytes { 1 } else { size.ceil_div(block_bytes).round_up(4) }
@@ -215,7 +215,7 @@ fn Source.jobs(self) -> List<Job> {
   List.filled_by(count, block => Job.block(first + block * each, first + (block + 1) * each))
 }
 
-fn Source.read_block(self, from: Size, to: Size) -> Draft? {
+fn LotsFile.read_block(self, from: Size, to: Size) -> Draft? {
   piece_size = min(sheet.piece_bytes, @stat.size)
   lots_file.read_block(
     @header,
@@ -228,6 +228,6 @@ fn Source.read_block(self, from: Size, to: Size) -> Draft? {
   }
 }
 
-fn Source.is_unchanged(self) -> Bool {
+fn LotsFile.is_unchanged(self) -> Bool {
   (@file.stat() == @stat) catch _ { false }
 }

@@ -69,12 +69,12 @@ fn choose(evidence: Evidence, max_requests: Size, cohort_size: Size, search: Sea
   )
 
   var made = Plan { rescuable_duty: cohorts.sum(each => each.tally.open_duty) }
-  var standings = Standings.new(evidence, cohorts)
+  var scores = Scores.new(evidence, cohorts)
   while made.requests.size < max_requests {
-    sources = next_request(evidence, by_season, cohorts, standings, requested, search) else break
+    sources = next_request(evidence, by_season, cohorts, scores, requested, search) else break
     var request = Request { sources }
     requested.extend(request.sources)
-    affected = standings.cohorts_lacking(request.sources)
+    affected = scores.cohorts_lacking(request.sources)
     recounted = parallel.map(affected, number => {
       var each = cohorts[number]
       each.count(evidence, by_season[each.product], requested, search)
@@ -83,8 +83,8 @@ fn choose(evidence: Evidence, max_requests: Size, cohort_size: Size, search: Sea
 
     for position, each in take recounted {
       number = affected[position]
-      standings.add(number, cohorts[number], -1)
-      standings.add(number, each, 1)
+      scores.add(number, cohorts[number], -1)
+      scores.add(number, each, 1)
       request.lots += each.tally.rescued_lots
       request.duty += each.tally.rescued_duty
       for gap, source in evidence.recipes[each.product].gap_sources {
@@ -106,19 +106,19 @@ fn next_request(
   evidence: Evidence,
   by_season: [Seasons],
   cohorts: [Cohort],
-  standings: Standings,
+  scores: Scores,
   requested: Set<Size>,
   search: Search?,
 ) -> Sources? {
-  proved require standings.are_of(evidence.recipes)
+  proved require scores.are_of(evidence.recipes)
   claim if result is some(sources) { are_gaps(sources, evidence.recipes) }
 
-  shortlist = standings.shortlist(evidence, cohorts)
+  shortlist = scores.shortlist(evidence, cohorts)
   if shortlist.size < 2 { return shortlist.first() }
 
   var best = Offer { sources: [], duty: 0 }
   for sources in shortlist {
-    duties = parallel.map(standings.cohorts_lacking(sources), number => {
+    duties = parallel.map(scores.cohorts_lacking(sources), number => {
       each = cohorts[number]
       each.duty_rescued(evidence, by_season[each.product], requested, sources, search)
     })
@@ -161,47 +161,48 @@ fn cohorts_of(evidence: Evidence, usual_size: Size) -> List<Cohort> {
   cohorts
 }
 
-data Place { cohort: u32, gap: u32 }
+// One cohort, and a source's position among its product's gaps.
+data CohortGap { cohort: u32, gap: u32 }
 
 // One source's totals over all the cohorts. Every recipe has its gaps in the same order, so a set
 // starts with the same source in each, and rescues at most that source's `bound` per declaration.
-data Standing { source: Size, single: i128 = 0, bound: i128 = 0, places: List<Place> = [] }
+data Score { source: Size, single: i128 = 0, bound: i128 = 0, lacked_in: List<CohortGap> = [] }
 
-// There's a standing for each source that any lot lacks.
-type Standings {
-  list: List<Standing> = [],
+// There's a score for each source that any lot lacks.
+type Scores {
+  list: List<Score> = [],
   by_source: List<u32?>,
   by_gap: List<List<u32>> = [],  // For each cohort.
 }
 
-spec fn Standings.are_of(self, recipes: [Recipe]) -> Bool {
-  every standing in @list { is_gap(standing.source, recipes) }
+spec fn Scores.are_of(self, recipes: [Recipe]) -> Bool {
+  every score in @list { is_gap(score.source, recipes) }
 }
 
-fn Standings.new(evidence: Evidence, cohorts: [Cohort]) -> Standings {
+fn Scores.new(evidence: Evidence, cohorts: [Cohort]) -> Scores {
   claim result.are_of(evidence.recipes)
 
-  var standings = Standings { by_source: List.filled(evidence.plant.catalog.sources.size, none) }
+  var scores = Scores { by_source: List.filled(evidence.plant.catalog.sources.size, none) }
   for number, each in cohorts {
     var positions = List<u32>()
     for gap, source in evidence.recipes[each.product].gap_sources {
-      position = standings.by_source[source] else u32(standings.list.size)
-      if position == standings.list.size { standings.list.push(Standing { source }) }
-      standings.by_source[source] = position
-      standings.list[position].places.push(Place { cohort: u32(number), gap: u32(gap) })
+      position = scores.by_source[source] else u32(scores.list.size)
+      if position == scores.list.size { scores.list.push(Score { source }) }
+      scores.by_source[source] = position
+      scores.list[position].lacked_in.push(CohortGap { cohort: u32(number), gap: u32(gap) })
       positions.push(position)
     }
 
-    standings.by_gap.push(positions)
-    standings.add(number, each, 1)
+    scores.by_gap.push(positions)
+    scores.add(number, each, 1)
   }
 
-  standings
+  scores
 }
 
-fn Standings.add(edit self, number: Int, counted: Cohort, sign: Int) {
+fn Scores.add(edit self, number: Int, counted: Cohort, sign: Int) {
   claim @list.size == (old @list).size
-    and every at, standing in @list { standing.source == (old @list)[at].source }
+    and every at, score in @list { score.source == (old @list)[at].source }
 
   for gap, position in @by_gap[number] {
     @list[position].single += sign * counted.tally.singles[gap]
@@ -209,10 +210,10 @@ fn Standings.add(edit self, number: Int, counted: Cohort, sign: Int) {
   }
 }
 
-fn Standings.cohorts_lacking(self, sources: Sources) -> List<Int> {
+fn Scores.cohorts_lacking(self, sources: Sources) -> List<Int> {
   var numbers = sources.flat_map(source => {
-    @list[@by_source[source] else panic("a remedy is made of gaps")].places.map(
-      place => Int(place.cohort)
+    @list[@by_source[source] else panic("a remedy is made of gaps")].lacked_in.map(
+      lacked => Int(lacked.cohort)
     )
   })
 
@@ -234,21 +235,21 @@ fn Offer.consider(edit self, sources: Sources, duty: i128) {
 // The sets that have one outline, by cohort and number, and their duty in all.
 data Lookalikes { size: Size, duty: i128 = 0, sets: List<(u32, u32)> = [] }
 
-// Considers the sets that start at these places. Each lot may have its own set of thousands of
+// Considers the sets that start with these gaps. Each lot may have its own set of thousands of
 // sources, so it only lists the sources of those whose outlines have enough duty to win.
-fn Offer.consider_sets(edit self, evidence: Evidence, cohorts: [Cohort], places: [Place]) {
+fn Offer.consider_sets(edit self, evidence: Evidence, cohorts: [Cohort], lacked_in: [CohortGap]) {
   proved require are_gaps(@sources, evidence.recipes)
   claim are_gaps(@sources, evidence.recipes)
 
   var by_outline = Map<Outline, Lookalikes>()
-  for place in places {
-    tally = cohorts[place.cohort].tally
+  for lacked in lacked_in {
+    tally = cohorts[lacked.cohort].tally
     for set, first in tally.first_gaps {
-      if first != place.gap { continue }
+      if first != lacked.gap { continue }
       outline = tally.outlines[set]
       edit alike = by_outline.get_or_insert(outline, Lookalikes { size: outline.size })
       alike.duty += tally.set_duties[set]
-      alike.sets.push((place.cohort, u32(set)))
+      alike.sets.push((lacked.cohort, u32(set)))
     }
   }
 
@@ -276,7 +277,7 @@ fn Offer.consider_sets(edit self, evidence: Evidence, cohorts: [Cohort], places:
 }
 
 // The best remedy of all the lots, and that of the product with the most duty left to rescue.
-fn Standings.shortlist(self, evidence: Evidence, cohorts: [Cohort]) -> List<Sources> {
+fn Scores.shortlist(self, evidence: Evidence, cohorts: [Cohort]) -> List<Sources> {
   proved require @are_of(evidence.recipes)
   claim every sources in result { are_gaps(sources, evidence.recipes) }
 
@@ -284,7 +285,7 @@ fn Standings.shortlist(self, evidence: Evidence, cohorts: [Cohort]) -> List<Sour
   by_product = cohorts.chunks_by(each => each.product)
   largest = by_product.min_by(own => -own.sum(each => each.tally.open_duty))
     else panic("some lot has a remedy")
-  other = Standings.new(evidence, largest).best(evidence, largest) else panic("its lots have one")
+  other = Scores.new(evidence, largest).best(evidence, largest) else panic("its lots have one")
 
   // A single source is a remedy of every lot that it rescues, so it has had its chance.
   if other.size == 1 or other == overall { [overall] } else { [overall, other] }
@@ -292,25 +293,25 @@ fn Standings.shortlist(self, evidence: Evidence, cohorts: [Cohort]) -> List<Sour
 
 // The remedy with the most duty per declaration, counting just the lots that it's a remedy of. A
 // set may rescue others too.
-fn Standings.best(self, evidence: Evidence, cohorts: [Cohort]) -> Sources? {
+fn Scores.best(self, evidence: Evidence, cohorts: [Cohort]) -> Sources? {
   proved require @are_of(evidence.recipes)
   claim if result is some(sources) { are_gaps(sources, evidence.recipes) }
 
   var best = Offer { sources: [], duty: 0 }
-  for standing in @list {
-    if standing.single >= max(best.duty, 1) { best.consider([standing.source], standing.single) }
+  for score in @list {
+    if score.single >= max(best.duty, 1) { best.consider([score.source], score.single) }
   }
 
   var contenders = List<Int>()
-  for position, standing in @list {
-    if standing.bound > best.duty { contenders.push(position) }
+  for position, score in @list {
+    if score.bound > best.duty { contenders.push(position) }
   }
 
   contenders.sort_by(position => -@list[position].bound)
   for position in contenders {
-    standing = @list[position]
-    if standing.bound * best.sources.size < best.duty { break }
-    best.consider_sets(evidence, cohorts, standing.places)
+    score = @list[position]
+    if score.bound * best.sources.size < best.duty { break }
+    best.consider_sets(evidence, cohorts, score.lacked_in)
   }
 
   if best.duty == 0 { none } else { best.sources }
