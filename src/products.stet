@@ -304,10 +304,10 @@ fn purchases_for(
   claim if succeeds { are_in_order(result, catalog.currencies.size) }
 
   needs = by_supply(lists.roll_up(product), days, catalog)
-  currencies = needs.map(need => catalog.supplies[need.part].currency)
+  currencies = needs.map(need => catalog.supplies[need.supply].currency)
   by_currency = Grouping.of(currencies, catalog.currencies.size)
   prove every at, need in needs {
-    catalog.supplies.get(need.part) is some(supply) and supply.currency == currencies[at]
+    catalog.supplies.get(need.supply) is some(supply) and supply.currency == currencies[at]
   }
 
   var purchases = List<Purchases>()
@@ -338,8 +338,7 @@ fn purchases_for(
       }
     } by {
       next_currency(needs, currencies, currency, values)
-      prove parts_lists.picked(needs, members)
-        == positions.map(at => parts_lists.need_at(needs, at))
+      prove picked(needs, members) == positions.map(at => need_at(needs, at))
       prove cover(before, below(needs, currencies, currency), values, weights)
     }
   }
@@ -348,18 +347,21 @@ fn purchases_for(
   purchases
 }
 
-// Repeats each need for every supply of its part that's in use on one of the days, with the
-// supply's number in place of the part's.
-fn by_supply(needs: [Need], days: Cover, catalog: Catalog) -> List<Need> {
+// The quantity is that of the whole part, before the supply's share is taken.
+data SupplyNeed { supply: Size, quantity: Fine }
+
+// Repeats each need for every supply of its part that's in use on one of the days.
+fn by_supply(needs: [Need], days: Cover, catalog: Catalog) -> List<SupplyNeed> {
   claim every values: Values {
     every shared: Values {
       if is_shared(values, shared, catalog) and is_confined(shared, days, catalog) {
-        shared.least(result) == values.least(needs) and shared.most(result) == values.most(needs)
+        least_worth(result, shared) == values.least(needs)
+          and most_worth(result, shared) == values.most(needs)
       }
     }
   }
 
-  var found = List<Need>()
+  var found = List<SupplyNeed>()
   found.reserve(needs.size)
   for need in needs {
     repeat(need.quantity, catalog.parts[need.part], days, catalog, edit found)
@@ -373,32 +375,32 @@ inline fn repeat(
   part: Part,
   days: Cover,
   catalog: Catalog,
-  edit found: List<Need>,
+  edit found: List<SupplyNeed>,
 ) {
   claim every shared: Values {
     if is_confined(shared, days, catalog) {
-      shared.least(found)
-          == shared.least(old found) + quantity.low * worth(shared, part.first, part.end)
-        and shared.most(found)
-          == shared.most(old found) + quantity.high * worth(shared, part.first, part.end)
+      least_worth(found, shared)
+          == least_worth(old found, shared) + quantity.low * worth(shared, part.first, part.end)
+        and most_worth(found, shared)
+          == most_worth(old found, shared) + quantity.high * worth(shared, part.first, part.end)
     }
   }
 
   for supply in part.first..part.end {
     invariant every shared: Values {
       if is_confined(shared, days, catalog) {
-        shared.least(found)
-            == shared.least(old found) + quantity.low * worth(shared, part.first, supply)
-          and shared.most(found)
-            == shared.most(old found) + quantity.high * worth(shared, part.first, supply)
+        least_worth(found, shared)
+            == least_worth(old found, shared) + quantity.low * worth(shared, part.first, supply)
+          and most_worth(found, shared)
+            == most_worth(old found, shared) + quantity.high * worth(shared, part.first, supply)
       }
     }
 
-    if days.meets(catalog.supplies[supply].days) { found.push(Need { part: supply, quantity }) }
+    if days.meets(catalog.supplies[supply].days) { found.push(SupplyNeed { supply, quantity }) }
   }
 }
 
-inline fn materials_for(needs: [Need], positions: [u32], catalog: Catalog) -> List<Material> {
+inline fn materials_for(needs: [SupplyNeed], positions: [u32], catalog: Catalog) -> List<Material> {
   claim if succeeds {
     result.size == positions.size and every at, position in positions {
       position < needs.size and is_cost_of(result[at], needs[position], catalog)
@@ -410,9 +412,9 @@ inline fn materials_for(needs: [Need], positions: [u32], catalog: Catalog) -> Li
       every weights: Values {
         if is_priced(values, weights, catalog) {
           least_cost(result, weights) * per_trillionth
-              <= values.least(parts_lists.picked(needs, positions))
+              <= least_worth(picked(needs, positions), values)
             and most_cost(result, weights) * per_trillionth
-              >= values.most(parts_lists.picked(needs, positions))
+              >= most_worth(picked(needs, positions), values)
         }
       }
     }
@@ -427,9 +429,9 @@ inline fn materials_for(needs: [Need], positions: [u32], catalog: Catalog) -> Li
     }
 
     need = needs[position]
-    supply = catalog.supplies[need.part]
+    supply = catalog.supplies[need.supply]
     materials.push(Material {
-      supply: u32(need.part),
+      supply: u32(need.supply),
       source: supply.source,
       days: supply.days,
       cost: need.quantity.priced(supply.price, supply.share),
@@ -440,13 +442,13 @@ inline fn materials_for(needs: [Need], positions: [u32], catalog: Catalog) -> Li
     every weights: Values {
       if is_priced(values, weights, catalog) {
         least_cost(materials, weights) * per_trillionth
-            <= values.least(parts_lists.picked(needs, positions))
+            <= least_worth(picked(needs, positions), values)
           and most_cost(materials, weights) * per_trillionth
-            >= values.most(parts_lists.picked(needs, positions))
+            >= most_worth(picked(needs, positions), values)
       }
     }
   } by {
-    costs_add_up(materials, parts_lists.picked(needs, positions), catalog, values, weights)
+    costs_add_up(materials, picked(needs, positions), catalog, values, weights)
   }
 
   materials

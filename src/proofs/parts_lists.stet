@@ -16,11 +16,11 @@ spec fn worth(values: Values, list: [Entry]) -> Int {
   list.sum(entry => entry.quantity.units * values.component(entry.component))
 }
 
-pub spec fn need_at(needs: [Need], position: Int) -> Need {
+spec fn need_at(needs: [Need], position: Int) -> Need {
   needs.get(position) else Need { part: 0, quantity: Fine { low: 0, high: 0 } }
 }
 
-pub spec fn picked(needs: [Need], order: [u32]) -> [Need] {
+spec fn picked(needs: [Need], order: [u32]) -> [Need] {
   order.map(position => need_at(needs, position))
 }
 

@@ -1,9 +1,26 @@
 // Why a product's purchases have all of its needs, each at its price.
 part of products
 
-spec fn is_cost_of(material: Material, need: Need, catalog: Catalog) -> Bool {
-  material.supply == need.part
-    and catalog.supplies.get(need.part) is some(supply)
+// What the needs are worth by their lower bounds, and by their upper ones, in trillionths.
+spec fn least_worth(needs: [SupplyNeed], by_supply: Values) -> Int {
+  needs.sum(need => need.quantity.low * by_supply.part(need.supply))
+}
+
+spec fn most_worth(needs: [SupplyNeed], by_supply: Values) -> Int {
+  needs.sum(need => need.quantity.high * by_supply.part(need.supply))
+}
+
+spec fn need_at(needs: [SupplyNeed], position: Int) -> SupplyNeed {
+  needs.get(position) else SupplyNeed { supply: 0, quantity: Fine { low: 0, high: 0 } }
+}
+
+spec fn picked(needs: [SupplyNeed], order: [u32]) -> [SupplyNeed] {
+  order.map(position => need_at(needs, position))
+}
+
+spec fn is_cost_of(material: Material, need: SupplyNeed, catalog: Catalog) -> Bool {
+  material.supply == need.supply
+    and catalog.supplies.get(need.supply) is some(supply)
     and material.source == supply.source
     and material.days == supply.days
     and material.cost.low * per_trillionth
@@ -14,29 +31,29 @@ spec fn is_cost_of(material: Material, need: Need, catalog: Catalog) -> Bool {
 
 proof fn one_cost(
   material: Material,
-  need: Need,
+  need: SupplyNeed,
   catalog: Catalog,
   values: Values,
   weights: Values,
 ) {
   require is_cost_of(material, need, catalog), is_priced(values, weights, catalog)
   claim material.cost.low * weights.part(material.supply) * per_trillionth
-    <= need.quantity.low * values.part(need.part)
+    <= need.quantity.low * values.part(need.supply)
   claim material.cost.high * weights.part(material.supply) * per_trillionth
-    >= need.quantity.high * values.part(need.part)
+    >= need.quantity.high * values.part(need.supply)
 }
 
 proof fn costs_add_up(
   materials: [Material],
-  needs: [Need],
+  needs: [SupplyNeed],
   catalog: Catalog,
   values: Values,
   weights: Values,
 ) {
   require materials.size == needs.size, is_priced(values, weights, catalog)
   require every at, need in needs { is_cost_of(materials[at], need, catalog) }
-  claim least_cost(materials, weights) * per_trillionth <= values.least(needs)
-  claim most_cost(materials, weights) * per_trillionth >= values.most(needs)
+  claim least_cost(materials, weights) * per_trillionth <= least_worth(needs, values)
+  claim most_cost(materials, weights) * per_trillionth >= most_worth(needs, values)
 
   if needs.size > 0 {
     last = needs.size - 1
@@ -45,39 +62,40 @@ proof fn costs_add_up(
   }
 }
 
-spec fn cover(purchases: [Purchases], needs: [Need], values: Values, weights: Values) -> Bool {
+spec fn cover(
+  purchases: [Purchases],
+  needs: [SupplyNeed],
+  values: Values,
+  weights: Values,
+) -> Bool {
   purchases.sum(bought => least_cost(bought.materials, weights)) * per_trillionth
-      <= values.least(needs)
+      <= least_worth(needs, values)
     and purchases.sum(bought => most_cost(bought.materials, weights)) * per_trillionth
-      >= values.most(needs)
+      >= most_worth(needs, values)
 }
 
 // The needs whose currencies come before this one.
-spec fn below(needs: [Need], currencies: [u32], currency: Int) -> [Need] {
+spec fn below(needs: [SupplyNeed], currencies: [u32], currency: Int) -> [SupplyNeed] {
   claim if currency <= 0 { result.size == 0 }
 
   last = currencies.last() else return []
   earlier = below(needs, currencies[..currencies.size - 1], currency)
-  if last < currency {
-    earlier + [parts_lists.need_at(needs, currencies.size - 1)]
-  } else {
-    earlier
-  }
+  if last < currency { earlier + [need_at(needs, currencies.size - 1)] } else { earlier }
 }
 
-proof fn next_currency(needs: [Need], currencies: [u32], currency: Int, values: Values) {
-  spec added = grouping.positions_of(currencies, currency).map(at => parts_lists.need_at(needs, at))
-  claim values.least(below(needs, currencies, currency + 1))
-    == values.least(below(needs, currencies, currency)) + values.least(added)
-  claim values.most(below(needs, currencies, currency + 1))
-    == values.most(below(needs, currencies, currency)) + values.most(added)
+proof fn next_currency(needs: [SupplyNeed], currencies: [u32], currency: Int, values: Values) {
+  spec added = grouping.positions_of(currencies, currency).map(at => need_at(needs, at))
+  claim least_worth(below(needs, currencies, currency + 1), values)
+    == least_worth(below(needs, currencies, currency), values) + least_worth(added, values)
+  claim most_worth(below(needs, currencies, currency + 1), values)
+    == most_worth(below(needs, currencies, currency), values) + most_worth(added, values)
 
   if currencies.size > 0 {
     next_currency(needs, currencies[..currencies.size - 1], currency, values)
   }
 }
 
-proof fn all_are_below(needs: [Need], currencies: [u32], count: Int) {
+proof fn all_are_below(needs: [SupplyNeed], currencies: [u32], count: Int) {
   require currencies.size <= needs.size, every currency in currencies { currency < count }
   claim below(needs, currencies, count) == needs[..currencies.size]
 
