@@ -4,6 +4,7 @@ import ./costing {
   basket_cents, converted, counts_as, is_regional, part_cents, parts_cents, rate_on,
 }
 import ./cover { Cover }
+import ./fine { per_cent }
 import ./lots { Lot }
 import ./parts_lists { PartsLists, Values }
 import ./products { Material, Purchases, Valuation, least_cost, most_cost }
@@ -95,8 +96,6 @@ pub proof fn a_lot_that_qualifies_would_with_no_rounding(
     own,
   })
 }
-
-const per_cent = 1_000_000_000_000_000_000
 
 proof fn part_is_bounded(material: Material, scale: Int, fineness: Int) {
   require scale >= 0, fineness > 0

@@ -10,10 +10,7 @@ import ./money { hundred_percent }
 import ./floats
 import ./lines
 import ./rules { Method, Rule, Sums, Totals, Verdict }
-
-const lanes = 16
-
-type Row = [F64; lanes]
+import ./vectors { Floats, lanes }
 
 // Up to this, a slack is out by less than a tenth. In a larger lot a shifted amount may be a cent
 // out, so the lanes only rule steps out, and the plain version gives the verdicts.
@@ -83,7 +80,7 @@ fn bar(threshold: Int?) -> Bar {
   Bar { threshold: F64(permitted), handicap: 0.0 }
 }
 
-data Slacks { build_down: Row, build_up: Row, net_cost: Row }
+data Slacks { build_down: Floats, build_up: Floats, net_cost: Floats }
 
 // The slacks by build-down, build-up and net cost.
 inline fn Terms.slacks_at(self, scale: F64) -> (F64, F64, F64) {
@@ -123,14 +120,14 @@ inline fn Terms.slacks(
 }
 
 // Has a bit for each lane where `a` is at least `b`, if each stands for the nearest whole number.
-inline fn at_least(a: Row, b: Row) -> u32 {
+inline fn at_least(a: Floats, b: Floats) -> u32 {
   claim result < 1 << lanes
   claim every k in 0..lanes { has_lane(result, k) == (a[k] + 0.5 >= b[k]) }
 
   u32(masks.bitmask_x16(k => a[k] + 0.5 >= b[k]))
 }
 
-inline fn larger(a: Row, b: Row) -> Row {
+inline fn larger(a: Floats, b: Floats) -> Floats {
   claim every k in 0..lanes {
     identical(result[k], if a[k] > b[k] { a[k] } else { b[k] })
   }
@@ -143,7 +140,7 @@ inline fn larger(a: Row, b: Row) -> Row {
   row
 }
 
-inline fn Slacks.best(self) -> Row { larger(larger(@build_down, @build_up), @net_cost) }
+inline fn Slacks.best(self) -> Floats { larger(larger(@build_down, @build_up), @net_cost) }
 
 // The verdicts of all the lanes, with a bit for each.
 data Choices { qualifies: u32, build_down_is_best: u32, build_up_is_best: u32 }
