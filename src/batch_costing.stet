@@ -13,6 +13,7 @@ import ./floats
 import ./lots { Batch, Block, Lot }
 import ./market { Market, float_rate, is_converted }
 import ./money { Bounds, max_lot_cents }
+import ./precision
 import ./products { Material, Product, Purchases }
 import ./recipe { Recipe, Run }
 import ./rules { Sums, Totals }

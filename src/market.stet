@@ -3,7 +3,7 @@ import ./catalog { Catalog, Currency }
 import ./factory { Factory }
 import ./lots
 import ./money { max_lot_cents }
-import ./recipe { has_digits }
+import ./precision { has_digits }
 import ./vectors { Floats, Ints, Lane, floats_round_to_nearest, lanes }
 
 pub type Market {
@@ -75,7 +75,7 @@ fn most_digit_bits(rates: [Int]) -> Int {
 
   var most = 0
   for rate in rates {
-    bits = recipe.digit_bits(rate)
+    bits = precision.digit_bits(rate)
 
     most = max(most, bits)
   }

@@ -1,7 +1,7 @@
 // One part's rows as CSV, with the number of lots that use each.
 import time { Date }
 import ./calendar { always }
-import ./export { escaped }
+import ./escaping { escaped }
 import ./factory { Factory }
 import ./money { Hundredths }
 import ./supplies { Supply }

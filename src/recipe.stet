@@ -8,6 +8,7 @@ import ./declarations { History, Standing, Stretch }
 import ./factory { Factory }
 import ./grouping
 import ./lots
+import ./precision { wide_digit_bits }
 import ./products { Material, Product, Purchases }
 
 // A term is one material, over a stretch of days in which it stays regional or stays foreign.
@@ -314,13 +315,6 @@ fn Term.of(trillionths: i128, days: Days, material: Int) -> Term {
   }
 }
 
-pub fn wide_digit_bits(number: i128) -> u8 {
-  claim never panics
-  claim result == 128 or has_digits(number, result)
-
-  if Int.of(number) is some(narrow) and narrow >= 0 { digit_bits(narrow) } else { 128 }
-}
-
 // It converts the two halves, since the prover doesn't know how a whole i128 is rounded.
 pub fn cents(trillionths: i128) -> F64 {
   high = Int.of(trillionths >> 62) else return F64(trillionths) / 1e18
@@ -328,39 +322,6 @@ pub fn cents(trillionths: i128) -> F64 {
 }
 
 pub fn cents_of_halves(high: Int, low: Int) -> F64 { (F64(high) * F64(1 << 62) + F64(low)) / 1e18 }
-
-// How many bits a number needs, without the zeros at its end.
-pub fn digit_bits(number: Int) -> u8 {
-  require number >= 0
-  claim never panics
-  claim terminates
-  claim has_digits(number, result)
-
-  var digits = number
-  spec var zeros = 0
-  while digits != 0 and digits % 10 == 0 {
-    decreases digits
-
-    digits /= 10
-    spec zeros += 1
-  }
-
-  bits = u8(u64(digits).bit_width())
-  prove Digits { value: digits, zeros }.make(number, bits)
-  bits
-}
-
-pub spec data Digits { value: Int, zeros: Int }
-
-pub spec fn Digits.make(self, number: Int, bits: Int) -> Bool {
-  bits >= 0 and @zeros >= 0 and 0 <= @value < 1 << bits and @value * 10.power(@zeros) == number
-}
-
-pub spec fn has_digits(number: Int, bits: Int) -> Bool {
-  any digits: Digits { digits.make(number, bits) }
-}
-
-expect [0, 1, 1000, 25_500, 256].map(digit_bits) == [0, 1, 1, 8, 9]
 
 // The terms that a run stands for.
 pub spec fn Recipe.terms(self, run: Run, all_days: Days) -> [Term] {

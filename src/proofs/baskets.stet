@@ -190,7 +190,7 @@ proof fn runs_fit(
   run_adds_up(case, bought, made_of, basket, true)
   run_adds_up(case, bought, made_of, basket, false)
   prove market.quote(basket.currency, batch.dates[case.lane]) == rate
-  prove recipe.Digits { value: case.lot.units, zeros: 0 }.make(case.lot.units, sizes.unit_bits)
+  prove precision.Digits { value: case.lot.units, zeros: 0 }.make(case.lot.units, sizes.unit_bits)
   digits_multiply(
     case.lot.units,
     sizes.unit_bits,

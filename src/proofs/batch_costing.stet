@@ -53,7 +53,7 @@ spec fn RunCase.has_term(self, made_of: Recipe, run: Run, term: Int) -> Bool {
   trillionths = if @regional { material.cost.low } else { material.cost.high }
   made_of.costs.get(term) is some(cost)
     and identical(cost, recipe.cents(trillionths))
-    and made_of.digit_bits.get(term) == recipe.wide_digit_bits(trillionths)
+    and made_of.digit_bits.get(term) == precision.wide_digit_bits(trillionths)
     and if applies(made_of, run, term, @lot.day) {
       @lot.rate >= 1 and material.cost.high * (@lot.units * @lot.rate) <= max_lot_cents * per_cent
     }
@@ -85,7 +85,7 @@ spec fn RunCase.fits(
     and identical(rounding, if @regional { round_down } else { round_up })
     and (spare_bits < 0
       or (spare_bits <= exact_bits
-        and recipe.has_digits(@lot.units * @lot.rate, exact_bits - spare_bits)))
+        and precision.has_digits(@lot.units * @lot.rate, exact_bits - spare_bits)))
 }
 
 // What has been added to `whole_numbers`.
@@ -171,29 +171,29 @@ proof fn rounds_up(high: Int, low: Int, units: Int, rate: Int, cents: Int, gap: 
 }
 
 proof fn digits_multiply(a: Int, a_bits: Int, b: Int, b_bits: Int, bits: Int) {
-  require recipe.has_digits(a, a_bits), recipe.has_digits(b, b_bits), a_bits + b_bits <= bits
-  claim recipe.has_digits(a * b, bits)
+  require precision.has_digits(a, a_bits), precision.has_digits(b, b_bits), a_bits + b_bits <= bits
+  claim precision.has_digits(a * b, bits)
 
-  prove every x: recipe.Digits {
-    every y: recipe.Digits {
-      if x.make(a, a_bits) and y.make(b, b_bits) { recipe.has_digits(a * b, bits) }
+  prove every x: precision.Digits {
+    every y: precision.Digits {
+      if x.make(a, a_bits) and y.make(b, b_bits) { precision.has_digits(a * b, bits) }
     }
   } by {
     power_of_sum(10, x.zeros, y.zeros)
     prove x.value * y.value < (1 << a_bits) * (1 << b_bits)
-    prove recipe.Digits { value: x.value * y.value, zeros: x.zeros + y.zeros }.make(a * b, bits)
+    prove precision.Digits { value: x.value * y.value, zeros: x.zeros + y.zeros }.make(a * b, bits)
   }
 }
 
 // A cost with few digits is either on a whole cent or well clear of it.
 proof fn few_digits_leave_a_gap(exact: Int, cents: Int, gap: Int) {
-  require recipe.has_digits(exact, exact_bits),
+  require precision.has_digits(exact, exact_bits),
     gap > 0,
     gap == cents * per_cent - exact or gap == exact - cents * per_cent
   require exact <= max_lot_cents * per_cent
   claim exact < gap * (1 << exact_bits) or gap >= per_cent
 
-  prove every digits: recipe.Digits {
+  prove every digits: precision.Digits {
     if digits.make(exact, exact_bits) { exact < gap * (1 << exact_bits) or gap >= per_cent }
   } by {
     unit = 10.power(digits.zeros)
@@ -228,7 +228,8 @@ proof fn part_is_around(material: Material, lot: Scaling, regional: Bool, has_fe
   require lot.units >= 1,
     lot.rate >= 1,
     material.cost.high * (lot.units * lot.rate) <= max_lot_cents * per_cent
-  require not has_few_digits or recipe.has_digits(trillionths * (lot.units * lot.rate), exact_bits)
+  require not has_few_digits
+    or precision.has_digits(trillionths * (lot.units * lot.rate), exact_bits)
 
   claim are_around(above, below, cents)
   claim if has_few_digits {
@@ -255,7 +256,7 @@ proof fn regional_is_around(
   spec above = estimate(cost, units, rate, 1.0 + nudge, round_down)
 
   require is_cost(high, low, units, rate, cents), cents * per_cent <= exact < (cents + 1) * per_cent
-  require not has_few_digits or recipe.has_digits(exact, exact_bits)
+  require not has_few_digits or precision.has_digits(exact, exact_bits)
 
   claim are_around(above, estimate(cost, units, rate, 1.0 - nudge, round_down), cents)
   claim if has_few_digits { are_around(above, above, cents) }
@@ -279,7 +280,7 @@ proof fn foreign_is_around(
   require is_cost(high, low, units, rate, cents),
     cents >= 1,
     (cents - 1) * per_cent < exact <= cents * per_cent
-  require not has_few_digits or recipe.has_digits(exact, exact_bits)
+  require not has_few_digits or precision.has_digits(exact, exact_bits)
 
   claim are_around(estimate(cost, units, rate, 1.0 + nudge, round_up), below, cents)
   claim if has_few_digits { are_around(below, below, cents) }
