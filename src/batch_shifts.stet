@@ -12,7 +12,7 @@ import ./catalog { home_currency }
 import ./costing { Costing }
 import ./ladder { Direction, Flip, Step, shifted }
 import ./floats
-import ./lines
+import ./unrounded_slack
 import ./money { max_lot_cents }
 import ./rules { Method, Rule, Sums, Totals, Verdict }
 import ./shifts { Driver, TippingPoint, is_tipped, is_tipping_point, moved_by }

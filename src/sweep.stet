@@ -8,7 +8,7 @@ import masks
 import ./ladder { Flip, Ladder, Step, plain_first_flip, plain_verdicts }
 import ./money { hundred_percent }
 import ./floats
-import ./lines
+import ./unrounded_slack
 import ./rules { Method, Rule, Sums, Totals, Verdict }
 import ./vectors { Floats, lanes }
 

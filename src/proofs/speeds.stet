@@ -756,7 +756,7 @@ proof fn forecast_is_right(
   claim is_forecast(forecast(room, slope, steps, direction), rule, method, after, size_of(whole))
 
   if rule.permits(method) {
-    lines.slack_follows_line(rule, method, whole, moving, direction.sign * step)
+    unrounded_slack.slack_follows_line(rule, method, whole, moving, direction.sign * step)
     line_is_near(
       room,
       rule.slack(method, whole),

@@ -371,10 +371,18 @@ proof fn method_keeps_its_side(
   (whole, moving, sign) = (ladder.whole(), ladder.moving.sums(), ladder.direction.sign)
   clears_allowance(at_first, rule, method, ladder.sums_at(first), fits_in_lanes(ladder))
   clears_allowance(at_last, rule, method, ladder.sums_at(last), fits_in_lanes(ladder))
-  lines.slack_follows_line(rule, method, whole, moving, sign * first)
-  lines.slack_follows_line(rule, method, whole, moving, sign * step)
-  lines.slack_follows_line(rule, method, whole, moving, sign * last)
-  lines.line_is_straight(rule, method, whole, moving, sign * first, sign * step, sign * last)
+  unrounded_slack.slack_follows_line(rule, method, whole, moving, sign * first)
+  unrounded_slack.slack_follows_line(rule, method, whole, moving, sign * step)
+  unrounded_slack.slack_follows_line(rule, method, whole, moving, sign * last)
+  unrounded_slack.line_is_straight(
+    rule,
+    method,
+    whole,
+    moving,
+    sign * first,
+    sign * step,
+    sign * last,
+  )
 }
 
 proof fn clears_allowance(found: F64, rule: Rule, method: Method, sums: Sums, is_small: Bool) {
