@@ -104,18 +104,6 @@ pub data Flip { step: Step, verdict: Verdict }
 // Every step has to be tried, since a lot that fails at one can qualify again at a later one, by
 // another method or by the luck of rounding.
 pub fn plain_first_flip(ladder: Ladder, reach: Step) -> Flip? {
-  claim if result is some(flip) {
-    flip.step <= reach
-      and flip.verdict == ladder.verdict_at(flip.step)
-      and ladder.qualifies_at(flip.step) != ladder.qualifies_at(0)
-  }
-
-  claim every step in 0..=reach {
-    if ladder.qualifies_at(step) != ladder.qualifies_at(0) {
-      result is some(flip) and flip.step <= step
-    }
-  }
-
   claim ladder.has_first_flip(result, reach)
 
   prove ladder.sums_at(0) == ladder.whole()
