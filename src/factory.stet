@@ -9,7 +9,9 @@ import ./lots { Block, Draft, Lot, LotRow, Lots }
 import ./lots_file
 import ./names
 import ./parts_lists { PartsLists }
+import ./parts_lists_file
 import ./products { Product }
+import ./rules_file
 import ./sheet { Header, Mistake, Place, Sheet }
 import ./vectors { lanes }
 
@@ -125,12 +127,13 @@ fn Factory.without_lots<E>(home_currency: Str, read: fn(Str) -> Text fails E) ->
     open("declarations.csv", read),
   )
 
-  var unused_lists = List<Mistake>()
-  (made, lists) =
-    products.load(open("rules.csv", read), open("parts_lists.csv", read), bought, edit unused_lists)
+  (rules_sheet, lists_sheet) = (open("rules.csv", read), open("parts_lists.csv", read))
+  assemblies = parts_lists_file.read(lists_sheet, bought)
+  made = rules_file.read(rules_sheet, assemblies, bought)
+  unused_lists = assemblies.unused(Set.of(made.map(product => product.assembly)))
   Factory {
     catalog: bought,
-    lists,
+    lists: assemblies.lists,
     products: made,
     lots: Lots { names: [], blocks: [] },
     unused_lists,

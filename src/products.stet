@@ -1,18 +1,14 @@
 // What the factory makes: each product's rule, and what its parts cost once they're rolled up.
 part proofs/products
 
-import csv
 import ./calendar { Days, always }
 import ./catalog { Catalog, Part }
 import ./cover { Cover }
-import ./fine { Factor, Fine, SixPlaces, TooLarge, per_trillionth }
+import ./fine { Fine, TooLarge, per_trillionth }
 import ./grouping { Grouping }
-import ./money { BasisPoints, Hundredths }
-import ./parts_lists { Entry, Need, PartsLists, Values }
-import ./rules { Method, Rule }
-import ./sheet { Cells, Mistake, Name, Place, Sheet }
-import ./supplies { Supply }
-import ./vocabulary { Vocabulary }
+import ./money { BasisPoints }
+import ./parts_lists { Need, PartsLists, Values }
+import ./rules { Rule }
 
 // The cost of one supply of a bought part in one unit of a product, in the supply's currency. It
 // has the supply's source and days too, which saves a lookup.
@@ -42,164 +38,6 @@ pub data Product {
 
 // No lot is judged against a threshold below 1%, which nearly any lot would meet.
 fn is_credible(threshold: BasisPoints?) -> Bool { not (threshold is some(needed) and needed < 100) }
-
-data EntryRow { assembly: Name, component: Name, quantity: Factor }
-
-EntryRow is csv.Csv
-
-fn EntryRow.of(cells: Cells) -> EntryRow? {
-  quantity = try cells.positive<SixPlaces>(2)
-  EntryRow { assembly: try cells.name(0), component: try cells.name(1), quantity }
-}
-
-// The last two have an item for each assembly.
-data Assemblies {
-  names: Vocabulary,
-  lists: PartsLists,
-  first_lines: List<Int>,
-  is_component: List<Bool>,
-}
-
-// An entry whose component isn't a bought part. It may name an assembly whose own list comes later.
-data Unlinked { assembly: Size, position: Size, component: Text, line: Int }
-
-fn read_assemblies(lists: Sheet, catalog: Catalog) -> Assemblies {
-  var names = Vocabulary.new(), first_lines = List<Int>()
-  var entries = List<List<Entry>>(), unlinked = List<Unlinked>()
-  lists.each_simple_row(EntryRow.of, (row, place) => {
-    assembly = names.number(row.assembly)
-    if assembly == entries.size {
-      if catalog.find_part(row.assembly) is not none {
-        fail place.mistake("{row.assembly} is a bought part, so it can't have a parts list")
-      }
-
-      entries.push([])
-      first_lines.push(place.line)
-    }
-
-    position = entries[assembly].size
-    part = catalog.find_part(row.component) else {
-      unlinked.push(Unlinked { assembly, position, component: row.component, line: place.line })
-      0
-    }
-
-    entries[assembly].push(Entry { component: :part(part), quantity: row.quantity })
-  })
-
-  var is_component = List.filled(entries.size, false)
-  for each in unlinked {
-    place = Place { file: lists.name, line: each.line }
-    inner = names.find(each.component)
-      else fail place.mistake("{each.component} is neither a bought part nor an assembly")
-    entries[each.assembly][each.position].component = :assembly(inner)
-    is_component[inner] = true
-  }
-
-  linked = PartsLists.new(entries) catch cycle {
-    looped = cycle.assemblies[0]
-    fail Place { file: lists.name, line: first_lines[looped] }.mistake(
-      "{names.text(looped)} contains itself"
-    )
-  }
-
-  Assemblies { names, lists: linked, first_lines, is_component }
-}
-
-type Threshold = Hundredths where 1 <= it <= 100, "must be a percentage from 1 to 100"
-type DutySaved = Hundredths where 0 <= it <= 10_000, "must be a percentage from 0 to 10000"
-
-data RuleRow {
-  product: Name,
-  build_down: Threshold?,
-  build_up: Threshold?,
-  net_cost: Threshold?,
-  duty_saved: DutySaved,
-}
-
-RuleRow is csv.Csv
-
-const threshold_hint = "60% is written as 60, and a blank means that the method isn't permitted"
-
-fn RuleRow.rule(self) -> Rule? {
-  if @build_down is none and @build_up is none and @net_cost is none { return none }
-  Rule {
-    build_down: basis_points(@build_down),
-    build_up: basis_points(@build_up),
-    net_cost: basis_points(@net_cost),
-  }
-}
-
-fn basis_points(threshold: Threshold?) -> BasisPoints? { BasisPoints((try threshold).units) }
-
-// The products aren't priced for any day yet. Points out each parts list that nothing uses in
-// `unused`.
-pub fn load(
-  rules_sheet: Sheet,
-  lists: Sheet,
-  catalog: Catalog,
-  edit unused: List<Mistake>,
-) -> (List<Product>, PartsLists) {
-  assemblies = read_assemblies(lists, catalog)
-  dearest = catalog.parts.map(part => dearest_of(catalog.supplies[part.first..part.end]))
-  var products = List<Product>(), seen = Set<Text>()
-  hints = Map.of(Method.all, method => ("{method.name}", "{threshold_hint}"))
-  rules_sheet.each_row<RuleRow>(hints: hints, (row, place) => {
-    name = row.product
-    if seen.has(name) { fail place.mistake("{name} already has a rule") }
-    seen.add(name)
-
-    rule = row.rule() else fail place.mistake("the rule permits no method")
-    assembly = assemblies.names.find(name) else fail place.mistake("{name} has no parts list")
-    needs = countable_needs(assembly, assemblies.lists, dearest) catch TooLarge(_) {
-      fail place.mistake("the parts of {name} come to more than can be counted")
-    }
-
-    start = start_of(needs, catalog)
-    products.push(Product { name, rule, duty_rate: row.duty_saved.units, assembly, start })
-  })
-
-  for assembly, line in assemblies.first_lines {
-    name = assemblies.names.text(assembly)
-    if assemblies.is_component[assembly] or seen.has(name) { continue }
-    place = Place { file: lists.name, line }
-    unused.push(
-      place.mistake("{name} has no rule and isn't a component, so its parts aren't counted")
-    )
-  }
-
-  (products, assemblies.lists)
-}
-
-fn dearest_of(own: [Supply]) -> Supply {
-  own.max_by(supply => i128(supply.price.units) * supply.share) else panic("a part has a row")
-}
-
-// Fails if any supply's cost would be too large, whether or not a lot uses it.
-fn countable_needs(assembly: Size, lists: PartsLists, dearest: [Supply]) -> List<Need> {
-  needs = lists.roll_up(assembly)
-  for Need { part, quantity } in needs {
-    _ = quantity.priced(dearest[part].price, dearest[part].share)
-  }
-
-  needs
-}
-
-// A tie goes to the first currency, and then to the first part.
-fn start_of(needs: [Need], catalog: Catalog) -> Start {
-  var start = Start {}, currency = u32(0)
-  for need in needs {
-    part = catalog.parts[need.part]
-    day = catalog.supplies[part.first].days.first
-    for supply in catalog.supplies[part.first..part.end] {
-      if supply.days.first > day { break }
-      if day > start.day or (day == start.day and supply.currency < currency) {
-        (start, currency) = (Start { day, source: supply.source }, supply.currency)
-      }
-    }
-  }
-
-  start
-}
 
 pub fn Product.price(edit self, take days: Cover, lists: PartsLists, catalog: Catalog) {
   claim are_rolled_up(@purchases, @assembly, @priced_days, lists, catalog)

@@ -1,3 +1,8 @@
+import ./calendar { Days, always }
+import ./cover { Cover }
+import ./fine { Fine }
+import ./products { Material, Purchases }
+
 const cart = "cart,wheel,4\ncart,nut,2\nwheel,tire,1\nwheel,nut,5"
 
 fn one_day() -> Cover { Cover.of([Days.only(0)]) }
@@ -11,16 +16,18 @@ fn products_of(rule_rows: Str, list_rows: Str) -> List<Product> {
     Sheet { name: "declared", text: "part,supplier,origin,from,until" },
   )
 
-  var unused = List<Mistake>()
-  (loaded, lists) = load(
-    Sheet { name: "rules", text: "product,build_down,build_up,net_cost,duty_saved\n{rule_rows}" },
+  assemblies = parts_lists_file.read(
     Sheet { name: "lists", text: "assembly,component,quantity\n{list_rows}" },
     bought,
-    edit unused,
   )
 
-  var made = loaded
-  for edit product in made { product.price(one_day(), lists, bought) }
+  var made = read(
+    Sheet { name: "rules", text: "product,build_down,build_up,net_cost,duty_saved\n{rule_rows}" },
+    assemblies,
+    bought,
+  )
+
+  for edit product in made { product.price(one_day(), assemblies.lists, bought) }
   made
 }
 
