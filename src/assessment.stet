@@ -25,11 +25,15 @@ pub spec fn Assessment.is_of(self, product: Product, costs: Costing, reach: Step
 
 pub fn assess(plant: Factory, lot: Lot, reach: Step) -> Assessment {
   claim if succeeds {
-    result.is_of(plant.products[lot.product], costing.cost(plant, lot), reach)
+    result.is_of(
+      plant.products[lot.product],
+      costing.cost(plant.catalog, plant.products[lot.product], lot),
+      reach,
+    )
   }
 
   product = plant.products[lot.product]
-  costs = costing.cost(plant, lot)
+  costs = costing.cost(plant.catalog, product, lot)
   duty = Int(i128(costs.totals.sale.low) * product.duty_rate / hundred_percent)
   Assessment {
     best: product.rule.best_test(costs.totals),

@@ -18,7 +18,7 @@ fn compare_with_plain(plant: Factory) -> Int {
           if ((costs.undecided() >> k) & 1) == 1 {
             undecided += 1
           } else {
-            expect_same(costs, k, costing.cost(plant, plant.lots.lot(block, number)))
+            expect_same(costs, k, samples.cost(plant, plant.lots.lot(block, number)))
           }
         }
       }

@@ -1,15 +1,15 @@
 import sim
 import ./close_calls { close_shortfall, plain_remedy, short_by }
-import ./costing
 import ./factories
 import ./factory { Factory }
+import ./samples
 
 fn compare_with_plain(plant: Factory) {
   market = Market.new(plant)
   recipes = recipe.all(plant)
   block = plant.lots.blocks[0]
   lot = plant.lots.lot(block, 0)
-  (made_of, costs) = (recipes[lot.product], costing.cost(plant, lot))
+  (made_of, costs) = (recipes[lot.product], samples.cost(plant, lot))
   if costs.totals.foreign == 0 { return }
 
   dates = block.batch([0; lanes]).dates

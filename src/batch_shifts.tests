@@ -2,7 +2,7 @@ import sim
 import ./batch_rules
 import ./costing { Exposure }
 import ./money { Bounds }
-import ./products { Product }
+import ./products { Start, UnpricedProduct }
 import ./rules { Totals }
 
 // Amounts of a few cents are ruled by rounding, and the largest try the floats' precision. Round
@@ -60,7 +60,8 @@ fn any_rule() -> Rule {
 test "each lane's test and duty are the plain version's" (duty_rate: products.DutyRate) {
   (rule, costs) = (any_rule(), any_costs())
   var tests = batch_rules.Tests {}
-  batch_rules.apply(Product { name: "", rule, duty_rate, assembly: 0 }, costs.totals, edit tests)
+  product = UnpricedProduct { name: "", rule, duty_rate, assembly: 0, start: Start {} }
+  batch_rules.apply(product.priced_for_no_days(), costs.totals, edit tests)
   for k in 0..lanes {
     totals = costs.totals.lane(k)
     best = rule.best_test(totals)

@@ -3,11 +3,10 @@ part proofs/costing
 
 import ./catalog { Catalog }
 import ./declarations { Standing }
-import ./factory { Factory }
 import ./lots { Amount, Lot }
 import ./fine { Fine, Rate, TooLarge }
 import ./money { Bounds, Cents, max_lot_cents }
-import ./products { Material, Purchases }
+import ./products { Material, Product, Purchases }
 import ./rules { Sums, Totals }
 
 // All of one bought part that's in the lot, from one supplier.
@@ -18,28 +17,23 @@ pub data Exposure { currency: Size, totals: Totals }
 
 pub data Costing { lines: List<Line>, exposures: List<Exposure>, totals: Totals }
 
-pub fn cost(plant: Factory, lot: Lot) -> Costing {
+// Takes the lot's own product.
+pub fn cost(catalog: Catalog, product: Product, lot: Lot) -> Costing {
+  require product.priced_days.has(lot.date.day_number())
   claim if succeeds {
-    result.is_of(plant.catalog, plant.products[lot.product].purchases, lot)
-      and is_sound(plant.catalog, plant.products[lot.product].purchases, lot)
+    result.is_of(catalog, product.purchases, lot) and is_sound(catalog, product.purchases, lot)
   }
 
   claim if succeeds {
-    lot.date.day_number() >= plant.products[lot.product].start.day
-      and plant.products[lot.product].priced_days.covers(lot.date.day_number())
+    lot.date.day_number() >= product.start.day and product.priced_days.covers(lot.date.day_number())
   }
 
-  if not plant.products[lot.product].priced_days.has(lot.date.day_number()) {
-    panic("a product is priced for a lot's day before the lot is costed")
-  }
-
-  start = plant.products[lot.product].start
-  if lot.date.day_number() < start.day {
-    part = plant.catalog.part_name(start.source)
+  if lot.date.day_number() < product.start.day {
+    part = catalog.part_name(product.start.source)
     fail lot.place().mistake("{part} has no price on or before {lot.date}")
   }
 
-  cost_unless_too_large(plant, lot) catch TooLarge(_) {
+  cost_unless_too_large(catalog, product, lot) catch TooLarge(_) {
     fail lot.place().mistake("the lot has an amount of over a trillion")
   }
 }
@@ -169,56 +163,52 @@ pub spec fn Costing.is_of(self, catalog: Catalog, purchases: [Purchases], lot: L
     }
 }
 
-fn cost_unless_too_large(plant: Factory, lot: Lot) -> Costing {
+fn cost_unless_too_large(catalog: Catalog, product: Product, lot: Lot) -> Costing {
   claim if succeeds {
-    result.is_of(plant.catalog, plant.products[lot.product].purchases, lot)
-      and is_sound(plant.catalog, plant.products[lot.product].purchases, lot)
+    result.is_of(catalog, product.purchases, lot) and is_sound(catalog, product.purchases, lot)
   }
 
-  product = plant.products[lot.product]
   var costing = Costing { lines: [], exposures: [], totals: Totals.zero() }
   costing.lines.reserve(product.purchases.sum(purchases => purchases.materials.size))
   for done, purchases in product.purchases {
     invariant costing.lists_currencies_once()
-    invariant every bought in product.purchases[..done] { can_buy(plant.catalog, lot, bought) }
-    invariant costing.totals.sums()
-      == parts_for(plant.catalog, product.purchases[..done], lot, none)
+    invariant every bought in product.purchases[..done] { can_buy(catalog, lot, bought) }
+    invariant costing.totals.sums() == parts_for(catalog, product.purchases[..done], lot, none)
     invariant every currency: Size {
-      costing.exposure(currency)
-        == parts_for(plant.catalog, product.purchases[..done], lot, currency)
+      costing.exposure(currency) == parts_for(catalog, product.purchases[..done], lot, currency)
     }
 
     first = costing.lines.size
-    add_lines(plant, lot, purchases, edit costing.lines)
+    add_lines(catalog, lot, purchases, edit costing.lines)
     totals = add_up(costing.lines[first..])
     costing.add(purchases.currency, totals)
   }
 
   prove product.purchases[..product.purchases.size] == product.purchases[..]
-  costing.add(lot.sale.currency, Totals { ..Totals.zero(), sale: convert(plant, lot, lot.sale) })
-  own = convert(plant, lot, lot.own_cost).low
+  costing.add(lot.sale.currency, Totals { ..Totals.zero(), sale: convert(catalog, lot, lot.sale) })
+  own = convert(catalog, lot, lot.own_cost).low
   costing.add(lot.own_cost.currency, Totals { ..Totals.zero(), own })
   costing
 }
 
-fn add_lines(plant: Factory, lot: Lot, purchases: Purchases, edit lines: List<Line>) {
+fn add_lines(catalog: Catalog, lot: Lot, purchases: Purchases, edit lines: List<Line>) {
   claim if succeeds {
     lines.size >= (old lines).size
       and are_lines_for(
         lines[(old lines).size..],
-        plant.catalog,
+        catalog,
         purchases.currency,
         purchases.materials,
         lot,
       )
   }
 
-  claim if succeeds { can_buy(plant.catalog, lot, purchases) }
+  claim if succeeds { can_buy(catalog, lot, purchases) }
 
   day = lot.date.day_number()
   if not purchases.materials.any(material => material.days.has(day)) { return }
 
-  rate = rate_for(plant, lot, purchases.currency)
+  rate = rate_for(catalog, lot, purchases.currency)
   for done, material in purchases.materials {
     invariant every earlier in purchases.materials[..done] {
       if is_used(earlier, lot) {
@@ -229,7 +219,7 @@ fn add_lines(plant: Factory, lot: Lot, purchases: Purchases, edit lines: List<Li
     invariant lines.size >= (old lines).size
       and are_lines_for(
         lines[(old lines).size..],
-        plant.catalog,
+        catalog,
         purchases.currency,
         purchases.materials[..done],
         lot,
@@ -239,28 +229,28 @@ fn add_lines(plant: Factory, lot: Lot, purchases: Purchases, edit lines: List<Li
     lines.push(Line {
       supply: material.supply,
       source: material.source,
-      standing: plant.catalog.histories[material.source].on(day),
+      standing: catalog.histories[material.source].on(day),
       cost: material.cost.in_cents(lot.units, rate),
     })
   }
 }
 
-fn rate_for(plant: Factory, lot: Lot, currency: Size) -> Rate {
-  claim if succeeds { result.units == rate_on(plant.catalog, currency, lot) }
+fn rate_for(catalog: Catalog, lot: Lot, currency: Size) -> Rate {
+  claim if succeeds { result.units == rate_on(catalog, currency, lot) }
 
-  quoted = plant.catalog.currencies[currency]
+  quoted = catalog.currencies[currency]
   quoted.rates.on(lot.date.day_number())
     else fail lot.place().mistake("{quoted.name} has no rate on or before {lot.date}")
 }
 
-fn convert(plant: Factory, lot: Lot, amount: Amount) -> Bounds {
-  claim if succeeds { can_convert(plant.catalog, lot, amount) }
+fn convert(catalog: Catalog, lot: Lot, amount: Amount) -> Bounds {
+  claim if succeeds { can_convert(catalog, lot, amount) }
   claim if succeeds {
-    result.low == converted(plant.catalog, lot, amount) / 100_000_000
-      and result.high == (converted(plant.catalog, lot, amount) + 99_999_999) / 100_000_000
+    result.low == converted(catalog, lot, amount) / 100_000_000
+      and result.high == (converted(catalog, lot, amount) + 99_999_999) / 100_000_000
   }
 
-  Fine.of_hundredths(amount.value.units).in_cents(1, rate_for(plant, lot, amount.currency))
+  Fine.of_hundredths(amount.value.units).in_cents(1, rate_for(catalog, lot, amount.currency))
 }
 
 fn add_up(lines: [Line]) -> Totals {

@@ -3,7 +3,7 @@ import ./sheet
 
 fn cost_of(row: Str) -> Costing {
   plant = samples.example_with_lots(row)
-  cost(plant, samples.all_lots(plant.lots)[0])
+  samples.cost(plant, samples.all_lots(plant.lots)[0])
 }
 
 test "each part is converted, and rounded against the lot" {

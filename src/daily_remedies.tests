@@ -1,6 +1,5 @@
 import sim
 import ./close_calls { close_shortfall, plain_remedy, short_by }
-import ./costing
 import ./factories
 import ./factory { Factory }
 import ./samples
@@ -17,7 +16,7 @@ fn compare_with_plain(plant: Factory) -> Int {
   var found = List.filled(8 * batch_remedies.words_for(made_of), u8(255))
 
   for lot in lots.filter(each => each.product == lots[0].product) {
-    costs = costing.cost(plant, lot)
+    costs = samples.cost(plant, lot)
     if costs.totals.foreign == 0 { continue }
     date = plant.lots.dates.find(lot.date) else panic("each lot's date is listed")
     list.set_date(market, product, made_of, by_season, date)

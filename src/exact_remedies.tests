@@ -41,7 +41,7 @@ fn compare_with_plain(plant: Factory) {
   var found = List.filled(8 * batch_remedies.words_for(made_of), u8(255))
 
   for lot in lots.filter(each => each.product == lots[0].product) {
-    costs = costing.cost(plant, lot)
+    costs = samples.cost(plant, lot)
     if costs.totals.foreign == 0 { continue }
     date = plant.lots.dates.find(lot.date) else panic("each lot's date is listed")
     season = by_season.on(lot.date.day_number())

@@ -3,6 +3,7 @@ import ./plain_findings
 import ./factories
 import ./plain_export
 import ./model
+import ./samples
 
 fn text(take plant: Factory, reach: Step) -> Text {
   exported = Export.new(plant, reach, 20)
@@ -12,7 +13,7 @@ fn text(take plant: Factory, reach: Step) -> Text {
 test "every lot's whole result is the plain version's" (reach: Step) {
   set_time_limit(120s)
   world = model.any_world(3)
-  plant = Factory.load("USD", name => world.file(name))
+  plant = samples.factory_of(name => world.file(name))
   expect text(plant, reach) == world.results(reach)
 }
 
@@ -20,13 +21,13 @@ test "adding a set changes nothing for the lots made before its date" (reach: u8
   var world = model.any_world(20)
   (part, from) = (Sim.below(model.part_count), 2 + Sim.below(8))
   world.rows.retain(row => (row.part, row.from) != (part, from))
-  before = text(Factory.load("USD", name => world.file(name)), reach)
+  before = text(samples.factory_of(name => world.file(name)), reach)
 
   for row in model.any_set(part, from, 3_000_000) {
     world.rows.insert(Sim.below(world.rows.size + 1), row)
   }
 
-  after = text(Factory.load("USD", name => world.file(name)), reach)
+  after = text(samples.factory_of(name => world.file(name)), reach)
   for number, lot in world.lots {
     if lot.day < from {
       expect after.lines()[1 + number] == before.lines()[1 + number]

@@ -51,5 +51,5 @@ pub fn Folder.file(self, name: Str) -> Text {
 }
 
 pub fn Folder.factory(self, block_size: Size = usual_block_size) -> Factory {
-  Factory.load("USD", name => @file(name), block_size)
+  samples.factory_of(name => @file(name), block_size)
 }

@@ -5,7 +5,7 @@ import ./catalog { Catalog }
 import ./money { Hundredths }
 import ./names { Names }
 import ./packed { Packed }
-import ./products { Product }
+import ./products { UnpricedProduct }
 import ./sheet { Name, Place, Sheet }
 import ./spans { Spans }
 import ./vectors { Count, Ints, Lane, lanes, looked_up }
@@ -165,7 +165,7 @@ pub fn Draft.add_row(edit self, row: LotRow, line: Int) {
 
 // Takes the drafts of all the lines after the first. Returns none if one has a word that isn't a
 // product, a date or a currency.
-pub fn link(take drafts: List<Draft>, bought: Catalog, made: [Product]) -> Lots? {
+pub fn link(take drafts: List<Draft>, bought: Catalog, made: [UnpricedProduct]) -> Lots? {
   product_numbers = numbers_of(made)
   var lots = Lots { names: [], blocks: [] }, first_line = 2, all_dates = Vocabulary.new()
   for draft in take drafts {
@@ -186,7 +186,7 @@ pub fn link(take drafts: List<Draft>, bought: Catalog, made: [Product]) -> Lots?
   lots
 }
 
-fn numbers_of(made: [Product]) -> Vocabulary {
+fn numbers_of(made: [UnpricedProduct]) -> Vocabulary {
   var numbers = Vocabulary.new()
   for product in made { _ = numbers.number(product.name) }
   numbers
@@ -205,7 +205,7 @@ pub const usual_block_size = 32_768
 pub fn read_plainly(
   lots_sheet: Sheet,
   bought: Catalog,
-  made: [Product],
+  made: [UnpricedProduct],
   block_size: Size = usual_block_size,
 ) -> Lots {
   product_numbers = numbers_of(made)

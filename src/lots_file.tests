@@ -1,11 +1,11 @@
 import sim
-import ./factory { Factory }
+import ./inputs { Inputs }
 import ./lots { Lots }
 import ./names
 import ./samples
 import ./spellings
 
-fn read_in_blocks(text: [u8], plant: Factory, block_size: Size, piece_size: Size) -> Lots? {
+fn read_in_blocks(text: [u8], entered: Inputs, block_size: Size, piece_size: Size) -> Lots? {
   header = try Header.of<LotRow>(text)
   var drafts = List<Draft>()
   for from in header.line.size..text.size by block_size {
@@ -16,16 +16,16 @@ fn read_in_blocks(text: [u8], plant: Factory, block_size: Size, piece_size: Size
     }))
   }
 
-  linked = try lots.link(drafts, plant.catalog, plant.products)
+  linked = try lots.link(drafts, entered.catalog, entered.products)
   if names.has_repeats(linked.names) { none } else { linked }
 }
 
-fn read_plainly(text: Str, plant: Factory) -> Lots {
-  lots.read_plainly(Sheet { name: "lots", text }, plant.catalog, plant.products)
+fn read_plainly(text: Str, entered: Inputs) -> Lots {
+  lots.read_plainly(Sheet { name: "lots", text }, entered.catalog, entered.products)
 }
 
 test "what's read in blocks has no mistake, and is what the plain reader finds" (_run: u32) {
-  plant = samples.example()
+  entered = samples.example()
   text = spellings.any_sheet(
     [
       ("lot", :name),
@@ -40,19 +40,19 @@ test "what's read in blocks has no mistake, and is what the plain reader finds" 
     sim.one_of([0, 1, 3, 20]),
   )
 
-  quick = read_in_blocks(text, plant, sim.one_of([7, 150, 9999]), sim.one_of([1, 100, 9999]))
+  quick = read_in_blocks(text, entered, sim.one_of([7, 150, 9999]), sim.one_of([1, 100, 9999]))
   if quick is some(found) {
-    plain = read_plainly(text, plant)
+    plain = read_plainly(text, entered)
     expect (samples.all_names(found), samples.all_lots(found))
       == (samples.all_names(plain), samples.all_lots(plain))
   }
 }
 
 test "a sound file is read in blocks, wherever they're cut" {
-  plant = samples.example()
+  entered = samples.example()
   text = "{samples.example_text("lots.csv")}\n\"Z\", fan,2026-03-02,1,36,USD,0,MXN"
-  found = read_in_blocks(text, plant, each(1, 52, 53, 54, 999), each(1, 54, 999))
-  expect found.map(each => samples.all_lots(each)) == samples.all_lots(read_plainly(text, plant))
+  found = read_in_blocks(text, entered, each(1, 52, 53, 54, 999), each(1, 54, 999))
+  expect found.map(each => samples.all_lots(each)) == samples.all_lots(read_plainly(text, entered))
 }
 
 fn number(cell: Str, is_amount: Bool) -> Int { read_numbers(cell, Spans.whole(cell), is_amount)[0] }

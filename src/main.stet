@@ -7,6 +7,7 @@ import ./costing
 import ./doubts { Doubts }
 import ./export { Export }
 import ./factory { Factory }
+import ./inputs { Inputs }
 import ./money { Hundredths }
 import ./part_history
 import ./report { Report }
@@ -54,39 +55,39 @@ data LostOutput { cause: io.Error }
 fn run(options: Options) {
   // Unless that's allowed, no verdict is printed from a folder with a name that nothing uses.
   claim before print(_) {
-    last Factory.unused_names returned unused and (unused.is_empty() or options.allow_unused)
+    last Inputs.unused_names returned unused and (unused.is_empty() or options.allow_unused)
   }
 
   // Nor is one printed before the doubtful lots, if there are any, have been pointed out.
   claim before print(_) { options.part is not none or warn_of called }
   claim never uses Stdout except [print]
 
-  var plant = Factory.read(options.currency, options.folder.path())
-  for mistake in plant.unused_names() {
+  entered = Inputs.read(options.currency, options.folder.path())
+  for mistake in entered.unused_names() {
     if not options.allow_unused { fail UnusedName { mistake } }
     warn(mistake.describe())
   }
 
   for name in options.skipped {
-    if not plant.catalog.has_supplier(name) { fail NoSuchSupplier { name } }
+    if not entered.catalog.has_supplier(name) { fail NoSuchSupplier { name } }
   }
 
   reach = options.reach.units
   if options.lot is some(name) {
-    lot = plant.lots.named(name) else fail NoSuchLot { name }
-    plant.price_lot(lot)
-    costs = costing.cost(plant, lot)
+    lot = entered.lots.named(name) else fail NoSuchLot { name }
+    product = factory.product_for(entered, lot)
+    costs = costing.cost(entered.catalog, product, lot)
     warn_of(doubts.of_lot(name, costs.totals))
-    print(worksheet.text(plant, name, lot, costs, reach))
+    print(worksheet.text(entered.catalog, product, name, lot, costs, reach))
   } else if options.part is some(name) {
-    part = plant.catalog.find_part(name) else fail NoSuchPart { name }
-    print(part_history.text(plant, part))
+    part = entered.catalog.find_part(name) else fail NoSuchPart { name }
+    print(part_history.text(entered, part))
   } else if options.csv {
-    exported = Export.new(plant, reach)
+    exported = Export.new(Factory.priced(entered), reach)
     warn_of(exported.doubts)
     print_pieces(exported.piece_count(), piece => exported.piece(piece))
   } else {
-    made = Report.new(plant, reach, options.requests, Set.of(options.skipped))
+    made = Report.new(Factory.priced(entered), reach, options.requests, Set.of(options.skipped))
     warn_of(made.doubts)
     print_pieces(made.piece_count(), piece => made.piece(piece))
   }

@@ -2,22 +2,24 @@
 import time { Date }
 import ./calendar { always }
 import ./escaping { escaped }
-import ./factory { Factory }
+import ./inputs { Inputs }
 import ./money { Hundredths }
 import ./supplies { Supply }
 import ./vectors { lanes }
 
-pub fn text(plant: Factory, part: Size) -> Text {
-  range = plant.catalog.parts[part]
-  own = plant.catalog.supplies[range.first..range.end]
-  lots_by_set = count_by_set(own, plant.lots.dates, count_by_date(plant, part))
+pub fn text(entered: Inputs, part: Size) -> Text {
+  range = entered.catalog.parts[part]
+  own = entered.catalog.supplies[range.first..range.end]
+  lots_by_set = count_by_set(own, entered.lots.dates, count_by_date(entered, part))
 
   var out = "from,until,supplier,share,price,currency,lots\n"
   for Supply { source, days, share, price, currency } in own {
     from = if days.first == always.first { "" } else { "{Date.from_day_number(days.first)}" }
     until = if days.last == always.last { "" } else { "{Date.from_day_number(days.last)}" }
-    out.add("{from},{until},{escaped(plant.catalog.supplier_of(source))},")
-    out.add("{Hundredths.units(share)},{price},{escaped(plant.catalog.currencies[currency].name)},")
+    out.add("{from},{until},{escaped(entered.catalog.supplier_of(source))},")
+    out.add(
+      "{Hundredths.units(share)},{price},{escaped(entered.catalog.currencies[currency].name)},"
+    )
     out.add("{lots_by_set.get(days.first) else 0}\n")
   }
 
@@ -25,14 +27,14 @@ pub fn text(plant: Factory, part: Size) -> Text {
 }
 
 // For each of the lots' dates, how many of that day's lots have the part.
-fn count_by_date(plant: Factory, part: Size) -> List<Int> {
-  has_part = plant.lists.having(part)
-  var counts = List.filled(plant.lots.dates.size, 0)
-  for block in plant.lots.blocks {
+fn count_by_date(entered: Inputs, part: Size) -> List<Int> {
+  has_part = entered.lists.having(part)
+  var counts = List.filled(entered.lots.dates.size, 0)
+  for block in entered.lots.blocks {
     for first in 0..block.rows.size by lanes {
       batch = block.batch(vectors.counting(first, block.rows.size))
       for k in 0..min(lanes, block.rows.size - first) {
-        if has_part[plant.products[batch.products[k]].assembly] { counts[batch.dates[k]] += 1 }
+        if has_part[entered.products[batch.products[k]].assembly] { counts[batch.dates[k]] += 1 }
       }
     }
   }

@@ -26,7 +26,7 @@ pub fn examine(
   var cases = List<rescue.Case?>(), can_be_rescued = List<Bool>()
   for number, lot in lots {
     rule = plant.products[lot.product].rule
-    (costs, duty) = (costing.cost(plant, lot), assessments[number].duty)
+    (costs, duty) = (samples.cost(plant, lot), assessments[number].duty)
     can_be_rescued.push(rescue.case_for(rule, costs, duty) is not none)
 
     // A skipped supplier's parts stay in the totals, but can't be asked for.

@@ -47,5 +47,5 @@ test "a plan whose requests rescue more lots than they're needed for is the plai
   _run: u32,
 ) {
   world = model.undeclared_world(12)
-  compare_with_plain(Factory.load("USD", name => world.file(name)), Set())
+  compare_with_plain(samples.factory_of(name => world.file(name)), Set())
 }

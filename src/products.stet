@@ -23,31 +23,57 @@ pub type DutyRate = Int where 0 <= it <= 100 * money.hundred_percent
 // The first day on which all of a product's parts have a set, and a source of the last to get one.
 pub data Start { day: i32 = always.first, source: u32 = 0 }
 
-pub data Product {
+// A product as the files give it. It has to be priced before any lot of it can be costed.
+pub data UnpricedProduct {
   name: Text,
   rule: Rule,
   duty_rate: DutyRate,
   assembly: Size,
-  start: Start = Start {},
+  start: Start,
+} where is_credible(rule.build_down) and is_credible(rule.build_up) and is_credible(rule.net_cost)
+
+pub data Product {
+  name: Text,
+  rule: Rule,
+  duty_rate: DutyRate,
+  start: Start,
 
   // A long history of prices is only costed for the days that need it. The purchases have each
   // supply that's in use on any of those.
-  priced_days: Cover = Cover.of([]),
-  purchases: List<Purchases> = [],
+  priced_days: Cover,
+  purchases: List<Purchases>,
 } where is_credible(rule.build_down) and is_credible(rule.build_up) and is_credible(rule.net_cost)
 
 // No lot is judged against a threshold below 1%, which nearly any lot would meet.
 fn is_credible(threshold: BasisPoints?) -> Bool { not (threshold is some(needed) and needed < 100) }
 
-pub fn Product.price(edit self, take days: Cover, lists: PartsLists, catalog: Catalog) {
-  claim are_rolled_up(@purchases, @assembly, @priced_days, lists, catalog)
-  claim are_in_order(@purchases, catalog.currencies.size)
+pub fn UnpricedProduct.priced(
+  self,
+  take days: Cover,
+  lists: PartsLists,
+  catalog: Catalog,
+) -> Product {
+  claim are_rolled_up(result.purchases, @assembly, result.priced_days, lists, catalog)
+  claim are_in_order(result.purchases, catalog.currencies.size)
+  claim result.rule == @rule and result.duty_rate == @duty_rate and result.start == @start
 
-  @purchases = purchases_for(@assembly, days, lists, catalog) catch TooLarge(_) {
-    panic("its needs were countable when it was loaded")
+  purchases = purchases_for(@assembly, days, lists, catalog) catch TooLarge(_) {
+    panic("its needs were countable when it was read")
   }
 
-  @priced_days = days
+  Product { ..@priced_for_no_days(), priced_days: days, purchases }
+}
+
+// A product with no lots needn't even be rolled up.
+pub fn UnpricedProduct.priced_for_no_days(self) -> Product {
+  Product {
+    name: @name,
+    rule: @rule,
+    duty_rate: @duty_rate,
+    start: @start,
+    priced_days: Cover.of([]),
+    purchases: [],
+  }
 }
 
 // Each supply is worth its price, in millionths, times its share and its weight.

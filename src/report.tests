@@ -3,6 +3,7 @@ import ./plain_findings
 import ./factories
 import ./plain_report
 import ./model { Declared, World }
+import ./samples
 
 fn duty_saved(world: World) -> Int {
   world.lots.sum(lot => if world.qualifies(lot) { world.duty(lot) } else { 0 })
@@ -22,7 +23,7 @@ fn text(take plant: Factory, reach: Step, max_requests: Size, skipped: Set<Text>
 }
 
 fn report_on(world: World, max_requests: Size) -> Text {
-  text(Factory.load("USD", name => world.file(name)), 0, max_requests)
+  text(samples.factory_of(name => world.file(name)), 0, max_requests)
 }
 
 test "the report is the plain version's" (reach: u8) {
@@ -136,7 +137,7 @@ test "a skipped supplier is never asked, and the others are asked for all that t
   world = model.any_world(20)
   numbers = [Sim.below(model.supplier_count), Sim.below(model.supplier_count)]
   skipped = Set.of(numbers.map(number => "s{number}"))
-  printed = text(Factory.load("USD", name => world.file(name)), 0, 99, skipped)
+  printed = text(samples.factory_of(name => world.file(name)), 0, 99, skipped)
   var obtained = List<Declared>()
   for row in request_rows(printed) {
     expect not skipped.has(row[2])

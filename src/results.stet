@@ -129,7 +129,6 @@ type Outcome = assessed(Results, Losses?, doubtful: List<u32>) | mistaken(produc
 // Takes the blocks out of the factory, and frees each as it's finished. Of several mistakes, it
 // fails with the first product's first.
 pub fn assess_all(edit plant: Factory, reach: Step, keep_losses: Bool = false) -> Findings {
-  plant.price_lots()
   var found = Findings { market: Market.new(plant), recipes: recipe.all(plant) }
   var blocks = plant.lots.blocks.take(), mistakes = List<(Int, Mistake)>()
   bounds = List.filled_by(blocks.size + 1, block => block)
@@ -247,7 +246,7 @@ spec fn Expected.is_in(
 spec fn Expected.is_plain(self, plant: Factory, block: Block, members: [u32], reach: Step) -> Bool {
   if members.get(@case.lane) is some(member)
       and plant.lots.lot(block, member) returns lot
-      and costing.cost(plant, lot) returns costs
+      and costing.cost(plant.catalog, plant.products[lot.product], lot) returns costs
       and assessment.assess(plant, lot, reach) returns plain {
     return identical(@case.catalog, plant.catalog)
       and identical(@case.lot, lot)

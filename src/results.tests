@@ -33,7 +33,7 @@ test "the doubtful lots are the plain version's, whichever blocks they're in" (_
   names = samples.all_names(plant.lots)
   var plain = List<Doubts>()
   for number, lot in samples.all_lots(plant.lots) {
-    plain.push(doubts.of_lot(names[number], costing.cost(plant, lot).totals) else continue)
+    plain.push(doubts.of_lot(names[number], samples.cost(plant, lot).totals) else continue)
   }
 
   expect assess_all(edit plant, 0).doubts
@@ -60,8 +60,7 @@ test "a lot is a mistake exactly when the plain version finds one in it" (_run: 
 test "of several mistakes, the first product's first is reported" {
   rest = "2025-01-01,1,36,USD,0,USD"
   rows = "{samples.lots_header}\nA,pump,{rest}\nB,fan,{rest}\nC,fan,{rest}"
-  var plant = Factory.load(
-    "USD",
+  var plant = samples.factory_of(
     file => if file == "lots.csv" { rows } else { samples.example_text(file) },
     each(1, 9),
   )
@@ -70,7 +69,7 @@ test "of several mistakes, the first product's first is reported" {
 
 test "a lot that qualifies would do so with no rounding at all" (_run: u8) {
   world = model.any_world(30)
-  var plant = Factory.load("USD", name => world.file(name))
+  var plant = samples.factory_of(name => world.file(name))
   found = assess_all(edit plant, 0).results[0]
   for number, lot in world.lots {
     if found.batch([number; lanes]).margins[0] >= 0 { expect world.qualifies_unrounded(lot) }

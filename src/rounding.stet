@@ -48,7 +48,7 @@ pub spec fn weight(catalog: Catalog, number: Int, lot: Lot, regional: Bool) -> I
   }
 }
 
-// `Product.price` claims the first condition, and `costing.cost` the next two.
+// `UnpricedProduct.priced` claims the first condition, and `costing.cost` the next two.
 pub proof fn a_lot_that_qualifies_would_with_no_rounding(
   catalog: Catalog,
   lists: PartsLists,

@@ -5,7 +5,7 @@ import ./fine { TooLarge }
 import ./money { BasisPoints, Hundredths }
 import ./parts_lists { Need, PartsLists }
 import ./parts_lists_file { Assemblies }
-import ./products { Product, Start }
+import ./products { Start, UnpricedProduct }
 import ./rules { Method, Rule }
 import ./sheet { Name, Sheet }
 import ./supplies { Supply }
@@ -36,10 +36,9 @@ fn RuleRow.rule(self) -> Rule? {
 
 fn basis_points(threshold: Threshold?) -> BasisPoints? { BasisPoints((try threshold).units) }
 
-// The products aren't priced for any day yet.
-pub fn read(rules_sheet: Sheet, assemblies: Assemblies, catalog: Catalog) -> List<Product> {
+pub fn read(rules_sheet: Sheet, assemblies: Assemblies, catalog: Catalog) -> List<UnpricedProduct> {
   dearest = catalog.parts.map(part => dearest_of(catalog.supplies[part.first..part.end]))
-  var found = List<Product>(), seen = Set<Text>()
+  var found = List<UnpricedProduct>(), seen = Set<Text>()
   hints = Map.of(Method.all, method => ("{method.name}", "{threshold_hint}"))
   rules_sheet.each_row<RuleRow>(hints: hints, (row, place) => {
     name = row.product
@@ -53,7 +52,7 @@ pub fn read(rules_sheet: Sheet, assemblies: Assemblies, catalog: Catalog) -> Lis
     }
 
     start = start_of(needs, catalog)
-    found.push(Product { name, rule, duty_rate: row.duty_saved.units, assembly, start })
+    found.push(UnpricedProduct { name, rule, duty_rate: row.duty_saved.units, assembly, start })
   })
 
   found

@@ -1,7 +1,7 @@
 import ./calendar { Days, always }
 import ./cover { Cover }
 import ./fine { Fine }
-import ./products { Material, Purchases }
+import ./products { Material, Product, Purchases }
 
 const cart = "cart,wheel,4\ncart,nut,2\nwheel,tire,1\nwheel,nut,5"
 
@@ -21,14 +21,13 @@ fn products_of(rule_rows: Str, list_rows: Str) -> List<Product> {
     bought,
   )
 
-  var made = read(
+  made = read(
     Sheet { name: "rules", text: "product,build_down,build_up,net_cost,duty_saved\n{rule_rows}" },
     assemblies,
     bought,
   )
 
-  for edit product in made { product.price(one_day(), assemblies.lists, bought) }
-  made
+  made.map(product => product.priced(one_day(), assemblies.lists, bought))
 }
 
 fn mistake_in(rule_rows: Str = "cart,60,,,5", list_rows: Str = cart) -> Text {
@@ -42,7 +41,7 @@ test "a product has its rule, and its parts' costs by currency" {
       name: "cart",
       rule: Rule { build_down: 6250, net_cost: 5000 },
       duty_rate: 250,
-      assembly: 0,
+      start: Start {},
       priced_days: one_day(),
       purchases: [
         Purchases {

@@ -1,5 +1,7 @@
 // The example folder, for tests to load as it is or with changes.
+import ./costing { Costing }
 import ./factory { Factory }
+import ./inputs { Inputs }
 import ./lots { Lot, Lots }
 
 pub const example_files = embed "../example/"
@@ -11,14 +13,19 @@ pub fn example_text(file: Str) -> Text {
   bytes.utf8() else panic("the example is UTF-8")
 }
 
-pub fn example() -> Factory { Factory.load("USD", example_text) }
+// `file` returns the text of the one with that name.
+pub fn factory_of(file: fn(Str) -> Text, block_size: Size = lots.usual_block_size) -> Factory {
+  Factory.priced(inputs.load(file, block_size))
+}
+
+pub fn example() -> Inputs { inputs.load(example_text) }
 
 pub fn example_with_lots(rows: Str) -> Factory {
-  Factory.load("USD", file => if file == "lots.csv" {
-    "{lots_header}\n{rows}"
-  } else {
-    example_text(file)
-  })
+  factory_of(file => if file == "lots.csv" { "{lots_header}\n{rows}" } else { example_text(file) })
+}
+
+pub fn cost(plant: Factory, lot: Lot) -> Costing {
+  costing.cost(plant.catalog, plant.products[lot.product], lot)
 }
 
 pub fn all_lots(lots: Lots) -> List<Lot> {

@@ -1,43 +1,49 @@
 // How one lot's verdict comes about: its parts, its tests, and its verdicts under every shift.
 import unicode
-import ./catalog { home_currency }
+import ./catalog { Catalog, home_currency }
 import ./costing { Costing }
-import ./factory { Factory }
 import ./lots { Lot }
 import ./ladder { Step }
 import ./money { hundred_percent }
+import ./products { Product }
 import ./rules { Method, Rule, Totals, Verdict }
 import ./shifts
 import ./sweep
 import ./wording { amount, percent }
 
-pub fn text(plant: Factory, name: Str, lot: Lot, costs: Costing, reach: Step) -> Text {
-  product = plant.products[lot.product]
+pub fn text(
+  bought: Catalog,
+  product: Product,
+  name: Str,
+  lot: Lot,
+  costs: Costing,
+  reach: Step,
+) -> Text {
   heading = unicode.format_table(
     [
       ["Lot", name],
       ["Made", "{lot.units.with_commas()} of {product.name}, on {lot.date}"],
       ["Verdict", wording.verdict(product.rule.verdict(costs.totals))],
-      ["Amounts in", plant.catalog.currencies[home_currency].name],
+      ["Amounts in", bought.currencies[home_currency].name],
     ],
     [],
   )
 
   [
     heading,
-    parts_table(plant, costs),
+    parts_table(bought, costs),
     totals_table(costs.totals),
     tests_table(product.rule, costs.totals),
-    shifts_table(plant, product.rule, costs, reach),
+    shifts_table(bought, product.rule, costs, reach),
   ].join("\n")
 }
 
-fn parts_table(plant: Factory, costs: Costing) -> Text {
+fn parts_table(bought: Catalog, costs: Costing) -> Text {
   var rows: List<List<Text>> = [["part", "supplier", "cost", "counts as"]]
   for line in costs.lines.sorted_by(line => line.source) {
-    name = plant.catalog.part_name(line.source)
-    share = plant.catalog.supplies[line.supply].share
-    var supplier: Text = plant.catalog.supplier_of(line.source)
+    name = bought.part_name(line.source)
+    share = bought.supplies[line.supply].share
+    var supplier: Text = bought.supplier_of(line.source)
     if share < hundred_percent { supplier.add(" ({percent(share)})") }
     rows.push(
       if line.standing == :regional {
@@ -76,10 +82,10 @@ fn tests_table(rule: Rule, totals: Totals) -> Text {
   unicode.format_table(rows, [:left, :right, :right, :right])
 }
 
-fn shifts_table(plant: Factory, rule: Rule, costs: Costing, reach: Step) -> Text {
+fn shifts_table(bought: Catalog, rule: Rule, costs: Costing, reach: Step) -> Text {
   var rows: List<List<Text>> = [["shift", "changes up to {percent(reach)}"]]
   for shift in shifts.all(rule, costs) {
-    name = "{wording.driver_name(plant.catalog, shift.driver)} {shift.ladder.direction.name}"
+    name = "{wording.driver_name(bought, shift.driver)} {shift.ladder.direction.name}"
     rows.push([name, changes(sweep.verdicts(shift.ladder, reach))])
   }
 
