@@ -15,6 +15,7 @@ pub data Tests {
   methods: Ints = [0; lanes],  // Positions in `Method.all`.
   margins: Ints = [0; lanes],  // A lot passes unless its margin is negative.
   percentages: Ints = [0; lanes],
+  lack_percentages: Ints = [0; lanes],  // 1 if the lot has no percentage.
   duties: Ints = [0; lanes],
 
   // Has a bit for each lane that has no percentage, or whose percentage or duty is too large to
@@ -32,6 +33,7 @@ pub spec fn Tests.has_verdict(self, k: Lane, rule: Rule, sums: Sums) -> Bool {
 pub spec fn Tests.has_percentage_and_duty(self, k: Lane, duty_rate: Int, sums: Sums) -> Bool {
   Method.all.get(@methods[k]) is some(method)
     and is_floor(@percentages[k], sums.content(method) * 10_000, sums.base(method))
+    and @lack_percentages[k] == 0
     and is_floor(@duties[k], sums.sale_low * duty_rate, 10_000)
 }
 
@@ -145,6 +147,7 @@ pub simd fn apply(product: Product, totals: Amounts, edit tests: Tests) {
   tests.methods = best.methods
   tests.margins = margins
   tests.percentages = percentages
+  tests.lack_percentages = [0; lanes]
   tests.duties = duties
 }
 

@@ -49,17 +49,10 @@ fn Results.expect_lots(edit self, count: Size, products: Size) {
   @rows.expect_size(count)
 }
 
-inline fn Results.push(
-  edit self,
-  product: Int,
-  tests: Tests,
-  lack_percentages: Ints,
-  tips: Tips,
-  count: Count,
-) {
+inline fn Results.push(edit self, product: Int, tests: Tests, tips: Tips, count: Count) {
   var flags = [0; lanes]
   for k in 0..lanes {
-    flags[k] = tests.methods[k] | (tips.verdicts[k] <<% 2) | (lack_percentages[k] <<% 4)
+    flags[k] = tests.methods[k] | (tips.verdicts[k] <<% 2) | (tests.lack_percentages[k] <<% 4)
   }
 
   (margins, percentages) = (folded(tests.margins), folded(tests.percentages))
@@ -212,8 +205,8 @@ simd fn Work.assess(
   members: [u32],
   can_lose: Bool,
 ) {
-  lack_percentages = @judge(plant, market, number, made_of, block, members)
-  @results.push(number, @tests, lack_percentages, @tips, members.size)
+  @judge(plant, market, number, made_of, block, members)
+  @results.push(number, @tests, @tips, members.size)
   if can_lose { @failures.add(block, members, @costs.totals, @tests) }
 
   doubtful = doubts.of_lanes(@costs.totals)
@@ -261,17 +254,17 @@ spec fn Expected.has_totals(self, found: Costs) -> Bool {
   found.totals.has(@case.lane, @costs.totals.sums())
 }
 
-spec fn Expected.is_met(self, tests: Tests, lack_percentages: Ints, tips: Tips) -> Bool {
+spec fn Expected.is_met(self, tests: Tests, tips: Tips) -> Bool {
   (k, best) = (@case.lane, @plain.best)
   tests.methods[k] == Int(best.method)
     and tests.margins[k] == best.margin()
     and tests.percentages[k] == (best.percentage() else 0)
-    and lack_percentages[k] == Int(best.percentage() is none)
+    and tests.lack_percentages[k] == Int(best.percentage() is none)
     and tests.duties[k] == @plain.duty
     and tips.has(k, @plain.tipping_point)
 }
 
-// Fills `costs`, `tests` and `tips`, and returns a 1 for each lot that has no percentage.
+// Fills `costs`, `tests` and `tips`.
 inline fn Work.judge(
   edit self,
   plant: Factory,
@@ -280,29 +273,28 @@ inline fn Work.judge(
   made_of: Recipe,
   block: Block,
   members: [u32],
-) -> Ints {
+) {
   // Each lot gets the plain version's totals, method, margin, percentage, duty and tipping point.
   claim if succeeds {
     every expected: Expected {
       if expected.is_in(market, plant.products[number], made_of, block, members)
           and expected.case.lot.product == number
           and expected.is_plain(plant, block, members, old @reach) {
-        expected.is_met(@tests, result, @tips) and expected.has_totals(@costs)
+        expected.is_met(@tests, @tips) and expected.has_totals(@costs)
       }
     }
   }
 
   product = plant.products[number]
   undecided = @judge_in_lanes(market, product, made_of, block, members)
-  var lack_percentages = [0; lanes], left = u64(undecided)
-
+  var left = u64(undecided)
   while left != 0 {
     invariant every expected: Expected {
       if expected.is_in(market, product, made_of, block, members)
           and expected.case.lot.product == number
           and expected.is_plain(plant, block, members, @reach)
           and not has_bit(left, expected.case.lane) {
-        expected.is_met(@tests, lack_percentages, @tips)
+        expected.is_met(@tests, @tips)
       }
     }
 
@@ -310,11 +302,9 @@ inline fn Work.judge(
     plain =
       assessment.assess(plant, plant.lots.lot(block, members[min(k, members.size - 1)]), @reach)
 
-    set_lane(k, plain, edit @tests, edit lack_percentages, edit @tips)
+    set_lane(k, plain, edit @tests, edit @tips)
     left = masks.clear_first_set_bit(left)
   }
-
-  lack_percentages
 }
 
 // Returns a bit for each lane that's left to the plain version.
@@ -338,7 +328,7 @@ inline fn Work.judge_in_lanes(
     if expected.is_in(market, product, made_of, block, members)
         and expected.is_described(product, @reach)
         and not has_lane(result, expected.case.lane) {
-      expected.is_met(@tests, [0; lanes], @tips)
+      expected.is_met(@tests, @tips)
     }
   }
 
@@ -352,7 +342,7 @@ inline fn Work.judge_in_lanes(
     if expected.is_in(market, product, made_of, block, members)
         and expected.is_described(product, @reach)
         and not has_lane(undecided, expected.case.lane) {
-      expected.is_met(@tests, [0; lanes], @tips)
+      expected.is_met(@tests, @tips)
     }
   } by {
     Expected { case, costs, plain } = expected
@@ -366,26 +356,20 @@ inline fn Work.judge_in_lanes(
   undecided
 }
 
-fn set_lane(
-  k: Lane,
-  plain: Assessment,
-  edit tests: Tests,
-  edit lack_percentages: Ints,
-  edit tips: Tips,
-) {
+fn set_lane(k: Lane, plain: Assessment, edit tests: Tests, edit tips: Tips) {
   claim every expected: Expected {
     if (if expected.case.lane == k {
       expected.plain == plain
     } else {
-      expected.is_met(old tests, old lack_percentages, old tips)
+      expected.is_met(old tests, old tips)
     }) {
-      expected.is_met(tests, lack_percentages, tips)
+      expected.is_met(tests, tips)
     }
   }
 
   percentage = plain.best.percentage()
   (tests.methods[k], tests.margins[k]) = (Int(plain.best.method), plain.best.margin())
-  (tests.percentages[k], lack_percentages[k]) = (percentage else 0, Int(percentage is none))
+  (tests.percentages[k], tests.lack_percentages[k]) = (percentage else 0, Int(percentage is none))
   tests.duties[k] = plain.duty
   tips.set(k, plain.tipping_point)
 }

@@ -39,6 +39,7 @@ proof fn tests_agree(
   claim tests.methods[k] == Int(plain.best.method)
   claim tests.margins[k] == plain.best.margin()
     and (tests.margins[k] >= 0) == product.rule.is_met_by(sums)
+  claim tests.lack_percentages[k] == 0
   claim plain.best.percentage() == tests.percentages[k] and tests.duties[k] == plain.duty
 
   prove plain.best.content == sums.content(plain.best.method)
