@@ -5,10 +5,10 @@ import ./daily_remedies { Shortfall, PriceList }
 import ./exact_remedies { Finder }
 import ./factory { Factory }
 import ./grouping { Grouping }
+import ./losses { Losses, Stakes }
 import ./market { Market }
 import ./recipe { Recipe }
 import ./rescue { Sources }
-import ./results { Losses }
 import ./seasons { Seasons }
 import ./spans { mixed }
 import ./vectors { lanes }
@@ -270,7 +270,7 @@ fn Answers.find_by_lot(
     var finder = Finder.new(evidence.plant.products[product], season.lapses, is_requested)
     for at in run {
       Member { date, units, block, row, .. } = members[at]
-      totals = evidence.losses[block].totals(row)
+      totals = evidence.losses[block].totals_of(row)
       @prospects[at] =
         finder.find(evidence.market, date, units, totals, edit @sets[at * size..(at + 1) * size])
     }
@@ -329,12 +329,13 @@ simd fn Cohort.open_members(self, losses: [Losses]) -> List<Member> {
     invariant position >= 0 and are_open_once(members, @is_open, position)
 
     if @rows.get(number + 2) is some(later) {
-      losses[later.block].stakes.prefetch_range(later.first, later.end)
+      losses[later.block].prefetch_stakes(later.first, later.end)
     }
 
     lost = losses[rows.block]
     for first in rows.first..rows.end by lanes {
-      [dates, units, shortfalls, duties] = lost.stakes.rows(vectors.counting(first, rows.end))
+      Stakes { dates, units, shortfalls, duties } =
+        lost.stakes_of(vectors.counting(first, rows.end))
       for k in 0..min(lanes, rows.end - first) {
         if @is_open[position] {
           members.push(Member {

@@ -132,7 +132,7 @@ fn next_request(
 // A product's cohorts are next to each other.
 fn cohorts_of(evidence: Evidence, usual_size: Size) -> List<Cohort> {
   // In a larger cohort, more lots share each date's list. The cores still have several each.
-  large_size = max(usual_size, evidence.losses.sum(lost => lost.stakes.size) / 32)
+  large_size = max(usual_size, evidence.losses.sum(lost => lost.size()) / 32)
   var cohorts = List<Cohort>()
   for product, made_of in evidence.recipes {
     if made_of.gap_sources.is_empty() { continue }
@@ -145,7 +145,7 @@ fn cohorts_of(evidence: Evidence, usual_size: Size) -> List<Cohort> {
 
     var rows = List<Rows>(), size = 0
     for block, lost in evidence.losses {
-      (first, end) = (lost.starts[product], lost.starts[product + 1])
+      (first, end) = lost.rows_of(product)
       if first == end { continue }
       rows.push(Rows { block, first, end })
       size += end - first

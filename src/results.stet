@@ -4,7 +4,7 @@ part proofs/results
 import masks
 import parallel
 import ./assessment { Assessment }
-import ./batch_costing { Amounts, Costs, LotCase }
+import ./batch_costing { Costs, LotCase }
 import ./batch_rules { Tests }
 import ./batch_shifts { Search, TipCase, Tips }
 import ./costing { Costing }
@@ -12,15 +12,14 @@ import ./doubts { Doubts }
 import ./factory { Factory }
 import ./grouping { Grouping }
 import ./ladder { Step }
+import ./losses { Losses }
 import ./lots { Block }
 import ./market { Market }
-import ./money { Bounds }
 import ./packed { Packed }
 import ./products { Product, Purchases }
 import ./recipe { Recipe }
-import ./rules { Totals }
 import ./sheet { Mistake }
-import ./vectors { Count, Ints, Lane, has_lane, lanes, nearest_int }
+import ./vectors { Count, Ints, Lane, has_lane, lanes }
 
 // An Assessment in each lane.
 pub data Assessments {
@@ -95,19 +94,6 @@ inline fn unfolded(bits: Ints) -> Ints {
   numbers
 }
 
-// A block's failing lots that declarations might win some duty for, in order of their products.
-pub data Losses {
-  stakes: Packed<4> = Packed.new(),  // Each lot's date, units, shortfall and duty.
-  amounts: Packed<5> = Packed.new(),
-  starts: List<Size> = [0],  // Where each product's lots start, and then where they all end.
-}
-
-pub fn Losses.totals(self, row: Size) -> Totals {
-  [low, spread, foreign, regional, own] = @amounts.rows([row; lanes])
-  sale = Bounds { low: low[0], high: low[0] + spread[0] }
-  Totals { sale, foreign: foreign[0], regional: regional[0], own: own[0] }
-}
-
 // The results and the losses have an item for each block.
 pub data Findings {
   market: Market,
@@ -172,10 +158,11 @@ fn assess_block(
       }
     }
 
-    work.failures.end_product()
+    work.losses.end_product()
   }
 
-  losses = if keep_losses { some(work.failures.finish()) } else { none }
+  work.losses.end_block()
+  losses = if keep_losses { some(take work.losses) } else { none }
   block.rows = Packed.new()
   var positions = List.filled(by_product.order.size, u32(0))
   for position, lot in by_product.order { positions[lot] = u32(position) }
@@ -185,7 +172,7 @@ fn assess_block(
 type Work {
   reach: Step,
   results: Results = Results {},
-  failures: Failures = Failures {},
+  losses: Losses = Losses.new(),
   doubtful: List<u32> = [],  // By their numbers in the block.
 
   // These are only kept so that each batch can use their memory.
@@ -207,7 +194,7 @@ simd fn Work.assess(
 ) {
   @judge(plant, market, number, made_of, block, members)
   @results.push(number, @tests, @tips, members.size)
-  if can_lose { @failures.add(block, members, @costs.totals, @tests) }
+  if can_lose { @losses.add(block, members, @costs.totals, @tests) }
 
   doubtful = doubts.of_lanes(@costs.totals)
   if doubtful == 0 { return }
@@ -372,47 +359,4 @@ fn set_lane(k: Lane, plain: Assessment, edit tests: Tests, edit tips: Tips) {
   (tests.percentages[k], tests.lack_percentages[k]) = (percentage else 0, Int(percentage is none))
   tests.duties[k] = plain.duty
   tips.set(k, plain.tipping_point)
-}
-
-// A block's Losses, as they're found. It's quickest to pack them once they fill the lanes.
-type Failures { losses: Losses = Losses {}, columns: [Ints; 9] = [[0; lanes]; 9], waiting: Int = 0 }
-
-simd fn Failures.add(edit self, block: Block, lots: [u32], totals: Amounts, tests: Tests) {
-  var failing = u64(masks.bitmask_x16(k => (tests.margins[k] < 0) & (tests.duties[k] > 0)))
-  failing &= (1 << lots.size) - 1
-  if failing == 0 { return }
-
-  batch = block.batch(vectors.leading(lots))
-  var found = [[0; lanes]; 9]
-  (found[0], found[1], found[3]) = (batch.dates, batch.units, tests.duties)
-  for k in 0..lanes {
-    found[2][k] = 0 -% tests.margins[k]
-    found[4][k] = nearest_int(totals.sale_low[k])
-    found[5][k] = nearest_int(totals.sale_high[k] - totals.sale_low[k])
-    found[6][k] = nearest_int(totals.foreign[k])
-    found[7][k] = nearest_int(totals.regional[k])
-    found[8][k] = nearest_int(totals.own[k])
-  }
-
-  while failing != 0 {
-    (k, at) = (masks.first_set_bit(failing), @waiting)
-    for column in 0..9 { @columns[column][at] = found[column][k] }
-    @waiting += 1
-    if @waiting == lanes { @pack() }
-    failing = masks.clear_first_set_bit(failing)
-  }
-}
-
-simd fn Failures.pack(edit self) {
-  [dates, units, shortfalls, duties, sales, spreads, foreign, regional, own] = @columns
-  @losses.stakes.push([dates, units, shortfalls, duties], @waiting)
-  @losses.amounts.push([sales, spreads, foreign, regional, own], @waiting)
-  @waiting = 0
-}
-
-fn Failures.end_product(edit self) { @losses.starts.push(@losses.stakes.size + @waiting) }
-
-fn Failures.finish(edit self) -> Losses {
-  if @waiting > 0 { @pack() }
-  replace(edit @losses, Losses {})
 }
