@@ -2,6 +2,7 @@
 // wrong.
 import masks
 import ./batch_costing { Amounts }
+import ./names { Names }
 import ./rules { Sums, Totals }
 import ./vectors { Lane, floats_round_to_nearest, has_lane, lanes, nearest_int }
 
@@ -31,8 +32,27 @@ pub fn of_lot(name: Str, totals: Totals) -> Doubts? {
   if costs > 10 * totals.sale.low { Doubts { lots: 1, first: name } } else { none }
 }
 
+// Takes each block's names, and the numbers of its doubtful lots.
+pub fn of_blocks(names: [Names], doubtful: [List<u32>]) -> Doubts? {
+  for block, numbers in doubtful {
+    first = numbers.min() else continue
+    return Doubts { lots: doubtful.sum(each => each.size), first: names[block].at(first) }
+  }
+
+  none
+}
+
+// Adds the numbers of a batch's doubtful lots to `doubtful`.
+pub inline fn note(lots: [u32], totals: Amounts, edit doubtful: List<u32>) {
+  found = of_lanes(totals)
+  if found == 0 { return }
+  for k, lot in lots {
+    if ((found >> k) & 1) == 1 { doubtful.push(lot) }
+  }
+}
+
 // Has a bit for each doubtful lot. Nothing wraps in one that's within the limit.
-pub simd fn of_lanes(totals: Amounts) -> u16 {
+simd fn of_lanes(totals: Amounts) -> u16 {
   claim every k: Lane {
     if floats_round_to_nearest() and totals.is_whole(k) {
       has_lane(result, k) == is_doubtful(totals.sums(k))

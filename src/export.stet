@@ -33,6 +33,7 @@ pub type Export {
 
 pub fn Export.new(take plant: Factory, reach: Step, piece_lots: Size = 2048) -> Export {
   found = results.assess_all(edit plant, reach)
+  doubtful = doubts.of_blocks(plant.lots.names, found.doubtful)
   var names = plant.lots.names.take(), pieces = List<Piece>()
   names.parallel_each((_, edit block) => escaping.escape_all(edit block))
 
@@ -64,7 +65,7 @@ pub fn Export.new(take plant: Factory, reach: Step, piece_lots: Size = 2048) -> 
   }
 
   Export {
-    doubts: found.doubts,
+    doubts: doubtful,
     names,
     results: found.results,
     pieces,

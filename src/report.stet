@@ -43,6 +43,7 @@ pub fn Report.new(
   piece_lots: Size = 2048,
 ) -> Report {
   var found = results.assess_all(edit plant, reach, keep_losses: true)
+  doubtful = doubts.of_blocks(plant.lots.names, found.doubtful)
   plan = planning.plan(
     Evidence {
       plant,
@@ -87,7 +88,7 @@ pub fn Report.new(
   }
 
   Report {
-    doubts: found.doubts,
+    doubts: doubtful,
     sections,
     tables,
     titles,

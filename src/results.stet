@@ -8,7 +8,7 @@ import ./batch_costing { Costs, LotCase }
 import ./batch_rules { Tests }
 import ./batch_shifts { Search, TipCase, Tips }
 import ./costing { Costing }
-import ./doubts { Doubts }
+import ./doubts
 import ./factory { Factory }
 import ./grouping { Grouping }
 import ./ladder { Step }
@@ -94,13 +94,13 @@ inline fn unfolded(bits: Ints) -> Ints {
   numbers
 }
 
-// The results and the losses have an item for each block.
+// The last three have an item for each block.
 pub data Findings {
   market: Market,
   recipes: List<Recipe>,
   results: List<Results> = [],
   losses: List<Losses> = [],
-  doubts: Doubts? = none,
+  doubtful: List<List<u32>> = [],  // By their numbers in the block.
 }
 
 type Outcome = assessed(Results, Losses?, doubtful: List<u32>) | mistaken(product: Int, Mistake)
@@ -115,15 +115,11 @@ pub fn assess_all(edit plant: Factory, reach: Step, keep_losses: Bool = false) -
     assess_block(plant, found.market, found.recipes, edit part[0], reach, keep_losses)
   })
 
-  for block, outcome in take outcomes {
+  for outcome in take outcomes {
     match take outcome {
       :assessed(results, losses, doubtful) => {
-        if doubtful.min() is some(first) {
-          earlier = found.doubts else Doubts { lots: 0, first: plant.lots.names[block].at(first) }
-          found.doubts = Doubts { ..earlier, lots: earlier.lots + doubtful.size }
-        }
-
         found.results.push(results)
+        found.doubtful.push(doubtful)
         if take losses is some(kept) { found.losses.push(kept) }
       }
       :mistaken(product, mistake) => mistakes.push((product, mistake))
@@ -195,12 +191,7 @@ simd fn Work.assess(
   @judge(plant, market, number, made_of, block, members)
   @results.push(number, @tests, @tips, members.size)
   if can_lose { @losses.add(block, members, @costs.totals, @tests) }
-
-  doubtful = doubts.of_lanes(@costs.totals)
-  if doubtful == 0 { return }
-  for k, lot in members {
-    if ((doubtful >> k) & 1) == 1 { @doubtful.push(lot) }
-  }
+  doubts.note(members, @costs.totals, edit @doubtful)
 }
 
 // One of a batch's lots, and what the plain version makes of it.

@@ -1,4 +1,5 @@
 import ./assessment { Assessment }
+import ./doubts { Doubts }
 import ./factories
 import ./model
 import ./samples
@@ -36,7 +37,8 @@ test "the doubtful lots are the plain version's, whichever blocks they're in" (_
     plain.push(doubts.of_lot(names[number], samples.cost(plant, lot).totals) else continue)
   }
 
-  expect assess_all(edit plant, 0).doubts
+  found = assess_all(edit plant, 0)
+  expect doubts.of_blocks(plant.lots.names, found.doubtful)
     == plain.first().map(first => Doubts { ..first, lots: plain.size })
 }
 
