@@ -195,8 +195,8 @@ Each core reads a block of lots.csv and packs it (src/lots_file.stet). A block's
 16 of one product at a time, one in each SIMD lane (src/results.stet, src/batch_*.stet). The lanes work
 in floats and know how far out those can be. Where that leaves a lot in doubt, the plain version
 decides it, in whole numbers. But if a lot's remedy is in doubt, or its product lacks declarations for
-over 512 parts, the lanes take that lot's parts instead, in whole cents (src/exact_remedies.stet).
-Where many failing lots have the same date, they share one sorted list (src/daily_remedies.stet).
+over 512 parts, the lanes take that lot's parts instead, in whole cents (src/search_by_lot.stet).
+Where many failing lots have the same date, they share one sorted list (src/search_by_date.stet).
 Both of those look only at the prices and declarations of the lot's season (src/seasons.stet).
 
 ## What's proved, and what's tested
@@ -279,7 +279,7 @@ Only tested:
 - That a product is priced for just the rows that its lots use, on random factories.
 - That adding a set leaves every earlier lot's row of the CSV as it was, on random factories.
 - That getting the requested declarations, for just the dates printed, saves exactly the duty promised.
-  All three ways of choosing remedies (src/*_remedies.stet) are compared with the plain version
+  All three ways of choosing remedies (src/search_by_*.stet) are compared with the plain version
   on lots within a few cents of each choice. Putting each lot in one group, ranking
   the requests and adding up their duty (src/planning.stet) are compared with it on random factories.
 - That of the two requests on a shortlist, the one that really rescues more per declaration is given.

@@ -1,11 +1,11 @@
 // Shortfalls that are within cents of a remedy, and the plain version's answers for them.
 import sim
-import ./batch_remedies { Prospect }
 import ./costing { Costing }
 import ./money { Bounds }
 import ./recipe { Recipe }
 import ./rescue
 import ./rules { Rule, Totals }
+import ./search_by_batch { Prospect }
 
 pub fn plain_remedy(rule: Rule, costs: Costing, requested: Set<Size>) -> (Prospect, List<Size>) {
   var case = rescue.case_for(rule, costs, 1) else return (:hopeless, [])

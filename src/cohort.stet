@@ -1,14 +1,14 @@
 // Some of one product's failing lots, and the duty that each remedy would rescue among them.
-import ./batch_remedies { Prospect, Remedies }
 import ./calendar { Days }
-import ./daily_remedies { Shortfall, PriceList }
-import ./exact_remedies { Finder }
+import ./search_by_batch { Prospect, SearchByBatch }
+import ./search_by_date { SearchByDate, Shortfall }
 import ./factory { Factory }
 import ./grouping { Grouping }
 import ./losses { Losses, Stakes }
 import ./market { Market }
 import ./recipe { Recipe }
 import ./rescue { Sources }
+import ./search_by_lot { SearchByLot }
 import ./seasons { Seasons }
 import ./spans { mixed }
 import ./vectors { lanes }
@@ -193,7 +193,7 @@ pub fn Cohort.duty_rescued(
 data Answers { prospects: List<Prospect>, sets: List<u8>, set_size: Size }
 
 fn Answers.new(made_of: Recipe, members: Size) -> Answers {
-  set_size = 8 * batch_remedies.words_for(made_of)
+  set_size = 8 * search_by_batch.words_for(made_of)
   Answers {
     prospects: List.filled(members, :unsure),
     sets: List.filled(members * set_size, 0),
@@ -210,14 +210,14 @@ fn Answers.find_by_date(
   requested: Set<Size>,
 ) {
   (made_of, size) = (evidence.recipes[product], @set_size)
-  var prices = PriceList.new(made_of, source => requested.has(source))
+  var search = SearchByDate.new(made_of, source => requested.has(source))
   by_date = Grouping.of(members.map(member => u32(member.date)), evidence.plant.lots.dates.size)
   for date in evidence.plant.lots.dates.sorted_indexes((a, b) => a < b) {
     if by_date.members(date).is_empty() { continue }
-    prices.set_date(evidence.market, evidence.plant.products[product], made_of, by_season, date)
+    search.set_date(evidence.market, evidence.plant.products[product], made_of, by_season, date)
     for at in by_date.members(date) {
       shortfall = Shortfall { units: members[at].units, cents: members[at].shortfall }
-      @prospects[at] = prices.find(shortfall, edit @sets[at * size..(at + 1) * size])
+      @prospects[at] = search.find(shortfall, edit @sets[at * size..(at + 1) * size])
     }
   }
 }
@@ -229,7 +229,7 @@ simd fn Answers.find_by_batch(
   members: [Member],
   requested: Set<Size>,
 ) {
-  var remedies = Remedies.new(made_of, source => requested.has(source))
+  var search = SearchByBatch.new(made_of, source => requested.has(source))
   for first in 0..members.size by lanes {
     batch = members[first..min(first + lanes, members.size)]
     var dates = [0; lanes], units = [0.0; lanes], shortfalls = [0.0; lanes]
@@ -238,10 +238,10 @@ simd fn Answers.find_by_batch(
       (dates[k], units[k], shortfalls[k]) = (member.date, F64(member.units), F64(member.shortfall))
     }
 
-    remedies.find(market, made_of, dates, units, shortfalls)
+    search.find(market, made_of, dates, units, shortfalls)
     for k in 0..batch.size {
-      @prospects[first + k] = remedies.prospect(k)
-      for word, each in remedies.gaps {
+      @prospects[first + k] = search.prospect(k)
+      for word, each in search.gaps {
         @sets.store_le64((first + k) * @set_size + 8 * word, each[k])
       }
     }
@@ -267,12 +267,12 @@ fn Answers.find_by_lot(
   size = @set_size
   for run in unsure.chunks_by(at => by_season.on(members[at].day(evidence.plant)).days) {
     season = by_season.on(members[run[0]].day(evidence.plant))
-    var finder = Finder.new(evidence.plant.products[product], season.lapses, is_requested)
+    var search = SearchByLot.new(evidence.plant.products[product], season.lapses, is_requested)
     for at in run {
       Member { date, units, block, row, .. } = members[at]
       totals = evidence.losses[block].totals_of(row)
       @prospects[at] =
-        finder.find(evidence.market, date, units, totals, edit @sets[at * size..(at + 1) * size])
+        search.find(evidence.market, date, units, totals, edit @sets[at * size..(at + 1) * size])
     }
   }
 }
@@ -361,7 +361,7 @@ pub fn Cohort.sources_of(self, made_of: Recipe, set: Int) -> Sources {
   claim every source in result { made_of.gap_sources.has(source) }
 
   var sources = List<Size>()
-  each_gap(@tally.sets.chunk(set, 8 * batch_remedies.words_for(made_of)), gap => {
+  each_gap(@tally.sets.chunk(set, 8 * search_by_batch.words_for(made_of)), gap => {
     sources.push(made_of.gap_sources[gap])
   })
 

@@ -1,7 +1,7 @@
 // Finds the remedies of a batch of one product's failing lots, as `Case.remedies` does.
 //
 // Declaring a part wins a lot its cost, to within a cent, by whichever method. So the lanes compare
-// unrounded costs with the shortfall, and leave a lot to exact_remedies.stet if that's too close.
+// unrounded costs with the shortfall, and leave a lot to search_by_lot.stet if that's too close.
 import ./market { Market }
 import ./recipe { Recipe }
 import ./vectors { Floats, Ints, lanes, larger, smaller }
@@ -16,7 +16,7 @@ pub type Prospect =
 // A set of a recipe's gaps has a bit for each, in as many words as that takes.
 pub fn words_for(made_of: Recipe) -> Size { made_of.gap_sources.size.ceil_div(64) }
 
-pub type Remedies {
+pub type SearchByBatch {
   // What `find` found. A rescued lot's gaps are the requested ones that it lacked.
   prospects: Ints = [0; lanes],
   pub readonly gaps: List<[u64; lanes]>,
@@ -28,9 +28,9 @@ pub type Remedies {
   sorted: List<Floats>,  // The costs that aren't requested, dearest first, and then a 0.
 }
 
-pub fn Remedies.new(made_of: Recipe, is_requested: fn(Size) -> Bool) -> Remedies {
+pub fn SearchByBatch.new(made_of: Recipe, is_requested: fn(Size) -> Bool) -> SearchByBatch {
   open = made_of.gap_sources.count(source => not is_requested(source))
-  Remedies {
+  SearchByBatch {
     gaps: List.filled(words_for(made_of), [0; lanes]),
     is_requested: made_of.gap_sources.map(source => is_requested(source)),
     network: sorting_network(open),
@@ -40,7 +40,7 @@ pub fn Remedies.new(made_of: Recipe, is_requested: fn(Size) -> Bool) -> Remedies
   }
 }
 
-pub fn Remedies.prospect(self, lane: Int) -> Prospect { Prospect.all[@prospects[lane]] }
+pub fn SearchByBatch.prospect(self, lane: Int) -> Prospect { Prospect.all[@prospects[lane]] }
 
 // The pairs of positions that Batcher's merge exchange compares.
 fn sorting_network(size: Int) -> List<(u32, u32)> {
@@ -65,7 +65,7 @@ fn sorting_network(size: Int) -> List<(u32, u32)> {
   pairs
 }
 
-pub simd fn Remedies.find(
+pub simd fn SearchByBatch.find(
   edit self,
   market: Market,
   made_of: Recipe,
@@ -138,7 +138,7 @@ pub simd fn Remedies.find(
 }
 
 // Returns how far the costs' lower bounds may be below them, in all.
-inline fn Remedies.cost_gaps(
+inline fn SearchByBatch.cost_gaps(
   edit self,
   market: Market,
   made_of: Recipe,
@@ -169,7 +169,7 @@ inline fn Remedies.cost_gaps(
   spread
 }
 
-inline fn Remedies.sort(edit self) {
+inline fn SearchByBatch.sort(edit self) {
   edit rows = @sorted[..]
   for (earlier, later) in @network {
     var high = [0.0; lanes], low = [0.0; lanes]
@@ -183,7 +183,7 @@ inline fn Remedies.sort(edit self) {
   }
 }
 
-inline fn Remedies.mark_gaps(edit self, needed: Floats, least: Floats) {
+inline fn SearchByBatch.mark_gaps(edit self, needed: Floats, least: Floats) {
   for word, edit gaps in @gaps {
     var lacked = [u64(0); lanes], chosen = [u64(0); lanes]
     for position, costs in @costs.chunk_up_to(word, 64) {

@@ -4,7 +4,6 @@
 // parts, so a lot's time only grows in step with their number.
 import masks
 import random
-import ./batch_remedies { Prospect }
 import ./calendar { Days }
 import ./fine { per_cent }
 import ./market { Market }
@@ -13,6 +12,7 @@ import ./products { Material, Product }
 import ./recipe { Lapse }
 import ./rescue { Gap }
 import ./rules { Rule, Totals }
+import ./search_by_batch { Prospect }
 import ./vectors { Floats, Ints, lanes }
 
 // Each of a season's lapses has a slot, in rows of `lanes`, and a set of gaps has a bit for each
@@ -34,7 +34,7 @@ data Candidates { row: u32, gaps: u16, dearer: u16 = 0 }
 // The first and last days of a row's lapses. A slot that's spare has none.
 data Dates { firsts: [i32; lanes] = [1; lanes], lasts: [i32; lanes] = [0; lanes] }
 
-pub type Finder {
+pub type SearchByLot {
   rule: Rule,
   baskets: List<Basket> = [],
   requested: Gaps,
@@ -57,9 +57,9 @@ pub type Finder {
 }
 
 // It's for the lots of one season, and takes that season's lapses.
-pub fn Finder.new(product: Product, lapses: [Lapse], is_requested: [Bool]) -> Finder {
+pub fn SearchByLot.new(product: Product, lapses: [Lapse], is_requested: [Bool]) -> SearchByLot {
   rows = lapses.size.ceil_div(lanes)
-  var finder = Finder {
+  var search = SearchByLot {
     rule: product.rule,
     requested: List.filled(rows, 0),
     gaps: lapses.map(lapse => lapse.gap),
@@ -81,18 +81,24 @@ pub fn Finder.new(product: Product, lapses: [Lapse], is_requested: [Bool]) -> Fi
       if basket.get(at + lanes) is some(later) { bought.materials.prefetch(later.material) }
       material = bought.materials[lapse.material]
       if material.cost.low != material.cost.high { is_exact = false }
-      finder.fill(first + at, lapse.days, material, is_requested[lapse.gap])
+      search.fill(first + at, lapse.days, material, is_requested[lapse.gap])
     }
 
     end = first + basket.size
-    finder.baskets.push(Basket { currency: bought.currency, first, end, is_exact })
+    search.baskets.push(Basket { currency: bought.currency, first, end, is_exact })
     first = end
   }
 
-  finder
+  search
 }
 
-inline fn Finder.fill(edit self, slot: Size, days: Days, material: Material, is_requested: Bool) {
+inline fn SearchByLot.fill(
+  edit self,
+  slot: Size,
+  days: Days,
+  material: Material,
+  is_requested: Bool,
+) {
   (row, k) = (slot / lanes, slot % lanes)
   (@dates[row].firsts[k], @dates[row].lasts[k]) = (days.first, days.last)
   @sources[row][k] = material.source
@@ -107,7 +113,7 @@ fn Prices.set(edit self, k: Int, trillionths: i128) {
 
 // Takes a failing lot in which the plain version finds no mistake. Sets a bit in `found` for each
 // gap of its remedies or, if it's rescued, for each requested one that it lacked.
-pub simd fn Finder.find(
+pub simd fn SearchByLot.find(
   edit self,
   market: Market,
   date: Int,
@@ -139,7 +145,7 @@ pub simd fn Finder.find(
   prospect
 }
 
-inline fn Finder.mark(edit self, totals: Totals) -> Prospect {
+inline fn SearchByLot.mark(edit self, totals: Totals) -> Prospect {
   @candidates.clear()
   var won = Sum {}
   for row, gaps in @lacking {
@@ -157,11 +163,11 @@ inline fn Finder.mark(edit self, totals: Totals) -> Prospect {
   if @mark_dearest(so_far) { :together } else { :hopeless }
 }
 
-fn Finder.passes(self, totals: Totals) -> Bool { @rule.verdict(totals) is not none }
+fn SearchByLot.passes(self, totals: Totals) -> Bool { @rule.verdict(totals) is not none }
 
 // Its last row may run into the next basket, which then writes over those lanes. A material that
 // the lot doesn't use may get any cost, since the lot doesn't lack it.
-inline fn Finder.cost(edit self, basket: Basket, rate: Int, units: Int) {
+inline fn SearchByLot.cost(edit self, basket: Basket, rate: Int, units: Int) {
   (scale, estimate) = (units *% rate, F64(units) * F64(rate))
   for row in basket.first / lanes..basket.end.ceil_div(lanes) {
     if @lacking[row] == 0 { continue }
@@ -210,12 +216,12 @@ inline fn Sum.bounds(self) -> Bounds {
   Bounds { low, high }
 }
 
-inline fn Finder.gap(self, row: Int, k: Int) -> Gap {
+inline fn SearchByLot.gap(self, row: Int, k: Int) -> Gap {
   Gap { source: @sources[row][k], cost: Bounds { low: @lows[row][k], high: @highs[row][k] } }
 }
 
 // Marks each candidate that would rescue the lot alone, and returns false if there's none.
-inline fn Finder.mark_singles(edit self, totals: Totals) -> Bool {
+inline fn SearchByLot.mark_singles(edit self, totals: Totals) -> Bool {
   shortfall = -@rule.best_test(totals).margin()
   var has_any = false
   for each in @candidates {
@@ -240,7 +246,7 @@ inline fn Finder.mark_singles(edit self, totals: Totals) -> Bool {
 
 // Marks as many of the dearest candidates as it takes, by quickselect, and returns false if all
 // of them aren't enough. At each step the lot fails with the gaps that are marked.
-inline fn Finder.mark_dearest(edit self, totals: Totals) -> Bool {
+inline fn SearchByLot.mark_dearest(edit self, totals: Totals) -> Bool {
   var so_far = totals
   while not @candidates.is_empty() {
     position = @pivots.below(@candidates.size)
@@ -273,7 +279,7 @@ inline fn Finder.mark_dearest(edit self, totals: Totals) -> Bool {
 }
 
 // Notes which candidates come before the pivot in a Case's order, and returns their cost.
-inline fn Finder.split_at(edit self, pivot: Gap) -> Bounds {
+inline fn SearchByLot.split_at(edit self, pivot: Gap) -> Bounds {
   (low, high, source) = (Int(pivot.cost.low), Int(pivot.cost.high), Int(pivot.source))
   var sum = Sum {}
   for edit each in @candidates {

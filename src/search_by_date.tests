@@ -12,18 +12,18 @@ fn compare_with_plain(plant: Factory) -> Int {
   rarity = sim.one_of([2, 5, 999])
   requested = Set.of(made_of.gap_sources.filter(_ => Sim.below(rarity) == 0))
   by_season = Seasons.of(made_of)
-  var list = PriceList.new(made_of, source => requested.has(source)), unsure = 0
-  var found = List.filled(8 * batch_remedies.words_for(made_of), u8(255))
+  var search = SearchByDate.new(made_of, source => requested.has(source)), unsure = 0
+  var found = List.filled(8 * search_by_batch.words_for(made_of), u8(255))
 
   for lot in lots.filter(each => each.product == lots[0].product) {
     costs = samples.cost(plant, lot)
     if costs.totals.foreign == 0 { continue }
     date = plant.lots.dates.find(lot.date) else panic("each lot's date is listed")
-    list.set_date(market, product, made_of, by_season, date)
+    search.set_date(market, product, made_of, by_season, date)
     for attempt in 0..16 {
       is_build_up = attempt % 2 == 0
       shortfall = close_shortfall(costs, requested, is_build_up)
-      answer = list.find(Shortfall { units: lot.units, cents: shortfall }, edit found)
+      answer = search.find(Shortfall { units: lot.units, cents: shortfall }, edit found)
       if answer == :unsure {
         unsure += 1
         continue

@@ -1,13 +1,13 @@
 // Finds the remedies of one product's failing lots of one date, as `Case.remedies` does.
 //
 // They all have their gaps in the same order of price, so those are sorted and added up just once.
-// Nothing is rounded, and a lot is left to exact_remedies.stet if rounding could change its answer.
-import ./batch_remedies { Prospect }
+// Nothing is rounded, and a lot is left to search_by_lot.stet if rounding could change its answer.
 import ./calendar { Days }
 import ./fine { per_cent }
 import ./market { Market }
 import ./products { Product }
 import ./recipe { Lapse, Recipe }
+import ./search_by_batch { Prospect }
 import ./seasons { Season, Seasons }
 import ./vectors { lanes, nearest_int }
 
@@ -21,7 +21,7 @@ fn Total.plus(self, price: Price) -> Total {
   Total { high: @high + price.high, fractions: @fractions + Int(not price.is_whole) }
 }
 
-pub type PriceList {
+pub type SearchByDate {
   is_requested: List<Bool>,  // By gap.
 
   // The days that have the same lapses as the list's date, and each basket's rate on that date.
@@ -41,17 +41,17 @@ pub type PriceList {
   totals: List<Total> = [],
 }
 
-pub fn PriceList.new(made_of: Recipe, is_requested: fn(Size) -> Bool) -> PriceList {
-  PriceList {
+pub fn SearchByDate.new(made_of: Recipe, is_requested: fn(Size) -> Bool) -> SearchByDate {
+  SearchByDate {
     is_requested: made_of.gap_sources.map(source => is_requested(source)),
     rates: List.filled(made_of.baskets.size, 0),
-    requested_set: List.filled(8 * batch_remedies.words_for(made_of), 0),
+    requested_set: List.filled(8 * search_by_batch.words_for(made_of), 0),
   }
 }
 
 // Takes the date of a lot of this product in which the plain version finds no mistake. It's
 // quickest with the dates in order, since little changes from one to the next.
-pub fn PriceList.set_date(
+pub fn SearchByDate.set_date(
   edit self,
   market: Market,
   product: Product,
@@ -74,7 +74,7 @@ pub fn PriceList.set_date(
   @measure_distances()
 }
 
-fn PriceList.list_gaps(edit self, season: Season, day: Int) {
+fn SearchByDate.list_gaps(edit self, season: Season, day: Int) {
   @requested.clear()
   @prices.clear()
   var days = copy season.days
@@ -104,7 +104,7 @@ inline fn Price.convert(edit self, product: Product, lapses: [Lapse], rates: [In
 
 fn include(edit set: [u8], gap: u32) { set[gap / 8] |= u8(1) << (gap % 8) }
 
-fn PriceList.add_up(edit self) {
+fn SearchByDate.add_up(edit self) {
   @spread =
     @requested.sum(price => price.high - price.low) + @prices.sum(price => price.high - price.low)
 
@@ -129,7 +129,7 @@ fn PriceList.add_up(edit self) {
 }
 
 // A distance of over a cent is no better than a cent.
-fn PriceList.measure_distances(edit self) {
+fn SearchByDate.measure_distances(edit self) {
   @distances.clear()
   var above: i128 = per_cent
   for at, price in @prices {
@@ -159,7 +159,7 @@ fn Shortfall.is_surely_unmet(self, total: Total) -> Bool {
 
 // Sets a bit in `found` for each gap of the lot's remedies or, if it's rescued, for each requested
 // one that it lacked.
-pub fn PriceList.find(self, shortfall: Shortfall, edit found: [u8]) -> Prospect {
+pub fn SearchByDate.find(self, shortfall: Shortfall, edit found: [u8]) -> Prospect {
   taken = @totals.partition_point(total => shortfall.is_surely_unmet(total))
   if taken == @totals.size { return :hopeless }
   if not shortfall.is_surely_met(@totals[taken], @spread) { return :unsure }
@@ -182,6 +182,6 @@ pub fn PriceList.find(self, shortfall: Shortfall, edit found: [u8]) -> Prospect 
 }
 
 // It counts as a fraction either way, so that the answer for one price holds for those beyond it.
-fn PriceList.with_one(self, price: Price) -> Total {
+fn SearchByDate.with_one(self, price: Price) -> Total {
   @totals[0].plus(Price { ..price, is_whole: false })
 }

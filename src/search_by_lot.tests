@@ -38,18 +38,18 @@ fn compare_with_plain(plant: Factory) {
   requested = Set.of(made_of.gap_sources.filter(_ => Sim.below(rarity) == 0))
   is_requested = made_of.gap_sources.map(source => requested.has(source))
   by_season = Seasons.of(made_of)
-  var found = List.filled(8 * batch_remedies.words_for(made_of), u8(255))
+  var found = List.filled(8 * search_by_batch.words_for(made_of), u8(255))
 
   for lot in lots.filter(each => each.product == lots[0].product) {
     costs = samples.cost(plant, lot)
     if costs.totals.foreign == 0 { continue }
     date = plant.lots.dates.find(lot.date) else panic("each lot's date is listed")
     season = by_season.on(lot.date.day_number())
-    var finder = Finder.new(Product { ..product, rule }, season.lapses, is_requested)
+    var search = SearchByLot.new(Product { ..product, rule }, season.lapses, is_requested)
     for _ in 0..4 {
       totals = close_totals(costs, requested)
       (prospect, sources) = plain_remedy(rule, Costing { ..costs, totals }, requested)
-      expect finder.find(market, date, lot.units, totals, edit found) == prospect
+      expect search.find(market, date, lot.units, totals, edit found) == prospect
       if prospect != :hopeless { expect close_calls.sources_in(found, made_of) == sources }
     }
   }
