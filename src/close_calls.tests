@@ -1,11 +1,12 @@
 // Shortfalls that are within cents of a remedy, and the plain version's answers for them.
 import sim
+import ./answers { Prospect }
 import ./costing { Costing }
+import ./gap_sets { GapSet, GapSets }
 import ./money { Bounds }
 import ./recipe { Recipe }
 import ./rescue
 import ./rules { Rule, Totals }
-import ./search_by_batch { Prospect }
 
 pub fn plain_remedy(rule: Rule, costs: Costing, requested: Set<Size>) -> (Prospect, List<Size>) {
   var case = rescue.case_for(rule, costs, 1) else return (:hopeless, [])
@@ -38,11 +39,15 @@ pub fn short_by(costs: Costing, shortfall: Int, is_build_up: Bool) -> (Rule, Cos
 }
 
 // The sources of a set of gaps, in rising order.
-pub fn sources_in(set: [u8], made_of: Recipe) -> List<Size> {
+pub fn sources_in(set: GapSet, made_of: Recipe) -> List<Size> {
   var sources = List<Size>()
-  for gap in 0..8 * set.size {
-    if ((set[gap / 8] >> (gap % 8)) & 1) == 1 { sources.push(made_of.gap_sources[gap]) }
-  }
-
+  set.each(gap => sources.push(made_of.gap_sources[gap]))
   sources.sorted()
+}
+
+// One set with every gap, which a search has to write over.
+pub fn full_set(made_of: Recipe) -> GapSets {
+  var sets = GapSets.new(made_of.gap_sources.size, 1)
+  for gap in 0..made_of.gap_sources.size { sets.add(0, u32(gap)) }
+  sets
 }

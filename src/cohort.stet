@@ -1,6 +1,8 @@
 // Some of one product's failing lots, and the duty that each remedy would rescue among them.
+import ./answers { Answers }
 import ./calendar { Days }
-import ./search_by_batch { Prospect, SearchByBatch }
+import ./gap_sets { GapSet, GapSets }
+import ./search_by_batch { SearchByBatch }
 import ./search_by_date { SearchByDate, Shortfall }
 import ./factory { Factory }
 import ./grouping { Grouping }
@@ -38,7 +40,7 @@ pub data Tally {
   open_duty: i128 = 0,
   singles: List<i128> = [],
 
-  sets: List<u8> = [],  // The words of each set, end to end.
+  sets: GapSets = GapSets.new(0),
   set_duties: List<i128> = [],
   first_gaps: List<u32> = [],
   outlines: List<Outline> = [],
@@ -54,9 +56,9 @@ pub data Tally {
 // Sets of the same sources have the same outline, in any product. Other sets almost never do.
 pub data Outline { size: Size, hash: u64 }
 
-fn Outline.of(set: [u8], made_of: Recipe) -> Outline {
+fn Outline.of(set: GapSet, made_of: Recipe) -> Outline {
   var size = 0, hash = u64(0)
-  each_gap(set, gap => {
+  set.each(gap => {
     size += 1
     hash = hash +% mixed(mixed(u64(made_of.gap_sources[gap])))
   })
@@ -112,16 +114,17 @@ pub fn Cohort.count(
   made_of = evidence.recipes[@product]
   gap_count = made_of.gap_sources.size
   members = @open_members(evidence.losses)
-  var answers = Answers.new(made_of, members.size)
+  var found = Answers.unsure(members.size, gap_count)
   match chosen else quickest_search(evidence.plant, made_of, members.size) {
-    :by_date => answers.find_by_date(evidence, @product, by_season, members, requested)
-    :by_batch => answers.find_by_batch(evidence.market, made_of, members, requested)
+    :by_date => find_by_date(edit found, evidence, @product, by_season, members, requested)
+    :by_batch => find_by_batch(edit found, evidence.market, made_of, members, requested)
     :by_lot => {}
   }
 
-  answers.find_by_lot(evidence, @product, by_season, members, requested)
+  find_by_lot(edit found, evidence, @product, by_season, members, requested)
   var tally = Tally {
     singles: List.filled(gap_count, 0),
+    sets: GapSets.new(gap_count),
     bounds: List.filled(gap_count, 0),
     relied_on: List.filled(gap_count, none),
   }
@@ -133,8 +136,8 @@ pub fn Cohort.count(
     invariant none_reopens(old @is_open, @is_open)
 
     spec was_open = copy @is_open
-    gaps = answers.sets.chunk(at, answers.set_size)
-    match answers.prospects[at] {
+    gaps = found.gaps.at(at)
+    match found.prospects[at] {
       :unsure => panic("the search by lot is always sure")
       :hopeless => @is_open[member.position] = false
       :rescued => {
@@ -143,13 +146,13 @@ pub fn Cohort.count(
       }
       :any_one => {
         tally.open_duty += member.duty
-        each_gap(gaps, gap => { tally.singles[gap] += member.duty })
+        gaps.each(gap => { tally.singles[gap] += member.duty })
       }
       :together => {
         tally.open_duty += member.duty
-        set = sets.number(gaps)
+        set = sets.number(gaps.bytes)
         if set == tally.set_duties.size {
-          tally.sets.extend(gaps)
+          tally.sets.push(gaps)
           tally.set_duties.push(0)
         }
 
@@ -161,8 +164,8 @@ pub fn Cohort.count(
   }
 
   for number, duty in tally.set_duties {
-    set = tally.sets.chunk(number, answers.set_size)
-    (first, outline) = (first_gap(set), Outline.of(set, made_of))
+    set = tally.sets.at(number)
+    (first, outline) = (set.first(), Outline.of(set, made_of))
     tally.first_gaps.push(u32(first))
     tally.outlines.push(outline)
     tally.bounds[first] = max(tally.bounds[first], duty / outline.size + 1)
@@ -189,27 +192,15 @@ pub fn Cohort.duty_rescued(
   trial.tally.rescued_duty
 }
 
-// Each member's prospect, and its set of gaps in `set_size` bytes.
-data Answers { prospects: List<Prospect>, sets: List<u8>, set_size: Size }
-
-fn Answers.new(made_of: Recipe, members: Size) -> Answers {
-  set_size = 8 * search_by_batch.words_for(made_of)
-  Answers {
-    prospects: List.filled(members, :unsure),
-    sets: List.filled(members * set_size, 0),
-    set_size,
-  }
-}
-
-fn Answers.find_by_date(
-  edit self,
+fn find_by_date(
+  edit found: Answers,
   evidence: Evidence,
   product: Size,
   by_season: Seasons,
   members: [Member],
   requested: Set<Size>,
 ) {
-  (made_of, size) = (evidence.recipes[product], @set_size)
+  made_of = evidence.recipes[product]
   var search = SearchByDate.new(made_of, source => requested.has(source))
   by_date = Grouping.of(members.map(member => u32(member.date)), evidence.plant.lots.dates.size)
   for date in evidence.plant.lots.dates.sorted_indexes((a, b) => a < b) {
@@ -217,13 +208,13 @@ fn Answers.find_by_date(
     search.set_date(evidence.market, evidence.plant.products[product], made_of, by_season, date)
     for at in by_date.members(date) {
       shortfall = Shortfall { units: members[at].units, cents: members[at].shortfall }
-      @prospects[at] = search.find(shortfall, edit @sets[at * size..(at + 1) * size])
+      found.prospects[at] = search.find(shortfall, edit found.gaps, at)
     }
   }
 }
 
-simd fn Answers.find_by_batch(
-  edit self,
+simd fn find_by_batch(
+  edit found: Answers,
   market: Market,
   made_of: Recipe,
   members: [Member],
@@ -238,19 +229,13 @@ simd fn Answers.find_by_batch(
       (dates[k], units[k], shortfalls[k]) = (member.date, F64(member.units), F64(member.shortfall))
     }
 
-    search.find(market, made_of, dates, units, shortfalls)
-    for k in 0..batch.size {
-      @prospects[first + k] = search.prospect(k)
-      for word, each in search.gaps {
-        @sets.store_le64((first + k) * @set_size + 8 * word, each[k])
-      }
-    }
+    search.find(market, made_of, dates, units, shortfalls, edit found, first)
   }
 }
 
 // Takes just the members that are still unsure.
-fn Answers.find_by_lot(
-  edit self,
+fn find_by_lot(
+  edit found: Answers,
   evidence: Evidence,
   product: Size,
   by_season: Seasons,
@@ -258,21 +243,19 @@ fn Answers.find_by_lot(
   requested: Set<Size>,
 ) {
   var unsure = List<Int>()
-  for at, prospect in @prospects {
+  for at, prospect in found.prospects {
     if prospect == :unsure { unsure.push(at) }
   }
 
   unsure.sort_by_int(at => members[at].day(evidence.plant))
   is_requested = evidence.recipes[product].gap_sources.map(source => requested.has(source))
-  size = @set_size
   for run in unsure.chunks_by(at => by_season.on(members[at].day(evidence.plant)).days) {
     season = by_season.on(members[run[0]].day(evidence.plant))
     var search = SearchByLot.new(evidence.plant.products[product], season.lapses, is_requested)
     for at in run {
       Member { date, units, block, row, .. } = members[at]
       totals = evidence.losses[block].totals_of(row)
-      @prospects[at] =
-        search.find(evidence.market, date, units, totals, edit @sets[at * size..(at + 1) * size])
+      found.prospects[at] = search.find(evidence.market, date, units, totals, edit found.gaps, at)
     }
   }
 }
@@ -304,12 +287,12 @@ proof fn closing_only_adds(members: [Member], before: [Bool], after: [Bool]) {
   }
 }
 
-fn Tally.add_rescued(edit self, duty: Int, day: Int, gaps: [u8]) {
+fn Tally.add_rescued(edit self, duty: Int, day: Int, gaps: GapSet) {
   claim @rescued_lots == old @rescued_lots + 1 and @rescued_duty == old @rescued_duty + duty
 
   @rescued_lots += 1
   @rescued_duty += duty
-  each_gap(gaps, gap => { @relied_on[gap] = Days.only(day).joined(@relied_on[gap]) })
+  gaps.each(gap => { @relied_on[gap] = Days.only(day).joined(@relied_on[gap]) })
 }
 
 spec fn are_open_once(members: [Member], is_open: [Bool], end: Int) -> Bool {
@@ -361,25 +344,7 @@ pub fn Cohort.sources_of(self, made_of: Recipe, set: Int) -> Sources {
   claim every source in result { made_of.gap_sources.has(source) }
 
   var sources = List<Size>()
-  each_gap(@tally.sets.chunk(set, 8 * search_by_batch.words_for(made_of)), gap => {
-    sources.push(made_of.gap_sources[gap])
-  })
+  @tally.sets.at(set).each(gap => { sources.push(made_of.gap_sources[gap]) })
 
   sources.sorted()
-}
-
-inline fn each_gap(set: [u8], handle: fn(Int)) {
-  for at in 0..set.size by 8 {
-    var bits = set.load_le64(at)
-    while bits != 0 {
-      handle(8 * at + bits.trailing_zeros())
-      bits &= bits - 1
-    }
-  }
-}
-
-fn first_gap(set: [u8]) -> Int {
-  var at = 0
-  while set.load_le64(at) == 0 { at += 8 }
-  8 * at + set.load_le64(at).trailing_zeros()
 }

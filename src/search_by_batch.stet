@@ -2,25 +2,12 @@
 //
 // Declaring a part wins a lot its cost, to within a cent, by whichever method. So the lanes compare
 // unrounded costs with the shortfall, and leave a lot to search_by_lot.stet if that's too close.
+import ./answers { Answers, Prospect }
 import ./market { Market }
 import ./recipe { Recipe }
 import ./vectors { Floats, Ints, lanes, larger, smaller }
 
-pub type Prospect =
-  | unsure
-  | hopeless  // All of its missing declarations together aren't enough.
-  | rescued   // The ones that have been requested are enough.
-  | any_one   // Each of its gaps would rescue it alone.
-  | together  // It needs all of its gaps.
-
-// A set of a recipe's gaps has a bit for each, in as many words as that takes.
-pub fn words_for(made_of: Recipe) -> Size { made_of.gap_sources.size.ceil_div(64) }
-
 pub type SearchByBatch {
-  // What `find` found. A rescued lot's gaps are the requested ones that it lacked.
-  prospects: Ints = [0; lanes],
-  pub readonly gaps: List<[u64; lanes]>,
-
   is_requested: List<Bool>,
   network: List<(u32, u32)>,
   scales: List<Floats>,
@@ -31,7 +18,6 @@ pub type SearchByBatch {
 pub fn SearchByBatch.new(made_of: Recipe, is_requested: fn(Size) -> Bool) -> SearchByBatch {
   open = made_of.gap_sources.count(source => not is_requested(source))
   SearchByBatch {
-    gaps: List.filled(words_for(made_of), [0; lanes]),
     is_requested: made_of.gap_sources.map(source => is_requested(source)),
     network: sorting_network(open),
     scales: List.filled(made_of.baskets.size, [0.0; lanes]),
@@ -39,8 +25,6 @@ pub fn SearchByBatch.new(made_of: Recipe, is_requested: fn(Size) -> Bool) -> Sea
     sorted: List.filled(open + 1, [0.0; lanes]),
   }
 }
-
-pub fn SearchByBatch.prospect(self, lane: Int) -> Prospect { Prospect.all[@prospects[lane]] }
 
 // The pairs of positions that Batcher's merge exchange compares.
 fn sorting_network(size: Int) -> List<(u32, u32)> {
@@ -65,6 +49,7 @@ fn sorting_network(size: Int) -> List<(u32, u32)> {
   pairs
 }
 
+// The lots' answers are those from `first` on.
 pub simd fn SearchByBatch.find(
   edit self,
   market: Market,
@@ -72,6 +57,8 @@ pub simd fn SearchByBatch.find(
   dates: Ints,
   units: Floats,
   shortfalls: Floats,
+  edit found: Answers,
+  first: Size,
 ) {
   var error = @cost_gaps(market, made_of, dates, units)
 
@@ -120,8 +107,9 @@ pub simd fn SearchByBatch.find(
   }
 
   dearest = @sorted[0]
+  var prospects = [0; lanes]
   for k in 0..lanes {
-    @prospects[k] = if clearance[k] <= rounding[k] + 2.0 * error[k] {
+    prospects[k] = if clearance[k] <= rounding[k] + 2.0 * error[k] {
       Int(Prospect.unsure)
     } else if needed[k] < 0.0 {
       Int(Prospect.rescued)
@@ -134,7 +122,9 @@ pub simd fn SearchByBatch.find(
     }
   }
 
-  @mark_gaps(needed, least)
+  count = min(lanes, found.prospects.size - first)
+  for k in 0..count { found.prospects[first + k] = Prospect.all[prospects[k]] }
+  found.gaps.put_lanes(first, count, gap => @lanes_with(gap, needed, least))
 }
 
 // Returns how far the costs' lower bounds may be below them, in all.
@@ -183,26 +173,17 @@ inline fn SearchByBatch.sort(edit self) {
   }
 }
 
-inline fn SearchByBatch.mark_gaps(edit self, needed: Floats, least: Floats) {
-  for word, edit gaps in @gaps {
-    var lacked = [u64(0); lanes], chosen = [u64(0); lanes]
-    for position, costs in @costs.chunk_up_to(word, 64) {
-      bit = u64(1) << position
-      if @is_requested[64 * word + position] {
-        for k in 0..lanes {
-          lacked[k] |= if costs[k] > 0.0 { bit } else { 0 }
-        }
-      } else {
-        for k in 0..lanes {
-          chosen[k] |= if costs[k] >= least[k] { bit } else { 0 }
-        }
-      }
-    }
-
-    for k in 0..lanes {
-      gaps[k] = if needed[k] < 0.0 { lacked[k] } else { chosen[k] }
-    }
+// A 1 for each lot whose answer has the gap. Its remedies have the costs from `least` up.
+inline fn SearchByBatch.lanes_with(self, gap: Int, needed: Floats, least: Floats) -> Ints {
+  costs = @costs[gap]
+  var has = [0; lanes]
+  if @is_requested[gap] {
+    for k in 0..lanes { has[k] = Int((needed[k] < 0.0) & (costs[k] > 0.0)) }
+  } else {
+    for k in 0..lanes { has[k] = Int((needed[k] >= 0.0) & (costs[k] >= least[k])) }
   }
+
+  has
 }
 
 test "the network sorts" (items: List<u8>) {

@@ -15,26 +15,23 @@ fn compare_with_plain(plant: Factory) {
   dates = block.batch([0; lanes]).dates
   requested = Set.of(made_of.gap_sources.filter(_ => Sim.below(3) == 0))
   var search = SearchByBatch.new(made_of, source => requested.has(source))
+  var found = Answers.unsure(lanes, made_of.gap_sources.size)
   for is_build_up in [false, true] {
     var shortfalls = [0.0; lanes]
     for k in 0..lanes {
       shortfalls[k] = F64(close_shortfall(costs, requested, is_build_up))
     }
 
-    search.find(market, made_of, dates, [F64(lot.units); lanes], shortfalls)
+    search.find(market, made_of, dates, [F64(lot.units); lanes], shortfalls, edit found, 0)
 
     for k in 0..lanes {
-      if search.prospect(k) == :unsure { continue }
+      if found.prospects[k] == :unsure { continue }
       (rule, short) = short_by(costs, Int(shortfalls[k]), is_build_up)
       (prospect, sources) = plain_remedy(rule, short, requested)
-      expect search.prospect(k) == prospect
-
-      var found = List<Size>()
-      for gap, source in made_of.gap_sources {
-        if ((search.gaps[gap / 64][k] >> (gap % 64)) & 1) == 1 { found.push(source) }
+      expect found.prospects[k] == prospect
+      if prospect != :hopeless {
+        expect close_calls.sources_in(found.gaps.at(k), made_of) == sources
       }
-
-      if prospect != :hopeless { expect found.sorted() == sources }
     }
   }
 }

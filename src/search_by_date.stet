@@ -2,12 +2,14 @@
 //
 // They all have their gaps in the same order of price, so those are sorted and added up just once.
 // Nothing is rounded, and a lot is left to search_by_lot.stet if rounding could change its answer.
+import ./answers { Prospect }
 import ./calendar { Days }
 import ./fine { per_cent }
+import ./gap_sets { GapSets }
 import ./market { Market }
 import ./products { Product }
 import ./recipe { Lapse, Recipe }
-import ./search_by_batch { Prospect }
+import ./search_by_batch
 import ./seasons { Season, Seasons }
 import ./vectors { lanes, nearest_int }
 
@@ -34,10 +36,10 @@ pub type SearchByDate {
 
   spread: i128 = 0,            // How far the lower bounds are below the upper ones, in all.
   distances: List<i128> = [],  // How far each price is from the nearest that isn't the same.
-  requested_set: List<u8>,
+  requested_set: GapSets,
 
   // For each number of the dearest from 0 on: their set, and their total with the requested gaps.
-  sets: List<u8> = [],
+  sets: GapSets,
   totals: List<Total> = [],
 }
 
@@ -45,7 +47,8 @@ pub fn SearchByDate.new(made_of: Recipe, is_requested: fn(Size) -> Bool) -> Sear
   SearchByDate {
     is_requested: made_of.gap_sources.map(source => is_requested(source)),
     rates: List.filled(made_of.baskets.size, 0),
-    requested_set: List.filled(8 * search_by_batch.words_for(made_of), 0),
+    requested_set: GapSets.new(made_of.gap_sources.size, 1),
+    sets: GapSets.new(made_of.gap_sources.size),
   }
 }
 
@@ -102,29 +105,24 @@ inline fn Price.convert(edit self, product: Product, lapses: [Lapse], rates: [In
   @is_whole = @high == @low and @high == i128(nearest_int(lapse.cost * F64(rate))) * per_cent
 }
 
-fn include(edit set: [u8], gap: u32) { set[gap / 8] |= u8(1) << (gap % 8) }
-
 fn SearchByDate.add_up(edit self) {
   @spread =
     @requested.sum(price => price.high - price.low) + @prices.sum(price => price.high - price.low)
 
   var requested = Total {}
-  @requested_set.fill(0)
+  @requested_set.empty(0)
   for price in @requested {
     requested = requested.plus(price)
-    include(edit @requested_set, price.gap)
+    @requested_set.add(0, price.gap)
   }
 
-  size = @requested_set.size
   @totals.clear()
   @totals.push(requested)
-  @sets.clear()
-  @sets.grow_by((@prices.size + 1) * size, 0)
+  @sets.reset(@prices.size + 1)
   for count, price in @prices {
     @totals.push(@totals[count].plus(price))
-    next = (count + 1) * size
-    for at in next..next + size by 8 { @sets.store_le64(at, @sets.load_le64(at - size)) }
-    include(edit @sets[next..], price.gap)
+    @sets.repeat_previous(count + 1)
+    @sets.add(count + 1, price.gap)
   }
 }
 
@@ -157,27 +155,26 @@ fn Shortfall.is_surely_unmet(self, total: Total) -> Bool {
   total.high *% i128(@units) <= i128(@cents - max(total.fractions, 1)) * per_cent
 }
 
-// Sets a bit in `found` for each gap of the lot's remedies or, if it's rescued, for each requested
-// one that it lacked.
-pub fn SearchByDate.find(self, shortfall: Shortfall, edit found: [u8]) -> Prospect {
+// Puts the lot's gaps in set number `at`.
+pub fn SearchByDate.find(self, shortfall: Shortfall, edit found: GapSets, at: Size) -> Prospect {
   taken = @totals.partition_point(total => shortfall.is_surely_unmet(total))
   if taken == @totals.size { return :hopeless }
   if not shortfall.is_surely_met(@totals[taken], @spread) { return :unsure }
   if taken == 0 {
-    found.copy_from(@requested_set)
+    found.put(at, @requested_set.at(0))
     return :rescued
   }
 
   if taken == 1 {
     singles = @prices.partition_point(price => not shortfall.is_surely_unmet(@with_one(price)))
     if not shortfall.is_surely_met(@with_one(@prices[singles - 1]), @spread) { return :unsure }
-    found.copy_from(@sets.chunk(singles, found.size))
+    found.put(at, @sets.at(singles))
     return :any_one
   }
 
   // Equal prices go by their sources in every lot, but close ones may tie once they're rounded.
   if @distances[taken - 1] *% i128(shortfall.units) < per_cent { return :unsure }
-  found.copy_from(@sets.chunk(taken, found.size))
+  found.put(at, @sets.at(taken))
   :together
 }
 

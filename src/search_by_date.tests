@@ -13,7 +13,7 @@ fn compare_with_plain(plant: Factory) -> Int {
   requested = Set.of(made_of.gap_sources.filter(_ => Sim.below(rarity) == 0))
   by_season = Seasons.of(made_of)
   var search = SearchByDate.new(made_of, source => requested.has(source)), unsure = 0
-  var found = List.filled(8 * search_by_batch.words_for(made_of), u8(255))
+  var found = close_calls.full_set(made_of)
 
   for lot in lots.filter(each => each.product == lots[0].product) {
     costs = samples.cost(plant, lot)
@@ -23,7 +23,7 @@ fn compare_with_plain(plant: Factory) -> Int {
     for attempt in 0..16 {
       is_build_up = attempt % 2 == 0
       shortfall = close_shortfall(costs, requested, is_build_up)
-      answer = search.find(Shortfall { units: lot.units, cents: shortfall }, edit found)
+      answer = search.find(Shortfall { units: lot.units, cents: shortfall }, edit found, 0)
       if answer == :unsure {
         unsure += 1
         continue
@@ -32,7 +32,9 @@ fn compare_with_plain(plant: Factory) -> Int {
       (rule, short) = short_by(costs, shortfall, is_build_up)
       (prospect, sources) = plain_remedy(rule, short, requested)
       expect answer == prospect
-      if prospect != :hopeless { expect close_calls.sources_in(found, made_of) == sources }
+      if prospect != :hopeless {
+        expect close_calls.sources_in(found.at(0), made_of) == sources
+      }
     }
   }
 

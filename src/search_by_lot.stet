@@ -4,21 +4,22 @@
 // parts, so a lot's time only grows in step with their number.
 import masks
 import random
+import ./answers { Prospect }
 import ./calendar { Days }
 import ./fine { per_cent }
+import ./gap_sets { GapSets }
 import ./market { Market }
 import ./money { Bounds }
 import ./products { Material, Product }
 import ./recipe { Lapse }
 import ./rescue { Gap }
 import ./rules { Rule, Totals }
-import ./search_by_batch { Prospect }
 import ./vectors { Floats, Ints, lanes }
 
-// Each of a season's lapses has a slot, in rows of `lanes`, and a set of gaps has a bit for each
-// slot. A basket's slots are in order of price, so that the search can drop whole rows. Any order
-// gives the same answers.
-type Gaps = List<u16>
+// Each of a season's lapses has a slot, in rows of `lanes`, and this has a bit for each slot.
+// A basket's slots are in order of price, so that the search can drop whole rows. Any order gives
+// the same answers.
+type Slots = List<u16>
 
 // What each of a row's gaps costs for one unit, as an estimate and as the low 64 bits of its
 // trillionths.
@@ -37,7 +38,7 @@ data Dates { firsts: [i32; lanes] = [1; lanes], lasts: [i32; lanes] = [0; lanes]
 pub type SearchByLot {
   rule: Rule,
   baskets: List<Basket> = [],
-  requested: Gaps,
+  requested: Slots,
   gaps: List<u32>,  // By slot.
 
   // By row.
@@ -47,11 +48,11 @@ pub type SearchByLot {
   high_prices: List<Prices>,
 
   // By row, the gaps that the latest lot lacks, and the bounds of their costs.
-  lacking: Gaps,
+  lacking: Slots,
   lows: List<Ints>,
   highs: List<Ints>,
 
-  marked: Gaps,
+  marked: Slots,
   candidates: List<Candidates> = [],
   pivots: random.Rng = random.new(0),  // This only affects the speed.
 }
@@ -111,15 +112,16 @@ fn Prices.set(edit self, k: Int, trillionths: i128) {
   (@estimates[k], @low_bits[k]) = (recipe.cents(trillionths), Int.wrap(trillionths))
 }
 
-// Takes a failing lot in which the plain version finds no mistake. Sets a bit in `found` for each
-// gap of its remedies or, if it's rescued, for each requested one that it lacked.
+// Takes a failing lot in which the plain version finds no mistake. Puts its gaps in set number
+// `at`.
 pub simd fn SearchByLot.find(
   edit self,
   market: Market,
   date: Int,
   units: Int,
   totals: Totals,
-  edit found: [u8],
+  edit found: GapSets,
+  at: Size,
 ) -> Prospect {
   day = i32(market.day_numbers([date; lanes])[0])
   for row, dates in @dates {
@@ -132,12 +134,11 @@ pub simd fn SearchByLot.find(
   }
 
   prospect = @mark(totals)
-  found.fill(0)
+  found.empty(at)
   for row, marked in @marked {
     var left = u64(marked)
     while left != 0 {
-      gap = @gaps[row * lanes + masks.first_set_bit(left)]
-      found[gap / 8] |= u8(1) << (gap % 8)
+      found.add(at, @gaps[row * lanes + masks.first_set_bit(left)])
       left = masks.clear_first_set_bit(left)
     }
   }

@@ -38,7 +38,7 @@ fn compare_with_plain(plant: Factory) {
   requested = Set.of(made_of.gap_sources.filter(_ => Sim.below(rarity) == 0))
   is_requested = made_of.gap_sources.map(source => requested.has(source))
   by_season = Seasons.of(made_of)
-  var found = List.filled(8 * search_by_batch.words_for(made_of), u8(255))
+  var found = close_calls.full_set(made_of)
 
   for lot in lots.filter(each => each.product == lots[0].product) {
     costs = samples.cost(plant, lot)
@@ -49,8 +49,10 @@ fn compare_with_plain(plant: Factory) {
     for _ in 0..4 {
       totals = close_totals(costs, requested)
       (prospect, sources) = plain_remedy(rule, Costing { ..costs, totals }, requested)
-      expect search.find(market, date, lot.units, totals, edit found) == prospect
-      if prospect != :hopeless { expect close_calls.sources_in(found, made_of) == sources }
+      expect search.find(market, date, lot.units, totals, edit found, 0) == prospect
+      if prospect != :hopeless {
+        expect close_calls.sources_in(found.at(0), made_of) == sources
+      }
     }
   }
 }
