@@ -2,27 +2,16 @@
 import ./answers { Answers }
 import ./calendar { Days }
 import ./gap_sets { GapSet, GapSets }
-import ./search_by_batch { SearchByBatch }
-import ./search_by_date { SearchByDate, Shortfall }
-import ./factory { Factory }
-import ./grouping { Grouping }
 import ./losses { Losses, Stakes }
-import ./market { Market }
 import ./recipe { Recipe }
+import ./remedy_search { Evidence, Member, RemedySearch }
 import ./rescue { Sources }
-import ./search_by_lot { SearchByLot }
-import ./seasons { Seasons }
 import ./spans { mixed }
 import ./vectors { lanes }
 import ./vocabulary { Vocabulary }
 
-pub data Evidence { plant: read Factory, market: read Market, recipes: [Recipe], losses: [Losses] }
-
 // Some rows of one block's losses.
 pub data Rows { block: Size, first: Size, end: Size }
-
-// How remedies are looked for. Lots that the first two leave unsure go to the third.
-pub type Search = by_date | by_batch | by_lot
 
 pub type Cohort {
   pub readonly product: Size,
@@ -66,62 +55,25 @@ fn Outline.of(set: GapSet, made_of: Recipe) -> Outline {
   Outline { size, hash }
 }
 
-// `position` is in the cohort, and `row` in the block's losses.
-data Member {
-  date: Int,
-  units: Int,
-  shortfall: Int,
-  duty: Int,
-  position: Int,
-  block: u32,
-  row: u32,
-}
-
-fn Member.day(self, plant: Factory) -> Int { plant.lots.dates[@date].day_number() }
-
-// With more gaps than this, it's quicker to take each lot by itself than to sort their costs.
-const max_sorted_gaps = 512
-
-// A batch looks at every lapse for each lot, and a list sorts the gaps for all the lots of its
-// dates. In lapses, it takes about 32 to find a lot in a list, 8 to sort a gap and 16 for a date.
-pub fn quickest_search(plant: Factory, made_of: Recipe, lots: Size) -> Search {
-  (gaps, dates) = (made_of.gap_sources.size, plant.lots.dates.size)
-  if gaps > max_sorted_gaps { return :by_lot }
-  saved = lots * (made_of.lapses.size - 32) - 16 * dates
-  if saved <= 0 { return :by_batch }
-
-  // A list holds until a rate or a lapse changes.
-  changes = Set.of(made_of.lapses.map(lapse => lapse.days)).size
-    + made_of.baskets.sum(basket => plant.catalog.currencies[basket.currency].rates.changes.size)
-  if saved >= 8 * gaps * min(dates, changes) { :by_date } else { :by_batch }
-}
-
-// Counts the open lots afresh, given the sources that have been requested so far. Every search
-// gives the same answers.
-pub fn Cohort.count(
-  edit self,
-  evidence: Evidence,
-  by_season: Seasons,
-  requested: Set<Size>,
-  chosen: Search?,
-) {
+// Counts the open lots afresh, given the sources that have been requested so far.
+pub fn Cohort.count(edit self, search: RemedySearch) {
   // No duty is promised twice: it's that of lots that were open, and that are now closed for good.
   claim none_reopens(old @is_open, @is_open)
-  claim if (old self).open_members(evidence.losses) returns members {
+  claim if (old self).open_members(search.evidence.losses) returns members {
     @tally.is_covered_by(members, @is_open)
   }
 
+  members = @open_members(search.evidence.losses)
+  @add_up(search.evidence, members, search.answer(@product, members))
+}
+
+// Makes a new tally of the members' answers, and closes those that are settled.
+fn Cohort.add_up(edit self, evidence: Evidence, members: [Member], found: Answers) {
+  proved require are_open_once(members, @is_open, @is_open.size)
+  claim none_reopens(old @is_open, @is_open) and @tally.is_covered_by(members, @is_open)
+
   made_of = evidence.recipes[@product]
   gap_count = made_of.gap_sources.size
-  members = @open_members(evidence.losses)
-  var found = Answers.unsure(members.size, gap_count)
-  match chosen else quickest_search(evidence.plant, made_of, members.size) {
-    :by_date => find_by_date(edit found, evidence, @product, by_season, members, requested)
-    :by_batch => find_by_batch(edit found, evidence.market, made_of, members, requested)
-    :by_lot => {}
-  }
-
-  find_by_lot(edit found, evidence, @product, by_season, members, requested)
   var tally = Tally {
     singles: List.filled(gap_count, 0),
     sets: GapSets.new(gap_count),
@@ -174,90 +126,9 @@ pub fn Cohort.count(
   @tally = tally
 }
 
-// What these sources would rescue if they were requested next. That doesn't depend on the other
-// gaps, so it's much quicker to count without them.
-pub fn Cohort.duty_rescued(
-  self,
-  evidence: Evidence,
-  by_season: Seasons,
-  earlier: Set<Size>,
-  sources: Sources,
-  chosen: Search?,
-) -> i128 {
-  gap_sources = evidence.recipes[@product].gap_sources
-  requested = Set.of(gap_sources.filter(source => earlier.has(source)) + sources)
-  is_requested = gap_sources.map(source => requested.has(source))
-  var trial = Cohort { product: @product, rows: @rows, is_open: @is_open }
-  trial.count(evidence, by_season.keeping(is_requested), requested, chosen)
-  trial.tally.rescued_duty
-}
-
-fn find_by_date(
-  edit found: Answers,
-  evidence: Evidence,
-  product: Size,
-  by_season: Seasons,
-  members: [Member],
-  requested: Set<Size>,
-) {
-  made_of = evidence.recipes[product]
-  var search = SearchByDate.new(made_of, source => requested.has(source))
-  by_date = Grouping.of(members.map(member => u32(member.date)), evidence.plant.lots.dates.size)
-  for date in evidence.plant.lots.dates.sorted_indexes((a, b) => a < b) {
-    if by_date.members(date).is_empty() { continue }
-    search.set_date(evidence.market, evidence.plant.products[product], made_of, by_season, date)
-    for at in by_date.members(date) {
-      shortfall = Shortfall { units: members[at].units, cents: members[at].shortfall }
-      found.prospects[at] = search.find(shortfall, edit found.gaps, at)
-    }
-  }
-}
-
-simd fn find_by_batch(
-  edit found: Answers,
-  market: Market,
-  made_of: Recipe,
-  members: [Member],
-  requested: Set<Size>,
-) {
-  var search = SearchByBatch.new(made_of, source => requested.has(source))
-  for first in 0..members.size by lanes {
-    batch = members[first..min(first + lanes, members.size)]
-    var dates = [0; lanes], units = [0.0; lanes], shortfalls = [0.0; lanes]
-    for k in 0..lanes {
-      member = batch[min(k, batch.size - 1)]
-      (dates[k], units[k], shortfalls[k]) = (member.date, F64(member.units), F64(member.shortfall))
-    }
-
-    search.find(market, made_of, dates, units, shortfalls, edit found, first)
-  }
-}
-
-// Takes just the members that are still unsure.
-fn find_by_lot(
-  edit found: Answers,
-  evidence: Evidence,
-  product: Size,
-  by_season: Seasons,
-  members: [Member],
-  requested: Set<Size>,
-) {
-  var unsure = List<Int>()
-  for at, prospect in found.prospects {
-    if prospect == :unsure { unsure.push(at) }
-  }
-
-  unsure.sort_by_int(at => members[at].day(evidence.plant))
-  is_requested = evidence.recipes[product].gap_sources.map(source => requested.has(source))
-  for run in unsure.chunks_by(at => by_season.on(members[at].day(evidence.plant)).days) {
-    season = by_season.on(members[run[0]].day(evidence.plant))
-    var search = SearchByLot.new(evidence.plant.products[product], season.lapses, is_requested)
-    for at in run {
-      Member { date, units, block, row, .. } = members[at]
-      totals = evidence.losses[block].totals_of(row)
-      found.prospects[at] = search.find(evidence.market, date, units, totals, edit found.gaps, at)
-    }
-  }
+// What these sources would rescue if they were requested next.
+pub fn Cohort.duty_rescued(self, search: RemedySearch, sources: Sources) -> i128 {
+  search.duty_rescued(@product, @open_members(search.evidence.losses), sources)
 }
 
 spec fn none_reopens(before: [Bool], after: [Bool]) -> Bool {
@@ -265,22 +136,22 @@ spec fn none_reopens(before: [Bool], after: [Bool]) -> Bool {
     and every position in 0..before.size { before[position] or not after[position] }
 }
 
-spec fn Member.is_closed(self, is_open: [Bool]) -> Bool {
-  0 <= @position < is_open.size and not is_open[@position]
+spec fn is_closed(member: Member, is_open: [Bool]) -> Bool {
+  0 <= member.position < is_open.size and not is_open[member.position]
 }
 
 spec fn Tally.is_covered_by(self, members: [Member], is_open: [Bool]) -> Bool {
-  @rescued_lots <= members.count(member => member.is_closed(is_open))
+  @rescued_lots <= members.count(member => is_closed(member, is_open))
     and @rescued_duty
-      <= members.sum(member => if member.is_closed(is_open) { max(member.duty, 0) } else { 0 })
+      <= members.sum(member => if is_closed(member, is_open) { max(member.duty, 0) } else { 0 })
 }
 
 proof fn closing_only_adds(members: [Member], before: [Bool], after: [Bool]) {
   require none_reopens(before, after)
-  claim members.count(member => member.is_closed(before))
-    <= members.count(member => member.is_closed(after))
-  claim members.sum(member => if member.is_closed(before) { max(member.duty, 0) } else { 0 })
-    <= members.sum(member => if member.is_closed(after) { max(member.duty, 0) } else { 0 })
+  claim members.count(member => is_closed(member, before))
+    <= members.count(member => is_closed(member, after))
+  claim members.sum(member => if is_closed(member, before) { max(member.duty, 0) } else { 0 })
+    <= members.sum(member => if is_closed(member, after) { max(member.duty, 0) } else { 0 })
 
   if members.size > 0 {
     closing_only_adds(members[..members.size - 1], before, after)

@@ -5,10 +5,10 @@
 // ones are met.
 import parallel
 import ./calendar { Days }
-import ./cohort { Cohort, Evidence, Outline, Rows, Search }
+import ./cohort { Cohort, Outline, Rows }
 import ./recipe { Recipe }
+import ./remedy_search { Evidence, RemedySearch, Strategy }
 import ./rescue { Sources }
-import ./seasons { Seasons }
 
 // Declarations to ask for together, with the lots that they rescue and no earlier request does.
 pub data Request { sources: Sources, lots: Size = 0, duty: i128 = 0 }
@@ -30,23 +30,23 @@ pub fn plan(
   max_requests: Size,
   skipped: Set<Text>,
   cohort_size: Size = usual_cohort_size,
-  search: Search? = none,
+  forced: Strategy? = none,
 ) -> Plan {
   // No request names a supplier who's skipped.
   claim every request in result.requests {
     every source in request.sources { not skipped.has(evidence.plant.catalog.supplier_of(source)) }
   }
 
-  if skipped.is_empty() { return choose(evidence, max_requests, cohort_size, search) }
+  if skipped.is_empty() { return choose(evidence, max_requests, cohort_size, forced) }
 
   // Their declarations are still missing, so they count in what could be rescued.
-  rescuable_duty = choose(evidence, 0, cohort_size, search).rescuable_duty
+  rescuable_duty = choose(evidence, 0, cohort_size, forced).rescuable_duty
   recipes = parallel.map(evidence.recipes, made_of => {
     made_of.keeping_gaps(source => not skipped.has(evidence.plant.catalog.supplier_of(source)))
   })
 
   Plan {
-    ..choose(Evidence { ..evidence, recipes }, max_requests, cohort_size, search),
+    ..choose(Evidence { ..evidence, recipes }, max_requests, cohort_size, forced),
     rescuable_duty,
   }
 }
@@ -59,25 +59,22 @@ spec fn are_gaps(sources: [Size], recipes: [Recipe]) -> Bool {
   every source in sources { is_gap(source, recipes) }
 }
 
-fn choose(evidence: Evidence, max_requests: Size, cohort_size: Size, search: Search?) -> Plan {
+fn choose(evidence: Evidence, max_requests: Size, cohort_size: Size, forced: Strategy?) -> Plan {
   claim every request in result.requests { are_gaps(request.sources, evidence.recipes) }
 
-  by_season = parallel.map(evidence.recipes, made_of => Seasons.of(made_of))
-  var cohorts = cohorts_of(evidence, cohort_size), requested = Set<Size>()
-  cohorts.parallel_each(
-    (_, edit each) => each.count(evidence, by_season[each.product], requested, search)
-  )
+  var search = RemedySearch.new(evidence, forced), cohorts = cohorts_of(evidence, cohort_size)
+  cohorts.parallel_each((_, edit each) => each.count(search))
 
   var made = Plan { rescuable_duty: cohorts.sum(each => each.tally.open_duty) }
   var scores = Scores.new(evidence, cohorts)
   while made.requests.size < max_requests {
-    sources = next_request(evidence, by_season, cohorts, scores, requested, search) else break
+    sources = next_request(search, cohorts, scores) else break
     var request = Request { sources }
-    requested.extend(request.sources)
+    search.request(request.sources)
     affected = scores.cohorts_lacking(request.sources)
     recounted = parallel.map(affected, number => {
       var each = cohorts[number]
-      each.count(evidence, by_season[each.product], requested, search)
+      each.count(search)
       each
     })
 
@@ -102,27 +99,17 @@ fn choose(evidence: Evidence, max_requests: Size, cohort_size: Size, search: Sea
 }
 
 // Weighs the shortlist by the duty of every lot that each would rescue.
-fn next_request(
-  evidence: Evidence,
-  by_season: [Seasons],
-  cohorts: [Cohort],
-  scores: Scores,
-  requested: Set<Size>,
-  search: Search?,
-) -> Sources? {
-  proved require scores.are_of(evidence.recipes)
-  claim if result is some(sources) { are_gaps(sources, evidence.recipes) }
+fn next_request(search: RemedySearch, cohorts: [Cohort], scores: Scores) -> Sources? {
+  proved require scores.are_of(search.evidence.recipes)
+  claim if result is some(sources) { are_gaps(sources, search.evidence.recipes) }
 
-  shortlist = scores.shortlist(evidence, cohorts)
+  shortlist = scores.shortlist(search.evidence, cohorts)
   if shortlist.size < 2 { return shortlist.first() }
 
   var best = Offer { sources: [], duty: 0 }
   for sources in shortlist {
-    duties = parallel.map(scores.cohorts_lacking(sources), number => {
-      each = cohorts[number]
-      each.duty_rescued(evidence, by_season[each.product], requested, sources, search)
-    })
-
+    lacking = scores.cohorts_lacking(sources)
+    duties = parallel.map(lacking, number => cohorts[number].duty_rescued(search, sources))
     best.consider(sources, duties.sum())
   }
 
@@ -136,8 +123,8 @@ fn cohorts_of(evidence: Evidence, usual_size: Size) -> List<Cohort> {
   var cohorts = List<Cohort>()
   for product, made_of in evidence.recipes {
     if made_of.gap_sources.is_empty() { continue }
-    search = cohort.quickest_search(evidence.plant, made_of, large_size)
-    cohort_size = match search {
+    strategy = remedy_search.quickest_strategy(evidence.plant, made_of, large_size)
+    cohort_size = match strategy {
       :by_date => large_size
       :by_batch => usual_size
       :by_lot => usual_size / 2  // These lots take longest, so they're shared out most evenly.

@@ -31,8 +31,8 @@ fn compare_with_plain(take plant: Factory, skipped: Set<Text>) {
   expected = plain_plan(plant, 6, skipped)
   found = results.assess_all(edit plant, 0, keep_losses: true)
   evidence = Evidence { plant, market: found.market, recipes: found.recipes, losses: found.losses }
-  for search in Search.all {
-    expect plan(evidence, 6, skipped, sim.one_of([1, 99]), search) == expected
+  for strategy in Strategy.all {
+    expect plan(evidence, 6, skipped, sim.one_of([1, 99]), strategy) == expected
   }
 }
 

@@ -2,7 +2,6 @@
 import time { Date }
 import unicode
 import ./catalog { home_currency }
-import ./cohort { Evidence }
 import ./doubts { Doubts }
 import ./factory { Factory }
 import ./grouping
@@ -11,6 +10,7 @@ import ./lot_table { Cell, Extent, Lines, Table }
 import ./names { Names }
 import ./planning { Plan }
 import ./ranking { Cuts }
+import ./remedy_search { Evidence }
 import ./results { Assessments, Results }
 import ./vectors { Ints, lanes }
 import ./wording { amount }

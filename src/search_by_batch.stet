@@ -15,10 +15,10 @@ pub type SearchByBatch {
   sorted: List<Floats>,  // The costs that aren't requested, dearest first, and then a 0.
 }
 
-pub fn SearchByBatch.new(made_of: Recipe, is_requested: fn(Size) -> Bool) -> SearchByBatch {
-  open = made_of.gap_sources.count(source => not is_requested(source))
+pub fn SearchByBatch.new(made_of: Recipe, is_requested: [Bool]) -> SearchByBatch {
+  open = is_requested.count(each => not each)
   SearchByBatch {
-    is_requested: made_of.gap_sources.map(source => is_requested(source)),
+    is_requested,
     network: sorting_network(open),
     scales: List.filled(made_of.baskets.size, [0.0; lanes]),
     costs: List.filled(made_of.gap_sources.size, [0.0; lanes]),

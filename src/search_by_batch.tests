@@ -14,7 +14,8 @@ fn compare_with_plain(plant: Factory) {
 
   dates = block.batch([0; lanes]).dates
   requested = Set.of(made_of.gap_sources.filter(_ => Sim.below(3) == 0))
-  var search = SearchByBatch.new(made_of, source => requested.has(source))
+  is_requested = made_of.gap_sources.map(source => requested.has(source))
+  var search = SearchByBatch.new(made_of, is_requested)
   var found = Answers.unsure(lanes, made_of.gap_sources.size)
   for is_build_up in [false, true] {
     var shortfalls = [0.0; lanes]

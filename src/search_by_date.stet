@@ -43,9 +43,9 @@ pub type SearchByDate {
   totals: List<Total> = [],
 }
 
-pub fn SearchByDate.new(made_of: Recipe, is_requested: fn(Size) -> Bool) -> SearchByDate {
+pub fn SearchByDate.new(made_of: Recipe, is_requested: [Bool]) -> SearchByDate {
   SearchByDate {
-    is_requested: made_of.gap_sources.map(source => is_requested(source)),
+    is_requested,
     rates: List.filled(made_of.baskets.size, 0),
     requested_set: GapSets.new(made_of.gap_sources.size, 1),
     sets: GapSets.new(made_of.gap_sources.size),

@@ -12,7 +12,8 @@ fn compare_with_plain(plant: Factory) -> Int {
   rarity = sim.one_of([2, 5, 999])
   requested = Set.of(made_of.gap_sources.filter(_ => Sim.below(rarity) == 0))
   by_season = Seasons.of(made_of)
-  var search = SearchByDate.new(made_of, source => requested.has(source)), unsure = 0
+  is_requested = made_of.gap_sources.map(source => requested.has(source))
+  var search = SearchByDate.new(made_of, is_requested), unsure = 0
   var found = close_calls.full_set(made_of)
 
   for lot in lots.filter(each => each.product == lots[0].product) {
