@@ -1,4 +1,5 @@
 // Ranges of days, which go by a date's `day_number`.
+import time { Date }
 
 // Both days are included.
 pub data Days { first: i32, last: i32 }
@@ -7,6 +8,14 @@ pub data Days { first: i32, last: i32 }
 pub const always = Days { first: -719_528, last: 2_932_896 }
 
 pub fn Days.only(day: Int) -> Days { Days { first: i32(day), last: i32(day) } }
+
+// From the earliest of the dates to the latest.
+pub fn Days.spanning(dates: [Date]) -> Days {
+  claim every date in dates { result.has(date.day_number()) }
+
+  numbers = dates.map(date => i32(date.day_number()))
+  Days { first: numbers.min() else 0, last: numbers.max() else 0 }
+}
 
 pub inline fn Days.has(self, day: Int) -> Bool { (@first <= day) & (day <= @last) }
 

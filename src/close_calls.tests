@@ -3,8 +3,8 @@ import sim
 import ./answers { Prospect }
 import ./costing { Costing }
 import ./gap_sets { GapSet, GapSets }
+import ./gaps { Gaps }
 import ./money { Bounds }
-import ./recipe { Recipe }
 import ./rescue
 import ./rules { Rule, Totals }
 
@@ -39,15 +39,15 @@ pub fn short_by(costs: Costing, shortfall: Int, is_build_up: Bool) -> (Rule, Cos
 }
 
 // The sources of a set of gaps, in rising order.
-pub fn sources_in(set: GapSet, made_of: Recipe) -> List<Size> {
+pub fn sources_in(set: GapSet, gaps: Gaps) -> List<Size> {
   var sources = List<Size>()
-  set.each(gap => sources.push(made_of.gap_sources[gap]))
+  set.each(gap => sources.push(gaps.sources[gap]))
   sources.sorted()
 }
 
 // One set with every gap, which a search has to write over.
-pub fn full_set(made_of: Recipe) -> GapSets {
-  var sets = GapSets.new(made_of.gap_sources.size, 1)
-  for gap in 0..made_of.gap_sources.size { sets.add(0, u32(gap)) }
+pub fn full_set(gaps: Gaps) -> GapSets {
+  var sets = GapSets.new(gaps.count(), 1)
+  for gap in 0..gaps.count() { sets.add(0, u32(gap)) }
   sets
 }

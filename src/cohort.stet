@@ -2,8 +2,8 @@
 import ./answers { Answers }
 import ./calendar { Days }
 import ./gap_sets { GapSet, GapSets }
+import ./gaps { Gaps }
 import ./losses { Losses, Stakes }
-import ./recipe { Recipe }
 import ./remedy_search { Evidence, Member, RemedySearch }
 import ./rescue { Sources }
 import ./spans { mixed }
@@ -24,7 +24,7 @@ pub fn Cohort.new(product: Size, take rows: List<Rows>) -> Cohort {
   Cohort { product, is_open: List.filled(rows.sum(each => each.end - each.first), true), rows }
 }
 
-// The lists that aren't of sets have an item for each of the recipe's gaps.
+// The lists that aren't of sets have an item for each of the product's gaps.
 pub data Tally {
   open_duty: i128 = 0,
   singles: List<i128> = [],
@@ -45,11 +45,11 @@ pub data Tally {
 // Sets of the same sources have the same outline, in any product. Other sets almost never do.
 pub data Outline { size: Size, hash: u64 }
 
-fn Outline.of(set: GapSet, made_of: Recipe) -> Outline {
+fn Outline.of(set: GapSet, gaps: Gaps) -> Outline {
   var size = 0, hash = u64(0)
   set.each(gap => {
     size += 1
-    hash = hash +% mixed(mixed(u64(made_of.gap_sources[gap])))
+    hash = hash +% mixed(mixed(u64(gaps.sources[gap])))
   })
 
   Outline { size, hash }
@@ -72,8 +72,8 @@ fn Cohort.add_up(edit self, evidence: Evidence, members: [Member], found: Answer
   proved require are_open_once(members, @is_open, @is_open.size)
   claim none_reopens(old @is_open, @is_open) and @tally.is_covered_by(members, @is_open)
 
-  made_of = evidence.recipes[@product]
-  gap_count = made_of.gap_sources.size
+  gaps = evidence.gaps[@product]
+  gap_count = gaps.count()
   var tally = Tally {
     singles: List.filled(gap_count, 0),
     sets: GapSets.new(gap_count),
@@ -88,23 +88,23 @@ fn Cohort.add_up(edit self, evidence: Evidence, members: [Member], found: Answer
     invariant none_reopens(old @is_open, @is_open)
 
     spec was_open = copy @is_open
-    gaps = found.gaps.at(at)
+    answer = found.gaps.at(at)
     match found.prospects[at] {
       :unsure => panic("the search by lot is always sure")
       :hopeless => @is_open[member.position] = false
       :rescued => {
         @is_open[member.position] = false
-        tally.add_rescued(member.duty, member.day(evidence.plant), gaps)
+        tally.add_rescued(member.duty, member.day(evidence.plant), answer)
       }
       :any_one => {
         tally.open_duty += member.duty
-        gaps.each(gap => { tally.singles[gap] += member.duty })
+        answer.each(gap => { tally.singles[gap] += member.duty })
       }
       :together => {
         tally.open_duty += member.duty
-        set = sets.number(gaps.bytes)
+        set = sets.number(answer.bytes)
         if set == tally.set_duties.size {
-          tally.sets.push(gaps)
+          tally.sets.push(answer)
           tally.set_duties.push(0)
         }
 
@@ -117,7 +117,7 @@ fn Cohort.add_up(edit self, evidence: Evidence, members: [Member], found: Answer
 
   for number, duty in tally.set_duties {
     set = tally.sets.at(number)
-    (first, outline) = (set.first(), Outline.of(set, made_of))
+    (first, outline) = (set.first(), Outline.of(set, gaps))
     tally.first_gaps.push(u32(first))
     tally.outlines.push(outline)
     tally.bounds[first] = max(tally.bounds[first], duty / outline.size + 1)
@@ -158,12 +158,12 @@ proof fn closing_only_adds(members: [Member], before: [Bool], after: [Bool]) {
   }
 }
 
-fn Tally.add_rescued(edit self, duty: Int, day: Int, gaps: GapSet) {
+fn Tally.add_rescued(edit self, duty: Int, day: Int, lacked: GapSet) {
   claim @rescued_lots == old @rescued_lots + 1 and @rescued_duty == old @rescued_duty + duty
 
   @rescued_lots += 1
   @rescued_duty += duty
-  gaps.each(gap => { @relied_on[gap] = Days.only(day).joined(@relied_on[gap]) })
+  lacked.each(gap => { @relied_on[gap] = Days.only(day).joined(@relied_on[gap]) })
 }
 
 spec fn are_open_once(members: [Member], is_open: [Bool], end: Int) -> Bool {
@@ -211,11 +211,11 @@ simd fn Cohort.open_members(self, losses: [Losses]) -> List<Member> {
   members
 }
 
-pub fn Cohort.sources_of(self, made_of: Recipe, set: Int) -> Sources {
-  claim every source in result { made_of.gap_sources.has(source) }
+pub fn Cohort.sources_of(self, gaps: Gaps, set: Int) -> Sources {
+  claim every source in result { gaps.sources.has(source) }
 
   var sources = List<Size>()
-  @tally.sets.at(set).each(gap => { sources.push(made_of.gap_sources[gap]) })
+  @tally.sets.at(set).each(gap => { sources.push(gaps.sources[gap]) })
 
   sources.sorted()
 }

@@ -92,6 +92,15 @@ pub inline fn Fine.in_cents(self, count: Int, rate: Rate) -> Bounds {
   Bounds { low: Int(low), high: Int(whole) + Int(most > whole * per_cent) }
 }
 
+// The cents that it comes to at a rate of 0.00000001, as a float for the lanes to work with.
+// It converts the two halves, since the prover doesn't know how a whole i128 is rounded.
+pub fn cents(trillionths: i128) -> F64 {
+  high = Int.of(trillionths >> 62) else return F64(trillionths) / 1e18
+  cents_of_halves(high, Int(trillionths & ((1 << 62) - 1)))
+}
+
+pub fn cents_of_halves(high: Int, low: Int) -> F64 { (F64(high) * F64(1 << 62) + F64(low)) / 1e18 }
+
 pub spec fn is_floor(rounded: Int, numerator: Int, denominator: Int) -> Bool {
   rounded * denominator <= numerator < (rounded + 1) * denominator
 }

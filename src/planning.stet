@@ -6,7 +6,7 @@
 import parallel
 import ./calendar { Days }
 import ./cohort { Cohort, Outline, Rows }
-import ./recipe { Recipe }
+import ./gaps { Gaps }
 import ./remedy_search { Evidence, RemedySearch, Strategy }
 import ./rescue { Sources }
 
@@ -41,28 +41,28 @@ pub fn plan(
 
   // Their declarations are still missing, so they count in what could be rescued.
   rescuable_duty = choose(evidence, 0, cohort_size, forced).rescuable_duty
-  recipes = parallel.map(evidence.recipes, made_of => {
-    made_of.keeping_gaps(source => not skipped.has(evidence.plant.catalog.supplier_of(source)))
+  kept = parallel.map(evidence.gaps, gaps => {
+    gaps.keeping(source => not skipped.has(evidence.plant.catalog.supplier_of(source)))
   })
 
   Plan {
-    ..choose(Evidence { ..evidence, recipes }, max_requests, cohort_size, forced),
+    ..choose(Evidence { ..evidence, gaps: kept }, max_requests, cohort_size, forced),
     rescuable_duty,
   }
 }
 
-spec fn is_gap(source: Int, recipes: [Recipe]) -> Bool {
-  any made_of in recipes { made_of.gap_sources.has(source) }
+spec fn is_gap(source: Int, by_product: [Gaps]) -> Bool {
+  any gaps in by_product { gaps.sources.has(source) }
 }
 
-spec fn are_gaps(sources: [Size], recipes: [Recipe]) -> Bool {
-  every source in sources { is_gap(source, recipes) }
+spec fn are_gaps(sources: [Size], by_product: [Gaps]) -> Bool {
+  every source in sources { is_gap(source, by_product) }
 }
 
 fn choose(evidence: Evidence, max_requests: Size, cohort_size: Size, forced: Strategy?) -> Plan {
-  claim every request in result.requests { are_gaps(request.sources, evidence.recipes) }
+  claim every request in result.requests { are_gaps(request.sources, evidence.gaps) }
 
-  var search = RemedySearch.new(evidence, forced), cohorts = cohorts_of(evidence, cohort_size)
+  var search = RemedySearch { evidence, forced }, cohorts = cohorts_of(evidence, cohort_size)
   cohorts.parallel_each((_, edit each) => each.count(search))
 
   var made = Plan { rescuable_duty: cohorts.sum(each => each.tally.open_duty) }
@@ -70,7 +70,7 @@ fn choose(evidence: Evidence, max_requests: Size, cohort_size: Size, forced: Str
   while made.requests.size < max_requests {
     sources = next_request(search, cohorts, scores) else break
     var request = Request { sources }
-    search.request(request.sources)
+    search.requested.extend(request.sources)
     affected = scores.cohorts_lacking(request.sources)
     recounted = parallel.map(affected, number => {
       var each = cohorts[number]
@@ -84,7 +84,7 @@ fn choose(evidence: Evidence, max_requests: Size, cohort_size: Size, forced: Str
       scores.add(number, each, 1)
       request.lots += each.tally.rescued_lots
       request.duty += each.tally.rescued_duty
-      for gap, source in evidence.recipes[each.product].gap_sources {
+      for gap, source in evidence.gaps[each.product].sources {
         days = each.tally.relied_on[gap] else continue
         made.periods[source] = days.joined(made.periods.get(source))
       }
@@ -100,8 +100,8 @@ fn choose(evidence: Evidence, max_requests: Size, cohort_size: Size, forced: Str
 
 // Weighs the shortlist by the duty of every lot that each would rescue.
 fn next_request(search: RemedySearch, cohorts: [Cohort], scores: Scores) -> Sources? {
-  proved require scores.are_of(search.evidence.recipes)
-  claim if result is some(sources) { are_gaps(sources, search.evidence.recipes) }
+  proved require scores.are_of(search.evidence.gaps)
+  claim if result is some(sources) { are_gaps(sources, search.evidence.gaps) }
 
   shortlist = scores.shortlist(search.evidence, cohorts)
   if shortlist.size < 2 { return shortlist.first() }
@@ -121,9 +121,9 @@ fn cohorts_of(evidence: Evidence, usual_size: Size) -> List<Cohort> {
   // In a larger cohort, more lots share each date's list. The cores still have several each.
   large_size = max(usual_size, evidence.losses.sum(lost => lost.size()) / 32)
   var cohorts = List<Cohort>()
-  for product, made_of in evidence.recipes {
-    if made_of.gap_sources.is_empty() { continue }
-    strategy = remedy_search.quickest_strategy(evidence.plant, made_of, large_size)
+  for product, gaps in evidence.gaps {
+    if gaps.sources.is_empty() { continue }
+    strategy = evidence.quickest_strategy(product, large_size)
     cohort_size = match strategy {
       :by_date => large_size
       :by_batch => usual_size
@@ -151,7 +151,7 @@ fn cohorts_of(evidence: Evidence, usual_size: Size) -> List<Cohort> {
 // One cohort, and a source's position among its product's gaps.
 data CohortGap { cohort: u32, gap: u32 }
 
-// One source's totals over all the cohorts. Every recipe has its gaps in the same order, so a set
+// One source's totals over all the cohorts. Every product has its gaps in the same order, so a set
 // starts with the same source in each, and rescues at most that source's `bound` per declaration.
 data Score { source: Size, single: i128 = 0, bound: i128 = 0, lacked_in: List<CohortGap> = [] }
 
@@ -162,17 +162,17 @@ type Scores {
   by_gap: List<List<u32>> = [],  // For each cohort.
 }
 
-spec fn Scores.are_of(self, recipes: [Recipe]) -> Bool {
-  every score in @list { is_gap(score.source, recipes) }
+spec fn Scores.are_of(self, by_product: [Gaps]) -> Bool {
+  every score in @list { is_gap(score.source, by_product) }
 }
 
 fn Scores.new(evidence: Evidence, cohorts: [Cohort]) -> Scores {
-  claim result.are_of(evidence.recipes)
+  claim result.are_of(evidence.gaps)
 
   var scores = Scores { by_source: List.filled(evidence.plant.catalog.sources.size, none) }
   for number, each in cohorts {
     var positions = List<u32>()
-    for gap, source in evidence.recipes[each.product].gap_sources {
+    for gap, source in evidence.gaps[each.product].sources {
       position = scores.by_source[source] else u32(scores.list.size)
       if position == scores.list.size { scores.list.push(Score { source }) }
       scores.by_source[source] = position
@@ -225,8 +225,8 @@ data Lookalikes { size: Size, duty: i128 = 0, sets: List<(u32, u32)> = [] }
 // Considers the sets that start with these gaps. Each lot may have its own set of thousands of
 // sources, so it only lists the sources of those whose outlines have enough duty to win.
 fn Offer.consider_sets(edit self, evidence: Evidence, cohorts: [Cohort], lacked_in: [CohortGap]) {
-  proved require are_gaps(@sources, evidence.recipes)
-  claim are_gaps(@sources, evidence.recipes)
+  proved require are_gaps(@sources, evidence.gaps)
+  claim are_gaps(@sources, evidence.gaps)
 
   var by_outline = Map<Outline, Lookalikes>()
   for lacked in lacked_in {
@@ -243,20 +243,20 @@ fn Offer.consider_sets(edit self, evidence: Evidence, cohorts: [Cohort], lacked_
   var groups = by_outline.values()
   groups.sort_by(alike => -alike.duty / alike.size)
   for alike in groups {
-    invariant are_gaps(@sources, evidence.recipes)
+    invariant are_gaps(@sources, evidence.gaps)
 
     if alike.duty * @sources.size < @duty * alike.size { continue }
     var duties = Map<Sources, i128>()
     for (number, set) in alike.sets {
-      invariant every sources, _ in duties { are_gaps(sources, evidence.recipes) }
+      invariant every sources, _ in duties { are_gaps(sources, evidence.gaps) }
 
       each = cohorts[number]
-      sources = each.sources_of(evidence.recipes[each.product], set)
+      sources = each.sources_of(evidence.gaps[each.product], set)
       duties.get_or_insert(sources, 0) += each.tally.set_duties[set]
     }
 
     for sources, duty in duties {
-      invariant are_gaps(@sources, evidence.recipes)
+      invariant are_gaps(@sources, evidence.gaps)
 
       @consider(sources, duty)
     }
@@ -265,8 +265,8 @@ fn Offer.consider_sets(edit self, evidence: Evidence, cohorts: [Cohort], lacked_
 
 // The best remedy of all the lots, and that of the product with the most duty left to rescue.
 fn Scores.shortlist(self, evidence: Evidence, cohorts: [Cohort]) -> List<Sources> {
-  proved require @are_of(evidence.recipes)
-  claim every sources in result { are_gaps(sources, evidence.recipes) }
+  proved require @are_of(evidence.gaps)
+  claim every sources in result { are_gaps(sources, evidence.gaps) }
 
   overall = @best(evidence, cohorts) else return []
   by_product = cohorts.chunks_by(each => each.product)
@@ -281,8 +281,8 @@ fn Scores.shortlist(self, evidence: Evidence, cohorts: [Cohort]) -> List<Sources
 // The remedy with the most duty per declaration, counting just the lots that it's a remedy of. A
 // set may rescue others too.
 fn Scores.best(self, evidence: Evidence, cohorts: [Cohort]) -> Sources? {
-  proved require @are_of(evidence.recipes)
-  claim if result is some(sources) { are_gaps(sources, evidence.recipes) }
+  proved require @are_of(evidence.gaps)
+  claim if result is some(sources) { are_gaps(sources, evidence.gaps) }
 
   var best = Offer { sources: [], duty: 0 }
   for score in @list {

@@ -29,8 +29,9 @@ fn any_factory() -> Factory { factories.any_factory(30, sim.one_of([12, 12, 4, 3
 
 fn compare_with_plain(take plant: Factory, skipped: Set<Text>) {
   expected = plain_plan(plant, 6, skipped)
-  found = results.assess_all(edit plant, 0, keep_losses: true)
-  evidence = Evidence { plant, market: found.market, recipes: found.recipes, losses: found.losses }
+  gaps = Gaps.by_product(plant)
+  found = results.assess_all(edit plant, 0, gaps.map(each => each.count() > 0))
+  evidence = Evidence { plant, market: found.market, gaps, losses: found.losses }
   for strategy in Strategy.all {
     expect plan(evidence, 6, skipped, sim.one_of([1, 99]), strategy) == expected
   }

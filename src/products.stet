@@ -4,7 +4,7 @@ part proofs/products
 import ./calendar { Days, always }
 import ./catalog { Catalog, Part }
 import ./cover { Cover }
-import ./fine { Fine, TooLarge, per_trillionth }
+import ./fine { Fine, TooLarge, cents, per_trillionth }
 import ./grouping { Grouping }
 import ./money { BasisPoints }
 import ./parts_lists { Need, PartsLists, Values }
@@ -16,6 +16,11 @@ pub data Material { supply: u32, source: u32, days: Days, cost: Fine } where cos
 
 // The materials that are paid for in one currency.
 pub data Purchases { currency: Size, materials: List<Material> }
+
+// How far the materials' lower bounds are below their upper ones, in all.
+pub fn Purchases.spread(self) -> F64 {
+  @materials.sum(each => cents(each.cost.high - each.cost.low))
+}
 
 // The duty that the preference saves, in basis points of the sale value. It can be over 100%.
 pub type DutyRate = Int where 0 <= it <= 100 * money.hundred_percent

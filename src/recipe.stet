@@ -2,11 +2,11 @@
 part proofs/recipe
 
 import parallel
-import time { Date, DayNumber }
+import time { DayNumber }
 import ./calendar { Days }
 import ./declarations { History, Standing, Stretch }
 import ./factory { Factory }
-import ./grouping
+import ./fine { cents }
 import ./lots
 import ./precision { wide_digit_bits }
 import ./products { Material, Product, Purchases }
@@ -18,12 +18,8 @@ pub data Term { cost: F64, digit_bits: u8, days: Days, material: u32 }
 // from `first_days` on.
 pub data Run { start: u32, dated: u32, end: u32, first_days: u32 }
 
-// `spread` is how far its materials' lower bounds are below their upper ones, in all.
+// `spread` is that of its purchases.
 pub data Basket { currency: Size, regional: Run, foreign: Run, spread: F64 }
-
-// A stretch of days in which a basket's material lacks a declaration. `gap` is its source's
-// position in `gap_sources`.
-pub data Lapse { cost: F64, days: Days, basket: u32, material: u32, gap: u32 }
 
 // There's a basket for each of the product's purchases.
 pub data Recipe {
@@ -35,8 +31,6 @@ pub data Recipe {
   materials: List<u32> = [],
 
   days: List<Days> = [],
-  lapses: List<Lapse> = [],      // In the order of the materials.
-  gap_sources: List<Size> = [],  // In rising order.
 }
 
 // Each product's recipe, for the days from the first lot to the last. It's empty if the product has
@@ -49,12 +43,12 @@ pub fn all(plant: Factory) -> List<Recipe> {
         and result[product].is_for(
           plant.products[product].purchases,
           plant.catalog.histories,
-          days_of(plant.lots.dates),
+          Days.spanning(plant.lots.dates),
         )
     }
   }
 
-  days = days_of(plant.lots.dates)
+  days = Days.spanning(plant.lots.dates)
   histories = plant.catalog.histories
   steady = histories.map(history => history.throughout(days))
   var has_lots = List.filled(plant.products.size, false)
@@ -73,13 +67,6 @@ pub fn all(plant: Factory) -> List<Recipe> {
       Recipe {}
     }
   })
-}
-
-fn days_of(dates: [Date]) -> Days {
-  claim every date in dates { result.has(date.day_number()) }
-
-  numbers = dates.map(date => i32(date.day_number()))
-  Days { first: numbers.min() else 0, last: numbers.max() else 0 }
 }
 
 // `steady` has each source's standing, if that never changes. It's far smaller than the histories.
@@ -110,7 +97,6 @@ fn Recipe.of(
         regional_before, foreign_before, regional, foreign, purchases.materials, number, stretches,
         histories, all_days,
       )
-      add_lapses(material, basket, number, stretches, edit recipe.lapses)
     }
 
     spec before = recipe
@@ -129,9 +115,7 @@ fn Recipe.of(
     }
   }
 
-  recipe.gap_sources = number_gaps(edit recipe.lapses, product.purchases)
   recipe.costs.shrink_to_fit()
-  recipe.lapses.shrink_to_fit()
   recipe
 }
 
@@ -178,52 +162,6 @@ inline fn add_terms(
   }
 }
 
-inline fn add_lapses(
-  material: Material,
-  basket: Int,
-  number: Int,
-  stretches: [Stretch],
-  edit lapses: List<Lapse>,
-) {
-  for stretch in stretches {
-    if not stretch.standing.is_missing { continue }
-    lapses.push(Lapse {
-      cost: cents(material.cost.high),
-      days: stretch.days,
-      basket: u32(basket),
-      material: u32(number),
-      gap: 0,
-    })
-  }
-}
-
-// Gives each lapse its gap, and returns each gap's source.
-fn number_gaps(edit lapses: [Lapse], purchases: [Purchases]) -> List<Size> {
-  sources = lapses.map(lapse => Int(purchases[lapse.basket].materials[lapse.material].source))
-  var gap_sources = List<Size>()
-  for position in grouping.sorted_positions(sources) {
-    if gap_sources.last() != sources[position] { gap_sources.push(sources[position]) }
-    lapses[position].gap = u32(gap_sources.size - 1)
-  }
-
-  gap_sources
-}
-
-// The other gaps' parts are still foreign, but no remedy will have them.
-pub fn Recipe.keeping_gaps(self, is_kept: fn(Size) -> Bool) -> Recipe {
-  claim every source in result.gap_sources { is_kept(source) }
-
-  gap_sources = @gap_sources.filter(source => is_kept(source))
-  var lapses = List<Lapse>()
-  for lapse in @lapses {
-    source = @gap_sources[lapse.gap]
-    gap = gap_sources.partition_point(kept => kept < source)
-    if gap_sources.get(gap) == source { lapses.push(Lapse { ..lapse, gap: u32(gap) }) }
-  }
-
-  Recipe { ..self, lapses, gap_sources }
-}
-
 // Leaves both lists of terms empty.
 fn Recipe.add_basket(
   edit self,
@@ -246,7 +184,7 @@ fn Recipe.add_basket(
     currency: bought.currency,
     regional: regional_run,
     foreign: foreign_run,
-    spread: bought.materials.sum(each => cents(each.cost.high - each.cost.low)),
+    spread: bought.spread(),
   })
 
   proof order_is_ignored(
@@ -314,14 +252,6 @@ fn Term.of(trillionths: i128, days: Days, material: Int) -> Term {
     digit_bits: wide_digit_bits(trillionths),
   }
 }
-
-// It converts the two halves, since the prover doesn't know how a whole i128 is rounded.
-pub fn cents(trillionths: i128) -> F64 {
-  high = Int.of(trillionths >> 62) else return F64(trillionths) / 1e18
-  cents_of_halves(high, Int(trillionths & ((1 << 62) - 1)))
-}
-
-pub fn cents_of_halves(high: Int, low: Int) -> F64 { (F64(high) * F64(1 << 62) + F64(low)) / 1e18 }
 
 // The terms that a run stands for.
 pub spec fn Recipe.terms(self, run: Run, all_days: Days) -> [Term] {

@@ -4,6 +4,7 @@ import unicode
 import ./catalog { home_currency }
 import ./doubts { Doubts }
 import ./factory { Factory }
+import ./gaps { Gaps }
 import ./grouping
 import ./ladder { Step }
 import ./lot_table { Cell, Extent, Lines, Table }
@@ -42,15 +43,13 @@ pub fn Report.new(
   skipped: Set<Text>,
   piece_lots: Size = 2048,
 ) -> Report {
-  var found = results.assess_all(edit plant, reach, keep_losses: true)
+  var gaps = Gaps.by_product(plant)
+  var found = results.assess_all(edit plant, reach, gaps.map(each => each.count() > 0))
   doubtful = doubts.of_blocks(plant.lots.names, found.doubtful)
+
+  // The gaps and the losses are freed once the plan is made.
   plan = planning.plan(
-    Evidence {
-      plant,
-      market: found.market,
-      recipes: found.recipes.take(),
-      losses: found.losses.take(),
-    },
+    Evidence { plant, market: found.market, gaps: gaps.take(), losses: found.losses.take() },
     max_requests,
     skipped,
   )

@@ -94,10 +94,9 @@ inline fn unfolded(bits: Ints) -> Ints {
   numbers
 }
 
-// The last three have an item for each block.
+// The lists have an item for each block, but `losses` is empty unless some were asked for.
 pub data Findings {
   market: Market,
-  recipes: List<Recipe>,
   results: List<Results> = [],
   losses: List<Losses> = [],
   doubtful: List<List<u32>> = [],  // By their numbers in the block.
@@ -106,13 +105,15 @@ pub data Findings {
 type Outcome = assessed(Results, Losses?, doubtful: List<u32>) | mistaken(product: Int, Mistake)
 
 // Takes the blocks out of the factory, and frees each as it's finished. Of several mistakes, it
-// fails with the first product's first.
-pub fn assess_all(edit plant: Factory, reach: Step, keep_losses: Bool = false) -> Findings {
-  var found = Findings { market: Market.new(plant), recipes: recipe.all(plant) }
+// fails with the first product's first. `keeps_losses` says for each product whether to keep
+// its failing lots.
+pub fn assess_all(edit plant: Factory, reach: Step, keeps_losses: [Bool] = []) -> Findings {
+  var found = Findings { market: Market.new(plant) }
+  recipes = recipe.all(plant)
   var blocks = plant.lots.blocks.take(), mistakes = List<(Int, Mistake)>()
   bounds = List.filled_by(blocks.size + 1, block => block)
   outcomes = parallel.map_parts(edit blocks, bounds, (_, edit part) => {
-    assess_block(plant, found.market, found.recipes, edit part[0], reach, keep_losses)
+    assess_block(plant, found.market, recipes, edit part[0], reach, keeps_losses)
   })
 
   for outcome in take outcomes {
@@ -136,7 +137,7 @@ fn assess_block(
   recipes: [Recipe],
   edit block: Block,
   reach: Step,
-  keep_losses: Bool,
+  keeps_losses: [Bool],
 ) -> Outcome {
   var products = block.rows.first_column()
   for edit product in products { product = u32(block.products[product]) }
@@ -146,7 +147,7 @@ fn assess_block(
   work.results.expect_lots(block.rows.size, plant.products.size)
   for product, made_of in recipes {
     if recipes.get(product + 1) is some(next) { next.prefetch() }
-    can_lose = keep_losses and not made_of.lapses.is_empty()
+    can_lose = keeps_losses.get(product) == true
     for members in by_product.members(product).chunks(lanes) {
       block.rows.prefetch(by_product.order[work.results.size() + members.size..].first_items(lanes))
       work.assess(plant, market, product, made_of, block, members, can_lose) catch mistake {
@@ -158,7 +159,7 @@ fn assess_block(
   }
 
   work.losses.end_block()
-  losses = if keep_losses { some(take work.losses) } else { none }
+  losses = if keeps_losses.is_empty() { none } else { some(take work.losses) }
   block.rows = Packed.new()
   var positions = List.filled(by_product.order.size, u32(0))
   for position, lot in by_product.order { positions[lot] = u32(position) }

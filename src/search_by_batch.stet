@@ -3,11 +3,15 @@
 // Declaring a part wins a lot its cost, to within a cent, by whichever method. So the lanes compare
 // unrounded costs with the shortfall, and leave a lot to search_by_lot.stet if that's too close.
 import ./answers { Answers, Prospect }
+import ./gaps { Gaps, Lapse }
 import ./market { Market }
-import ./recipe { Recipe }
+import ./products { Product }
 import ./vectors { Floats, Ints, lanes, larger, smaller }
 
 pub type SearchByBatch {
+  currencies: List<Size>,  // By basket, as are the spreads and the scales.
+  spreads: List<F64>,
+  lapses: List<Lapse>,
   is_requested: List<Bool>,
   network: List<(u32, u32)>,
   scales: List<Floats>,
@@ -15,13 +19,16 @@ pub type SearchByBatch {
   sorted: List<Floats>,  // The costs that aren't requested, dearest first, and then a 0.
 }
 
-pub fn SearchByBatch.new(made_of: Recipe, is_requested: [Bool]) -> SearchByBatch {
+pub fn SearchByBatch.new(product: Product, gaps: Gaps, is_requested: [Bool]) -> SearchByBatch {
   open = is_requested.count(each => not each)
   SearchByBatch {
+    currencies: product.purchases.map(bought => bought.currency),
+    spreads: gaps.spreads,
+    lapses: gaps.lapses(),
     is_requested,
     network: sorting_network(open),
-    scales: List.filled(made_of.baskets.size, [0.0; lanes]),
-    costs: List.filled(made_of.gap_sources.size, [0.0; lanes]),
+    scales: List.filled(product.purchases.size, [0.0; lanes]),
+    costs: List.filled(gaps.count(), [0.0; lanes]),
     sorted: List.filled(open + 1, [0.0; lanes]),
   }
 }
@@ -53,14 +60,13 @@ fn sorting_network(size: Int) -> List<(u32, u32)> {
 pub simd fn SearchByBatch.find(
   edit self,
   market: Market,
-  made_of: Recipe,
   dates: Ints,
   units: Floats,
   shortfalls: Floats,
   edit found: Answers,
   first: Size,
 ) {
-  var error = @cost_gaps(market, made_of, dates, units)
+  var error = @cost_gaps(market, dates, units)
 
   // What's still lacking after the requests, and how many cents of rounding that may be out by.
   var needed = copy shortfalls, rounding = [0.0; lanes], total = [0.0; lanes], open = 0
@@ -128,27 +134,21 @@ pub simd fn SearchByBatch.find(
 }
 
 // Returns how far the costs' lower bounds may be below them, in all.
-inline fn SearchByBatch.cost_gaps(
-  edit self,
-  market: Market,
-  made_of: Recipe,
-  dates: Ints,
-  units: Floats,
-) -> Floats {
+inline fn SearchByBatch.cost_gaps(edit self, market: Market, dates: Ints, units: Floats) -> Floats {
   var spread = [0.0; lanes]
-  for number, basket in made_of.baskets {
-    scale = market.scale(basket.currency, dates, units)
-    @scales[number] = scale
+  for basket, currency in @currencies {
+    scale = market.scale(currency, dates, units)
+    @scales[basket] = scale
 
     // A lot may lack the rate of a basket that it uses nothing from.
     for k in 0..lanes {
-      spread[k] += if scale[k] < F64.infinity() { basket.spread * scale[k] } else { 0.0 }
+      spread[k] += if scale[k] < F64.infinity() { @spreads[basket] * scale[k] } else { 0.0 }
     }
   }
 
   days = market.day_numbers(dates)
   for edit costs in @costs { costs = [0.0; lanes] }
-  for lapse in made_of.lapses {
+  for lapse in @lapses {
     scale = @scales[lapse.basket]
     edit costs = @costs[lapse.gap]
     for k in 0..lanes {

@@ -6,24 +6,24 @@ import ./samples
 
 fn compare_with_plain(plant: Factory) {
   market = Market.new(plant)
-  recipes = recipe.all(plant)
+  by_product = Gaps.by_product(plant)
   block = plant.lots.blocks[0]
   lot = plant.lots.lot(block, 0)
-  (made_of, costs) = (recipes[lot.product], samples.cost(plant, lot))
+  (gaps, costs) = (by_product[lot.product], samples.cost(plant, lot))
   if costs.totals.foreign == 0 { return }
 
   dates = block.batch([0; lanes]).dates
-  requested = Set.of(made_of.gap_sources.filter(_ => Sim.below(3) == 0))
-  is_requested = made_of.gap_sources.map(source => requested.has(source))
-  var search = SearchByBatch.new(made_of, is_requested)
-  var found = Answers.unsure(lanes, made_of.gap_sources.size)
+  requested = Set.of(gaps.sources.filter(_ => Sim.below(3) == 0))
+  is_requested = gaps.sources.map(source => requested.has(source))
+  var search = SearchByBatch.new(plant.products[lot.product], gaps, is_requested)
+  var found = Answers.unsure(lanes, gaps.count())
   for is_build_up in [false, true] {
     var shortfalls = [0.0; lanes]
     for k in 0..lanes {
       shortfalls[k] = F64(close_shortfall(costs, requested, is_build_up))
     }
 
-    search.find(market, made_of, dates, [F64(lot.units); lanes], shortfalls, edit found, 0)
+    search.find(market, dates, [F64(lot.units); lanes], shortfalls, edit found, 0)
 
     for k in 0..lanes {
       if found.prospects[k] == :unsure { continue }
@@ -31,7 +31,7 @@ fn compare_with_plain(plant: Factory) {
       (prospect, sources) = plain_remedy(rule, short, requested)
       expect found.prospects[k] == prospect
       if prospect != :hopeless {
-        expect close_calls.sources_in(found.gaps.at(k), made_of) == sources
+        expect close_calls.sources_in(found.gaps.at(k), gaps) == sources
       }
     }
   }

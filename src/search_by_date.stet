@@ -6,11 +6,10 @@ import ./answers { Prospect }
 import ./calendar { Days }
 import ./fine { per_cent }
 import ./gap_sets { GapSets }
+import ./gaps { Gaps, Lapse, Season }
 import ./market { Market }
 import ./products { Product }
-import ./recipe { Lapse, Recipe }
 import ./search_by_batch
-import ./seasons { Season, Seasons }
 import ./vectors { lanes, nearest_int }
 
 // A gap's bounds for one unit, of which there are `per_cent` to a cent. `lapse` is in its season.
@@ -43,31 +42,24 @@ pub type SearchByDate {
   totals: List<Total> = [],
 }
 
-pub fn SearchByDate.new(made_of: Recipe, is_requested: [Bool]) -> SearchByDate {
+pub fn SearchByDate.new(product: Product, gaps: Gaps, is_requested: [Bool]) -> SearchByDate {
   SearchByDate {
     is_requested,
-    rates: List.filled(made_of.baskets.size, 0),
-    requested_set: GapSets.new(made_of.gap_sources.size, 1),
-    sets: GapSets.new(made_of.gap_sources.size),
+    rates: List.filled(product.purchases.size, 0),
+    requested_set: GapSets.new(gaps.count(), 1),
+    sets: GapSets.new(gaps.count()),
   }
 }
 
 // Takes the date of a lot of this product in which the plain version finds no mistake. It's
 // quickest with the dates in order, since little changes from one to the next.
-pub fn SearchByDate.set_date(
-  edit self,
-  market: Market,
-  product: Product,
-  made_of: Recipe,
-  by_season: Seasons,
-  date: Int,
-) {
+pub fn SearchByDate.set_date(edit self, market: Market, product: Product, gaps: Gaps, date: Int) {
   day = market.day_numbers([date; lanes])[0]
-  rates = made_of.baskets.map(basket => market.rate(basket.currency, date))
-  has_gaps = @days is some(days) and days.has(day)
-  if has_gaps and rates == @rates { return }
-  season = by_season.on(day)
-  if not has_gaps { @list_gaps(season, day) }
+  rates = product.purchases.map(bought => market.rate(bought.currency, date))
+  has_same_lapses = @days is some(days) and days.has(day)
+  if has_same_lapses and rates == @rates { return }
+  season = gaps.season_on(day)
+  if not has_same_lapses { @list_gaps(season, day) }
   @rates = rates
 
   for edit price in @requested { price.convert(product, season.lapses, @rates) }

@@ -8,19 +8,18 @@ import ./samples
 fn compare_with_plain(plant: Factory) -> Int {
   market = Market.new(plant)
   lots = samples.all_lots(plant.lots)
-  (product, made_of) = (plant.products[lots[0].product], recipe.all(plant)[lots[0].product])
+  (product, gaps) = (plant.products[lots[0].product], Gaps.by_product(plant)[lots[0].product])
   rarity = sim.one_of([2, 5, 999])
-  requested = Set.of(made_of.gap_sources.filter(_ => Sim.below(rarity) == 0))
-  by_season = Seasons.of(made_of)
-  is_requested = made_of.gap_sources.map(source => requested.has(source))
-  var search = SearchByDate.new(made_of, is_requested), unsure = 0
-  var found = close_calls.full_set(made_of)
+  requested = Set.of(gaps.sources.filter(_ => Sim.below(rarity) == 0))
+  is_requested = gaps.sources.map(source => requested.has(source))
+  var search = SearchByDate.new(product, gaps, is_requested), unsure = 0
+  var found = close_calls.full_set(gaps)
 
   for lot in lots.filter(each => each.product == lots[0].product) {
     costs = samples.cost(plant, lot)
     if costs.totals.foreign == 0 { continue }
     date = plant.lots.dates.find(lot.date) else panic("each lot's date is listed")
-    search.set_date(market, product, made_of, by_season, date)
+    search.set_date(market, product, gaps, date)
     for attempt in 0..16 {
       is_build_up = attempt % 2 == 0
       shortfall = close_shortfall(costs, requested, is_build_up)
@@ -33,9 +32,7 @@ fn compare_with_plain(plant: Factory) -> Int {
       (rule, short) = short_by(costs, shortfall, is_build_up)
       (prospect, sources) = plain_remedy(rule, short, requested)
       expect answer == prospect
-      if prospect != :hopeless {
-        expect close_calls.sources_in(found.at(0), made_of) == sources
-      }
+      if prospect != :hopeless { expect close_calls.sources_in(found.at(0), gaps) == sources }
     }
   }
 

@@ -8,10 +8,10 @@ import ./answers { Prospect }
 import ./calendar { Days }
 import ./fine { per_cent }
 import ./gap_sets { GapSets }
+import ./gaps { Lapse }
 import ./market { Market }
 import ./money { Bounds }
 import ./products { Material, Product }
-import ./recipe { Lapse }
 import ./rescue { Gap }
 import ./rules { Rule, Totals }
 import ./vectors { Floats, Ints, lanes }
@@ -109,7 +109,7 @@ inline fn SearchByLot.fill(
 }
 
 fn Prices.set(edit self, k: Int, trillionths: i128) {
-  (@estimates[k], @low_bits[k]) = (recipe.cents(trillionths), Int.wrap(trillionths))
+  (@estimates[k], @low_bits[k]) = (fine.cents(trillionths), Int.wrap(trillionths))
 }
 
 // Takes a failing lot in which the plain version finds no mistake. Puts its gaps in set number

@@ -3,8 +3,8 @@ import ./close_calls { close_shortfall, plain_remedy }
 import ./costing { Costing }
 import ./factories
 import ./factory { Factory }
+import ./gaps { Gaps }
 import ./samples
-import ./seasons { Seasons }
 
 // Each method wins back a different amount of a part's cost. All three are about equally short
 // here.
@@ -32,27 +32,24 @@ fn any_rule() -> Rule {
 fn compare_with_plain(plant: Factory) {
   market = Market.new(plant)
   lots = samples.all_lots(plant.lots)
-  (product, made_of) = (plant.products[lots[0].product], recipe.all(plant)[lots[0].product])
+  (product, gaps) = (plant.products[lots[0].product], Gaps.by_product(plant)[lots[0].product])
   rule = any_rule()
   rarity = sim.one_of([2, 5, 999])
-  requested = Set.of(made_of.gap_sources.filter(_ => Sim.below(rarity) == 0))
-  is_requested = made_of.gap_sources.map(source => requested.has(source))
-  by_season = Seasons.of(made_of)
-  var found = close_calls.full_set(made_of)
+  requested = Set.of(gaps.sources.filter(_ => Sim.below(rarity) == 0))
+  is_requested = gaps.sources.map(source => requested.has(source))
+  var found = close_calls.full_set(gaps)
 
   for lot in lots.filter(each => each.product == lots[0].product) {
     costs = samples.cost(plant, lot)
     if costs.totals.foreign == 0 { continue }
     date = plant.lots.dates.find(lot.date) else panic("each lot's date is listed")
-    season = by_season.on(lot.date.day_number())
+    season = gaps.season_on(lot.date.day_number())
     var search = SearchByLot.new(Product { ..product, rule }, season.lapses, is_requested)
     for _ in 0..4 {
       totals = close_totals(costs, requested)
       (prospect, sources) = plain_remedy(rule, Costing { ..costs, totals }, requested)
       expect search.find(market, date, lot.units, totals, edit found, 0) == prospect
-      if prospect != :hopeless {
-        expect close_calls.sources_in(found.at(0), made_of) == sources
-      }
+      if prospect != :hopeless { expect close_calls.sources_in(found.at(0), gaps) == sources }
     }
   }
 }

@@ -52,7 +52,7 @@ spec fn RunCase.has_term(self, made_of: Recipe, run: Run, term: Int) -> Bool {
   material = @material(made_of, term) else return false
   trillionths = if @regional { material.cost.low } else { material.cost.high }
   made_of.costs.get(term) is some(cost)
-    and identical(cost, recipe.cents(trillionths))
+    and identical(cost, fine.cents(trillionths))
     and made_of.digit_bits.get(term) == precision.wide_digit_bits(trillionths)
     and if applies(made_of, run, term, @lot.day) {
       @lot.rate >= 1 and material.cost.high * (@lot.units * @lot.rate) <= max_lot_cents * per_cent
@@ -140,8 +140,8 @@ spec fn exact_cost(high: Int, low: Int, units: Int, rate: Int) -> Int {
 // This and the next are where `nudge` has to be large enough, and small enough beside `exact_bits`.
 proof fn rounds_down(high: Int, low: Int, units: Int, rate: Int, cents: Int, gap: Int) {
   spec exact = exact_cost(high, low, units, rate)
-  spec first = estimate(recipe.cents_of_halves(high, low), units, rate, 1.0 + nudge, round_down)
-  spec second = estimate(recipe.cents_of_halves(high, low), units, rate, 1.0 - nudge, round_down)
+  spec first = estimate(fine.cents_of_halves(high, low), units, rate, 1.0 + nudge, round_down)
+  spec second = estimate(fine.cents_of_halves(high, low), units, rate, 1.0 - nudge, round_down)
 
   require is_cost(high, low, units, rate, cents), cents * per_cent <= exact < (cents + 1) * per_cent
   require gap == (cents + 1) * per_cent - exact, 0 < gap <= per_cent
@@ -155,8 +155,8 @@ proof fn rounds_down(high: Int, low: Int, units: Int, rate: Int, cents: Int, gap
 
 proof fn rounds_up(high: Int, low: Int, units: Int, rate: Int, cents: Int, gap: Int) {
   spec exact = exact_cost(high, low, units, rate)
-  spec first = estimate(recipe.cents_of_halves(high, low), units, rate, 1.0 - nudge, round_up)
-  spec second = estimate(recipe.cents_of_halves(high, low), units, rate, 1.0 + nudge, round_up)
+  spec first = estimate(fine.cents_of_halves(high, low), units, rate, 1.0 - nudge, round_up)
+  spec second = estimate(fine.cents_of_halves(high, low), units, rate, 1.0 + nudge, round_up)
 
   require is_cost(high, low, units, rate, cents),
     (cents - 1) * per_cent < exact <= cents * per_cent,
@@ -222,8 +222,8 @@ proof fn part_is_around(material: Material, lot: Scaling, regional: Bool, has_fe
   spec trillionths = if regional { material.cost.low } else { material.cost.high }
   spec cents = part_cents(material, lot.units * lot.rate, regional)
   spec rounding = if regional { round_down } else { round_up }
-  spec above = estimate(recipe.cents(trillionths), lot.units, lot.rate, 1.0 + nudge, rounding)
-  spec below = estimate(recipe.cents(trillionths), lot.units, lot.rate, 1.0 - nudge, rounding)
+  spec above = estimate(fine.cents(trillionths), lot.units, lot.rate, 1.0 + nudge, rounding)
+  spec below = estimate(fine.cents(trillionths), lot.units, lot.rate, 1.0 - nudge, rounding)
 
   require lot.units >= 1,
     lot.rate >= 1,
@@ -252,7 +252,7 @@ proof fn regional_is_around(
   cents: Int,
   has_few_digits: Bool,
 ) {
-  spec (cost, exact) = (recipe.cents_of_halves(high, low), exact_cost(high, low, units, rate))
+  spec (cost, exact) = (fine.cents_of_halves(high, low), exact_cost(high, low, units, rate))
   spec above = estimate(cost, units, rate, 1.0 + nudge, round_down)
 
   require is_cost(high, low, units, rate, cents), cents * per_cent <= exact < (cents + 1) * per_cent
@@ -274,7 +274,7 @@ proof fn foreign_is_around(
   cents: Int,
   has_few_digits: Bool,
 ) {
-  spec (cost, exact) = (recipe.cents_of_halves(high, low), exact_cost(high, low, units, rate))
+  spec (cost, exact) = (fine.cents_of_halves(high, low), exact_cost(high, low, units, rate))
   spec below = estimate(cost, units, rate, 1.0 - nudge, round_up)
 
   require is_cost(high, low, units, rate, cents),
