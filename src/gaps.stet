@@ -25,9 +25,12 @@ pub type Gaps {
 
 // Each product's gaps, for the days from the first lot to the last.
 pub fn Gaps.by_product(plant: Factory) -> List<Gaps> {
-  all_days = Days.spanning(plant.lots.dates)
+  (histories, all_days) = (plant.catalog.histories, Days.spanning(plant.lots.dates))
+
+  // Most sources never lapse, and this is far smaller than their histories.
+  can_lapse = parallel.map(histories, history => history.throughout(all_days)?.is_missing else true)
   parallel.map(plant.products, product => {
-    var lapses = lapses_in(product.purchases, plant.catalog.histories, all_days)
+    var lapses = lapses_in(product.purchases, histories, can_lapse, all_days)
     sources = number_gaps(edit lapses, product.purchases)
     spreads = product.purchases.map(bought => bought.spread())
     Gaps { seasons: seasons_of(lapses, sources.size), sources, spreads }
@@ -35,14 +38,18 @@ pub fn Gaps.by_product(plant: Factory) -> List<Gaps> {
 }
 
 // Their gaps aren't numbered yet.
-fn lapses_in(purchases: [Purchases], histories: [History], all_days: Days) -> List<Lapse> {
+fn lapses_in(
+  purchases: [Purchases],
+  histories: [History],
+  can_lapse: [Bool],
+  all_days: Days,
+) -> List<Lapse> {
   var lapses = List<Lapse>(), stretches = List<Stretch>()
   for basket, bought in purchases {
     for number, material in bought.materials {
-      histories[material.source].divide(
-        material.days.overlap(all_days) else continue,
-        edit stretches,
-      )
+      if not can_lapse[material.source] { continue }
+      used = material.days.overlap(all_days) else continue
+      histories[material.source].divide(used, edit stretches)
       for Stretch { days, standing } in stretches {
         if not standing.is_missing { continue }
         cost = cents(material.cost.high)

@@ -10,9 +10,11 @@ test "a day's season has all of its lapses, and at most half as many again as th
   _run: u32,
 ) {
   plant = factories.any_factory(30)
+  histories = plant.catalog.histories
   for product, gaps in Gaps.by_product(plant) {
     purchases = plant.products[product].purchases
-    var all = lapses_in(purchases, plant.catalog.histories, Days.spanning(plant.lots.dates))
+    var all =
+      lapses_in(purchases, histories, histories.map(_ => true), Days.spanning(plant.lots.dates))
     _ = number_gaps(edit all, purchases)
     for date in plant.lots.dates {
       day = date.day_number()
