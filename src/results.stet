@@ -218,7 +218,9 @@ spec fn Expected.is_in(
 spec fn Expected.is_plain(self, plant: Factory, block: Block, members: [u32], reach: Step) -> Bool {
   if members.get(@case.lane) is some(member)
       and plant.lots.lot(block, member) returns lot
-      and costing.cost(plant.catalog, plant.products[lot.product], lot) returns costs
+      and plant.products.get(lot.product) is some(product)
+      and product.priced_days.has(lot.date.day_number())
+      and costing.cost(plant.catalog, product, lot) returns costs
       and assessment.assess(plant, lot, reach) returns plain {
     return identical(@case.catalog, plant.catalog)
       and identical(@case.lot, lot)
