@@ -140,13 +140,7 @@ pub simd fn Search.find(
   // These lanes are all ones if the step is within reach.
   var reached = [0; lanes]
   last_step = F64(reach)
-  for k in 0..lanes {
-    invariant every done in 0..k {
-      reached[done] == if first.steps[done] <= last_step { -1 } else { 0 }
-    }
-
-    reached[k] = -Int(first.steps[k] <= last_step)
-  }
+  for k in 0..lanes { reached[k] = -Int(first.steps[k] <= last_step) }
 
   tips.fill(first, verdicts, margins, reached)
   prove every k: Lane { tips.are_from(first, verdicts, margins, reach, k) }
@@ -488,12 +482,6 @@ fn Search.settle(
   }
 
   for step in first..first + max_steps_walked {
-    invariant every case: TipCase {
-      if case.can_settle(lane, @pulls, rule, costs, reach) and case.holds_before(first) {
-        case.holds_before(step)
-      }
-    }
-
     if step > reach { return none }
     if @tip_at(rule, costs, totals, lane, step, proof_only(reach)) is some(point) { return point }
   }

@@ -87,7 +87,6 @@ fn Cohort.add_up(edit self, evidence: Evidence, members: [Member], found: Answer
     invariant tally.is_covered_by(members[..at], @is_open)
     invariant none_reopens(old @is_open, @is_open)
 
-    spec was_open = copy @is_open
     answer = found.gaps.at(at)
     match found.prospects[at] {
       :unsure => panic("the search by lot is always sure")
@@ -111,8 +110,6 @@ fn Cohort.add_up(edit self, evidence: Evidence, members: [Member], found: Answer
         tally.set_duties[set] += member.duty
       }
     }
-
-    proof closing_only_adds(members[..at], was_open, @is_open)
   }
 
   for number, duty in tally.set_duties {
@@ -144,18 +141,6 @@ spec fn Tally.is_covered_by(self, members: [Member], is_open: [Bool]) -> Bool {
   @rescued_lots <= members.count(member => is_closed(member, is_open))
     and @rescued_duty
       <= members.sum(member => if is_closed(member, is_open) { max(member.duty, 0) } else { 0 })
-}
-
-proof fn closing_only_adds(members: [Member], before: [Bool], after: [Bool]) {
-  require none_reopens(before, after)
-  claim members.count(member => is_closed(member, before))
-    <= members.count(member => is_closed(member, after))
-  claim members.sum(member => if is_closed(member, before) { max(member.duty, 0) } else { 0 })
-    <= members.sum(member => if is_closed(member, after) { max(member.duty, 0) } else { 0 })
-
-  if members.size > 0 {
-    closing_only_adds(members[..members.size - 1], before, after)
-  }
 }
 
 fn Tally.add_rescued(edit self, duty: Int, day: Int, lacked: GapSet) {

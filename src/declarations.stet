@@ -206,7 +206,6 @@ pub fn History.divide(self, days: Days, edit found: List<Stretch>) {
       }
     }
 
-    invariant current == if done == 0 { @on(days.first) } else { changes[done - 1].value }
     invariant every day: DayNumber {
       if first <= day and days.has(day) and (done == changes.size or day < changes[done].day) {
         @on(day) == current
@@ -242,6 +241,8 @@ pub fn History.periods_to_ask_for(self, days: Days) -> List<Days> {
 
     // The periods are right for the days before `next`.
     invariant every period in periods { days.first <= period.first and period.last < next }
+
+    // None of them has a day that's declared foreign.
     invariant every day: DayNumber {
       if covers(periods, day) { @on(day) != :declared_foreign }
     }

@@ -105,8 +105,6 @@ pub simd fn sorted_positions(keys: [Int]) -> List<u32> {
   last_digit = (1 << step) - 1
   prove order.map(position => Int(position)) == range_list(0, order.size)
   for shift in 0..bits by step {
-    invariant order.size == keys.size and is_arrangement(order)
-
     for at, edit digit in digits {
       digit = u32(((keys[order[at]] - least) >> shift) & last_digit)
     }

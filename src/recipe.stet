@@ -86,6 +86,7 @@ fn Recipe.of(
   }
 
   for basket, purchases in product.purchases {
+    // Adding a basket leaves the earlier ones right.
     invariant recipe.is_for(product.purchases[..basket], histories, all_days)
 
     spec earlier = recipe

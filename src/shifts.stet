@@ -183,6 +183,8 @@ pub fn tipping_point(rule: Rule, costs: Costing, reach: Step) -> TippingPoint? {
     // A later shift only has to be searched below the nearest so far, since a tie goes to the
     // first.
     invariant limit == (nearest?.flip.step else reach + 1) - 1
+
+    // None of the shifts that have been tried tips the lot sooner.
     invariant if costs.lists_currencies_once() {
       is_nearest_of(nearest, every_shift, done, rule, costs, reach)
     }

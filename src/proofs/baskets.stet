@@ -126,17 +126,10 @@ pub proof fn exposure_is_within(case: LotCase, purchases: [Purchases], currency:
 
   prove every bought in purchases {
     case.basket_cents(bought, true) >= 0 and case.basket_cents(bought, false) >= 0
-  } by {
-    no_basket_is_negative(case, bought, true)
-    no_basket_is_negative(case, bought, false)
   }
 
   prove costing.converted(case.catalog, case.lot, case.lot.sale) >= 0
   prove costing.converted(case.catalog, case.lot, case.lot.own_cost) >= 0
-}
-
-proof fn no_basket_is_negative(case: LotCase, bought: Purchases, regional: Bool) {
-  claim case.basket_cents(bought, regional) >= 0
 }
 
 spec fn Sizes.are_of(self, market: Market, batch: Batch) -> Bool {

@@ -278,7 +278,6 @@ proof fn nothing_tips(case: TipCase, rule: Rule, costs: Costs, reach: Step) {
   point = case.point else return
   (whole, moving) = (case.plain.totals.sums(), moved_by(case.plain, point.driver))
   prove rule.is_met_by(whole)
-  prove rule.is_met_by(shifted(whole, moving, point.direction.sign * point.flip.step))
 }
 
 proof fn same_tipping_point(

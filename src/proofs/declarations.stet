@@ -27,12 +27,6 @@ spec fn marks_ends(changes: [Change<Standing>], each: Declaration) -> Bool {
     and (each.until.day_number() == always.last or has_day(changes, each.until.day_number() + 1))
 }
 
-proof fn validity_by_numbers(each: Declaration, supplier: Str, day: Date) {
-  claim each.is_valid(supplier, day)
-    == (each.supplier == supplier
-      and each.from.day_number() <= day.day_number() <= each.until.day_number())
-}
-
 proof fn history_is_right(history: History, declarations: [Declaration], supplier: Str, day: Date) {
   require history.at_first == uncovered(declarations, supplier)
   require are_right(history.changes.changes, declarations, supplier)
@@ -51,8 +45,6 @@ proof fn history_is_right(history: History, declarations: [Declaration], supplie
       since = Date.from_day_number(latest.day)
       prove every each in declarations {
         each.is_valid(supplier, since) == each.is_valid(supplier, day)
-      } by {
-        validity_by_numbers(each, supplier, since)
       }
     }
   }

@@ -121,11 +121,6 @@ proof fn basket_is_kept(
   claim later.holds(basket, bought, histories, all_days)
 }
 
-proof fn counts_are_kept(terms: [Term], all_days: Days, material: Int, day: Int) {
-  claim times_counted(steady_first(terms, all_days), material, day)
-    == times_counted(terms, material, day)
-}
-
 proof fn order_is_ignored(
   regional: [Term],
   foreign: [Term],
@@ -145,7 +140,5 @@ proof fn order_is_ignored(
       times_counted(laid_regional, number, day) == times_counted(regional, number, day)
         and times_counted(laid_foreign, number, day) == times_counted(foreign, number, day)
     }
-  } by {
-    counts_are_kept(foreign, all_days, number, day)
   }
 }

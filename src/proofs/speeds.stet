@@ -731,7 +731,6 @@ proof fn line_is_near(
   sign_is_kept(slope, gain, direction, signed_gain, size)
   product_is_near(signed(slope, direction), signed_gain, size, step)
   move_is_change(moved(slope, steps, direction), exact_move(signed_gain, step), change, size)
-  prove direction.sign * step * gain == step * signed_gain
   sum_is_near(room, slack, moved(slope, steps, direction), change, after, size)
 }
 
