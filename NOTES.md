@@ -24,63 +24,55 @@ None.
 15. I'm never given a doubtful lot's verdict without a warning.
 
 ## Other rules
-- The methods are build-down, build-up and net cost, and there's no rule about tariff headings. A
-  foreign part stays foreign in any subassembly, however deep, even in one that would qualify.
-- A declaration is valid for a row of parts.csv if it comes from that row's supplier, and its dates
-  cover the day of production. If two valid ones disagree, the row is foreign.
-- A part's rows with the same `from` are a set, which holds until the next set replaces all of it. Its
-  shares add up to exactly 100, and it names no supplier twice. A lot uses each part's set for its
-  date, with each row rounded by itself. A lot from before a part's first set is a mistake.
-- A mistake in a set is pointed out after any in a single row of parts.csv, by part and then by date.
-  A `from` of 0000-01-01, the first date that there is, is the same as a blank.
-- If a lot is too early for several of its parts, the one that starts last is named. That comes before
-  a missing rate in the same lot.
-- In requests, one part from one supplier is one declaration. Its dates run from the first lot that
-  relies on it to the last, even if another supplier had the part in between.
-- A worksheet says "declared by another supplier" of a row if only other suppliers have declared its
-  part, even one that shares it.
-- `--part` checks the files as `--lot` does, and counts a lot even if judging it would find a mistake.
-- "How little would make it fail" is the margin in cents, and the smallest shift of one exchange rate
-  or one kind of price. One shifts at a time, and never the home currency.
-- A shift moves the lot's rounded totals. Entering the shifted prices can give totals that differ by a
-  cent or two for each part, and so may give a small lot another verdict.
-- The first mistake that's found stops the run, with its file and line, and nothing is reported. A
-  name that isn't known is a mistake, even a declaration's part or supplier, and so is a rule, lot or
-  day's rate that's listed twice. So is a part, if parts.csv has neither `from` nor `share`.
-- An unused name is pointed out after any other mistake that's found while reading the files, but
-  before a lot's missing price or rate or too large an amount, or a `--lot` or `--part` that isn't
-  there. Currencies come before parts lists, each in the order of its file. The home currency is never
-  unused.
-- `--lot` checks all the files, but looks for a missing price or rate or too large an amount only in
-  that lot.
-- Names and currency codes are compared exactly, apart from the ordinary spaces around them. A
-  non-breaking space is part of a name. A component that's listed twice in one assembly is added up.
+### Mistakes
+- The first mistake that's found stops the run, with its file and line, and nothing is reported. They're
+  looked for in this order:
+  1. Mistakes in reading the files. In parts.csv, a single row's come before a set's, and sets go by part
+     and then by date.
+  2. Unused currencies and then unused parts lists, each in the order of its file.
+  3. A skipped name that parts.csv lacks, and of several, the first that was given.
+  4. A `--lot` or `--part` that isn't there.
+  5. A lot's missing price, and then its missing rate or too large an amount. If it's too early for
+     several parts, the one that starts last is named. `--lot` looks for these only in its own lot, and
+     `--part` in none, so it counts a lot that has one.
+- A name that isn't known is a mistake, even a declaration's part or supplier. So is a rule, lot or day's
+  rate that's listed twice, and so is a part if parts.csv has neither `from` nor `share`.
+- A lot needs a rate on or before its date only for its own amounts and the rows that it uses. A currency
+  counts as used if any one part or lot is in it, and the home currency always does.
+- A price has to be above 0, so that a foreign part that was supplied free can't vanish from the sum.
+- A lot's sale value and each of its three costs can be at most a trillion in the home currency.
+- Any mistake in a threshold's cell says how to write one.
+
+### Reading
+- Names and currency codes are compared exactly, apart from the ordinary spaces around them in a file. A
+  non-breaking space is part of a name.
+- A skipped name keeps its spaces, may be a former supplier's, and is checked even with `--lot`, `--csv`
+  or `--part`. One that's blank or isn't known is a wrong option.
 - Extra columns, empty lines and rows of blank cells below the header are ignored. But it's a mistake if
   two columns have the same name, or a row (even one of just spaces) has a different number of cells
   than the header.
-- Any mistake in a threshold's cell says how to write one, so `0.625` and `60%` do too.
-- A price has to be above 0, so that a foreign part that was supplied free can't vanish from the sum.
-- A rate holds until the next one, however old it is. A lot from before the first is a mistake, if it
-  uses that currency.
-- A lot's sale value and each of its three costs can be at most a trillion in the home currency.
-- Quantities and costs are rolled up to 12 places, and beyond that are rounded against the lot.
-- Duty is rounded down to a cent, and content down to 0.01%. Content is left out if what it's a share
-  of rounds to nothing.
+- A `from` of 0000-01-01, the first date that there is, is the same as a blank.
+
+### Rounding and ties
+- Quantities and costs are rolled up to 12 places, and beyond that are rounded against the lot. A lot
+  within a cent or two of its line can be tipped by the rounding of a shift alone.
+- Duty is rounded down to a cent, and content down to 0.01%. Content is left out if the amount that it's
+  a percentage of rounds to nothing.
 - Methods that tie go in the order build-down, build-up, net cost. Shifts that tie go in the order of
   rates.csv, then foreign prices, regional prices, sale price and own costs, with up before down.
-- A lot within a cent or two of its line can be tipped by the rounding of a shift alone.
-- Nobody is asked to declare a part for a lot if its supplier has declared it foreign on that lot's
-  date. A lot with no duty to save prompts no request.
 - Requests that tie go to the one with fewer declarations, and then by the order of parts.csv. Of
-  products with as much duty left to rescue, the first in rules.csv is shortlisted. That duty leaves out
-  lots that only a skipped supplier could rescue.
-- With `--skip-supplier`, the requests are chosen afresh among the other suppliers' declarations, so a
-  lot may be rescued by others than before. One that they can't rescue prompts no request, but still
-  counts in "Lost for want of declarations".
-- A skipped name that parts.csv lacks is pointed out after any mistake that's found while reading the
-  files, even an unused name. It comes before a lot's missing price or rate or too large an amount, and
-  a `--lot` or `--part` that isn't there. Of several, the first that was given is named. Spaces around
-  it aren't dropped, and a blank one is a wrong option.
-- Where a worksheet shows two sale values, the lower one decides whether the lot is doubtful. That
-  warning comes after those of unused names, and before the output.
+  products with as much duty left to rescue, the first in rules.csv is shortlisted.
+
+### Requests
+- A declaration's dates run from the first lot that relies on it to the last, even if another supplier
+  had the part in between.
+- Nobody is asked to declare a part for a lot if its supplier has declared it foreign on that lot's date.
+- A lot prompts no request, and adds nothing to its product's duty left to rescue, if it has no duty to
+  save or can't be rescued without a skipped supplier.
+
+### Worksheets and warnings
+- A worksheet says "declared by another supplier" of a row if only other suppliers have declared its
+  part, even one that shares it.
 - A worksheet lists the first three changes under each shift, and counts the rest.
+- Where a worksheet shows two sale values, the lower one decides whether the lot is doubtful. That
+  warning comes after those of unused names, which have one each, and before the output.
